@@ -1,0 +1,70 @@
+// What a bill is, once its text has been read.
+import ./days { Day, Span }
+import ./money { Cents }
+
+pub table Kind | title: Str         | is_monthly: Bool {
+  plan         | "Plan"             | true
+  device       | "Device payment"   | true
+  add_on       | "Monthly add-on"   | true
+  discount     | "Monthly discount" | true
+  tax          | "Tax or surcharge" | true
+  one_time     | "One-time"         | false
+  balance      | "Earlier balance"  | false
+  unclear      | "Not sure"         | false
+  not_a_charge | "Not a charge"     | false
+}
+
+// Which of a fixed number of payments or credits this is, as in "14 of 36".
+pub data Installment { number: Int, out_of: Int } where 1 <= number <= out_of
+
+// The phone of a charge that's for the whole account.
+pub const whole_account = ""
+
+pub data Charge {
+  // The phone's ten digits, or `whole_account`.
+  phone: Text,
+  // The bill's own words, without the dates and the amount.
+  label: Text,
+  // The words that stay the same from month to month, by which charges are paired.
+  name: Text,
+  kind: Kind,
+  // A credit is negative.
+  amount: Cents,
+  // The days that it pays for, where they're known.
+  days: Span? = none,
+  is_partial: Bool = false,
+  // Some carriers list a plan's partial month among their one-time charges.
+  is_listed_as_one_time: Bool = false,
+  installment: Installment? = none,
+  ends_on: Day? = none,
+}
+
+// A charge counts as one-time unless there's a reason to think that it comes every month.
+pub fn Charge.is_one_time(self) -> Bool {
+  claim if @kind is :one_time | :balance | :unclear or @is_listed_as_one_time { result }
+  claim if @kind is :plan | :device | :add_on | :discount | :tax {
+    result == @is_listed_as_one_time
+  }
+
+  @is_listed_as_one_time or not @kind.is_monthly
+}
+
+// A reversal gives back some of a monthly charge, or takes back some of a discount.
+pub fn Charge.is_reversal(self) -> Bool {
+  if @kind == :discount { @amount > 0 } else { @amount < 0 }
+}
+
+pub fn Charge.covers(self, day: Day) -> Bool { @days is some(span) and span.has(day) }
+
+pub fn sum_of(charges: [Charge]) -> Cents { charges.sum(charge => charge.amount) }
+
+pub data Bill {
+  charges: List<Charge>,
+  // What the bill asks for, which may not be what its charges add up to.
+  total: Cents,
+  // The month that its monthly charges pay for.
+  month: Span,
+}
+
+// The part of the total that no charge accounts for.
+pub fn Bill.unitemized(self) -> Cents { @total - sum_of(@charges) }
