@@ -1,0 +1,124 @@
+// Works out what becomes of each charge next month, and so what the next bill should be.
+import ./bill { Bill, Charge }
+import ./days { Span }
+import ./money { Cents, share }
+
+// A charge for more days than this is a payment in advance, and isn't due again next month.
+const longest_monthly_span = 62
+
+pub type Fate =
+  | repeats
+  // It was billed for some odd number of days, and will be billed for a month.
+  | becomes_full_month
+  // It's a final installment, or it expires before the next bill's month begins.
+  | last_time
+  | one_time
+  // It pays for, or gives back, days that are over.
+  | settled
+  | replaced
+  | prepaid
+
+pub data Outlook {
+  charge: Charge,
+  fate: Fate,
+  // What it costs for a whole month, or 0 if it's no longer running at the end of this one.
+  rate: Cents,
+}
+
+pub fn Outlook.is_running(self) -> Bool { @fate is :repeats | :becomes_full_month | :last_time }
+
+// What it should add to the next bill.
+pub fn Outlook.next(self) -> Cents {
+  if @fate is :repeats | :becomes_full_month { @rate } else { 0 }
+}
+
+pub fn outlooks(bill: Bill) -> List<Outlook> {
+  claim result.map(outlook => outlook.charge) == bill.charges
+  claim every outlook in result {
+    if outlook.charge.is_one_time() { outlook.next() == 0 and outlook.rate == 0 }
+  }
+
+  monthly = bill.charges.filter(charge => not charge.is_one_time())
+  bill.charges.map(charge => outlook_of(charge, monthly, bill.month))
+}
+
+pub fn likely_total(bill: Bill) -> Cents { outlooks(bill).sum(outlook => outlook.next()) }
+
+// A one-time charge can't reach the forecast by any route. Put one anywhere on a bill, for any
+// amount and with any new total, and the forecast is what it was.
+pub proof fn one_time_charges_change_nothing(
+  plain: Bill,
+  padded: Bill,
+  above: [Charge],
+  extra: Charge,
+  below: [Charge],
+) {
+  require extra.is_one_time() and plain.month == padded.month
+  require plain.charges == above + below and padded.charges == above + [extra] + below
+  claim likely_total(padded) == likely_total(plain)
+}
+
+fn outlook_of(charge: Charge, monthly: [Charge], month: Span) -> Outlook {
+  fate = fate_of(charge, monthly, month)
+  rate = if fate is :repeats | :becomes_full_month | :last_time {
+    rate_of(charge, month)
+  } else {
+    0
+  }
+
+  Outlook { charge, fate, rate }
+}
+
+fn fate_of(charge: Charge, monthly: [Charge], month: Span) -> Fate {
+  if charge.is_one_time() { return :one_time }
+  if charge.is_reversal() or is_over(charge, month) { return :settled }
+  if charge.days is some(span) and span.length() > longest_monthly_span { return :prepaid }
+  if monthly.any(other => cancels(other, charge) or replaces(other, charge, month)) {
+    return :replaced
+  }
+
+  if is_last_time(charge, month) { return :last_time }
+  if is_for_odd_days(charge) { :becomes_full_month } else { :repeats }
+}
+
+// A partial charge carries on only if it runs to the end of the month.
+fn is_over(charge: Charge, month: Span) -> Bool {
+  charge.is_partial and not charge.covers(month.last)
+}
+
+fn is_last_time(charge: Charge, month: Span) -> Bool {
+  if charge.installment is some(count) and count.number == count.out_of { return true }
+  charge.ends_on is some(day) and day <= month.last
+}
+
+fn is_for_odd_days(charge: Charge) -> Bool {
+  charge.days is some(span) and (charge.is_partial or not span.is_month_long())
+}
+
+fn rate_of(charge: Charge, month: Span) -> Cents {
+  if charge.days is some(span) and is_for_odd_days(charge) {
+    return share(charge.amount, month.length(), span.length())
+  }
+
+  charge.amount
+}
+
+// A reversal cancels a charge by giving back its last days. One that begins on the charge's first
+// day has to give back all of it, or else it belongs to an older charge of the same name.
+fn cancels(reversal: Charge, charge: Charge) -> Bool {
+  (some(given_back), some(paid_for)) = (reversal.days, charge.days) else return false
+  if not reversal.is_reversal() or not given_back.has(paid_for.last) { return false }
+  if reversal.phone != charge.phone or reversal.name != charge.name { return false }
+
+  paid_for.first < given_back.first or reversal.amount == -charge.amount
+}
+
+// A phone's newer plan replaces its older one. Anything else is replaced only by a later month of
+// the same thing.
+fn replaces(newer: Charge, charge: Charge, month: Span) -> Bool {
+  (some(new_days), some(old_days)) = (newer.days, charge.days) else return false
+  if newer.phone != charge.phone or newer.is_reversal() or is_over(newer, month) { return false }
+  if newer.kind == :plan and charge.kind == :plan { return new_days.first > old_days.first }
+
+  newer.name == charge.name and new_days.first > old_days.last
+}
