@@ -1,6 +1,6 @@
 // What a bill is, once its text has been read.
 import ./days { Day, Span }
-import ./money { Cents }
+import ./money { Amount, Cents }
 
 pub table Kind | title: Str         | is_monthly: Bool {
   plan         | "Plan"             | true
@@ -29,7 +29,7 @@ pub data Charge {
   name: Text,
   kind: Kind,
   // A credit is negative.
-  amount: Cents,
+  amount: Amount,
   // The days that it pays for, where they're known.
   days: Span? = none,
   is_partial: Bool = false,

@@ -1,7 +1,7 @@
 import time
 
 // A day is its number in the calendar, so the day after it is one more.
-pub type Day = Int
+pub type Day = time.DayNumber
 
 // A run of days, which includes both of its ends.
 pub data Span { first: Day, last: Day } where first <= last

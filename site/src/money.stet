@@ -1,6 +1,9 @@
 // Money is counted in whole cents, so that no sum is ever rounded.
 pub type Cents = Int
 
+// A single figure on a bill, which is less than ten million dollars either way.
+pub type Amount = Cents where -1_000_000_000 < it < 1_000_000_000
+
 // Writes an amount without its sign, for a sentence whose words give the direction.
 pub fn unsigned(amount: Cents) -> Text {
   "${(amount.abs() / 100).with_commas()}.{(amount.abs() % 100).zero_pad(2)}"

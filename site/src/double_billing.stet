@@ -1,0 +1,220 @@
+// Finds the days on which a phone paid for two plans. It takes the charges of both bills together,
+// since a plan is often billed in advance on one bill and credited on the next.
+import ./bill { Charge }
+import ./days { Day, Span }
+import ./money { Cents, share }
+
+// Carriers prorate by slightly different calendars, so a credit may fall this short and still
+// match.
+const least_percent_credited = 90
+
+pub data Overlap { phone: Text, days: Span }
+
+pub fn is_plan_charge(charge: Charge) -> Bool { charge.kind == :plan and charge.amount > 0 }
+
+pub fn is_plan_credit(charge: Charge) -> Bool { charge.kind == :plan and charge.amount < 0 }
+
+fn is_same_plan(a: Charge, b: Charge) -> Bool { a.phone == b.phone and a.name == b.name }
+
+// A credit matches a plan if it's for the same plan on the same phone, and gives back about as much
+// for each day as the plan charged.
+pub fn matches(credit: Charge, plan: Charge) -> Bool {
+  claim if result {
+    credit.amount < 0 and credit.phone == plan.phone and credit.name == plan.name
+  }
+
+  (some(credited), some(billed)) = (credit.days, plan.days) else return false
+  if not is_plan_credit(credit) or not is_same_plan(credit, plan) { return false }
+
+  -credit.amount * billed.length() * 100 >= plan.amount * credited.length() * least_percent_credited
+}
+
+// Whether the charge at an index bills a phone for a plan on a day, and wasn't credited for it.
+// Where one plan is billed several times over, each credit cancels just one of them.
+fn stands(charges: [Charge], index: Int, phone: Str, day: Day) -> Bool {
+  require 0 <= index < charges.size
+
+  plan = charges[index]
+  if not is_plan_charge(plan) or plan.phone != phone or not plan.covers(day) { return false }
+
+  credits = charges.count(credit => credit.covers(day) and matches(credit, plan))
+  copies_above = charges[..index].count(
+    other => is_plan_charge(other) and other.covers(day) and is_same_plan(other, plan)
+  )
+  credits <= copies_above
+}
+
+fn is_doubled(charges: [Charge], phone: Str, day: Day) -> Bool {
+  claim result == any second in 0..charges.size {
+    stands(charges, second, phone, day)
+      and any first in 0..second { stands(charges, first, phone, day) }
+  }
+
+  var has_one = false
+  for index in 0..charges.size {
+    if not stands(charges, index, phone, day) { continue }
+    if has_one { return true }
+    has_one = true
+  }
+
+  false
+}
+
+// Lists each unbroken run of days that a phone was billed for twice.
+pub fn overlaps(charges: [Charge]) -> List<Overlap> {
+  claim every phone: Text {
+    every day: Day { lists(result, phone, day) == is_doubled(charges, phone, day) }
+  }
+
+  var found = List<Overlap>()
+  phones = phones_with_plans(charges)
+  for done, phone in phones {
+    invariant every other: Text {
+      every day: Day {
+        lists(found, other, day) == (phones[..done].has(other) and is_doubled(charges, other, day))
+      }
+    }
+
+    found.append(doubled_runs(charges, phone).map(run => Overlap { phone, days: run }))
+  }
+
+  found
+}
+
+// The rule as the family would put it: two plans billed a day, and no credit matches either one.
+pub proof fn uncredited_days_are_pointed_out(charges: [Charge], first: Int, second: Int, day: Day) {
+  require 0 <= first < second < charges.size
+
+  spec a = charges[first]
+  spec b = charges[second]
+
+  require a.kind == :plan and b.kind == :plan and a.amount > 0 and b.amount > 0
+  require a.phone == b.phone and a.covers(day) and b.covers(day)
+  require not charges.any(
+    credit => credit.covers(day) and (matches(credit, a) or matches(credit, b))
+  )
+
+  claim lists(overlaps(charges), a.phone, day)
+
+  prove stands(charges, first, a.phone, day) and stands(charges, second, a.phone, day)
+  prove is_doubled(charges, a.phone, day)
+}
+
+// Nobody is sent to complain about a day that only one plan billed.
+pub proof fn only_doubled_days_are_pointed_out(charges: [Charge], found: Overlap, day: Day) {
+  require overlaps(charges).has(found) and found.days.has(day)
+  claim any second in 0..charges.size {
+    bills_a_plan(charges[second], found.phone, day)
+      and any first in 0..second { bills_a_plan(charges[first], found.phone, day) }
+  }
+
+  prove lists(overlaps(charges), found.phone, day)
+  prove is_doubled(charges, found.phone, day)
+}
+
+spec fn lists(found: [Overlap], phone: Str, day: Day) -> Bool {
+  found.any(overlap => overlap.phone == phone and overlap.days.has(day))
+}
+
+spec fn bills_a_plan(charge: Charge, phone: Str, day: Day) -> Bool {
+  charge.kind == :plan and charge.amount > 0 and charge.phone == phone and charge.covers(day)
+}
+
+fn phones_with_plans(charges: [Charge]) -> List<Text> {
+  claim every charge in charges {
+    if is_plan_charge(charge) { result.has(charge.phone) }
+  }
+
+  var phones = List<Text>()
+  for charge in charges {
+    if is_plan_charge(charge) and not phones.has(charge.phone) { phones.push(charge.phone) }
+  }
+
+  phones
+}
+
+fn doubled_runs(charges: [Charge], phone: Str) -> List<Span> {
+  claim every day: Day {
+    is_doubled(charges, phone, day) == result.any(run => run.has(day))
+  }
+
+  all_days = extent(charges) else return []
+  var runs = List<Span>()
+  for day in all_days.first..=all_days.last {
+    if is_doubled(charges, phone, day) { add_day(edit runs, day) }
+  }
+
+  runs
+}
+
+fn add_day(edit runs: List<Span>, day: Day) {
+  claim every other: Day {
+    runs.any(run => run.has(other)) == (other == day or (old runs).any(run => run.has(other)))
+  }
+
+  if runs.last() is some(run) and run.last == day - 1 {
+    runs[runs.size - 1] = Span { first: run.first, last: day }
+  } else {
+    runs.push(Span { first: day, last: day })
+  }
+}
+
+// The shortest span that has every day of the given charges.
+pub fn extent(charges: [Charge]) -> Span? {
+  claim every charge in charges {
+    if charge.days is some(span) { result is some(whole) and whole.contains(span) }
+  }
+
+  var whole: Span? = none
+  for charge in charges {
+    span = charge.days else continue
+    so_far = whole else span
+    whole = Span { first: min(so_far.first, span.first), last: max(so_far.last, span.last) }
+  }
+
+  whole
+}
+
+// The plan charges and credits that have a part in an overlap.
+pub fn Overlap.evidence(self, charges: [Charge]) -> List<Charge> {
+  charges.filter(
+    charge => charge.kind == :plan and charge.phone == @phone and days_in(charge, @days) > 0
+  )
+}
+
+// Estimates what the carrier owes: the older plans' share of those days, less any credit that was
+// too small to match.
+pub fn Overlap.overcharge(self, charges: [Charge]) -> Cents {
+  plans = @evidence(charges)
+  var owed = 0
+  for index, charge in plans {
+    billed = charge.days else continue
+    if is_plan_charge(charge) {
+      owed += share(charge.amount, surplus_days(plans, index, @days), billed.length())
+    } else if is_short_credit(charge, plans) {
+      owed += share(charge.amount, days_in(charge, @days), billed.length())
+    }
+  }
+
+  max(0, owed)
+}
+
+pub fn is_short_credit(credit: Charge, charges: [Charge]) -> Bool {
+  plans = charges.filter(plan => is_plan_charge(plan) and is_same_plan(plan, credit))
+  is_plan_credit(credit) and not plans.is_empty() and not plans.any(plan => matches(credit, plan))
+}
+
+fn days_in(charge: Charge, span: Span) -> Int { charge.days?.days_shared_with(span) else 0 }
+
+// Counts the days on which a charge stands beside a plan that the family would keep instead.
+fn surplus_days(plans: [Charge], index: Int, span: Span) -> Int {
+  phone = plans[index].phone
+  var count = 0
+  for day in span.first..=span.last {
+    standing = List.filled_by(plans.size, at => at).filter(at => stands(plans, at, phone, day))
+    kept = standing.max_by(at => (plans[at].days?.first else 0, plans[at].amount, at))
+    if standing.has(index) and kept != index { count += 1 }
+  }
+
+  count
+}
