@@ -1,0 +1,133 @@
+// Reads dates as American bills write them, and works out the years that they leave off.
+import ../days { Day, Span, date_of, day_of, month_ending, month_names, months_after }
+import ./figures { is_figure_end, read_number, split_letters }
+
+pub data WrittenDate { year: Int?, month: Int, day: Int }
+pub data WrittenSpan { from: WrittenDate, to: WrittenDate }
+
+// Reads Mar 7, March 7th, 2026, 7 Mar 2026, 3/7, 03/07/26 or 2026-03-07.
+pub fn read_date(text: Str) -> (WrittenDate, Str)? {
+  found =
+    read_month_first(text) else read_slashed(text) else read_iso(text) else read_day_first(text)
+  (date, rest) = try found
+
+  // A date with no year is tried in a leap year, where every date exists.
+  if day_of(date.year else 2024, date.month, date.day) is none or not is_figure_end(rest) {
+    return none
+  }
+
+  (date, rest)
+}
+
+// Reads two dates with a dash or a word between them, or "Mar 8 - 19".
+pub fn read_span(text: Str) -> (WrittenSpan, Str)? {
+  (from, after_from) = try read_date(text)
+  second = try skip_connector(after_from.trim_start())
+  if read_date(second) is some((to, rest)) { return (WrittenSpan { from, to }, rest) }
+
+  (day, after_day) = try read_number(second, 2)
+  if day < from.day or not is_figure_end(after_day) { return none }
+  (year, rest) = read_year(after_day)
+  (
+    WrittenSpan { from, to: WrittenDate { year: year else from.year, month: from.month, day } },
+    rest,
+  )
+}
+
+const ending_words: List<Text> = [
+  "ends", "ending", "ended", "expires", "expiring", "expired", "exp", "through", "thru", "until",
+]
+
+// Reads "ends Mar 7", "expires on 3/7/26" or "through March 2026".
+pub fn read_ending(text: Str) -> (WrittenDate, Str)? {
+  (word, after_word) = split_letters(text)
+  if not ending_words.has(word.lower_ascii()) { return none }
+
+  rest = after_word.trim_start_chars(ascii_set(" .:")).trim_prefix("on ")
+  read_date(rest) else read_end_of_month(rest)
+}
+
+// The day that a date stands for. One with no year is put as close as it can be to `near`.
+pub fn WrittenDate.day_near(self, near: Day) -> Day? {
+  if @year is some(year) { return day_of(year, @month, @day) }
+
+  year = date_of(near).year
+  [year - 1, year, year + 1]
+    .filter_map(it => day_of(it, @month, @day))
+    .min_by(it => (it - near).abs())
+}
+
+const half_a_year = 182
+
+// An expiry date is mostly ahead of the bill that it's on, though it may have just gone by.
+pub fn WrittenDate.day_ahead_of(self, near: Day) -> Day? { @day_near(near + half_a_year - 62) }
+
+pub fn WrittenSpan.span_near(self, near: Day) -> Span? {
+  guide = if @from.year is none { near } else { (try @from.day_near(near)) + half_a_year }
+  last = try @to.day_near(guide)
+  first = try @from.day_near(last - half_a_year)
+  if first <= last { Span { first, last } } else { none }
+}
+
+fn skip_connector(text: Str) -> Str? {
+  if text.strip_prefix("-") is some(rest) { return rest.trim_start() }
+  (word, rest) = split_letters(text)
+  if word.lower_ascii() is "to" | "through" | "thru" { rest.trim_start() } else { none }
+}
+
+fn read_month_name(text: Str) -> (Int, Str)? {
+  (word, rest) = split_letters(text)
+  if word.size < 3 { return none }
+
+  index = try month_names.find_where(name => name.first_bytes(word.size).equals_no_case_ascii(word))
+  (index + 1, rest.trim_prefix("."))
+}
+
+fn read_month_first(text: Str) -> (WrittenDate, Str)? {
+  (month, after_month) = try read_month_name(text)
+  (day, after_day) = try read_number(after_month.trim_start(), 2)
+  (suffix, after_suffix) = split_letters(after_day)
+  (year, rest) =
+    read_year(if suffix is "st" | "nd" | "rd" | "th" { after_suffix } else { after_day })
+  (WrittenDate { year, month, day }, rest)
+}
+
+// This form needs its year, or the model in "iPhone 15 Mar 8" would be taken for a day.
+fn read_day_first(text: Str) -> (WrittenDate, Str)? {
+  (day, after_day) = try read_number(text, 2)
+  (month, after_month) = try read_month_name(after_day.trim_start())
+  (year, rest) = read_year(after_month)
+  (WrittenDate { year: try year, month, day }, rest)
+}
+
+fn read_slashed(text: Str) -> (WrittenDate, Str)? {
+  (month, after_month) = try read_number(text, 2)
+  (day, after_day) = try read_number(try after_month.strip_prefix("/"), 2)
+  year_text =
+    after_day.strip_prefix("/") else return (WrittenDate { year: none, month, day }, after_day)
+  (number, rest) = try read_number(year_text, 4)
+  year = if number < 100 { 2000 + number } else { number }
+  if is_likely_year(year) { (WrittenDate { year, month, day }, rest) } else { none }
+}
+
+fn read_iso(text: Str) -> (WrittenDate, Str)? {
+  (year, after_year) = try read_number(text, 4)
+  (month, after_month) = try read_number(try after_year.strip_prefix("-"), 2)
+  (day, rest) = try read_number(try after_month.strip_prefix("-"), 2)
+  if is_likely_year(year) { (WrittenDate { year, month, day }, rest) } else { none }
+}
+
+fn read_end_of_month(text: Str) -> (WrittenDate, Str)? {
+  (month, after_month) = try read_month_name(text)
+  (some(year), rest) = read_year(after_month) else return none
+  last = months_after(try day_of(year, month, 1), 1) - 1
+  (WrittenDate { year, month, day: date_of(last).day }, rest)
+}
+
+// Leaves the text as it was if no year comes next.
+fn read_year(text: Str) -> (Int?, Str) {
+  (year, rest) = read_number(text.trim_prefix(",").trim_start(), 4) else return (none, text)
+  if is_likely_year(year) and is_figure_end(rest) { (year, rest) } else { (none, text) }
+}
+
+fn is_likely_year(year: Int) -> Bool { 2000 <= year <= 2099 }
