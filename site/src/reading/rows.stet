@@ -1,0 +1,147 @@
+// Takes each line of a pasted bill apart into its words and its figures.
+import ../bill { Installment }
+import ../money { Amount }
+import ./dates { WrittenDate, WrittenSpan, read_date, read_ending, read_span }
+import ./figures { is_letter, read_amount, read_installment, read_phone }
+import ./wording
+
+pub data Row {
+  label: Text = "",
+  amount: Amount? = none,
+  phone: Text? = none,
+  span: WrittenSpan? = none,
+  date: WrittenDate? = none,
+  ending: WrittenDate? = none,
+  installment: Installment? = none,
+  // The amount is in the middle of a sentence, and not at the end of a row.
+  is_prose: Bool = false,
+}
+
+// Text that's copied from a web page often has each cell on a line of its own, so a line with only
+// figures is joined to the one above it.
+pub fn read_rows(text: Str) -> List<Row> {
+  var rows = List<Row>()
+  for line in plain(text).lines() {
+    row = read_row(line)
+    if row == Row {} { continue }
+
+    if rows.last() is some(above) and continues(above, row) {
+      rows[rows.size - 1] = joined(above, row)
+    } else {
+      rows.push(row)
+    }
+  }
+
+  rows
+}
+
+const look_alikes: List<(Text, Text)> = [
+  ("−", "-"), ("–", "-"), ("—", "-"), ("‑", "-"), ("’", "'"), ("\t", " "), ("\u{a0}", " "),
+  ("\u{202f}", " "), ("•", " "), ("·", " "), ("|", " "), ("/month", ""), ("/mo.", ""), ("/mo", ""),
+]
+
+fn plain(text: Str) -> Text {
+  var result = Text(text)
+  for (fancy, simple) in look_alikes { result = result.replace(fancy, simple) }
+  result
+}
+
+fn continues(above: Row, row: Row) -> Bool {
+  if not row.label.is_empty() { return false }
+  if row.phone is not none {
+    return above == Row { label: above.label } and wording.could_be_a_name(above.label)
+  }
+
+  (above.amount is none or row.amount is none) and (above.span is none or row.span is none)
+}
+
+fn joined(above: Row, row: Row) -> Row {
+  Row {
+    ..above,
+    amount: above.amount else row.amount,
+    phone: above.phone else row.phone,
+    span: above.span else row.span,
+    date: above.date else row.date,
+    ending: above.ending else row.ending,
+    installment: above.installment else row.installment,
+  }
+}
+
+fn read_row(line: Str) -> Row {
+  var row = Row {}, words = "", rest = line
+  var amount_at = 0, is_in_remark = false, is_in_word = false
+  while not rest.is_empty() {
+    if not is_in_word and read_detail(rest, edit row) is some(after) {
+      rest = after
+    } else if not is_in_word and read_amount(rest) is some((amount, after)) {
+      if not is_in_remark { (row.amount, amount_at) = (amount, words.size) }
+      rest = after
+    } else {
+      is_in_remark = is_in_remark or opens_remark(rest)
+      next = rest.first_chars(1)
+      if not is_in_remark { words.add(next) }
+      if next == ")" { is_in_remark = false }
+      is_in_word = is_letter(next[0]) or next[0].is_digit()
+      rest = rest[next.size..]
+    }
+  }
+
+  with_words(row, words, amount_at)
+}
+
+// Fills in the figure that the text starts with, if it isn't an amount, and returns what follows.
+fn read_detail(text: Str, edit row: Row) -> Str? {
+  if read_phone(text) is some((phone, rest)) {
+    row.phone = row.phone else phone
+    return rest
+  }
+
+  if read_span(text) is some((span, rest)) {
+    row.span = row.span else span
+    return rest
+  }
+
+  if read_ending(text) is some((date, rest)) {
+    row.ending = date
+    return rest
+  }
+
+  if read_installment(text) is some((installment, rest)) {
+    row.installment = installment
+    return rest
+  }
+
+  (date, rest) = try read_date(text)
+  row.date = row.date else date
+  rest
+}
+
+// An amount in a remark, such as "($611.10 remaining)", isn't what the row charges.
+fn opens_remark(text: Str) -> Bool {
+  text.starts_with("(") and text.first_bytes(80).cut(')') is (inside, some(_)) and inside.has('$')
+}
+
+fn with_words(row: Row, words: Str, amount_at: Int) -> Row {
+  label = tidy(words)
+  amount = row.amount else return Row { ..row, label }
+  (before, after) = (words[..amount_at], words[amount_at..])
+
+  // In "Discount - $10.00" the dash is a minus sign, but in "Plan - $70.00" it's only a dash.
+  is_credit = before.trim_end().ends_with(" -") and wording.sounds_like_a_credit(label)
+  is_prose = not before.is_blank() and tidy(after).words().list().size > 2
+  Row { ..row, label, is_prose, amount: if is_credit { -amount.abs() } else { amount } }
+}
+
+const loose_punctuation = ascii_set(" .,:;-_=*#")
+
+// Clears away the brackets, dots and dashes that the figures have left behind.
+fn tidy(words: Str) -> Text {
+  var label = words.words().list().join(" ")
+  for (messy, neat) in [
+    ("( ", "("), (" )", ")"), ("(,", "("), (",)", ")"), ("( ", "("), ("()", ""),
+  ] {
+    label = label.replace(messy, neat)
+  }
+
+  label.words().list().join(" ").trim_chars(loose_punctuation)
+}

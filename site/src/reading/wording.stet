@@ -1,0 +1,202 @@
+// What carriers' words mean. Everything here is a guess, which the family can correct.
+import unicode
+import ../bill { Kind }
+
+// A label in lower case with no punctuation, and with a space at each end for finding whole words.
+type Words { text: Text }
+
+fn Words.of(label: Str) -> Words {
+  var spaced = ""
+  for letter in unicode.lower(label).replace("&", " and ").chars {
+    spaced.push_char(if unicode.is_word_char(letter) { letter } else { ' ' })
+  }
+
+  Words { text: " {spaced.words().list().join(" ")} " }
+}
+
+// Takes phrases with commas between them, and finds their plurals too.
+fn Words.has(self, phrases: Str) -> Bool {
+  phrases.split(',')
+    .list()
+    .any(phrase => @text.contains(" {phrase.trim()} ") or @text.contains(" {phrase.trim()}s "))
+}
+
+fn Words.without(self, unwanted: Str) -> Text {
+  dropped = Words.of(unwanted)
+  @text.words().list().filter(word => not dropped.text.contains(" {word} ")).join(" ")
+}
+
+// "Unlimited Plus with hotspot" is a plan, so what a thing comes with doesn't say what it is.
+fn Words.main_part(self) -> Words {
+  var text = copy @text
+  for joiner in [" with ", " w ", " includes ", " including ", " incl "] {
+    text = "{text.cut_text(joiner).0.trim_end()} "
+  }
+
+  Words { text }
+}
+
+const partial_words = "partial, prorated, pro rated, prorate, proration, unused"
+
+// These come and go as a charge is added, credited and billed in full.
+const passing_words = """
+  partial prorated pro rated prorate proration unused month months monthly charge charges credit
+  credits refund reversal adjustment day days for of the from to added removed canceled cancelled new
+  old previous plan change one time
+  """
+
+// The words by which a charge is known from one bill to the next.
+pub fn name_of(label: Str) -> Text { Words.of(label).without(passing_words) }
+
+pub fn says_partial(label: Str) -> Bool { Words.of(label).has(partial_words) }
+
+pub fn says_one_time(label: Str) -> Bool {
+  Words.of(label).has("one time, onetime, one off, non recurring, nonrecurring")
+}
+
+pub fn sounds_like_a_credit(label: Str) -> Bool {
+  Words.of(label).main_part().has("discount, credit, refund, payment received, thank you")
+}
+
+pub fn names_a_device(label: Str) -> Bool {
+  Words.of(label).has("iphone, ipad, galaxy, pixel, moto, watch, tablet, device, case, charger")
+}
+
+const balance_words = "previous balance, last bill, balance forward, past due, unpaid balance"
+
+const occasional_words = """
+  activation, upgrade fee, late fee, late payment, late charge, overage, roaming, travelpass, pass,
+  international call, international text, long distance, directory assistance, restocking, shipping,
+  courtesy, goodwill, deductible, reconnect, reconnection, restoral, returned payment, sim card,
+  down payment, setup, set up, purchase, pay per use, usage, convenience, change fee, termination,
+  connection charge, connection fee, rebate, payoff, top up, extra data, data boost, support fee
+  """
+
+const tax_words = """
+  tax, taxes, surcharge, 911, e911, 988, universal service, usf, regulatory, admin, administrative,
+  gross receipts, recovery, government, franchise, relay
+  """
+
+const discount_words = """
+  discount, promo, promotion, promotional, autopay, auto pay, loyalty, saving, trade in, paperless,
+  off, offer, on us, bundle, free line
+  """
+
+const add_on_words = """
+  protection, protect, insurance, warranty, care, applecare, cloud, storage, hotspot, international,
+  netflix, disney, hulu, youtube, music, streaming, perk, add on, addon, access, voicemail, caller id,
+  call filter, subscription, security
+  """
+
+const device_words = "device payment, installment, lease, eip, financing"
+
+const plan_words = "plan, unlimited, magenta, go5g, essentials, talk and text, prepaid"
+
+// What a charge's own words say that it is. The order matters, since a "protection plan" is no
+// plan.
+pub fn kind_of(label: Str, amount: Int, has_installment: Bool) -> Kind {
+  words = Words.of(label).main_part()
+  if words.has(balance_words) or (amount < 0 and not has_installment and is_payment(words)) {
+    return :balance
+  }
+
+  is_regular = has_installment or words.has("monthly, per month, add on")
+  if words.has(occasional_words) and not is_regular { return :one_time }
+  if words.has(tax_words) and not words.has("included") { return :tax }
+  if amount < 0 and (has_installment or words.has(discount_words)) { return :discount }
+  if words.has(add_on_words) { return :add_on }
+  if has_installment or words.has(device_words) { return :device }
+  if words.has(plan_words) { return :plan }
+  if words.has("discount") { :discount } else { :unclear }
+}
+
+fn is_payment(words: Words) -> Bool {
+  words.has("payment, paid") and not words.has("credit, discount, promo, device, refund, fee")
+    or words.has("card payment")
+}
+
+// The sum that earlier bills and their payments come to, which some bills give as well as its
+// parts.
+pub fn says_net_balance(label: Str) -> Bool {
+  Words.of(label).has("balance forward, past due, unpaid balance")
+}
+
+pub type Total = due | this_month | bare | partial
+
+pub fn total_of(label: Str) -> Total? {
+  words = Words.of(label)
+  if words.has(
+    "total due, amount due, balance due, new balance, grand total, bill total, total bill, total amount, please pay"
+  ) {
+    return if words.has("previous, last, past, after") { :partial } else { :due }
+  }
+
+  if words.has("current charge, new charge, this month s charge") { return :this_month }
+  if words.text == " total " or words.text == " total charges " { return :bare }
+
+  // "Total Mobile Protection" is a product.
+  is_product =
+    words.text.starts_with(" total ") and words.has("protection, protect, care, coverage")
+  if words.has("total, subtotal") and not is_product { :partial } else { none }
+}
+
+// Bills also quote amounts that they aren't charging.
+pub fn is_remark(label: Str) -> Bool {
+  words = Words.of(label)
+  words.has("you, will, is, was, saved, remaining balance, balance remaining, limit")
+    and not words.has("thank you")
+}
+
+pub type Section = account | plans | monthly | equipment | taxes | one_time | other
+
+const filler_words = "charge charges fee fees and your other credit credits this month s details"
+
+// The section that a label begins, if it has nothing but a heading's words.
+pub fn section_of(label: Str) -> Section? {
+  words = Words.of(label)
+  rest = words.without(filler_words)
+  if rest.is_empty() {
+    return if words.has("other") { :other } else { none }
+  }
+
+  match rest {
+    "account" | "account wide" | "whole account" | "account level" | "shared" => :account
+    "account summary" | "bill summary" | "summary" | "account monthly" => :account
+    "plans" => :plans
+    "monthly" | "recurring" | "monthly recurring" | "services" | "add ons" | "discounts" => :monthly
+    "equipment" | "devices" => :equipment
+    "one time" | "onetime" | "one off" | "non recurring" | "usage" | "usage purchases" => :one_time
+    "one time activity" | "account one time" | "adjustments" => :one_time
+    else => if words.without("{filler_words} {tax_heading_words}").is_empty() {
+      :taxes
+    } else {
+      none
+    }
+  }
+}
+
+const tax_heading_words = "taxes surcharges government governmental gov company"
+
+pub fn mentions_account(label: Str) -> Bool { Words.of(label).has("account") }
+
+pub fn mentions_period(label: Str) -> Bool {
+  Words.of(label).has("period, cycle, statement, bill, billing, service dates")
+}
+
+// A bill prints the carrier's own numbers too.
+pub fn is_contact(label: Str) -> Bool {
+  Words.of(label).has("account, invoice, call, contact, questions, support, customer, order, ref")
+}
+
+pub fn could_be_a_name(label: Str) -> Bool {
+  1 <= label.words().list().size <= 3 and section_of(label) is none and not is_contact(label)
+}
+
+// Some bills head each phone with "Line 2" or "Maya's phone", and give no number.
+pub fn is_phone_heading(label: Str) -> Bool {
+  match Words.of(label).text.words().list() {
+    ["line" | "phone", number, ..] => number.size <= 2 and number.to_int() is not none
+    [_, "s", "phone" | "line" | "iphone" | "tablet" | "watch"] => true
+    else => false
+  }
+}
