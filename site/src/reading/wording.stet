@@ -192,11 +192,28 @@ pub fn could_be_a_name(label: Str) -> Bool {
   1 <= label.words().list().size <= 3 and section_of(label) is none and not is_contact(label)
 }
 
-// Some bills head each phone with "Line 2" or "Maya's phone", and give no number.
-pub fn is_phone_heading(label: Str) -> Bool {
-  match Words.of(label).text.words().list() {
-    ["line" | "phone", number, ..] => number.size <= 2 and number.to_int() is not none
-    [_, "s", "phone" | "line" | "iphone" | "tablet" | "watch"] => true
-    else => false
+// Some bills head each phone with "Line 2" or "Maya's phone", and give no number. This returns that
+// title and whatever follows it.
+pub fn split_phone_title(label: Str) -> (Text, Text)? {
+  [first, second, ..] = label.words().list() else return none
+  (kind, which) = (first.lower_ascii(), second.trim_suffix(":").lower_ascii())
+  rest = label[first.size + second.size + 1..].trim_chars(ascii_set(" -:"))
+  if kind is "line" | "phone" and which.size <= 2 and which.to_int() is not none {
+    return ("Line {which}", rest)
   }
+
+  is_owned = kind.ends_with("'s") and which is "phone" | "line" | "iphone" | "tablet" | "watch"
+  if is_owned and rest.is_empty() { (Text(label), "") } else { none }
+}
+
+// The person's name in a phone's heading, such as "Charges for Maya Chen - iPhone 15".
+pub fn owner_in(heading: Str) -> Text {
+  var name = List<Text>()
+  for word in heading.cut_text(" - ").0.cut_in(ascii_set(",(")).0.words() {
+    if names_a_device(word) or name.size == 3 { break }
+    if Words.of(word).has("charge, for, wireless, mobile, number, phone, line") { continue }
+    name.push(word.trim_suffix(":").trim_suffix("'s"))
+  }
+
+  name.join(" ")
 }

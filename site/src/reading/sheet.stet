@@ -1,0 +1,177 @@
+// Reads one bill by itself. What takes both bills to decide is left to ./both.
+import ../bill { Charge, Kind }
+import ../days { Day, Span }
+import ../money { Amount, Cents }
+import ./outline { Placed, outline }
+import ./rows { Row }
+import ./wording { Section, Total }
+
+// A row that has an amount, whether or not it turned out to be a charge.
+pub data Item {
+  charge: Charge,
+  is_under_monthly_heading: Bool,
+  // The one date on a row that gives no span, such as the day that a partial month began.
+  date: Day?,
+}
+
+pub data Sheet {
+  items: List<Item>,
+  stated_total: Cents?,
+  period: Span?,
+  // Whose each phone is, where the bill says.
+  owners: Map<Text, Text>,
+}
+
+// Dates that have no year are put close to `near`.
+pub fn read_sheet(rows: [Row], near: Day) -> Sheet {
+  placed = outline(rows)
+  calendar = Calendar { near, has_shared_ends: rows.any(ends_on_its_first_date) }
+  var items = placed.filter_map(it => item_of(it, calendar))
+  total = find_total(placed, items)
+  settle_balances(edit items, is_in_total: total?.1 != Total.this_month)
+  if total is some((amount, _)) { drop_summary(edit items, amount) }
+
+  period_row = rows.first_where(row => row.span is not none and wording.mentions_period(row.label))
+    else rows.first_where(row => row.span is not none and row.amount is none)
+  period = if period_row is some(row) { calendar.days_of(row) } else { none }
+  Sheet { items, stated_total: total?.0, period, owners: owners_of(placed) }
+}
+
+// A day from the bill's own time, if any of its dates has a year.
+pub fn stated_day(rows: [Row]) -> Day? {
+  ends = rows.filter_map(row => row.span).flat_map(span => [span.to, span.from])
+  dates = rows.filter_map(row => row.date).filter(date => date.year is not none)
+  if ends.first_where(date => date.year is not none) is some(date) { return date.day_near(0) }
+  dates.filter_map(date => date.day_near(0)).max()
+}
+
+// A bill that writes a month as "Feb 8 - Mar 8" means that Mar 8 belongs to the next one.
+type Calendar { near: Day, has_shared_ends: Bool }
+
+fn ends_on_its_first_date(row: Row) -> Bool {
+  row.span is some(span)
+    and span.from.day == span.to.day
+    and span.to.month == span.from.month % 12 + 1
+}
+
+fn Calendar.days_of(self, row: Row) -> Span? {
+  span = try (try row.span).span_near(@near)
+  if @has_shared_ends and span.first < span.last {
+    Span { ..span, last: span.last - 1 }
+  } else {
+    span
+  }
+}
+
+fn item_of(placed: Placed, calendar: Calendar) -> Item? {
+  row = placed.row
+  amount = try row.amount
+  span = calendar.days_of(row)
+  is_partial = wording.says_partial(row.label) or (span is some(it) and it.length() < 28)
+  is_listed_as_one_time = placed.section == :one_time or wording.says_one_time(row.label)
+  kind = kind_in_place(placed, amount)
+
+  // The pieces of a plan change keep their kind wherever they're listed, so that they're gathered.
+  is_piece = kind is :plan | :balance | :not_a_charge or (is_partial and kind != :tax)
+  charge = Charge {
+    phone: placed.phone,
+    label: if row.label.is_empty() { row.phone else "No description" } else { row.label },
+    name: wording.name_of(row.label),
+    kind: if is_listed_as_one_time and not is_piece { :one_time } else { kind },
+    amount,
+    days: span,
+    is_partial,
+    is_listed_as_one_time,
+    installment: row.installment,
+    ends_on: row.ending?.day_ahead_of(calendar.near),
+  }
+
+  is_under_monthly_heading = placed.section == :monthly or placed.section == :plans
+  Item { charge, is_under_monthly_heading, date: row.date?.day_near(calendar.near) }
+}
+
+fn kind_in_place(placed: Placed, amount: Amount) -> Kind {
+  row = placed.row
+  if placed.is_heading or row.is_prose or row.label.is_empty() { return :not_a_charge }
+  if wording.is_remark(row.label) or wording.total_of(row.label) is not none {
+    return :not_a_charge
+  }
+
+  if wording.section_of(row.label) is some(section) { return kind_of_lump_sum(section, amount < 0) }
+
+  kind = wording.kind_of(row.label, amount, row.installment is not none)
+  if kind == :unclear and placed.section == :taxes { :tax } else { kind }
+}
+
+// A heading with an amount and no details below it stands for its whole section.
+table kind_of_lump_sum(section: Section, is_credit: Bool) -> Kind {
+  :taxes     | _     => :tax
+  :one_time  | _     => :one_time
+  :monthly   | true  => :discount
+  :monthly   | false => :add_on
+  :plans     | false => :plan
+  :equipment | false => :device
+  _          | _     => :unclear
+}
+
+fn find_total(placed: [Placed], items: [Item]) -> (Cents, Total)? {
+  for sort in [Total.due, Total.this_month] {
+    found =
+      placed.first_where(it => it.row.amount is not none and wording.total_of(it.row.label) == sort)
+    if found?.row.amount is some(amount) { return (amount, sort) }
+  }
+
+  last = try placed.last_where(
+    it => it.row.amount is not none and wording.total_of(it.row.label) == Total.bare
+  )
+  amount = try last.row.amount
+
+  // A bare "Total" at the foot of the last phone may be only that phone's.
+  own = counted(items.filter(item => item.charge.phone == last.phone))
+  if amount == own and own != counted(items) { none } else { (amount, :bare) }
+}
+
+fn counted(items: [Item]) -> Cents {
+  items.filter(item => item.charge.kind != :not_a_charge).sum(item => item.charge.amount)
+}
+
+// Only what's still owed from earlier bills counts, and it counts once.
+fn settle_balances(edit items: List<Item>, is_in_total: Bool) {
+  net = items.find_where(
+    item => item.charge.kind == :balance and wording.says_net_balance(item.charge.label)
+  )
+  owed = if net is some(at) {
+    items[at].charge.amount
+  } else {
+    counted(items.filter(item => item.charge.kind == :balance))
+  }
+
+  for index in 0..items.size {
+    is_owed = is_in_total and owed != 0 and (net is none or net == index)
+    if items[index].charge.kind == :balance and not is_owed {
+      items[index].charge.kind = :not_a_charge
+    }
+  }
+}
+
+// A first page may repeat each section's sum far from its details. The total shows when it has.
+fn drop_summary(edit items: List<Item>, total: Cents) {
+  if counted(items) - counted(items.filter(is_summary)) != total { return }
+  for edit item in items {
+    if is_summary(item) { item.charge.kind = :not_a_charge }
+  }
+}
+
+fn is_summary(item: Item) -> Bool {
+  item.charge.phone.is_empty() and wording.section_of(item.charge.label) is not none
+}
+
+fn owners_of(placed: [Placed]) -> Map<Text, Text> {
+  var owners = Map<Text, Text>()
+  for heading in placed.filter(it => it.is_heading and it.row.phone is not none) {
+    owner = wording.owner_in(heading.row.label)
+    if not owner.is_empty() and not owners.has(heading.phone) { owners[heading.phone] = owner }
+  }
+
+  owners
+}
