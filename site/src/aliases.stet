@@ -1,10 +1,11 @@
 // Recognizes a charge that has come back under another name, or on another phone.
 import ./bill { Charge }
 
-pub data Identity { phone: Text, name: Text }
+// A discount may have the same name as the thing that it's taken off.
+pub data Identity { phone: Text, name: Text, is_discount: Bool }
 
 pub fn identity_of(charge: Charge) -> Identity {
-  Identity { phone: charge.phone, name: charge.name }
+  Identity { phone: charge.phone, name: charge.name, is_discount: charge.kind == :discount }
 }
 
 // Maps a charge on the later bill to what it was on the earlier one. The surest matches are made

@@ -49,7 +49,8 @@ fn topic_of(charge: Charge, aliases: Map<Identity, Identity>) -> Text {
     :plan => "plan|{charge.phone}"
     :tax => "taxes"
     :balance => "balance"
-    :device | :add_on | :discount => "monthly|{identity.phone}|{identity.name}"
+    :device | :add_on => "monthly|{identity.phone}|{identity.name}"
+    :discount => "discount|{identity.phone}|{identity.name}"
     :one_time | :unclear | :not_a_charge => "once|{charge.phone}|{charge.name}"
   }
 }

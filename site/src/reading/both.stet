@@ -1,0 +1,101 @@
+// Reads two pasted bills together, and applies the family's corrections.
+import ../bill { Bill, Charge, Kind, sum_of }
+import ../days { Day, Span }
+import ./gaps { fill_in_days, name_credit }
+import ./guesses { guess_kinds }
+import ./months { find_months, rest_of_cycle }
+import ./rows { Row, read_rows }
+import ./sheet { Item, Sheet, read_sheet, stated_day }
+
+pub table Side | title: Str {
+  earlier      | "Last month's bill"
+  later        | "This month's bill"
+}
+
+pub data Pasted {
+  text: Text = "",
+  // What the family says a line is, by its key.
+  corrections: Map<Text, Kind> = Map(),
+}
+
+// A row with an amount. Its key outlasts edits to the rest of the bill.
+pub data Line { key: Text, charge: Charge, guess: Kind }
+
+pub data ReadBill { bill: Bill, lines: List<Line>, has_total: Bool }
+
+pub data Reading {
+  earlier: ReadBill,
+  later: ReadBill,
+  owners: Map<Text, Text>,
+  are_dates_assumed: Bool,
+}
+
+pub fn read_bills(earlier: Pasted, later: Pasted, today: Day) -> Reading {
+  (first_rows, second_rows) = (read_rows(earlier.text), read_rows(later.text))
+  near = stated_day(second_rows)
+    else stated_day(first_rows)
+    else first_day(second_rows + first_rows, today)
+    else today
+  var first = read_sheet(first_rows, near), second = read_sheet(second_rows, near)
+
+  // A guess about one charge helps with its namesakes, so there's a second round.
+  for _ in 0..2 {
+    so_far = find_months(first, second, today)
+    guess_kinds(edit first.items, second.items, so_far.earlier)
+    guess_kinds(edit second.items, first.items, so_far.later)
+  }
+
+  first_lines = correct(edit first.items, earlier.corrections)
+  second_lines = correct(edit second.items, later.corrections)
+  months = find_months(first, second, today)
+  (before, after) = (charges_of(first, months.earlier), charges_of(second, months.later))
+  all = before + after
+  Reading {
+    earlier: finish(first, first_lines, before.map(it => name_credit(it, all)), months.earlier),
+    later: finish(second, second_lines, after.map(it => name_credit(it, all)), months.later),
+    owners: Map.of(
+      first.owners.map((a, b) => (a, b)) + second.owners.map((a, b) => (a, b)),
+      it => it,
+    ),
+    are_dates_assumed: months.is_assumed,
+  }
+}
+
+// With no year anywhere, every date is kept close to the first, so that the bills stay together.
+fn first_day(rows: [Row], today: Day) -> Day? {
+  (try rows.filter_map(row => row.span).first()).to.day_near(today - 120)
+}
+
+fn correct(edit items: List<Item>, corrections: Map<Text, Kind>) -> List<Line> {
+  var lines = List<Line>(), times_seen = Map<Text, Int>()
+  for edit item in items {
+    stem = "{item.charge.phone}|{item.charge.label}|{item.charge.amount}"
+    times_seen.get_or_insert(stem, 0) += 1
+    key = "{stem}|{times_seen[stem]}"
+    guess = item.charge.kind
+    if corrections.get(key) is some(kind) {
+      item.charge = Charge { ..item.charge, kind, is_listed_as_one_time: false }
+    }
+
+    lines.push(Line { key, charge: item.charge, guess })
+  }
+
+  lines
+}
+
+fn charges_of(sheet: Sheet, month: Span) -> List<Charge> {
+  charges = sheet.items.filter(item => item.charge.kind != :not_a_charge).map(item => {
+    if item.charge.is_partial and item.charge.days is none and item.date is some(start) {
+      return Charge { ..item.charge, days: rest_of_cycle(start, month) }
+    }
+
+    item.charge
+  })
+
+  fill_in_days(charges, month)
+}
+
+fn finish(sheet: Sheet, lines: [Line], charges: [Charge], month: Span) -> ReadBill {
+  bill = Bill { charges, total: sheet.stated_total else sum_of(charges), month }
+  ReadBill { bill, lines, has_total: sheet.stated_total is not none }
+}

@@ -1,0 +1,76 @@
+// Decides what the charges with unfamiliar words are, from how they appear on the two bills.
+import ../bill { Charge, Kind }
+import ../days { Span }
+import ./sheet { Item }
+import ./wording
+
+// An unknown monthly charge of $25 or more is likelier to be a plan than an add-on.
+const cheapest_plan = 2500
+
+pub fn guess_kinds(edit items: List<Item>, other_bill: [Item], month: Span) {
+  others = other_bill.map(item => item.charge)
+  known = items.map(item => item.charge) + others
+  for edit item in items {
+    if is_loose_credit(item.charge) {
+      item.charge.kind = guess_loose_credit(item, others)
+    } else if item.charge.kind == :unclear {
+      item.charge.kind = guess(item, known, others, month)
+    }
+  }
+}
+
+// "Netflix credit" has an add-on's words, but it isn't for any of that add-on's days.
+fn is_loose_credit(charge: Charge) -> Bool {
+  charge.amount < 0 and not charge.is_partial and charge.kind is :plan | :add_on | :device
+}
+
+fn guess_loose_credit(item: Item, other_bill: [Charge]) -> Kind {
+  if is_repeated(item.charge, other_bill) { return :discount }
+  if item.charge.kind == :plan or item.charge.days is not none {
+    item.charge.kind
+  } else {
+    :unclear
+  }
+}
+
+fn is_repeated(charge: Charge, other_bill: [Charge]) -> Bool {
+  not charge.is_partial
+    and other_bill.any(
+      other => other.phone == charge.phone
+        and other.name == charge.name
+        and other.amount == charge.amount
+    )
+}
+
+fn guess(item: Item, known: [Charge], other_bill: [Charge], month: Span) -> Kind {
+  charge = item.charge
+  repeats = is_repeated(charge, other_bill)
+  if charge.amount < 0 and repeats { return :discount }
+  if namesake(charge, known) is some(other) { return other.kind }
+  if charge.amount < 0 and charge.is_partial and charge.name.is_empty() { return :plan }
+
+  is_dated = not charge.is_partial and charge.days is some(span) and span.is_month_long()
+  is_monthly = repeats or is_dated or item.is_under_monthly_heading
+  if could_be_a_plan(charge, is_monthly, known, month) { return :plan }
+  if not is_monthly or charge.is_partial { return :unclear }
+  if charge.amount < 0 { :discount } else { :add_on }
+}
+
+fn namesake(charge: Charge, known: [Charge]) -> Charge? {
+  if charge.name.is_empty() { return none }
+  found = try known.first_where(other => other.name == charge.name and other.kind.is_monthly)
+  is_undated_credit = charge.amount < 0 and not charge.is_partial and charge.days is none
+  if is_undated_credit and found.kind is :add_on | :device { none } else { found }
+}
+
+// A plan that's missed can't be checked for double billing, so this leans toward yes.
+fn could_be_a_plan(charge: Charge, is_monthly: Bool, known: [Charge], month: Span) -> Bool {
+  if wording.names_a_device(charge.label) { return false }
+  if charge.is_partial and charge.days is some(span) {
+    ends_with_a_cycle = span.last == month.last or span.last == month.first - 1
+    return ends_with_a_cycle and charge.amount * 30 >= cheapest_plan * span.length()
+  }
+
+  has_plan = known.any(other => other.kind == :plan and other.phone == charge.phone)
+  is_monthly and not has_plan and charge.amount >= cheapest_plan
+}
