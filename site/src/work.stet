@@ -1,0 +1,75 @@
+// The family's work, which is kept in the browser, and all that follows from it.
+import json { Json }
+import locale
+import storage
+import time
+import widgets/toasts
+import ./bill { Kind }
+import ./examples { Example }
+import ./people { People }
+import ./reading/both { Line, Pasted, ReadBill, Side, read_bills }
+
+data Work { earlier: Pasted = Pasted {}, later: Pasted = Pasted {} }
+Work is Json
+
+fn Work.side(self, side: Side) -> edit Pasted {
+  if side == :earlier { @earlier } else { @later }
+}
+
+live saved = storage.slot("work", Work {})
+var today = (locale.local_date(Clock.now()) else time.date(Clock.now())).day_number()
+
+// These are apart from the rest of the work, so that only a change to a bill has it read again.
+live earlier = @saved.value.earlier
+live later = @saved.value.later
+
+pub live reading = read_bills(@earlier, @later, @today)
+pub live people = People { owners: @reading.owners }
+pub live is_blank = @earlier.text.is_blank() and @later.text.is_blank()
+
+pub fn text_of(side: Side) -> Text {
+  if side == :earlier { @earlier.text } else { @later.text }
+}
+
+pub fn read_bill(side: Side) -> ReadBill {
+  if side == :earlier { @reading.earlier } else { @reading.later }
+}
+
+pub fn set_text(side: Side, text: Str) { @saved.change(work => work.side(side).text = text) }
+
+pub fn correct(side: Side, line: Line, kind: Kind) {
+  @saved.change(work => {
+    edit corrections = work.side(side).corrections
+    if kind == line.guess {
+      _ = corrections.swap_remove(line.key)
+    } else {
+      corrections[line.key] = kind
+    }
+  })
+}
+
+pub fn open_example(example: Example) {
+  work = Work { earlier: Pasted { text: example.earlier }, later: Pasted { text: example.later } }
+  replace_work(work, "The example has replaced your bills.")
+}
+
+pub fn start_over() {
+  replace_work(Work {}, "Your bills have been cleared from this browser.")
+}
+
+// Undo is only honored until something else changes, so that it can't erase newer work.
+action replace_work(work: Work, notice: Text) {
+  restart if running
+
+  previous = copy @saved.value
+  had_bills = not @is_blank
+  @saved.set(work)
+  if not had_bills or previous == work { return }
+  if not await toasts.show_with_button(notice, "Undo") { return }
+
+  if @saved.value == work {
+    @saved.set(previous)
+  } else {
+    toasts.show("That can't be undone, since you've made changes after it.")
+  }
+}
