@@ -1,0 +1,56 @@
+import ./comparison { compare }
+import ./helpers { on }
+import ./reading/both { Pasted, read_bills }
+
+// The story of the largest rise between two bills for Ana's phone.
+fn story(earlier: Str, later: Str) -> Story {
+  reading = read_bills(
+    Pasted { text: "Period Feb 8 - Mar 7, 2026\nAna 555-010-1111\n{earlier}" },
+    Pasted { text: "Period Mar 8 - Apr 7, 2026\nAna 555-010-1111\n{later}" },
+    on(5, 1),
+  )
+  tell(compare(reading.earlier.bill, reading.later.bill).changes[0], People {
+    owners: reading.owners,
+  })
+}
+
+test "a plan change gives both prices, its day, and the part that won't repeat" {
+  told = story(
+    "Unlimited Start $70",
+    "Unlimited Start 2/20-3/7 -$40\nUnlimited Plus (partial) 2/20-3/7 $51.43\nUnlimited Plus $90",
+  )
+  expect told.title == "Plan changed to Unlimited Plus"
+  expect told.explanation
+    == "It went from Unlimited Start at $70.00 a month to Unlimited Plus at "
+      + "$90.00 a month on Feb 20, which is $20.00 more each month. Partial months make this bill's "
+      + "difference $11.43 more than that, just this once."
+}
+
+test "a discount is worth asking about unless it ended on schedule" {
+  for on_time in ["Promo 12 of 12 -$5", "Promo ends Mar 7 -$5"] {
+    expect story(on_time, "").title == "Promo ended" and not story(on_time, "").is_worth_asking
+  }
+
+  expect story("Promo 9 of 12 -$5", "").explanation
+    == "It took off $5.00 a month. It had 3 credits still to come, worth $15.00."
+  expect story("Promo ends Jun 7 -$5", "").question
+    == "Promo of $5.00 a month is gone from Ana's phone. It was meant to run until Jun 7, 2026. "
+      + "Please restore it, and credit this month."
+  expect story("Promo -$5", "").title == "Promo ended" and story("Promo -$5", "").is_worth_asking
+}
+
+test "a discount that gets smaller has shrunk, and a charge that's doubled says so" {
+  expect story("Promo -$10", "Promo -$5").title == "Promo shrank"
+  expect story("Cloud $5", "Cloud $5\nCloud $5").explanation
+    == "It went from $5.00 to $10.00 a month. It's now on the bill 2 times."
+}
+
+test "a phone that's paid off is told from payments that just stopped" {
+  expect story("Pixel 36 of 36 $20", "").title == "Pixel is finished"
+  expect story("Pixel 30 of 36 $20", "").is_worth_asking
+}
+
+test "last month's credit makes this bill higher by not repeating" {
+  expect story("Courtesy credit -$20", "").explanation
+    == "Last month's bill had this credit of $20.00, and this one doesn't."
+}
