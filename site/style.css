@@ -21,9 +21,17 @@ html, body { background: var(--desk); }
 h1, h2, h3 { margin: 0; font-family: var(--font-heading); font-weight: 600; letter-spacing: -0.01em; }
 
 .masthead, main { width: min(68rem, 100% - 2rem); margin-inline: auto; }
-.masthead { display: flex; justify-content: space-between; align-items: center; min-height: 3.5rem; }
+.masthead { display: flex; flex-wrap: wrap; align-items: center; gap: 0.3rem 2rem; padding-top: 0.7rem; }
+.masthead [role="tablist"] { margin-inline-start: auto; }
 .brand { display: flex; align-items: center; gap: 0.5rem; font: 600 1.1rem var(--font-heading); }
 .screen { display: grid; grid-template-columns: minmax(0, 1fr); gap: 1.75rem; padding-block: 1.75rem 4rem; }
+
+.screen:focus { outline: 0; }
+.onward { display: grid; justify-items: center; gap: 0.6rem; }
+.onward .primary { min-height: 2.9rem; padding-inline: 1.6rem; font-size: 1.05rem; }
+
+.rise { color: var(--rise); }
+.fall { color: var(--fall); }
 
 .sheet { --background: var(--sheet); border-radius: var(--radius); background: var(--sheet); }
 
@@ -33,4 +41,9 @@ h1, h2, h3 { margin: 0; font-family: var(--font-heading); font-weight: 600; lett
   border-radius: var(--radius) var(--radius) 0 0;
   background: var(--sheet);
   mask: conic-gradient(from -45deg at bottom, #0000, #000 1deg 89deg, #0000 90deg) 50% / 14px 100%;
+}
+
+@media (max-width: 860px) {
+  .masthead { justify-content: space-between; column-gap: 0; }
+  .masthead [role="tablist"] { order: 1; width: 100%; justify-content: space-between; gap: 0; }
 }

@@ -1,17 +1,73 @@
 import icons { Icon }
+import widgets/tabs
 import widgets/toasts
+import ./views/changes { ChangesScreen }
 import ./views/paste { PasteScreen }
 import ./work
 
+table Screen | title: Str {
+  bills      | "Bills"
+  changes    | "What changed"
+}
+
+// Someone who comes back to bills that they've already pasted wants the explanation.
+var chosen = if work.comparison is none { Screen.bills } else { Screen.changes }
+live screen = if work.comparison is none { Screen.bills } else { @chosen }
+
+// Once the bills are cleared, typing new ones mustn't jump to the screen that was open before.
+task return_to_bills {
+  run while work.comparison is none
+
+  @chosen = :bills
+}
+
+// The button that leads to a screen goes away with the old one, so the focus is moved on.
+action go_to(screen: Screen) {
+  restart if running
+
+  @chosen = screen
+  await next_draw()
+  Window.focus("screen")
+  Window.scroll_into_view("top")
+}
+
 view Page() {
-  <header class="masthead">
-    <span class="brand"><Icon name={icons.receipt_text}/>"Why This Bill Is Higher"</span>
-    if not work.is_blank {
-      <button class="ghost small" on.click={work.start_over()}>
-        <Icon name={icons.rotate_ccw}/>"Start over"
-      </button>
-    }
-  </header>
-  <main><div class="screen"><PasteScreen/></div></main>
+  <Masthead/>
+  <main>
+    <tabs.Panel id="screens">
+      <div id="screen" class="screen" tabindex="-1">
+        if work.comparison is some(comparison) and @screen != :bills {
+          <ChangesScreen comparison={comparison}/>
+        } else {
+          <PasteScreen on.explain={go_to(:changes)}/>
+        }
+      </div>
+    </tabs.Panel>
+  </main>
   <toasts.ToastList/>
+}
+
+view Masthead() {
+  live locked = if work.comparison is none {
+    List.filled_by(Screen.all.size - 1, at => at + 1)
+  } else {
+    []
+  }
+
+  <header id="top" class="masthead">
+    <span class="brand"><Icon name={icons.receipt_text}/>"Why This Bill Is Higher"</span>
+    <tabs.Tabs
+      id="screens"
+      aria-label="Screens"
+      items={Screen.all}
+      selected={@screen}
+      disabled={@locked}
+      on.select={@chosen = value}
+    >
+      view label(screen) { {screen.title} }
+    </tabs.Tabs>
+    <button class="ghost small" disabled={work.is_blank} on.click={work.start_over()}>
+      <Icon name={icons.rotate_ccw}/>"Start over"
+    </button>
+  </header>
 }

@@ -5,11 +5,13 @@ import storage
 import time
 import widgets/toasts
 import ./bill { Kind }
+import ./comparison { Comparison, compare }
+import ./marks { Mark, Marks }
 import ./examples { Example }
 import ./people { People }
 import ./reading/both { Line, Pasted, ReadBill, Side, read_bills }
 
-data Work { earlier: Pasted = Pasted {}, later: Pasted = Pasted {} }
+data Work { earlier: Pasted = Pasted {}, later: Pasted = Pasted {}, marks: Marks = Map() }
 Work is Json
 
 fn Work.side(self, side: Side) -> edit Pasted {
@@ -26,6 +28,18 @@ live later = @saved.value.later
 pub live reading = read_bills(@earlier, @later, @today)
 pub live people = People { owners: @reading.owners }
 pub live is_blank = @earlier.text.is_blank() and @later.text.is_blank()
+
+pub live marks = @saved.value.marks
+pub live is_pasted_twice = not @is_blank and @earlier.text.trim() == @later.text.trim()
+
+live has_both_bills =
+  not (@reading.earlier.bill.charges.is_empty() or @reading.later.bill.charges.is_empty())
+
+pub live comparison: Comparison? = if @has_both_bills and not @is_pasted_twice {
+  compare(@reading.earlier.bill, @reading.later.bill)
+} else {
+  none
+}
 
 pub fn text_of(side: Side) -> Text {
   if side == :earlier { @earlier.text } else { @later.text }
@@ -45,6 +59,13 @@ pub fn correct(side: Side, line: Line, kind: Kind) {
     } else {
       corrections[line.key] = kind
     }
+  })
+}
+
+// Choosing the mark that a change already has takes it off.
+pub fn toggle_mark(id: Str, mark: Mark) {
+  @saved.change(work => {
+    if work.marks.get(id) == mark { _ = work.marks.swap_remove(id) } else { work.marks[id] = mark }
   })
 }
 

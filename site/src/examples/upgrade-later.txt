@@ -30,4 +30,4 @@ Loyalty discount                -$10.00
 AutoPay discount                 -$5.00
 Taxes and fees                    $4.12
 
-Total due                       $377.96
+Total due                       $372.96

@@ -39,6 +39,14 @@ pub view PasteScreen(on.explain) {
   <div class="bills">
     for side in Side.all { <BillPane side={side}/> }
   </div>
+  <div class="onward">
+    <button class="primary" disabled={work.comparison is none} on.click={on.explain()}>
+      "Explain the difference"<Icon name={icons.arrow_right}/>
+    </button>
+    if work.is_pasted_twice {
+      <p class="warning" role="status">"That's the same bill twice. Paste the other month's."</p>
+    }
+  </div>
 }
 
 const placeholder = """

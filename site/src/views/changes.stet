@@ -1,0 +1,144 @@
+// The explanation, and a card for each change on which the family marks it.
+import icons { Icon }
+import ../changes { Change }
+import ../comparison { Comparison }
+import ../forecast { Outlook, likely_total }
+import ../marks { Mark, marked, remainder_id }
+import ../money { Cents, dollars, signed }
+import ../story { tell }
+import ../summary { explanation, gaps, headline }
+import ../work
+
+pub view ChangesScreen(comparison: Comparison) {
+  <div class="overview">
+    <div class="verdict">
+      <h1>{headline(comparison.difference())}</h1>
+      <p class="explanation">{explanation(comparison)}</p>
+      <dl class="totals">
+        <div class="paper"><dt>"Last month"</dt><dd>{dollars(comparison.earlier.total)}</dd></div>
+        <div class="paper"><dt>"This month"</dt><dd>{dollars(comparison.later.total)}</dd></div>
+        <div class="paper likely">
+          <dt>"Next, likely"</dt><dd>{dollars(likely_total(comparison.later))}</dd>
+        </div>
+      </dl>
+    </div>
+  </div>
+  if not comparison.changes.is_empty() or comparison.remainder != 0 {
+    <section class="changes">
+      <header><h2>"Did you expect each of these?"</h2><Progress comparison={comparison}/></header>
+      for change in comparison.changes key change.pair.key { <ChangeCard change={change}/> }
+      if comparison.remainder != 0 { <RemainderCard comparison={comparison}/> }
+    </section>
+  }
+}
+
+view Progress(comparison: Comparison) {
+  left = marked(comparison, work.marks, none).size
+
+  <p class="progress" role="status">
+    for mark in Mark.all {
+      amount = marked(comparison, work.marks, mark).sum(part => part.amount)
+      <span class={mark.name}>"{mark.title} " <b>{signed(amount)}</b></span>
+    }
+    <span>
+      if left == 0 { "All marked" } else { "{left} to mark" }
+    </span>
+  </p>
+}
+
+view ChangeCard(change: Change) {
+  live story = tell(change, work.people)
+  live owner = if change.event is :taxes | :balance {
+    "Whole account"
+  } else {
+    work.people.name(change.subject().phone)
+  }
+
+  <Card
+    id={change.id()}
+    owner={@owner}
+    title={@story.title}
+    amount={change.amount()}
+    is_worth_asking={@story.is_worth_asking}
+  >
+    <p>{@story.explanation}</p>
+    if change.pair.before.size > 1 or change.pair.after.size > 1 {
+      <details>
+        <summary>"See the {change.pair.both_sides().size} lines behind this"</summary>
+        <div class="pieces">
+          <Pieces title="Last month" outlooks={change.pair.before}/>
+          <Pieces title="This month" outlooks={change.pair.after}/>
+        </div>
+      </details>
+    }
+  </Card>
+}
+
+view Pieces(title: Str, outlooks: [Outlook]) {
+  <div>
+    <h4>{title}</h4>
+    if outlooks.is_empty() { <p class="muted">"Nothing"</p> }
+    <ul>
+      for index, outlook in outlooks key index {
+        charge = outlook.charge
+        detail = if charge.kind != :tax and charge.days is some(span) {
+          span.text()
+        } else {
+          work.people.name(charge.phone)
+        }
+        <li>
+          <span>"{charge.label} " <small>{detail}</small></span> <span>
+            {dollars(charge.amount)}
+          </span>
+        </li>
+      }
+    </ul>
+  </div>
+}
+
+view RemainderCard(comparison: Comparison) {
+  <Card
+    id={remainder_id(comparison)}
+    owner="Whole account"
+    title="Not explained by any line"
+    amount={comparison.remainder}
+    is_worth_asking={comparison.remainder > 0}
+  >
+    <p>
+      "{gaps(comparison)} A line may be missing from what you pasted, or may have been "
+      "misread. You can check that under Bills."
+    </p>
+  </Card>
+}
+
+view Card(id: Str, owner: Str, title: Str, amount: Cents, is_worth_asking: Bool, children: view()) {
+  live mark = work.marks.get(id)
+
+  <article
+    class="change sheet"
+    class.expected={@mark == Mark.expected}
+    class.questionable={@mark == Mark.questionable}
+  >
+    <div class="words">
+      <div class="heading">
+        <h3>{title}</h3>
+        <span class="owner">{owner}</span>
+        if is_worth_asking { <span class="badge warning">"Worth asking about"</span> }
+      </div>
+      children()
+    </div>
+    <b class="amount" class.rise={amount > 0} class.fall={amount < 0}>{signed(amount)}</b>
+    <div class="marks">
+      for choice in Mark.all {
+        <button
+          class="small mark-{choice.name}"
+          aria-label="{choice.title}: {title}, {owner}"
+          aria-pressed={@mark == choice}
+          on.click={work.toggle_mark(id, choice)}
+        >
+          <Icon name={if choice == :expected { icons.check } else { icons.flag }}/>{choice.title}
+        </button>
+      }
+    </div>
+  </article>
+}
