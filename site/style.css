@@ -40,7 +40,7 @@ h1, h2, h3 { margin: 0; font-family: var(--font-heading); font-weight: 600; lett
   padding-bottom: 8px;
   border-radius: var(--radius) var(--radius) 0 0;
   background: var(--sheet);
-  mask: conic-gradient(from -45deg at bottom, #0000, #000 1deg 89deg, #0000 90deg) 50% / 14px 100%;
+  mask: conic-gradient(from -45deg at bottom, #0000, #000 1deg 89deg, #0000 90deg) 50% 0 / 14px calc(100% + 1px) repeat-x;
 }
 
 @media (max-width: 860px) {

@@ -23,7 +23,7 @@ test "a misread line can be corrected, and stays so after a reload" {
   tab = open_tab("/")
   tab.type("This month's bill", "Unlimited $50\nBrought over $50\nTotal due $50")
   tab.click("Check how this month's bill was read")
-  tab.type("This month's bill: Brought over, Whole account", "not_a_charge")
+  tab.type("This month's bill: Brought over, Account", "not_a_charge")
   tab.reload()
   expect tab.texts(css(".tally")) == ["Found 1 charge, matching the total of $50.00."]
 }

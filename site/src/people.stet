@@ -5,7 +5,7 @@ pub data People { owners: Map<Text, Text> = Map() }
 
 // The owner's name, unless the bill gives none or gives it to several phones.
 pub fn People.name(self, phone: Str) -> Text {
-  if phone == whole_account { return "Whole account" }
+  if phone == whole_account { return "Account" }
   owner = @owners.get(phone) else return phone
   if @owners.count((_, other) => other == owner) > 1 { @name_and_number(phone) } else { owner }
 }
@@ -22,6 +22,6 @@ pub fn People.phone_of(self, phone: Str) -> Text {
 
 test "a phone goes by its owner where that's enough" {
   people = People { owners: Map.of([("1", "Ana"), ("2", "Bo"), ("3", "Bo")], it => it) }
-  expect ["1", "2", "4", ""].map(it => people.name(it)) == ["Ana", "Bo, 2", "4", "Whole account"]
+  expect ["1", "2", "4", ""].map(it => people.name(it)) == ["Ana", "Bo, 2", "4", "Account"]
   expect ["1", "2", ""].map(it => people.phone_of(it)) == ["Ana's phone", "2", "the account"]
 }

@@ -1,5 +1,5 @@
 // Puts a change into plain words, for the family and for the carrier.
-import ./bill { Charge }
+import ./bill { Charge, whole_account }
 import ./changes { Change, rate }
 import ./days { day_and_year_text, day_text }
 import ./forecast { Outlook }
@@ -33,6 +33,13 @@ pub fn tell(change: Change, people: People) -> Story {
   }
 }
 
+// Whose change it is. The taxes of every phone make one change.
+pub fn owner_of(change: Change, people: People) -> Text {
+  people.name(
+    if change.event is :taxes | :balance { whole_account } else { change.subject().phone }
+  )
+}
+
 // A label without the note that may follow it, as in "Unlimited Plus (partial month)".
 pub fn short_label(charge: Charge) -> Text {
   short = charge.label.cut_text(" (").0
@@ -55,7 +62,8 @@ fn more_or_less(amount: Int) -> Text {
 fn partial_note(change: Change) -> Text {
   passing = change.passing()
   if passing == 0 { return "" }
-  " Partial months make this bill's difference {more_or_less(passing)} than that, just this once."
+  effect = if passing > 0 { "add {unsigned(passing)} to" } else { "take {unsigned(passing)} off" }
+  " Just this once, partial months {effect} the difference."
 }
 
 fn plan_change(change: Change, place: Str) -> Story {

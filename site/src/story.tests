@@ -22,8 +22,8 @@ test "a plan change gives both prices, its day, and the part that won't repeat" 
   expect told.title == "Plan changed to Unlimited Plus"
   expect told.explanation
     == "It went from Unlimited Start at $70.00 a month to Unlimited Plus at "
-      + "$90.00 a month on Feb 20, which is $20.00 more each month. Partial months make this bill's "
-      + "difference $11.43 more than that, just this once."
+      + "$90.00 a month on Feb 20, which is $20.00 more each month. Just this once, partial months add "
+      + "$11.43 to the difference."
 }
 
 test "a discount is worth asking about unless it ended on schedule" {

@@ -39,7 +39,7 @@
 .mark-expected[aria-pressed="true"] { border-color: var(--fall); background: var(--fall); color: var(--sheet); }
 .mark-questionable[aria-pressed="true"] { border-color: var(--rise); background: var(--rise); color: var(--sheet); }
 
-details { padding: 0; border: 0; font-size: 0.9rem; }
+details { margin: 0; padding: 0; border: 0; font-size: 0.9rem; }
 summary { justify-content: start; gap: 0.5rem; min-height: 0; padding: 0.2rem 0; color: var(--primary-text); }
 summary::after { margin-inline-start: 0; }
 .pieces { display: grid; grid-template-columns: repeat(auto-fit, minmax(15rem, 1fr)); gap: 0.6rem 2rem; }

@@ -3,13 +3,16 @@ import icons { Icon }
 import ../changes { Change }
 import ../comparison { Comparison }
 import ../forecast { Outlook, likely_total }
-import ../marks { Mark, marked, remainder_id }
+import ../marks { Mark, marked, parts_of, remainder_id }
 import ../money { Cents, dollars, signed }
-import ../story { tell }
+import ../story { owner_of, tell }
 import ../summary { explanation, gaps, headline }
 import ../work
+import ./waterfall { Waterfall }
 
 pub view ChangesScreen(comparison: Comparison) {
+  live has_changes = not parts_of(comparison).is_empty()
+
   <div class="overview">
     <div class="verdict">
       <h1>{headline(comparison.difference())}</h1>
@@ -22,8 +25,9 @@ pub view ChangesScreen(comparison: Comparison) {
         </div>
       </dl>
     </div>
+    if @has_changes { <Waterfall comparison={comparison}/> }
   </div>
-  if not comparison.changes.is_empty() or comparison.remainder != 0 {
+  if @has_changes {
     <section class="changes">
       <header><h2>"Did you expect each of these?"</h2><Progress comparison={comparison}/></header>
       for change in comparison.changes key change.pair.key { <ChangeCard change={change}/> }
@@ -48,15 +52,10 @@ view Progress(comparison: Comparison) {
 
 view ChangeCard(change: Change) {
   live story = tell(change, work.people)
-  live owner = if change.event is :taxes | :balance {
-    "Whole account"
-  } else {
-    work.people.name(change.subject().phone)
-  }
 
   <Card
     id={change.id()}
-    owner={@owner}
+    owner={owner_of(change, work.people)}
     title={@story.title}
     amount={change.amount()}
     is_worth_asking={@story.is_worth_asking}
@@ -99,7 +98,7 @@ view Pieces(title: Str, outlooks: [Outlook]) {
 view RemainderCard(comparison: Comparison) {
   <Card
     id={remainder_id(comparison)}
-    owner="Whole account"
+    owner="Account"
     title="Not explained by any line"
     amount={comparison.remainder}
     is_worth_asking={comparison.remainder > 0}
@@ -116,6 +115,7 @@ view Card(id: Str, owner: Str, title: Str, amount: Cents, is_worth_asking: Bool,
 
   <article
     class="change sheet"
+    tabindex="-1"
     class.expected={@mark == Mark.expected}
     class.questionable={@mark == Mark.questionable}
   >

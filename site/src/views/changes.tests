@@ -22,7 +22,7 @@ test "the first example is explained to the cent" {
     "Dana: Trade-in credit stopped early +$16.67",
     "Zoe: Welcome promo ended +$15.00",
     "Theo: Unfamiliar line: PRM SVC 8841 +$9.99",
-    "Whole account: Taxes and surcharges rose +$2.38",
+    "Account: Taxes and surcharges rose +$2.38",
     "Marcus: Mobile Protect costs more +$2.00",
     "Theo: Loyalty discount moved $0.00",
   ]
@@ -33,14 +33,14 @@ test "the second example ends with what no line explains" {
   expect tab.texts(css(".totals dd")) == ["$126.40", "$234.22", "$204.65"]
   expect cards(tab) == [
     "Nani: Activation fee +$35.00",
-    "Whole account: Balance carried over +$26.40",
+    "Account: Balance carried over +$26.40",
     "Nani: New plan: Essentials +$25.00",
     "Priya: Plan changed to Unlimited Max +$16.67",
-    "Whole account: Late fee +$7.00",
-    "Whole account: Taxes and surcharges rose +$6.24",
+    "Account: Late fee +$7.00",
+    "Account: Taxes and surcharges rose +$6.24",
     "Priya: Device protection 360 has a new name $0.00",
     "Sam: Music streaming is no longer billed −$10.99",
-    "Whole account: Not explained by any line +$2.50",
+    "Account: Not explained by any line +$2.50",
   ]
 }
 
@@ -58,7 +58,7 @@ test "marks are added up, can be changed or taken off, and outlast a reload" {
 
 test "a mark doesn't pass to a different amount when the bill is edited" {
   tab = explain("Cloud $5", "Cloud $6")
-  tab.click("Expected: Cloud costs more, Whole account")
+  tab.click("Expected: Cloud costs more, Account")
   expect tab.is_visible("All marked")
   tab.click("Bills")
   tab.type("This month's bill", "Cloud $60")

@@ -1,0 +1,59 @@
+// Lays the changes end to end, so that the last one stops at the difference between the bills.
+import ./comparison { Comparison }
+import ./marks { remainder_id }
+import ./money { Cents }
+import ./people { People }
+import ./story { owner_of, tell }
+
+pub data Step {
+  key id: Text,
+  title: Text,
+  owner: Text,
+  start: Cents = 0,
+  amount: Cents,
+  // How much of the amount comes every month. It's drawn solid, and the rest is drawn striped.
+  lasting: Cents = 0,
+}
+
+pub fn Step.end(self) -> Cents { @start + @amount }
+
+pub fn steps_of(comparison: Comparison, people: People) -> List<Step> {
+  var steps = comparison.changes.map(change => {
+    amount = change.amount()
+    lasting = change.lasting().clamp(min(0, amount), max(0, amount))
+    Step {
+      id: change.id(),
+      title: tell(change, people).title,
+      owner: owner_of(change, people),
+      amount,
+      lasting,
+    }
+  })
+
+  if comparison.remainder != 0 {
+    steps.push(Step {
+      id: remainder_id(comparison),
+      title: "Not explained by any line",
+      owner: "",
+      amount: comparison.remainder,
+    })
+  }
+
+  for at in 1..steps.size { steps[at].start = steps[at - 1].end() }
+  steps
+}
+
+// The range that the chart has to show, which always includes zero.
+pub data Scale { low: Cents, high: Cents } where low < high
+
+pub fn scale_for(steps: [Step]) -> Scale {
+  ends = steps.map(step => step.end())
+  low = min(0, ends.min() else 0)
+  Scale { low, high: max(low + 1, max(0, ends.max() else 0)) }
+}
+
+// A bar's left edge and its width, as percentages of the chart.
+pub fn Scale.bar(self, from: Cents, to: Cents) -> (F64, F64) {
+  percent_per_cent = 100.0 / F64(@high - @low)
+  (F64(min(from, to) - @low) * percent_per_cent, F64((to - from).abs()) * percent_per_cent)
+}
