@@ -41,8 +41,9 @@ pub fn Span.has(self, day: Day) -> Bool { @first <= day <= @last }
 
 pub fn Span.contains(self, other: Span) -> Bool { @first <= other.first and other.last <= @last }
 
-pub fn Span.days_shared_with(self, other: Span) -> Int {
-  max(0, min(@last, other.last) - max(@first, other.first) + 1)
+pub fn Span.shared_with(self, other: Span) -> Span? {
+  (first, last) = (max(@first, other.first), min(@last, other.last))
+  if first <= last { Span { first, last } } else { none }
 }
 
 pub fn Span.is_month_long(self) -> Bool { 28 <= @length() <= 32 }

@@ -14,6 +14,6 @@ test "a billing month ends the day before its date comes round again" {
 
 test "spans that only touch share no days" {
   march = span(on(3, 1), on(3, 31))
-  expect march.days_shared_with(span(on(4, 1), on(4, 9))) == 0
-  expect march.days_shared_with(span(on(3, 31), on(4, 9))) == 1
+  expect march.shared_with(span(on(4, 1), on(4, 9))) is none
+  expect march.shared_with(span(on(3, 31), on(4, 9))) == span(on(3, 31), on(3, 31))
 }

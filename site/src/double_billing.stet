@@ -204,7 +204,7 @@ pub fn is_short_credit(credit: Charge, charges: [Charge]) -> Bool {
   is_plan_credit(credit) and not plans.is_empty() and not plans.any(plan => matches(credit, plan))
 }
 
-fn days_in(charge: Charge, span: Span) -> Int { charge.days?.days_shared_with(span) else 0 }
+fn days_in(charge: Charge, span: Span) -> Int { charge.days?.shared_with(span)?.length() else 0 }
 
 // Counts the days on which a charge stands beside a plan that the family would keep instead.
 fn surplus_days(plans: [Charge], index: Int, span: Span) -> Int {

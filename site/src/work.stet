@@ -7,6 +7,7 @@ import widgets/toasts
 import ./bill { Kind }
 import ./comparison { Comparison, compare }
 import ./marks { Mark, Marks }
+import ./double_billing { overlaps }
 import ./examples { Example }
 import ./people { People }
 import ./reading/both { Line, Pasted, ReadBill, Side, read_bills }
@@ -41,6 +42,8 @@ pub live comparison: Comparison? = if @has_both_bills and not @is_pasted_twice {
   none
 }
 
+pub live doubled = overlaps(@comparison?.charges() else [])
+
 pub fn text_of(side: Side) -> Text {
   if side == :earlier { @earlier.text } else { @later.text }
 }
@@ -67,6 +70,10 @@ pub fn toggle_mark(id: Str, mark: Mark) {
   @saved.change(work => {
     if work.marks.get(id) == mark { _ = work.marks.swap_remove(id) } else { work.marks[id] = mark }
   })
+}
+
+pub fn swap() {
+  @saved.change(work => (work.earlier, work.later) = (work.later, work.earlier))
 }
 
 pub fn open_example(example: Example) {

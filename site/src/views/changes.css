@@ -1,3 +1,16 @@
+.caution {
+  display: flex;
+  flex-wrap: wrap;
+  justify-content: space-between;
+  align-items: center;
+  gap: 0.5rem 1rem;
+  margin-bottom: -1rem;
+  padding: 0.7rem 1rem;
+  border-radius: var(--radius);
+  background: var(--doubt-wash);
+}
+
+.caution + .overview { margin-top: 1rem; }
 .overview { display: grid; grid-template-columns: minmax(0, 5fr) minmax(0, 6fr); gap: 2.5rem; align-items: start; }
 .verdict { display: grid; gap: 1.1rem; }
 .verdict h1 { font-size: clamp(2rem, 4.4vw, 3rem); line-height: 1.08; }

@@ -8,11 +8,14 @@ import ../money { Cents, dollars, signed }
 import ../story { owner_of, tell }
 import ../summary { explanation, gaps, headline }
 import ../work
+import ../cautions { are_swapped, cautions }
+import ./plan_days { OverlapAlert, Timeline }
 import ./waterfall { Waterfall }
 
 pub view ChangesScreen(comparison: Comparison) {
   live has_changes = not parts_of(comparison).is_empty()
 
+  <Cautions comparison={comparison}/>
   <div class="overview">
     <div class="verdict">
       <h1>{headline(comparison.difference())}</h1>
@@ -27,12 +30,30 @@ pub view ChangesScreen(comparison: Comparison) {
     </div>
     if @has_changes { <Waterfall comparison={comparison}/> }
   </div>
+  for overlap in work.doubled key "{overlap.phone}|{overlap.days.first}" {
+    <OverlapAlert overlap={overlap} comparison={comparison}/>
+  }
   if @has_changes {
     <section class="changes">
       <header><h2>"Did you expect each of these?"</h2><Progress comparison={comparison}/></header>
-      for change in comparison.changes key change.pair.key { <ChangeCard change={change}/> }
+      for change in comparison.changes key change.pair.key {
+        <ChangeCard change={change} comparison={comparison}/>
+      }
       if comparison.remainder != 0 { <RemainderCard comparison={comparison}/> }
     </section>
+  }
+}
+
+view Cautions(comparison: Comparison) {
+  if are_swapped(comparison) {
+    <p class="caution">
+      "These look the wrong way round, since “this month's” bill is the older one."
+      <button class="small" on.click={work.swap()}>"Swap them"</button>
+    </p>
+  }
+  for index, caution in cautions(comparison, work.people, work.reading.are_dates_assumed)
+      key index {
+    <p class="caution">{caution}</p>
   }
 }
 
@@ -50,7 +71,10 @@ view Progress(comparison: Comparison) {
   </p>
 }
 
-view ChangeCard(change: Change) {
+view ChangeCard(change: Change, comparison: Comparison) {
+  live phone = change.subject().phone
+  live is_plan = change.subject().kind == :plan
+  live is_doubled = @is_plan and work.doubled.any(overlap => overlap.phone == @phone)
   live story = tell(change, work.people)
 
   <Card
@@ -58,10 +82,14 @@ view ChangeCard(change: Change) {
     owner={owner_of(change, work.people)}
     title={@story.title}
     amount={change.amount()}
-    is_worth_asking={@story.is_worth_asking}
+    is_worth_asking={@story.is_worth_asking or @is_doubled}
   >
     <p>{@story.explanation}</p>
-    if change.pair.before.size > 1 or change.pair.after.size > 1 {
+    if @is_doubled {
+      <p class="rise">"Some of this phone's days were billed twice, as shown above."</p>
+    } else if @is_plan and change.passing() != 0 {
+      <Timeline phone={@phone} comparison={comparison}/>
+    } else if change.pair.before.size > 1 or change.pair.after.size > 1 {
       <details>
         <summary>"See the {change.pair.both_sides().size} lines behind this"</summary>
         <div class="pieces">

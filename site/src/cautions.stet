@@ -1,0 +1,78 @@
+// Words for the days that were billed twice, and for anything that keeps them from being checked.
+import ./comparison { Comparison }
+import ./days { day_text }
+import ./double_billing { Overlap, is_plan_charge, is_plan_credit, is_short_credit }
+import ./bill { Charge }
+import ./money { unsigned }
+import ./people { People }
+import ./story { short_label }
+
+pub fn overlap_title(overlap: Overlap, people: People) -> Text {
+  "{overlap.days.length().with_noun("day", "days")} billed under two plans on {people.phone_of(overlap.phone)}"
+}
+
+pub fn overlap_facts(overlap: Overlap, charges: [Charge]) -> Text {
+  evidence = overlap.evidence(charges)
+  plans = evidence.filter(is_plan_charge)
+  billed = if plans.all(plan => plan.name == plans[0].name) {
+    "{short_label(plans[0])} was billed more than once"
+  } else {
+    "{distinct_labels(plans).join(" and ")} were each billed"
+  }
+
+  credit = if evidence.any(charge => is_short_credit(charge, evidence)) {
+    "and the credit for those days is too small"
+  } else {
+    "with no matching credit"
+  }
+
+  "{billed} for {overlap.days.text()}, {credit}."
+}
+
+fn distinct_labels(plans: [Charge]) -> List<Text> {
+  Map.of(plans, plan => (plan.name, short_label(plan))).values()
+}
+
+pub fn are_swapped(comparison: Comparison) -> Bool {
+  comparison.later.month.last <= comparison.earlier.month.first
+}
+
+pub fn cautions(comparison: Comparison, people: People, are_dates_assumed: Bool) -> List<Text> {
+  var found = List<Text>()
+  if are_dates_assumed {
+    found.push(
+      "Neither bill gives its dates, so the dates here are a guess. To check which days "
+        + "were billed, add a line such as “Billing period Nov 8 - Dec 7”."
+    )
+  }
+
+  if mismatch_of_months(comparison) is some(caution) { found.push(caution) }
+  for charge in comparison.charges() {
+    if not is_plan_charge(charge) or charge.days is not none { continue }
+    has_credit =
+      comparison.charges().any(other => is_plan_credit(other) and other.phone == charge.phone)
+    found.push(
+      "{short_label(charge)} ({unsigned(charge.amount)}) on {people.phone_of(charge.phone)} has no dates, so its days may "
+        + "also have been billed under another plan. "
+        + if has_credit {
+          "Add its dates to check."
+        } else {
+          "There's no credit for an old plan. Add its dates to check."
+        }
+    )
+  }
+
+  found
+}
+
+fn mismatch_of_months(comparison: Comparison) -> Text? {
+  (earlier, later) = (comparison.earlier.month, comparison.later.month)
+  if are_swapped(comparison) { return none }
+  if earlier == later {
+    return "Both bills are for {later.text()}. Check that one is last month's."
+  }
+
+  if later.first - earlier.last < 20 { return none }
+
+  "Nothing here covers {day_text(earlier.last + 1)} – {day_text(later.first - 1)}, so a bill may be missing in between."
+}
