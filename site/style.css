@@ -10,6 +10,7 @@
   /* Bills lie on a desk. Money that's added is red, money that's saved is green, and doubt is amber. */
   --desk: light-dark(#f4efe6, #171513);
   --sheet: light-dark(#fffefb, #242120);
+  --background: var(--sheet);
   --rise: light-dark(#b93a1e, #ff9175);
   --rise-wash: light-dark(#fdeee8, #3a231d);
   --fall: light-dark(#1d7248, #6fd3a0);
@@ -26,6 +27,9 @@ h1, h2, h3 { margin: 0; font-family: var(--font-heading); font-weight: 600; lett
 .brand { display: flex; align-items: center; gap: 0.5rem; font: 600 1.1rem var(--font-heading); }
 .screen { display: grid; grid-template-columns: minmax(0, 1fr); gap: 1.75rem; padding-block: 1.75rem 4rem; }
 
+.title { display: flex; flex-wrap: wrap; justify-content: space-between; align-items: end; gap: 0.8rem 2rem; }
+.title h1 { font-size: clamp(1.9rem, 4vw, 2.6rem); line-height: 1.1; }
+.title hgroup p { margin-top: 0.5rem; font-size: 1.05rem; }
 .screen:focus { outline: 0; }
 .onward { display: grid; justify-items: center; gap: 0.6rem; }
 .onward .primary { min-height: 2.9rem; padding-inline: 1.6rem; font-size: 1.05rem; }
@@ -33,7 +37,7 @@ h1, h2, h3 { margin: 0; font-family: var(--font-heading); font-weight: 600; lett
 .rise { color: var(--rise); }
 .fall { color: var(--fall); }
 
-.sheet { --background: var(--sheet); border-radius: var(--radius); background: var(--sheet); }
+.sheet { border-radius: var(--radius); background: var(--sheet); }
 
 /* A sheet with a torn lower edge, like a till receipt. */
 .paper {

@@ -3,11 +3,13 @@ import widgets/tabs
 import widgets/toasts
 import ./views/changes { ChangesScreen }
 import ./views/paste { PasteScreen }
+import ./views/ledger { LedgerScreen }
 import ./work
 
 table Screen | title: Str {
   bills      | "Bills"
   changes    | "What changed"
+  ledger     | "Side by side"
 }
 
 // Someone who comes back to bills that they've already pasted wants the explanation.
@@ -37,7 +39,10 @@ view Page() {
     <tabs.Panel id="screens">
       <div id="screen" class="screen" tabindex="-1">
         if work.comparison is some(comparison) and @screen != :bills {
-          <ChangesScreen comparison={comparison}/>
+          match @screen {
+            :bills | :changes => <ChangesScreen comparison={comparison}/>
+            :ledger => <LedgerScreen comparison={comparison}/>
+          }
         } else {
           <PasteScreen on.explain={go_to(:changes)}/>
         }
