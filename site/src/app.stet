@@ -4,12 +4,14 @@ import widgets/toasts
 import ./views/changes { ChangesScreen }
 import ./views/paste { PasteScreen }
 import ./views/ledger { LedgerScreen }
+import ./views/next_bill { NextBillScreen }
 import ./work
 
 table Screen | title: Str {
   bills      | "Bills"
   changes    | "What changed"
   ledger     | "Side by side"
+  next_bill  | "Next bill"
 }
 
 // Someone who comes back to bills that they've already pasted wants the explanation.
@@ -42,6 +44,7 @@ view Page() {
           match @screen {
             :bills | :changes => <ChangesScreen comparison={comparison}/>
             :ledger => <LedgerScreen comparison={comparison}/>
+            :next_bill => <NextBillScreen comparison={comparison}/>
           }
         } else {
           <PasteScreen on.explain={go_to(:changes)}/>

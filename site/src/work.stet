@@ -4,7 +4,7 @@ import locale
 import storage
 import time
 import widgets/toasts
-import ./bill { Kind }
+import ./bill { Charge, Kind }
 import ./comparison { Comparison, compare }
 import ./marks { Mark, Marks }
 import ./double_billing { overlaps }
@@ -63,6 +63,12 @@ pub fn correct(side: Side, line: Line, kind: Kind) {
       corrections[line.key] = kind
     }
   })
+}
+
+// Takes one of this month's unclear charges to come every month.
+pub fn count_as_monthly(charge: Charge) {
+  line = @reading.later.lines.first_where(it => it.is_for(charge)) else return
+  correct(:later, line, if charge.amount < 0 { :discount } else { :add_on })
 }
 
 // Choosing the mark that a change already has takes it off.

@@ -21,6 +21,13 @@ pub data Pasted {
 // A row with an amount. Its key outlasts edits to the rest of the bill.
 pub data Line { key: Text, charge: Charge, guess: Kind }
 
+// A bill's charge is its line's, though perhaps with its days and its name filled in.
+pub fn Line.is_for(self, charge: Charge) -> Bool {
+  own = @charge
+  (own.phone, own.label, own.amount, own.kind)
+    == (charge.phone, charge.label, charge.amount, charge.kind)
+}
+
 pub data ReadBill { bill: Bill, lines: List<Line>, has_total: Bool }
 
 pub data Reading {

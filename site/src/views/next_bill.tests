@@ -1,0 +1,67 @@
+import test_tabs { BrowserTab, css }
+import ./visits { explain, open_example, second_example }
+
+with test_tabs
+
+fn entries(tab: BrowserTab, section: Str) -> List<Text> {
+  tab.texts(css("{section} .entry > span")).chunks(2).map(entry => entry.join(" | "))
+}
+
+test "the way to the next bill leaves out all that won't repeat" {
+  tab = open_example()
+  tab.click("Next bill")
+  expect tab.texts(css("h1")) == ["The next bill should be about $255.64."]
+  expect entries(tab, ".bridge") == [
+    "This bill | $372.96",
+    "TravelPass, 3 days Marcus | −$36.00",
+    "Unlimited Start Dana, Nov 20 – Dec 7 | +$27.00",
+    "Unlimited Plus Dana, Nov 20 – Dec 7 | −$39.00",
+    "Unlimited Plus Zoe, Nov 26 – Dec 7 | −$26.00",
+    "Galaxy S24 payment Marcus | −$33.33",
+    "PRM SVC 8841 Theo | −$9.99",
+    "Next bill | $255.64",
+  ]
+  expect tab.texts(css(".period")) == ["Jan 8 – Feb 7"]
+  expect entries(tab, ".receipt").has("iPhone 16 payment, 16 of 36 | $27.78")
+  expect tab.texts(css(".ahead p"))
+    == ["October 2028: iPhone 16 payment ends on Dana's phone, and the bill then drops by $27.78."]
+}
+
+test "partial plans are estimated for a full month, and an expiring discount is gone" {
+  tab = open_example(second_example)
+  tab.click("Next bill")
+  expect entries(tab, ".receipt") == [
+    "Unlimited Max (estimated) | $75.00",
+    "Device protection 360 | $12.00",
+    "Essentials | $50.00",
+    "Essentials (estimated) | $50.00",
+    "Paperless discount | −$5.00",
+    "Regulatory recovery fee | $10.47",
+    "State and local taxes | $12.18",
+    "Likely total | $204.65",
+  ]
+  expect entries(tab, ".bridge").has("The rest of the total | −$2.50")
+}
+
+test "an unclear line enters the forecast only when the family says that it's monthly" {
+  tab = explain("Unlimited $50", "Unlimited $50\nZing $4\nZing $4\nZap -$1")
+  tab.click("Next bill")
+  expect tab.texts(css("h1")) == ["The next bill should be about $50.00."]
+  tab.click("Count it as monthly: Zap, Account")
+  tab.click(css(".entry:nth-of-type(2) button"))
+  expect tab.texts(css("h1")) == ["The next bill should be about $53.00."]
+  tab.click("Count it as monthly: Zing, Account")
+  expect tab.texts(css("h1")) == ["The next bill should be about $57.00."]
+}
+
+test "marks don't move the forecast, but questioned monthly rises give a second figure" {
+  tab = open_example()
+  tab.click("Questionable: Trade-in credit stopped early, Dana")
+  tab.click("Questionable: TravelPass, 3 days, Marcus")
+  tab.click("Expected: Mobile Protect costs more, Marcus")
+  tab.click("Next bill")
+  expect tab.texts(css("h1, .put-back")) == [
+    "The next bill should be about $255.64.",
+    "If the carrier puts back what you've questioned, expect about $238.97.",
+  ]
+}
