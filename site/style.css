@@ -24,6 +24,7 @@ h1, h2, h3 { margin: 0; font-family: var(--font-heading); font-weight: 600; lett
 .masthead, main { width: min(68rem, 100% - 2rem); margin-inline: auto; }
 .masthead { display: flex; flex-wrap: wrap; align-items: center; gap: 0.3rem 2rem; padding-top: 0.7rem; }
 .masthead [role="tablist"] { margin-inline-start: auto; }
+.count { padding: 0 0.4rem; border-radius: 1rem; background: var(--rise); color: var(--sheet); font-size: 0.8rem; font-weight: 700; }
 .brand { display: flex; align-items: center; gap: 0.5rem; font: 600 1.1rem var(--font-heading); }
 .screen { display: grid; grid-template-columns: minmax(0, 1fr); gap: 1.75rem; padding-block: 1.75rem 4rem; }
 
@@ -50,4 +51,9 @@ h1, h2, h3 { margin: 0; font-family: var(--font-heading); font-weight: 600; lett
 @media (max-width: 860px) {
   .masthead { justify-content: space-between; column-gap: 0; }
   .masthead [role="tablist"] { order: 1; width: 100%; justify-content: space-between; gap: 0; }
+}
+
+@media print {
+  :root { --desk: white; --sheet: white; }
+  .masthead, .onward { display: none; }
 }

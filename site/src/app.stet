@@ -5,6 +5,7 @@ import ./views/changes { ChangesScreen }
 import ./views/paste { PasteScreen }
 import ./views/ledger { LedgerScreen }
 import ./views/next_bill { NextBillScreen }
+import ./views/questions { QuestionsScreen }
 import ./work
 
 table Screen | title: Str {
@@ -12,6 +13,7 @@ table Screen | title: Str {
   changes    | "What changed"
   ledger     | "Side by side"
   next_bill  | "Next bill"
+  questions  | "To raise"
 }
 
 // Someone who comes back to bills that they've already pasted wants the explanation.
@@ -42,9 +44,13 @@ view Page() {
       <div id="screen" class="screen" tabindex="-1">
         if work.comparison is some(comparison) and @screen != :bills {
           match @screen {
-            :bills | :changes => <ChangesScreen comparison={comparison}/>
+            :bills | :changes => <ChangesScreen
+              comparison={comparison}
+              on.finish={go_to(:questions)}
+            />
             :ledger => <LedgerScreen comparison={comparison}/>
             :next_bill => <NextBillScreen comparison={comparison}/>
+            :questions => <QuestionsScreen comparison={comparison} on.review={go_to(:changes)}/>
           }
         } else {
           <PasteScreen on.explain={go_to(:changes)}/>
@@ -72,7 +78,12 @@ view Masthead() {
       disabled={@locked}
       on.select={@chosen = value}
     >
-      view label(screen) { {screen.title} }
+      view label(screen) {
+        {screen.title}
+        if screen == :questions and not work.to_raise.is_empty() {
+          " " <span class="count">{work.to_raise.size}</span>
+        }
+      }
     </tabs.Tabs>
     <button class="ghost small" disabled={work.is_blank} on.click={work.start_over()}>
       <Icon name={icons.rotate_ccw}/>"Start over"

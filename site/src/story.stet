@@ -34,10 +34,8 @@ pub fn tell(change: Change, people: People) -> Story {
 }
 
 // Whose change it is. The taxes of every phone make one change.
-pub fn owner_of(change: Change, people: People) -> Text {
-  people.name(
-    if change.event is :taxes | :balance { whole_account } else { change.subject().phone }
-  )
+pub fn phone_of(change: Change) -> Text {
+  if change.event is :taxes | :balance { whole_account } else { change.subject().phone }
 }
 
 // A label without the note that may follow it, as in "Unlimited Plus (partial month)".
@@ -225,7 +223,7 @@ fn one_time(change: Change, place: Str) -> Story {
     return Story {
       title: "Unfamiliar line: {name}",
       explanation: "Nothing says what this {what} is for, or whether it repeats. It's left out of the forecast for now.{last_month}",
-      question: "What is “{name}”, the {what} on {place}? Will it be on the next bill?",
+      question: "What is {name}, the {what} on {place}? Will it be on the next bill?",
       is_worth_asking: amount > 0,
     }
   }

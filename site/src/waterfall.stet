@@ -3,7 +3,7 @@ import ./comparison { Comparison }
 import ./marks { remainder_id }
 import ./money { Cents }
 import ./people { People }
-import ./story { owner_of, tell }
+import ./story { phone_of, tell }
 
 pub data Step {
   key id: Text,
@@ -24,7 +24,7 @@ pub fn steps_of(comparison: Comparison, people: People) -> List<Step> {
     Step {
       id: change.id(),
       title: tell(change, people).title,
-      owner: owner_of(change, people),
+      owner: people.name(phone_of(change)),
       amount,
       lasting,
     }

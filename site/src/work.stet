@@ -8,11 +8,18 @@ import ./bill { Charge, Kind }
 import ./comparison { Comparison, compare }
 import ./marks { Mark, Marks }
 import ./double_billing { overlaps }
+import ./questions { questions }
 import ./examples { Example }
 import ./people { People }
 import ./reading/both { Line, Pasted, ReadBill, Side, read_bills }
 
-data Work { earlier: Pasted = Pasted {}, later: Pasted = Pasted {}, marks: Marks = Map() }
+data Work {
+  earlier: Pasted = Pasted {},
+  later: Pasted = Pasted {},
+  marks: Marks = Map(),
+  notes: Map<Text, Text> = Map(),
+}
+
 Work is Json
 
 fn Work.side(self, side: Side) -> edit Pasted {
@@ -31,6 +38,7 @@ pub live people = People { owners: @reading.owners }
 pub live is_blank = @earlier.text.is_blank() and @later.text.is_blank()
 
 pub live marks = @saved.value.marks
+pub live notes = @saved.value.notes
 pub live is_pasted_twice = not @is_blank and @earlier.text.trim() == @later.text.trim()
 
 live has_both_bills =
@@ -43,6 +51,7 @@ pub live comparison: Comparison? = if @has_both_bills and not @is_pasted_twice {
 }
 
 pub live doubled = overlaps(@comparison?.charges() else [])
+pub live to_raise = @comparison.map(it => questions(it, @marks, @people)) else []
 
 pub fn text_of(side: Side) -> Text {
   if side == :earlier { @earlier.text } else { @later.text }
@@ -77,6 +86,8 @@ pub fn toggle_mark(id: Str, mark: Mark) {
     if work.marks.get(id) == mark { _ = work.marks.swap_remove(id) } else { work.marks[id] = mark }
   })
 }
+
+pub fn set_note(id: Str, note: Str) { @saved.change(work => work.notes[id] = note) }
 
 pub fn swap() {
   @saved.change(work => (work.earlier, work.later) = (work.later, work.earlier))

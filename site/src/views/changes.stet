@@ -5,14 +5,14 @@ import ../comparison { Comparison }
 import ../forecast { Outlook, likely_total }
 import ../marks { Mark, marked, parts_of, remainder_id }
 import ../money { Cents, dollars, signed }
-import ../story { owner_of, tell }
+import ../story { phone_of, tell }
 import ../summary { explanation, gaps, headline }
 import ../work
 import ../cautions { are_swapped, cautions }
 import ./plan_days { OverlapAlert, Timeline }
 import ./waterfall { Waterfall }
 
-pub view ChangesScreen(comparison: Comparison) {
+pub view ChangesScreen(comparison: Comparison, on.finish) {
   live has_changes = not parts_of(comparison).is_empty()
 
   <Cautions comparison={comparison}/>
@@ -42,6 +42,11 @@ pub view ChangesScreen(comparison: Comparison) {
       if comparison.remainder != 0 { <RemainderCard comparison={comparison}/> }
     </section>
   }
+  <div class="onward">
+    <button class="primary" on.click={on.finish()}>
+      "See what to raise"<Icon name={icons.arrow_right}/>
+    </button>
+  </div>
 }
 
 view Cautions(comparison: Comparison) {
@@ -79,7 +84,7 @@ view ChangeCard(change: Change, comparison: Comparison) {
 
   <Card
     id={change.id()}
-    owner={owner_of(change, work.people)}
+    owner={work.people.name(phone_of(change))}
     title={@story.title}
     amount={change.amount()}
     is_worth_asking={@story.is_worth_asking or @is_doubled}

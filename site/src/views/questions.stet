@@ -1,0 +1,88 @@
+// The list to have in hand while calling the carrier.
+import browser
+import icons { Icon }
+import widgets/toasts
+import ../comparison { Comparison }
+import ../marks { marked }
+import ../questions { Question, as_message, stakes }
+import ../work
+
+action copy_message(message: Text) {
+  skip if running
+
+  if await Clipboard.write(message) {
+    toasts.show("Copied. Paste it into the carrier's chat or an email.", kind: :success)
+  } else {
+    toasts.show("This browser wouldn't copy it. Try Download instead.", kind: :error)
+  }
+}
+
+pub view QuestionsScreen(comparison: Comparison, on.review) {
+  live all = work.to_raise
+  live message = as_message(@all, comparison, work.notes)
+  live unmarked = marked(comparison, work.marks, none).size
+
+  <header class="title">
+    <hgroup>
+      if @all.is_empty() {
+        <h1>"Nothing to raise{if @unmarked > 0 { " yet" } else { "" }}."</h1>
+        <p>"A change comes here when you mark it as questionable."</p>
+      } else {
+        <h1>"{@all.size.with_noun("thing", "things")} to raise with the carrier"</h1>
+        <p class="at-stake">
+          "At stake: {stakes(@all.sum(it => it.amount), @all.sum(it => it.monthly))}."
+        </p>
+      }
+    </hgroup>
+    if not @all.is_empty() {
+      <div class="row actions">
+        <button class="ghost" on.click={Window.print()}><Icon name={icons.printer}/>"Print"</button>
+        <button
+          class="ghost"
+          on.click={Files.download(File([@message], "questions-for-carrier.txt"))}
+        >
+          <Icon name={icons.download}/>"Download"
+        </button>
+        <button class="primary" on.click={copy_message(@message)}>
+          <Icon name={icons.clipboard_copy}/>"Copy as a message"
+        </button>
+      </div>
+    }
+  </header>
+  if not @all.is_empty() {
+    <ol class="questions paper">
+      for question in @all { <QuestionItem question={question}/> }
+    </ol>
+  }
+  if @unmarked > 0 {
+    <p class="unmarked">
+      "{@unmarked.with_noun("change is", "changes are")} still unmarked. "
+      <button class="link" on.click={on.review()}>"Go through them"</button>
+    </p>
+  }
+}
+
+view QuestionItem(question: Question) {
+  live note = work.notes.get(question.id) else ""
+
+  <li>
+    <div class="heading">
+      <h2>{question.title}</h2>
+      if question.amount > 0 or question.monthly > 0 {
+        <b class="stakes rise">{stakes(question.amount, question.monthly)}</b>
+      }
+    </div>
+    <p class="muted">
+      {question.phone}
+      if question.is_billed_twice { " · Days billed twice are always listed." }
+    </p>
+    <blockquote>{question.words}</blockquote>
+    <textarea
+      rows="1"
+      aria-label="Note: {question.title}, {question.phone}"
+      placeholder="Add a note, which goes in the message too"
+      value={@note}
+      on.input={work.set_note(question.id, value)}
+    ></textarea>
+  </li>
+}
