@@ -39,7 +39,7 @@ pub fn read_amount(text: Str) -> (Amount, Str)? {
 
   has_sign = lead.has('$')
   figure = if has_sign { text[lead_size..].trim_start() } else { text[lead_size..] }
-  (cents, after_figure) = try read_cents(figure, allows_whole_dollars: has_sign)
+  (cents, after_figure) = try read_cents(figure, has_sign)
   closed = if lead.has('(') { try after_figure.strip_prefix(")") } else { after_figure }
   (has_credit_mark, rest) = read_credit_mark(closed)
   if not is_figure_end(rest) { return none }
@@ -48,7 +48,8 @@ pub fn read_amount(text: Str) -> (Amount, Str)? {
   (try Amount.of(if is_credit { -cents } else { cents }), rest)
 }
 
-fn read_cents(text: Str, allows_whole_dollars: Bool) -> (Int, Str)? {
+// Without a dollar sign, only a figure with two decimals is taken for money.
+fn read_cents(text: Str, has_sign: Bool) -> (Int, Str)? {
   var (dollars, rest) = try read_number(text, 7)
   while rest.starts_with(",") and split_digits(rest[1..]).0.size == 3 and dollars < 10_000 {
     dollars = dollars * 1000 + try rest[1..4].to_int()
@@ -59,7 +60,12 @@ fn read_cents(text: Str, allows_whole_dollars: Bool) -> (Int, Str)? {
     return (dollars * 100 + try rest[1..3].to_int(), rest[3..])
   }
 
-  if allows_whole_dollars { (dollars * 100, rest) } else { none }
+  if not has_sign { return none }
+  if rest.starts_with(".") and split_digits(rest[1..]).0.size == 1 {
+    return (dollars * 100 + (try rest[1..2].to_int()) * 10, rest[2..])
+  }
+
+  (dollars * 100, rest)
 }
 
 fn read_credit_mark(text: Str) -> (Bool, Str) {

@@ -9,12 +9,14 @@ const cheapest_plan = 2500
 
 pub fn guess_kinds(edit items: List<Item>, other_bill: [Item], month: Span) {
   others = other_bill.map(item => item.charge)
-  known = items.map(item => item.charge) + others
+  own = items.map(item => item.charge)
   for edit item in items {
     if is_loose_credit(item.charge) {
       item.charge.kind = guess_loose_credit(item, others)
     } else if item.charge.kind == :unclear {
-      item.charge.kind = guess(item, known, others, month)
+      item.charge.kind = guess(item, own, others, month)
+    } else if is_tax_on_a_purchase(item.charge, own, others) {
+      item.charge.kind = :one_time
     }
   }
 }
@@ -42,16 +44,29 @@ fn is_repeated(charge: Charge, other_bill: [Charge]) -> Bool {
     )
 }
 
-fn guess(item: Item, known: [Charge], other_bill: [Charge], month: Span) -> Kind {
+// The tax on a new phone is due at once. It shows as a tax that the other bill doesn't have, on a
+// phone that has bought something.
+fn is_tax_on_a_purchase(charge: Charge, own_bill: [Charge], other_bill: [Charge]) -> Bool {
+  if charge.kind != :tax or not wording.says_sales_tax(charge.label) { return false }
+  if other_bill.any(other => other.name == charge.name) { return false }
+
+  own_bill.any(other => other.phone == charge.phone and is_purchase(other))
+}
+
+fn is_purchase(charge: Charge) -> Bool {
+  charge.amount > 0 and (charge.kind is :one_time | :unclear or charge.installment?.number == 1)
+}
+
+fn guess(item: Item, own_bill: [Charge], other_bill: [Charge], month: Span) -> Kind {
   charge = item.charge
   repeats = is_repeated(charge, other_bill)
   if charge.amount < 0 and repeats { return :discount }
-  if namesake(charge, known) is some(other) { return other.kind }
+  if namesake(charge, own_bill + other_bill) is some(other) { return other.kind }
   if charge.amount < 0 and charge.is_partial and charge.name.is_empty() { return :plan }
 
   is_dated = not charge.is_partial and charge.days is some(span) and span.is_month_long()
   is_monthly = repeats or is_dated or item.is_under_monthly_heading
-  if could_be_a_plan(charge, is_monthly, known, month) { return :plan }
+  if could_be_a_plan(charge, is_monthly, own_bill, month) { return :plan }
   if not is_monthly or charge.is_partial { return :unclear }
   if charge.amount < 0 { :discount } else { :add_on }
 }
@@ -64,13 +79,13 @@ fn namesake(charge: Charge, known: [Charge]) -> Charge? {
 }
 
 // A plan that's missed can't be checked for double billing, so this leans toward yes.
-fn could_be_a_plan(charge: Charge, is_monthly: Bool, known: [Charge], month: Span) -> Bool {
+fn could_be_a_plan(charge: Charge, is_monthly: Bool, own_bill: [Charge], month: Span) -> Bool {
   if wording.names_a_device(charge.label) { return false }
   if charge.is_partial and charge.days is some(span) {
     ends_with_a_cycle = span.last == month.last or span.last == month.first - 1
     return ends_with_a_cycle and charge.amount * 30 >= cheapest_plan * span.length()
   }
 
-  has_plan = known.any(other => other.kind == :plan and other.phone == charge.phone)
+  has_plan = own_bill.any(other => other.kind == :plan and other.phone == charge.phone)
   is_monthly and not has_plan and charge.amount >= cheapest_plan
 }

@@ -1,6 +1,8 @@
 // Works out where each row stands in a bill: under which phone, under which heading, and whether
 // it only adds up other rows.
 import ../bill { whole_account }
+import ./phones { heads_a_number, mark_phones, owners_of }
+import ./dates { WrittenSpan }
 import ./rows { Row }
 import ./wording { Section }
 
@@ -12,27 +14,30 @@ pub data Placed {
   is_heading: Bool,
 }
 
-pub fn outline(rows: [Row]) -> List<Placed> {
-  labeled = rows.map(with_own_phone)
-  headings = find_headings(labeled)
+pub data Outline { rows: List<Placed>, owners: Map<Text, Text> }
+
+pub fn outline(rows: [Row]) -> Outline {
+  marked = mark_phones(rows)
+  headings = find_headings(marked)
   var placed = List<Placed>(), place = Place {}
-  for index, row in labeled {
+  for index, row in marked {
     place.advance(row, headings[index])
     placed.push(Placed {
-      row,
+      row: Row { ..row, span: row.span else place.month_for(row) },
       phone: place.phone,
       section: place.section,
       is_heading: headings[index],
     })
   }
 
-  placed
+  Outline { rows: placed, owners: owners_of(marked, headings) }
 }
 
 // Some bills have sections within each phone, and others have phones within each section.
 type Place {
   phone: Text = whole_account,
   section: Section? = none,
+  section_span: WrittenSpan? = none,
   could_have_phones: Bool = false,
   has_phones_inside: Bool = false,
 }
@@ -44,29 +49,22 @@ fn Place.advance(edit self, row: Row, is_heading: Bool) {
     (@phone, @could_have_phones) = (phone, false)
   } else if is_heading {
     if @has_phones_inside or wording.mentions_account(row.label) { @phone = whole_account }
-    @section = wording.section_of(row.label)
+    (@section, @section_span) = (wording.section_of(row.label), row.span)
     if @section == :account { @phone = whole_account }
-    @could_have_phones = @phone == whole_account and @section != :account
+    @could_have_phones =
+      @phone == whole_account and @section is some(section) and section != :account
     @has_phones_inside = false
   } else if row.amount is not none {
     @could_have_phones = false
   }
 }
 
-const toll_free: List<Text> = ["(800)", "(833)", "(844)", "(855)", "(866)", "(877)", "(888)"]
-
-// Leaves a row with a phone only if that's one of the family's.
-fn with_own_phone(row: Row) -> Row {
-  if row.phone is some(number) and (wording.is_contact(row.label) or toll_free.has(number[..5])) {
-    return Row { ..row, phone: none }
-  }
-
-  (title, rest) = wording.split_phone_title(row.label) else return row
-  Row {
-    ..row,
-    phone: row.phone else title,
-    label: if rest.is_empty() and row.phone is not none { title } else { rest },
-  }
+// A heading such as "Monthly charges Oct 6 - Nov 5" dates the whole months that are listed under
+// it.
+fn Place.month_for(self, row: Row) -> WrittenSpan? {
+  is_monthly = @section == :monthly or @section == :plans
+  is_whole = row.amount is some(amount) and amount > 0 and not wording.says_partial(row.label)
+  if is_monthly and is_whole { @section_span } else { none }
 }
 
 // This goes from the bottom up, so that an inner subtotal is known before the one around it.
@@ -74,7 +72,8 @@ fn find_headings(rows: [Row]) -> List<Bool> {
   var headings = List.filled(rows.size, false)
   for index in reverse 0..rows.size {
     row = rows[index]
-    if row.phone is none and wording.section_of(row.label) is none { continue }
+    is_title = row.phone is not none or wording.section_of(row.label) is not none
+    if not is_title and not heads_a_number(rows, index) { continue }
 
     amount = row.amount else 0
     is_bare_phone = row.phone is not none

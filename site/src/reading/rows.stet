@@ -2,7 +2,9 @@
 import ../bill { Installment }
 import ../money { Amount }
 import ./dates { WrittenDate, WrittenSpan, read_date, read_ending, read_span }
-import ./figures { is_letter, read_amount, read_installment, read_phone }
+import ./figures {
+  is_letter, read_amount, read_installment, read_number, read_phone, split_letters,
+}
 import ./wording
 
 pub data Row {
@@ -22,7 +24,7 @@ pub data Row {
 pub fn read_rows(text: Str) -> List<Row> {
   var rows = List<Row>()
   for line in plain(text).lines() {
-    row = read_row(line)
+    row = read_row(without_list_number(line.trim()))
     if row == Row {} { continue }
 
     if rows.last() is some(above) and continues(above, row) {
@@ -46,7 +48,17 @@ fn plain(text: Str) -> Text {
   result
 }
 
+// Some bills number their rows, and a charge's number changes from month to month.
+fn without_list_number(line: Str) -> Str {
+  (_, rest) = read_number(line, 3) else return line
+  rest.strip_prefix(". ") else line
+}
+
 fn continues(above: Row, row: Row) -> Bool {
+  if row.installment is not none and row.amount is none and wording.says_only_payment(row.label) {
+    return above.installment is none
+  }
+
   if not row.label.is_empty() { return false }
   if row.phone is not none {
     return above == Row { label: above.label } and wording.could_be_a_name(above.label)
@@ -74,7 +86,7 @@ fn read_row(line: Str) -> Row {
     if not is_in_word and read_detail(rest, edit row) is some(after) {
       rest = after
     } else if not is_in_word and read_amount(rest) is some((amount, after)) {
-      if not is_in_remark { (row.amount, amount_at) = (amount, words.size) }
+      if not is_in_remark and not is_rate(after) { (row.amount, amount_at) = (amount, words.size) }
       rest = after
     } else {
       is_in_remark = is_in_remark or opens_remark(rest)
@@ -114,6 +126,12 @@ fn read_detail(text: Str, edit row: Row) -> Str? {
   (date, rest) = try read_date(text)
   row.date = row.date else date
   rest
+}
+
+// "$2.58/day" is a price, and "12.45 GB" is a measure.
+fn is_rate(after_figure: Str) -> Bool {
+  unit = split_letters(after_figure.trim_start()).0.lower_ascii()
+  after_figure.starts_with("/") or unit is "gb" | "mb" | "min" | "minutes" | "each"
 }
 
 // An amount in a remark, such as "($611.10 remaining)", isn't what the row charges.

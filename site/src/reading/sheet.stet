@@ -2,7 +2,7 @@
 import ../bill { Charge, Kind }
 import ../days { Day, Span }
 import ../money { Amount, Cents }
-import ./outline { Placed, outline }
+import ./outline { Outline, Placed, outline }
 import ./rows { Row }
 import ./wording { Section, Total }
 
@@ -24,7 +24,7 @@ pub data Sheet {
 
 // Dates that have no year are put close to `near`.
 pub fn read_sheet(rows: [Row], near: Day) -> Sheet {
-  placed = outline(rows)
+  Outline { rows: placed, owners } = outline(rows)
   calendar = Calendar { near, has_shared_ends: rows.any(ends_on_its_first_date) }
   var items = placed.filter_map(it => item_of(it, calendar))
   total = find_total(placed, items)
@@ -34,7 +34,7 @@ pub fn read_sheet(rows: [Row], near: Day) -> Sheet {
   period_row = rows.first_where(row => row.span is not none and wording.mentions_period(row.label))
     else rows.first_where(row => row.span is not none and row.amount is none)
   period = if period_row is some(row) { calendar.days_of(row) } else { none }
-  Sheet { items, stated_total: total?.0, period, owners: owners_of(placed) }
+  Sheet { items, stated_total: total?.0, period, owners }
 }
 
 // A day from the bill's own time, if any of its dates has a year.
@@ -109,7 +109,7 @@ table kind_of_lump_sum(section: Section, is_credit: Bool) -> Kind {
   :one_time  | _     => :one_time
   :monthly   | true  => :discount
   :monthly   | false => :add_on
-  :plans     | false => :plan
+  :plans     | _     => :plan
   :equipment | false => :device
   _          | _     => :unclear
 }
@@ -164,14 +164,4 @@ fn drop_summary(edit items: List<Item>, total: Cents) {
 
 fn is_summary(item: Item) -> Bool {
   item.charge.phone.is_empty() and wording.section_of(item.charge.label) is not none
-}
-
-fn owners_of(placed: [Placed]) -> Map<Text, Text> {
-  var owners = Map<Text, Text>()
-  for heading in placed.filter(it => it.is_heading and it.row.phone is not none) {
-    owner = wording.owner_in(heading.row.label)
-    if not owner.is_empty() and not owners.has(heading.phone) { owners[heading.phone] = owner }
-  }
-
-  owners
 }

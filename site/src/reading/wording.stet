@@ -42,7 +42,7 @@ const partial_words = "partial, prorated, pro rated, prorate, proration, unused"
 const passing_words = """
   partial prorated pro rated prorate proration unused month months monthly charge charges credit
   credits refund reversal adjustment day days for of the from to added removed canceled cancelled new
-  old previous plan change one time
+  old previous plan change changed one time
   """
 
 // The words by which a charge is known from one bill to the next.
@@ -52,6 +52,14 @@ pub fn says_partial(label: Str) -> Bool { Words.of(label).has(partial_words) }
 
 pub fn says_one_time(label: Str) -> Bool {
   Words.of(label).has("one time, onetime, one off, non recurring, nonrecurring")
+}
+
+pub fn says_sales_tax(label: Str) -> Bool {
+  Words.of(label).has("sales tax, equipment tax, device tax")
+}
+
+pub fn says_only_payment(label: Str) -> Bool {
+  Words.of(label).without("payment installment credit month").is_empty()
 }
 
 pub fn sounds_like_a_credit(label: Str) -> Bool {
@@ -85,7 +93,7 @@ const discount_words = """
 const add_on_words = """
   protection, protect, insurance, warranty, care, applecare, cloud, storage, hotspot, international,
   netflix, disney, hulu, youtube, music, streaming, perk, add on, addon, access, voicemail, caller id,
-  call filter, subscription, security
+  call filter, subscription, security, wideband
   """
 
 const device_words = "device payment, installment, lease, eip, financing"
@@ -142,8 +150,8 @@ pub fn total_of(label: Str) -> Total? {
 
 // Bills also quote amounts that they aren't charging.
 pub fn is_remark(label: Str) -> Bool {
-  words = Words.of(label)
-  words.has("you, will, is, was, saved, remaining balance, balance remaining, limit")
+  words = Words.of(label.cut('(').0)
+  words.has("you, will be, is, was, saved, remaining balance, balance remaining, limit")
     and not words.has("thank you")
 }
 
@@ -162,8 +170,9 @@ pub fn section_of(label: Str) -> Section? {
   match rest {
     "account" | "account wide" | "whole account" | "account level" | "shared" => :account
     "account summary" | "bill summary" | "summary" | "account monthly" => :account
-    "plans" => :plans
+    "plan" | "plans" => :plans
     "monthly" | "recurring" | "monthly recurring" | "services" | "add ons" | "discounts" => :monthly
+    "services perks" | "services add ons" | "add ons services" | "features" => :monthly
     "equipment" | "devices" => :equipment
     "one time" | "onetime" | "one off" | "non recurring" | "usage" | "usage purchases" => :one_time
     "one time activity" | "account one time" | "adjustments" => :one_time
@@ -188,8 +197,19 @@ pub fn is_contact(label: Str) -> Bool {
   Words.of(label).has("account, invoice, call, contact, questions, support, customer, order, ref")
 }
 
+// The number in "Call to 555-010-1234" is the other party's.
+pub fn is_call_record(label: Str) -> Bool { Words.of(label).has("call to, call from, text to") }
+
+pub fn names_a_carrier(label: Str) -> Bool {
+  Words.of(label).has("wireless, mobile, verizon, at and t, bill, statement, page")
+}
+
 pub fn could_be_a_name(label: Str) -> Bool {
-  1 <= label.words().list().size <= 3 and section_of(label) is none and not is_contact(label)
+  1 <= label.words().list().size <= 3
+    and section_of(label) is none
+    and total_of(label) is none
+    and kind_of(label, 0, false) == :unclear
+    and not is_contact(label)
 }
 
 // Some bills head each phone with "Line 2" or "Maya's phone", and give no number. This returns that
