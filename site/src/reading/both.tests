@@ -102,3 +102,8 @@ test "a credit that's named for a charge is a discount if it comes every month" 
   expect later_kinds(bill, bill) == ["add_on", "discount", "plan", "discount"]
   expect later_kinds("Netflix $15", "Netflix $15\nNetflix credit -$15") == ["add_on", "unclear"]
 }
+
+test "a one-time fee with a plan's name doesn't hide the phone's real plan" {
+  expect later_kinds("", "Zing Feb 8 - Mar 7 $25\nUnlimited Plus one-time fee $10")
+    == ["plan", "one_time"]
+}

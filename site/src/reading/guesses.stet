@@ -61,7 +61,10 @@ fn guess(item: Item, own_bill: [Charge], other_bill: [Charge], month: Span) -> K
   charge = item.charge
   repeats = is_repeated(charge, other_bill)
   if charge.amount < 0 and repeats { return :discount }
-  if namesake(charge, own_bill + other_bill) is some(other) { return other.kind }
+  if (namesake(charge, own_bill) else namesake(charge, other_bill)) is some(other) {
+    return other.kind
+  }
+
   if charge.amount < 0 and charge.is_partial and charge.name.is_empty() { return :plan }
 
   is_dated = not charge.is_partial and charge.days is some(span) and span.is_month_long()
@@ -86,6 +89,8 @@ fn could_be_a_plan(charge: Charge, is_monthly: Bool, own_bill: [Charge], month: 
     return ends_with_a_cycle and charge.amount * 30 >= cheapest_plan * span.length()
   }
 
-  has_plan = own_bill.any(other => other.kind == :plan and other.phone == charge.phone)
+  has_plan = own_bill.any(
+    other => other.kind == :plan and other.phone == charge.phone and not other.is_one_time()
+  )
   is_monthly and not has_plan and charge.amount >= cheapest_plan
 }

@@ -72,12 +72,13 @@ fn item_of(placed: Placed, calendar: Calendar) -> Item? {
   kind = kind_in_place(placed, amount)
 
   // The pieces of a plan change keep their kind wherever they're listed, so that they're gathered.
-  is_piece = kind is :plan | :balance | :not_a_charge or (is_partial and kind != :tax)
+  is_piece = (is_partial and kind != :tax) or (kind == :plan and (span is not none or amount < 0))
+  keeps_its_kind = is_piece or kind is :balance | :not_a_charge
   charge = Charge {
     phone: placed.phone,
     label: if row.label.is_empty() { row.phone else "No description" } else { row.label },
     name: wording.name_of(row.label),
-    kind: if is_listed_as_one_time and not is_piece { :one_time } else { kind },
+    kind: if is_listed_as_one_time and not keeps_its_kind { :one_time } else { kind },
     amount,
     days: span,
     is_partial,
