@@ -53,6 +53,11 @@ h1, h2, h3 { margin: 0; font-family: var(--font-heading); font-weight: 600; lett
   .masthead [role="tablist"] { order: 1; width: 100%; justify-content: space-between; gap: 0; }
 }
 
+@media (max-width: 440px) {
+  .masthead [role="tab"] { gap: 0.2rem; font-size: 0.78rem; }
+  .count { padding-inline: 0.3rem; font-size: 0.7rem; }
+}
+
 @media print {
   :root { --desk: white; --sheet: white; }
   .masthead, .onward { display: none; }

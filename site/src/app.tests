@@ -51,3 +51,21 @@ test "starting over can be undone, but not over newer work" {
   tab.click("Undo")
   expect tab.value("Last month's bill") == "Unlimited $40"
 }
+
+test "every screen fits a phone" {
+  tab = open_tab("/")
+  tab.resize(360, 740)
+  tab.click("Example: Two upgrades, one missing credit")
+  for screen in ["Bills", "What changed", "Side by side", "Next bill", "To raise"] {
+    tab.click(css("[role=tab]", showing: screen))
+    expect not tab.overflows_horizontally(css("html"))
+    expect not tab.overflows_horizontally(css("[role=tablist]"))
+  }
+}
+
+test "clicking and typing at random breaks nothing" {
+  set_time_limit(120s)
+  tab = open_tab("/")
+  tab.click("Example: Two upgrades, one missing credit")
+  tab.run_random_steps(80)
+}

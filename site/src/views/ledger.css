@@ -18,3 +18,6 @@
   .ledger { padding-inline: 0.7rem; }
   .foot { grid-template-columns: repeat(4, auto); }
 }
+
+/* The arrow that folds a phone's charges is otherwise shown only under the pointer. */
+.ledger :global(tbody .table-sort svg) { opacity: 1; visibility: visible; }

@@ -50,8 +50,8 @@ pub view PasteScreen(on.explain) {
 }
 
 const placeholder = """
-  Copy the charges from the PDF or the carrier's
-  site, and paste them here. For example:
+  Paste the charges from the PDF or
+  the carrier's site. For example:
 
   Billing period Nov 8 - Dec 7
   Dana (555) 010-4417

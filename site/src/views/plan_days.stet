@@ -27,7 +27,10 @@ pub view Timeline(phone: Str, comparison: Comparison, doubled: Span? = none) {
   live earlier = plan_charges(comparison.earlier.charges, phone)
   live later = plan_charges(comparison.later.charges, phone)
 
-  whole = extent(@earlier + @later) else return
+  billed = extent(@earlier + @later) else return
+
+  // A plan that began late in the month is shown against all of that month.
+  whole = Span { first: min(billed.first, comparison.later.month.first), last: billed.last }
   scale = Scale { low: whole.first, high: whole.last + 1 }
 
   <ul class="timeline" style.--days={whole.length()}>

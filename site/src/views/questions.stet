@@ -80,7 +80,7 @@ view QuestionItem(question: Question) {
     <textarea
       rows="1"
       aria-label="Note: {question.title}, {question.phone}"
-      placeholder="Add a note, which goes in the message too"
+      placeholder="Add a note to the message"
       value={@note}
       on.input={work.set_note(question.id, value)}
     ></textarea>

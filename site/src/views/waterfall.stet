@@ -38,7 +38,7 @@ pub view Waterfall(comparison: Comparison) {
     </div>
     <figcaption>
       <span><i class="swatch solid"></i>"Every month"</span>
-      <span><i class="swatch"></i>"Just this once"</span>
+      <span><i class="swatch"></i>"One-time, partial or unclear"</span>
     </figcaption>
   </figure>
 }
