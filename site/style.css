@@ -19,16 +19,52 @@
 }
 
 html, body { background: var(--desk); }
-h1, h2, h3 { margin: 0; font-family: var(--font-heading); font-weight: 600; letter-spacing: -0.01em; }
+
+h1, h2, h3 {
+  margin: 0;
+  font-family: var(--font-heading);
+  font-weight: 600;
+  letter-spacing: -0.01em;
+}
 
 .masthead, main { width: min(68rem, 100% - 2rem); margin-inline: auto; }
-.masthead { display: flex; flex-wrap: wrap; align-items: center; gap: 0.3rem 2rem; padding-top: 0.7rem; }
-.masthead [role="tablist"] { margin-inline-start: auto; }
-.count { padding: 0 0.4rem; border-radius: 1rem; background: var(--rise); color: var(--sheet); font-size: 0.8rem; font-weight: 700; }
-.brand { display: flex; align-items: center; gap: 0.5rem; font: 600 1.1rem var(--font-heading); }
-.screen { display: grid; grid-template-columns: minmax(0, 1fr); gap: 1.75rem; padding-block: 1.75rem 4rem; }
 
-.title { display: flex; flex-wrap: wrap; justify-content: space-between; align-items: end; gap: 0.8rem 2rem; }
+.masthead {
+  display: flex;
+  flex-wrap: wrap;
+  align-items: center;
+  gap: 0.3rem 2rem;
+  padding-top: 0.7rem;
+}
+
+.masthead [role="tablist"] { margin-inline-start: auto; }
+
+.count {
+  padding: 0 0.4rem;
+  border-radius: 1rem;
+  background: var(--rise);
+  color: var(--sheet);
+  font-size: 0.8rem;
+  font-weight: 700;
+}
+
+.brand { display: flex; align-items: center; gap: 0.5rem; font: 600 1.1rem var(--font-heading); }
+
+.screen {
+  display: grid;
+  grid-template-columns: minmax(0, 1fr);
+  gap: 1.75rem;
+  padding-block: 1.75rem 4rem;
+}
+
+.title {
+  display: flex;
+  flex-wrap: wrap;
+  justify-content: space-between;
+  align-items: end;
+  gap: 0.8rem 2rem;
+}
+
 .title h1 { font-size: clamp(1.9rem, 4vw, 2.6rem); line-height: 1.1; }
 .title hgroup p { margin-top: 0.5rem; font-size: 1.05rem; }
 .screen:focus { outline: 0; }

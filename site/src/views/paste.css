@@ -40,7 +40,10 @@ hgroup p { margin-top: 0.9rem; max-width: 34rem; font-size: 1.1rem; }
 }
 
 .paper h2 { font-size: 1.15rem; }
-.paper:has(textarea:focus-visible) { box-shadow: 0 -3px 0 var(--primary) inset, 0 3px 0 var(--primary) inset; }
+
+.paper:has(textarea:focus-visible) {
+  box-shadow: 0 -3px 0 var(--primary) inset, 0 3px 0 var(--primary) inset;
+}
 
 textarea {
   display: block;

@@ -7,12 +7,41 @@
   background: var(--rise-wash);
 }
 
-.overlap header { display: flex; flex-wrap: wrap; justify-content: space-between; align-items: baseline; gap: 0.3rem 1rem; }
-.overlap h2 { display: flex; align-items: center; gap: 0.5rem; color: var(--rise); font-size: 1.35rem; }
+.overlap header {
+  display: flex;
+  flex-wrap: wrap;
+  justify-content: space-between;
+  align-items: baseline;
+  gap: 0.3rem 1rem;
+}
+
+.overlap h2 {
+  display: flex;
+  align-items: center;
+  gap: 0.5rem;
+  color: var(--rise);
+  font-size: 1.35rem;
+}
+
 .owed { color: var(--rise); font-size: 1.2rem; }
 
-.timeline { display: grid; gap: 0.35rem; margin: 0.5rem 0 0; padding: 0; list-style: none; font-size: 0.9rem; }
-.timeline li { display: grid; grid-template-columns: 11.5rem minmax(0, 1fr) 4.2rem; gap: 0.1rem 0.8rem; align-items: center; margin: 0; }
+.timeline {
+  display: grid;
+  gap: 0.35rem;
+  margin: 0.5rem 0 0;
+  padding: 0;
+  list-style: none;
+  font-size: 0.9rem;
+}
+
+.timeline li {
+  display: grid;
+  grid-template-columns: 11.5rem minmax(0, 1fr) 4.2rem;
+  gap: 0.1rem 0.8rem;
+  align-items: center;
+  margin: 0;
+}
+
 .what { display: grid; line-height: 1.25; }
 .what small { color: var(--muted-foreground); }
 .cost { text-align: end; font-variant-numeric: tabular-nums; }

@@ -26,9 +26,26 @@ li::before {
 }
 
 li > * { margin: 0; }
-.heading { display: flex; flex-wrap: wrap; justify-content: space-between; align-items: baseline; gap: 0.2rem 1rem; }
+
+.heading {
+  display: flex;
+  flex-wrap: wrap;
+  justify-content: space-between;
+  align-items: baseline;
+  gap: 0.2rem 1rem;
+}
+
 h2 { font-size: 1.25rem; }
-blockquote { max-width: 46rem; padding: 0.2rem 0 0.4rem; border: 0; color: inherit; font-size: 1.05rem; line-height: 1.5; }
+
+blockquote {
+  max-width: 46rem;
+  padding: 0.2rem 0 0.4rem;
+  border: 0;
+  color: inherit;
+  font-size: 1.05rem;
+  line-height: 1.5;
+}
+
 blockquote::before { content: "“"; }
 blockquote::after { content: "”"; }
 textarea { max-width: 46rem; min-height: 0; border-color: var(--border); resize: none; }

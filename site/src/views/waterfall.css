@@ -17,7 +17,14 @@ button.step:hover { background: var(--desk); }
 .name { overflow: hidden; text-overflow: ellipsis; white-space: nowrap; }
 .name small { color: var(--muted-foreground); font-size: inherit; }
 .figure { text-align: end; font-variant-numeric: tabular-nums; }
-.sum { margin-top: 0.35rem; padding-top: 0.35rem; border-top: 1px solid var(--foreground); border-radius: 0; font-weight: 650; }
+
+.sum {
+  margin-top: 0.35rem;
+  padding-top: 0.35rem;
+  border-top: 1px solid var(--foreground);
+  border-radius: 0;
+  font-weight: 650;
+}
 
 .track { position: relative; height: 1rem; }
 .bar { position: absolute; inset-block: 0; min-width: 2px; }
@@ -31,7 +38,15 @@ button.step:hover { background: var(--desk); }
 
 .solid { background: currentcolor; }
 
-figcaption { display: flex; justify-content: end; gap: 1rem; margin: 0.4rem 0.4rem 0; color: var(--muted-foreground); font-size: 0.8rem; }
+figcaption {
+  display: flex;
+  justify-content: end;
+  gap: 1rem;
+  margin: 0.4rem 0.4rem 0;
+  color: var(--muted-foreground);
+  font-size: 0.8rem;
+}
+
 figcaption span { display: flex; align-items: center; gap: 0.35rem; }
 .swatch { width: 1.1rem; height: 0.7rem; }
 
