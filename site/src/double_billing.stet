@@ -23,6 +23,13 @@ pub fn matches(credit: Charge, plan: Charge) -> Bool {
     credit.amount < 0 and credit.phone == plan.phone and credit.name == plan.name
   }
 
+  claim if result {
+    credit.days is some(given)
+      and plan.days is some(paid)
+      and -credit.amount * (paid.last - paid.first + 1) * 10
+        >= plan.amount * (given.last - given.first + 1) * 9
+  }
+
   (some(credited), some(billed)) = (credit.days, plan.days) else return false
   if not is_plan_credit(credit) or not is_same_plan(credit, plan) { return false }
 
