@@ -244,11 +244,18 @@ fn one_time(change: Change, place: Str) -> Story {
 fn one_time_gone(change: Change, place: Str) -> Story {
   name = short_label(change.subject())
   what = "{if change.amount() > 0 { "credit" } else { "charge" }} of {unsigned(change.amount())}"
+  could_be_a_discount = change.subject().kind == :unclear and change.amount() > 0
+  doubt = if could_be_a_discount {
+    " It may have been a monthly discount that has ended."
+  } else {
+    ""
+  }
+
   Story {
     title: "{name} didn't repeat",
-    explanation: "Last month's bill had this {what}, and this one doesn't.",
+    explanation: "Last month's bill had this {what}, and this one doesn't.{doubt}",
     question: "Last month {place} had a {what} for {name}. Was it meant to be only once?",
-    is_worth_asking: false,
+    is_worth_asking: could_be_a_discount,
   }
 }
 

@@ -54,3 +54,9 @@ test "last month's credit makes this bill higher by not repeating" {
   expect story("Courtesy credit -$20", "").explanation
     == "Last month's bill had this credit of $20.00, and this one doesn't."
 }
+
+test "an unfamiliar credit that's gone may have been a discount" {
+  expect story("Zap credit -$20", "").is_worth_asking
+  expect not story("Courtesy credit -$20", "").is_worth_asking
+  expect story("Military credit -$20", "").title == "Military credit ended"
+}

@@ -87,7 +87,7 @@ const tax_words = """
 
 const discount_words = """
   discount, promo, promotion, promotional, autopay, auto pay, loyalty, saving, trade in, paperless,
-  off, offer, on us, bundle, free line
+  off, offer, on us, bundle, free line, multi line, military, veteran, senior, student, employee
   """
 
 const add_on_words = """
