@@ -2,9 +2,9 @@ import icons { Icon }
 import widgets/tabs
 import widgets/toasts
 import ./views/changes { ChangesScreen }
-import ./views/paste { PasteScreen }
 import ./views/ledger { LedgerScreen }
 import ./views/next_bill { NextBillScreen }
+import ./views/paste { PasteScreen }
 import ./views/questions { QuestionsScreen }
 import ./work
 

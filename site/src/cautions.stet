@@ -1,14 +1,15 @@
 // Words for the days that were billed twice, and for anything that keeps them from being checked.
+import ./bill { Charge }
 import ./comparison { Comparison }
 import ./days { day_text }
 import ./double_billing { Overlap, is_plan_charge, is_plan_credit, is_short_credit }
-import ./bill { Charge }
 import ./money { unsigned }
 import ./people { People }
 import ./story { short_label }
 
 pub fn overlap_title(overlap: Overlap, people: People) -> Text {
-  "{overlap.days.length().with_noun("day", "days")} billed under two plans on {people.phone_of(overlap.phone)}"
+  "{overlap.days.length().with_noun("day", "days")} billed under two plans on "
+    + "{people.phone_of(overlap.phone)}"
 }
 
 pub fn overlap_facts(overlap: Overlap, charges: [Charge]) -> Text {
@@ -47,22 +48,17 @@ pub fn cautions(comparison: Comparison, people: People, are_dates_assumed: Bool)
   }
 
   if mismatch_of_months(comparison) is some(caution) { found.push(caution) }
-  for charge in comparison.charges() {
-    if not is_plan_charge(charge) or charge.days is not none { continue }
-    has_credit =
-      comparison.charges().any(other => is_plan_credit(other) and other.phone == charge.phone)
-    found.push(
-      "{short_label(charge)} ({unsigned(charge.amount)}) on {people.phone_of(charge.phone)} has no dates, so its days may "
-        + "also have been billed under another plan. "
-        + if has_credit {
-          "Add its dates to check."
-        } else {
-          "There's no credit for an old plan. Add its dates to check."
-        }
-    )
-  }
+  charges = comparison.charges()
+  undated = charges.filter(charge => is_plan_charge(charge) and charge.days is none)
+  found + undated.map(plan => undated_plan(plan, charges, people))
+}
 
-  found
+fn undated_plan(plan: Charge, charges: [Charge], people: People) -> Text {
+  has_credit = charges.any(other => is_plan_credit(other) and other.phone == plan.phone)
+  credit_note = if has_credit { "" } else { "There's no credit for an old plan. " }
+  "{short_label(plan)} ({unsigned(plan.amount)}) on {people.phone_of(plan.phone)} has no dates, "
+    + "so its days may also have been billed under another plan. "
+    + "{credit_note}Add its dates to check."
 }
 
 fn mismatch_of_months(comparison: Comparison) -> Text? {
@@ -74,5 +70,6 @@ fn mismatch_of_months(comparison: Comparison) -> Text? {
 
   if later.first - earlier.last < 20 { return none }
 
-  "Nothing here covers {day_text(earlier.last + 1)} – {day_text(later.first - 1)}, so a bill may be missing in between."
+  "Nothing here covers {day_text(earlier.last + 1)} – {day_text(later.first - 1)}, "
+    + "so a bill may be missing in between."
 }

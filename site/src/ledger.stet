@@ -1,9 +1,10 @@
 // Sets the two bills side by side, charge by charge for each phone.
 import fields
-import ./bill { Charge }
+import ./bill { Charge, whole_account }
 import ./changes { Change }
 import ./comparison { Comparison }
 import ./forecast { Outlook }
+import ./marks { remainder_title }
 import ./money { Cents }
 import ./pairing { Pair, billed, pair_up }
 import ./people { People }
@@ -36,8 +37,8 @@ pub fn entries_of(comparison: Comparison, people: People) -> List<Entry> {
   if before != 0 or after != 0 {
     entries.push(Entry {
       id: "remainder",
-      phone: people.name(""),
-      label: "Not explained by any line",
+      phone: people.name(whole_account),
+      label: remainder_title,
       note: "",
       before,
       after,

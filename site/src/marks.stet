@@ -10,6 +10,8 @@ pub table Mark | title: Str {
 // Marks are kept by the id of a change, or of the remainder.
 pub type Marks = Map<Text, Mark>
 
+pub const remainder_title = "Not explained by any line"
+
 pub fn remainder_id(comparison: Comparison) -> Text { "remainder|{comparison.remainder}" }
 
 pub data Part { id: Text, amount: Cents }

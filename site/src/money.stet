@@ -18,6 +18,10 @@ pub fn signed(amount: Cents) -> Text {
   if amount > 0 { "+{unsigned(amount)}" } else { dollars(amount) }
 }
 
+pub fn more_or_less(amount: Cents) -> Text {
+  "{unsigned(amount)} {if amount < 0 { "less" } else { "more" }}"
+}
+
 // Works out part / whole of an amount, to the nearest cent. A credit rounds as its charge does.
 pub fn share(amount: Cents, part: Int, whole: Int) -> Cents {
   require part >= 0 and whole > 0

@@ -1,9 +1,10 @@
 // The list to raise with the carrier.
+import ./bill { whole_account }
 import ./cautions { overlap_facts, overlap_title }
 import ./changes { Change }
 import ./comparison { Comparison }
 import ./double_billing { Overlap, overlaps }
-import ./marks { Mark, Marks, remainder_id }
+import ./marks { Mark, Marks, remainder_id, remainder_title }
 import ./money { Cents, dollars }
 import ./next_bill { rise_next_month }
 import ./people { People }
@@ -56,7 +57,8 @@ fn about_overlap(overlap: Overlap, comparison: Comparison, people: People) -> Qu
     id: "twice|{overlap.phone}|{overlap.days.first}",
     title: overlap_title(overlap, people),
     phone: people.name_and_number(overlap.phone),
-    words: "{overlap_facts(overlap, charges)} Please credit those days. That comes to about {dollars(amount)}.",
+    words: "{overlap_facts(overlap, charges)} Please credit those days. "
+      + "That comes to about {dollars(amount)}.",
     amount,
     is_billed_twice: true,
   }
@@ -85,8 +87,8 @@ fn already_asked_for(change: Change, comparison: Comparison) -> Cents {
 fn about_remainder(comparison: Comparison, people: People) -> Question {
   Question {
     id: remainder_id(comparison),
-    title: "Not explained by any line",
-    phone: people.name(""),
+    title: remainder_title,
+    phone: people.name(whole_account),
     words: "{gaps(comparison)} What makes up the difference?",
     amount: max(0, comparison.remainder),
   }
@@ -103,7 +105,8 @@ pub fn stakes(amount: Cents, monthly: Cents) -> Text {
 // The list as a message, for the carrier's chat or an email.
 pub fn as_message(all: [Question], comparison: Comparison, notes: Map<Text, Text>) -> Text {
   var message = "Our bill is {dollars(comparison.later.total)}, and the one before it was "
-    + "{dollars(comparison.earlier.total)}. We have {all.size.with_noun("question", "questions")}.\n"
+    + "{dollars(comparison.earlier.total)}. We have "
+    + "{all.size.with_noun("question", "questions")}.\n"
   for index, question in all {
     message.add("\n{index + 1}. {question.phone}\n{question.words}\n")
     if notes.get(question.id) is some(note) and not note.is_blank() {

@@ -3,7 +3,7 @@ import ./bill { Charge, whole_account }
 import ./changes { Change, rate }
 import ./days { day_and_year_text, day_text }
 import ./forecast { Outlook }
-import ./money { dollars, unsigned }
+import ./money { dollars, more_or_less, unsigned }
 import ./pairing { billed }
 import ./people { People }
 
@@ -52,10 +52,6 @@ fn price(outlooks: [Outlook]) -> Text {
   "{if is_estimate { "about " } else { "" }}{unsigned(rate(outlooks))} a month"
 }
 
-fn more_or_less(amount: Int) -> Text {
-  "{unsigned(amount)} {if amount < 0 { "less" } else { "more" }}"
-}
-
 // Accounts for the part of a change that isn't its new monthly price.
 fn partial_note(change: Change) -> Text {
   passing = change.passing()
@@ -73,9 +69,11 @@ fn plan_change(change: Change, place: Str) -> Story {
   when = if began is some(day) { " on {day_text(day)}" } else { "" }
   Story {
     title: if is_added { "A second plan was added" } else { "Plan changed to {labels(now)}" },
-    explanation: "It went from {labels(was)} at {price(was)} to {labels(now)} at {price(now)}{when}, "
+    explanation: "It went from {labels(was)} at {price(was)} to {labels(now)} at "
+      + "{price(now)}{when}, "
       + "which is {more_or_less(change.lasting())} each month.{partial_note(change)}",
-    question: "The plan on {place} changed from {labels(was)} to {labels(now)}{when}. Who asked for "
+    question: "The plan on {place} changed from {labels(was)} to {labels(now)}{when}. "
+      + "Who asked for "
       + "that, and can it be put back?",
     is_worth_asking: is_added,
   }
@@ -88,7 +86,8 @@ fn start(change: Change, place: Str) -> Story {
     return Story {
       title: "New discount: {name}",
       explanation: "It takes off {price(now)}.{partial_note(change)}",
-      question: "{name} is new on {place}, at {price(now)}. Is that the full amount, and how long will it last?",
+      question: "{name} is new on {place}, at {price(now)}. Is that the full amount, "
+        + "and how long will it last?",
       is_worth_asking: false,
     }
   }
@@ -97,7 +96,8 @@ fn start(change: Change, place: Str) -> Story {
   Story {
     title: "New {if charge.kind == :plan { "plan" } else { "monthly charge" }}: {name}",
     explanation: "It costs {price(now)}{term}.{partial_note(change)}",
-    question: "{name} is new on {place}, at {price(now)}. Who added it, and can it be removed and refunded?",
+    question: "{name} is new on {place}, at {price(now)}. Who added it, "
+      + "and can it be removed and refunded?",
     is_worth_asking: charge.kind == :add_on,
   }
 }
@@ -129,7 +129,8 @@ fn end_of_discount(change: Change, place: Str) -> Story {
 fn what_was_left(discount: Charge) -> Text? {
   if discount.installment is some(count) {
     left = count.out_of - count.number
-    return "It had {left.with_noun("credit", "credits")} still to come, worth {unsigned(discount.amount * left)}."
+    return "It had {left.with_noun("credit", "credits")} still to come, "
+      + "worth {unsigned(discount.amount * left)}."
   }
 
   "It was meant to run until {day_and_year_text(try discount.ends_on)}."
@@ -200,10 +201,12 @@ fn new_terms_verb(change: Change) -> Str {
 
 fn partial_month(change: Change, place: Str) -> Story {
   name = short_label(change.subject())
-  amounts = "{dollars(billed(change.pair.after))} on this bill, and {dollars(billed(change.pair.before))} on the last"
+  amounts = "{dollars(billed(change.pair.after))} on this bill, "
+    + "and {dollars(billed(change.pair.before))} on the last"
   Story {
     title: "{name} was billed for different days",
-    explanation: "It came to {amounts}. That's from partial months or credits, and not from a new monthly price.",
+    explanation: "It came to {amounts}. That's from partial months or credits, "
+      + "and not from a new monthly price.",
     question: "{name} on {place} came to {amounts}. Which days does each amount cover?",
     is_worth_asking: false,
   }
@@ -222,7 +225,8 @@ fn one_time(change: Change, place: Str) -> Story {
   if change.event == :unclear {
     return Story {
       title: "Unfamiliar line: {name}",
-      explanation: "Nothing says what this {what} is for, or whether it repeats. It's left out of the forecast for now.{last_month}",
+      explanation: "Nothing says what this {what} is for, or whether it repeats. "
+        + "It's left out of the forecast for now.{last_month}",
       question: "What is {name}, the {what} on {place}? Will it be on the next bill?",
       is_worth_asking: amount > 0,
     }
@@ -270,7 +274,8 @@ fn taxes(change: Change) -> Story {
 }
 
 fn balance(change: Change) -> Story {
-  amounts = "{dollars(billed(change.pair.after))} from earlier bills, and the last one carried {dollars(billed(change.pair.before))}"
+  amounts = "{dollars(billed(change.pair.after))} from earlier bills, "
+    + "and the last one carried {dollars(billed(change.pair.before))}"
   Story {
     title: "Balance carried over",
     explanation: "This bill carries {amounts}. It isn't a new cost.",

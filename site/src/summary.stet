@@ -1,6 +1,7 @@
 // The whole explanation, in a few sentences.
+import ./bill { Bill }
 import ./comparison { Comparison }
-import ./money { Cents, unsigned }
+import ./money { Cents, more_or_less, unsigned }
 
 pub fn headline(difference: Cents) -> Text {
   if difference == 0 { return "Both bills come to the same amount." }
@@ -36,17 +37,12 @@ pub fn explanation(comparison: Comparison) -> Text {
 
 // Says how each bill's total differs from the sum of its lines.
 pub fn gaps(comparison: Comparison) -> Text {
-  bills = [
-    ("Last month's", comparison.earlier.unitemized()),
-    ("This month's", comparison.later.unitemized()),
-  ]
-  bills
-    .filter(((_, gap)) => gap != 0)
-    .map(
-      ((
-        which,
-        gap,
-      )) => "{which} total is {unsigned(gap)} {if gap > 0 { "more" } else { "less" }} than its lines add up to."
-    )
-    .join(" ")
+  sentences = [gap_in("Last month's", comparison.earlier), gap_in("This month's", comparison.later)]
+  sentences.filter_map(sentence => sentence).join(" ")
+}
+
+fn gap_in(which: Str, bill: Bill) -> Text? {
+  gap = bill.unitemized()
+  if gap == 0 { return none }
+  "{which} total is {more_or_less(gap)} than its lines add up to."
 }

@@ -1,6 +1,6 @@
 // Lays the changes end to end, so that the last one stops at the difference between the bills.
 import ./comparison { Comparison }
-import ./marks { remainder_id }
+import ./marks { remainder_id, remainder_title }
 import ./money { Cents }
 import ./people { People }
 import ./story { phone_of, tell }
@@ -33,7 +33,7 @@ pub fn steps_of(comparison: Comparison, people: People) -> List<Step> {
   if comparison.remainder != 0 {
     steps.push(Step {
       id: remainder_id(comparison),
-      title: "Not explained by any line",
+      title: remainder_title,
       owner: "",
       amount: comparison.remainder,
     })

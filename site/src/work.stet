@@ -6,11 +6,11 @@ import time
 import widgets/toasts
 import ./bill { Charge, Kind }
 import ./comparison { Comparison, compare }
-import ./marks { Mark, Marks }
 import ./double_billing { overlaps }
-import ./questions { questions }
 import ./examples { Example }
+import ./marks { Mark, Marks }
 import ./people { People }
+import ./questions { questions }
 import ./reading/both { Line, Pasted, ReadBill, Side, read_bills }
 
 data Work {

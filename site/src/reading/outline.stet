@@ -1,8 +1,8 @@
 // Works out where each row stands in a bill: under which phone, under which heading, and whether
 // it only adds up other rows.
 import ../bill { whole_account }
-import ./phones { heads_a_number, mark_phones, owners_of }
 import ./dates { WrittenSpan }
+import ./phones { heads_a_number, mark_phones, owners_of }
 import ./rows { Row }
 import ./wording { Section }
 

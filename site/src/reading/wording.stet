@@ -131,11 +131,14 @@ pub fn says_net_balance(label: Str) -> Bool {
 
 pub type Total = due | this_month | bare | partial
 
+const due_words = """
+  total due, amount due, balance due, new balance, grand total, bill total, total bill,
+  total amount, please pay
+  """
+
 pub fn total_of(label: Str) -> Total? {
   words = Words.of(label)
-  if words.has(
-    "total due, amount due, balance due, new balance, grand total, bill total, total bill, total amount, please pay"
-  ) {
+  if words.has(due_words) {
     return if words.has("previous, last, past, after") { :partial } else { :due }
   }
 

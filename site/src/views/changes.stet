@@ -1,14 +1,15 @@
 // The explanation, and a card for each change on which the family marks it.
 import icons { Icon }
+import ../bill { whole_account }
+import ../cautions { are_swapped, cautions }
 import ../changes { Change }
 import ../comparison { Comparison }
 import ../forecast { Outlook, likely_total }
-import ../marks { Mark, marked, parts_of, remainder_id }
+import ../marks { Mark, marked, parts_of, remainder_id, remainder_title }
 import ../money { Cents, dollars, signed }
 import ../story { phone_of, tell }
 import ../summary { explanation, gaps, headline }
 import ../work
-import ../cautions { are_swapped, cautions }
 import ./plan_days { OverlapAlert, Timeline }
 import ./waterfall { Waterfall }
 
@@ -131,8 +132,8 @@ view Pieces(title: Str, outlooks: [Outlook]) {
 view RemainderCard(comparison: Comparison) {
   <Card
     id={remainder_id(comparison)}
-    owner="Account"
-    title="Not explained by any line"
+    owner={work.people.name(whole_account)}
+    title={remainder_title}
     amount={comparison.remainder}
     is_worth_asking={comparison.remainder > 0}
   >

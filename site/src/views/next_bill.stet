@@ -89,8 +89,9 @@ view FurtherAhead(bill: Bill) {
     for index, milestone in @coming key index {
       <p>
         <b>"{milestone.month()}: "</b>
-        "{short_label(milestone.charge)} ends on {work.people.phone_of(milestone.charge.phone)}, and the bill "
-        "then {if milestone.rate > 0 { "drops" } else { "rises" }} by {unsigned(milestone.rate)}."
+        "{short_label(milestone.charge)} ends on {work.people.phone_of(milestone.charge.phone)}, "
+        "and the bill then {if milestone.rate > 0 { "drops" } else { "rises" }} "
+        "by {unsigned(milestone.rate)}."
       </p>
     }
   </section>

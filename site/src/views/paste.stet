@@ -6,7 +6,7 @@ import extra/data_table
 import widgets/toasts
 import ../bill { Kind, sum_of }
 import ../examples { examples }
-import ../money { dollars, unsigned }
+import ../money { dollars, more_or_less }
 import ../reading/both { Line, ReadBill, Side }
 import ../work
 
@@ -128,7 +128,7 @@ view Tally(read_bill: ReadBill) {
   } else {
     <p class="tally warning">
       "{found} for {dollars(sum_of(bill.charges))}. The total of {dollars(bill.total)} is "
-      "{unsigned(gap)} {if gap > 0 { "more" } else { "less" }}."
+      "{more_or_less(gap)}."
     </p>
   }
 }

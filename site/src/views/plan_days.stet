@@ -49,10 +49,15 @@ fn plan_charges(charges: [Charge], phone: Str) -> List<Charge> {
 
 view Lane(charge: Charge, source: Str, scale: Scale, doubled: Span?) {
   is_credit = charge.amount < 0
+  remark = if is_credit and not charge.label.lower_ascii().contains("credit") {
+    ", credited"
+  } else {
+    ""
+  }
 
   <li>
     <span class="what">
-      "{short_label(charge)}{if is_credit and not charge.label.lower_ascii().contains("credit") { ", credited" } else { "" }} "
+      "{short_label(charge)}{remark} "
       <small>"{charge.days?.text() else "No dates"}, {source}"</small>
     </span>
     <span class="lane">
