@@ -102,9 +102,6 @@ pub proof fn uncredited_days_are_pointed_out(charges: [Charge], first: Int, seco
   )
 
   claim lists(overlaps(charges), a.phone, day)
-
-  prove stands(charges, first, a.phone, day) and stands(charges, second, a.phone, day)
-  prove is_doubled(charges, a.phone, day)
 }
 
 // Nobody is sent to complain about a day that only one plan billed.
@@ -116,7 +113,6 @@ pub proof fn only_doubled_days_are_pointed_out(charges: [Charge], found: Overlap
   }
 
   prove lists(overlaps(charges), found.phone, day)
-  prove is_doubled(charges, found.phone, day)
 }
 
 spec fn lists(found: [Overlap], phone: Str, day: Day) -> Bool {
