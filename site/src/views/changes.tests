@@ -93,3 +93,24 @@ test "typing new bills after starting over doesn't leave the screen" {
   tab.type("This month's bill", "Unlimited $6")
   expect tab.is_visible("Explain the difference")
 }
+
+test "a change that has several lines lists each month's" {
+  tab = explain("State tax $1", "State tax $2\nCity tax $4")
+  tab.click("See the 3 lines behind this")
+  expect tab.texts(css(".pieces h4, .pieces li")) == [
+    "Last month",
+    "State tax Account $1.00",
+    "This month",
+    "State tax Account $2.00",
+    "City tax Account $4.00",
+  ]
+}
+
+test "the explanation gives the direction of each of its parts" {
+  tab = explain("Cloud $9\nTotal due $10", "Cloud $5\nLate fee $7\nTotal due $12")
+  expect tab.texts(css("h1, .explanation")) == [
+    "This bill is $2.00 higher.",
+    "Your monthly charges went down by $4.00. One-time items and partial months added $7.00. "
+      + "No line on either bill explains a drop of $1.00.",
+  ]
+}

@@ -31,3 +31,9 @@ test "a phone's totals stay whole when only the changes are shown" {
   tab.click("Only what changed")
   expect tab.texts(css(".subtotal")) == totals and tab.count(css(".charge")) == 14
 }
+
+test "a discount that moved is shown leaving one phone and reaching the other" {
+  tab = explain("Ana 555-010-1111\nLoyalty -$5", "Bo 555-010-2222\nLoyalty -$5")
+  tab.click("Side by side")
+  expect tab.texts(css(".charge")) == ["Loyalty moved away", "Loyalty moved here"]
+}

@@ -65,3 +65,10 @@ test "marks don't move the forecast, but questioned monthly rises give a second 
     "If the carrier puts back what you've questioned, expect about $238.97.",
   ]
 }
+
+test "putting back a rise saves nothing next month if the charge is ending anyway" {
+  tab = explain("Unlimited $50\nPixel 23 of 24 $20", "Unlimited $50\nPixel 24 of 24 $25")
+  tab.click("Questionable: Pixel costs more, Account")
+  tab.click("Next bill")
+  expect tab.texts(css("h1, .put-back")) == ["The next bill should be about $50.00."]
+}

@@ -71,3 +71,8 @@ test "a month that's missing between the bills is noticed" {
   expect tab.texts(css(".caution"))
     == ["Nothing here covers Feb 1 – Feb 28, so a bill may be missing in between."]
 }
+
+test "a plan that began halfway through the month fills half of its lane" {
+  tab = explain("Cloud $1", "Period Apr 1 - Apr 30\nCloud $1\nUnlimited Apr 16 - Apr 30 $30")
+  expect tab.attribute(css(".timeline .billed"), "style") == "left: 50%; width: 50%;"
+}
