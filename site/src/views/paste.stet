@@ -145,8 +145,8 @@ view LinesTable(side: Side, lines: [Line]) {
 
   live columns = [
     data_table.column("label", "Line", sortable: false, cell_class: "wrap"),
-    data_table.column("amount", "Amount", sortable: false),
-    data_table.column("kind", "Read as", width: 190, has_data: false),
+    data_table.column("amount", "Amount", sortable: false, width: 96),
+    data_table.column("kind", "Read as", width: 186, has_data: false),
   ]
   live table = data_table.table(@rows, row => "{row.position}", @columns, is_paged: false)
 
