@@ -189,11 +189,12 @@ pub fn Overlap.evidence(self, charges: [Charge]) -> List<Charge> {
 // too small to match.
 pub fn Overlap.overcharge(self, charges: [Charge]) -> Cents {
   plans = @evidence(charges)
+  surplus = surplus_days(plans, self)
   var owed = 0
   for index, charge in plans {
     billed = charge.days else continue
     if is_plan_charge(charge) {
-      owed += share(charge.amount, surplus_days(plans, index, @days), billed.length())
+      owed += share(charge.amount, surplus[index], billed.length())
     } else if is_short_credit(charge, plans) {
       owed += share(charge.amount, days_in(charge, @days), billed.length())
     }
@@ -209,15 +210,18 @@ pub fn is_short_credit(credit: Charge, charges: [Charge]) -> Bool {
 
 fn days_in(charge: Charge, span: Span) -> Int { charge.days?.shared_with(span)?.length() else 0 }
 
-// Counts the days on which a charge stands beside a plan that the family would keep instead.
-fn surplus_days(plans: [Charge], index: Int, span: Span) -> Int {
-  phone = plans[index].phone
-  var count = 0
-  for day in span.first..=span.last {
-    standing = List.filled_by(plans.size, at => at).filter(at => stands(plans, at, phone, day))
+// Counts, for each charge, the days on which it stands beside a plan that the family would keep
+// instead. That's the one that began last.
+fn surplus_days(plans: [Charge], overlap: Overlap) -> List<Int> {
+  indexes = List.filled_by(plans.size, at => at)
+  var counts = List.filled(plans.size, 0)
+  for day in overlap.days.first..=overlap.days.last {
+    standing = indexes.filter(at => stands(plans, at, overlap.phone, day))
     kept = standing.max_by(at => (plans[at].days?.first else 0, plans[at].amount, at))
-    if standing.has(index) and kept != index { count += 1 }
+    for at in standing {
+      if kept != at { counts[at] += 1 }
+    }
   }
 
-  count
+  counts
 }

@@ -85,3 +85,8 @@ test "it agrees with a tally of each plan's charges and credits, day by day" (pi
     }
   }
 }
+
+test "hundreds of plans on one phone are priced in good time" {
+  yearly = charge(:plan, "start", 100, span(on(1, 1), on(12, 31)))
+  expect found(List.filled(250, yearly)) == ["1: Jan 1 – Dec 31, 24900"]
+}
