@@ -1,5 +1,5 @@
 import test_tabs { BrowserTab, css }
-import ./visits { explain, open_example, second_example }
+import ./visits { explain, explain_danas, open_example, second_example }
 
 with test_tabs
 
@@ -71,4 +71,15 @@ test "putting back a rise saves nothing next month if the charge is ending anywa
   tab.click("Questionable: Pixel costs more, Account")
   tab.click("Next bill")
   expect tab.texts(css("h1, .put-back")) == ["The next bill should be about $50.00."]
+}
+
+test "an early plan change that's billed afterward leaves the new plan alone, as an estimate" {
+  tab = explain_danas(
+    "Unlimited Start $45.00\nUnlimited Start Dec 10 - Jan 7 -$42.10\n"
+      + "Unlimited Plus Dec 10 - Jan 7 $60.81"
+  )
+  expect tab.count(css(".overlap")) == 0
+  tab.click("Next bill")
+  expect entries(tab, ".receipt")
+    == ["Unlimited Plus (estimated) | $65.00", "Likely total | $65.00"]
 }

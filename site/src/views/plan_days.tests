@@ -1,5 +1,5 @@
 import test_tabs { css }
-import ./visits { explain, open_example, second_example }
+import ./visits { explain, explain_danas, open_example, second_example }
 
 with test_tabs
 
@@ -75,4 +75,28 @@ test "a month that's missing between the bills is noticed" {
 test "a plan that began halfway through the month fills half of its lane" {
   tab = explain("Cloud $1", "Period Apr 1 - Apr 30\nCloud $1\nUnlimited Apr 16 - Apr 30 $30")
   expect tab.attribute(css(".timeline .billed"), "style") == "left: 50%; width: 50%;"
+}
+
+const early_change = "Unlimited Plus Nov 9 - Dec 7 $62.83\nUnlimited Plus $65.00"
+
+test "a plan change on the cycle's second day is one change, with no day billed twice" {
+  tab = explain_danas("Unlimited Start Nov 9 - Dec 7 -$43.50\n{early_change}")
+  expect tab.texts(css("h1, .change .words > p")) == [
+    "This bill is $39.33 higher.",
+    "It went from Unlimited Start at $45.00 a month to Unlimited Plus at $65.00 a month on Nov 9, "
+      + "which is $20.00 more each month. Just this once, partial months add $19.33 to the difference.",
+  ]
+  expect tab.count(css(".overlap, .caution")) == 0
+  tab.click("Next bill")
+  expect tab.texts(css("h1, .period")) == ["The next bill should be about $65.00.", "Jan 8 – Feb 7"]
+}
+
+test "without its credit, a change on the second day is owed only the old plan's days" {
+  tab = explain_danas(early_change)
+  expect tab.texts(css(".overlap h2, .owed, .facts")) == [
+    "29 days billed under two plans on Dana's phone",
+    "About $43.50 too much",
+    "Unlimited Start and Unlimited Plus were each billed for Nov 9 – Dec 7, with no matching credit.",
+  ]
+  expect tab.texts(css(".likely dd")) == ["$65.00"]
 }

@@ -16,3 +16,11 @@ pub fn explain(earlier: Str, later: Str) -> BrowserTab {
   tab.click("Explain the difference")
   tab
 }
+
+// Two bills that have only Dana's phone, for the months that begin on Nov 8 and Dec 8.
+pub fn explain_danas(later: Str, earlier: Str = "Unlimited Start $45.00") -> BrowserTab {
+  explain(
+    "Billing period Nov 8 - Dec 7, 2026\nDana 555-010-4417\n{earlier}",
+    "Billing period Dec 8, 2026 - Jan 7, 2027\nDana 555-010-4417\n{later}",
+  )
+}
