@@ -1,0 +1,177 @@
+// Prints a family's bills around a change on each day of a billing cycle, and reads them back.
+import ../changes { Event }
+import ../comparison { Comparison, compare }
+import ../days { Day, Span, date_of, day_and_year_text, months_after }
+import ../double_billing { overlaps }
+import ../forecast { likely_total }
+import ../helpers { on, span }
+import ../money { dollars }
+import ./both { Pasted, read_bills }
+
+// A carrier bills a month in advance or afterward. It may head a bill with the month that has gone.
+table Style          | is_in_advance: Bool | has_period: Bool {
+  advance            | true                | true
+  advance_month_gone | true                | true
+  advance_no_period  | true                | false
+  afterward          | false               | true
+  afterward_split    | false               | true
+  split_no_period    | false               | false
+  credit_no_period   | false               | false
+}
+
+type DaysAhead = Int where 0 <= it <= 730
+
+// Its cycle 0 is the one in which something changes.
+data Carrier { start: DaysAhead, style: Style, dates_every_line: Bool }
+
+fn Carrier.cycle(self, number: Int) -> Span {
+  drawn = on(12, 1) + @start
+
+  // With no period, the short months that a cycle has after the 28th can't be told from parts.
+  first = if @style.has_period or date_of(drawn).day <= 28 { drawn } else { drawn - 3 }
+  span(months_after(first, number), months_after(first, number + 1) - 1)
+}
+
+fn written(days: Span) -> Text {
+  "{day_and_year_text(days.first)} - {day_and_year_text(days.last)}"
+}
+
+// Each price is a whole number of cents for each day of cycle 0, so that estimates are exact.
+fn Carrier.price(self, daily: Int) -> Int { daily * @cycle(0).length() }
+
+fn Carrier.whole(self, name: Str, daily: Int, number: Int) -> Text {
+  "{name} {if @dates_every_line { written(@cycle(number)) } else { "" }} {dollars(@price(daily))}\n"
+}
+
+fn part(name: Str, daily: Int, days: Span) -> Text {
+  "{name} {written(days)} {dollars(daily * days.length())}\n"
+}
+
+fn Carrier.bill(self, number: Int, lines: Str) -> Text {
+  period = @cycle(if @style == :advance_month_gone { number - 1 } else { number })
+  "{if @style.has_period { "Billing period {written(period)}" } else { "" }}\n"
+    + "Dana 555-010-4417\n{lines}"
+}
+
+fn compared(earlier: Str, later: Str) -> Comparison {
+  reading = read_bills(Pasted { text: earlier }, Pasted { text: later }, on(12, 1))
+  compare(reading.earlier.bill, reading.later.bill)
+}
+
+fn events(comparison: Comparison) -> List<(Event, Int)> {
+  comparison.changes.map(change => (change.event, change.lasting()))
+}
+
+fn billed_twice(comparison: Comparison) -> List<(Span, Int)> {
+  overlaps(comparison.charges()).map(it => (it.days, it.overcharge(comparison.charges())))
+}
+
+const old_plan = "Unlimited Start"
+const new_plan = "Unlimited Plus"
+
+// The bill that shows a plan change, and its number.
+fn Carrier.changed_bill(self, day: Day, is_credited: Bool) -> (Text, Int) {
+  rest = span(day, @cycle(0).last)
+  pieces = part(new_plan, 200, rest) + if is_credited { part(old_plan, -150, rest) } else { "" }
+  if @style.is_in_advance { return (@bill(1, pieces + @whole(new_plan, 200, 1)), 1) }
+  if @style is :afterward | :credit_no_period or not is_credited or day == @cycle(0).first {
+    return (@bill(0, @whole(old_plan, 150, 0) + pieces), 0)
+  }
+
+  (@bill(0, part(old_plan, 150, span(@cycle(0).first, day - 1)) + part(new_plan, 200, rest)), 0)
+}
+
+test "whichever day a plan changes on, it's one change and the next bill has the new plan once" (
+  carrier: Carrier,
+) {
+  set_time_limit(120s)
+  for day in carrier.cycle(0).first..=carrier.cycle(0).last {
+    (changed, number) = carrier.changed_bill(day, is_credited: true)
+    before = carrier.bill(number - 1, carrier.whole(old_plan, 150, number - 1))
+    found = compared(before, changed)
+    expect likely_total(found.later) == carrier.price(200) and billed_twice(found) == []
+    expect events(found) == [(Event.plan_changed, carrier.price(50))]
+    expect found.later.month == carrier.cycle(number)
+
+    // A month later, the change is on last month's bill.
+    next = compared(changed, carrier.bill(number + 1, carrier.whole(new_plan, 200, number + 1)))
+    expect likely_total(next.later) == carrier.price(200) and billed_twice(next) == []
+    expect next.changes.sum(change => change.lasting()) == 0
+  }
+}
+
+// Two plans from a cycle's first day are only two plans, with no sign of which one is new.
+test "whichever later day a plan changes on with no credit, just the old plan's days are owed" (
+  carrier: Carrier,
+) {
+  set_time_limit(120s)
+  for day in carrier.cycle(0).first + 1..=carrier.cycle(0).last {
+    (changed, number) = carrier.changed_bill(day, is_credited: false)
+    found = compared(carrier.bill(number - 1, carrier.whole(old_plan, 150, number - 1)), changed)
+    rest = span(day, carrier.cycle(0).last)
+    expect billed_twice(found) == [(rest, 150 * rest.length())]
+    expect likely_total(found.later) == carrier.price(200)
+  }
+}
+
+test "whichever day a phone or an add-on begins on, the next bill has one month of it" (
+  carrier: Carrier,
+  is_phone: Bool,
+) {
+  set_time_limit(120s)
+
+  // Only a period or a plan's dates say where the cycle is.
+  dated = Carrier {
+    ..carrier,
+    dates_every_line: carrier.dates_every_line or not carrier.style.has_period,
+  }
+
+  number = if dated.style.is_in_advance { 1 } else { 0 }
+  (heading, name) = if is_phone { ("Leo 555-010-2222\n", new_plan) } else { ("", "Mobile Protect") }
+  for day in dated.cycle(0).first + 1..=dated.cycle(0).last {
+    added = heading
+      + part(name, 200, span(day, dated.cycle(0).last))
+      + if dated.style.is_in_advance { dated.whole(name, 200, 1) } else { "" }
+    found = compared(
+      dated.bill(number - 1, dated.whole(old_plan, 150, number - 1)),
+      dated.bill(number, dated.whole(old_plan, 150, number) + added),
+    )
+    expect likely_total(found.later) == dated.price(350) and billed_twice(found) == []
+    expect events(found) == [(Event.started, dated.price(200))]
+  }
+}
+
+test "a whole month is never taken for part of one, even in February" (carrier: Carrier) {
+  set_time_limit(120s)
+  for number in 0..12 {
+    found = compared(
+      carrier.bill(number - 1, carrier.whole(old_plan, 150, number - 1)),
+      carrier.bill(
+        number,
+        carrier.whole(old_plan, 160, number) + part("Cloud", 20, carrier.cycle(number)),
+      ),
+    )
+    expect not found.charges().any(charge => charge.is_partial)
+  }
+}
+
+test "a cycle of four weeks or 30 days is a whole month too" (carrier: Carrier) {
+  set_time_limit(120s)
+  for length in [28, 30] {
+    bills = [0, 1].map(number => {
+      first = carrier.cycle(0).first + number * length
+      period = span(first, first + length - 1)
+      paid_for = if carrier.style == :advance_month_gone {
+        span(first + length, period.last + length)
+      } else {
+        period
+      }
+
+      "{if carrier.style.has_period { "Billing period {written(period)}" } else { "" }}\n"
+        + part(old_plan, 150 + number, paid_for)
+    })
+
+    found = compared(bills[0], bills[1])
+    expect events(found) == [(Event.repriced, length)] and likely_total(found.later) == 151 * length
+  }
+}
