@@ -1,6 +1,7 @@
 // Reads two pasted bills together, and applies the family's corrections.
 import ../bill { Bill, Charge, Kind, sum_of }
 import ../days { Day, Span }
+import ./cycles { mark_long_partials }
 import ./gaps { fill_in_days, name_credit }
 import ./guesses { guess_kinds }
 import ./months { find_months, rest_of_cycle }
@@ -44,6 +45,8 @@ pub fn read_bills(earlier: Pasted, later: Pasted, today: Day) -> Reading {
     else first_day(second_rows + first_rows, today)
     else today
   var first = read_sheet(first_rows, near), second = read_sheet(second_rows, near)
+  mark_long_partials(edit first, second)
+  mark_long_partials(edit second, first)
 
   // A guess about one charge helps with its namesakes, so there's a second round.
   for _ in 0..2 {

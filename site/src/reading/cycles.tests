@@ -27,8 +27,11 @@ data Carrier { start: DaysAhead, style: Style, dates_every_line: Bool }
 fn Carrier.cycle(self, number: Int) -> Span {
   drawn = on(12, 1) + @start
 
-  // With no period, the short months that a cycle has after the 28th can't be told from parts.
-  first = if @style.has_period or date_of(drawn).day <= 28 { drawn } else { drawn - 3 }
+  // A cycle that begins after the 28th can only be followed by its periods, and only where a short
+  // month doesn't move it. "Apr 30 - May 30" means a month that ends on May 29.
+  date = date_of(drawn).day
+  is_steady = [-2, -1, 1, 2].all(months => date_of(months_after(drawn, months)).day == date)
+  first = if date <= 28 or (@style.has_period and is_steady) { drawn } else { drawn - 3 }
   span(months_after(first, number), months_after(first, number + 1) - 1)
 }
 
@@ -120,12 +123,9 @@ test "whichever day a phone or an add-on begins on, the next bill has one month 
 ) {
   set_time_limit(120s)
 
-  // Only a period or a plan's dates say where the cycle is.
-  dated = Carrier {
-    ..carrier,
-    dates_every_line: carrier.dates_every_line or not carrier.style.has_period,
-  }
-
+  // Only its own period or a plan's dates say which month a bill is for.
+  needs_dates = not carrier.style.has_period or carrier.style == :advance_month_gone
+  dated = Carrier { ..carrier, dates_every_line: carrier.dates_every_line or needs_dates }
   number = if dated.style.is_in_advance { 1 } else { 0 }
   (heading, name) = if is_phone { ("Leo 555-010-2222\n", new_plan) } else { ("", "Mobile Protect") }
   for day in dated.cycle(0).first + 1..=dated.cycle(0).last {
@@ -141,15 +141,15 @@ test "whichever day a phone or an add-on begins on, the next bill has one month 
   }
 }
 
-test "a whole month is never taken for part of one, even in February" (carrier: Carrier) {
+test "a whole month is never taken for part of one, even in February" (drawn: Carrier) {
   set_time_limit(120s)
-  for number in 0..12 {
+
+  // The other two cycles begin on Feb 1, 2027 and on Feb 8, 2028.
+  for start in [drawn.start, 62, 434] {
+    carrier = Carrier { ..drawn, start }
     found = compared(
-      carrier.bill(number - 1, carrier.whole(old_plan, 150, number - 1)),
-      carrier.bill(
-        number,
-        carrier.whole(old_plan, 160, number) + part("Cloud", 20, carrier.cycle(number)),
-      ),
+      carrier.bill(-1, carrier.whole(old_plan, 150, -1)),
+      carrier.bill(0, carrier.whole(old_plan, 160, 0) + part("Cloud", 20, carrier.cycle(0))),
     )
     expect not found.charges().any(charge => charge.is_partial)
   }
@@ -173,5 +173,29 @@ test "a cycle of four weeks or 30 days is a whole month too" (carrier: Carrier) 
 
     found = compared(bills[0], bills[1])
     expect events(found) == [(Event.repriced, length)] and likely_total(found.later) == 151 * length
+  }
+}
+
+test "an early change is gathered among the one-time charges too, and under unfamiliar names" {
+  found = compared(
+    "Period Nov 8 - Dec 7\nFlex Basic Nov 8 - Dec 7 $45",
+    "Period Dec 8 - Jan 7\nFlex Max Dec 8 - Jan 7 $65\nOne-time charges\n"
+      + "Flex Basic Nov 9 - Dec 7 -$43.50\nFlex Max Nov 9 - Dec 7 $62.83",
+  )
+  expect events(found) == [(Event.plan_changed, 2000)] and billed_twice(found) == []
+}
+
+test "28 days that end with February may be only part of a cycle" {
+  found = compared(
+    "Period Jan 29 - Feb 28\nUnlimited Start $46.50",
+    "Period Mar 1 - Mar 28\nUnlimited Plus Feb 1 - Feb 28 $56\nUnlimited Plus $62",
+  )
+  expect found.later.charges[0].is_partial and likely_total(found.later) == 6200
+}
+
+test "a 30-day plan or add-on is whole, though the bill's period is a calendar month" {
+  period = "Period Dec 8 - Jan 7"
+  for lines in ["Unlimited Dec 8 - Jan 6 $45", "Unlimited $30\nNetflix Dec 15 - Jan 13 $15"] {
+    expect likely_total(compared("Unlimited $45", "{period}\n{lines}").later) == 4500
   }
 }

@@ -1,6 +1,6 @@
 // Works out which month each bill pays for. Carriers that bill in advance print the month that has
 // just gone at the top, so the plans' own dates count for more than the billing period.
-import ../bill { Charge }
+import ../bill { Charge, Kind }
 import ../days { Day, Span, month_ending, month_starting }
 import ./sheet { Sheet }
 
@@ -42,15 +42,29 @@ fn stated_month(sheet: Sheet, is_in_advance: Bool) -> Span? {
 
 fn month_of_plans(sheet: Sheet) -> Span? {
   plans = charges_of(sheet).filter(charge => charge.kind == :plan and charge.amount > 0)
-  if latest_month(plans) is some(month) { return month }
-
-  // A plan that's billed for a few days and also in full is being billed for the month after them.
   in_full = plans.filter(plan => not plan.is_partial and plan.days is none)
-  partial = try plans.first_where(
+  billed_again = plans.filter(
     plan => plan.days is not none
       and in_full.any(it => it.phone == plan.phone and it.name == plan.name)
   )
-  month_starting((try partial.days).last + 1)
+  backdated = billed_again.filter(plan => is_backdated(plan, sheet))
+  if latest_month(plans.filter(plan => not backdated.has(plan))) is some(month) { return month }
+
+  // A plan that's billed for past days and also in full is being billed for the month after them.
+  month_starting((try billed_again.first()?.days).last + 1)
+}
+
+// A plan that changed on a cycle's first day is billed for the whole of a month that has gone.
+fn is_backdated(plan: Charge, sheet: Sheet) -> Bool {
+  if plan.days is some(span) and sheet.period is some(period) and span.last < period.first {
+    return true
+  }
+
+  sheet.items.any(
+    it => it.charge.amount < 0
+      and (it.charge.kind, it.charge.phone, it.charge.days) == (Kind.plan, plan.phone, plan.days)
+      and it.charge.name != plan.name
+  )
 }
 
 fn latest_month(charges: [Charge]) -> Span? {

@@ -9,6 +9,8 @@ import ./wording { Section, Total }
 // A row that has an amount, whether or not it turned out to be a charge.
 pub data Item {
   charge: Charge,
+  // What it would be if it weren't listed as one-time.
+  kind_by_words: Kind,
   is_under_monthly_heading: Bool,
   // The one date on a row that gives no span, such as the day that a partial month began.
   date: Day?,
@@ -67,12 +69,11 @@ fn item_of(placed: Placed, calendar: Calendar) -> Item? {
   row = placed.row
   amount = try row.amount
   span = calendar.days_of(row)
-  is_partial = wording.says_partial(row.label) or (span is some(it) and it.length() < 28)
   is_listed_as_one_time = placed.section == :one_time or wording.says_one_time(row.label)
   kind = kind_in_place(placed, amount)
 
   // The pieces of a plan change keep their kind wherever they're listed, so that they're gathered.
-  is_piece = (is_partial and kind != :tax) or (kind == :plan and (span is not none or amount < 0))
+  is_piece = kind == :plan and (span is not none or amount < 0)
   keeps_its_kind = is_piece or kind is :balance | :not_a_charge
   charge = Charge {
     phone: placed.phone,
@@ -81,14 +82,25 @@ fn item_of(placed: Placed, calendar: Calendar) -> Item? {
     kind: if is_listed_as_one_time and not keeps_its_kind { :one_time } else { kind },
     amount,
     days: span,
-    is_partial,
     is_listed_as_one_time,
     installment: row.installment,
     ends_on: row.ending?.day_ahead_of(calendar.near),
   }
 
   is_under_monthly_heading = placed.section == :monthly or placed.section == :plans
-  Item { charge, is_under_monthly_heading, date: row.date?.day_near(calendar.near) }
+  date = row.date?.day_near(calendar.near)
+  var item = Item { charge, kind_by_words: kind, is_under_monthly_heading, date }
+  if wording.says_partial(row.label) or (span is some(it) and it.length() < 28) {
+    item.mark_as_partial()
+  }
+
+  item
+}
+
+// A partial month keeps its kind among the one-time charges too, so that it joins its whole month.
+pub fn Item.mark_as_partial(edit self) {
+  @charge.is_partial = true
+  if @charge.kind == :one_time and @kind_by_words != :tax { @charge.kind = @kind_by_words }
 }
 
 fn kind_in_place(placed: Placed, amount: Amount) -> Kind {
