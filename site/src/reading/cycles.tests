@@ -27,11 +27,8 @@ data Carrier { start: DaysAhead, style: Style, dates_every_line: Bool }
 fn Carrier.cycle(self, number: Int) -> Span {
   drawn = on(12, 1) + @start
 
-  // A cycle that begins after the 28th can only be followed by its periods, and only where a short
-  // month doesn't move it. "Apr 30 - May 30" means a month that ends on May 29.
-  date = date_of(drawn).day
-  is_steady = [-2, -1, 1, 2].all(months => date_of(months_after(drawn, months)).day == date)
-  first = if date <= 28 or (@style.has_period and is_steady) { drawn } else { drawn - 3 }
+  // With no period, the short months that a cycle has after the 28th can't be told from parts.
+  first = if @style.has_period or date_of(drawn).day <= 28 { drawn } else { drawn - 3 }
   span(months_after(first, number), months_after(first, number + 1) - 1)
 }
 
@@ -197,5 +194,15 @@ test "a 30-day plan or add-on is whole, though the bill's period is a calendar m
   period = "Period Dec 8 - Jan 7"
   for lines in ["Unlimited Dec 8 - Jan 6 $45", "Unlimited $30\nNetflix Dec 15 - Jan 13 $15"] {
     expect likely_total(compared("Unlimited $45", "{period}\n{lines}").later) == 4500
+  }
+}
+
+test "a month that begins on April's last day may end on May 30, unless the bills share their ends" {
+  for (earlier_end, later_end) in [(29, 30), (30, 29)] {
+    found = compared(
+      "Period Mar 31 - Apr {earlier_end}\nUnlimited Start $45",
+      "Period Apr 30 - May 30\nUnlimited Start $45",
+    )
+    expect date_of(found.later.month.last).day == later_end
   }
 }
