@@ -44,7 +44,8 @@ pub fn read_bills(earlier: Pasted, later: Pasted, today: Day) -> Reading {
     else stated_day(first_rows)
     else first_day(second_rows + first_rows, today)
     else today
-  var first = read_sheet(first_rows, near), second = read_sheet(second_rows, near)
+  var first = read_sheet(first_rows, near, other_bill: second_rows)
+  var second = read_sheet(second_rows, near, other_bill: first_rows)
   mark_long_partials(edit first, second)
   mark_long_partials(edit second, first)
 

@@ -1,6 +1,6 @@
-// Reads one bill by itself. What takes both bills to decide is left to ./both.
+// Reads one bill. Apart from how its dates are meant, what takes both bills is left to ./both.
 import ../bill { Charge, Kind }
-import ../days { Day, Span }
+import ../days { Day, Span, date_of }
 import ../money { Amount, Cents }
 import ./outline { Outline, Placed, outline }
 import ./rows { Row }
@@ -25,9 +25,11 @@ pub data Sheet {
 }
 
 // Dates that have no year are put close to `near`.
-pub fn read_sheet(rows: [Row], near: Day) -> Sheet {
+pub fn read_sheet(rows: [Row], near: Day, other_bill: [Row] = []) -> Sheet {
   Outline { rows: placed, owners } = outline(rows)
-  calendar = Calendar { near, has_shared_ends: rows.any(ends_on_its_first_date) }
+  spans = spans_of(rows, near) + spans_of(other_bill, near)
+  has_shared_ends = spans_of(rows, near).any(span => shares_its_end(span, spans))
+  calendar = Calendar { near, has_shared_ends }
   var items = placed.filter_map(it => item_of(it, calendar))
   total = find_total(placed, items)
   settle_balances(edit items, is_in_total: total?.1 != Total.this_month)
@@ -50,10 +52,20 @@ pub fn stated_day(rows: [Row]) -> Day? {
 // A bill that writes a month as "Feb 8 - Mar 8" means that Mar 8 belongs to the next one.
 type Calendar { near: Day, has_shared_ends: Bool }
 
-fn ends_on_its_first_date(row: Row) -> Bool {
-  row.span is some(span)
-    and span.from.day == span.to.day
-    and span.to.month == span.from.month % 12 + 1
+fn spans_of(rows: [Row], near: Day) -> List<Span> {
+  rows.filter_map(row => row.span?.span_near(near))
+}
+
+fn shares_its_end(span: Span, all: [Span]) -> Bool {
+  (from, to) = (date_of(span.first), date_of(span.last))
+  from.day == to.day and to.month == from.month % 12 + 1 and not began_early(span, all)
+}
+
+// A cycle on the 31st runs "Apr 30 - May 30" as well, but then its neighbors share no day with it.
+fn began_early(span: Span, all: [Span]) -> Bool {
+  date_of(span.first + 1).day == 1
+    and all.any(it => it.last + 1 == span.first or it.first == span.last + 1)
+    and not all.any(it => it.is_month_long() and (it.last == span.first or it.first == span.last))
 }
 
 fn Calendar.days_of(self, row: Row) -> Span? {
