@@ -1,5 +1,5 @@
-import test_tabs { css, open_tab }
-import ./visits { explain, open_example, second_example }
+import test_tabs { BrowserTab, css, open_tab }
+import ./visits { explain, explain_danas, open_example, second_example }
 
 with test_tabs
 
@@ -76,4 +76,65 @@ test "two people in two tabs keep each other's marks" {
 
   second.click("Start over")
   expect first.is_visible("Explain the difference")
+}
+
+fn expect_warning_on_both_screens(tab: BrowserTab, bill: Str) {
+  warning = "No plan was found for Dana's phone on {bill}, so its days couldn't be checked for "
+    + "double billing. Under Bills, open “Check how {bill} was read”, and set each of the plan's "
+    + "lines to Plan, including any for part of a month."
+  for screen in ["What changed", "To raise"] {
+    tab.click(css("[role=tab]", showing: screen))
+    expect tab.texts(css(".caution")) == [warning]
+  }
+}
+
+fn expect_eighteen_days_and_no_warning(tab: BrowserTab) {
+  tab.click("What changed")
+  expect tab.count(css(".caution")) == 0
+  tab.click("See what to raise")
+  expect tab.texts(css(".caution, li h2, .stakes"))
+    == ["18 days billed under two plans on Dana's phone", "$27.00"]
+}
+
+test "an unfamiliar plan on last month's bill is warned of until it's corrected" {
+  tab = explain_danas(
+    "Experience Beyond Nov 20 - Dec 7 $39.00\nExperience Beyond Dec 8 - Jan 7 $65.00",
+    earlier: "Experience More $45.00",
+  )
+  expect_warning_on_both_screens(tab, "last month's bill")
+  tab.click("Bills")
+  tab.click("Check how last month's bill was read")
+  tab.type("Last month's bill: Experience More, Dana", "plan")
+  expect_eighteen_days_and_no_warning(tab)
+}
+
+const plan_with_netflix =
+  "Unlimited Plus + Netflix Nov 20 - Dec 7 $39.00\nUnlimited Plus + Netflix Dec 8 - Jan 7 $65.00"
+
+test "a plan that's taken for an add-on on this month's bill is warned of until it's corrected" {
+  tab = explain_danas(plan_with_netflix)
+  expect_warning_on_both_screens(tab, "this month's bill")
+  tab.click("Bills")
+  tab.click("Check how this month's bill was read")
+  for days in ["Nov 20 – Dec 7", "Dec 8 – Jan 7"] {
+    tab.type("This month's bill: Unlimited Plus + Netflix, Dana · {days}", "plan")
+  }
+
+  expect_eighteen_days_and_no_warning(tab)
+}
+
+test "the warning that no plan was found isn't in the message for the carrier" {
+  tab = explain_danas(plan_with_netflix)
+  tab.click("Questionable: Unlimited Start is no longer billed, Dana")
+  tab.click("See what to raise")
+  expect tab.count(css(".caution")) == 1
+  tab.click("Copy as a message")
+  expected = """
+    Our bill is $104.00, and the one before it was $45.00. We have 1 question.
+
+    1. Dana, (555) 010-4417
+    Unlimited Start is no longer billed on Dana's phone. Was it canceled, or will it be billed later?
+
+    """
+  expect tab.copied() == expected
 }
