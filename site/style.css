@@ -71,6 +71,20 @@ h1, h2, h3 {
 .onward { display: grid; justify-items: center; gap: 0.6rem; }
 .onward .primary { min-height: 2.9rem; padding-inline: 1.6rem; font-size: 1.05rem; }
 
+.caution {
+  display: flex;
+  flex-wrap: wrap;
+  justify-content: space-between;
+  align-items: center;
+  gap: 0.5rem 1rem;
+  margin-bottom: -1rem;
+  padding: 0.7rem 1rem;
+  border-radius: var(--radius);
+  background: var(--doubt-wash);
+}
+
+.caution + :not(.caution) { margin-top: 1rem; }
+
 .rise { color: var(--rise); }
 .fall { color: var(--fall); }
 

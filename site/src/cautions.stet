@@ -1,10 +1,11 @@
 // Words for the days that were billed twice, and for anything that keeps them from being checked.
-import ./bill { Charge }
+import ./bill { Bill, Charge, whole_account }
 import ./comparison { Comparison }
 import ./days { day_text }
 import ./double_billing { Overlap, is_plan_charge, is_plan_credit, is_short_credit }
 import ./money { unsigned }
 import ./people { People }
+import ./reading/both { Reading, Side }
 import ./story { short_label }
 
 pub fn overlap_title(overlap: Overlap, people: People) -> Text {
@@ -38,9 +39,9 @@ pub fn are_swapped(comparison: Comparison) -> Bool {
   comparison.later.month.last <= comparison.earlier.month.first
 }
 
-pub fn cautions(comparison: Comparison, people: People, are_dates_assumed: Bool) -> List<Text> {
+pub fn cautions(comparison: Comparison, people: People, reading: Reading) -> List<Text> {
   var found = List<Text>()
-  if are_dates_assumed {
+  if reading.are_dates_assumed {
     found.push(
       "Neither bill gives its dates, so the dates here are a guess. To check which days "
         + "were billed, add a line such as “Billing period Nov 8 - Dec 7”."
@@ -50,7 +51,35 @@ pub fn cautions(comparison: Comparison, people: People, are_dates_assumed: Bool)
   if mismatch_of_months(comparison) is some(caution) { found.push(caution) }
   charges = comparison.charges()
   undated = charges.filter(charge => is_plan_charge(charge) and charge.days is none)
-  found + undated.map(plan => undated_plan(plan, charges, people))
+  found + undated.map(plan => undated_plan(plan, charges, people)) + missing_plans(reading, people)
+}
+
+// Any charge for part of a month may be a plan change, which can't be checked without both plans.
+pub fn missing_plans(reading: Reading, people: People) -> List<Text> {
+  (earlier, later) = (reading.earlier, reading.later)
+  partials =
+    (earlier.bill.charges + later.bill.charges).filter(it => it.is_partial and it.amount > 0)
+  var found = List<Text>()
+  for phone in Set.of(partials.map(charge => charge.phone)) {
+    if not earlier.has_phone(phone) or not later.has_phone(phone) { continue }
+    if not has_plan(earlier.bill, phone) { found.push(missing_plan(phone, :earlier, people)) }
+    if not has_plan(later.bill, phone) { found.push(missing_plan(phone, :later, people)) }
+  }
+
+  found
+}
+
+// The account stands for the phone on a bill that names none, and needs no plan if a phone has one.
+fn has_plan(bill: Bill, phone: Str) -> Bool {
+  plans = bill.charges.filter(charge => charge.kind == :plan and not charge.is_reversal())
+  plans.any(plan => plan.phone == phone or plan.phone == whole_account or phone == whole_account)
+}
+
+fn missing_plan(phone: Str, side: Side, people: People) -> Text {
+  bill = side.title.lower_ascii()
+  "No plan was found for {people.phone_of(phone)} on {bill}, so its days couldn't be checked for "
+    + "double billing. Under Bills, open “Check how {bill} was read”, and set each of the plan's "
+    + "lines to Plan, including any for part of a month."
 }
 
 fn undated_plan(plan: Charge, charges: [Charge], people: People) -> Text {

@@ -13,7 +13,7 @@ fn read(earlier: Str, later: Str) -> Reading {
 
 fn warnings(reading: Reading) -> List<Text> {
   comparison = compare(reading.earlier.bill, reading.later.bill)
-  cautions(comparison, People { owners: reading.owners }, reading.are_dates_assumed)
+  cautions(comparison, People { owners: reading.owners }, reading)
 }
 
 // A plan's name may look like any kind of line.
@@ -48,9 +48,46 @@ test "whatever its plans are called, an uncredited change is found or else warne
   rest = span(on(3, 8) + days_in, on(4, 7))
   reading = read(
     "{heading}{was.text} One {if has_dates { "Mar 8 - Apr 7" } else { "" }} $45",
-    "{heading}{now.text} Two {rest.text()}, 2026 {unsigned(daily * rest.length())}\n"
+    "{heading}{now.text} Two {day_text(rest.first)} - Apr 7 {unsigned(daily * rest.length())}\n"
       + "{now.text} Two {if has_dates { "Apr 8 - May 7" } else { "" }} {unsigned(daily * 31)}",
   )
   found = overlaps(reading.earlier.bill.charges + reading.later.bill.charges)
   expect found.map(it => it.days) == [rest] or warnings(reading).any(it => it.contains(place))
+}
+
+// Each warning as far as the bill that it names.
+fn missing(earlier: Str, later: Str) -> List<Text> {
+  warnings(read(earlier, later))
+    .map(it => it.trim_prefix("No plan was found for ").cut_text("'s bill").0)
+}
+
+const dana = "Dana 555-010-4417"
+const leo = "Leo 555-010-2222"
+const partial = "Cloud Apr 20 - May 7 $3"
+
+test "each bill that lacks the phone's plan is named, whichever one has the partial month" {
+  expect missing("{dana}\nZing $45", "{dana}\n{partial}\n{partial}")
+    == ["Dana's phone on last month", "Dana's phone on this month"]
+  expect missing("{dana}\nUnlimited Mar 20 - Apr 7 $30", "{dana}\nZing $45")
+    == ["Dana's phone on this month"]
+}
+
+test "neither another phone's plan nor a plan's credit is this phone's plan" {
+  later = "{dana}\n{partial}\nUnlimited Apr 20 - May 7 -$27\n{leo}\nUnlimited $45"
+  expect missing("{dana}\nUnlimited $45", later) == ["Dana's phone on this month"]
+}
+
+test "a phone is on a bill even if its only line was taken for a heading" {
+  expect missing("555-010-4417 Experience More $45", "{dana}\nUnlimited Apr 20 - May 7 $39").size
+    == 1
+}
+
+test "there's no warning for a new phone, for whole months, or where a plan is known" {
+  expect missing("{leo}\nUnlimited $45", "{leo}\nUnlimited $45\n{dana}\n{partial}") == []
+  expect missing("{dana}\nZing $4", "{dana}\nZap $6\nCloud Apr 20 - May 7 -$3") == []
+  for bill in ["Unlimited $90\n{dana}\nZing $4", "{dana}\nUnlimited $0", "{dana}\nUnlimited $45"] {
+    expect missing(bill, "{bill}\n{partial}") == []
+  }
+
+  expect missing("Zing $4\n{dana}\nUnlimited $45", "{partial}\n{dana}\nUnlimited $45") == []
 }

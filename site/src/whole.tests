@@ -83,7 +83,7 @@ fn check_every_screen(reading: Reading) {
   // These have no figure to check here, but a panic in one would blank its part of the page.
   _ = (
     explanation(comparison),
-    cautions(comparison, people, false),
+    cautions(comparison, people, reading),
     milestones(later),
     scale_for(steps),
   )

@@ -31,6 +31,9 @@ pub fn Line.is_for(self, charge: Charge) -> Bool {
 
 pub data ReadBill { bill: Bill, lines: List<Line>, has_total: Bool }
 
+// This goes by the lines, since a phone's only charge may have been taken for a heading.
+pub fn ReadBill.has_phone(self, phone: Str) -> Bool { @lines.any(it => it.charge.phone == phone) }
+
 pub data Reading {
   earlier: ReadBill,
   later: ReadBill,

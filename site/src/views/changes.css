@@ -1,17 +1,3 @@
-.caution {
-  display: flex;
-  flex-wrap: wrap;
-  justify-content: space-between;
-  align-items: center;
-  gap: 0.5rem 1rem;
-  margin-bottom: -1rem;
-  padding: 0.7rem 1rem;
-  border-radius: var(--radius);
-  background: var(--doubt-wash);
-}
-
-.caution + .overview { margin-top: 1rem; }
-
 .overview {
   display: grid;
   grid-template-columns: minmax(0, 5fr) minmax(0, 6fr);

@@ -57,8 +57,7 @@ view Cautions(comparison: Comparison) {
       <button class="small" on.click={work.swap()}>"Swap them"</button>
     </p>
   }
-  for index, caution in cautions(comparison, work.people, work.reading.are_dates_assumed)
-      key index {
+  for index, caution in cautions(comparison, work.people, work.reading) key index {
     <p class="caution">{caution}</p>
   }
 }

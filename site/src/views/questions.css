@@ -56,6 +56,6 @@ textarea { max-width: 46rem; min-height: 0; border-color: var(--border); resize:
 }
 
 @media print {
-  .actions, .unmarked { display: none; }
+  .actions, .unmarked, .caution { display: none; }
   textarea::placeholder { color: transparent; }
 }
