@@ -83,3 +83,25 @@ test "an early plan change that's billed afterward leaves the new plan alone, as
   expect entries(tab, ".receipt")
     == ["Unlimited Plus (estimated) | $65.00", "Likely total | $65.00"]
 }
+
+test "a claim, a buyout and an adjustment aren't taken for monthly charges" {
+  tab = explain_danas(
+    "Unlimited Start $45.00\nInsurance claim $99.00\nDevice payment buyout $400.00\n"
+      + "Promo adjustment -$30.00"
+  )
+  expect tab.texts(css("h1, .explanation"))
+    == ["This bill is $469.00 higher.", "One-time items and partial months added $469.00."]
+  tab.click("Next bill")
+  expect entries(tab, ".receipt") == ["Unlimited Start | $45.00", "Likely total | $45.00"]
+  expect tab.count(css("button", text: "Count it as monthly")) == 3
+}
+
+test "a new add-on is forecast if it's dated for a month, or once it's counted as monthly" {
+  tab = explain_danas(
+    "Unlimited Start $45.00\nMobile Protect Dec 8 - Jan 7 $17.00\nCloud storage $6.00"
+  )
+  tab.click("Next bill")
+  expect tab.texts(css("h1")) == ["The next bill should be about $62.00."]
+  tab.click("Count it as monthly: Cloud storage, Dana")
+  expect tab.texts(css("h1")) == ["The next bill should be about $68.00."]
+}
