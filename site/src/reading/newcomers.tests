@@ -1,0 +1,74 @@
+import ../bill { Kind }
+import ../forecast { likely_total }
+import ../helpers { on }
+import ../money { dollars }
+import ./both { Pasted, Reading, read_bills }
+
+fn pasted(period: Str, lines: Str) -> Pasted {
+  Pasted { text: "Period {period}, 2026\nDana 555-010-4417\nUnlimited Start $45\n{lines}" }
+}
+
+fn read(earlier: Str, later: Str) -> Reading {
+  read_bills(pasted("Feb 8 - Mar 7", earlier), pasted("Mar 8 - Apr 7", later), on(5, 1))
+}
+
+// What the next bill has besides the plan.
+fn extras(earlier: Str, later: Str) -> Int { likely_total(read(earlier, later).later.bill) - 4500 }
+
+table Look  | text: Str        | sign: Int {
+  insurance | "Insurance"      | 1
+  cloud     | "Cloud storage"  | 1
+  device    | "Device payment" | 1
+  lease     | "Lease"          | 1
+  promo     | "Promo"          | -1
+  trade_in  | "Trade-in"       | -1
+}
+
+table Tail   | text: Str {
+  bare       | ""
+  claim_made | "claim"
+  buyout     | "buyout"
+  adjustment | "adjustment"
+  dated      | "Mar 12"
+}
+
+type Price = Int where 1 <= it <= 50_000
+data Extra { look: Look, tail: Tail, price: Price, is_on_another_phone: Bool }
+
+fn Extra.amount(self) -> Int { @look.sign * @price }
+
+fn Extra.label(self) -> Text { "{@look.text} {@tail.text}" }
+
+test "whatever their words, new lines with no sign of repeating are left for the family to count" (
+  added: List<Extra>,
+) {
+  set_time_limit(120s)
+  lines = added.map(extra => {
+    phone = if extra.is_on_another_phone { "Leo 555-010-2222" } else { "Dana 555-010-4417" }
+    "{phone}\n{extra.label()} {dollars(extra.amount())}"
+  })
+
+  bill = read("", lines.join("\n")).later.bill
+  expect likely_total(bill) == 4500 and bill.charges.count(it => it.kind == :unclear) == added.size
+}
+
+test "any one sign that a new line repeats puts it in the forecast" (extra: Extra) {
+  set_time_limit(120s)
+  (label, amount) = (extra.label(), dollars(extra.amount()))
+  for (earlier, later) in [
+    ("", "{label} Mar 8 - Apr 7 {amount}"),
+    ("", "{label} Feb 20 - Mar 7 {dollars(extra.look.sign)}\n{label} {amount}"),
+    ("", "{label} (1 of 24) {amount}"),
+    ("", "{label} ends Dec 7 {amount}"),
+    ("", "Monthly {label} {amount}"),
+    ("", "{label} {amount}/mo"),
+    ("", "{label}\n{amount} /month"),
+    ("", "{label} {amount} per month"),
+    ("", "Monthly charges\n{label} {amount}"),
+    ("{label} {dollars(extra.look.sign)}", "{label} {amount}"),
+    ("Leo 555-010-2222\n{label} {amount}", "{label} {amount}"),
+    ("Gold {label} {amount}", "Gold {label} II {amount}"),
+  ] {
+    expect extras(earlier, later) == extra.amount()
+  }
+}
