@@ -4,7 +4,8 @@ import ../days { Day, Span }
 import ./cycles { mark_long_partials }
 import ./gaps { fill_in_days, name_credit }
 import ./guesses { guess_kinds }
-import ./months { find_months, rest_of_cycle }
+import ./months { days_billed, find_months }
+import ./newcomers { doubt_newcomers }
 import ./rows { Row, read_rows }
 import ./sheet { Item, Sheet, read_sheet, stated_day }
 
@@ -60,6 +61,7 @@ pub fn read_bills(earlier: Pasted, later: Pasted, today: Day) -> Reading {
   }
 
   first_lines = correct(edit first.items, earlier.corrections)
+  doubt_newcomers(edit second.items, first.items, find_months(first, second, today).later)
   second_lines = correct(edit second.items, later.corrections)
   months = find_months(first, second, today)
   (before, after) = (charges_of(first, months.earlier), charges_of(second, months.later))
@@ -98,15 +100,8 @@ fn correct(edit items: List<Item>, corrections: Map<Text, Kind>) -> List<Line> {
 }
 
 fn charges_of(sheet: Sheet, month: Span) -> List<Charge> {
-  charges = sheet.items.filter(item => item.charge.kind != :not_a_charge).map(item => {
-    if item.charge.is_partial and item.charge.days is none and item.date is some(start) {
-      return Charge { ..item.charge, days: rest_of_cycle(start, month) }
-    }
-
-    item.charge
-  })
-
-  fill_in_days(charges, month)
+  items = sheet.items.filter(item => item.charge.kind != :not_a_charge)
+  fill_in_days(items.map(item => Charge { ..item.charge, days: days_billed(item, month) }), month)
 }
 
 fn finish(sheet: Sheet, lines: [Line], charges: [Charge], month: Span) -> ReadBill {

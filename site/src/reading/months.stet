@@ -2,7 +2,7 @@
 // just gone at the top, so the plans' own dates count for more than the billing period.
 import ../bill { Charge, Kind }
 import ../days { Day, Span, month_ending, month_starting }
-import ./sheet { Sheet }
+import ./sheet { Item, Sheet }
 
 // A month is assumed when neither bill has any dates.
 pub data Months { earlier: Span, later: Span, is_assumed: Bool = false }
@@ -78,8 +78,14 @@ fn month_of_partials(sheet: Sheet) -> Span? {
   month_ending(try spans.map(span => span.last).max())
 }
 
+// A partial month may give only the day that it began.
+pub fn days_billed(item: Item, month: Span) -> Span? {
+  if item.charge.days is not none or not item.charge.is_partial { return item.charge.days }
+  rest_of_cycle(try item.date, month)
+}
+
 // The days from a date to the end of the billing cycle that it's in, if that's near this month.
-pub fn rest_of_cycle(from: Day, month: Span) -> Span? {
+fn rest_of_cycle(from: Day, month: Span) -> Span? {
   if month.has(from) { return Span { first: from, last: month.last } }
   if month_ending(month.first - 1).has(from) {
     Span { first: from, last: month.first - 1 }

@@ -72,3 +72,39 @@ test "any one sign that a new line repeats puts it in the forecast" (extra: Extr
     expect extras(earlier, later) == extra.amount()
   }
 }
+
+test "a partial month counts only if it goes on" {
+  expect extras("", "Cloud Mar 20 - Apr 7 $3.80") == 620
+  expect extras("", "Cloud, prorated from Mar 20 $3.80") == 620
+  for over in ["Cloud Mar 12 - Mar 15 $4", "Cloud Mar 8 - Apr 5 $4", "Cloud (prorated) $4"] {
+    expect read("", over).later.bill.charges[1].kind == :unclear
+  }
+}
+
+test "a new line is monthly if its namesake on this bill is" {
+  expect extras("", "Cloud $6\nLeo 555-010-2222\nCloud Mar 8 - Apr 7 $7") == 1300
+}
+
+test "a buyout isn't last month's payment under a new name" {
+  payment = "Pixel 9 device payment 14 of 24 $30"
+  expect extras(payment, "Pixel 9 device payment buyout $300") == 0
+  expect extras(payment, "Pixel 9 Pro device payment $30") == 3000
+}
+
+test "taxes and last month's lines are read by their words" {
+  expect extras("", "City tax $2") == 200
+  expect read("Insurance claim $99", "").earlier.bill.charges[1].kind == :add_on
+}
+
+test "a line that the family called one-time last month doesn't vouch for this month's" {
+  claim_line = "Insurance claim $99"
+  key = read(claim_line, "").earlier.lines[1].key
+  earlier = Pasted {
+    ..pasted("Feb 8 - Mar 7", claim_line),
+    corrections: Map.of([key], it => (it, Kind.one_time)),
+  }
+
+  expect extras(claim_line, claim_line) == 9900
+  expect likely_total(read_bills(earlier, pasted("Mar 8 - Apr 7", claim_line), on(5, 1)).later.bill)
+    == 4500
+}

@@ -15,6 +15,7 @@ pub data Row {
   date: WrittenDate? = none,
   ending: WrittenDate? = none,
   installment: Installment? = none,
+  says_monthly: Bool = false,
   // The amount is in the middle of a sentence, and not at the end of a row.
   is_prose: Bool = false,
 }
@@ -23,8 +24,9 @@ pub data Row {
 // figures is joined to the one above it.
 pub fn read_rows(text: Str) -> List<Row> {
   var rows = List<Row>()
-  for line in plain(text).lines() {
-    row = read_row(without_list_number(line.trim()))
+  for line in text.lines() {
+    var row = read_row(without_list_number(plain(line).trim()))
+    row.says_monthly = wording.says_monthly(line)
     if row == Row {} { continue }
 
     if rows.last() is some(above) and continues(above, row) {
@@ -76,6 +78,7 @@ fn joined(above: Row, row: Row) -> Row {
     date: above.date else row.date,
     ending: above.ending else row.ending,
     installment: above.installment else row.installment,
+    says_monthly: above.says_monthly or row.says_monthly,
   }
 }
 

@@ -11,6 +11,7 @@ pub data Item {
   charge: Charge,
   // What it would be if it weren't listed as one-time.
   kind_by_words: Kind,
+  says_monthly: Bool,
   is_under_monthly_heading: Bool,
   // The one date on a row that gives no span, such as the day that a partial month began.
   date: Day?,
@@ -100,8 +101,14 @@ fn item_of(placed: Placed, calendar: Calendar) -> Item? {
   }
 
   is_under_monthly_heading = placed.section == :monthly or placed.section == :plans
-  date = row.date?.day_near(calendar.near)
-  var item = Item { charge, kind_by_words: kind, is_under_monthly_heading, date }
+  var item = Item {
+    charge,
+    kind_by_words: kind,
+    says_monthly: row.says_monthly,
+    is_under_monthly_heading,
+    date: row.date?.day_near(calendar.near),
+  }
+
   if wording.says_partial(row.label) or (span is some(it) and it.length() < 28) {
     item.mark_as_partial()
   }

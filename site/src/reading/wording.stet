@@ -54,6 +54,11 @@ pub fn says_one_time(label: Str) -> Bool {
   Words.of(label).has("one time, onetime, one off, non recurring, nonrecurring")
 }
 
+const monthly_words = "monthly, recurring, per month, per mo, a month, each month, every month"
+
+// This takes a whole line, since "/mo" is no part of a label.
+pub fn says_monthly(line: Str) -> Bool { Words.of(line.replace("/", " per ")).has(monthly_words) }
+
 pub fn says_sales_tax(label: Str) -> Bool {
   Words.of(label).has("sales tax, equipment tax, device tax")
 }
