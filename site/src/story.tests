@@ -60,3 +60,11 @@ test "an unfamiliar credit that's gone may have been a discount" {
   expect not story("Courtesy credit -$20", "").is_worth_asking
   expect story("Military credit -$20", "").title == "Military credit ended"
 }
+
+test "payments that caught up last month haven't got cheaper" {
+  told = story("Pixel 1 of 24 $30\nPixel 2 of 24 $30", "Pixel 3 of 24 $30")
+  expect told.title == "Pixel caught up on missed months"
+  expect told.explanation
+    == "It came to $30.00 on this bill, and $60.00 on the last. That's from several months on one "
+      + "bill, and not from a new monthly price."
+}

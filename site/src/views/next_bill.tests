@@ -105,3 +105,29 @@ test "a new add-on is forecast if it's dated for a month, or once it's counted a
   tab.click("Count it as monthly: Cloud storage, Dana")
   expect tab.texts(css("h1")) == ["The next bill should be about $68.00."]
 }
+
+test "of the credits that catch up on one bill, only the highest goes on" {
+  tab = explain_danas(
+    "Unlimited Start $45.00\nPixel 9 payment 3 of 24 $30.00\n"
+      + [1, 2, 3].map(number => "Trade-in credit {number} of 24 -$20.00").join("\n"),
+    earlier: "Unlimited Start $45.00\nPixel 9 payment 2 of 24 $30.00",
+  )
+  expect tab.texts(css("h1, .explanation, .change .words > p")) == [
+    "This bill is $60.00 lower.",
+    "Your monthly charges went down by $20.00. One-time items and partial months took off $40.00.",
+    "It takes off $20.00 a month. Just this once, months that were caught up take $40.00 off the "
+      + "difference.",
+  ]
+  tab.click("Next bill")
+  expect entries(tab, ".receipt") == [
+    "Unlimited Start | $45.00",
+    "Pixel 9 payment, 4 of 24 | $30.00",
+    "Trade-in credit, 4 of 24 | −$20.00",
+    "Likely total | $55.00",
+  ]
+  expect tab.texts(css(".bridge h3")) == ["One-time items drop off"]
+  expect tab.texts(css(".ahead p")) == [
+    "October 2028: Pixel 9 payment ends on Dana's phone, and the bill then drops by $30.00.",
+    "October 2028: Trade-in credit ends on Dana's phone, and the bill then rises by $20.00.",
+  ]
+}
