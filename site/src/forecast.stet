@@ -58,6 +58,18 @@ pub proof fn one_time_charges_change_nothing(
   claim likely_total(padded) == likely_total(plain)
 }
 
+// The next bill isn't expected to have a payment or a credit that this one has had already.
+pub proof fn no_installment_comes_twice(bill: Bill, expected: Outlook, billed: Charge) {
+  require outlooks(bill).has(expected) and bill.charges.has(billed) and not billed.is_one_time()
+  require (billed.phone, billed.name, billed.amount)
+    == (expected.charge.phone, expected.charge.name, expected.charge.amount)
+  require expected.charge.installment is some(count)
+    and billed.installment is some(next)
+    and next.out_of == count.out_of
+    and next.number == count.number + 1
+  claim expected.next() == 0
+}
+
 fn outlook_of(charge: Charge, monthly: [Charge], month: Span) -> Outlook {
   fate = fate_of(charge, monthly, month)
   rate = if fate is :repeats | :becomes_full_month | :last_time {

@@ -1,3 +1,4 @@
+import random
 import ./bill { Installment, sum_of }
 import ./helpers { charge, on, span }
 
@@ -76,3 +77,31 @@ test "a year paid in advance isn't due next month" {
 }
 
 test "an empty bill forecasts nothing" { expect forecast_for([]) == 0 }
+
+type Few = Int where 1 <= it <= 4
+
+// Series differ in one of these four ways, or else by a gap in their numbers.
+data Series { is_second_phone: Bool, is_watch: Bool, price: Few, is_longer: Bool, is_later: Bool }
+
+test "however many numbers of a series a bill has, the next has one, unless it's finished" (
+  billed: Map<Series, Few>,
+  is_credit: Bool,
+  seed: u32,
+) {
+  var charges = List<Charge>(), due = 0
+  for series, months in billed {
+    (name, phone) = (if series.is_watch { "watch" } else { "pixel" }, "{series.is_second_phone}")
+    amount = series.price * if is_credit { -100 } else { 100 }
+    line = charge(if is_credit { :discount } else { :device }, name, amount, march(), phone: phone)
+    (first, out_of) = (if series.is_later { 6 } else { 1 }, if series.is_longer { 12 } else { 9 })
+    for number in first..first + months {
+      charges.push(Charge { ..line, installment: Installment { number, out_of } })
+    }
+
+    if first + months <= out_of { due += amount }
+  }
+
+  var order = random.new(seed)
+  order.shuffle(edit charges)
+  expect forecast_for(charges) == due
+}
