@@ -12,7 +12,7 @@ pub type Event =
   | moved
   | renamed
   | repriced
-  // The monthly price is what it was, and the difference is in charges for parts of months.
+  // The monthly price is what it was, and the difference is in partial or missed months.
   | partial_month
   | one_time
   | one_time_gone
@@ -42,6 +42,10 @@ pub fn Change.lasting(self) -> Cents {
 }
 
 pub fn Change.passing(self) -> Cents { @amount() - @lasting() }
+
+pub fn Change.has_caught_up(self) -> Bool {
+  @pair.both_sides().any(outlook => outlook.fate == :caught_up)
+}
 
 // The monthly charges that were still running at the end of each bill.
 pub fn Change.was(self) -> List<Outlook> { running(@pair.before) }

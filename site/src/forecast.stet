@@ -13,6 +13,8 @@ pub type Fate =
   // It's a final installment, or it expires before the next bill's month begins.
   | last_time
   | one_time
+  // It's an installment for a month that was missed, and the next one is on this bill too.
+  | caught_up
   // It pays for, or gives back, days that are over.
   | settled
   | replaced
@@ -83,6 +85,7 @@ fn outlook_of(charge: Charge, monthly: [Charge], month: Span) -> Outlook {
 
 fn fate_of(charge: Charge, monthly: [Charge], month: Span) -> Fate {
   if charge.is_one_time() { return :one_time }
+  if monthly.any(other => is_next_in_series(other, charge)) { return :caught_up }
   if charge.is_reversal() or is_over(charge, month) { return :settled }
   if charge.days is some(span) and span.length() > longest_monthly_span { return :prepaid }
   if monthly.any(other => cancels(other, charge) or replaces(other, charge, month)) {
@@ -91,6 +94,13 @@ fn fate_of(charge: Charge, monthly: [Charge], month: Span) -> Fate {
 
   if is_last_time(charge, month) { return :last_time }
   if is_for_odd_days(charge) { :becomes_full_month } else { :repeats }
+}
+
+fn is_next_in_series(next: Charge, charge: Charge) -> Bool {
+  (some(later), some(count)) = (next.installment, charge.installment) else return false
+  if later.out_of != count.out_of or later.number - 1 != count.number { return false }
+
+  next.phone == charge.phone and next.name == charge.name and next.amount == charge.amount
 }
 
 // A partial charge carries on only if it runs to the end of the month.

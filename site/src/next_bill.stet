@@ -25,7 +25,7 @@ fn adjustment_for(outlook: Outlook) -> Adjustment {
   charge = outlook.charge
   reason: Reason = match outlook.fate {
     :one_time if charge.kind == :unclear => :unclear
-    :one_time | :prepaid => :one_time
+    :one_time | :caught_up | :prepaid => :one_time
     :last_time => :ending
     :replaced if not charge.is_partial => :ending
     :repeats | :becomes_full_month | :settled | :replaced => :partial_months

@@ -57,7 +57,8 @@ fn partial_note(change: Change) -> Text {
   passing = change.passing()
   if passing == 0 { return "" }
   effect = if passing > 0 { "add {unsigned(passing)} to" } else { "take {unsigned(passing)} off" }
-  " Just this once, partial months {effect} the difference."
+  cause = if change.has_caught_up() { "months that were caught up" } else { "partial months" }
+  " Just this once, {cause} {effect} the difference."
 }
 
 fn plan_change(change: Change, place: Str) -> Story {
@@ -203,6 +204,16 @@ fn partial_month(change: Change, place: Str) -> Story {
   name = short_label(change.subject())
   amounts = "{dollars(billed(change.pair.after))} on this bill, "
     + "and {dollars(billed(change.pair.before))} on the last"
+  if change.has_caught_up() {
+    return Story {
+      title: "{name} caught up on missed months",
+      explanation: "It came to {amounts}. That's from several months on one bill, "
+        + "and not from a new monthly price.",
+      question: "{name} on {place} came to {amounts}. Is it now up to date?",
+      is_worth_asking: false,
+    }
+  }
+
   Story {
     title: "{name} was billed for different days",
     explanation: "It came to {amounts}. That's from partial months or credits, "
