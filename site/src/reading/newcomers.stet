@@ -1,6 +1,6 @@
 // An insurance claim has an add-on's words, and a buyout has a device payment's. So a line that's
 // new this month is taken to be monthly only if something else says so.
-import ../aliases { Identity, find_aliases, identity_of }
+import ../aliases { find_aliases, identity_of }
 import ../bill { Charge }
 import ../days { Span }
 import ./months { days_billed }
@@ -9,20 +9,25 @@ import ./sheet { Item }
 pub fn doubt_newcomers(edit items: List<Item>, last_bill: [Item], month: Span) {
   (before, own) = (monthly_charges(last_bill), monthly_charges(items))
   aliases = find_aliases(before, own)
-  sure = items.filter(
-    item => item.charge.kind is :plan | :tax
-      or says_that_it_repeats(item, month)
-      or is_start_of_another(item.charge, own)
-      or was_on_last_bill(item.charge, before, aliases)
-  )
+  old_charges = Map.of(before, charge => (identity_of(charge), charge))
+  var names = Set.of(before.map(charge => charge.name)), doubtful = List<Int>()
+  for index, item in items {
+    charge = item.charge
+    if not charge.kind.is_monthly { continue }
 
-  // Two doubtful lines can't vouch for each other.
-  known = before + monthly_charges(sure)
-  names = Set.of(known.map(charge => charge.name).filter(name => not name.is_empty()))
-  for edit item in items {
-    if not item.charge.is_one_time() and not names.has(item.charge.name) and not sure.has(item) {
-      item.charge.kind = :unclear
-    }
+    identity = aliases.get(identity_of(charge)) else identity_of(charge)
+    is_sure = charge.kind is :plan | :tax
+      or says_that_it_repeats(item, month)
+      or is_start_of_another(charge, own)
+      or (old_charges.get(identity) is some(was) and not is_bought_out(was, charge))
+    if is_sure { names.add(charge.name) } else { doubtful.push(index) }
+  }
+
+  // A sure line vouches for its namesakes, but two doubtful ones can't vouch for each other.
+  for index in doubtful {
+    edit charge = items[index].charge
+    has_namesake = not charge.name.is_empty() and names.has(charge.name)
+    if not has_namesake and not charge.is_listed_as_one_time { charge.kind = :unclear }
   }
 }
 
@@ -45,10 +50,7 @@ fn is_start_of_another(charge: Charge, own_bill: [Charge]) -> Bool {
     and own_bill.any(other => not other.is_partial and identity_of(other) == identity_of(charge))
 }
 
-// Counted payments that turn into some other sum with no count have been bought out, not renamed.
-fn was_on_last_bill(charge: Charge, before: [Charge], aliases: Map<Identity, Identity>) -> Bool {
-  identity = aliases.get(identity_of(charge)) else identity_of(charge)
-  before.any(
-    was => identity_of(was) == identity and (was.installment is none or was.amount == charge.amount)
-  )
+// Counted payments that turn into some other sum with no count haven't just been renamed.
+fn is_bought_out(was: Charge, now: Charge) -> Bool {
+  was.installment is not none and now.installment is none and was.amount != now.amount
 }
