@@ -1,6 +1,6 @@
 // Finds the partial months that are long enough to pass for whole ones. 28 days may be all of
 // February or most of March, so it takes the billing cycle to tell.
-import ../days { Day, Span, date_of, month_starting }
+import ../days { Day, Span, date_of, month_ending, month_starting }
 import ./sheet { Sheet }
 
 type Cycles {
@@ -40,11 +40,14 @@ fn Cycles.is_only_part(self, span: Span) -> Bool {
     return span.first > period.first or not is_only_span
   }
 
-  month = month_starting(span.first)
-  if span.last >= month.last or @periods.has(span) or is_only_span { return false }
-  if @own_plans.has(Span { first: span.last + 1, last: month.last }) { return true }
+  if span.contains(month_ending(span.last)) or @periods.has(span) or is_only_span { return false }
 
-  not @follows_a_month(span) and @could_begin_on(span.last + 1)
+  @is_finished_by_a_plan(span) or (not @follows_a_month(span) and @could_begin_on(span.last + 1))
+}
+
+fn Cycles.is_finished_by_a_plan(self, span: Span) -> Bool {
+  last = month_starting(span.first).last
+  @own_plans.any(days => days is some(rest) and rest.first == span.last + 1 and rest.last == last)
 }
 
 fn Cycles.follows_a_month(self, span: Span) -> Bool {

@@ -206,3 +206,11 @@ test "a month that begins on April's last day may end on May 30, unless the bill
     expect date_of(found.later.month.last).day == later_end
   }
 }
+
+test "Jan 29 to Feb 27 is part of a cycle that begins on the 28th, though no period says so" {
+  found = compared(
+    "Unlimited Start $46.50",
+    "Unlimited Plus Jan 29 - Feb 27, 2027 $60\nUnlimited Plus $62",
+  )
+  expect billed_twice(found).map(it => it.1) == [4500] and likely_total(found.later) == 6200
+}
