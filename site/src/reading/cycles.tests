@@ -1,7 +1,7 @@
 // Prints a family's bills around a change on each day of a billing cycle, and reads them back.
 import ../changes { Event }
 import ../comparison { Comparison, compare }
-import ../days { Day, Span, date_of, day_and_year_text, months_after }
+import ../days { Day, Span, date_of, day_and_year_text, month_starting, months_after }
 import ../double_billing { overlaps }
 import ../forecast { likely_total }
 import ../helpers { on, span }
@@ -91,7 +91,11 @@ test "whichever day a plan changes on, it's one change and the next bill has the
     found = compared(before, changed)
     expect likely_total(found.later) == carrier.price(200) and billed_twice(found) == []
     expect events(found) == [(Event.plan_changed, carrier.price(50))]
-    expect found.later.month == carrier.cycle(number)
+
+    // A line with no dates doesn't show that a short month has moved its cycle.
+    month = carrier.cycle(number)
+    expect found.later.month == month
+      or (not carrier.dates_every_line and found.later.month == month_starting(month.first))
 
     // A month later, the change is on last month's bill.
     next = compared(changed, carrier.bill(number + 1, carrier.whole(new_plan, 200, number + 1)))
