@@ -1,7 +1,7 @@
 import ./comparison { compare }
 import ./double_billing { overlaps }
 import ./helpers { on, span }
-import ./reading/both { Pasted, Reading, read_bills }
+import ./reading/both { Line, Pasted, Reading, read_bills }
 
 fn read(earlier: Str, later: Str) -> Reading {
   read_bills(
@@ -90,4 +90,37 @@ test "there's no warning for a new phone, for whole months, or where a plan is k
   }
 
   expect missing("Zing $4\n{dana}\nUnlimited $45", "{partial}\n{dana}\nUnlimited $45") == []
+}
+
+// Corrects each bill's whole month to a plan, and leaves the partial months as they were read.
+fn with_plans_named(take bill: Pasted, lines: [Line]) -> Pasted {
+  var named = bill
+  for line in lines.filter(it => not it.charge.is_partial) { named.corrections[line.key] = :plan }
+  named
+}
+
+test "once its plans are named, a change is billed twice just if it wasn't credited" (
+  was: PlanName,
+  now: PlanName,
+  days_in: DaysIn,
+  is_credited: Bool,
+) {
+  set_time_limit(120s)
+  rest = span(on(3, 8) + days_in, on(4, 7))
+  days = "{day_text(rest.first)} - Apr 7"
+  earlier = Pasted { text: "Period Mar 8 - Apr 7, 2026\n{dana}\n{was.text} One $31" }
+  later = Pasted {
+    text: "Period Apr 8 - May 7, 2026\n{dana}\n{now.text} Two $62\n"
+      + "{now.text} Two {days} ${2 * rest.length()}\n"
+      + if is_credited { "{was.text} One {days} -${rest.length()}" } else { "" },
+  }
+
+  guessed = read_bills(earlier, later, on(5, 1))
+  reading = read_bills(
+    with_plans_named(earlier, guessed.earlier.lines),
+    with_plans_named(later, guessed.later.lines),
+    on(5, 1),
+  )
+  found = overlaps(reading.earlier.bill.charges + reading.later.bill.charges).map(it => it.days)
+  expect warnings(reading) == [] and found == if is_credited { [] } else { [rest] }
 }

@@ -138,3 +138,17 @@ test "the warning that no plan was found isn't in the message for the carrier" {
     """
   expect tab.copied() == expected
 }
+
+test "correcting an unfamiliar plan doesn't make its credited days billed twice" {
+  tab = explain_danas(
+    "Experience More Nov 20 - Dec 7 -$27.00\nExperience Beyond Nov 20 - Dec 7 $39.00\n"
+      + "Experience Beyond Dec 8 - Jan 7 $65.00",
+    earlier: "Experience More $45.00",
+  )
+  tab.click("Bills")
+  tab.click("Check how last month's bill was read")
+  tab.type("Last month's bill: Experience More, Dana", "plan")
+  tab.click("What changed")
+  expect tab.texts(css(".caution, .overlap h2, .change h3"))
+    == ["Plan changed to Experience Beyond"]
+}
