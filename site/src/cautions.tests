@@ -93,7 +93,7 @@ test "there's no warning for a new phone, for whole months, or where a plan is k
 }
 
 // Corrects each bill's whole month to a plan, and leaves the partial months as they were read.
-fn with_plans_named(take bill: Pasted, lines: [Line]) -> Pasted {
+fn with_plans_named(bill: Pasted, lines: [Line]) -> Pasted {
   var named = bill
   for line in lines.filter(it => not it.charge.is_partial) { named.corrections[line.key] = :plan }
   named

@@ -60,6 +60,9 @@ pub fn read_bills(earlier: Pasted, later: Pasted, today: Day) -> Reading {
     guess_kinds(edit second.items, first.items, so_far.later)
   }
 
+  named = named_plans(first.items, earlier) + named_plans(second.items, later)
+  join_partials_to(named, edit first.items)
+  join_partials_to(named, edit second.items)
   first_lines = correct(edit first.items, earlier.corrections)
   doubt_newcomers(edit second.items, first.items, find_months(first, second, today).later)
   second_lines = correct(edit second.items, later.corrections)
@@ -97,6 +100,26 @@ fn correct(edit items: List<Item>, corrections: Map<Text, Kind>) -> List<Line> {
   }
 
   lines
+}
+
+// The whole months that only the family knew to be plans.
+fn named_plans(take items: List<Item>, pasted: Pasted) -> List<Charge> {
+  correct(edit items, pasted.corrections)
+    .filter(
+      line => line.charge.kind == :plan and line.guess != :plan and not line.charge.is_partial
+    )
+    .map(line => line.charge)
+}
+
+// Without its partial charges a plan's doubled days would be missed, and without its credits they'd
+// be made up.
+fn join_partials_to(plans: [Charge], edit items: List<Item>) {
+  for edit item in items {
+    if not item.charge.is_partial or item.charge.kind == :not_a_charge { continue }
+    if plans.any(plan => plan.phone == item.charge.phone and plan.name == item.charge.name) {
+      item.charge.kind = :plan
+    }
+  }
 }
 
 fn charges_of(sheet: Sheet, month: Span) -> List<Charge> {
