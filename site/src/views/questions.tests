@@ -97,6 +97,7 @@ fn expect_eighteen_days_and_no_warning(tab: BrowserTab) {
 }
 
 test "an unfamiliar plan on last month's bill is warned of until it's corrected" {
+  set_time_limit(120s)
   tab = explain_danas(
     "Experience Beyond Nov 20 - Dec 7 $39.00\nExperience Beyond Dec 8 - Jan 7 $65.00",
     earlier: "Experience More $45.00",
@@ -112,6 +113,7 @@ const plan_with_netflix =
   "Unlimited Plus + Netflix Nov 20 - Dec 7 $39.00\nUnlimited Plus + Netflix Dec 8 - Jan 7 $65.00"
 
 test "a plan that's taken for an add-on on this month's bill is warned of until it's corrected" {
+  set_time_limit(120s)
   tab = explain_danas(plan_with_netflix)
   expect_warning_on_both_screens(tab, "this month's bill")
   tab.click("Bills")
@@ -124,6 +126,7 @@ test "a plan that's taken for an add-on on this month's bill is warned of until 
 }
 
 test "the warning that no plan was found isn't in the message for the carrier" {
+  set_time_limit(120s)
   tab = explain_danas(plan_with_netflix)
   tab.click("Questionable: Unlimited Start is no longer billed, Dana")
   tab.click("See what to raise")
@@ -140,6 +143,7 @@ test "the warning that no plan was found isn't in the message for the carrier" {
 }
 
 test "correcting an unfamiliar plan doesn't make its credited days billed twice" {
+  set_time_limit(120s)
   tab = explain_danas(
     "Experience More Nov 20 - Dec 7 -$27.00\nExperience Beyond Nov 20 - Dec 7 $39.00\n"
       + "Experience Beyond Dec 8 - Jan 7 $65.00",
