@@ -17,10 +17,15 @@ pub fn explain(earlier: Str, later: Str) -> BrowserTab {
   tab
 }
 
-// Two bills that have only Dana's phone, for the months that begin on Nov 8 and Dec 8.
-pub fn explain_danas(later: Str, earlier: Str = "Unlimited Start $45.00") -> BrowserTab {
+// Two bills for the months that begin on Nov 8 and Dec 8.
+pub fn explain_dated(earlier: Str, later: Str) -> BrowserTab {
   explain(
-    "Billing period Nov 8 - Dec 7, 2026\nDana 555-010-4417\n{earlier}",
-    "Billing period Dec 8, 2026 - Jan 7, 2027\nDana 555-010-4417\n{later}",
+    "Billing period Nov 8 - Dec 7, 2026\n{earlier}",
+    "Billing period Dec 8, 2026 - Jan 7, 2027\n{later}",
   )
+}
+
+// The same, with only Dana's phone.
+pub fn explain_danas(later: Str, earlier: Str = "Unlimited Start $45.00") -> BrowserTab {
+  explain_dated("Dana 555-010-4417\n{earlier}", "Dana 555-010-4417\n{later}")
 }
