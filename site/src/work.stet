@@ -72,6 +72,11 @@ pub fn correct(side: Side, line: Line, kind: Kind) {
       corrections[line.key] = kind
     }
   })
+
+  // Taking a correction back can change the guess, as when the line then passes for a sum.
+  if read_bill(side).lines.any(it => it.key == line.key and it.charge.kind != kind) {
+    @saved.change(work => work.side(side).corrections[line.key] = kind)
+  }
 }
 
 // Takes one of this month's unclear charges to come every month.

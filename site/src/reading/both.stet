@@ -1,6 +1,7 @@
 // Reads two pasted bills together, and applies the family's corrections.
 import ../bill { Bill, Charge, Kind, sum_of }
 import ../days { Day, Span }
+import ../money { Cents }
 import ./cycles { mark_long_partials }
 import ./gaps { fill_in_days, name_credit }
 import ./guesses { guess_kinds }
@@ -8,6 +9,7 @@ import ./months { days_billed, find_months }
 import ./newcomers { doubt_newcomers }
 import ./rows { Row, read_rows }
 import ./sheet { Item, Sheet, read_sheet, stated_day }
+import ./sums { find_sums }
 
 pub table Side | title: Str {
   earlier      | "Last month's bill"
@@ -50,6 +52,8 @@ pub fn read_bills(earlier: Pasted, later: Pasted, today: Day) -> Reading {
     else today
   var first = read_sheet(first_rows, near, other_bill: second_rows)
   var second = read_sheet(second_rows, near, other_bill: first_rows)
+  drop_sums(edit first, earlier)
+  drop_sums(edit second, later)
   mark_long_partials(edit first, second)
   mark_long_partials(edit second, first)
 
@@ -102,9 +106,41 @@ fn correct(edit items: List<Item>, corrections: Map<Text, Kind>) -> List<Line> {
   lines
 }
 
-// The whole months that only the family knew to be plans.
-fn named_plans(take items: List<Item>, pasted: Pasted) -> List<Charge> {
+fn corrected_lines(take items: List<Item>, pasted: Pasted) -> List<Line> {
   correct(edit items, pasted.corrections)
+}
+
+fn drop_sums(edit sheet: Sheet, pasted: Pasted) {
+  total = sheet.possible_total else return
+
+  // A charge that was taken for a heading may be what keeps the rest from matching.
+  for items in [copy sheet.items, sheet.items.map(item => item.as_no_heading())] {
+    sums = sums_among(items, total, sheet.owners, pasted) else continue
+    if sums.is_empty() { return }
+
+    (sheet.items, sheet.stated_total) = (items, total)
+    for at in sums { sheet.items[at].charge.kind = :not_a_charge }
+    return
+  }
+}
+
+// The family's corrections say which lines have to match the total. A sum that they've made a
+// charge is still guessed to be a sum, so that the other sums stay out.
+fn sums_among(items: [Item], total: Cents, owners: Map<Text, Text>, pasted: Pasted) -> List<Int>? {
+  var charges = List<Charge>(), places = List<Int>(), suspects = List<Int>()
+  for at, line in corrected_lines(items, pasted) {
+    if line.charge.kind == :not_a_charge { continue }
+    if items[at].is_unfamiliar() { suspects.push(charges.size) }
+    charges.push(line.charge)
+    places.push(at)
+  }
+
+  (try find_sums(charges, suspects, total, owners)).map(at => places[at])
+}
+
+// The whole months that only the family knew to be plans.
+fn named_plans(items: [Item], pasted: Pasted) -> List<Charge> {
+  corrected_lines(items, pasted)
     .filter(
       line => line.charge.kind == :plan and line.guess != :plan and not line.charge.is_partial
     )

@@ -8,7 +8,7 @@ import ./wording
 const cheapest_plan = 2500
 
 pub fn guess_kinds(edit items: List<Item>, other_bill: [Item], month: Span) {
-  others = other_bill.map(item => item.charge)
+  others = other_bill.map(item => item.charge).filter(charge => charge.kind != :not_a_charge)
   own = items.map(item => item.charge)
   for edit item in items {
     if is_loose_credit(item.charge) {

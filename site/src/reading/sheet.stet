@@ -15,11 +15,26 @@ pub data Item {
   is_under_monthly_heading: Bool,
   // The one date on a row that gives no span, such as the day that a partial month began.
   date: Day?,
+  // What a heading is if the lines below it only happen to add up to it.
+  kind_if_no_heading: Kind? = none,
+}
+
+pub fn Item.as_no_heading(self) -> Item {
+  Item { ..self, charge: Charge { ..@charge, kind: @kind_if_no_heading else @charge.kind } }
+}
+
+// An unfamiliar line is read as a tax if it comes after a heading for taxes.
+pub fn Item.is_unfamiliar(self) -> Bool {
+  if @kind_by_words != :tax { return @kind_by_words == :unclear }
+  wording.kind_of(@charge.label, @charge.amount, @charge.installment is not none) == :unclear
 }
 
 pub data Sheet {
   items: List<Item>,
   stated_total: Cents?,
+  // The stated total, or else one that was taken for the last phone's though no other phone has
+  // one.
+  possible_total: Cents?,
   period: Span?,
   // Whose each phone is, where the bill says.
   owners: Map<Text, Text>,
@@ -34,12 +49,16 @@ pub fn read_sheet(rows: [Row], near: Day, other_bill: [Row] = []) -> Sheet {
   var items = placed.filter_map(it => item_of(it, calendar))
   total = find_total(placed, items)
   settle_balances(edit items, is_in_total: total?.1 != Total.this_month)
-  if total is some((amount, _)) { drop_summary(edit items, amount) }
+  if total is some((amount, _)) and counted(items) != amount {
+    unfolded = items.map(item => item.as_no_heading())
+    if counted(unfolded) == amount { items = unfolded } else { drop_summary(edit items, amount) }
+  }
 
   period_row = rows.first_where(row => row.span is not none and wording.mentions_period(row.label))
     else rows.first_where(row => row.span is not none and row.amount is none)
   period = if period_row is some(row) { calendar.days_of(row) } else { none }
-  Sheet { items, stated_total: total?.0, period, owners }
+  possible_total = total?.0 else lone_bare_total(rows)
+  Sheet { items, stated_total: total?.0, possible_total, period, owners }
 }
 
 // A day from the bill's own time, if any of its dates has a year.
@@ -113,6 +132,10 @@ fn item_of(placed: Placed, calendar: Calendar) -> Item? {
     item.mark_as_partial()
   }
 
+  if placed.is_heading {
+    item.kind_if_no_heading = replace(edit item.charge.kind, :not_a_charge)
+  }
+
   item
 }
 
@@ -124,7 +147,7 @@ pub fn Item.mark_as_partial(edit self) {
 
 fn kind_in_place(placed: Placed, amount: Amount) -> Kind {
   row = placed.row
-  if placed.is_heading or row.is_prose or row.label.is_empty() { return :not_a_charge }
+  if row.is_prose or row.label.is_empty() { return :not_a_charge }
   if wording.is_remark(row.label) or wording.total_of(row.label) is not none {
     return :not_a_charge
   }
@@ -161,6 +184,12 @@ fn find_total(placed: [Placed], items: [Item]) -> (Cents, Total)? {
   // A bare "Total" at the foot of the last phone may be only that phone's.
   own = counted(items.filter(item => item.charge.phone == last.phone))
   if amount == own and own != counted(items) { none } else { (amount, :bare) }
+}
+
+fn lone_bare_total(rows: [Row]) -> Cents? {
+  [row] = rows.filter(it => it.amount is not none and wording.total_of(it.label) == Total.bare)
+    else return none
+  row.amount
 }
 
 fn counted(items: [Item]) -> Cents {

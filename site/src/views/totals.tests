@@ -75,3 +75,15 @@ test "a charge that only happens to equal a phone's sum is still a charge" {
   bill = "Family Locator $62.00\n{details()}\nTotal due $192.00"
   expect_forecast_with_no_warning(explain_dated(bill, bill), "$192.00")
 }
+
+test "a sum that was left out by hand can be made a charge again" {
+  set_time_limit(120s)
+  tab = explain_dated(details(), "Rewards $9.00\nZing $62.00\n{details()}\nTotal due $130.00")
+  tab.click("Bills")
+  tab.click("Check how this month's bill was read")
+  tab.type("This month's bill: Zing, Account", "not_a_charge")
+  tab.type("This month's bill: Rewards, Account", "not_a_charge")
+  tab.type("This month's bill: Zing, Account", "unclear")
+  expect tab.texts(css(".pane-later .tally"))
+    == ["Found 5 charges for $192.00. The total of $130.00 is $62.00 less."]
+}

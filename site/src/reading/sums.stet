@@ -1,0 +1,110 @@
+// Finds the lines that only repeat a sum, such as "Dana Reyes $62.00", wherever they are on a bill.
+import ../bill { Charge, sum_of, whole_account }
+import ../money { Cents }
+
+// A bill is read again at each keystroke, so this can't try every set of its lines.
+const most_tries = 100
+
+// The suspects are the positions of the charges that have unfamiliar words. This returns those that
+// are sums, or none if no way was found to match the total.
+pub fn find_sums(
+  charges: [Charge],
+  suspects: [Int],
+  total: Cents,
+  owners: Map<Text, Text>,
+) -> List<Int>? {
+  claim if sum_of(charges) == total { result is some([]) }
+  claim if result is some(sums) { sum_of(without(charges, sums)) == total }
+
+  if sum_of(charges) == total { return [] }
+  named = suspects.filter(at => owners.any((_, it) => it.equals_no_case_ascii(charges[at].label)))
+  var tries: List<List<Int>> = [likeliest_first(charges, suspects, named)]
+  for done in 0..most_tries {
+    left = copy try tries.get(done)
+    picked = pick(charges, left, total)
+    if are_the_sums(charges, picked, named, total) { return picked }
+
+    // Any of them may be a real charge that happens to equal a sum.
+    for _, spared in Map.of(picked, at => ((charges[at].phone, charges[at].amount), at)) {
+      fewer = left.filter(at => at != spared)
+      if tries.size < most_tries and not tries.has(fewer) { tries.push(fewer) }
+    }
+  }
+
+  none
+}
+
+// A line is likelier to be a sum if it has an owner's name, is above all the phones, has a label
+// that no other shares, is large, or is at the end of a phone's lines.
+fn likeliest_first(charges: [Charge], suspects: [Int], named: [Int]) -> List<Int> {
+  var copies = Map<Text, Int>()
+  for charge in charges { copies.get_or_insert(charge.label, 0) += 1 }
+  suspects.sorted_by(at => {
+    charge = charges[at]
+    (is_unnamed, is_on_a_phone) = (not named.has(at), charge.phone != whole_account)
+    has_more_below = charges.get(at + 1)?.phone == charge.phone
+    (is_unnamed, is_on_a_phone, copies[charge.label], -charge.amount.abs(), has_more_below, -at)
+  })
+}
+
+// One person's sum may be among another's charges, whose own sum only shows once it's taken out.
+fn pick(charges: [Charge], take suspects: List<Int>, total: Cents) -> List<Int> {
+  wholes = whole_sums(charges, total)
+  var sums = phone_sums(charges), excess = sum_of(charges) - total, picked = List<Int>()
+  loop {
+    fitting = suspects.filter(
+      at => (excess != 0 or charges[at].amount == 0) and looks_like_a_sum(charges[at], sums, wholes)
+    )
+
+    // A line that's all that its phone has left is the last to go.
+    at = fitting.min_by(it => sums.get(charges[it].phone) == charges[it].amount) else return picked
+    if edit sums.get(charges[at].phone) is some(sum) { sum -= charges[at].amount }
+    excess -= charges[at].amount
+    suspects.retain(it => it != at)
+    picked.push(at)
+  }
+}
+
+// A phone's own sum may be among its charges, once or twice.
+fn looks_like_a_sum(charge: Charge, sums: Map<Text, Cents>, wholes: [Cents]) -> Bool {
+  amount: Cents = charge.amount
+  wholes.has(amount) or sums.any((phone, sum) => if phone == charge.phone {
+    sum == 2 * amount or sum == 3 * amount
+  } else {
+    sum == amount
+  })
+}
+
+// A sum that has an owner's name can't be left in, to make up for a charge that's missing.
+fn are_the_sums(charges: [Charge], picked: [Int], named: [Int], total: Cents) -> Bool {
+  rest = without(charges, picked)
+  sums = phone_sums(rest).values() + whole_sums(rest, total)
+  sum_of(rest) == total
+    and picked.all(at => charges[at].amount == 0 or sums.has(charges[at].amount))
+    and named.all(at => picked.has(at) or not sums.has(charges[at].amount))
+}
+
+fn without(charges: [Charge], picked: [Int]) -> List<Charge> {
+  claim if picked.is_empty() { result == charges }
+
+  var rest = List<Charge>()
+  for at, charge in charges {
+    if not picked.has(at) { rest.push(charge) }
+  }
+
+  rest
+}
+
+fn phone_sums(charges: [Charge]) -> Map<Text, Cents> {
+  var sums = Map<Text, Cents>()
+  for charge in charges {
+    if charge.phone != whole_account { sums.get_or_insert(charge.phone, 0) += charge.amount }
+  }
+
+  sums
+}
+
+// A bill may add up its charges with or without what's still owed from earlier ones.
+fn whole_sums(charges: [Charge], total: Cents) -> List<Cents> {
+  [total, total - sum_of(charges.filter(charge => charge.kind == :balance))]
+}
