@@ -1,6 +1,6 @@
 // Bills that repeat their own sums, and bills whose charges don't match their totals.
-import test_tabs { BrowserTab, css }
-import ./visits { explain_dated }
+import test_tabs { BrowserTab, css, open_tab }
+import ./visits { explain_dated, open_example, second_example }
 
 with test_tabs
 
@@ -86,4 +86,38 @@ test "a sum that was left out by hand can be made a charge again" {
   tab.type("This month's bill: Zing, Account", "unclear")
   expect tab.texts(css(".pane-later .tally"))
     == ["Found 5 charges for $192.00. The total of $130.00 is $62.00 less."]
+}
+
+fn expect_on_both_screens(tab: BrowserTab, warnings: [Text]) {
+  for screen in ["What changed", "Next bill"] {
+    tab.click(screen)
+    expect tab.texts(css(".caution")) == warnings
+  }
+}
+
+fn mismatch(charges: Str, total: Str) -> Text {
+  "This month's charges come to {charges}, but its total is {total}, so the forecast may be off. "
+    + "Under Bills, open “Check how this month's bill was read”."
+}
+
+test "both screens warn that the forecast may be off, until the charges match the total" {
+  set_time_limit(120s)
+  bill = "Dana 555-010-4417\n{danas}\nTotal due $82.00"
+  tab = explain_dated(bill, bill)
+  expect_on_both_screens(tab, [mismatch("$62.00", "$82.00")])
+  expect tab.texts(css("h1")) == ["The next bill should be about $62.00."]
+
+  tab.click("Bills")
+  for side in ["Last month's bill", "This month's bill"] {
+    tab.type(side, tab.value(side).replace("Total due", "Cloud storage $20.00\nTotal due"))
+  }
+
+  expect_forecast_with_no_warning(tab, "$82.00")
+}
+
+test "the second example has the warning, and the first doesn't" {
+  set_time_limit(120s)
+  expect_on_both_screens(open_example(second_example), [mismatch("$231.72", "$234.22")])
+  open_tab("/").click("Start over")
+  expect_on_both_screens(open_example(), [])
 }
