@@ -124,3 +124,24 @@ test "once its plans are named, a change is billed twice just if it wasn't credi
   found = overlaps(reading.earlier.bill.charges + reading.later.bill.charges).map(it => it.days)
   expect warnings(reading) == [] and found == if is_credited { [] } else { [rest] }
 }
+
+type Gap = Int where -3 <= it <= 3
+
+test "there's a warning just when this month has a total that its charges don't match" (
+  earlier_gap: Gap?,
+  later_gap: Gap?,
+) {
+  bills = [earlier_gap, later_gap].map(gap => {
+    total = if gap is some(cents) { "Total due {unsigned(4500 + cents)}" } else { "" }
+    "{dana}\nUnlimited $45\n{total}"
+  })
+
+  found = warnings(read(bills[0], bills[1]))
+  if later_gap is some(cents) and cents != 0 {
+    expect found.size == 1
+      and found[0].contains("$45.00")
+      and found[0].contains(unsigned(4500 + cents))
+  } else {
+    expect found == []
+  }
+}
