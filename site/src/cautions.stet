@@ -1,9 +1,9 @@
-// Words for the days that were billed twice, and for anything that keeps them from being checked.
-import ./bill { Bill, Charge, whole_account }
+// Words for the days that were billed twice, and for anything that puts the answers in doubt.
+import ./bill { Bill, Charge, sum_of, whole_account }
 import ./comparison { Comparison }
 import ./days { day_text }
 import ./double_billing { Overlap, is_plan_charge, is_plan_credit, is_short_credit }
-import ./money { unsigned }
+import ./money { dollars, unsigned }
 import ./people { People }
 import ./reading/both { Reading, Side }
 import ./story { short_label }
@@ -41,6 +41,7 @@ pub fn are_swapped(comparison: Comparison) -> Bool {
 
 pub fn cautions(comparison: Comparison, people: People, reading: Reading) -> List<Text> {
   var found = List<Text>()
+  if unmatched_total(comparison) is some(caution) { found.push(caution) }
   if reading.are_dates_assumed {
     found.push(
       "Neither bill gives its dates, so the dates here are a guess. To check which days "
@@ -52,6 +53,15 @@ pub fn cautions(comparison: Comparison, people: People, reading: Reading) -> Lis
   charges = comparison.charges()
   undated = charges.filter(charge => is_plan_charge(charge) and charge.days is none)
   found + undated.map(plan => undated_plan(plan, charges, people)) + missing_plans(reading, people)
+}
+
+// A bill that gives no total has the sum of its charges for one, so it always matches.
+pub fn unmatched_total(comparison: Comparison) -> Text? {
+  bill = comparison.later
+  if bill.unitemized() == 0 { return none }
+  "This month's charges come to {dollars(sum_of(bill.charges))}, but its total is "
+    + "{dollars(bill.total)}, so the forecast may be off. Under Bills, open “Check how this "
+    + "month's bill was read”."
 }
 
 // Any charge for part of a month may be a plan change, which can't be checked without both plans.

@@ -1,5 +1,6 @@
 // What the next bill should look like, and how it gets there from this one.
 import ../bill { Bill }
+import ../cautions { unmatched_total }
 import ../comparison { Comparison }
 import ../days { month_starting }
 import ../forecast { Outlook, likely_total }
@@ -14,6 +15,7 @@ pub view NextBillScreen(comparison: Comparison) {
   live likely = likely_total(comparison.later)
   live put_back = total_if_put_back(comparison, work.marks)
 
+  if unmatched_total(comparison) is some(caution) { <p class="caution">{caution}</p> }
   <header class="title">
     <hgroup>
       <h1>"The next bill should be about {dollars(@likely)}."</h1>
