@@ -44,7 +44,7 @@ pub data Reading {
   are_dates_assumed: Bool,
 }
 
-pub fn read_bills(earlier: Pasted, later: Pasted, today: Day) -> Reading {
+pub fn read_bills(earlier: Pasted, later: Pasted, today: Day, not_plans: Set<Text> = Set()) -> Reading {
   (first_rows, second_rows) = (read_rows(earlier.text), read_rows(later.text))
   near = stated_day(second_rows)
     else stated_day(first_rows)

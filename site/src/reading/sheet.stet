@@ -40,6 +40,9 @@ pub data Sheet {
   owners: Map<Text, Text>,
 }
 
+// When the family says that a line isn't a plan, that goes for all the lines with its key.
+pub fn plan_key(phone: Str, label: Str) -> Text { "{phone}|{wording.full_name_of(label)}" }
+
 // Dates that have no year are put close to `near`.
 pub fn read_sheet(rows: [Row], near: Day, other_bill: [Row] = []) -> Sheet {
   Outline { rows: placed, owners } = outline(rows)

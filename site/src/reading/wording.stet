@@ -48,6 +48,16 @@ const passing_words = """
 // The words by which a charge is known from one bill to the next.
 pub fn name_of(label: Str) -> Text { Words.of(label).without(passing_words) }
 
+// Unlike a name, this tells "Unlimited adjustment" from "Unlimited", and "Plan change" from "Plan".
+pub fn full_name_of(label: Str) -> Text {
+  (words, name) = (Words.of(label), name_of(label))
+  if name.is_empty() or words.has("adjustment, change") {
+    words.without("{partial_words} month")
+  } else {
+    name
+  }
+}
+
 pub fn says_partial(label: Str) -> Bool { Words.of(label).has(partial_words) }
 
 pub fn says_one_time(label: Str) -> Bool {

@@ -1,0 +1,87 @@
+// Puts a line that isn't a plan beside a real plan change, and has the family say so.
+import ../double_billing { overlaps }
+import ../forecast { likely_total }
+import ../helpers { on }
+import ../money { dollars }
+import ./both { Pasted, Reading, read_bills }
+import ./sheet { plan_key }
+
+table Impostor | text: Str {
+  payments     | "iPhone 16 payment plan"
+  adjustment   | "Plan rate adjustment"
+  nameless     | "Plan change charge"
+  old_plans    | "Unlimited Start adjustment"
+  new_plans    | "Unlimited Plus plan change"
+  unfamiliar   | "Flex Max"
+}
+
+table Dates | earlier: Str     | later: Str {
+  undated   | ""               | ""
+  whole     | "Mar 8 - Apr 7"  | "Apr 8 - May 7"
+  partial   | "Mar 25 - Apr 7" | "Apr 25 - May 7"
+}
+
+table Heading | text: Str {
+  absent      | ""
+  monthly     | "Monthly charges"
+  one_time    | "One-time charges"
+}
+
+table Credit | text: Str {
+  missing    | ""
+  named      | "Unlimited Start Mar 20 - Apr 7 -$27.58"
+  nameless   | "Credit for unused days Mar 20 - Apr 7 -$27.58"
+}
+
+type Price = Int where 1 <= it <= 9000
+data Extra { dates: Dates, heading: Heading, price: Price, is_on_last_bill: Bool }
+
+const dana = "(555) 010-4417"
+
+fn read(label: Str, extra: Extra, credit: Credit, said: [Text], sams: Str = "") -> Reading {
+  line = "{extra.heading.text}\n{label} {dollars(extra.price)}"
+  earlier = "Period Mar 8 - Apr 7, 2026\nDana {dana}\nUnlimited Start $45\n"
+    + if extra.is_on_last_bill { "{line} {extra.dates.earlier}" } else { "" }
+  later = "Period Apr 8 - May 7, 2026\nDana {dana}\nUnlimited Plus Mar 20 - Apr 7 $39.84\n"
+    + "Unlimited Plus Apr 8 - May 7 $65\n{credit.text}\n{line} {extra.dates.later}\n{sams}"
+  not_plans = Set.of(said.map(it => plan_key(dana, it)))
+  read_bills(Pasted { text: earlier }, Pasted { text: later }, on(5, 1), not_plans: not_plans)
+}
+
+fn doubled(reading: Reading) -> List<Text> {
+  overlaps(reading.earlier.bill.charges + reading.later.bill.charges)
+    .map(it => "{it.phone} {it.days.text()}")
+}
+
+test "once a line is said not to be a plan, just the days that two real plans billed are listed" (
+  impostor: Impostor,
+  extra: Extra,
+  credit: Credit,
+) {
+  set_time_limit(120s)
+  expect doubled(read(impostor.text, extra, credit, [impostor.text]))
+    == if credit == :missing { ["{dana} Mar 20 – Apr 7"] } else { [] }
+}
+
+test "a line that isn't a plan is forecast as an unfamiliar one would be" (
+  impostor: Impostor,
+  drawn: Extra,
+  credit: Credit,
+) {
+  set_time_limit(120s)
+
+  // This is too little for an unfamiliar line to be taken for a plan.
+  extra = Extra { ..drawn, price: 1 + drawn.price % 1000 }
+  expect likely_total(read(impostor.text, extra, credit, [impostor.text]).later.bill)
+    == likely_total(read("Zing", extra, credit, []).later.bill)
+}
+
+test "what's said of one phone's line doesn't hide another phone's days" (
+  impostor: Impostor,
+  extra: Extra,
+) {
+  set_time_limit(120s)
+  sams = "Sam 555-010-1111\nMonthly charges\n{impostor.text} Apr 20 - May 7 $39\nEssentials $45"
+  expect doubled(read(impostor.text, extra, :named, [impostor.text], sams: sams))
+    == ["(555) 010-1111 Apr 20 – May 7"]
+}
