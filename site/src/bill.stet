@@ -35,6 +35,8 @@ pub data Charge {
   is_partial: Bool = false,
   // Some carriers list a plan's partial month among their one-time charges.
   is_listed_as_one_time: Bool = false,
+  // The family has said so, whatever its words suggest.
+  is_never_a_plan: Bool = false,
   installment: Installment? = none,
   ends_on: Day? = none,
 }

@@ -6,6 +6,7 @@ import ./double_billing { Overlap, is_plan_charge, is_plan_credit, is_short_cred
 import ./money { dollars, unsigned }
 import ./people { People }
 import ./reading/both { Reading, Side }
+import ./reading/sheet { plan_key }
 import ./story { short_label }
 
 pub fn overlap_title(overlap: Overlap, people: People) -> Text {
@@ -29,6 +30,12 @@ pub fn overlap_facts(overlap: Overlap, charges: [Charge]) -> Text {
   }
 
   "{billed} for {overlap.days.text()}, {credit}."
+}
+
+// One line for each plan in an overlap that the family could say isn't one.
+pub fn plans_in(overlap: Overlap, charges: [Charge]) -> List<Charge> {
+  plans = overlap.evidence(charges).filter(is_plan_charge)
+  Map.of(plans, plan => (plan_key(plan.phone, plan.label), plan)).values()
 }
 
 fn distinct_labels(plans: [Charge]) -> List<Text> {

@@ -12,12 +12,15 @@ import ./marks { Mark, Marks }
 import ./people { People }
 import ./questions { questions }
 import ./reading/both { Line, Pasted, ReadBill, Side, read_bills }
+import ./reading/sheet { plan_key }
 
 data Work {
   earlier: Pasted = Pasted {},
   later: Pasted = Pasted {},
   marks: Marks = Map(),
   notes: Map<Text, Text> = Map(),
+  // These hold for both bills, and overrule a correction to Plan without erasing it.
+  not_plans: Set<Text> = Set(),
 }
 
 Work is Json
@@ -32,8 +35,9 @@ var today = (locale.local_date(Clock.now()) else time.date(Clock.now())).day_num
 // These are apart from the rest of the work, so that only a change to a bill has it read again.
 live earlier = @saved.value.earlier
 live later = @saved.value.later
+live not_plans = @saved.value.not_plans
 
-pub live reading = read_bills(@earlier, @later, @today)
+pub live reading = read_bills(@earlier, @later, @today, not_plans: @not_plans)
 pub live people = People { owners: @reading.owners }
 pub live is_blank = @earlier.text.is_blank() and @later.text.is_blank()
 
@@ -66,17 +70,23 @@ pub fn set_text(side: Side, text: Str) { @saved.change(work => work.side(side).t
 pub fn correct(side: Side, line: Line, kind: Kind) {
   @saved.change(work => {
     edit corrections = work.side(side).corrections
-    if kind == line.guess {
+    if kind == :plan and line.charge.is_never_a_plan {
+      _ = work.not_plans.swap_remove(plan_key(line.charge.phone, line.charge.label))
+    } else if kind == line.guess {
       _ = corrections.swap_remove(line.key)
     } else {
       corrections[line.key] = kind
     }
   })
 
-  // Taking a correction back can change the guess, as when the line then passes for a sum.
+  // Taking a choice back may leave the line as something else, such as a sum.
   if read_bill(side).lines.any(it => it.key == line.key and it.charge.kind != kind) {
     @saved.change(work => work.side(side).corrections[line.key] = kind)
   }
+}
+
+pub fn rule_out_as_plan(charge: Charge) {
+  @saved.change(work => { _ = work.not_plans.add(plan_key(charge.phone, charge.label)) })
 }
 
 // Takes one of this month's unclear charges to come every month.

@@ -44,14 +44,20 @@ pub data Reading {
   are_dates_assumed: Bool,
 }
 
-pub fn read_bills(earlier: Pasted, later: Pasted, today: Day, not_plans: Set<Text> = Set()) -> Reading {
+// `not_plans` has the `plan_key` of each line that the family has said isn't a plan.
+pub fn read_bills(
+  earlier: Pasted,
+  later: Pasted,
+  today: Day,
+  not_plans: Set<Text> = Set(),
+) -> Reading {
   (first_rows, second_rows) = (read_rows(earlier.text), read_rows(later.text))
   near = stated_day(second_rows)
     else stated_day(first_rows)
     else first_day(second_rows + first_rows, today)
     else today
-  var first = read_sheet(first_rows, near, other_bill: second_rows)
-  var second = read_sheet(second_rows, near, other_bill: first_rows)
+  var first = read_sheet(first_rows, near, other_bill: second_rows, not_plans: not_plans)
+  var second = read_sheet(second_rows, near, other_bill: first_rows, not_plans: not_plans)
   drop_sums(edit first, earlier)
   drop_sums(edit second, later)
   mark_long_partials(edit first, second)
@@ -96,7 +102,7 @@ fn correct(edit items: List<Item>, corrections: Map<Text, Kind>) -> List<Line> {
     times_seen.get_or_insert(stem, 0) += 1
     key = "{stem}|{times_seen[stem]}"
     guess = item.charge.kind
-    if corrections.get(key) is some(kind) {
+    if corrections.get(key) is some(kind) and not (kind == :plan and item.charge.is_never_a_plan) {
       item.charge = Charge { ..item.charge, kind, is_listed_as_one_time: false }
     }
 
@@ -152,6 +158,7 @@ fn named_plans(items: [Item], pasted: Pasted) -> List<Charge> {
 fn join_partials_to(plans: [Charge], edit items: List<Item>) {
   for edit item in items {
     if not item.charge.is_partial or item.charge.kind == :not_a_charge { continue }
+    if item.charge.is_never_a_plan { continue }
     if plans.any(plan => plan.phone == item.charge.phone and plan.name == item.charge.name) {
       item.charge.kind = :plan
     }

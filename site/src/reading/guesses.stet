@@ -65,8 +65,6 @@ fn guess(item: Item, own_bill: [Charge], other_bill: [Charge], month: Span) -> K
     return other.kind
   }
 
-  if charge.amount < 0 and charge.is_partial and charge.name.is_empty() { return :plan }
-
   is_dated = not charge.is_partial and charge.days is some(span) and span.is_month_long()
   is_monthly = repeats or is_dated or item.is_under_monthly_heading
   if could_be_a_plan(charge, is_monthly, own_bill, month) { return :plan }
@@ -76,14 +74,22 @@ fn guess(item: Item, own_bill: [Charge], other_bill: [Charge], month: Span) -> K
 
 fn namesake(charge: Charge, known: [Charge]) -> Charge? {
   if charge.name.is_empty() { return none }
-  found = try known.first_where(other => other.name == charge.name and other.kind.is_monthly)
+  found =
+    try known.first_where(other => other.name == charge.name and is_a_model_for(charge, other))
   is_undated_credit = charge.amount < 0 and not charge.is_partial and charge.days is none
   if is_undated_credit and found.kind is :add_on | :device { none } else { found }
 }
 
+// What the family said of one phone's line mustn't keep another phone's from being a plan.
+fn is_a_model_for(charge: Charge, other: Charge) -> Bool {
+  other.kind.is_monthly
+    and if charge.is_never_a_plan { other.kind != :plan } else { not other.is_never_a_plan }
+}
+
 // A plan that's missed can't be checked for double billing, so this leans toward yes.
 fn could_be_a_plan(charge: Charge, is_monthly: Bool, own_bill: [Charge], month: Span) -> Bool {
-  if wording.names_a_device(charge.label) { return false }
+  if charge.is_never_a_plan or wording.names_a_device(charge.label) { return false }
+  if charge.amount < 0 and charge.is_partial and charge.name.is_empty() { return true }
   if charge.is_partial and charge.days is some(span) {
     ends_with_a_cycle = span.last == month.last or span.last == month.first - 1
     return ends_with_a_cycle and charge.amount * 30 >= cheapest_plan * span.length()

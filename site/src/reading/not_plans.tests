@@ -85,3 +85,14 @@ test "what's said of one phone's line doesn't hide another phone's days" (
   expect doubled(read(impostor.text, extra, :named, [impostor.text], sams: sams))
     == ["(555) 010-1111 Apr 20 – May 7"]
 }
+
+test "a name takes in its partial months and credits, but not a plan that only shares its words" {
+  for label in ["iPhone payment plan", "Plan rate adjustment"] {
+    for same in [label.upper_ascii(), "{label} (partial month)", "{label} credit"] {
+      expect plan_key(dana, same) == plan_key(dana, label)
+    }
+  }
+
+  labels = ["Plan", "Plan change charge", "Credit for unused days", "Flex", "Flex adjustment"]
+  expect Set.of(labels.map(label => plan_key(dana, label))).size == labels.size
+}

@@ -44,12 +44,17 @@ pub data Sheet {
 pub fn plan_key(phone: Str, label: Str) -> Text { "{phone}|{wording.full_name_of(label)}" }
 
 // Dates that have no year are put close to `near`.
-pub fn read_sheet(rows: [Row], near: Day, other_bill: [Row] = []) -> Sheet {
+pub fn read_sheet(
+  rows: [Row],
+  near: Day,
+  other_bill: [Row] = [],
+  not_plans: Set<Text> = Set(),
+) -> Sheet {
   Outline { rows: placed, owners } = outline(rows)
   spans = spans_of(rows, near) + spans_of(other_bill, near)
   has_shared_ends = spans_of(rows, near).any(span => shares_its_end(span, spans))
   calendar = Calendar { near, has_shared_ends }
-  var items = placed.filter_map(it => item_of(it, calendar))
+  var items = placed.filter_map(it => item_of(it, calendar, not_plans))
   total = find_total(placed, items)
   settle_balances(edit items, is_in_total: total?.1 != Total.this_month)
   if total is some((amount, _)) and counted(items) != amount {
@@ -100,24 +105,27 @@ fn Calendar.days_of(self, row: Row) -> Span? {
   }
 }
 
-fn item_of(placed: Placed, calendar: Calendar) -> Item? {
+fn item_of(placed: Placed, calendar: Calendar, not_plans: Set<Text>) -> Item? {
   row = placed.row
   amount = try row.amount
   span = calendar.days_of(row)
   is_listed_as_one_time = placed.section == :one_time or wording.says_one_time(row.label)
-  kind = kind_in_place(placed, amount)
+  label: Text = if row.label.is_empty() { row.phone else "No description" } else { row.label }
+  is_never_a_plan = not not_plans.is_empty() and not_plans.has(plan_key(placed.phone, label))
+  kind = kind_in_place(placed, amount, is_never_a_plan)
 
   // The pieces of a plan change keep their kind wherever they're listed, so that they're gathered.
   is_piece = kind == :plan and (span is not none or amount < 0)
   keeps_its_kind = is_piece or kind is :balance | :not_a_charge
   charge = Charge {
     phone: placed.phone,
-    label: if row.label.is_empty() { row.phone else "No description" } else { row.label },
+    label,
     name: wording.name_of(row.label),
     kind: if is_listed_as_one_time and not keeps_its_kind { :one_time } else { kind },
     amount,
     days: span,
     is_listed_as_one_time,
+    is_never_a_plan,
     installment: row.installment,
     ends_on: row.ending?.day_ahead_of(calendar.near),
   }
@@ -148,16 +156,25 @@ pub fn Item.mark_as_partial(edit self) {
   if @charge.kind == :one_time and @kind_by_words != :tax { @charge.kind = @kind_by_words }
 }
 
-fn kind_in_place(placed: Placed, amount: Amount) -> Kind {
+fn kind_in_place(placed: Placed, amount: Amount, is_never_a_plan: Bool) -> Kind {
   row = placed.row
   if row.is_prose or row.label.is_empty() { return :not_a_charge }
   if wording.is_remark(row.label) or wording.total_of(row.label) is not none {
     return :not_a_charge
   }
 
-  if wording.section_of(row.label) is some(section) { return kind_of_lump_sum(section, amount < 0) }
+  if not is_never_a_plan and wording.section_of(row.label) is some(section) {
+    return kind_of_lump_sum(section, amount < 0)
+  }
 
-  kind = wording.kind_of(row.label, amount, row.installment is not none)
+  // A count of payments still says what a line is, once its words have been overruled.
+  has_count = row.installment is not none
+  kind: Kind = if is_never_a_plan and not has_count {
+    :unclear
+  } else {
+    wording.kind_of(row.label, amount, has_count)
+  }
+
   if kind == :unclear and placed.section == :taxes { :tax } else { kind }
 }
 

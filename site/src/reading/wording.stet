@@ -52,7 +52,7 @@ pub fn name_of(label: Str) -> Text { Words.of(label).without(passing_words) }
 pub fn full_name_of(label: Str) -> Text {
   (words, name) = (Words.of(label), name_of(label))
   if name.is_empty() or words.has("adjustment, change") {
-    words.without("{partial_words} month")
+    words.without("{partial_words} month credit refund")
   } else {
     name
   }

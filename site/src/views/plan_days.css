@@ -25,6 +25,27 @@
 
 .owed { color: var(--rise); font-size: 1.2rem; }
 
+.doubts {
+  display: grid;
+  gap: 0.4rem;
+  margin-top: 0.5rem;
+  padding-top: 0.7rem;
+  border-top: 1px dashed var(--border);
+  font-size: 0.9rem;
+}
+
+.doubt {
+  display: flex;
+  justify-content: space-between;
+  align-items: center;
+  gap: 0.8rem;
+  max-width: 24rem;
+  overflow-wrap: anywhere;
+}
+
+.doubts p { margin: 0; }
+.doubt button { flex: none; }
+
 .timeline {
   display: grid;
   gap: 0.35rem;
@@ -59,6 +80,10 @@
 .billed { background: var(--primary); }
 .credited { background: color-mix(in srgb, var(--fall) 55%, var(--sheet)); }
 .twice { background: var(--rise); }
+
+@media print {
+  .doubts { display: none; }
+}
 
 @media (max-width: 620px) {
   .overlap { padding: 0.9rem; }

@@ -1,7 +1,7 @@
 // Shows which days each of a phone's plans was billed or credited for.
 import icons { Icon }
 import ../bill { Charge }
-import ../cautions { overlap_facts, overlap_title }
+import ../cautions { overlap_facts, overlap_title, plans_in }
 import ../comparison { Comparison }
 import ../days { Span }
 import ../double_billing { Overlap, extent }
@@ -20,6 +20,24 @@ pub view OverlapAlert(overlap: Overlap, comparison: Comparison) {
     </header>
     <p class="facts">{overlap_facts(overlap, @charges)}</p>
     <Timeline phone={overlap.phone} comparison={comparison} doubled={overlap.days}/>
+    <div class="doubts">
+      <p class="muted">
+        "A line's words can make it look like a plan. If one of these isn't, say so. To change that "
+        "back, set it to Plan under Bills."
+      </p>
+      for plan in plans_in(overlap, @charges) key plan.label {
+        <p class="doubt">
+          <span>{plan.label}</span>
+          <button
+            class="small"
+            aria-label="Not a plan: {plan.label}, {work.people.name(plan.phone)}"
+            on.click={work.rule_out_as_plan(plan)}
+          >
+            "Not a plan"
+          </button>
+        </p>
+      }
+    </div>
   </section>
 }
 

@@ -1,5 +1,7 @@
 .questions { margin: 0; padding: 0.3rem 1.6rem 1rem; list-style: none; counter-reset: question; }
 
+.hint { margin-block: 0 -0.75rem; }
+
 li {
   position: relative;
   display: grid;
@@ -56,6 +58,6 @@ textarea { max-width: 46rem; min-height: 0; border-color: var(--border); resize:
 }
 
 @media print {
-  .actions, .unmarked, .caution { display: none; }
+  .actions, .unmarked, .caution, .hint { display: none; }
   textarea::placeholder { color: transparent; }
 }

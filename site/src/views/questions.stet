@@ -53,6 +53,15 @@ pub view QuestionsScreen(comparison: Comparison, on.review) {
       </div>
     }
   </header>
+  if @all.any(question => question.is_billed_twice) {
+    <p class="hint">
+      "If a line that's listed as billed twice isn't really a plan, press “Not a plan” beside it under "
+      <button class="link" aria-label="Go to What changed" on.click={on.review()}>
+        "What changed"
+      </button>
+      "."
+    </p>
+  }
   if not @all.is_empty() {
     <ol class="questions paper">
       for question in @all { <QuestionItem question={question}/> }
