@@ -131,3 +131,25 @@ test "of the credits that catch up on one bill, only the highest goes on" {
     "October 2028: Trade-in credit ends on Dana's phone, and the bill then rises by $20.00.",
   ]
 }
+
+const first_protected =
+  "Unlimited Start $45.00\nMobile Protect Dec 20 - Jan 7 $10.42\nMobile Protect $17.00"
+
+test "a new add-on's partial month and whole month are one monthly charge" {
+  tab = explain_danas(first_protected)
+  expect tab.texts(css("h1, .change .words > p")) == [
+    "This bill is $27.42 higher.",
+    "It costs $17.00 a month. Just this once, partial months add $10.42 to the difference.",
+  ]
+  tab.click("Next bill")
+  expect entries(tab, ".receipt")
+    == ["Unlimited Start | $45.00", "Mobile Protect | $17.00", "Likely total | $62.00"]
+}
+
+test "a month later, that add-on doesn't seem to cost less" {
+  tab = explain_danas(
+    "Unlimited Start $45.00\nMobile Protect $17.00",
+    earlier: "Unlimited Start $45.00\nMobile Protect Nov 20 - Dec 7 $10.20\nMobile Protect $17.00",
+  )
+  expect tab.texts(css(".explanation")) == ["One-time items and partial months took off $10.20."]
+}
