@@ -218,3 +218,27 @@ test "Jan 29 to Feb 27 is part of a cycle that begins on the 28th, though no per
   )
   expect billed_twice(found).map(it => it.1) == [4500] and likely_total(found.later) == 6200
 }
+
+test "however a bill is dated, something new with a partial and a whole month is one charge" (
+  carrier: Carrier,
+  is_discount: Bool,
+  is_whole_dated: Bool,
+) {
+  set_time_limit(120s)
+  (name, daily) = if is_discount { ("Loyalty discount", -30) } else { ("Mobile Protect", 60) }
+  number = if carrier.style.is_in_advance { 1 } else { 0 }
+  extra = Carrier { ..carrier, dates_every_line: is_whole_dated }
+  before = carrier.bill(number - 1, carrier.whole(old_plan, 150, number - 1))
+  after = carrier.bill(
+    number + 1,
+    carrier.whole(old_plan, 150, number + 1) + extra.whole(name, daily, number + 1),
+  )
+  for day in carrier.cycle(0).first + 1..=carrier.cycle(0).last {
+    added = part(name, daily, span(day, carrier.cycle(0).last)) + extra.whole(name, daily, number)
+    first = carrier.bill(number, carrier.whole(old_plan, 150, number) + added)
+    found = compared(before, first)
+    expect likely_total(found.later) == carrier.price(150 + daily)
+    expect events(found) == [(Event.started, carrier.price(daily))]
+    expect compared(first, after).changes.sum(change => change.lasting()) == 0
+  }
+}
