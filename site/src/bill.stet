@@ -33,6 +33,8 @@ pub data Charge {
   // The days that it pays for, where they're known.
   days: Span? = none,
   is_partial: Bool = false,
+  // It's for the days before something's first whole month, which is on the same bill.
+  is_lead_in: Bool = false,
   // Some carriers list a plan's partial month among their one-time charges.
   is_listed_as_one_time: Bool = false,
   // The family has said so, whatever its words suggest.

@@ -87,8 +87,11 @@ fn fate_of(charge: Charge, monthly: [Charge], month: Span) -> Fate {
   if charge.is_one_time() { return :one_time }
   if monthly.any(other => is_next_in_series(other, charge)) { return :caught_up }
   if charge.is_reversal() or is_over(charge, month) { return :settled }
+  if charge.is_lead_in { return :replaced }
   if charge.days is some(span) and span.length() > longest_monthly_span { return :prepaid }
-  if monthly.any(other => cancels(other, charge) or replaces(other, charge, month)) {
+  if monthly.any(
+    other => not other.is_lead_in and (cancels(other, charge) or replaces(other, charge, month))
+  ) {
     return :replaced
   }
 

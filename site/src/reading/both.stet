@@ -5,6 +5,7 @@ import ../money { Cents }
 import ./cycles { mark_long_partials }
 import ./gaps { fill_in_days, name_credit }
 import ./guesses { guess_kinds }
+import ./lead_ins { mark_lead_ins }
 import ./months { days_billed, find_months }
 import ./newcomers { doubt_newcomers }
 import ./rows { Row, read_rows }
@@ -77,7 +78,8 @@ pub fn read_bills(
   doubt_newcomers(edit second.items, first.items, find_months(first, second, today).later)
   second_lines = correct(edit second.items, later.corrections)
   months = find_months(first, second, today)
-  (before, after) = (charges_of(first, months.earlier), charges_of(second, months.later))
+  var before = charges_of(first, months.earlier), after = charges_of(second, months.later)
+  mark_lead_ins(edit before, edit after)
   all = before + after
   Reading {
     earlier: finish(first, first_lines, before.map(it => name_credit(it, all)), months.earlier),
