@@ -122,7 +122,12 @@ fn drop_sums(edit sheet: Sheet, pasted: Pasted) {
   total = sheet.possible_total else return
 
   // A charge that was taken for a heading may be what keeps the rest from matching.
-  for items in [copy sheet.items, sheet.items.map(item => item.as_no_heading())] {
+  var readings: List<List<Item>> = [sheet.items]
+  if sheet.items.any(item => item.kind_if_no_heading is not none) {
+    readings.push(sheet.items.map(item => item.as_no_heading()))
+  }
+
+  for items in readings {
     sums = sums_among(items, total, sheet.owners, pasted) else continue
     if sums.is_empty() { return }
 

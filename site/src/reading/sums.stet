@@ -3,7 +3,7 @@ import ../bill { Charge, sum_of, whole_account }
 import ../money { Cents }
 
 // A bill is read again at each keystroke, so this can't try every set of its lines.
-const most_tries = 100
+const most_picks = 1000
 
 // The suspects are the positions of the charges that have unfamiliar words. This returns those that
 // are sums, or none if no way was found to match the total.
@@ -19,15 +19,17 @@ pub fn find_sums(
   if sum_of(charges) == total { return [] }
   named = suspects.filter(at => owners.any((_, it) => it.equals_no_case_ascii(charges[at].label)))
   var tries: List<List<Int>> = [likeliest_first(charges, suspects, named)]
-  for done in 0..most_tries {
-    left = copy try tries.get(done)
+  var done = 0, picks = 0
+  while done < tries.size and picks < most_picks {
+    left = copy tries[done]
     picked = pick(charges, left, total)
+    (done, picks) = (done + 1, picks + picked.size)
     if are_the_sums(charges, picked, named, total) { return picked }
 
     // Any of them may be a real charge that happens to equal a sum.
     for _, spared in Map.of(picked, at => ((charges[at].phone, charges[at].amount), at)) {
       fewer = left.filter(at => at != spared)
-      if tries.size < most_tries and not tries.has(fewer) { tries.push(fewer) }
+      if not tries.has(fewer) { tries.push(fewer) }
     }
   }
 
