@@ -1,41 +1,42 @@
 // A new add-on or discount is often billed for the rest of a month, and for its first whole month
 // too. That looks just like a second copy of it, so it takes the other bill to tell them apart.
-import ../aliases { identity_of }
+import ../aliases { Identity, identity_of }
 import ../bill { Charge }
 import ../money { share }
 
+// A bill's monthly charges, by what they're for.
+type Lines = Map<Identity, List<Charge>>
+
 pub fn mark_lead_ins(edit earlier: List<Charge>, edit later: List<Charge>) {
-  for at in possible_lead_ins(later) {
-    later[at].is_lead_in = lines_of(later[at], earlier).all(it => it.is_reversal())
+  (before, after) = (lines_of(earlier), lines_of(later))
+  for edit charge in later {
+    charge.is_lead_in =
+      could_lead_in(charge, after) and like(charge, before).all(it => it.is_reversal())
   }
 
   // Nothing says what was new last month, but a second copy would now be billed in full.
-  for at in possible_lead_ins(earlier) {
-    copies = lines_of(earlier[at], earlier).count(is_whole_month)
-    earlier[at].is_lead_in = lines_of(earlier[at], later).count(is_whole_month) <= copies
+  for edit charge in earlier {
+    charge.is_lead_in = could_lead_in(charge, before)
+      and like(charge, after).count(is_whole_month) <= like(charge, before).count(is_whole_month)
   }
 }
 
-fn possible_lead_ins(charges: [Charge]) -> List<Int> {
-  var found = List<Int>()
-  for at, charge in charges {
-    if charge.kind is not :add_on | :discount { continue }
-
-    lines = lines_of(charge, charges)
-    if lines.any(
-      it => is_whole_month(it) and is_part_of(charge, it) and not is_cut_short(it, lines)
-    ) {
-      found.push(at)
-    }
+fn lines_of(charges: [Charge]) -> Lines {
+  var lines: Lines = Map()
+  for charge in charges {
+    if charge.kind.is_monthly { lines.get_or_insert(identity_of(charge), []).push(charge) }
   }
 
-  found
+  lines
 }
 
-fn lines_of(charge: Charge, bill: [Charge]) -> List<Charge> {
-  bill.filter(
-    it => it.kind.is_monthly and it.name == charge.name and identity_of(it) == identity_of(charge)
-  )
+fn like(charge: Charge, lines: Lines) -> [Charge] { lines.get(identity_of(charge)) else [] }
+
+fn could_lead_in(charge: Charge, own_bill: Lines) -> Bool {
+  if charge.kind is not :add_on | :discount { return false }
+
+  lines = like(charge, own_bill)
+  lines.any(it => is_whole_month(it) and is_part_of(charge, it) and not is_cut_short(it, lines))
 }
 
 fn is_whole_month(charge: Charge) -> Bool {
