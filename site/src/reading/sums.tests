@@ -188,3 +188,9 @@ test "a plan that equals one phone's sum isn't taken from all the phones that ha
   lines = List.filled_by(4, at => "Pixel 555-010-000{at}\n{phones[at].0}\nZing $45\n{phones[at].1}")
   expect left_out("{lines.join("\n")}\nTotal due $193").size == 4
 }
+
+test "a correction that spoils the match doesn't turn the sums back into charges" {
+  text = "Dana $62\nSam $68\n{dana}\n{sam}\nTotal due $130"
+  expect left_out(text, corrections: [("State tax", Kind.not_a_charge)])
+    == ["Dana", "Sam", "State tax"]
+}
