@@ -128,7 +128,14 @@ fn drop_sums(edit sheet: Sheet, pasted: Pasted) {
   }
 
   for items in readings {
-    sums = sums_among(items, total, sheet.owners, pasted) else continue
+    var found = sums_among(items, total, sheet.owners, pasted)
+
+    // A correction that spoils the match doesn't make the sums charges.
+    if found is none and not pasted.corrections.is_empty() {
+      found = sums_among(items, total, sheet.owners, Pasted {})
+    }
+
+    sums = found else continue
     if sums.is_empty() { return }
 
     (sheet.items, sheet.stated_total) = (items, total)
