@@ -6,7 +6,7 @@ import ./cycles { mark_long_partials }
 import ./gaps { fill_in_days, name_credit }
 import ./guesses { guess_kinds }
 import ./lead_ins { mark_lead_ins }
-import ./months { days_billed, find_months }
+import ./months { Months, clues_in, days_billed, find_months, first_clues_in }
 import ./newcomers { doubt_newcomers }
 import ./rows { Row, read_rows }
 import ./sheet { Item, Sheet, read_sheet, stated_day }
@@ -66,7 +66,7 @@ pub fn read_bills(
 
   // A guess about one charge helps with its namesakes, so there's a second round.
   for _ in 0..2 {
-    so_far = find_months(first, second, today)
+    so_far = months_so_far(first, second, today)
     guess_kinds(edit first.items, second.items, so_far.earlier)
     guess_kinds(edit second.items, first.items, so_far.later)
   }
@@ -75,9 +75,9 @@ pub fn read_bills(
   join_partials_to(named, edit first.items)
   join_partials_to(named, edit second.items)
   first_lines = correct(edit first.items, earlier.corrections)
-  doubt_newcomers(edit second.items, first.items, find_months(first, second, today).later)
+  doubt_newcomers(edit second.items, first.items, months_so_far(first, second, today).later)
   second_lines = correct(edit second.items, later.corrections)
-  months = find_months(first, second, today)
+  months = find_months(clues_in(first), clues_in(second), today)
   var before = charges_of(first, months.earlier), after = charges_of(second, months.later)
   mark_lead_ins(edit before, edit after)
   all = before + after
@@ -90,6 +90,10 @@ pub fn read_bills(
     ),
     are_dates_assumed: months.is_assumed,
   }
+}
+
+fn months_so_far(first: Sheet, second: Sheet, today: Day) -> Months {
+  find_months(first_clues_in(first), first_clues_in(second), today)
 }
 
 // With no year anywhere, every date is kept close to the first, so that the bills stay together.

@@ -107,3 +107,9 @@ test "a one-time fee with a plan's name doesn't hide the phone's real plan" {
   expect later_kinds("", "Zing Feb 8 - Mar 7 $25\nUnlimited Plus one-time fee $10")
     == ["plan", "one_time"]
 }
+
+test "days are still checked when all of a phone's plans fall under a one-time heading" {
+  later = "Period Feb 8 - Mar 7\nOne-time charges\nUnlimited Plus Feb 20 - Mar 7 $51.43\n"
+    + "Unlimited Plus Mar 8 - Apr 7 $90"
+  expect doubled("Period Jan 8 - Feb 7\nUnlimited Start $70", later) == ["Feb 20 – Mar 7"]
+}

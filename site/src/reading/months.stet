@@ -7,13 +7,32 @@ import ./sheet { Item, Sheet }
 // A month is assumed when neither bill has any dates.
 pub data Months { earlier: Span, later: Span, is_assumed: Bool = false }
 
-pub fn find_months(earlier: Sheet, later: Sheet, today: Day) -> Months {
+// All that a bill's month is worked out from.
+pub data Clues { period: Span?, charges: List<Charge> }
+
+// A fee's dates say nothing about its bill's. But a carrier may list the pieces of a plan change
+// among its one-time charges, and without those the doubled days couldn't be placed.
+pub fn clues_in(sheet: Sheet) -> Clues {
+  charges = sheet.items.map(item => item.charge)
+  Clues {
+    period: sheet.period,
+    charges: charges.filter(it => it.kind == :plan or not it.is_one_time()),
+  }
+}
+
+// Until the guesses are made, an unfamiliar line may be a monthly one.
+pub fn first_clues_in(sheet: Sheet) -> Clues {
+  charges = sheet.items.filter(item => item.could_date_its_bill()).map(item => item.charge)
+  Clues { period: sheet.period, charges }
+}
+
+pub fn find_months(earlier: Clues, later: Clues, today: Day) -> Months {
   is_in_advance = bills_in_advance(earlier) or bills_in_advance(later)
   first = stated_month(earlier, is_in_advance)
   second = stated_month(later, is_in_advance)
     else first.map(month => month_starting(month.last + 1))
-    else month_of_partials(later)
-    else month_of_partials(earlier).map(month => month_starting(month.last + 1))
+    else month_of_partials(monthly(earlier.charges), monthly(later.charges))
+    else month_of_partials(earlier.charges, later.charges)
 
   later_month = second else month_ending(today)
   Months {
@@ -23,48 +42,55 @@ pub fn find_months(earlier: Sheet, later: Sheet, today: Day) -> Months {
   }
 }
 
-fn charges_of(sheet: Sheet) -> List<Charge> {
-  sheet.items.map(item => item.charge).filter(charge => charge.kind != :not_a_charge)
+fn monthly(charges: [Charge]) -> List<Charge> { charges.filter(it => not it.is_listed_as_one_time) }
+
+fn bills_in_advance(bill: Clues) -> Bool {
+  month_of_plans(bill) is some(month) and bill.period is some(period) and month.first > period.last
 }
 
-fn bills_in_advance(sheet: Sheet) -> Bool {
-  month_of_plans(sheet) is some(month)
-    and sheet.period is some(period)
-    and month.first > period.last
-}
-
-fn stated_month(sheet: Sheet, is_in_advance: Bool) -> Span? {
-  if month_of_plans(sheet) is some(month) { return month }
-  period = sheet.period else return latest_month(charges_of(sheet))
+fn stated_month(bill: Clues, is_in_advance: Bool) -> Span? {
+  if month_of_plans(bill) is some(month) { return month }
+  period = bill.period else return latest_month(monthly(bill.charges))
   if is_in_advance { return month_starting(period.last + 1) }
   if period.is_month_long() { period } else { month_ending(period.last) }
 }
 
-fn month_of_plans(sheet: Sheet) -> Span? {
-  plans = charges_of(sheet).filter(charge => charge.kind == :plan and charge.amount > 0)
+fn month_of_plans(bill: Clues) -> Span? {
+  plans = bill.charges.filter(charge => charge.kind == :plan and charge.amount > 0)
   in_full = plans.filter(plan => not plan.is_partial and plan.days is none)
   billed_again = plans.filter(
     plan => plan.days is not none
       and in_full.any(it => it.phone == plan.phone and it.name == plan.name)
   )
-  backdated = billed_again.filter(plan => is_backdated(plan, sheet))
-  if latest_month(plans.filter(plan => not backdated.has(plan))) is some(month) { return month }
+  backdated = billed_again.filter(plan => is_backdated(plan, bill))
+  current = plans.filter(
+    plan => not backdated.has(plan) and (not plan.is_listed_as_one_time or is_misfiled(plan, plans, bill))
+  )
+  if latest_month(current) is some(month) { return month }
 
-  // A plan that's billed for past days and also in full is being billed for the month after them.
-  month_starting((try billed_again.first()?.days).last + 1)
+  // A plan that's billed for past days and also in full is being billed for the month after them,
+  // unless that month was over before the bill's period began.
+  months_after = billed_again.filter_map(plan => plan.days).map(it => month_starting(it.last + 1))
+  months_after.first_where(month => month.last >= (bill.period?.first else month.last))
 }
 
 // A plan that changed on a cycle's first day is billed for the whole of a month that has gone.
-fn is_backdated(plan: Charge, sheet: Sheet) -> Bool {
-  if plan.days is some(span) and sheet.period is some(period) and span.last < period.first {
+fn is_backdated(plan: Charge, bill: Clues) -> Bool {
+  if plan.days is some(span) and bill.period is some(period) and span.last < period.first {
     return true
   }
 
-  sheet.items.any(
-    it => it.charge.amount < 0
-      and (it.charge.kind, it.charge.phone, it.charge.days) == (Kind.plan, plan.phone, plan.days)
-      and it.charge.name != plan.name
+  bill.charges.any(
+    it => it.amount < 0
+      and (it.kind, it.phone, it.days) == (Kind.plan, plan.phone, plan.days)
+      and it.name != plan.name
   )
+}
+
+// A phone's only plan, billed for the coming month, is under a heading that wasn't meant for it.
+fn is_misfiled(plan: Charge, plans: [Charge], bill: Clues) -> Bool {
+  (some(span), some(period)) = (plan.days, bill.period) else return false
+  span.first == period.last + 1 and not monthly(plans).any(it => it.phone == plan.phone)
 }
 
 fn latest_month(charges: [Charge]) -> Span? {
@@ -72,10 +98,15 @@ fn latest_month(charges: [Charge]) -> Span? {
   spans.filter(span => span.is_month_long()).max_by(span => (span.last, span.length()))
 }
 
-// A partial month usually runs to the end of the billing cycle.
-fn month_of_partials(sheet: Sheet) -> Span? {
-  spans = charges_of(sheet).filter(charge => charge.kind == :plan).filter_map(charge => charge.days)
-  month_ending(try spans.map(span => span.last).max())
+// A partial month usually runs to the end of the billing cycle. This returns the later bill's
+// month.
+fn month_of_partials(earlier: [Charge], later: [Charge]) -> Span? {
+  if last_day_of_plans(later) is some(day) { return month_ending(day) }
+  month_starting((try last_day_of_plans(earlier)) + 1)
+}
+
+fn last_day_of_plans(charges: [Charge]) -> Day? {
+  charges.filter(charge => charge.kind == :plan).filter_map(charge => charge.days?.last).max()
 }
 
 // A partial month may give only the day that it began.

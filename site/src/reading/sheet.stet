@@ -23,6 +23,12 @@ pub fn Item.as_no_heading(self) -> Item {
   Item { ..self, charge: Charge { ..@charge, kind: @kind_if_no_heading else @charge.kind } }
 }
 
+// A line that's listed as one-time can only do so as a piece of a plan change.
+pub fn Item.could_date_its_bill(self) -> Bool {
+  if @charge.kind == :unclear { return not @charge.is_listed_as_one_time }
+  @charge.kind == :plan or not @charge.is_one_time()
+}
+
 // An unfamiliar line is read as a tax if it comes after a heading for taxes.
 pub fn Item.is_unfamiliar(self) -> Bool {
   if @kind_by_words != :tax { return @kind_by_words == :unclear }
