@@ -2,14 +2,16 @@
 import ../bill { Bill, Charge, Kind, sum_of }
 import ../days { Day, Span }
 import ../money { Cents }
+import ./calendar { calendars_of }
 import ./cycles { mark_long_partials }
 import ./gaps { fill_in_days, name_credit }
 import ./guesses { guess_kinds }
 import ./lead_ins { mark_lead_ins }
 import ./months { Months, clues_in, days_billed, find_months, first_clues_in }
 import ./newcomers { doubt_newcomers }
-import ./rows { Row, read_rows }
-import ./sheet { Item, Sheet, read_sheet, stated_day }
+import ./outline { outline }
+import ./rows { read_rows }
+import ./sheet { Item, Sheet, dating_rows, read_sheet }
 import ./sums { find_sums }
 
 pub table Side | title: Str {
@@ -52,15 +54,13 @@ pub fn read_bills(
   today: Day,
   not_plans: Set<Text> = Set(),
 ) -> Reading {
-  (first_rows, second_rows) = (read_rows(earlier.text), read_rows(later.text))
-  near = stated_day(second_rows)
-    else stated_day(first_rows)
-    else first_day(second_rows + first_rows, today)
-    else today
-  var first = read_sheet(first_rows, near, other_bill: second_rows, not_plans: not_plans)
-  var second = read_sheet(second_rows, near, other_bill: first_rows, not_plans: not_plans)
-  drop_sums(edit first, earlier)
-  drop_sums(edit second, later)
+  first_outline = outline(read_rows(earlier.text), earlier.corrections)
+  second_outline = outline(read_rows(later.text), later.corrections)
+  calendars = calendars_of(dating_rows(first_outline), dating_rows(second_outline), today)
+  var first = read_sheet(first_outline, calendars.0, not_plans: not_plans)
+  var second = read_sheet(second_outline, calendars.1, not_plans: not_plans)
+  drop_sums(edit first)
+  drop_sums(edit second)
   mark_long_partials(edit first, second)
   mark_long_partials(edit second, first)
 
@@ -71,12 +71,12 @@ pub fn read_bills(
     guess_kinds(edit second.items, first.items, so_far.later)
   }
 
-  named = named_plans(first.items, earlier) + named_plans(second.items, later)
+  named = named_plans(first.items) + named_plans(second.items)
   join_partials_to(named, edit first.items)
   join_partials_to(named, edit second.items)
-  first_lines = correct(edit first.items, earlier.corrections)
+  first_lines = correct(edit first.items)
   doubt_newcomers(edit second.items, first.items, months_so_far(first, second, today).later)
-  second_lines = correct(edit second.items, later.corrections)
+  second_lines = correct(edit second.items)
   months = find_months(clues_in(first), clues_in(second), today)
   var before = charges_of(first, months.earlier), after = charges_of(second, months.later)
   mark_lead_ins(edit before, edit after)
@@ -96,33 +96,17 @@ fn months_so_far(first: Sheet, second: Sheet, today: Day) -> Months {
   find_months(first_clues_in(first), first_clues_in(second), today)
 }
 
-// With no year anywhere, every date is kept close to the first, so that the bills stay together.
-fn first_day(rows: [Row], today: Day) -> Day? {
-  (try rows.filter_map(row => row.span).first()).to.day_near(today - 120)
-}
-
-fn correct(edit items: List<Item>, corrections: Map<Text, Kind>) -> List<Line> {
-  var lines = List<Line>(), times_seen = Map<Text, Int>()
-  for edit item in items {
-    stem = "{item.charge.phone}|{item.charge.label}|{item.charge.amount}"
-    times_seen.get_or_insert(stem, 0) += 1
-    key = "{stem}|{times_seen[stem]}"
-    guess = item.charge.kind
-    if corrections.get(key) is some(kind) and not (kind == :plan and item.charge.is_never_a_plan) {
-      item.charge = Charge { ..item.charge, kind, is_listed_as_one_time: false }
-    }
-
-    lines.push(Line { key, charge: item.charge, guess })
-  }
-
+fn correct(edit items: List<Item>) -> List<Line> {
+  lines = items.map(line_of)
+  for edit item in items { item.charge = item.corrected() }
   lines
 }
 
-fn corrected_lines(take items: List<Item>, pasted: Pasted) -> List<Line> {
-  correct(edit items, pasted.corrections)
+fn line_of(item: Item) -> Line {
+  Line { key: item.key, charge: item.corrected(), guess: item.charge.kind }
 }
 
-fn drop_sums(edit sheet: Sheet, pasted: Pasted) {
+fn drop_sums(edit sheet: Sheet) {
   total = sheet.possible_total else return
 
   // A charge that was taken for a heading may be what keeps the rest from matching.
@@ -132,11 +116,11 @@ fn drop_sums(edit sheet: Sheet, pasted: Pasted) {
   }
 
   for items in readings {
-    var found = sums_among(items, total, sheet.owners, pasted)
+    var found = sums_among(items, total, sheet.owners)
 
     // A correction that spoils the match doesn't make the sums charges.
-    if found is none and not pasted.corrections.is_empty() {
-      found = sums_among(items, total, sheet.owners, Pasted {})
+    if found is none and items.any(item => item.correction is not none) {
+      found = sums_among(items.map(item => Item { ..item, correction: none }), total, sheet.owners)
     }
 
     sums = found else continue
@@ -150,12 +134,13 @@ fn drop_sums(edit sheet: Sheet, pasted: Pasted) {
 
 // The family's corrections say which lines have to match the total. A sum that they've made a
 // charge is still guessed to be a sum, so that the other sums stay out.
-fn sums_among(items: [Item], total: Cents, owners: Map<Text, Text>, pasted: Pasted) -> List<Int>? {
+fn sums_among(items: [Item], total: Cents, owners: Map<Text, Text>) -> List<Int>? {
   var charges = List<Charge>(), places = List<Int>(), suspects = List<Int>()
-  for at, line in corrected_lines(items, pasted) {
-    if line.charge.kind == :not_a_charge { continue }
-    if items[at].is_unfamiliar() { suspects.push(charges.size) }
-    charges.push(line.charge)
+  for at, item in items {
+    charge = item.corrected()
+    if charge.kind == :not_a_charge { continue }
+    if item.is_unfamiliar() { suspects.push(charges.size) }
+    charges.push(charge)
     places.push(at)
   }
 
@@ -163,8 +148,8 @@ fn sums_among(items: [Item], total: Cents, owners: Map<Text, Text>, pasted: Past
 }
 
 // The whole months that only the family knew to be plans.
-fn named_plans(items: [Item], pasted: Pasted) -> List<Charge> {
-  corrected_lines(items, pasted)
+fn named_plans(items: [Item]) -> List<Charge> {
+  items.map(line_of)
     .filter(
       line => line.charge.kind == :plan and line.guess != :plan and not line.charge.is_partial
     )

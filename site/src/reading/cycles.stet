@@ -1,6 +1,7 @@
 // Finds the partial months that are long enough to pass for whole ones. 28 days may be all of
 // February or most of March, so it takes the billing cycle to tell.
 import ../days { Day, Span, date_of, month_ending, month_starting }
+import ./months { first_clues_in }
 import ./sheet { Sheet }
 
 type Cycles {
@@ -27,8 +28,8 @@ pub fn mark_long_partials(edit sheet: Sheet, other: Sheet) {
 }
 
 fn days_of_plans(sheet: Sheet) -> List<Span?> {
-  charges = sheet.items.map(item => item.charge).filter(charge => charge.amount > 0)
-  charges
+  first_clues_in(sheet).charges
+    .filter(it => it.amount > 0)
     .filter(it => it.kind == :plan or (it.kind == :unclear and it.days is not none))
     .map(it => it.days)
 }

@@ -64,7 +64,8 @@ fn month_of_plans(bill: Clues) -> Span? {
   )
   backdated = billed_again.filter(plan => is_backdated(plan, bill))
   current = plans.filter(
-    plan => not backdated.has(plan) and (not plan.is_listed_as_one_time or is_misfiled(plan, plans, bill))
+    plan => not backdated.has(plan)
+      and (not plan.is_listed_as_one_time or is_misfiled(plan, plans, bill))
   )
   if latest_month(current) is some(month) { return month }
 

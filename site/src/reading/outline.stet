@@ -1,6 +1,6 @@
 // Works out where each row stands in a bill: under which phone, under which heading, and whether
 // it only adds up other rows.
-import ../bill { whole_account }
+import ../bill { Kind, whole_account }
 import ./dates { WrittenSpan }
 import ./phones { heads_a_number, mark_phones, owners_of }
 import ./rows { Row }
@@ -12,25 +12,52 @@ pub data Placed {
   section: Section?,
   // It heads a phone or a section, so any amount on it is the sum of the rows below.
   is_heading: Bool,
+  is_dated_by_its_heading: Bool,
+  // A row with an amount has a key, which outlasts edits to the rest of the bill.
+  key: Text = "",
+  correction: Kind? = none,
+}
+
+pub fn Placed.label(self) -> Text {
+  if @row.label.is_empty() { @row.phone else "No description" } else { @row.label }
+}
+
+pub fn Placed.is_listed_as_one_time(self) -> Bool {
+  @section == :one_time or wording.says_one_time(@row.label)
 }
 
 pub data Outline { rows: List<Placed>, owners: Map<Text, Text> }
 
-pub fn outline(rows: [Row]) -> Outline {
+// The corrections are what the family says each line is, by its key.
+pub fn outline(rows: [Row], corrections: Map<Text, Kind>) -> Outline {
   marked = mark_phones(rows)
   headings = find_headings(marked)
   var placed = List<Placed>(), place = Place {}
   for index, row in marked {
     place.advance(row, headings[index])
+    span = row.span else place.month_for(row)
     placed.push(Placed {
-      row: Row { ..row, span: row.span else place.month_for(row) },
+      row: Row { ..row, span },
       phone: place.phone,
       section: place.section,
       is_heading: headings[index],
+      is_dated_by_its_heading: span != row.span,
     })
   }
 
+  add_keys(edit placed, corrections)
   Outline { rows: placed, owners: owners_of(marked, headings) }
+}
+
+fn add_keys(edit rows: List<Placed>, corrections: Map<Text, Kind>) {
+  var times_seen = Map<Text, Int>()
+  for edit placed in rows {
+    amount = placed.row.amount else continue
+    stem = "{placed.phone}|{placed.label()}|{amount}"
+    times_seen.get_or_insert(stem, 0) += 1
+    placed.key = "{stem}|{times_seen[stem]}"
+    placed.correction = corrections.get(placed.key)
+  }
 }
 
 // Some bills have sections within each phone, and others have phones within each section.

@@ -1,13 +1,17 @@
 // Reads one bill. Apart from how its dates are meant, what takes both bills is left to ./both.
 import ../bill { Charge, Kind }
-import ../days { Day, Span, date_of }
+import ../days { Day, Span }
 import ../money { Amount, Cents }
-import ./outline { Outline, Placed, outline }
+import ./calendar { Calendar }
+import ./outline { Outline, Placed }
 import ./rows { Row }
 import ./wording { Section, Total }
 
 // A row that has an amount, whether or not it turned out to be a charge.
 pub data Item {
+  key: Text,
+  // What the family says that it is. That's applied once the guesses have been made.
+  correction: Kind?,
   charge: Charge,
   // What it would be if it weren't listed as one-time.
   kind_by_words: Kind,
@@ -19,12 +23,18 @@ pub data Item {
   kind_if_no_heading: Kind? = none,
 }
 
+pub fn Item.corrected(self) -> Charge {
+  kind = @correction else return @charge
+  Charge { ..@charge, kind, is_listed_as_one_time: false }
+}
+
 pub fn Item.as_no_heading(self) -> Item {
   Item { ..self, charge: Charge { ..@charge, kind: @kind_if_no_heading else @charge.kind } }
 }
 
 // A line that's listed as one-time can only do so as a piece of a plan change.
 pub fn Item.could_date_its_bill(self) -> Bool {
+  if @correction is some(kind) and not kind.is_monthly { return false }
   if @charge.kind == :unclear { return not @charge.is_listed_as_one_time }
   @charge.kind == :plan or not @charge.is_one_time()
 }
@@ -49,17 +59,8 @@ pub data Sheet {
 // When the family says that a line isn't a plan, that goes for all the lines with its key.
 pub fn plan_key(phone: Str, label: Str) -> Text { "{phone}|{wording.full_name_of(label)}" }
 
-// Dates that have no year are put close to `near`.
-pub fn read_sheet(
-  rows: [Row],
-  near: Day,
-  other_bill: [Row] = [],
-  not_plans: Set<Text> = Set(),
-) -> Sheet {
-  Outline { rows: placed, owners } = outline(rows)
-  spans = spans_of(rows, near) + spans_of(other_bill, near)
-  has_shared_ends = spans_of(rows, near).any(span => shares_its_end(span, spans))
-  calendar = Calendar { near, has_shared_ends }
+pub fn read_sheet(outline: Outline, calendar: Calendar, not_plans: Set<Text> = Set()) -> Sheet {
+  placed = outline.rows
   var items = placed.filter_map(it => item_of(it, calendar, not_plans))
   total = find_total(placed, items)
   settle_balances(edit items, is_in_total: total?.1 != Total.this_month)
@@ -68,55 +69,44 @@ pub fn read_sheet(
     if counted(unfolded) == amount { items = unfolded } else { drop_summary(edit items, amount) }
   }
 
-  period_row = rows.first_where(row => row.span is not none and wording.mentions_period(row.label))
-    else rows.first_where(row => row.span is not none and row.amount is none)
-  period = if period_row is some(row) { calendar.days_of(row) } else { none }
-  possible_total = total?.0 else lone_bare_total(rows)
-  Sheet { items, stated_total: total?.0, possible_total, period, owners }
+  dated = placed.filter(it => is_about_the_month(it) and not it.is_dated_by_its_heading)
+  period = calendar.period_in(dated.map(it => it.row))
+  possible_total = total?.0 else lone_bare_total(placed.map(it => it.row))
+  Sheet { items, stated_total: total?.0, possible_total, period, owners: outline.owners }
 }
 
-// A day from the bill's own time, if any of its dates has a year.
-pub fn stated_day(rows: [Row]) -> Day? {
-  ends = rows.filter_map(row => row.span).flat_map(span => [span.to, span.from])
-  dates = rows.filter_map(row => row.date).filter(date => date.year is not none)
-  if ends.first_where(date => date.year is not none) is some(date) { return date.day_near(0) }
-  dates.filter_map(date => date.day_near(0)).max()
+// The rows that show how a bill's dates are meant. A plan's count wherever they're listed.
+pub fn dating_rows(outline: Outline) -> List<Row> {
+  outline.rows.filter(it => is_about_the_month(it) or is_dated_plan(it)).map(it => it.row)
 }
 
-// A bill that writes a month as "Feb 8 - Mar 8" means that Mar 8 belongs to the next one.
-type Calendar { near: Day, has_shared_ends: Bool }
+// A fee or an old balance may have any dates, which say nothing about its bill's.
+fn is_about_the_month(placed: Placed) -> Bool {
+  row = placed.row
+  if row.span is none and row.date is none { return false }
+  if placed.correction is some(kind) { return kind.is_monthly or kind == :not_a_charge }
 
-fn spans_of(rows: [Row], near: Day) -> List<Span> {
-  rows.filter_map(row => row.span?.span_near(near))
+  kind = kind_by_words(placed)
+  if not placed.is_listed_as_one_time() { return kind is not :one_time | :balance }
+
+  // The foot of a bill may come under the last heading.
+  is_footer = wording.mentions_period(row.label) or wording.total_of(row.label) == Total.due
+  kind == :not_a_charge and is_footer and not wording.says_one_time(row.label)
 }
 
-fn shares_its_end(span: Span, all: [Span]) -> Bool {
-  (from, to) = (date_of(span.first), date_of(span.last))
-  from.day == to.day and to.month == from.month % 12 + 1 and not began_early(span, all)
+fn is_dated_plan(placed: Placed) -> Bool {
+  placed.row.span is not none and (placed.correction else kind_by_words(placed)) == :plan
 }
 
-// A cycle on the 31st runs "Apr 30 - May 30" as well, but then its neighbors share no day with it.
-fn began_early(span: Span, all: [Span]) -> Bool {
-  date_of(span.first + 1).day == 1
-    and all.any(it => it.last + 1 == span.first or it.first == span.last + 1)
-    and not all.any(it => it.is_month_long() and (it.last == span.first or it.first == span.last))
-}
-
-fn Calendar.days_of(self, row: Row) -> Span? {
-  span = try (try row.span).span_near(@near)
-  if @has_shared_ends and span.first < span.last {
-    Span { ..span, last: span.last - 1 }
-  } else {
-    span
-  }
+fn kind_by_words(placed: Placed) -> Kind {
+  kind_in_place(placed, placed.row.amount else return :not_a_charge, is_never_a_plan: false)
 }
 
 fn item_of(placed: Placed, calendar: Calendar, not_plans: Set<Text>) -> Item? {
   row = placed.row
   amount = try row.amount
   span = calendar.days_of(row)
-  is_listed_as_one_time = placed.section == :one_time or wording.says_one_time(row.label)
-  label: Text = if row.label.is_empty() { row.phone else "No description" } else { row.label }
+  (label, is_listed_as_one_time) = (placed.label(), placed.is_listed_as_one_time())
   is_never_a_plan = not not_plans.is_empty() and not_plans.has(plan_key(placed.phone, label))
   kind = kind_in_place(placed, amount, is_never_a_plan)
 
@@ -133,16 +123,22 @@ fn item_of(placed: Placed, calendar: Calendar, not_plans: Set<Text>) -> Item? {
     is_listed_as_one_time,
     is_never_a_plan,
     installment: row.installment,
-    ends_on: row.ending?.day_ahead_of(calendar.near),
+    ends_on: calendar.ending_of(row),
   }
 
   is_under_monthly_heading = placed.section == :monthly or placed.section == :plans
   var item = Item {
+    key: placed.key,
+    correction: if is_never_a_plan and placed.correction == Kind.plan {
+      none
+    } else {
+      placed.correction
+    },
     charge,
     kind_by_words: kind,
     says_monthly: row.says_monthly,
     is_under_monthly_heading,
-    date: row.date?.day_near(calendar.near),
+    date: calendar.date_of(row),
   }
 
   if wording.says_partial(row.label) or (span is some(it) and it.length() < 28) {

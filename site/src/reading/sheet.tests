@@ -1,7 +1,12 @@
 import ../helpers { on, span }
+import ./calendar { calendars_of }
+import ./outline { outline }
 import ./rows { read_rows }
 
-fn sheet(text: Str) -> Sheet { read_sheet(read_rows(text), on(3, 1)) }
+fn sheet(text: Str) -> Sheet {
+  placed = outline(read_rows(text), Map())
+  read_sheet(placed, calendars_of([], dating_rows(placed), on(3, 1)).1)
+}
 
 // Each charge as the end of its phone number, its kind and its amount.
 fn charges(text: Str) -> List<Text> {
@@ -115,4 +120,9 @@ test "a month that ends on the date it began leaves that day to the next" {
   found = sheet("Period Feb 8 - Mar 8\nUnlimited Feb 20 - Mar 8 $40.00")
   expect found.period == span(on(2, 8), on(3, 7))
   expect found.items[0].charge.days == span(on(2, 20), on(3, 7))
+}
+
+test "a charge that only has its heading's dates isn't the billing period" {
+  text = "Feb 8 - Mar 7\nMonthly charges Mar 8 - Apr 7\nPaper bill $2.00"
+  expect sheet(text).period == span(on(2, 8), on(3, 7))
 }
