@@ -8,7 +8,8 @@ import ./wording
 const cheapest_plan = 2500
 
 pub fn guess_kinds(edit items: List<Item>, other_bill: [Item], month: Span) {
-  others = other_bill.map(item => item.charge).filter(charge => charge.kind != :not_a_charge)
+  // A line doesn't come every month for being like one of the other bill's fees.
+  others = other_bill.map(item => item.charge).filter(it => it.kind is not :not_a_charge | :one_time)
   own = items.map(item => item.charge)
   for edit item in items {
     if is_loose_credit(item.charge) {
@@ -41,6 +42,7 @@ fn is_repeated(charge: Charge, other_bill: [Charge]) -> Bool {
       other => other.phone == charge.phone
         and other.name == charge.name
         and other.amount == charge.amount
+        and not other.is_listed_as_one_time
     )
 }
 

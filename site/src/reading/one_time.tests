@@ -3,6 +3,7 @@ import ../bill { Kind }
 import ../double_billing { overlaps }
 import ../forecast { likely_total }
 import ../helpers { on }
+import ../money { dollars }
 import ./both { Pasted, read_bills }
 
 fn danas(lines: Str) -> Pasted { Pasted { text: "Dana 555-010-4417\n{lines}" } }
@@ -82,4 +83,123 @@ test "a line stops dating its bill once the family has called it one-time" {
     later.corrections[read_bills(Pasted {}, later, on(12, 31)).later.lines[0].key] = Kind.one_time
     expect forecast(danas(old_plan), later) == 7120
   }
+}
+
+test "a line isn't monthly for being like one of last month's fees" {
+  for (line, before) in [
+    ("Zing $4", "Zing $4"),
+    ("Zing $4", "Zing Dec 1 - Dec 5 $4"),
+    ("Cloud -$4", "Cloud -$4"),
+  ] {
+    earlier = danas("{old_plan}\nOne-time charges\n{before}")
+    expect forecast(earlier, danas("{old_plan}\n{line}")) == 4500
+  }
+}
+
+test "the tax on a purchase stays out, though last month's bill had one too" {
+  earlier = danas("{old_plan}\nOne-time charges\nCase $20\nSales tax $2")
+  expect forecast(earlier, danas("{old_plan}\nAccessory purchase $300\nSales tax $27")) == 4500
+}
+
+// Whether these are forecast, and for how much, depends on the bill's month and on the other bill.
+table Usual       | text: Str {
+  old_plan        | "Unlimited Start"
+  new_plan        | "Unlimited Plus"
+  odd_plan        | "Flex Max"
+  partial_plan    | "Unlimited Plus, prorated from Dec 20"
+  add_on          | "Cloud storage"
+  odd_add_on      | "Zing"
+  device          | "Pixel 3 of 24"
+  ending_discount | "Promo ends Jan 7"
+  tax             | "State tax"
+}
+
+// The last four are one-time only for being called so, and three of those are monthly lines too.
+table Fee    | text: Str                     | needs_saying: Bool {
+  setup      | "Setup"                       | false
+  late       | "Late fee for billing period" | false
+  courtesy   | "Courtesy credit"             | false
+  balance    | "Past due from last bill"     | false
+  unfamiliar | "Screen swap"                 | true
+  add_on     | "Cloud storage"               | true
+  odd_add_on | "Zing"                        | true
+  tax        | "State tax"                   | true
+}
+
+table Dates     | text: Str {
+  undated       | ""
+  long_ago      | "Mar 3, 2019"
+  last_month    | "Nov 8 - Dec 7"
+  this_month    | "Dec 8 - Jan 7"
+  thirty_days   | "Dec 8 - Jan 6"
+  late_november | "Nov 20 - Dec 7"
+  late_december | "Dec 20 - Jan 7"
+  november      | "Nov 1 - Nov 30"
+  shared_end    | "Nov 1 - Dec 1"
+  ahead         | "Feb 1 - Feb 28"
+  last_summer   | "Jun 18 - Jun 22, 2026"
+}
+
+type Saying = under_a_heading | under_a_dated_heading | in_its_label | by_its_words
+
+// With only three prices, lines often cost the same.
+table Price | cents: Int {
+  small     | 600
+  plan      | 4500
+  credit    | -2700
+}
+
+data UsualLine { label: Usual, dates: Dates, price: Price }
+data FeeLine { label: Fee, dates: Dates, price: Price, saying: Saying, below: u8 }
+data Drawn { has_period: Bool, lines: List<(Bool, UsualLine)>, fees: List<FeeLine> }
+
+fn FeeLine.text(self) -> Text {
+  // With a run of days, these would be a partial month of the add-on, which shows that it's
+  // monthly.
+  is_piece = @label is :add_on | :odd_add_on and @dates is not :undated | :long_ago
+  dates = if is_piece { "" } else { @dates.text }
+  figures = "{dates} {dollars(@price.cents)}"
+  match @saying {
+    :under_a_heading => "One-time charges\n{@label.text} {figures}"
+    :under_a_dated_heading => "One-time charges {dates}\n{@label.text} {dollars(@price.cents)}"
+    :by_its_words if not @label.needs_saying => "{@label.text} {figures}"
+    else => "{@label.text} (one-time) {figures}"
+  }
+}
+
+// Each line has its phone's number above it, which ends any heading for fees.
+fn Drawn.pasted(self, period: Str, has_fees: Bool = false) -> Pasted {
+  var lines = @lines.map(((is_leos, line)) => {
+    phone = if is_leos { "Leo 555-010-2222" } else { "Dana 555-010-4417" }
+    "{phone}\n{line.label.text} {line.dates.text} {dollars(line.price.cents)}"
+  })
+
+  for fee in if has_fees { @fees } else { [] } {
+    lines.insert(Int(fee.below) % (lines.size + 1), fee.text())
+  }
+
+  danas("{if @has_period { "Billing period {period}" } else { "" }}\n{lines.join("\n")}")
+}
+
+const november = "Nov 8 - Dec 7"
+const december = "Dec 8 - Jan 7"
+
+test "whatever their dates, and wherever they are on either bill, fees leave the forecast alone" (
+  earlier: Drawn,
+  later: Drawn,
+) {
+  set_time_limit(120s)
+  padded = read_bills(
+    earlier.pasted(november, has_fees: true),
+    later.pasted(december, has_fees: true),
+    on(12, 31),
+  )
+
+  // An unfamiliar line at a plan's price that ends with the cycle is read as a piece of a plan
+  // change.
+  charges = padded.earlier.bill.charges + padded.later.bill.charges
+  if charges.any(it => it.name == "screen swap" and it.kind == :plan and it.is_partial) { return }
+
+  expect likely_total(padded.later.bill)
+    == forecast(earlier.pasted(november), later.pasted(december))
 }
