@@ -62,6 +62,29 @@ pub fn Charge.covers(self, day: Day) -> Bool { @days is some(span) and span.has(
 
 pub fn sum_of(charges: [Charge]) -> Cents { charges.sum(charge => charge.amount) }
 
+// The plans, payments, add-ons, discounts and taxes, including any piece that's listed as one-time.
+pub fn monthly_kinds(charges: [Charge]) -> List<Charge> {
+  charges.filter(charge => charge.kind.is_monthly)
+}
+
+// The same, for a proof.
+pub spec fn without_fees(charges: [Charge]) -> [Charge] {
+  charges.filter(charge => charge.kind.is_monthly)
+}
+
+pub proof fn filter_skips_fees(charges: [Charge], keep: fn(Charge) -> Bool) {
+  require every charge in charges {
+    if keep(charge) { charge.kind.is_monthly }
+  }
+
+  claim charges.filter(keep) == without_fees(charges).filter(keep)
+}
+
+pub proof fn map_keeps_fees(charges: [Charge], change: fn(Charge) -> Charge) {
+  require every charge in charges { change(charge).kind == charge.kind }
+  claim without_fees(charges.map(change)) == without_fees(charges).map(change)
+}
+
 pub data Bill {
   charges: List<Charge>,
   // What the bill asks for, which may not be what its charges add up to.

@@ -1,5 +1,5 @@
 // Works out what becomes of each charge next month, and so what the next bill should be.
-import ./bill { Bill, Charge }
+import ./bill { Bill, Charge, filter_skips_fees, without_fees }
 import ./days { Span }
 import ./money { Cents, share }
 
@@ -58,6 +58,28 @@ pub proof fn one_time_charges_change_nothing(
   require extra.is_one_time() and plain.month == padded.month
   require plain.charges == above + below and padded.charges == above + [extra] + below
   claim likely_total(padded) == likely_total(plain)
+}
+
+// Nor can any number of them, taken together.
+pub proof fn forecast_ignores_fees(a: Bill, b: Bill) {
+  require a.month == b.month and without_fees(a.charges) == without_fees(b.charges)
+  claim likely_total(a) == likely_total(b)
+
+  filter_skips_fees(a.charges, charge => not charge.is_one_time())
+  filter_skips_fees(b.charges, charge => not charge.is_one_time())
+  only_monthly_charges_count(a)
+  only_monthly_charges_count(b)
+}
+
+proof fn only_monthly_charges_count(bill: Bill) {
+  spec monthly = bill.charges.filter(charge => not charge.is_one_time())
+  claim likely_total(bill) == monthly.sum(charge => outlook_of(charge, monthly, bill.month).next())
+
+  filter_sum(
+    bill.charges,
+    charge => not charge.is_one_time(),
+    charge => outlook_of(charge, monthly, bill.month).next(),
+  )
 }
 
 // The next bill isn't expected to have a payment or a credit that this one has had already.

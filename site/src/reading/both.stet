@@ -1,13 +1,12 @@
 // Reads two pasted bills together, and applies the family's corrections.
-import ../bill { Bill, Charge, Kind, sum_of }
-import ../days { Day, Span }
+import ../bill { Bill, Charge, Kind }
+import ../days { Day }
 import ../money { Cents }
+import ./bills { Bills, bills_of }
 import ./calendar { calendars_of }
 import ./cycles { mark_long_partials }
-import ./gaps { fill_in_days, name_credit }
 import ./guesses { guess_kinds }
-import ./lead_ins { mark_lead_ins }
-import ./months { Months, clues_in, days_billed, find_months, first_clues_in }
+import ./months { Months, find_months, first_clues_in }
 import ./newcomers { doubt_newcomers }
 import ./outline { outline }
 import ./rows { read_rows }
@@ -77,18 +76,23 @@ pub fn read_bills(
   first_lines = correct(edit first.items)
   doubt_newcomers(edit second.items, first.items, months_so_far(first, second, today).later)
   second_lines = correct(edit second.items)
-  months = find_months(clues_in(first), clues_in(second), today)
-  var before = charges_of(first, months.earlier), after = charges_of(second, months.later)
-  mark_lead_ins(edit before, edit after)
-  all = before + after
+  Bills { earlier: before, later: after, are_dates_assumed } = bills_of(first, second, today)
   Reading {
-    earlier: finish(first, first_lines, before.map(it => name_credit(it, all)), months.earlier),
-    later: finish(second, second_lines, after.map(it => name_credit(it, all)), months.later),
+    earlier: ReadBill {
+      bill: before,
+      lines: first_lines,
+      has_total: first.stated_total is not none,
+    },
+    later: ReadBill {
+      bill: after,
+      lines: second_lines,
+      has_total: second.stated_total is not none,
+    },
     owners: Map.of(
       first.owners.map((a, b) => (a, b)) + second.owners.map((a, b) => (a, b)),
       it => it,
     ),
-    are_dates_assumed: months.is_assumed,
+    are_dates_assumed,
   }
 }
 
@@ -166,14 +170,4 @@ fn join_partials_to(plans: [Charge], edit items: List<Item>) {
       item.charge.kind = :plan
     }
   }
-}
-
-fn charges_of(sheet: Sheet, month: Span) -> List<Charge> {
-  items = sheet.items.filter(item => item.charge.kind != :not_a_charge)
-  fill_in_days(items.map(item => Charge { ..item.charge, days: days_billed(item, month) }), month)
-}
-
-fn finish(sheet: Sheet, lines: [Line], charges: [Charge], month: Span) -> ReadBill {
-  bill = Bill { charges, total: sheet.stated_total else sum_of(charges), month }
-  ReadBill { bill, lines, has_total: sheet.stated_total is not none }
 }

@@ -1,33 +1,34 @@
 // Fills in the days and the plan names that a bill leaves for its reader to work out.
-import ../bill { Charge }
+import ../bill { Charge, filter_skips_fees, map_keeps_fees, without_fees }
 import ../days { Span }
 import ../double_billing { is_plan_charge, is_plan_credit }
 
 // A monthly charge that has no dates pays for the bill's month.
 pub fn fill_in_days(charges: [Charge], month: Span) -> List<Charge> {
-  dated = charges.map(charge => {
-    is_partial = charge.is_partial or is_unlabeled_partial(charge, charges, month)
-    is_whole = not (is_partial or charge.is_one_time() or charge.is_reversal())
-    Charge {
-      ..charge,
-      is_partial,
-      days: if is_whole { charge.days else month } else { charge.days },
-    }
-  })
+  plans = plans_among(charges)
+  dated_plans = plans.map(plan => with_month(plan, plans, month))
+  charges.map(charge => with_counterpart(with_month(charge, plans, month), dated_plans))
+}
 
-  dated.map(charge => Charge {
-    ..charge,
-    days: charge.days else days_of_counterpart(charge, dated),
-  })
+fn plans_among(charges: [Charge]) -> List<Charge> { charges.filter(charge => charge.kind == :plan) }
+
+fn with_month(charge: Charge, plans: [Charge], month: Span) -> Charge {
+  is_partial = charge.is_partial or is_unlabeled_partial(charge, plans, month)
+  is_whole = not (is_partial or charge.is_one_time() or charge.is_reversal())
+  Charge { ..charge, is_partial, days: if is_whole { charge.days else month } else { charge.days } }
+}
+
+fn with_counterpart(charge: Charge, plans: [Charge]) -> Charge {
+  Charge { ..charge, days: charge.days else days_of_counterpart(charge, plans) }
 }
 
 // A span that's nearly the month is still only part of it, and so is the smaller of two undated
 // charges for one plan.
-fn is_unlabeled_partial(charge: Charge, charges: [Charge], month: Span) -> Bool {
+fn is_unlabeled_partial(charge: Charge, plans: [Charge], month: Span) -> Bool {
   if charge.days is some(span) { return month.contains(span) and span != month }
 
   is_plan_charge(charge)
-    and charges.any(
+    and plans.any(
       other => is_plan_charge(other)
         and other.phone == charge.phone
         and other.name == charge.name
@@ -37,12 +38,11 @@ fn is_unlabeled_partial(charge: Charge, charges: [Charge], month: Span) -> Bool 
 
 // A plan change's credit and its partial charge are for the same days, so either can date the
 // other. A credit for a plan's whole price is for all of that plan's days.
-fn days_of_counterpart(charge: Charge, charges: [Charge]) -> Span? {
+fn days_of_counterpart(charge: Charge, plans: [Charge]) -> Span? {
   if charge.kind != :plan or not (charge.is_partial or charge.is_reversal()) { return none }
 
-  opposites = charges.filter(
-    other => other.kind == :plan
-      and other.phone == charge.phone
+  opposites = plans.filter(
+    other => other.phone == charge.phone
       and other.days is not none
       and other.is_reversal() != charge.is_reversal()
   )
@@ -51,12 +51,17 @@ fn days_of_counterpart(charge: Charge, charges: [Charge]) -> Span? {
   (refunded else opposites.first_where(other => other.is_partial))?.days
 }
 
+pub fn name_credits(charges: [Charge], both_bills: [Charge]) -> List<Charge> {
+  plans = plans_among(both_bills)
+  charges.map(charge => name_credit(charge, plans))
+}
+
 // A credit may shorten its plan's name or leave it out. It's then taken to be for the oldest plan
 // that it could mean.
-pub fn name_credit(credit: Charge, both_bills: [Charge]) -> Charge {
+fn name_credit(credit: Charge, all_plans: [Charge]) -> Charge {
   if not is_plan_credit(credit) { return credit }
 
-  plans = both_bills.filter(plan => is_plan_charge(plan) and plan.phone == credit.phone)
+  plans = all_plans.filter(plan => is_plan_charge(plan) and plan.phone == credit.phone)
   if plans.any(plan => plan.name == credit.name) { return credit }
 
   words = credit.name.words().list()
@@ -67,4 +72,29 @@ pub fn name_credit(credit: Charge, both_bills: [Charge]) -> Charge {
   )
   oldest = fitting.min_by(plan => plan.days?.first else 0) else return credit
   Charge { ..credit, name: oldest.name }
+}
+
+pub proof fn days_ignore_fees(a: [Charge], b: [Charge], month: Span) {
+  require without_fees(a) == without_fees(b)
+  claim without_fees(fill_in_days(a, month)) == without_fees(fill_in_days(b, month))
+
+  filter_skips_fees(a, charge => charge.kind == :plan)
+  filter_skips_fees(b, charge => charge.kind == :plan)
+  spec plans = plans_among(a)
+  prove plans_among(b) == plans
+  spec dated_plans = plans.map(plan => with_month(plan, plans, month))
+  map_keeps_fees(a, charge => with_counterpart(with_month(charge, plans, month), dated_plans))
+  map_keeps_fees(b, charge => with_counterpart(with_month(charge, plans, month), dated_plans))
+}
+
+pub proof fn names_ignore_fees(a: [Charge], all_a: [Charge], b: [Charge], all_b: [Charge]) {
+  require without_fees(a) == without_fees(b) and without_fees(all_a) == without_fees(all_b)
+  claim without_fees(name_credits(a, all_a)) == without_fees(name_credits(b, all_b))
+
+  filter_skips_fees(all_a, charge => charge.kind == :plan)
+  filter_skips_fees(all_b, charge => charge.kind == :plan)
+  spec plans = plans_among(all_a)
+  prove plans_among(all_b) == plans
+  map_keeps_fees(a, charge => name_credit(charge, plans))
+  map_keeps_fees(b, charge => name_credit(charge, plans))
 }

@@ -9,7 +9,8 @@ const cheapest_plan = 2500
 
 pub fn guess_kinds(edit items: List<Item>, other_bill: [Item], month: Span) {
   // A line doesn't come every month for being like one of the other bill's fees.
-  others = other_bill.map(item => item.charge).filter(it => it.kind is not :not_a_charge | :one_time)
+  others =
+    other_bill.map(item => item.charge).filter(it => it.kind is not :not_a_charge | :one_time)
   own = items.map(item => item.charge)
   for edit item in items {
     if is_loose_credit(item.charge) {

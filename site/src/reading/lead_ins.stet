@@ -1,32 +1,35 @@
 // A new add-on or discount is often billed for the rest of a month, and for its first whole month
 // too. That looks just like a second copy of it, so it takes the other bill to tell them apart.
 import ../aliases { Identity, identity_of }
-import ../bill { Charge }
+import ../bill { Charge, map_keeps_fees, monthly_kinds, without_fees }
 import ../money { share }
 
 // A bill's monthly charges, by what they're for.
 type Lines = Map<Identity, List<Charge>>
 
-pub fn mark_lead_ins(edit earlier: List<Charge>, edit later: List<Charge>) {
-  (before, after) = (lines_of(earlier), lines_of(later))
-  for edit charge in later {
-    charge.is_lead_in =
-      could_lead_in(charge, after) and like(charge, before).all(it => it.is_reversal())
-  }
+pub fn later_with_lead_ins(earlier: [Charge], later: [Charge]) -> List<Charge> {
+  (before, after) = (lines_of(monthly_kinds(earlier)), lines_of(monthly_kinds(later)))
+  later.map(charge => Charge { ..charge, is_lead_in: leads_in_now(charge, before, after) })
+}
 
-  // Nothing says what was new last month, but a second copy would now be billed in full.
-  for edit charge in earlier {
-    charge.is_lead_in = could_lead_in(charge, before)
-      and like(charge, after).count(is_whole_month) <= like(charge, before).count(is_whole_month)
-  }
+pub fn earlier_with_lead_ins(earlier: [Charge], later: [Charge]) -> List<Charge> {
+  (before, after) = (lines_of(monthly_kinds(earlier)), lines_of(monthly_kinds(later)))
+  earlier.map(charge => Charge { ..charge, is_lead_in: led_in_last_month(charge, before, after) })
+}
+
+fn leads_in_now(charge: Charge, before: Lines, after: Lines) -> Bool {
+  could_lead_in(charge, after) and like(charge, before).all(it => it.is_reversal())
+}
+
+// Nothing says what was new last month, but a second copy would now be billed in full.
+fn led_in_last_month(charge: Charge, before: Lines, after: Lines) -> Bool {
+  could_lead_in(charge, before)
+    and like(charge, after).count(is_whole_month) <= like(charge, before).count(is_whole_month)
 }
 
 fn lines_of(charges: [Charge]) -> Lines {
   var lines: Lines = Map()
-  for charge in charges {
-    if charge.kind.is_monthly { lines.get_or_insert(identity_of(charge), []).push(charge) }
-  }
-
+  for charge in charges { lines.get_or_insert(identity_of(charge), []).push(charge) }
   lines
 }
 
@@ -68,4 +71,20 @@ fn is_cut_short(whole: Charge, lines: [Charge]) -> Bool {
         it => it.is_partial and it.days == credit.days and it.amount == -credit.amount
       )
   )
+}
+
+pub proof fn lead_ins_ignore_fees(
+  earlier_a: [Charge],
+  a: [Charge],
+  earlier_b: [Charge],
+  b: [Charge],
+) {
+  require without_fees(earlier_a) == without_fees(earlier_b) and without_fees(a) == without_fees(b)
+  claim without_fees(later_with_lead_ins(earlier_a, a))
+    == without_fees(later_with_lead_ins(earlier_b, b))
+
+  spec before = lines_of(monthly_kinds(earlier_a))
+  spec after = lines_of(monthly_kinds(a))
+  map_keeps_fees(a, charge => Charge { ..charge, is_lead_in: leads_in_now(charge, before, after) })
+  map_keeps_fees(b, charge => Charge { ..charge, is_lead_in: leads_in_now(charge, before, after) })
 }

@@ -1,7 +1,7 @@
 // Works out which month each bill pays for. Carriers that bill in advance print the month that has
 // just gone at the top, so the plans' own dates count for more than the billing period.
 import ../bill { Charge, Kind }
-import ../days { Day, Span, month_ending, month_starting }
+import ../days { Day, Span, date_of, month_ending, month_starting }
 import ./sheet { Item, Sheet }
 
 // A month is assumed when neither bill has any dates.
@@ -119,9 +119,6 @@ pub fn days_billed(item: Item, month: Span) -> Span? {
 // The days from a date to the end of the billing cycle that it's in, if that's near this month.
 fn rest_of_cycle(from: Day, month: Span) -> Span? {
   if month.has(from) { return Span { first: from, last: month.last } }
-  if month_ending(month.first - 1).has(from) {
-    Span { first: from, last: month.first - 1 }
-  } else {
-    none
-  }
+  month_ago = (try date_of(month.first).plus_months(-1)).day_number()
+  if month_ago <= from < month.first { Span { first: from, last: month.first - 1 } } else { none }
 }
