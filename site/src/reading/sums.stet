@@ -15,12 +15,21 @@ pub fn find_sums(
 ) -> List<Int>? {
   claim if sum_of(charges) == total { result is some([]) }
   claim if result is some(sums) { sum_of(without(charges, sums)) == total }
+  claim if result is some(sums) {
+    every at in sums {
+      suspects.has(at) and repeats_a_sum(charges[at].amount, without(charges, sums), total)
+    }
+  }
 
   if sum_of(charges) == total { return [] }
   named = suspects.filter(at => owners.any((_, it) => it.equals_no_case_ascii(charges[at].label)))
   var tries: List<List<Int>> = [likeliest_first(charges, suspects, named)]
   var done = 0, picks = 0
   while done < tries.size and picks < most_picks {
+    invariant every left in tries {
+      every at in left { suspects.has(at) }
+    }
+
     left = copy tries[done]
     picked = pick(charges, left, total)
     (done, picks) = (done + 1, picks + picked.size)
@@ -36,9 +45,23 @@ pub fn find_sums(
   none
 }
 
+// It's nothing, what one phone's charges come to, or the total with or without an unpaid balance.
+spec fn repeats_a_sum(amount: Cents, rest: [Charge], total: Cents) -> Bool {
+  amount == 0
+    or amount == total
+    or amount == total - rest.filter(it => it.kind == :balance).sum(it => it.amount)
+    or any phone: Text { phone != whole_account and amount == sum_on(phone, rest) }
+}
+
+spec fn sum_on(phone: Str, charges: [Charge]) -> Int {
+  charges.sum(charge => if charge.phone == phone { charge.amount } else { 0 })
+}
+
 // A line is likelier to be a sum if it has an owner's name, is above all the phones, has a label
 // that no other shares, is large, or is at the end of a phone's lines.
 fn likeliest_first(charges: [Charge], suspects: [Int], named: [Int]) -> List<Int> {
+  claim every at in result { suspects.has(at) }
+
   var copies = Map<Text, Int>()
   for charge in charges { copies.get_or_insert(charge.label, 0) += 1 }
   suspects.sorted_by(at => {
@@ -51,6 +74,8 @@ fn likeliest_first(charges: [Charge], suspects: [Int], named: [Int]) -> List<Int
 
 // One person's sum may be among another's charges, whose own sum only shows once it's taken out.
 fn pick(charges: [Charge], take suspects: List<Int>, total: Cents) -> List<Int> {
+  claim every at in result { (old suspects).has(at) }
+
   wholes = whole_sums(charges, total)
   var sums = phone_sums(charges), excess = sum_of(charges) - total, picked = List<Int>()
   loop {
@@ -79,6 +104,13 @@ fn looks_like_a_sum(charge: Charge, sums: Map<Text, Cents>, wholes: [Cents]) -> 
 
 // A sum that has an owner's name can't be left in, to make up for a charge that's missing.
 fn are_the_sums(charges: [Charge], picked: [Int], named: [Int], total: Cents) -> Bool {
+  claim if result { sum_of(without(charges, picked)) == total }
+  claim if result {
+    every at in picked {
+      repeats_a_sum(charges[at].amount, without(charges, picked), total)
+    }
+  }
+
   rest = without(charges, picked)
   sums = phone_sums(rest).values() + whole_sums(rest, total)
   sum_of(rest) == total
@@ -98,8 +130,15 @@ fn without(charges: [Charge], picked: [Int]) -> List<Charge> {
 }
 
 fn phone_sums(charges: [Charge]) -> Map<Text, Cents> {
+  claim every phone, sum in result { phone != whole_account and sum == sum_on(phone, charges) }
+
   var sums = Map<Text, Cents>()
-  for charge in charges {
+  for done, charge in charges {
+    invariant not sums.has(whole_account)
+    invariant every phone: Text {
+      phone == whole_account or (sums.get(phone) else 0) == sum_on(phone, charges[..done])
+    }
+
     if charge.phone != whole_account { sums.get_or_insert(charge.phone, 0) += charge.amount }
   }
 
