@@ -6,6 +6,7 @@ import ./gaps { days_ignore_fees, fill_in_days, name_credits, names_ignore_fees 
 import ./lead_ins { earlier_with_lead_ins, later_with_lead_ins, lead_ins_ignore_fees }
 import ./months { clues_in, days_billed, find_months }
 import ./sheet { Item, Sheet }
+import ./tally { charged }
 
 pub data Bills { earlier: Bill, later: Bill, are_dates_assumed: Bool }
 
@@ -36,6 +37,39 @@ fn charge_of(item: Item, month: Span) -> Charge {
 
 fn bill_of(sheet: Sheet, charges: [Charge], month: Span) -> Bill {
   Bill { charges, total: sheet.stated_total else sum_of(charges), month }
+}
+
+// No cent is lost or gained on the way from a sheet to its bill.
+pub proof fn bills_keep_their_amounts(first: Sheet, second: Sheet, today: Day) {
+  require bills_of(first, second, today) returns _
+
+  spec bills = bills_of(first, second, today)
+  claim bills.earlier.charges.sum(it => it.amount) == charged(first.items)
+  claim bills.later.charges.sum(it => it.amount) == charged(second.items)
+  claim if first.stated_total is some(total) { bills.earlier.total == total }
+  claim if second.stated_total is some(total) { bills.later.total == total }
+
+  spec months = find_months(clues_in(first), clues_in(second), today)
+  spec before = dated_charges(first.items, months.earlier)
+  spec after = dated_charges(second.items, months.later)
+  dates_keep_amounts(first.items, months.earlier)
+  dates_keep_amounts(second.items, months.later)
+  prove earlier_with_lead_ins(before, after).sum(it => it.amount) == before.sum(it => it.amount)
+  prove later_with_lead_ins(before, after).sum(it => it.amount) == after.sum(it => it.amount)
+  names_keep_amounts(earlier_with_lead_ins(before, after), before + after)
+  names_keep_amounts(later_with_lead_ins(before, after), before + after)
+}
+
+proof fn dates_keep_amounts(items: [Item], month: Span) {
+  require dated_charges(items, month) returns _
+  claim dated_charges(items, month).sum(it => it.amount) == charged(items)
+
+  prove charges_of(items, month).sum(it => it.amount) == charged(items)
+}
+
+proof fn names_keep_amounts(charges: [Charge], both_bills: [Charge]) {
+  require name_credits(charges, both_bills) returns _
+  claim name_credits(charges, both_bills).sum(it => it.amount) == charges.sum(it => it.amount)
 }
 
 // Two sheets that differ only in their totals, and in lines that are one-time, a balance or

@@ -1,17 +1,17 @@
 // Reads two pasted bills together, and applies the family's corrections.
 import ../bill { Bill, Charge, Kind }
 import ../days { Day }
-import ../money { Cents }
-import ./bills { Bills, bills_of }
+import ./bills { Bills, bills_keep_their_amounts, bills_of }
 import ./calendar { calendars_of }
 import ./cycles { mark_long_partials }
 import ./guesses { guess_kinds }
 import ./months { Months, find_months, first_clues_in }
 import ./newcomers { doubt_newcomers }
 import ./outline { outline }
+import ./repeats { drop_sums }
 import ./rows { read_rows }
 import ./sheet { Item, Sheet, dating_rows, read_sheet }
-import ./sums { find_sums }
+import ./tally { Entry, are_sums_justified, charged, tally }
 
 pub table Side | title: Str {
   earlier      | "Last month's bill"
@@ -25,7 +25,7 @@ pub data Pasted {
 }
 
 // A row with an amount. Its key outlasts edits to the rest of the bill.
-pub data Line { key: Text, charge: Charge, guess: Kind }
+pub data Line { key: Text, charge: Charge, guess: Kind, is_sum: Bool }
 
 // A bill's charge is its line's, though perhaps with its days and its name filled in.
 pub fn Line.is_for(self, charge: Charge) -> Bool {
@@ -34,7 +34,32 @@ pub fn Line.is_for(self, charge: Charge) -> Bool {
     == (charge.phone, charge.label, charge.amount, charge.kind)
 }
 
-pub data ReadBill { bill: Bill, lines: List<Line>, has_total: Bool }
+pub type ReadBill {
+  pub readonly bill: Bill,
+  pub readonly lines: List<Line>,
+  pub readonly has_total: Bool,
+}
+  // The bill has every line that's shown as a charge, and nothing else.
+  claim @bill.charges.sum(it => it.amount)
+    == @lines.sum(it => if it.charge.kind == :not_a_charge { 0 } else { it.charge.amount })
+  claim are_sums_justified(@lines.map(entry_for), @bill.total)
+
+spec fn entry_for(line: Line) -> Entry {
+  Entry {
+    amount: line.charge.amount,
+    counts_as_read: line.guess != :not_a_charge,
+    counts_as_corrected: line.charge.kind != :not_a_charge,
+    is_sum: line.is_sum,
+  }
+}
+
+// Until the family corrects a line, a bill that has had sums left out matches its total to the
+// cent.
+pub proof fn no_sum_is_left_out_in_vain(read: ReadBill) {
+  require read.lines.any(line => line.is_sum)
+    and read.lines.all(line => line.charge.kind == line.guess)
+  claim read.bill.charges.sum(it => it.amount) == read.bill.total
+}
 
 // This goes by the lines, since a phone's only charge may have been taken for a heading.
 pub fn ReadBill.has_phone(self, phone: Str) -> Bool { @lines.any(it => it.charge.phone == phone) }
@@ -65,6 +90,9 @@ pub fn read_bills(
 
   // A guess about one charge helps with its namesakes, so there's a second round.
   for _ in 0..2 {
+    invariant are_sums_justified(tally(first.items), first.stated_total)
+    invariant are_sums_justified(tally(second.items), second.stated_total)
+
     so_far = months_so_far(first, second, today)
     guess_kinds(edit first.items, second.items, so_far.earlier)
     guess_kinds(edit second.items, first.items, so_far.later)
@@ -77,6 +105,7 @@ pub fn read_bills(
   doubt_newcomers(edit second.items, first.items, months_so_far(first, second, today).later)
   second_lines = correct(edit second.items)
   Bills { earlier: before, later: after, are_dates_assumed } = bills_of(first, second, today)
+  proof bills_keep_their_amounts(first, second, today)
   Reading {
     earlier: ReadBill {
       bill: before,
@@ -101,54 +130,17 @@ fn months_so_far(first: Sheet, second: Sheet, today: Day) -> Months {
 }
 
 fn correct(edit items: List<Item>) -> List<Line> {
+  claim result.map(entry_for) == tally(old items)
+  claim charged(items)
+    == result.sum(it => if it.charge.kind == :not_a_charge { 0 } else { it.charge.amount })
+
   lines = items.map(line_of)
   for edit item in items { item.charge = item.corrected() }
   lines
 }
 
 fn line_of(item: Item) -> Line {
-  Line { key: item.key, charge: item.corrected(), guess: item.charge.kind }
-}
-
-fn drop_sums(edit sheet: Sheet) {
-  total = sheet.possible_total else return
-
-  // A charge that was taken for a heading may be what keeps the rest from matching.
-  var readings: List<List<Item>> = [sheet.items]
-  if sheet.items.any(item => item.kind_if_no_heading is not none) {
-    readings.push(sheet.items.map(item => item.as_no_heading()))
-  }
-
-  for items in readings {
-    var found = sums_among(items, total, sheet.owners)
-
-    // A correction that spoils the match doesn't make the sums charges.
-    if found is none and items.any(item => item.correction is not none) {
-      found = sums_among(items.map(item => Item { ..item, correction: none }), total, sheet.owners)
-    }
-
-    sums = found else continue
-    if sums.is_empty() { return }
-
-    (sheet.items, sheet.stated_total) = (items, total)
-    for at in sums { sheet.items[at].charge.kind = :not_a_charge }
-    return
-  }
-}
-
-// The family's corrections say which lines have to match the total. A sum that they've made a
-// charge is still guessed to be a sum, so that the other sums stay out.
-fn sums_among(items: [Item], total: Cents, owners: Map<Text, Text>) -> List<Int>? {
-  var charges = List<Charge>(), places = List<Int>(), suspects = List<Int>()
-  for at, item in items {
-    charge = item.corrected()
-    if charge.kind == :not_a_charge { continue }
-    if item.is_unfamiliar() { suspects.push(charges.size) }
-    charges.push(charge)
-    places.push(at)
-  }
-
-  (try find_sums(charges, suspects, total, owners)).map(at => places[at])
+  Line { key: item.key, charge: item.corrected(), guess: item.charge.kind, is_sum: item.is_sum }
 }
 
 // The whole months that only the family knew to be plans.
@@ -163,6 +155,8 @@ fn named_plans(items: [Item]) -> List<Charge> {
 // Without its partial charges a plan's doubled days would be missed, and without its credits they'd
 // be made up.
 fn join_partials_to(plans: [Charge], edit items: List<Item>) {
+  claim tally(items) == tally(old items)
+
   for edit item in items {
     if not item.charge.is_partial or item.charge.kind == :not_a_charge { continue }
     if item.charge.is_never_a_plan { continue }

@@ -3,6 +3,7 @@
 import ../days { Day, Span, date_of, month_ending, month_starting }
 import ./months { first_clues_in }
 import ./sheet { Sheet }
+import ./tally { tally }
 
 type Cycles {
   // The billing periods that either bill gives.
@@ -13,6 +14,9 @@ type Cycles {
 }
 
 pub fn mark_long_partials(edit sheet: Sheet, other: Sheet) {
+  claim tally(sheet.items) == tally(old sheet.items)
+    and sheet.stated_total == old sheet.stated_total
+
   own_plans = days_of_plans(sheet)
   cycles = Cycles {
     periods: [sheet.period, other.period].filter_map(it => it).filter(it => it.is_month_long()),

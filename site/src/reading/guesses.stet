@@ -2,12 +2,15 @@
 import ../bill { Charge, Kind }
 import ../days { Span }
 import ./sheet { Item }
+import ./tally { tally }
 import ./wording
 
 // An unknown monthly charge of $25 or more is likelier to be a plan than an add-on.
 const cheapest_plan = 2500
 
 pub fn guess_kinds(edit items: List<Item>, other_bill: [Item], month: Span) {
+  claim tally(items) == tally(old items)
+
   // A line doesn't come every month for being like one of the other bill's fees.
   others =
     other_bill.map(item => item.charge).filter(it => it.kind is not :not_a_charge | :one_time)

@@ -5,13 +5,20 @@ import ../bill { Charge }
 import ../days { Span }
 import ./months { days_billed }
 import ./sheet { Item }
+import ./tally { tally }
 
 pub fn doubt_newcomers(edit items: List<Item>, last_bill: [Item], month: Span) {
+  claim tally(items) == tally(old items)
+
   (before, own) = (monthly_charges(last_bill), monthly_charges(items))
   aliases = find_aliases(before, own)
   old_charges = Map.of(before, charge => (identity_of(charge), charge))
   var names = Set.of(before.map(charge => charge.name)), doubtful = List<Int>()
   for index, item in items {
+    invariant every at in doubtful {
+      0 <= at < items.size and items[at].charge.kind != :not_a_charge
+    }
+
     charge = item.charge
     if not charge.kind.is_monthly { continue }
 
@@ -25,6 +32,11 @@ pub fn doubt_newcomers(edit items: List<Item>, last_bill: [Item], month: Span) {
 
   // A sure line vouches for its namesakes, but two doubtful ones can't vouch for each other.
   for index in doubtful {
+    invariant tally(items) == tally(old items)
+    invariant every at in doubtful {
+      0 <= at < items.size and items[at].charge.kind != :not_a_charge
+    }
+
     edit charge = items[index].charge
     has_namesake = not charge.name.is_empty() and names.has(charge.name)
     if not has_namesake and not charge.is_listed_as_one_time { charge.kind = :unclear }

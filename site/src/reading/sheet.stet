@@ -21,11 +21,17 @@ pub data Item {
   date: Day?,
   // What a heading is if the lines below it only happen to add up to it.
   kind_if_no_heading: Kind? = none,
+  // It only repeats what a phone's charges come to, or what the bill's do.
+  is_sum: Bool = false,
 }
 
 pub fn Item.corrected(self) -> Charge {
   kind = @correction else return @charge
   Charge { ..@charge, kind, is_listed_as_one_time: false }
+}
+
+pub fn Item.as_a_sum(self) -> Item {
+  Item { ..self, charge: Charge { ..@charge, kind: :not_a_charge }, is_sum: true }
 }
 
 pub fn Item.as_no_heading(self) -> Item {
@@ -60,6 +66,8 @@ pub data Sheet {
 pub fn plan_key(phone: Str, label: Str) -> Text { "{phone}|{wording.full_name_of(label)}" }
 
 pub fn read_sheet(outline: Outline, calendar: Calendar, not_plans: Set<Text> = Set()) -> Sheet {
+  claim every item in result.items { not item.is_sum }
+
   placed = outline.rows
   var items = placed.filter_map(it => item_of(it, calendar, not_plans))
   total = find_total(placed, items)
@@ -155,7 +163,9 @@ fn item_of(placed: Placed, calendar: Calendar, not_plans: Set<Text>) -> Item? {
 // A partial month keeps its kind among the one-time charges too, so that it joins its whole month.
 pub fn Item.mark_as_partial(edit self) {
   @charge.is_partial = true
-  if @charge.kind == :one_time and @kind_by_words != :tax { @charge.kind = @kind_by_words }
+  if @charge.kind == :one_time and @kind_by_words is not :tax | :not_a_charge {
+    @charge.kind = @kind_by_words
+  }
 }
 
 fn kind_in_place(placed: Placed, amount: Amount, is_never_a_plan: Bool) -> Kind {

@@ -14,7 +14,7 @@ pub fn find_sums(
   owners: Map<Text, Text>,
 ) -> List<Int>? {
   claim if sum_of(charges) == total { result is some([]) }
-  claim if result is some(sums) { sum_of(without(charges, sums)) == total }
+  claim if result is some(sums) { sum_without(charges, sums, charges.size) == total }
   claim if result is some(sums) {
     every at in sums {
       suspects.has(at) and repeats_a_sum(charges[at].amount, without(charges, sums), total)
@@ -43,6 +43,13 @@ pub fn find_sums(
   }
 
   none
+}
+
+// What the first `count` charges come to, apart from those at the picked positions.
+pub spec fn sum_without(charges: [Charge], picked: [Int], count: Int) -> Int {
+  require 0 <= count <= charges.size
+
+  range_list(0, count).sum(at => if picked.has(at) { 0 } else { charges[at].amount })
 }
 
 // It's nothing, what one phone's charges come to, or the total with or without an unpaid balance.
@@ -104,7 +111,7 @@ fn looks_like_a_sum(charge: Charge, sums: Map<Text, Cents>, wholes: [Cents]) -> 
 
 // A sum that has an owner's name can't be left in, to make up for a charge that's missing.
 fn are_the_sums(charges: [Charge], picked: [Int], named: [Int], total: Cents) -> Bool {
-  claim if result { sum_of(without(charges, picked)) == total }
+  claim if result { sum_without(charges, picked, charges.size) == total }
   claim if result {
     every at in picked {
       repeats_a_sum(charges[at].amount, without(charges, picked), total)
@@ -120,9 +127,13 @@ fn are_the_sums(charges: [Charge], picked: [Int], named: [Int], total: Cents) ->
 
 fn without(charges: [Charge], picked: [Int]) -> List<Charge> {
   claim if picked.is_empty() { result == charges }
+  claim result.sum(it => it.amount) == sum_without(charges, picked, charges.size)
 
   var rest = List<Charge>()
   for at, charge in charges {
+    invariant rest.sum(it => it.amount) == sum_without(charges, picked, at)
+    invariant if picked.is_empty() { rest == charges[..at] }
+
     if not picked.has(at) { rest.push(charge) }
   }
 
