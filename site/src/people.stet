@@ -11,6 +11,8 @@ pub fn People.name(self, phone: Str) -> Text {
 }
 
 pub fn People.name_and_number(self, phone: Str) -> Text {
+  claim result.contains(phone)
+
   if @owners.get(phone) is some(owner) { "{owner}, {phone}" } else { @name(phone) }
 }
 

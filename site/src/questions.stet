@@ -3,10 +3,12 @@ import ./bill { whole_account }
 import ./cautions { overlap_facts, overlap_title }
 import ./changes { Change }
 import ./comparison { Comparison }
-import ./double_billing { Overlap, overlaps }
+import ./days { Day }
+import ./double_billing { Overlap, matches, overlaps, uncredited_days_are_pointed_out }
 import ./marks { Mark, Marks, remainder_id, remainder_title }
 import ./money { Cents, dollars }
 import ./next_bill { rise_next_month }
+import ./pairing { net }
 import ./people { People }
 import ./story { phone_of, tell }
 import ./summary { gaps }
@@ -18,6 +20,18 @@ pub fn concerns(comparison: Comparison, marks: Marks) -> List<Concern> {
   claim every overlap in overlaps(comparison.charges()) { result.has(:billed_twice(overlap)) }
   claim every change in comparison.changes {
     result.has(:change(change)) == (marks.get(change.id()) == Mark.questionable)
+  }
+
+  claim result.has(:remainder)
+    == (comparison.remainder != 0 and marks.get(remainder_id(comparison)) == Mark.questionable)
+
+  // Nothing is made up.
+  claim every concern in result {
+    match concern {
+      :billed_twice(overlap) => overlaps(comparison.charges()).has(overlap)
+      :change(change) => comparison.changes.has(change)
+      :remainder => true
+    }
   }
 
   var found = overlaps(comparison.charges()).map(overlap => Concern.billed_twice(overlap))
@@ -43,6 +57,11 @@ pub data Question {
 }
 
 pub fn questions(comparison: Comparison, marks: Marks, people: People) -> List<Question> {
+  // Each concern is asked about once, in its place, and nothing else is.
+  spec all = concerns(comparison, marks)
+  claim result.size == all.size
+  claim every at in 0..all.size { asks_about(result[at], all[at], comparison, people) }
+
   concerns(comparison, marks).map(concern => match concern {
     :billed_twice(overlap) => about_overlap(overlap, comparison, people)
     :change(change) => about_change(change, comparison, people)
@@ -50,7 +69,40 @@ pub fn questions(comparison: Comparison, marks: Marks, people: People) -> List<Q
   })
 }
 
+spec fn asks_about(
+  question: Question,
+  concern: Concern,
+  comparison: Comparison,
+  people: People,
+) -> Bool {
+  match concern {
+    :billed_twice(overlap) => asks_for_days(question, overlap)
+      and question.amount == overlap.overcharge(comparison.charges())
+    :change(change) => asks_about_change(question, change, people)
+    :remainder => not question.is_billed_twice and question.amount == max(0, comparison.remainder)
+  }
+}
+
+// The carrier is told the phone's number, the days, and what's asked back for them.
+spec fn asks_for_days(question: Question, overlap: Overlap) -> Bool {
+  question.is_billed_twice
+    and question.phone.contains(overlap.phone)
+    and question.words.contains(overlap.days.text())
+    and question.words.contains(dollars(question.amount))
+}
+
+// No more is at stake on these bills than the change added to them.
+spec fn asks_about_change(question: Question, change: Change, people: People) -> Bool {
+  not question.is_billed_twice
+    and question.id == change.id()
+    and question.phone.contains(phone_of(change))
+    and question.words == tell(change, people).question
+    and 0 <= question.amount <= max(0, net(change.pair))
+}
+
 fn about_overlap(overlap: Overlap, comparison: Comparison, people: People) -> Question {
+  claim asks_for_days(result, overlap) and result.amount == overlap.overcharge(comparison.charges())
+
   charges = comparison.charges()
   amount = overlap.overcharge(charges)
   Question {
@@ -65,6 +117,8 @@ fn about_overlap(overlap: Overlap, comparison: Comparison, people: People) -> Qu
 }
 
 fn about_change(change: Change, comparison: Comparison, people: People) -> Question {
+  claim asks_about_change(result, change, people)
+
   story = tell(change, people)
   Question {
     id: change.id(),
@@ -78,6 +132,8 @@ fn about_change(change: Change, comparison: Comparison, people: People) -> Quest
 
 // A plan's change includes any days that were billed twice, which have a question of their own.
 fn already_asked_for(change: Change, comparison: Comparison) -> Cents {
+  claim result >= 0
+
   if change.subject().kind != :plan { return 0 }
 
   charges = comparison.charges()
@@ -104,10 +160,16 @@ pub fn stakes(amount: Cents, monthly: Cents) -> Text {
 
 // The list as a message, for the carrier's chat or an email.
 pub fn as_message(all: [Question], comparison: Comparison, notes: Map<Text, Text>) -> Text {
+  claim result.bytes == opening(comparison, all.size) + numbered(all, notes)
+  claim every question in all { passes_on(result, question) }
+
   var message = "Our bill is {dollars(comparison.later.total)}, and the one before it was "
     + "{dollars(comparison.earlier.total)}. We have "
     + "{all.size.with_noun("question", "questions")}.\n"
   for index, question in all {
+    invariant message.bytes == opening(comparison, all.size) + numbered(all[..index], notes)
+    invariant every asked in all[..index] { passes_on(message, asked) }
+
     message.add("\n{index + 1}. {question.phone}\n{question.words}\n")
     if notes.get(question.id) is some(note) and not note.is_blank() {
       message.add("Note: {note.trim()}\n")
@@ -115,4 +177,82 @@ pub fn as_message(all: [Question], comparison: Comparison, notes: Map<Text, Text
   }
 
   message
+}
+
+spec fn passes_on(message: Str, question: Question) -> Bool {
+  message.contains("{question.phone}\n{question.words}\n")
+}
+
+spec fn opening(comparison: Comparison, count: Size) -> [u8] {
+  (now, before) = (dollars(comparison.later.total), dollars(comparison.earlier.total))
+  "Our bill is {now}, and the one before it was {before}. ".bytes
+    + "We have {count.with_noun("question", "questions")}.\n".bytes
+}
+
+// Each question has its number, its phone and its own note. A note on anything else isn't sent.
+spec fn numbered(all: [Question], notes: Map<Text, Text>) -> [u8] {
+  last = all.last() else return []
+  note = notes.get(last.id) else ""
+  numbered(all[..all.size - 1], notes)
+    + "\n{all.size}. {last.phone}\n{last.words}\n".bytes
+    + if note.is_blank() { [] } else { "Note: ".bytes + note.trim() + "\n".bytes }
+}
+
+// The third rule, from the charges to the message. However the family marks its changes, and
+// whatever its notes say, a day that two plans billed with no credit is on the list and in what's
+// copied.
+pub proof fn uncredited_days_reach_the_carrier(
+  comparison: Comparison,
+  marks: Marks,
+  people: People,
+  notes: Map<Text, Text>,
+  first: Int,
+  second: Int,
+  day: Day,
+) {
+  require questions(comparison, marks, people) returns _
+
+  spec charges = comparison.charges()
+
+  require 0 <= first < second < charges.size
+
+  spec a = charges[first]
+  spec b = charges[second]
+
+  require a.kind == :plan and b.kind == :plan and a.amount > 0 and b.amount > 0
+  require a.phone == b.phone and a.covers(day) and b.covers(day)
+  require not charges.any(
+    credit => credit.covers(day) and (matches(credit, a) or matches(credit, b))
+  )
+
+  spec all = questions(comparison, marks, people)
+
+  require as_message(all, comparison, notes) returns _
+
+  spec message = as_message(all, comparison, notes)
+  claim any overlap in overlaps(charges) {
+    overlap.phone == a.phone and overlap.days.has(day) and any question in all {
+      asks_for_days(question, overlap) and passes_on(message, question)
+    }
+  }
+
+  uncredited_days_are_pointed_out(charges, first, second, day)
+  prove every overlap in overlaps(charges) {
+    any question in all { asks_for_days(question, overlap) }
+  } by {
+    every_overlap_is_asked_for(comparison, marks, people, overlap)
+  }
+}
+
+proof fn every_overlap_is_asked_for(
+  comparison: Comparison,
+  marks: Marks,
+  people: People,
+  overlap: Overlap,
+) {
+  require questions(comparison, marks, people) returns _
+  require overlaps(comparison.charges()).has(overlap)
+  claim any question in questions(comparison, marks, people) { asks_for_days(question, overlap) }
+
+  prove concerns(comparison, marks).has(:billed_twice(overlap))
 }

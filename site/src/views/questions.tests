@@ -45,7 +45,7 @@ test "the message has each question with its number and its note" {
     """
   expect tab.copied() == expected
   tab.click("Download")
-  expect tab.downloads().size == 1
+  expect tab.downloads().map(file => file.text()) == [expected]
 }
 
 test "the remainder can be questioned too" {
