@@ -1,56 +1,15 @@
 // Prints a family's bills around a change on each day of a billing cycle, and reads them back.
 import ../changes { Event }
 import ../comparison { Comparison, compare }
-import ../days { Day, Span, date_of, day_and_year_text, month_starting, months_after }
+import ../days { Day, Span, date_of, month_starting }
 import ../double_billing { overlaps }
 import ../forecast { likely_total }
 import ../helpers { on, span }
-import ../money { dollars }
 import ./both { Pasted, read_bills }
-
-// A carrier bills a month in advance or afterward. It may head a bill with the month that has gone.
-table Style          | is_in_advance: Bool | has_period: Bool {
-  advance            | true                | true
-  advance_month_gone | true                | true
-  advance_no_period  | true                | false
-  afterward          | false               | true
-  afterward_split    | false               | true
-  split_no_period    | false               | false
-  credit_no_period   | false               | false
-}
-
-type DaysAhead = Int where 0 <= it <= 730
-
-// Its cycle 0 is the one in which something changes.
-data Carrier { start: DaysAhead, style: Style, dates_every_line: Bool }
-
-fn Carrier.cycle(self, number: Int) -> Span {
-  drawn = on(12, 1) + @start
-
-  // With no period, the short months that a cycle has after the 28th can't be told from parts.
-  first = if @style.has_period or date_of(drawn).day <= 28 { drawn } else { drawn - 3 }
-  span(months_after(first, number), months_after(first, number + 1) - 1)
-}
-
-fn written(days: Span) -> Text {
-  "{day_and_year_text(days.first)} - {day_and_year_text(days.last)}"
-}
-
-// Each price is a whole number of cents for each day of cycle 0, so that estimates are exact.
-fn Carrier.price(self, daily: Int) -> Int { daily * @cycle(0).length() }
-
-fn Carrier.whole(self, name: Str, daily: Int, number: Int) -> Text {
-  "{name} {if @dates_every_line { written(@cycle(number)) } else { "" }} {dollars(@price(daily))}\n"
-}
-
-fn part(name: Str, daily: Int, days: Span) -> Text {
-  "{name} {written(days)} {dollars(daily * days.length())}\n"
-}
+import ./carriers { Carrier, part, written }
 
 fn Carrier.bill(self, number: Int, lines: Str) -> Text {
-  period = @cycle(if @style == :advance_month_gone { number - 1 } else { number })
-  "{if @style.has_period { "Billing period {written(period)}" } else { "" }}\n"
-    + "Dana 555-010-4417\n{lines}"
+  "{@heading(number)}\nDana 555-010-4417\n{lines}"
 }
 
 fn compared(earlier: Str, later: Str) -> Comparison {
