@@ -4,7 +4,7 @@ import ../days { Day }
 import ./bills { Bills, bills_keep_their_amounts, bills_of }
 import ./calendar { calendars_of }
 import ./cycles { mark_long_partials }
-import ./guesses { guess_kinds }
+import ./guesses { end_guessing, guess_kinds }
 import ./months { Months, find_months, first_clues_in }
 import ./newcomers { doubt_newcomers }
 import ./outline { outline }
@@ -98,6 +98,8 @@ pub fn read_bills(
     guess_kinds(edit second.items, first.items, so_far.later)
   }
 
+  end_guessing(edit first.items)
+  end_guessing(edit second.items)
   named = named_plans(first.items) + named_plans(second.items)
   join_partials_to(named, edit first.items)
   join_partials_to(named, edit second.items)

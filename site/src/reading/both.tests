@@ -113,3 +113,8 @@ test "days are still checked when all of a phone's plans fall under a one-time h
     + "Unlimited Plus Mar 8 - Apr 7 $90"
   expect doubled("Period Jan 8 - Feb 7\nUnlimited Start $70", later) == ["Feb 20 – Mar 7"]
 }
+
+test "a few days of something unfamiliar are one-time if the bill says so" {
+  later = "Period Mar 8 - Apr 7\nUnlimited $70\nOne-time charges\nCruise Mar 12 - Mar 15 $40"
+  expect later_kinds("Unlimited $70", later) == ["plan", "one_time"]
+}

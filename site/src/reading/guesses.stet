@@ -26,6 +26,16 @@ pub fn guess_kinds(edit items: List<Item>, other_bill: [Item], month: Span) {
   }
 }
 
+// A few days of something unfamiliar may be a plan's, even among the one-time charges. Once the
+// guesses have found no such thing, it's what the bill says that it is.
+pub fn end_guessing(edit items: List<Item>) {
+  claim tally(items) == tally(old items)
+
+  for edit item in items {
+    if item.charge.kind == :unclear and item.charge.is_listed_as_one_time { item.charge.kind = :one_time }
+  }
+}
+
 // "Netflix credit" has an add-on's words, but it isn't for any of that add-on's days.
 fn is_loose_credit(charge: Charge) -> Bool {
   charge.amount < 0 and not charge.is_partial and charge.kind is :plan | :add_on | :device
