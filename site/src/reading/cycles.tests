@@ -201,3 +201,11 @@ test "however a bill is dated, something new with a partial and a whole month is
     expect compared(first, after).changes.sum(change => change.lasting()) == 0
   }
 }
+
+test "a discount that ends with a cycle that February has moved drops out" {
+  found = compared(
+    "Period Jan 29 - Feb 27, 2027\nUnlimited Start $45\nPromo, ends Mar 28 -$10",
+    "Period Feb 28 - Mar 28, 2027\nUnlimited Plus Feb 18 - Feb 27 $20\nUnlimited Plus $60\nPromo, ends Mar 28 -$10",
+  )
+  expect likely_total(found.later) == 6000
+}

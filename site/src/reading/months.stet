@@ -71,8 +71,14 @@ fn month_of_plans(bill: Clues) -> Span? {
 
   // A plan that's billed for past days and also in full is being billed for the month after them,
   // unless that month was over before the bill's period began.
-  months_after = billed_again.filter_map(plan => plan.days).map(it => month_starting(it.last + 1))
+  months_after = billed_again.filter_map(plan => plan.days).map(it => month_after(it, bill))
   months_after.first_where(month => month.last >= (bill.period?.first else month.last))
+}
+
+// A short month may have moved the cycle, as in "Feb 28 - Mar 28", which only the period shows.
+fn month_after(past: Span, bill: Clues) -> Span {
+  if bill.period is some(period) and period.first == past.last + 1 and period.is_month_long() { return period }
+  month_starting(past.last + 1)
 }
 
 // A plan that changed on a cycle's first day is billed for the whole of a month that has gone.
