@@ -1,0 +1,50 @@
+// Takes a whole family, with different changes on each phone, from its bills' text to the answers.
+import ./cautions { cautions }
+import ./comparison { compare }
+import ./double_billing { overlaps }
+import ./forecast { likely_total }
+import ./helpers { on }
+import ./money { dollars }
+import ./people { People }
+import ./questions { as_message, questions }
+import ./reading/both { Pasted, read_bills }
+import ./reading/families { Family }
+import ./story { phone_of }
+
+fn check_against_its_answers(family: Family) {
+  (earlier, later) = (family.printed(is_later: false), family.printed(is_later: true))
+  reading = read_bills(Pasted { text: earlier }, Pasted { text: later }, on(12, 1))
+  (found, answers) = (compare(reading.earlier.bill, reading.later.bill), family.answers())
+  (charges, people) = (found.charges(), People { owners: reading.owners })
+
+  expect found.earlier.unitemized() == 0 and found.later.unitemized() == 0
+  expect likely_total(found.later) == answers.forecast
+  expect overlaps(charges).map(it => (it.phone, it.days, it.overcharge(charges))) == answers.doubled
+  expect found.changes.map(it => (phone_of(it), Text(it.event.name), it.amount())).sorted()
+    == answers.changes.sorted()
+  expect cautions(found, people, reading) == []
+
+  // With nothing marked, the carrier is asked about the doubled days alone.
+  paragraphs = as_message(questions(found, Map(), people), found, Map()).split_text("\n\n").list()
+  expect paragraphs.size == answers.doubled.size + 1
+  for at, (phone, days, owed) in answers.doubled {
+    expect [phone, "for {days.text()},", "about {dollars(owed)}."].all(
+      it => paragraphs[at + 1].contains(it)
+    )
+  }
+}
+
+test "a family's forecast, doubled days and changes are what happened to its phones" (
+  drawn: Family,
+) {
+  set_time_limit(120s)
+  var family = drawn
+  family.others.truncate(5)
+
+  // Only its own period or a plan's dates say which month a bill is for.
+  if not family.carrier.style.has_period or family.carrier.style == :advance_month_gone {
+    family.carrier.dates_every_line = true
+  }
+
+  check_against_its_answers(family)
+}
