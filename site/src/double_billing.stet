@@ -141,7 +141,8 @@ fn doubled_runs(charges: [Charge], phone: Str) -> List<Span> {
     is_doubled(charges, phone, day) == result.any(run => run.has(day))
   }
 
-  all_days = extent(charges) else return []
+  plans = charges.filter(charge => charge.kind == :plan and charge.phone == phone)
+  all_days = extent(plans) else return []
   var runs = List<Span>()
   for day in all_days.first..=all_days.last {
     if is_doubled(charges, phone, day) { add_day(edit runs, day) }
