@@ -8,7 +8,10 @@ import ./money { dollars }
 import ./people { People }
 import ./questions { as_message, questions }
 import ./reading/both { Pasted, read_bills }
-import ./reading/families { Family }
+import ./reading/carriers { Carrier }
+import ./reading/families {
+  AddOnStory, DeviceStory, DiscountStory, Family, FeeStory, Phone, PlanStory, Sums,
+}
 import ./story { phone_of }
 
 fn check_against_its_answers(family: Family) {
@@ -47,4 +50,34 @@ test "a family's forecast, doubled days and changes are what happened to its pho
   }
 
   check_against_its_answers(family)
+}
+
+test "so are those of 40 phones, wherever their sums are" {
+  set_time_limit(120s)
+  plans: List<PlanStory> = [
+    :same, :repriced, :phone_added(9), :upgraded(12, :full), :upgraded(1, :missing),
+    :downgraded(20, :half_price), :downgraded(5, :only_the_last_day),
+  ]
+  add_ons: List<AddOnStory> = [:same, :repriced, :dropped, :added(3), :canceled(17)]
+  fees: List<FeeStory> = [:never_had, :last_month, :this_month(25), :dated_for_an_old_month]
+  phones = List.filled_by(40, at => Phone {
+    plan: plans[at % plans.size],
+    add_on: add_ons[at % add_ons.size],
+    device: DeviceStory.all[at % DeviceStory.all.size],
+    discount: DiscountStory.all[at / 7],
+    fee: fees[at % fees.size],
+    has_higher_taxes: at % 3 == 0,
+  })
+
+  for sums in Sums.all {
+    check_against_its_answers(Family {
+      carrier: Carrier { start: 7, style: :advance, dates_every_line: false },
+      first: phones[0],
+      others: phones[1..],
+      has_moved_discount: true,
+      sums,
+      lists_pieces_as_one_time: false,
+      line_order: 1,
+    })
+  }
 }

@@ -32,7 +32,9 @@ pub fn end_guessing(edit items: List<Item>) {
   claim tally(items) == tally(old items)
 
   for edit item in items {
-    if item.charge.kind == :unclear and item.charge.is_listed_as_one_time { item.charge.kind = :one_time }
+    if item.charge.kind == :unclear and item.charge.is_listed_as_one_time {
+      item.charge.kind = :one_time
+    }
   }
 }
 

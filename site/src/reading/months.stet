@@ -77,7 +77,10 @@ fn month_of_plans(bill: Clues) -> Span? {
 
 // A short month may have moved the cycle, as in "Feb 28 - Mar 28", which only the period shows.
 fn month_after(past: Span, bill: Clues) -> Span {
-  if bill.period is some(period) and period.first == past.last + 1 and period.is_month_long() { return period }
+  if bill.period is some(period) and period.first == past.last + 1 and period.is_month_long() {
+    return period
+  }
+
   month_starting(past.last + 1)
 }
 

@@ -1,0 +1,185 @@
+#!/usr/bin/env python3
+"""Pastes very large bills into the built page in Chromium, and checks its answers and its speed."""
+import http.server, json, os, pathlib, queue, shutil, signal, subprocess, sys, tempfile, threading
+
+# An awkward bill is timed against the first, plain one, so that the machine's speed drops out. The
+# worst takes twice as long, and before the search for sums was bounded it took over ten times.
+MOST_TIMES_SLOWER = 5
+MOST_SECONDS = 5
+# Each bill's best time counts, since a busy machine may stall in any one round.
+ROUNDS = 3
+EXTRAS = 64
+
+
+def dollars(cents):
+    return f"{'-' if cents < 0 else ''}${abs(cents) // 100:,}.{abs(cents) % 100:02}"
+
+
+def bill(period, lines_of, has_sums=False, unexplained=0, watch=0, phones=12):
+    text, total = [f"Billing period {period}"], unexplained + watch
+    if watch:
+        text += ["Watch 555-010-9999", f"Cloud storage {dollars(watch)}"]
+    for phone in range(phones):
+        lines, owner = lines_of(phone), f"Kim{phone} Reyes"
+        own = sum(cents for _, cents in lines)
+        text.append(f"{owner} 555-010-{1000 + phone}")
+        text += [f"{label} {dollars(cents)}" for label, cents in lines]
+        if has_sums:
+            text.append(f"{owner} {dollars(own)}")
+        total += own
+    return "\n".join(text + [f"Total due {dollars(total)}"])
+
+
+def case(name, extras, fees=(), warnings=0, **layout):
+    """Every phone goes from $45 to $65, and the first gets no credit for 18 days."""
+    def changed(phone):
+        credit = [("Unlimited Start Nov 20 - Dec 7", -2700)] if phone else []
+        plan = [("Unlimited Plus Nov 20 - Dec 7", 3900), ("Unlimited Plus", 6500)]
+        return [*credit, *plan, *extras, *fees]
+
+    usual = [("Unlimited Start", 4500), *extras]
+    monthly = 6500 + sum(cents for _, cents in extras)
+    return {
+        "name": name,
+        "earlier": bill("Nov 8 - Dec 7, 2026", lambda _: usual, **layout),
+        "later": bill("Dec 8, 2026 - Jan 7, 2027", changed, **layout),
+        "expected": {
+            "forecast": [dollars(layout.get("phones", 12) * monthly + layout.get("watch", 0))],
+            "doubled": ["18 days billed under two plans on Kim0 Reyes's phone"],
+            "warnings": warnings,
+        },
+    }
+
+
+familiar = [(f"Cloud storage x{at}", 100 + at) for at in range(EXTRAS)]
+unfamiliar = [(f"Zing x{at}", 100 + at) for at in range(EXTRAS)]
+equal = [("Zing", 500)] * EXTRAS
+CASES = [
+    case("familiar lines", familiar),
+    case("unfamiliar lines, and each phone's sum", unfamiliar, has_sums=True),
+    case("unfamiliar lines that match no total", unfamiliar, warnings=1, unexplained=1),
+    case("lines that all equal one phone's sum", equal, watch=500),
+    case("the same, matching no total", equal, warnings=1, watch=500, unexplained=1),
+    case("the same, on 100 phones", equal[:8], warnings=1, watch=500, unexplained=1, phones=100),
+    case("lines of $0.00 that match no total", [("Zing", 0)] * EXTRAS, warnings=1, unexplained=1),
+    case("hundreds of new fees", [], fees=[(f"Roaming x{at}", 100 + at) for at in range(EXTRAS)]),
+    case("a fee that's dated for a century", familiar, fees=[("Setup 1/1/2000 - 12/31/2099", 500)]),
+]
+
+# This runs beside the page, in the same origin, and reports each case as it ends.
+DRIVER = """<!doctype html><body><script type="module">
+const pause = () => new Promise(resolve => setTimeout(resolve));
+const report = body => fetch("/report", { method: "POST", body: JSON.stringify(body) });
+try {
+  for (const bills of await (await fetch("/cases")).json()) {
+    localStorage.clear();
+    const frame = Object.assign(document.createElement("iframe"), { src: "/" });
+    document.body.append(frame);
+    const all = selector => [...frame.contentDocument.querySelectorAll(selector)];
+    const texts = selector => all(selector).map(element => element.textContent.trim());
+    while (all("textarea").length < 2) await pause();
+
+    const seconds = {}, found = {};
+    async function timed(step, act, selector) {
+      const start = performance.now();
+      act();
+      do await pause(); while (all(selector).length == 0);
+      seconds[step] = (performance.now() - start) / 1000;
+    }
+    for (const [at, side] of ["earlier", "later"].entries()) {
+      await timed(`pasting the ${side} bill`, () => {
+        all("textarea")[at].value = bills[side];
+        all("textarea")[at].dispatchEvent(new Event("input", { bubbles: true }));
+      }, `.pane-${side} .tally`);
+    }
+    const tab = title => all("[role=tab]").find(it => it.textContent.includes(title));
+    const open = (title, selector) => timed(title, () => tab(title).click(), selector);
+    await open("What changed", ".likely");
+    Object.assign(found, { forecast: texts(".likely dd"), warnings: all(".caution").length });
+    await open("Side by side", "main table");
+    await open("Next bill", ".receipt");
+    await open("To raise", ".questions");
+    found.doubled = texts(".questions h2");
+    frame.remove();
+    await report({ seconds, found });
+  }
+} catch (error) {
+  await report({ seconds: {}, found: String(error) });
+}
+</script>"""
+
+reports = queue.Queue()
+
+
+class Site(http.server.SimpleHTTPRequestHandler):
+    def __init__(self, *args):
+        super().__init__(*args, directory=os.environ["SITE"])
+
+    def reply(self, text, kind="text/plain"):
+        self.send_response(200)
+        self.send_header("content-type", kind)
+        self.end_headers()
+        self.wfile.write(text.encode())
+
+    def do_GET(self):
+        if self.path == "/driver":
+            self.reply(DRIVER, "text/html")
+        elif self.path == "/cases":
+            self.reply(json.dumps(CASES * ROUNDS))
+        else:
+            super().do_GET()
+
+    def do_POST(self):
+        reports.put(json.loads(self.rfile.read(int(self.headers["content-length"]))))
+        self.reply("")
+
+    def log_message(self, *_):
+        pass
+
+
+def slowest_step(bills):
+    try:
+        report = reports.get(timeout=60)
+    except queue.Empty:
+        sys.exit(f"{bills['name']}: the page gave no answer in a minute")
+    if report["found"] != bills["expected"]:
+        sys.exit(f"{bills['name']}: expected {bills['expected']}, and found {report['found']}")
+    return max(report["seconds"].values())
+
+
+def check():
+    rounds = [[slowest_step(bills) for bills in CASES] for _ in range(ROUNDS)]
+    times = [min(tries) for tries in zip(*rounds)]
+    for bills, seconds in zip(CASES, times):
+        print(f"{seconds:.2f} s  {bills['name']}", flush=True)
+    limit = min(MOST_SECONDS, times[0] * MOST_TIMES_SLOWER)
+    if max(times) > limit:
+        sys.exit(f"The limit for any one step is {limit:.2f} s.")
+
+
+def main():
+    names = [os.environ.get("CHROME_PATH", "chromium"), "chromium-browser", "google-chrome"]
+    chromium = next(filter(None, map(shutil.which, names)), None)
+    if chromium is None:
+        pathlib.Path(os.environ["SKIP_FILE"]).write_text("This needs Chromium.")
+        return
+
+    server = http.server.ThreadingHTTPServer(("127.0.0.1", 0), Site)
+    threading.Thread(target=server.serve_forever, daemon=True).start()
+    with tempfile.TemporaryDirectory(ignore_cleanup_errors=True) as profile:
+        # Chromium won't start as root with its sandbox. It opens nothing but this project's page.
+        flags = ["--no-sandbox"] if os.geteuid() == 0 else []
+        flags += ["--headless", "--disable-background-networking", "--remote-debugging-port=0"]
+        address = f"http://127.0.0.1:{server.server_port}/driver"
+        browser = subprocess.Popen(
+            [chromium, *flags, f"--user-data-dir={profile}", address],
+            stdout=subprocess.DEVNULL, stderr=subprocess.DEVNULL, start_new_session=True,
+        )
+        try:
+            check()
+        finally:
+            os.killpg(browser.pid, signal.SIGKILL)
+            browser.wait()
+
+
+main()
