@@ -30,6 +30,18 @@ pub fn matches(credit: Charge, plan: Charge) -> Bool {
         >= plan.amount * (given.last - given.first + 1) * 9
   }
 
+  // A credit that's as large as that is never turned down.
+  claim if credit.kind == :plan
+      and credit.amount < 0
+      and credit.phone == plan.phone
+      and credit.name == plan.name {
+    result
+      == (credit.days is some(given)
+        and plan.days is some(paid)
+        and -credit.amount * (paid.last - paid.first + 1) * 10
+          >= plan.amount * (given.last - given.first + 1) * 9)
+  }
+
   (some(credited), some(billed)) = (credit.days, plan.days) else return false
   if not is_plan_credit(credit) or not is_same_plan(credit, plan) { return false }
 
@@ -113,6 +125,30 @@ pub proof fn only_doubled_days_are_pointed_out(charges: [Charge], found: Overlap
   }
 
   prove lists(overlaps(charges), found.phone, day)
+}
+
+// Nor about a day of an ordinary plan change, if a credit for that day matches the old plan.
+pub proof fn credited_days_are_cleared(
+  charges: [Charge],
+  was: Int,
+  now: Int,
+  credit: Charge,
+  day: Day,
+) {
+  require 0 <= was < charges.size and 0 <= now < charges.size
+
+  spec phone = charges[was].phone
+
+  require every at in 0..charges.size {
+    if bills_a_plan(charges[at], phone, day) { at == was or at == now }
+  }
+
+  require was == now or charges[was].name != charges[now].name
+  require charges.has(credit) and credit.covers(day) and matches(credit, charges[was])
+
+  claim not lists(overlaps(charges), phone, day)
+
+  prove not stands(charges, was, phone, day)
 }
 
 spec fn lists(found: [Overlap], phone: Str, day: Day) -> Bool {

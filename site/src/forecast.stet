@@ -82,6 +82,22 @@ proof fn only_monthly_charges_count(bill: Bill) {
   )
 }
 
+// Leaving everything out would keep those rules too. So where every monthly charge is for the whole
+// of the bill's month, and none is counted, ending or given back, the forecast is just their sum.
+pub proof fn an_ordinary_month_repeats(bill: Bill) {
+  require bill.month.is_month_long()
+  require every charge in bill.charges { charge.is_one_time() or is_ordinary(charge, bill.month) }
+  claim likely_total(bill) == bill.charges.sum(it => if it.is_one_time() { 0 } else { it.amount })
+}
+
+spec fn is_ordinary(charge: Charge, month: Span) -> Bool {
+  charge.days == month
+    and not (charge.is_partial or charge.is_lead_in)
+    and charge.installment is none
+    and charge.ends_on is none
+    and if charge.kind == :discount { charge.amount <= 0 } else { charge.amount >= 0 }
+}
+
 // The next bill isn't expected to have a payment or a credit that this one has had already.
 pub proof fn no_installment_comes_twice(bill: Bill, expected: Outlook, billed: Charge) {
   require outlooks(bill).has(expected) and bill.charges.has(billed) and not billed.is_one_time()

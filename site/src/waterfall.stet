@@ -18,6 +18,8 @@ pub data Step {
 pub fn Step.end(self) -> Cents { @start + @amount }
 
 pub fn steps_of(comparison: Comparison, people: People) -> List<Step> {
+  claim result.sum(step => step.amount) == comparison.later.total - comparison.earlier.total
+
   var steps = comparison.changes.map(change => {
     amount = change.amount()
     lasting = change.lasting().clamp(min(0, amount), max(0, amount))
