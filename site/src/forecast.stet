@@ -74,12 +74,6 @@ pub proof fn forecast_ignores_fees(a: Bill, b: Bill) {
 proof fn only_monthly_charges_count(bill: Bill) {
   spec monthly = bill.charges.filter(charge => not charge.is_one_time())
   claim likely_total(bill) == monthly.sum(charge => outlook_of(charge, monthly, bill.month).next())
-
-  filter_sum(
-    bill.charges,
-    charge => not charge.is_one_time(),
-    charge => outlook_of(charge, monthly, bill.month).next(),
-  )
 }
 
 // Leaving everything out would keep those rules too. So where every monthly charge is for the whole

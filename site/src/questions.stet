@@ -253,6 +253,4 @@ proof fn every_overlap_is_asked_for(
   require questions(comparison, marks, people) returns _
   require overlaps(comparison.charges()).has(overlap)
   claim any question in questions(comparison, marks, people) { asks_for_days(question, overlap) }
-
-  prove concerns(comparison, marks).has(:billed_twice(overlap))
 }

@@ -52,6 +52,8 @@ pub proof fn bills_keep_their_amounts(first: Sheet, second: Sheet, today: Day) {
   spec months = find_months(clues_in(first), clues_in(second), today)
   spec before = dated_charges(first.items, months.earlier)
   spec after = dated_charges(second.items, months.later)
+
+  // Each step keeps the sum, on both bills.
   dates_keep_amounts(first.items, months.earlier)
   dates_keep_amounts(second.items, months.later)
   prove earlier_with_lead_ins(before, after).sum(it => it.amount) == before.sum(it => it.amount)
@@ -146,6 +148,7 @@ proof fn dates_ignore_fees(a: [Item], b: [Item], month: Span) {
   require dated_charges(a, month) returns _ and dated_charges(b, month) returns _
   claim without_fees(dated_charges(a, month)) == without_fees(dated_charges(b, month))
 
+  // Each line is dated by itself, and after that only the plans lend their days.
   charges_keep_fees(a, month)
   charges_keep_fees(b, month)
   days_ignore_fees(charges_of(a, month), charges_of(b, month), month)

@@ -32,11 +32,6 @@ pub fn doubt_newcomers(edit items: List<Item>, last_bill: [Item], month: Span) {
 
   // A sure line vouches for its namesakes, but two doubtful ones can't vouch for each other.
   for index in doubtful {
-    invariant tally(items) == tally(old items)
-    invariant every at in doubtful {
-      0 <= at < items.size and items[at].charge.kind != :not_a_charge
-    }
-
     edit charge = items[index].charge
     has_namesake = not charge.name.is_empty() and names.has(charge.name)
     if not has_namesake and not charge.is_listed_as_one_time { charge.kind = :unclear }

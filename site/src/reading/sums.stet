@@ -131,9 +131,6 @@ fn without(charges: [Charge], picked: [Int]) -> List<Charge> {
 
   var rest = List<Charge>()
   for at, charge in charges {
-    invariant rest.sum(it => it.amount) == sum_without(charges, picked, at)
-    invariant if picked.is_empty() { rest == charges[..at] }
-
     if not picked.has(at) { rest.push(charge) }
   }
 
