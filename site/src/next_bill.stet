@@ -19,8 +19,7 @@ pub data Adjustment { charge: Charge, reason: Reason, amount: Cents }
 // How each charge's part in the next bill differs from its part in this one.
 pub fn adjustments(bill: Bill) -> List<Adjustment> {
   // They lead from this bill's charges to the forecast, to the cent.
-  claim bill.charges.sum(it => it.amount) + result.sum(it => it.amount)
-    == outlooks(bill).sum(it => it.next())
+  claim bill.charges.sum(it => it.amount) + result.sum(it => it.amount) == likely_total(bill)
 
   outlooks(bill).map(adjustment_for).filter(adjustment => adjustment.amount != 0)
 }
@@ -41,7 +40,7 @@ fn adjustment_for(outlook: Outlook) -> Adjustment {
 // The charges that the next bill should have.
 pub fn expected_charges(bill: Bill) -> List<Outlook> {
   claim every outlook in result { not outlook.charge.is_one_time() }
-  claim result.sum(it => it.next()) == outlooks(bill).sum(it => it.next())
+  claim result.sum(it => it.next()) == likely_total(bill)
 
   outlooks(bill).filter(outlook => outlook.next() != 0)
 }

@@ -25,7 +25,11 @@ pub fn concerns(comparison: Comparison, marks: Marks) -> List<Concern> {
   claim result.has(:remainder)
     == (comparison.remainder != 0 and marks.get(remainder_id(comparison)) == Mark.questionable)
 
-  // Nothing is made up.
+  // Nothing is made up, or listed twice.
+  claim result.size
+    == overlaps(comparison.charges()).size
+      + comparison.changes.count(change => marks.get(change.id()) == Mark.questionable)
+      + if result.has(:remainder) { 1 } else { 0 }
   claim every concern in result {
     match concern {
       :billed_twice(overlap) => overlaps(comparison.charges()).has(overlap)
