@@ -21,7 +21,12 @@ pub fn adjustments(bill: Bill) -> List<Adjustment> {
   // They lead from this bill's charges to the forecast, to the cent.
   claim bill.charges.sum(it => it.amount) + result.sum(it => it.amount) == likely_total(bill)
 
-  outlooks(bill).map(adjustment_for).filter(adjustment => adjustment.amount != 0)
+  all = outlooks(bill)
+  found = all.map(adjustment_for).filter(adjustment => adjustment.amount != 0)
+
+  // The search is long without this step.
+  prove bill.charges.sum(it => it.amount) + found.sum(it => it.amount) == all.sum(it => it.next())
+  found
 }
 
 fn adjustment_for(outlook: Outlook) -> Adjustment {

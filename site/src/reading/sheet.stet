@@ -38,7 +38,7 @@ pub fn Item.as_no_heading(self) -> Item {
   Item { ..self, charge: Charge { ..@charge, kind: @kind_if_no_heading else @charge.kind } }
 }
 
-// A line that's listed as one-time can only do so as a piece of a plan change.
+// A line that's listed as one-time dates its bill only if it's a piece of a plan change.
 pub fn Item.could_date_its_bill(self) -> Bool {
   if @correction is some(kind) and not kind.is_monthly { return false }
   if @charge.kind == :unclear { return not @charge.is_listed_as_one_time }
