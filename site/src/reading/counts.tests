@@ -1,4 +1,6 @@
-import ./danas { doubled, forecast, read_danas, start }
+import ../days { date_of, day_text }
+import ../helpers { on }
+import ./danas { doubled, events, forecast, read_danas, start }
 
 test "a fee or a payment that's dated 12/18 isn't the 12th of 18" {
   for lines in [
@@ -18,4 +20,53 @@ test "nor is a plan's partial month a device payment" {
   ] {
     expect doubled(read_danas("{partial}\nUnlimited Plus $65.00")) == [days]
   }
+}
+
+test "on any day of the two bills, a date means the same in figures as in words" {
+  set_time_limit(120s)
+  for day in on(11, 8)..=on(12, 31) {
+    for lines in [
+      "Activation fee DATE $35.00",
+      "Screen repair\nDATE\n$99.00",
+      "Insurance claim DATE $99.00",
+      "Promo adjustment DATE -$30.00",
+      "Previous balance $45.00\nPayment DATE -$45.00",
+      "Unlimited Plus prorated from DATE $30.00",
+    ] {
+      [in_words, in_figures] = [day_text(day), "{date_of(day).month}/{date_of(day).day}"].map(
+        date => {
+          reading = read_danas("{start}\n{lines.replace("DATE", date)}")
+          (forecast(reading), doubled(reading), events(reading))
+        }
+      ) else panic("two dates were given")
+      expect in_figures == in_words
+    }
+  }
+}
+
+test "a series' count means the same with a slash as with words" {
+  for number in 1..24 {
+    for line in ["Pixel 9 COUNT $30.00", "Trade-in credit COUNT -$20.00"] {
+      (was, now) = (line.replace("COUNT", "{number}/24"), line.replace("COUNT", "{number + 1}/24"))
+      reading = read_danas(now, earlier: was)
+      expect reading.earlier.bill.charges[0].installment?.number == number
+      expect reading.later.bill.charges[0].installment?.number == number + 1
+    }
+  }
+}
+
+test "a count on just one bill stays a count if it's a payment's, or is no date of that season" {
+  for line in [
+    "Pixel 9 payment 12/24 $30.00",
+    "Pixel 9 $30.00\nPayment 1/24",
+    "Pixel 9 3/24 $30.00",
+  ] {
+    expect forecast(read_danas("{start}\n{line}")) == 7500
+  }
+}
+
+test "a fee or a payment on the same day of each month is no series" {
+  lines = "{start}\nPrevious balance $45.00\nPayment MONTH/18 -$45.00\nLate fee MONTH/24 $7.00"
+  expect forecast(read_danas(lines.replace("MONTH", "12"), earlier: lines.replace("MONTH", "11")))
+    == 4500
 }
