@@ -3,6 +3,7 @@ import ../bill { Bill, Charge, Kind }
 import ../days { Day }
 import ./bills { Bills, bills_keep_their_amounts, bills_of }
 import ./calendar { calendars_of }
+import ./counts { settle_counts }
 import ./cycles { mark_long_partials }
 import ./guesses { end_guessing, guess_kinds }
 import ./months { Months, find_months, first_clues_in }
@@ -78,8 +79,9 @@ pub fn read_bills(
   today: Day,
   not_plans: Set<Text> = Set(),
 ) -> Reading {
-  first_outline = outline(read_rows(earlier.text), earlier.corrections)
-  second_outline = outline(read_rows(later.text), later.corrections)
+  (first_rows, second_rows) = (read_rows(earlier.text), read_rows(later.text))
+  first_outline = outline(settle_counts(first_rows, second_rows), earlier.corrections)
+  second_outline = outline(settle_counts(second_rows, first_rows), later.corrections)
   calendars = calendars_of(dating_rows(first_outline), dating_rows(second_outline), today)
   var first = read_sheet(first_outline, calendars.0, not_plans: not_plans)
   var second = read_sheet(second_outline, calendars.1, not_plans: not_plans)

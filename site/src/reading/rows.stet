@@ -15,6 +15,8 @@ pub data Row {
   date: WrittenDate? = none,
   ending: WrittenDate? = none,
   installment: Installment? = none,
+  // A count such as "12/24" could be this date instead.
+  date_if_no_count: WrittenDate? = none,
   says_monthly: Bool = false,
   // The amount is in the middle of a sentence, and not at the end of a row.
   is_prose: Bool = false,
@@ -78,6 +80,11 @@ fn joined(above: Row, row: Row) -> Row {
     date: above.date else row.date,
     ending: above.ending else row.ending,
     installment: above.installment else row.installment,
+    date_if_no_count: if above.installment is none and row.label.is_empty() {
+      row.date_if_no_count
+    } else {
+      above.date_if_no_count
+    },
     says_monthly: above.says_monthly or row.says_monthly,
   }
 }
@@ -122,13 +129,19 @@ fn read_detail(text: Str, edit row: Row) -> Str? {
   }
 
   if read_installment(text) is some((installment, rest)) {
-    row.installment = installment
+    // "18 of 30 days" counts no payments.
+    if starts_with_a_unit(rest) { return none }
+    (row.installment, row.date_if_no_count) = (installment, read_date(text)?.0)
     return rest
   }
 
   (date, rest) = try read_date(text)
   row.date = row.date else date
   rest
+}
+
+fn starts_with_a_unit(text: Str) -> Bool {
+  split_letters(text.trim_start()).0.lower_ascii() is "days" | "gb" | "mb" | "minutes" | "lines"
 }
 
 // "$2.58/day" is a price, and "12.45 GB" is a measure.
