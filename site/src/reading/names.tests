@@ -1,3 +1,5 @@
+import ../helpers { on, span }
+import ./carriers { written }
 import ./danas { doubled, events, forecast, read_danas, upgrade }
 
 test "a credit is for its plan, though it counts its days or says more" {
@@ -23,4 +25,54 @@ test "a charge that names its month or counts its days is the same charge a mont
     )
     expect events(reading) == ["repriced 100"] and forecast(reading) == 4900
   }
+}
+
+table Family  | text: Str {
+  plain       | "Unlimited"
+  numbered    | "Unlimited 55"
+  military    | "Unlimited Military"
+  student     | "Student plan"
+  with_a_deal | "Unlimited Bundle"
+}
+
+// What a carrier may add to a name, for a month or for part of one.
+table Note | last_month: Str | this_month: Str | part: Str {
+  nothing  | ""              | ""              | ""
+  days     | "(30 days)"     | "(31 days)"     | "(DAYS days)"
+  fraction | "30/30 days"    | "31/31 days"    | "DAYS of 31 days"
+  month    | "for November"  | "for December"  | "for December"
+  dated    | "- Nov 2026"    | "- Dec 2026"    | "- Dec 2026"
+}
+
+table Remark | text: Str {
+  nothing    | ""
+  portion    | "unused portion"
+  ended      | "service terminated early"
+}
+
+type Days = Int where 1 <= it <= 27
+
+test "however its lines are worded, a plan change is doubled only if it has no credit" (
+  family: Family,
+  note: Note,
+  remark: Remark,
+  days: Days,
+  is_credited: Bool,
+) {
+  (was, now, rest) =
+    ("{family.text} Start", "{family.text} Plus", span(on(12, 31) + 8 - days, on(12, 31) + 7))
+  part = "{note.part.replace("DAYS", "{days}")}, {written(rest)}"
+  credit = if is_credited { "{was} {remark.text} {part} -${days}" } else { "" }
+  reading = read_danas(
+    "{was} {note.this_month} $31\n{credit}\n{now} {part} ${days * 2}",
+    earlier: "{was} {note.last_month} $31",
+  )
+  expect doubled(reading) == if is_credited { [] } else { [rest.text()] }
+  expect forecast(reading) == 6200
+  expect events(reading) == ["plan_changed {days * if is_credited { 100 } else { 200 }}"]
+}
+
+test "a credit that says more than its plan's name doesn't end that plan by itself" {
+  expect forecast(read_danas("Unlimited Start $45\nUnlimited Start outage Jan 5 - Jan 7 -$4.35"))
+    == 4500
 }
