@@ -2,6 +2,7 @@
 import ../bill { Charge, filter_skips_fees, map_keeps_fees, without_fees }
 import ../days { Span }
 import ../double_billing { is_plan_charge, is_plan_credit }
+import ./wording
 
 // A monthly charge that has no dates pays for the bill's month.
 pub fn fill_in_days(charges: [Charge], month: Span) -> List<Charge> {
@@ -70,8 +71,18 @@ fn name_credit(credit: Charge, all_plans: [Charge]) -> Charge {
       and plan.covers(span.first)
       and words.all(word => plan.name.words().list().has(word))
   )
-  oldest = fitting.min_by(plan => plan.days?.first else 0) else return credit
-  Charge { ..credit, name: oldest.name }
+  meant = fitting.min_by(plan => plan.days?.first else 0) else plan_given_up(credit, plans)
+  Charge { ..credit, name: meant?.name else credit.name }
+}
+
+// A credit may also say more than its plan's name. That's only trusted on a day that another plan
+// began, or else a refund for an outage would end the plan.
+fn plan_given_up(credit: Charge, plans: [Charge]) -> Charge? {
+  day = (try credit.days).first
+  if not plans.any(plan => plan.days?.first == day) { return none }
+
+  older = plans.filter(plan => plan.covers(day) and plan.days?.first != day)
+  older.filter(plan => wording.beyond(credit.name, plan.name) is not none).max_by(it => it.name.size)
 }
 
 pub proof fn days_ignore_fees(a: [Charge], b: [Charge], month: Span) {

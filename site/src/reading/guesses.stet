@@ -1,6 +1,7 @@
 // Decides what the charges with unfamiliar words are, from how they appear on the two bills.
 import ../bill { Charge, Kind }
 import ../days { Span }
+import ../double_billing { is_plan_charge }
 import ./sheet { Item }
 import ./tally { tally }
 import ./wording
@@ -15,11 +16,14 @@ pub fn guess_kinds(edit items: List<Item>, other_bill: [Item], month: Span) {
   others =
     other_bill.map(item => item.charge).filter(it => it.kind is not :not_a_charge | :one_time)
   own = items.map(item => item.charge)
+  plans = own.filter(is_plan_charge) + others.filter(is_plan_charge)
   for edit item in items {
     if is_loose_credit(item.charge) {
       item.charge.kind = guess_loose_credit(item, others)
     } else if item.charge.kind == :unclear {
       item.charge.kind = guess(item, own, others, month)
+    } else if is_a_plans_credit(item.charge, plans) {
+      item.charge.kind = :plan
     } else if is_tax_on_a_purchase(item.charge, own, others) {
       item.charge.kind = :one_time
     }
@@ -50,6 +54,18 @@ fn guess_loose_credit(item: Item, other_bill: [Charge]) -> Kind {
   } else {
     :unclear
   }
+}
+
+// A credit for some days of "Magenta Military" has a discount's word only because its plan does.
+fn is_a_plans_credit(charge: Charge, plans: [Charge]) -> Bool {
+  if charge.kind != :discount or charge.amount >= 0 or charge.is_never_a_plan { return false }
+  if not charge.is_partial { return false }
+
+  plans.any(
+    plan => plan.phone == charge.phone
+      and wording.beyond(charge.name, plan.name) is some(rest)
+      and wording.kind_of(rest, charge.amount, false) != :discount
+  )
 }
 
 fn is_repeated(charge: Charge, other_bill: [Charge]) -> Bool {

@@ -76,3 +76,13 @@ test "a credit that says more than its plan's name doesn't end that plan by itse
   expect forecast(read_danas("Unlimited Start $45\nUnlimited Start outage Jan 5 - Jan 7 -$4.35"))
     == 4500
 }
+
+test "a plan's first days aren't a second plan for saying when it took effect" {
+  reading = read_danas("Unlimited Plus effective Nov 20 $39\nUnlimited Plus $65")
+  expect forecast(reading) == 6500 and events(reading) == ["plan_changed 5900"]
+}
+
+test "a discount for a plan's partial month is still a discount" {
+  reading = read_danas("{upgrade}\nUnlimited Start discount Nov 20 - Dec 7 -$27")
+  expect doubled(reading) == ["Nov 20 – Dec 7"]
+}
