@@ -48,6 +48,12 @@ test "one credit doesn't pay back two copies of a plan" {
   expect found([old_plan(), old_plan(), new_plan(), credit]) == ["1: Feb 8 – Mar 7, 7000"]
 }
 
+test "a credit for the cheaper of one plan's two prices counts, whichever is listed first" {
+  dearer = charge(:plan, "start", 8000, days_left())
+  credit = charge(:plan, "start", -4000, days_left())
+  expect found([old_plan(), dearer, credit]) == [] and found([dearer, old_plan(), credit]) == []
+}
+
 test "plans that meet end to end don't overlap, but one shared day does" {
   expect found([old_plan(), charge(:plan, "plus", 9000, span(on(3, 8), on(4, 7)))]) == []
   expect found([old_plan(), charge(:plan, "plus", 9000, span(on(3, 7), on(4, 6)))])

@@ -1,3 +1,6 @@
+import random
+import ../helpers { on, span }
+import ./carriers { part }
 import ./danas { doubled, events, forecast, read_danas, start }
 
 test "a credit for a plan's old price doesn't end it at its new one" {
@@ -23,4 +26,52 @@ test "a plan goes on once a change that was made by mistake is refunded" {
 
 test "a phone's only plan goes on after a month's refund that has no dates" {
   expect forecast(read_danas("{start}\nUnlimited Start refund -$45")) == 4500
+}
+
+// Two of these have one name, so that a change may be to just the price.
+table Plan    | title: Str        | daily: Int {
+  start       | "Unlimited Start" | 100
+  dearer      | "Unlimited Start" | 200
+  much_dearer | "Unlimited Start" | 300
+  plus        | "Unlimited Plus"  | 200
+}
+
+// A slip is a charge that's made by mistake, and refunded.
+type Step = change(Plan) | slip(Plan)
+type Delay = Int where 1 <= it <= 30
+
+fn rest_of_month(plan: Plan, delay: Int, sign: Int) -> Text {
+  part(plan.title, plan.daily * sign, span(on(12, 8) + delay, on(12, 8) + 30))
+}
+
+test "whatever is changed and given back in a month, the plan that's left is forecast, once" (
+  first: Plan,
+  steps: Map<Delay, Step>,
+  is_dated: Bool,
+  is_first_billed_twice: Bool,
+  seed: u32,
+) {
+  set_time_limit(120s)
+  whole = if is_dated {
+    rest_of_month(first, 0, 1)
+  } else {
+    "{first.title} ${first.daily * 31 / 100}\n"
+  }
+
+  var lines: List<Text> = [whole], current = first
+  if is_first_billed_twice { lines.extend([whole, rest_of_month(first, 0, -1)]) }
+  for delay in steps.keys().sorted() {
+    match steps[delay] {
+      :change(plan) => {
+        lines.extend([rest_of_month(current, delay, -1), rest_of_month(plan, delay, 1)])
+        current = plan
+      }
+      :slip(plan) => lines.extend([rest_of_month(plan, delay, 1), rest_of_month(plan, delay, -1)])
+    }
+  }
+
+  var order = random.new(seed)
+  order.shuffle(edit lines)
+  reading = read_danas(lines.join(""))
+  expect forecast(reading) == current.daily * 31 and doubled(reading) == []
 }
