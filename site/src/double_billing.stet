@@ -48,35 +48,77 @@ pub fn matches(credit: Charge, plan: Charge) -> Bool {
   -credit.amount * billed.length() * 100 >= plan.amount * credited.length() * least_percent_credited
 }
 
-// Whether the charge at an index bills a phone for a plan on a day, and wasn't credited for it.
-// Where one plan is billed several times over, each credit cancels just one of them.
-fn stands(charges: [Charge], index: Int, phone: Str, day: Day) -> Bool {
-  require 0 <= index < charges.size
+// The positions of the charges that bill a phone for a plan on a day, and weren't credited for it.
+// Where one plan is billed several times over, each credit cancels just the dearest that it
+// matches.
+fn standing(charges: [Charge], phone: Str, day: Day) -> List<Int> {
+  claim every at in result {
+    0 <= at < charges.size and bills_a_plan(charges[at], phone, day)
+  }
 
-  plan = charges[index]
-  if not is_plan_charge(plan) or plan.phone != phone or not plan.covers(day) { return false }
+  claim every second in 0..result.size {
+    every first in 0..second { result[first] < result[second] }
+  }
 
-  credits = charges.count(credit => credit.covers(day) and matches(credit, plan))
-  copies_above = charges[..index].count(
-    other => is_plan_charge(other) and other.covers(day) and is_same_plan(other, plan)
-  )
-  credits <= copies_above
+  claim every at in 0..charges.size {
+    if bills_a_plan(charges[at], phone, day) and not is_credited(charges[at], charges, day) {
+      result.has(at)
+    }
+  }
+
+  claim every at in result {
+    if is_credited(charges[at], charges, day) { has_a_copy(charges, at, day) }
+  }
+
+  var open = List<Int>()
+  for at, plan in charges {
+    if is_plan_charge(plan) and plan.phone == phone and plan.covers(day) { open.push(at) }
+  }
+
+  for done, credit in charges {
+    invariant every at in open {
+      0 <= at < charges.size and bills_a_plan(charges[at], phone, day)
+    }
+
+    invariant every second in 0..open.size {
+      every first in 0..second { open[first] < open[second] }
+    }
+
+    invariant every at in open {
+      if is_credited(charges[at], charges[..done], day) { has_a_copy(charges, at, day) }
+    }
+
+    if not is_plan_credit(credit) or not credit.covers(day) { continue }
+    matched = open.filter(at => matches(credit, charges[at]))
+    dearest = matched.max_by(at => (yearly_price(charges[at]), -at)) else continue
+    open.retain(at => at != dearest)
+  }
+
+  open
+}
+
+spec fn is_credited(plan: Charge, charges: [Charge], day: Day) -> Bool {
+  charges.any(credit => credit.covers(day) and matches(credit, plan))
+}
+
+spec fn has_a_copy(charges: [Charge], at: Int, day: Day) -> Bool {
+  require 0 <= at < charges.size
+
+  any other in 0..charges.size {
+    other != at
+      and bills_a_plan(charges[other], charges[at].phone, day)
+      and charges[other].name == charges[at].name
+  }
+}
+
+// What a plan would cost for a year. One that has no days matches no credit, and needs no price.
+fn yearly_price(plan: Charge) -> Cents {
+  days = plan.days else return 0
+  share(plan.amount, 365, days.length())
 }
 
 fn is_doubled(charges: [Charge], phone: Str, day: Day) -> Bool {
-  claim result == any second in 0..charges.size {
-    stands(charges, second, phone, day)
-      and any first in 0..second { stands(charges, first, phone, day) }
-  }
-
-  var has_one = false
-  for index in 0..charges.size {
-    if not stands(charges, index, phone, day) { continue }
-    if has_one { return true }
-    has_one = true
-  }
-
-  false
+  standing(charges, phone, day).size > 1
 }
 
 // Lists each unbroken run of days that a phone was billed for twice.
@@ -148,7 +190,7 @@ pub proof fn credited_days_are_cleared(
 
   claim not lists(overlaps(charges), phone, day)
 
-  prove not stands(charges, was, phone, day)
+  prove not standing(charges, phone, day).has(was)
 }
 
 spec fn lists(found: [Overlap], phone: Str, day: Day) -> Bool {
@@ -250,12 +292,11 @@ fn days_in(charge: Charge, span: Span) -> Int { charge.days?.shared_with(span)?.
 // Counts, for each charge, the days on which it stands beside a plan that the family would keep
 // instead. That's the one that began last.
 fn surplus_days(plans: [Charge], overlap: Overlap) -> List<Int> {
-  indexes = List.filled_by(plans.size, at => at)
   var counts = List.filled(plans.size, 0)
   for day in overlap.days.first..=overlap.days.last {
-    standing = indexes.filter(at => stands(plans, at, overlap.phone, day))
-    kept = standing.max_by(at => (plans[at].days?.first else 0, plans[at].amount, at))
-    for at in standing {
+    billed = standing(plans, overlap.phone, day)
+    kept = billed.max_by(at => (plans[at].days?.first else 0, plans[at].amount, at))
+    for at in billed {
       if kept != at { counts[at] += 1 }
     }
   }
