@@ -40,8 +40,36 @@ pub fn outlooks(bill: Bill) -> List<Outlook> {
     if outlook.charge.is_one_time() { outlook.next() == 0 and outlook.rate == 0 }
   }
 
-  monthly = bill.charges.filter(charge => not charge.is_one_time())
-  bill.charges.map(charge => outlook_of(charge, monthly, bill.month))
+  // The rest are what they'd be on a bill with no one-time charges.
+  spec alone = monthly_outlooks(bill.charges.filter(it => not it.is_one_time()), bill.month)
+  claim result.sum(it => it.next()) == alone.sum(it => it.next())
+  claim every outlook in result { outlook.charge.is_one_time() or alone.has(outlook) }
+
+  charges = bill.charges
+  monthly = charges.filter(it => not it.is_one_time())
+  ahead = monthly_outlooks(monthly, bill.month)
+  var found = List<Outlook>(), at = 0
+  for done, charge in charges {
+    invariant at == charges[..done].count(it => not it.is_one_time()) and at <= ahead.size
+    invariant found.map(outlook => outlook.charge) == charges[..done]
+    invariant found.sum(it => it.next()) == ahead[..at].sum(it => it.next())
+    invariant every it in found {
+      if it.charge.is_one_time() { it.next() == 0 and it.rate == 0 } else { ahead.has(it) }
+    }
+
+    proof filter_join(charges[..done], charges[done..], it => not it.is_one_time())
+    proof filter_join([charge], charges[done + 1..], it => not it.is_one_time())
+    prove charges[done..] == [charge] + charges[done + 1..]
+    prove if not charge.is_one_time() { at < monthly.size and monthly[at] == charge }
+    if charge.is_one_time() {
+      found.push(Outlook { charge, fate: :one_time, rate: 0 })
+    } else {
+      found.push(ahead[at])
+      at += 1
+    }
+  }
+
+  found
 }
 
 pub fn likely_total(bill: Bill) -> Cents { outlooks(bill).sum(outlook => outlook.next()) }
@@ -73,7 +101,7 @@ pub proof fn forecast_ignores_fees(a: Bill, b: Bill) {
 
 proof fn only_monthly_charges_count(bill: Bill) {
   spec monthly = bill.charges.filter(charge => not charge.is_one_time())
-  claim likely_total(bill) == monthly.sum(charge => outlook_of(charge, monthly, bill.month).next())
+  claim likely_total(bill) == monthly_outlooks(monthly, bill.month).sum(it => it.next())
 }
 
 // Leaving everything out would keep those rules too. So where every monthly charge is for the whole
@@ -104,8 +132,32 @@ pub proof fn no_installment_comes_twice(bill: Bill, expected: Outlook, billed: C
   claim expected.next() == 0
 }
 
-fn outlook_of(charge: Charge, monthly: [Charge], month: Span) -> Outlook {
-  fate = fate_of(charge, monthly, month)
+fn monthly_outlooks(monthly: [Charge], month: Span) -> List<Outlook> {
+  claim result.size == monthly.size
+  claim every at in 0..monthly.size { result[at].charge == monthly[at] }
+  claim every outlook in result {
+    if monthly.any(other => is_next_in_series(other, outlook.charge)) { outlook.next() == 0 }
+  }
+
+  claim if month.is_month_long() and monthly.all(charge => is_ordinary(charge, month)) {
+    result.sum(it => it.next()) == monthly.sum(it => it.amount)
+  }
+
+  canceled = cancellations(monthly)
+
+  // A charge that was refunded in full never took another's place.
+  successors = List
+    .filled_by(monthly.size, at => at)
+    .filter(at => not monthly[at].is_lead_in and canceled.get(at) != -monthly[at].amount)
+    .map(at => monthly[at])
+  List.filled_by(monthly.size, at => {
+    charge = monthly[at]
+    is_ended = canceled.has(at) or successors.any(other => replaces(other, charge, month))
+    outlook_of(charge, fate_of(charge, monthly, month, is_ended), month)
+  })
+}
+
+fn outlook_of(charge: Charge, fate: Fate, month: Span) -> Outlook {
   rate = if fate is :repeats | :becomes_full_month | :last_time {
     rate_of(charge, month)
   } else {
@@ -115,18 +167,12 @@ fn outlook_of(charge: Charge, monthly: [Charge], month: Span) -> Outlook {
   Outlook { charge, fate, rate }
 }
 
-fn fate_of(charge: Charge, monthly: [Charge], month: Span) -> Fate {
-  if charge.is_one_time() { return :one_time }
+fn fate_of(charge: Charge, monthly: [Charge], month: Span, is_ended: Bool) -> Fate {
   if monthly.any(other => is_next_in_series(other, charge)) { return :caught_up }
   if charge.is_reversal() or is_over(charge, month) { return :settled }
   if charge.is_lead_in { return :replaced }
   if charge.days is some(span) and span.length() > longest_monthly_span { return :prepaid }
-  if monthly.any(
-    other => not other.is_lead_in and (cancels(other, charge) or replaces(other, charge, month))
-  ) {
-    return :replaced
-  }
-
+  if is_ended { return :replaced }
   if is_last_time(charge, month) { return :last_time }
   if is_for_odd_days(charge) { :becomes_full_month } else { :repeats }
 }
@@ -160,11 +206,39 @@ fn rate_of(charge: Charge, month: Span) -> Cents {
   charge.amount
 }
 
+// The positions of the charges that were canceled, with the amount that came back for each. A
+// reversal cancels just one, which is the one that it comes closest to giving back.
+fn cancellations(monthly: [Charge]) -> Map<Int, Cents> {
+  claim if not monthly.any(charge => charge.is_reversal()) { result.is_empty() }
+
+  positions = List.filled_by(monthly.size, at => at)
+  var canceled = Map<Int, Cents>()
+  for reversal in monthly {
+    if not reversal.is_reversal() or reversal.is_lead_in { continue }
+    open = positions.filter(at => not canceled.has(at) and cancels(reversal, monthly[at]))
+    closest = open.min_by(at => misfit(reversal, monthly[at])) else continue
+    canceled[closest] = reversal.amount
+  }
+
+  canceled
+}
+
+// How far a reversal is from what a charge took for those days, and then from its whole amount.
+fn misfit(reversal: Charge, charge: Charge) -> (Cents, Cents) {
+  whole_gap = (reversal.amount + charge.amount).abs()
+  (some(given_back), some(paid_for)) =
+    (reversal.days, charge.days) else return (whole_gap, whole_gap)
+  (
+    (reversal.amount + share(charge.amount, given_back.length(), paid_for.length())).abs(),
+    whole_gap,
+  )
+}
+
 // A reversal cancels a charge by giving back its last days. One that begins on the charge's first
 // day has to give back all of it, or else it belongs to an older charge of the same name.
 fn cancels(reversal: Charge, charge: Charge) -> Bool {
   (some(given_back), some(paid_for)) = (reversal.days, charge.days) else return false
-  if not reversal.is_reversal() or not given_back.has(paid_for.last) { return false }
+  if charge.is_reversal() or not given_back.has(paid_for.last) { return false }
   if reversal.phone != charge.phone or reversal.name != charge.name { return false }
 
   paid_for.first < given_back.first or reversal.amount == -charge.amount

@@ -24,8 +24,9 @@ pub fn adjustments(bill: Bill) -> List<Adjustment> {
   all = outlooks(bill)
   found = all.map(adjustment_for).filter(adjustment => adjustment.amount != 0)
 
-  // The search is long without this step.
-  prove bill.charges.sum(it => it.amount) + found.sum(it => it.amount) == all.sum(it => it.next())
+  // The search is long without these steps.
+  prove bill.charges.sum(it => it.amount) == all.sum(it => it.charge.amount)
+  prove found.sum(it => it.amount) == all.sum(it => it.next() - it.charge.amount)
   found
 }
 

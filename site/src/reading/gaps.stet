@@ -31,6 +31,7 @@ fn is_unlabeled_partial(charge: Charge, plans: [Charge], month: Span) -> Bool {
   is_plan_charge(charge)
     and plans.any(
       other => is_plan_charge(other)
+        and not other.is_partial
         and other.phone == charge.phone
         and other.name == charge.name
         and other.amount > charge.amount
@@ -38,7 +39,8 @@ fn is_unlabeled_partial(charge: Charge, plans: [Charge], month: Span) -> Bool {
 }
 
 // A plan change's credit and its partial charge are for the same days, so either can date the
-// other. A credit for a plan's whole price is for all of that plan's days.
+// other. A credit for a plan's whole price is for all of that plan's days, unless that's the phone's
+// only plan. Then it's likelier to be a free month, or the refund of an old one.
 fn days_of_counterpart(charge: Charge, plans: [Charge]) -> Span? {
   if charge.kind != :plan or not (charge.is_partial or charge.is_reversal()) { return none }
 
@@ -47,6 +49,9 @@ fn days_of_counterpart(charge: Charge, plans: [Charge]) -> Span? {
       and other.days is not none
       and other.is_reversal() != charge.is_reversal()
   )
+  is_only_plan = charge.is_reversal() and opposites.size == 1 and not opposites[0].is_partial
+  if is_only_plan { return none }
+
   refunded =
     opposites.first_where(other => other.name == charge.name and other.amount == -charge.amount)
   (refunded else opposites.first_where(other => other.is_partial))?.days

@@ -2,6 +2,8 @@
 // just gone at the top, so the plans' own dates count for more than the billing period.
 import ../bill { Charge, Kind }
 import ../days { Day, Span, date_of, month_ending, month_starting }
+import ../double_billing { is_plan_credit }
+import ../money { share }
 import ./sheet { Item, Sheet }
 
 // A month is assumed when neither bill has any dates.
@@ -60,7 +62,7 @@ fn month_of_plans(bill: Clues) -> Span? {
   in_full = plans.filter(plan => not plan.is_partial and plan.days is none)
   billed_again = plans.filter(
     plan => plan.days is not none
-      and in_full.any(it => it.phone == plan.phone and it.name == plan.name)
+      and in_full.any(it => it.phone == plan.phone and it.name == plan.name and not was_given_up(it, plan, bill))
   )
   backdated = billed_again.filter(plan => is_backdated(plan, bill))
   current = plans.filter(
@@ -73,6 +75,21 @@ fn month_of_plans(bill: Clues) -> Span? {
   // unless that month was over before the bill's period began.
   months_after = billed_again.filter_map(plan => plan.days).map(it => month_after(it, bill))
   months_after.first_where(month => month.last >= (bill.period?.first else month.last))
+}
+
+// A whole month whose price was credited back during the bill's period is that period's, and the
+// piece is what came after it.
+fn was_given_up(whole: Charge, piece: Charge, bill: Clues) -> Bool {
+  (some(period), some(days)) = (bill.period, piece.days) else return false
+  if not period.contains(days) { return false }
+
+  piece_gap = (share(piece.amount, period.length(), days.length()) - whole.amount).abs()
+  bill.charges.any(
+    credit => is_plan_credit(credit)
+      and (credit.phone, credit.name) == (whole.phone, whole.name)
+      and credit.days is some(span)
+      and (share(-credit.amount, period.length(), span.length()) - whole.amount).abs() <= piece_gap
+  )
 }
 
 // A short month may have moved the cycle, as in "Feb 28 - Mar 28", which only the period shows.

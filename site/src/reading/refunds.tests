@@ -1,7 +1,7 @@
 import random
 import ../helpers { on, span }
 import ./carriers { part }
-import ./danas { doubled, events, forecast, read_danas, start }
+import ./danas { december, doubled, events, forecast, november, read_danas, read_texts, start }
 
 test "a credit for a plan's old price doesn't end it at its new one" {
   lines = ["Unlimited $31", "Unlimited Dec 20 - Jan 7 -$19", "Unlimited Dec 20 - Jan 7 $38"]
@@ -74,4 +74,12 @@ test "whatever is changed and given back in a month, the plan that's left is for
   order.shuffle(edit lines)
   reading = read_danas(lines.join(""))
   expect forecast(reading) == current.daily * 31 and doubled(reading) == []
+}
+
+test "a new price is forecast on a bill that's in advance too, whichever month heads it" {
+  pieces = "Unlimited Nov 20 - Dec 7 -$18\nUnlimited Nov 20 - Dec 7 $36\nUnlimited $60"
+  for (before, now) in [(november, december), ("Billing period Oct 8 - Nov 7, 2026", november)] {
+    reading = read_texts("{before}\nUnlimited $30", "{now}\n{pieces}")
+    expect forecast(reading) == 6000 and doubled(reading) == []
+  }
 }
