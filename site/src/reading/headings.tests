@@ -1,3 +1,4 @@
+import random
 import ./danas { events, forecast, read_danas, start }
 
 const monthly = "Monthly charges\n{start}"
@@ -17,4 +18,42 @@ test "something new and unfamiliar isn't a monthly tax for coming after the taxe
   usual = "{start}\nTaxes and fees\nState tax $4\nMCTD $1"
   reading = read_danas("{usual}\nReturned check fee $30", earlier: usual)
   expect forecast(reading) == 5000 and events(reading) == ["unclear 3000"]
+}
+
+table Monthly | text: Str {
+  charges     | "Monthly charges"
+  service     | "Monthly service"
+  plans       | "Monthly plan charges"
+  recurring   | "Recurring services"
+  features    | "Monthly plans & features"
+}
+
+table Occasional | text: Str {
+  charges        | "One-time charges"
+  adjustments    | "One-time charges and adjustments"
+  purchases      | "One-Time Purchases"
+  period         | "One-time charges this period"
+  non_recurring  | "Non-recurring items"
+  additional     | "Additional charges"
+  bought         | "Purchases"
+  third_party    | "Third-party charges"
+  activity       | "Activity since last bill"
+  miscellaneous  | "Miscellaneous fees and credits"
+}
+
+test "however its sections are headed and ordered, a bill's fees stay out and the rest stays in" (
+  regular: Monthly,
+  occasional: Occasional,
+  is_fee_among_taxes: Bool,
+  seed: u32,
+) {
+  (usual, taxes) = ("{regular.text}\n{start}\nZing $6", "Taxes and fees\nState tax $4\nMCTD $1")
+  var sections: List<Text> = [
+    usual,
+    "{occasional.text}\nScreen repair $99\nReferral -$20",
+    if is_fee_among_taxes { "{taxes}\nReturned check $30" } else { taxes },
+  ]
+  var order = random.new(seed)
+  order.shuffle(edit sections)
+  expect forecast(read_danas(sections.join("\n"), earlier: "{usual}\n{taxes}")) == 5600
 }
