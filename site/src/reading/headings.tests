@@ -57,3 +57,9 @@ test "however its sections are headed and ordered, a bill's fees stay out and th
   order.shuffle(edit sections)
   expect forecast(read_danas(sections.join("\n"), earlier: "{usual}\n{taxes}")) == 5600
 }
+
+test "a heading for fees may give their sum, but a plan isn't a heading for having its words" {
+  fees = "One-time charges and adjustments $99\nScreen repair $99"
+  expect events(read_danas("{monthly}\n{fees}", earlier: monthly)) == ["one_time 9900"]
+  expect forecast(read_danas("Monthly plan $45\nPixel 3 of 24 $45")) == 9000
+}

@@ -23,7 +23,8 @@ pub fn doubt_newcomers(edit items: List<Item>, last_bill: [Item], month: Span) {
     if not charge.kind.is_monthly { continue }
 
     identity = aliases.get(identity_of(charge)) else identity_of(charge)
-    is_sure = charge.kind is :plan | :tax
+    is_sure = charge.kind == :plan
+      or (charge.kind == :tax and not item.is_unfamiliar())
       or says_that_it_repeats(item, month)
       or is_start_of_another(charge, own)
       or (old_charges.get(identity) is some(was) and not is_bought_out(was, charge))

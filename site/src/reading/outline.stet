@@ -76,7 +76,7 @@ fn Place.advance(edit self, row: Row, is_heading: Bool) {
     (@phone, @could_have_phones) = (phone, false)
   } else if is_heading {
     if @has_phones_inside or wording.mentions_account(row.label) { @phone = whole_account }
-    (@section, @section_span) = (wording.section_of(row.label), row.span)
+    (@section, @section_span) = (wording.heading_of(row.label), row.span)
     if @section == :account { @phone = whole_account }
     @could_have_phones =
       @phone == whole_account and @section is some(section) and section != :account
@@ -99,7 +99,7 @@ fn find_headings(rows: [Row]) -> List<Bool> {
   var headings = List.filled(rows.size, false)
   for index in reverse 0..rows.size {
     row = rows[index]
-    is_title = row.phone is not none or wording.section_of(row.label) is not none
+    is_title = row.phone is not none or is_worded_as_a_heading(row)
     if not is_title and not heads_a_number(rows, index) { continue }
 
     amount = row.amount else 0
@@ -112,6 +112,12 @@ fn find_headings(rows: [Row]) -> List<Bool> {
   }
 
   headings
+}
+
+// With an amount, "Monthly plan" or "Extra charge" is likelier to be a charge.
+fn is_worded_as_a_heading(row: Row) -> Bool {
+  section = wording.heading_of(row.label) else return false
+  row.amount is none or section == :one_time or wording.section_of(row.label) is not none
 }
 
 fn is_sum_of_rows(heading: Row, below: [Row], are_headings: [Bool]) -> Bool {

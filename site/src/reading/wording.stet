@@ -229,6 +229,27 @@ pub fn section_of(label: Str) -> Section? {
 
 const tax_heading_words = "taxes surcharges government governmental gov company"
 
+// A heading may have any of these, besides the word that says what comes under it.
+const heading_words = """
+  service services plan plans features items adjustments activity purchases usage account period bill
+  since last
+  """
+
+// The same for a row that may be a heading, which can be worded more freely than a lump sum.
+pub fn heading_of(label: Str) -> Section? {
+  if section_of(label) is some(section) { return section }
+
+  words = Words.of(label)
+  match words.without("{filler_words} {heading_words}") {
+    "one time" | "onetime" | "one off" | "non recurring" | "nonrecurring" => :one_time
+    "monthly" | "recurring" | "monthly recurring" => :monthly
+    "additional" | "extra" | "miscellaneous" | "misc" | "third party" => :other
+    "" if words.has("purchases") => :one_time
+    "" if words.has("activity") => :other
+    else => none
+  }
+}
+
 pub fn mentions_account(label: Str) -> Bool { Words.of(label).has("account") }
 
 pub fn mentions_period(label: Str) -> Bool {
