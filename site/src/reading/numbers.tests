@@ -28,3 +28,48 @@ test "a plan change isn't passed over in silence because its phone is written di
     expect warnings(reading).size == 1
   }
 }
+
+table Title | text: Str {
+  nothing   | ""
+  number    | "Dana 555-010-4417"
+  masked    | "Dana ***-***-4417"
+  numbered  | "Line 1"
+  owned     | "Dana's phone"
+}
+
+table Interruption | text: Str {
+  nothing          | ""
+  callee           | "Long distance 416-555-0199 $2"
+  agreement        | "Agreement 1234567890"
+  ticket           | "Ticket 1234567890"
+  another_phone    | "Cloud storage 555-010-2222 $3"
+  account          | "Account charges"
+}
+
+test "wherever a plan's lines seem to be, its doubled days are found or else warned of" (
+  was: Title,
+  now: Title,
+  interruption: Interruption,
+  is_whole_month_first: Bool,
+  is_after_one_line: Bool,
+) {
+  var lines: List<Text> = upgrade.lines().map(line => Text(line))
+  if is_whole_month_first { lines.reverse() }
+  lines.insert(if is_after_one_line { 1 } else { 0 }, interruption.text)
+  reading =
+    read_texts("{november}\n{was.text}\n{start}", "{december}\n{now.text}\n{lines.join("\n")}")
+  expect doubled(reading) == ["Nov 20 – Dec 7"]
+    or warnings(reading).any(it => it.contains("Nov 20 – Dec 7") and it.contains("checked"))
+}
+
+test "a phone that's added beside the others, or beside the account's plan, brings no warning" {
+  leo = "Leo 555-010-2222\n{upgrade}"
+  expect warnings(read_danas("{start}\n{leo}")) == []
+  expect warnings(read_texts("{november}\nFamily plan $90", "{december}\nFamily plan $90\n{leo}"))
+    == []
+}
+
+test "a plan that's on a line with its phone's number still takes the lines below it" {
+  reading = read_danas("{start}\nLeo 555-010-2222 Unlimited Plus $65\nState tax $4")
+  expect reading.later.bill.charges.last()?.phone == "(555) 010-2222"
+}
