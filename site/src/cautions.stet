@@ -59,7 +59,46 @@ pub fn cautions(comparison: Comparison, people: People, reading: Reading) -> Lis
   if mismatch_of_months(comparison) is some(caution) { found.push(caution) }
   charges = comparison.charges()
   undated = charges.filter(charge => is_plan_charge(charge) and charge.days is none)
-  found + undated.map(plan => undated_plan(plan, charges, people)) + missing_plans(reading, people)
+  found
+    + undated.map(plan => undated_plan(plan, charges, people))
+    + missing_plans(reading, people)
+    + stray_plans(comparison)
+}
+
+// Days are compared phone by phone, and the bills may not show that two plans are on the same one.
+pub fn stray_plans(comparison: Comparison) -> List<Text> {
+  (before, after) = (plans_on(comparison.earlier), plans_on(comparison.later))
+  all = before + after
+  var found = List<Text>()
+  for piece in after {
+    days = piece.days else continue
+    if not piece.is_partial or before.any(plan => plan.phone == piece.phone) { continue }
+
+    // A phone that was added has a plan that goes on, and so do the others.
+    is_added = piece.phone != whole_account
+      and after.any(plan => plan.phone == piece.phone and plan.covers(comparison.later.month.last))
+    other = all.first_where(
+      plan => plan.phone != piece.phone
+        and plan.covers(days.first)
+        and not (is_added and after.any(it => it.phone == plan.phone))
+    ) else continue
+    found.push(
+      "{short_label(piece)} for {days.text()} is on {number_of(piece)}, so it wasn't checked "
+        + "against {short_label(other)} on {number_of(other)}. If they're for the same phone, put "
+        + "the same number above each under Bills."
+    )
+  }
+
+  found
+}
+
+// Two numbers may have one owner, so a name wouldn't show how they differ.
+fn number_of(charge: Charge) -> Text {
+  if charge.phone == whole_account { "the account" } else { charge.phone }
+}
+
+fn plans_on(bill: Bill) -> List<Charge> {
+  bill.charges.filter(charge => charge.kind == :plan and not charge.is_reversal())
 }
 
 // A bill that gives no total has the sum of its charges for one, so it always matches.
@@ -88,8 +127,8 @@ pub fn missing_plans(reading: Reading, people: People) -> List<Text> {
 
 // The account stands for the phone on a bill that names none, and needs no plan if a phone has one.
 fn has_plan(bill: Bill, phone: Str) -> Bool {
-  plans = bill.charges.filter(charge => charge.kind == :plan and not charge.is_reversal())
-  plans.any(plan => plan.phone == phone or plan.phone == whole_account or phone == whole_account)
+  plans_on(bill)
+    .any(plan => plan.phone == phone or plan.phone == whole_account or phone == whole_account)
 }
 
 fn missing_plan(phone: Str, side: Side, people: People) -> Text {

@@ -38,7 +38,7 @@ pub fn outline(rows: [Row], corrections: Map<Text, Kind>) -> Outline {
     span = row.span else place.month_for(row)
     placed.push(Placed {
       row: Row { ..row, span },
-      phone: place.phone,
+      phone: row.phone else place.phone,
       section: place.section,
       is_heading: headings[index],
       is_dated_by_its_heading: span != row.span,
@@ -63,6 +63,7 @@ fn add_keys(edit rows: List<Placed>, corrections: Map<Text, Kind>) {
 // Some bills have sections within each phone, and others have phones within each section.
 type Place {
   phone: Text = whole_account,
+  is_phone_from_a_heading: Bool = false,
   section: Section? = none,
   section_span: WrittenSpan? = none,
   could_have_phones: Bool = false,
@@ -71,6 +72,8 @@ type Place {
 
 fn Place.advance(edit self, row: Row, is_heading: Bool) {
   if row.phone is some(phone) {
+    if not is_heading and @has_a_stray_number(row) { return }
+    @is_phone_from_a_heading = is_heading
     @has_phones_inside = @has_phones_inside or @could_have_phones
     if not @has_phones_inside { @section = none }
     (@phone, @could_have_phones) = (phone, false)
@@ -84,6 +87,14 @@ fn Place.advance(edit self, row: Row, is_heading: Bool) {
   } else if row.amount is not none {
     @could_have_phones = false
   }
+}
+
+// Under a phone's heading, a charge's number may be a callee's or a loan's. So unless that charge is
+// a plan, the number isn't for the rows below it.
+fn Place.has_a_stray_number(self, row: Row) -> Bool {
+  @is_phone_from_a_heading
+    and @phone != whole_account
+    and wording.kind_of(row.label, row.amount else 0, row.installment is not none) != :plan
 }
 
 // A heading such as "Monthly charges Oct 6 - Nov 5" dates the whole months that are listed under

@@ -256,10 +256,13 @@ pub fn mentions_period(label: Str) -> Bool {
   Words.of(label).has("period, cycle, statement, bill, billing, service dates")
 }
 
+const contact_words = """
+  account, invoice, call, contact, questions, support, customer, order, ref, agreement, loan,
+  confirmation
+  """
+
 // A bill prints the carrier's own numbers too.
-pub fn is_contact(label: Str) -> Bool {
-  Words.of(label).has("account, invoice, call, contact, questions, support, customer, order, ref")
-}
+pub fn is_contact(label: Str) -> Bool { Words.of(label).has(contact_words) }
 
 // The number in "Call to 555-010-1234" is the other party's.
 pub fn is_call_record(label: Str) -> Bool { Words.of(label).has("call to, call from, text to") }

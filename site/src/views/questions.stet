@@ -2,7 +2,7 @@
 import browser
 import icons { Icon }
 import widgets/toasts
-import ../cautions { missing_plans }
+import ../cautions { missing_plans, stray_plans }
 import ../comparison { Comparison }
 import ../marks { marked }
 import ../questions { Question, as_message, stakes }
@@ -23,7 +23,7 @@ pub view QuestionsScreen(comparison: Comparison, on.review) {
   live message = as_message(@all, comparison, work.notes)
   live unmarked = marked(comparison, work.marks, none).size
 
-  for index, caution in missing_plans(work.reading, work.people) key index {
+  for index, caution in missing_plans(work.reading, work.people) + stray_plans(comparison) key index {
     <p class="caution">{caution}</p>
   }
   <header class="title">
