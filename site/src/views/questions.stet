@@ -23,7 +23,8 @@ pub view QuestionsScreen(comparison: Comparison, on.review) {
   live message = as_message(@all, comparison, work.notes)
   live unmarked = marked(comparison, work.marks, none).size
 
-  for index, caution in missing_plans(work.reading, work.people) + stray_plans(comparison) key index {
+  for index, caution in missing_plans(work.reading, work.people) + stray_plans(comparison)
+      key index {
     <p class="caution">{caution}</p>
   }
   <header class="title">

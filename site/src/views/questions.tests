@@ -156,3 +156,18 @@ test "correcting an unfamiliar plan doesn't make its credited days billed twice"
   expect tab.texts(css(".caution, .overlap h2, .change h3"))
     == ["Plan changed to Experience Beyond"]
 }
+
+test "whatever keeps the days from being checked is said under To raise too" {
+  set_time_limit(120s)
+  for (earlier, later) in [
+    ("Unlimited Start Nov 8 - Dec 7 $45", "Unlimited Plus (prorated) $39\nUnlimited Plus $65"),
+    ("Unlimited Start $45", "Unlimited Start $45\nUnlimited Plus $65"),
+    ("555-010-4417\nUnlimited Start Nov 8 - Dec 7 $45", "Unlimited Plus Nov 20 - Dec 7 $39"),
+  ] {
+    tab = explain(earlier, later)
+    warnings = tab.texts(css(".caution"))
+    tab.click("See what to raise")
+    expect warnings.size == 1 and tab.texts(css(".caution")) == warnings
+    tab.click("Start over")
+  }
+}
