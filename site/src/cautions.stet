@@ -47,8 +47,13 @@ pub fn are_swapped(comparison: Comparison) -> Bool {
 }
 
 pub fn cautions(comparison: Comparison, people: People, reading: Reading) -> List<Text> {
+  general = [unmatched_total(comparison), mismatch_of_months(comparison)].filter_map(it => it)
+  general + doubts_about_days(comparison, people, reading)
+}
+
+// Everything that keeps the days that were billed twice from being known.
+pub fn doubts_about_days(comparison: Comparison, people: People, reading: Reading) -> List<Text> {
   var found = List<Text>()
-  if unmatched_total(comparison) is some(caution) { found.push(caution) }
   if reading.are_dates_assumed {
     found.push(
       "Neither bill gives its dates, so the dates here are a guess. To check which days "
@@ -56,17 +61,14 @@ pub fn cautions(comparison: Comparison, people: People, reading: Reading) -> Lis
     )
   }
 
-  if mismatch_of_months(comparison) is some(caution) { found.push(caution) }
   charges = comparison.charges()
   undated = charges.filter(charge => is_plan_charge(charge) and charge.days is none)
-  found
-    + undated.map(plan => undated_plan(plan, charges, people))
-    + missing_plans(reading, people)
-    + stray_plans(comparison)
+  found.append(undated.map(plan => undated_plan(plan, charges, people)))
+  found + missing_plans(reading, people) + stray_plans(comparison)
 }
 
 // Days are compared phone by phone, and the bills may not show that two plans are on the same one.
-pub fn stray_plans(comparison: Comparison) -> List<Text> {
+fn stray_plans(comparison: Comparison) -> List<Text> {
   (before, after) = (plans_on(comparison.earlier), plans_on(comparison.later))
   all = before + after
   var found = List<Text>()
@@ -111,7 +113,7 @@ pub fn unmatched_total(comparison: Comparison) -> Text? {
 }
 
 // Any charge for part of a month may be a plan change, which can't be checked without both plans.
-pub fn missing_plans(reading: Reading, people: People) -> List<Text> {
+fn missing_plans(reading: Reading, people: People) -> List<Text> {
   (earlier, later) = (reading.earlier, reading.later)
   partials =
     (earlier.bill.charges + later.bill.charges).filter(it => it.is_partial and it.amount > 0)

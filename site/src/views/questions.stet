@@ -2,7 +2,7 @@
 import browser
 import icons { Icon }
 import widgets/toasts
-import ../cautions { missing_plans, stray_plans }
+import ../cautions { doubts_about_days }
 import ../comparison { Comparison }
 import ../marks { marked }
 import ../questions { Question, as_message, stakes }
@@ -23,8 +23,7 @@ pub view QuestionsScreen(comparison: Comparison, on.review) {
   live message = as_message(@all, comparison, work.notes)
   live unmarked = marked(comparison, work.marks, none).size
 
-  for index, caution in missing_plans(work.reading, work.people) + stray_plans(comparison)
-      key index {
+  for index, caution in doubts_about_days(comparison, work.people, work.reading) key index {
     <p class="caution">{caution}</p>
   }
   <header class="title">
