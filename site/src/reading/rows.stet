@@ -14,6 +14,8 @@ pub data Row {
   span: WrittenSpan? = none,
   date: WrittenDate? = none,
   ending: WrittenDate? = none,
+  // The word before its ending is "through", which may only say how far it's paid for.
+  says_through: Bool = false,
   installment: Installment? = none,
   // A count such as "12/24" could be this date instead.
   date_if_no_count: WrittenDate? = none,
@@ -38,7 +40,16 @@ pub fn read_rows(text: Str) -> List<Row> {
     }
   }
 
+  forget_paid_through(edit rows)
   rows
+}
+
+// If a plan is billed "through Jan 7", that's how this bill dates its month, and nothing ends then.
+fn forget_paid_through(edit rows: List<Row>) {
+  plans = rows.filter(row => row.says_through and wording.kind_of(row.label, 0, false) == :plan)
+  for edit row in rows {
+    if row.says_through and plans.any(plan => plan.ending == row.ending) { row.ending = none }
+  }
 }
 
 const look_alikes: List<(Text, Text)> = [
@@ -79,6 +90,7 @@ fn joined(above: Row, row: Row) -> Row {
     span: above.span else row.span,
     date: above.date else row.date,
     ending: above.ending else row.ending,
+    says_through: above.says_through or row.says_through,
     installment: above.installment else row.installment,
     date_if_no_count: if above.installment is none and row.label.is_empty() {
       row.date_if_no_count
@@ -124,7 +136,8 @@ fn read_detail(text: Str, edit row: Row) -> Str? {
   }
 
   if read_ending(text) is some((date, rest)) {
-    row.ending = date
+    (row.ending, row.says_through) =
+      (date, split_letters(text).0.lower_ascii() is "through" | "thru")
     return rest
   }
 
