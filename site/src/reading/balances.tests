@@ -24,3 +24,38 @@ test "the amount that was financed or saved isn't the amount that's due" {
     expect with_summaries("", line, "$45.00").later.bill.total == 4500
   }
 }
+
+table Owed | text: Str {
+  previous | "Previous balance"
+  prior    | "Prior balance"
+  opening  | "Opening balance"
+  brought  | "Balance brought forward"
+  bill     | "Previous bill"
+}
+
+table LateFee | text: Str {
+  plain       | "Late fee"
+  past_due    | "Late fee on past due balance"
+  unpaid      | "Late payment charge on unpaid balance"
+  last_bill   | "Late charge for last bill"
+}
+
+type Unpaid = Int where 0 <= it <= 45
+
+test "however it's worded, what's unpaid is a balance, a late fee is a fee, and neither is forecast" (
+  owed: Owed,
+  unpaid: Unpaid,
+  fee: LateFee?,
+) {
+  paid = if unpaid == 45 { "" } else { "Payment received -${45 - unpaid}" }
+  (fee_line, fee_price) = if fee is some(late) { ("{late.text} $7", 7) } else { ("", 0) }
+  reading = with_summaries(
+    "{owed.text} $45\nPayment received -$45",
+    "{owed.text} $45\n{paid}\n{fee_line}",
+    "${45 + unpaid + fee_price}",
+  )
+  expected =
+    ["balance {unpaid * 100}", "one_time {fee_price * 100}"].filter(it => not it.ends_with(" 0"))
+  expect events(reading).sorted() == expected and reading.later.bill.unitemized() == 0
+  expect forecast(reading) == 4500
+}
