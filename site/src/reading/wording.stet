@@ -110,7 +110,10 @@ pub fn names_a_device(label: Str) -> Bool {
   Words.of(label).has("iphone, ipad, galaxy, pixel, moto, watch, tablet, device, case, charger")
 }
 
-const balance_words = "previous balance, last bill, balance forward, past due, unpaid balance"
+const balance_words = """
+  previous balance, prior balance, opening balance, beginning balance, balance brought forward,
+  previous bill, last bill, balance forward, past due, unpaid balance
+  """
 
 const occasional_words = """
   activation, upgrade fee, late fee, late payment, late charge, overage, roaming, travelpass, pass,
@@ -144,9 +147,8 @@ const plan_words = "plan, unlimited, magenta, go5g, essentials, talk and text, p
 // plan.
 pub fn kind_of(label: Str, amount: Int, has_installment: Bool) -> Kind {
   words = Words.of(label).main_part()
-  if words.has(balance_words) or (amount < 0 and not has_installment and is_payment(words)) {
-    return :balance
-  }
+  is_owed = words.has(balance_words) and not words.has("late fee, late charge, late payment")
+  if is_owed or (amount < 0 and not has_installment and is_payment(words)) { return :balance }
 
   is_regular = has_installment or words.has("monthly, per month, add on")
   if words.has(occasional_words) and not is_regular { return :one_time }
@@ -179,7 +181,8 @@ const due_words = """
 pub fn total_of(label: Str) -> Total? {
   words = Words.of(label)
   if words.has(due_words) {
-    return if words.has("previous, last, past, after") { :partial } else { :due }
+    is_another_sum = words.has("previous, last, past, after, financed, saved")
+    return if is_another_sum { :partial } else { :due }
   }
 
   if words.has("current charge, new charge, this month s charge") { return :this_month }
