@@ -21,6 +21,11 @@ test "cells on lines of their own are put back together" {
   expect read_rows("Zoë\n555-010-1234") == [Row { label: "Zoë", phone: "(555) 010-1234" }]
 }
 
+test "a price by the month or in cents alone is still a charge" {
+  expect labels_and_amounts("Unlimited $45/Month\nCloud $.99")
+    == [("Unlimited", 4500), ("Cloud", 99)]
+}
+
 test "a loose dash is a minus sign only before a credit" {
   expect labels_and_amounts("Plan - $70.00\nAutoPay discount - $10.00\nPlan-$5.00\nGift\t−$2.00")
     == [("Plan", 7000), ("AutoPay discount", -1000), ("Plan", 500), ("Gift", -200)]
