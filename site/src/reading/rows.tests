@@ -26,6 +26,21 @@ test "a price by the month or in cents alone is still a charge" {
     == [("Unlimited", 4500), ("Cloud", 99)]
 }
 
+type Price = Int where 1 <= it <= 200
+
+test "any price reads the same with or without its leading zero, or a unit of a month" (
+  cents: Price,
+) {
+  written = "${cents / 100}.{(cents % 100).zero_pad(2)}"
+  for price in [written, written.replace("$0.", "$.")] {
+    for unit in ["", "/mo", "/Mo.", "/MO", "/month", "/Month", "/MONTH", "/monthly"] {
+      expect labels_and_amounts("Talk/mobile data {price}{unit}") == [("Talk/mobile data", cents)]
+    }
+
+    expect labels_and_amounts("Data {price}/day") == [("Data /day", none)]
+  }
+}
+
 test "a loose dash is a minus sign only before a credit" {
   expect labels_and_amounts("Plan - $70.00\nAutoPay discount - $10.00\nPlan-$5.00\nGift\t−$2.00")
     == [("Plan", 7000), ("AutoPay discount", -1000), ("Plan", 500), ("Gift", -200)]
