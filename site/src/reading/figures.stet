@@ -31,7 +31,8 @@ pub fn read_number(text: Str, most_digits: Int) -> (Int, Str)? {
   (try digits.to_int(), rest)
 }
 
-// Reads $12, 1,234.50 or +$5.00, or a credit: -$5.00, $-5.00, ($5.00), $(5.00), 5.00- or 5.00 CR.
+// Reads $12, $.99, 1,234.50 or +$5.00, or a credit: -$5.00, $-5.00, ($5.00), $(5.00), 5.00- or 5.00
+// CR.
 pub fn read_amount(text: Str) -> (Amount, Str)? {
   lead_size = text.bytes.find_where(byte => byte is not '(' | '-' | '+' | '$') else return none
   lead = text[..lead_size]
@@ -50,7 +51,8 @@ pub fn read_amount(text: Str) -> (Amount, Str)? {
 
 // Without a dollar sign, only a figure with two decimals is taken for money.
 fn read_cents(text: Str, has_sign: Bool) -> (Int, Str)? {
-  var (dollars, rest) = try read_number(text, 7)
+  is_only_cents = has_sign and text.starts_with(".") and split_digits(text[1..]).0.size == 2
+  var (dollars, rest) = if is_only_cents { (0, text) } else { try read_number(text, 7) }
   while rest.starts_with(",") and split_digits(rest[1..]).0.size == 3 and dollars < 10_000 {
     dollars = dollars * 1000 + try rest[1..4].to_int()
     rest = rest[4..]

@@ -54,12 +54,29 @@ fn forget_paid_through(edit rows: List<Row>) {
 
 const look_alikes: List<(Text, Text)> = [
   ("−", "-"), ("–", "-"), ("—", "-"), ("‑", "-"), ("’", "'"), ("\t", " "), ("\u{a0}", " "),
-  ("\u{202f}", " "), ("•", " "), ("·", " "), ("|", " "), ("/month", ""), ("/mo.", ""), ("/mo", ""),
+  ("\u{202f}", " "), ("•", " "), ("·", " "), ("|", " "),
 ]
 
 fn plain(text: Str) -> Text {
-  var result = Text(text)
+  var result = without_monthly_units(text)
   for (fancy, simple) in look_alikes { result = result.replace(fancy, simple) }
+  result
+}
+
+// "$45/mo" is what the row charges, unlike a price by the day.
+fn without_monthly_units(line: Str) -> Text {
+  var result = ""
+  for at, part in line.split('/').list() {
+    (unit, rest) = split_letters(part)
+    if at == 0 {
+      result.add(part)
+    } else if unit.lower_ascii() is "mo" | "month" | "monthly" {
+      result.add(rest.trim_prefix("."))
+    } else {
+      result.add("/{part}")
+    }
+  }
+
   result
 }
 
