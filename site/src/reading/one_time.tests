@@ -31,6 +31,10 @@ test "a one-time line's dates don't set the bill's month" {
   }
 }
 
+test "nor does an unfamiliar line for a month that was over before the plan's days" {
+  expect forecast_with("Cruise Nov 1 - Nov 30 $5.00") == 6500 + 500
+}
+
 test "nor does a plan's month that's billed long afterward" {
   later = "Period Dec 8 - Jan 7\n{old_plan}\nCloud Dec 20 - Jan 7 $3.80"
   late = "One-time charges\nUnlimited Start Sep 8 - Oct 7 $45.00"
