@@ -185,6 +185,16 @@ fn Drawn.pasted(self, period: Str, has_fees: Bool = false) -> Pasted {
   danas("{if @has_period { "Billing period {period}" } else { "" }}\n{lines.join("\n")}")
 }
 
+test "whatever else is billed for an earlier month, a plan's latest days are in the bill's month" {
+  for label in Usual.all.filter(it => it is :odd_add_on | :add_on | :device | :tax) {
+    for dates in Dates.all.filter(it => it != :ahead) {
+      later = danas("{new_plan}\n{label.text} {dates.text} $6.00")
+      expect read_bills(danas(old_plan), later, on(12, 31)).later.bill.month.text()
+        == "Dec 8 – Jan 7"
+    }
+  }
+}
+
 const november = "Nov 8 - Dec 7"
 const december = "Dec 8 - Jan 7"
 
