@@ -52,9 +52,15 @@ fn bills_in_advance(bill: Clues) -> Bool {
 
 fn stated_month(bill: Clues, is_in_advance: Bool) -> Span? {
   if month_of_plans(bill) is some(month) { return month }
-  period = bill.period else return latest_month(monthly(bill.charges))
+  period = bill.period else return month_of_others(monthly(bill.charges))
   if is_in_advance { return month_starting(period.last + 1) }
   if period.is_month_long() { period } else { month_ending(period.last) }
+}
+
+// A line may be for a month that has gone, and then a plan's partial month runs past it.
+fn month_of_others(charges: [Charge]) -> Span? {
+  month = try latest_month(charges)
+  if last_day_of_plans(charges) is some(day) and day > month.last { month_ending(day) } else { month }
 }
 
 fn month_of_plans(bill: Clues) -> Span? {

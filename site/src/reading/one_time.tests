@@ -189,8 +189,10 @@ test "whatever else is billed for an earlier month, a plan's latest days are in 
   for label in Usual.all.filter(it => it is :odd_add_on | :add_on | :device | :tax) {
     for dates in Dates.all.filter(it => it != :ahead) {
       later = danas("{new_plan}\n{label.text} {dates.text} $6.00")
+
+      // A bill that writes a month with a shared end has all its spans end a day early.
       expect read_bills(danas(old_plan), later, on(12, 31)).later.bill.month.text()
-        == "Dec 8 – Jan 7"
+        == if dates == :shared_end { "Dec 7 – Jan 6" } else { "Dec 8 – Jan 7" }
     }
   }
 }
