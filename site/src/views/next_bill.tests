@@ -153,3 +153,33 @@ test "a month later, that add-on doesn't seem to cost less" {
   )
   expect tab.texts(css(".explanation")) == ["One-time items and partial months took off $10.20."]
 }
+
+test "a plan that's under a heading for fees can be counted as monthly, on either bill" {
+  set_time_limit(120s)
+  misfiled = "One-time charges\nLate fee $7.00\nUnlimited Start"
+  tab = explain_danas("{misfiled} Dec 8 - Jan 7 $45.00", earlier: "{misfiled} Nov 8 - Dec 7 $45.00")
+  expect tab.texts(css(".likely dd")) == ["$0.00"]
+  tab.click("Bills")
+  tab.click("Check how last month's bill was read")
+  tab.click("Check how this month's bill was read")
+  tab.click("Count it as monthly: Unlimited Start, Dana · Nov 8 – Dec 7, on last month's bill")
+  tab.click("Count it as monthly: Unlimited Start, Dana · Dec 8 – Jan 7, on this month's bill")
+  expect tab.count(css("button", text: "Count it as monthly")) == 0
+  tab.reload()
+  expect tab.texts(css(".explanation, .likely dd")) == ["Nothing has changed.", "$45.00"]
+}
+
+test "so can the pieces of a plan change that's billed afterward" {
+  set_time_limit(120s)
+  tab = explain_danas(
+    "Unlimited Start $31\nOne-time charges\nUnlimited Start Dec 20 - Jan 7 -$19\n"
+      + "Unlimited Plus Dec 20 - Jan 7 $38",
+    earlier: "Unlimited Start $31",
+  )
+  tab.click("Bills")
+  tab.click("Check how this month's bill was read")
+  tab.click("Count it as monthly: Unlimited Plus, Dana · Dec 20 – Jan 7, on this month's bill")
+  tab.click("What changed")
+  expect tab.texts(css(".likely dd, .overlap h2, .change h3"))
+    == ["$62.00", "Plan changed to Unlimited Plus"]
+}
