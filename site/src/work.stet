@@ -95,6 +95,11 @@ pub fn count_as_monthly(charge: Charge) {
   correct(:later, line, if charge.amount < 0 { :discount } else { :add_on })
 }
 
+// A line that's listed as one-time may already have the right kind, which `correct` would leave be.
+pub fn confirm_as_monthly(side: Side, line: Line) {
+  @saved.change(work => work.side(side).corrections[line.key] = line.charge.kind)
+}
+
 // Choosing the mark that a change already has takes it off.
 pub fn toggle_mark(id: Str, mark: Mark) {
   @saved.change(work => {

@@ -63,6 +63,7 @@ textarea {
 .tally { display: flex; align-items: center; gap: 0.4rem; font-size: 0.92rem; }
 details { padding: 0 1.1rem; border: 0; font-size: 0.92rem; }
 select { width: 10.2rem; font-size: 0.8rem; }
+.listed { display: block; color: var(--muted-foreground); white-space: normal; }
 select.unsure { border-color: var(--doubt); background-color: var(--doubt-wash); }
 
 @media (max-width: 760px) {

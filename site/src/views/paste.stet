@@ -182,4 +182,16 @@ view KindPicker(side: Side, line: Line) {
   >
     for kind in Kind.all { <option value={kind.name}>{kind.title}</option> }
   </select>
+  if line.charge.kind.is_monthly and line.charge.is_one_time() {
+    <small class="listed">
+      "Listed as one-time. "
+      <button
+        class="link"
+        aria-label="Count it as monthly: {line.charge.label}, {whereabouts(line)}, on {side.title.lower_ascii()}"
+        on.click={work.confirm_as_monthly(side, line)}
+      >
+        "Count it as monthly"
+      </button>
+    </small>
+  }
 }
