@@ -1,4 +1,4 @@
-import test_tabs { css, open_tab }
+import test_tabs { css, open_tab, wait }
 
 with test_tabs
 
@@ -50,6 +50,43 @@ test "starting over can be undone, but not over newer work" {
   tab.type("Last month's bill", "Unlimited $40")
   tab.click("Undo")
   expect tab.value("Last month's bill") == "Unlimited $40"
+}
+
+test "the examples can't take the place of the family's own bills" {
+  set_time_limit(120s)
+  tab = open_tab("/")
+  tab.type("This month's bill", "Unlimited $50")
+  expect tab.is_disabled("Example: Two upgrades, one missing credit")
+
+  tab.click("Start over")
+  tab.click("Example: Two upgrades, one missing credit")
+  tab.click("Bills")
+  tab.click("Example: A new line and a late fee")
+  expect tab.is_visible("This bill is $107.82 higher.")
+}
+
+test "a file that takes the place of a bill can be undone" {
+  set_time_limit(120s)
+  tab = open_tab("/")
+  tab.type("This month's bill", "Unlimited $50")
+  tab.add_file("list.txt", "text/plain", "Eggs".bytes)
+  tab.drop_files("This month's bill", ["list.txt"])
+  expect tab.value("This month's bill") == "Eggs"
+  tab.click("Undo")
+  expect tab.value("This month's bill") == "Unlimited $50"
+}
+
+test "a note on doubled days is still there days later, though the bills give no dates" {
+  set_time_limit(120s)
+  tab = open_tab("/")
+  tab.type("Last month's bill", "Unlimited $50")
+  tab.type("This month's bill", "Unlimited $50\nUnlimited $50")
+  tab.click(css("[role=tab]", showing: "To raise"))
+  tab.type(css(".questions textarea"), "Ask for Pat")
+  wait(72h)
+  tab.reload()
+  tab.click("See what to raise")
+  expect tab.value(css(".questions textarea")) == "Ask for Pat"
 }
 
 test "every screen fits a phone" {
