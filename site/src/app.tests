@@ -65,6 +65,27 @@ test "the examples can't take the place of the family's own bills" {
   expect tab.is_visible("This bill is $107.82 higher.")
 }
 
+test "no button on any screen changes the family's bills" {
+  set_time_limit(120s)
+  tab = open_tab("/")
+  tab.type("Last month's bill", "Unlimited $50")
+  tab.type("This month's bill", "Unlimited $60")
+  for screen in ["Bills", "What changed", "Side by side", "Next bill", "To raise"] {
+    its_tab = css("[role=tab]", showing: screen)
+    tab.click(its_tab)
+
+    // The file buttons open the browser's own window, and so does Print.
+    labels = tab.texts(css("main button:enabled"))
+    for label in labels.filter(it => it != "Open a text file" and it != "Print") {
+      tab.click(its_tab)
+      tab.click(css("main button", text: label))
+      tab.click("Bills")
+      expect tab.value("Last month's bill") == "Unlimited $50"
+      expect tab.value("This month's bill") == "Unlimited $60"
+    }
+  }
+}
+
 test "a file that takes the place of a bill can be undone" {
   set_time_limit(120s)
   tab = open_tab("/")
