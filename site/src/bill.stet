@@ -91,6 +91,8 @@ pub data Bill {
   total: Cents,
   // The month that its monthly charges pay for.
   month: Span,
+  // Neither bill has dates, so the month is a guess that goes by today's.
+  is_month_assumed: Bool = false,
 }
 
 // The part of the total that no charge accounts for.

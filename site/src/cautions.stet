@@ -54,7 +54,7 @@ pub fn cautions(comparison: Comparison, people: People, reading: Reading) -> Lis
 // Everything that keeps the days that were billed twice from being known.
 pub fn doubts_about_days(comparison: Comparison, people: People, reading: Reading) -> List<Text> {
   var found = List<Text>()
-  if reading.are_dates_assumed {
+  if comparison.later.is_month_assumed {
     found.push(
       "Neither bill gives its dates, so the dates here are a guess. To check which days "
         + "were billed, add a line such as “Billing period Nov 8 - Dec 7”."

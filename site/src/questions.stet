@@ -110,7 +110,7 @@ fn about_overlap(overlap: Overlap, comparison: Comparison, people: People) -> Qu
   charges = comparison.charges()
   amount = overlap.overcharge(charges)
   Question {
-    id: "twice|{overlap.phone}|{overlap.days.first}",
+    id: "twice|{overlap.phone}|{start_of(overlap, comparison)}",
     title: overlap_title(overlap, people),
     phone: people.name_and_number(overlap.phone),
     words: "{overlap_facts(overlap, charges)} Please credit those days. "
@@ -118,6 +118,17 @@ fn about_overlap(overlap: Overlap, comparison: Comparison, people: People) -> Qu
     amount,
     is_billed_twice: true,
   }
+}
+
+// A note is kept under this, so it can't be a date that's guessed afresh each day.
+fn start_of(overlap: Overlap, comparison: Comparison) -> Text {
+  day = overlap.days.first
+  if comparison.later.is_month_assumed {
+    if day == comparison.earlier.month.first { return "last month" }
+    if day == comparison.later.month.first { return "this month" }
+  }
+
+  "{day}"
 }
 
 fn about_change(change: Change, comparison: Comparison, people: People) -> Question {

@@ -7,7 +7,7 @@ import widgets/toasts
 import ./bill { Charge, Kind }
 import ./comparison { Comparison, compare }
 import ./double_billing { overlaps }
-import ./examples { Example }
+import ./examples { Example, examples }
 import ./marks { Mark, Marks }
 import ./people { People }
 import ./questions { questions }
@@ -41,6 +41,11 @@ pub live reading = read_bills(@earlier, @later, @today, not_plans: @not_plans)
 pub live people = People { owners: @reading.owners }
 pub live is_blank = @earlier.text.is_blank() and @later.text.is_blank()
 
+// An example may only take the place of nothing, or of another example.
+pub live has_own_bills = [@earlier.text, @later.text].any(
+  text => not text.is_blank() and not examples.any(it => text == it.earlier or text == it.later)
+)
+
 pub live marks = @saved.value.marks
 pub live notes = @saved.value.notes
 pub live is_pasted_twice = not @is_blank and @earlier.text.trim() == @later.text.trim()
@@ -66,6 +71,14 @@ pub fn read_bill(side: Side) -> ReadBill {
 }
 
 pub fn set_text(side: Side, text: Str) { @saved.change(work => work.side(side).text = text) }
+
+pub fn open_file(side: Side, text: Str) {
+  if text_of(side).is_blank() { return set_text(side, text) }
+
+  var work = copy @saved.value
+  work.side(side).text = text
+  replace_work(work, "The file has replaced {side.title.lower_ascii()}.")
+}
 
 pub fn correct(side: Side, line: Line, kind: Kind) {
   @saved.change(work => {
@@ -115,7 +128,7 @@ pub fn swap() {
 
 pub fn open_example(example: Example) {
   work = Work { earlier: Pasted { text: example.earlier }, later: Pasted { text: example.later } }
-  replace_work(work, "The example has replaced your bills.")
+  replace_work(work, "This example has replaced the other one.")
 }
 
 pub fn start_over() {

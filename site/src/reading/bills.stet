@@ -8,7 +8,7 @@ import ./months { clues_in, days_billed, find_months }
 import ./sheet { Item, Sheet }
 import ./tally { charged }
 
-pub data Bills { earlier: Bill, later: Bill, are_dates_assumed: Bool }
+pub data Bills { earlier: Bill, later: Bill }
 
 pub fn bills_of(first: Sheet, second: Sheet, today: Day) -> Bills {
   months = find_months(clues_in(first), clues_in(second), today)
@@ -17,9 +17,8 @@ pub fn bills_of(first: Sheet, second: Sheet, today: Day) -> Bills {
   earlier = name_credits(earlier_with_lead_ins(before, after), before + after)
   later = name_credits(later_with_lead_ins(before, after), before + after)
   Bills {
-    earlier: bill_of(first, earlier, months.earlier),
-    later: bill_of(second, later, months.later),
-    are_dates_assumed: months.is_assumed,
+    earlier: bill_of(first, earlier, months.earlier, months.is_assumed),
+    later: bill_of(second, later, months.later, months.is_assumed),
   }
 }
 
@@ -35,8 +34,8 @@ fn charge_of(item: Item, month: Span) -> Charge {
   Charge { ..item.charge, days: days_billed(item, month) }
 }
 
-fn bill_of(sheet: Sheet, charges: [Charge], month: Span) -> Bill {
-  Bill { charges, total: sheet.stated_total else sum_of(charges), month }
+fn bill_of(sheet: Sheet, charges: [Charge], month: Span, is_month_assumed: Bool) -> Bill {
+  Bill { charges, total: sheet.stated_total else sum_of(charges), month, is_month_assumed }
 }
 
 // No cent is lost or gained on the way from a sheet to its bill.

@@ -65,12 +65,7 @@ pub proof fn no_sum_is_left_out_in_vain(read: ReadBill) {
 // This goes by the lines, since a phone's only charge may have been taken for a heading.
 pub fn ReadBill.has_phone(self, phone: Str) -> Bool { @lines.any(it => it.charge.phone == phone) }
 
-pub data Reading {
-  earlier: ReadBill,
-  later: ReadBill,
-  owners: Map<Text, Text>,
-  are_dates_assumed: Bool,
-}
+pub data Reading { earlier: ReadBill, later: ReadBill, owners: Map<Text, Text> }
 
 // `not_plans` has the `plan_key` of each line that the family has said isn't a plan.
 pub fn read_bills(
@@ -108,7 +103,7 @@ pub fn read_bills(
   first_lines = correct(edit first.items)
   doubt_newcomers(edit second.items, first.items, months_so_far(first, second, today).later)
   second_lines = correct(edit second.items)
-  Bills { earlier: before, later: after, are_dates_assumed } = bills_of(first, second, today)
+  Bills { earlier: before, later: after } = bills_of(first, second, today)
   proof bills_keep_their_amounts(first, second, today)
   Reading {
     earlier: ReadBill {
@@ -125,7 +120,6 @@ pub fn read_bills(
       first.owners.map((a, b) => (a, b)) + second.owners.map((a, b) => (a, b)),
       it => it,
     ),
-    are_dates_assumed,
   }
 }
 

@@ -67,7 +67,7 @@ test "two undated plans on one phone overlap for the whole month" {
 
 test "bills with no dates are taken for consecutive months" {
   reading = read("Unlimited $70", "Unlimited $70")
-  expect reading.are_dates_assumed
+  expect reading.later.bill.is_month_assumed
     and reading.earlier.bill.month.last + 1 == reading.later.bill.month.first
 }
 

@@ -39,8 +39,8 @@ fn is_unlabeled_partial(charge: Charge, plans: [Charge], month: Span) -> Bool {
 }
 
 // A plan change's credit and its partial charge are for the same days, so either can date the
-// other. A credit for a plan's whole price is for all of that plan's days, unless that's the phone's
-// only plan. Then it's likelier to be a free month, or the refund of an old one.
+// other. A credit for a plan's whole price is for all of that plan's days, unless that's the
+// phone's only plan. Then it's likelier to be a free month, or the refund of an old one.
 fn days_of_counterpart(charge: Charge, plans: [Charge]) -> Span? {
   if charge.kind != :plan or not (charge.is_partial or charge.is_reversal()) { return none }
 
@@ -87,7 +87,9 @@ fn plan_given_up(credit: Charge, plans: [Charge]) -> Charge? {
   if not plans.any(plan => plan.days?.first == day) { return none }
 
   older = plans.filter(plan => plan.covers(day) and plan.days?.first != day)
-  older.filter(plan => wording.beyond(credit.name, plan.name) is not none).max_by(it => it.name.size)
+  older
+    .filter(plan => wording.beyond(credit.name, plan.name) is not none)
+    .max_by(it => it.name.size)
 }
 
 pub proof fn days_ignore_fees(a: [Charge], b: [Charge], month: Span) {

@@ -60,7 +60,11 @@ fn stated_month(bill: Clues, is_in_advance: Bool) -> Span? {
 // A line may be for a month that has gone, and then a plan's partial month runs past it.
 fn month_of_others(charges: [Charge]) -> Span? {
   month = try latest_month(charges)
-  if last_day_of_plans(charges) is some(day) and day > month.last { month_ending(day) } else { month }
+  if last_day_of_plans(charges) is some(day) and day > month.last {
+    month_ending(day)
+  } else {
+    month
+  }
 }
 
 fn month_of_plans(bill: Clues) -> Span? {
@@ -68,7 +72,9 @@ fn month_of_plans(bill: Clues) -> Span? {
   in_full = plans.filter(plan => not plan.is_partial and plan.days is none)
   billed_again = plans.filter(
     plan => plan.days is not none
-      and in_full.any(it => it.phone == plan.phone and it.name == plan.name and not was_given_up(it, plan, bill))
+      and in_full.any(
+        it => it.phone == plan.phone and it.name == plan.name and not was_given_up(it, plan, bill)
+      )
   )
   backdated = billed_again.filter(plan => is_backdated(plan, bill))
   current = plans.filter(

@@ -89,8 +89,8 @@ fn Place.advance(edit self, row: Row, is_heading: Bool) {
   }
 }
 
-// Under a phone's heading, a charge's number may be a callee's or a loan's. So unless that charge is
-// a plan, the number isn't for the rows below it.
+// Under a phone's heading, a charge's number may be a callee's or a loan's. So unless that charge
+// is a plan, the number isn't for the rows below it.
 fn Place.has_a_stray_number(self, row: Row) -> Bool {
   @is_phone_from_a_heading
     and @phone != whole_account

@@ -104,7 +104,7 @@ view Receipt(bill: Bill) {
 
   <section class="receipt paper">
     <h2>"What to expect"</h2>
-    if not work.reading.are_dates_assumed {
+    if not bill.is_month_assumed {
       <p class="period">{month_starting(bill.month.last + 1).text()}</p>
     }
     for phone in Set.of(@expected.map(outlook => outlook.charge.phone)) {

@@ -24,7 +24,8 @@ hgroup p { margin-top: 0.9rem; max-width: 34rem; font-size: 1.1rem; }
   text-align: start;
 }
 
-.example:hover { border-color: var(--primary); }
+.example:disabled { opacity: 0.5; }
+.example:enabled:hover { border-color: var(--primary); }
 .example span, .line { display: grid; }
 .example small, .line small { color: var(--muted-foreground); }
 

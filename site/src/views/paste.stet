@@ -20,11 +20,18 @@ pub view PasteScreen(on.explain) {
       </p>
     </hgroup>
     <div class="examples" role="group" aria-label="Examples">
-      <small>"No bill handy? Try an example."</small>
+      <small>
+        if work.has_own_bills {
+          "To try an example, press Start over first."
+        } else {
+          "No bill handy? Try an example."
+        }
+      </small>
       for example in examples {
         <button
           class="plain example"
           aria-label="Example: {example.title}"
+          disabled={work.has_own_bills}
           on.click={
             work.open_example(example)
             on.explain()
@@ -64,7 +71,7 @@ action open_file(side: Side, file: File) {
   queue if running
 
   if await Files.read_text(file) is some(text) and not text.starts_with("%PDF") {
-    work.set_text(side, text)
+    work.open_file(side, text)
   } else {
     toasts.show("That isn't a text file. Open it, copy its text and paste that here.", kind: :error)
   }
