@@ -59,9 +59,10 @@ fn guess_loose_credit(item: Item, other_bill: [Charge]) -> Kind {
 // A credit for some days of "Magenta Military" has a discount's word only because its plan does.
 fn is_a_plans_credit(charge: Charge, plans: [Charge]) -> Bool {
   if charge.kind != :discount or charge.amount >= 0 or charge.is_never_a_plan { return false }
-  if not charge.is_partial { return false }
 
-  plans.any(
+  // With no change of plan beside it, "Student credit" is a discount even on a "Student plan".
+  is_in_a_change = plans.any(plan => plan.phone == charge.phone and plan.is_partial)
+  charge.is_partial and is_in_a_change and plans.any(
     plan => plan.phone == charge.phone
       and wording.beyond(charge.name, plan.name) is some(rest)
       and wording.kind_of(rest, charge.amount, false) != :discount

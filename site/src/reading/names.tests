@@ -86,3 +86,11 @@ test "a discount for a plan's partial month is still a discount" {
   reading = read_danas("{upgrade}\nUnlimited Start discount Nov 20 - Dec 7 -$27")
   expect doubled(reading) == ["Nov 20 – Dec 7"]
 }
+
+test "a new discount that has its plan's name doesn't end that plan" {
+  reading = read_danas(
+    "Student plan $31\nStudent credit Dec 20 - Jan 7 -$1.90",
+    earlier: "Student plan $31",
+  )
+  expect forecast(reading) == 3100 - 310
+}
