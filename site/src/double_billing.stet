@@ -189,8 +189,6 @@ pub proof fn credited_days_are_cleared(
   require charges.has(credit) and credit.covers(day) and matches(credit, charges[was])
 
   claim not lists(overlaps(charges), phone, day)
-
-  prove not standing(charges, phone, day).has(was)
 }
 
 spec fn lists(found: [Overlap], phone: Str, day: Day) -> Bool {

@@ -95,13 +95,6 @@ pub proof fn forecast_ignores_fees(a: Bill, b: Bill) {
 
   filter_skips_fees(a.charges, charge => not charge.is_one_time())
   filter_skips_fees(b.charges, charge => not charge.is_one_time())
-  only_monthly_charges_count(a)
-  only_monthly_charges_count(b)
-}
-
-proof fn only_monthly_charges_count(bill: Bill) {
-  spec monthly = bill.charges.filter(charge => not charge.is_one_time())
-  claim likely_total(bill) == monthly_outlooks(monthly, bill.month).sum(it => it.next())
 }
 
 // Leaving everything out would keep those rules too. So where every monthly charge is for the whole

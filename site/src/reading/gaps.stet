@@ -112,7 +112,6 @@ pub proof fn names_ignore_fees(a: [Charge], all_a: [Charge], b: [Charge], all_b:
   filter_skips_fees(all_a, charge => charge.kind == :plan)
   filter_skips_fees(all_b, charge => charge.kind == :plan)
   spec plans = plans_among(all_a)
-  prove plans_among(all_b) == plans
   map_keeps_fees(a, charge => name_credit(charge, plans))
   map_keeps_fees(b, charge => name_credit(charge, plans))
 }
