@@ -31,8 +31,8 @@ pub fn read_number(text: Str, most_digits: Int) -> (Int, Str)? {
   (try digits.to_int(), rest)
 }
 
-// Reads $12, $.99, 1,234.50 or +$5.00, or a credit: -$5.00, $-5.00, ($5.00), $(5.00), 5.00- or 5.00
-// CR.
+// Reads $12, $.99, 1,234.50 or +$5.00.
+// A credit is -$5.00, $-5.00, ($5.00), $(5.00), 5.00- or 5.00 CR.
 pub fn read_amount(text: Str) -> (Amount, Str)? {
   lead_size = text.bytes.find_where(byte => byte is not '(' | '-' | '+' | '$') else return none
   lead = text[..lead_size]

@@ -62,11 +62,13 @@ fn is_a_plans_credit(charge: Charge, plans: [Charge]) -> Bool {
 
   // With no change of plan beside it, "Student credit" is a discount even on a "Student plan".
   is_in_a_change = plans.any(plan => plan.phone == charge.phone and plan.is_partial)
-  charge.is_partial and is_in_a_change and plans.any(
-    plan => plan.phone == charge.phone
-      and wording.beyond(charge.name, plan.name) is some(rest)
-      and wording.kind_of(rest, charge.amount, false) != :discount
-  )
+  charge.is_partial
+    and is_in_a_change
+    and plans.any(
+      plan => plan.phone == charge.phone
+        and wording.beyond(charge.name, plan.name) is some(rest)
+        and wording.kind_of(rest, charge.amount, false) != :discount
+    )
 }
 
 fn is_repeated(charge: Charge, other_bill: [Charge]) -> Bool {
