@@ -1,4 +1,6 @@
 // A monthly line may come after the one-time charges, with no heading of its own.
+import random
+import ../money { dollars }
 import ./danas { doubled, events, forecast, read_danas, start }
 
 const fee = "One-time charges\nUpgrade fee $35.00"
@@ -18,4 +20,78 @@ test "a second copy among the one-time charges is one-time" {
   usual = "{start}\nMobile Protect $17.00"
   reading = read_danas("{usual}\nOne-time charges\nMobile Protect $17.00", earlier: usual)
   expect forecast(reading) == 6200 and events(reading) == ["one_time 1700"]
+}
+
+table Usual | last_month: Str         | this_month: Str         | cents: Int {
+  plan      | "Unlimited Start"       | "Unlimited Start"       | 4500
+  add_on    | "Mobile Protect"        | "Mobile Protect"        | 1700
+  odd_one   | "Zing Nov 8 - Dec 7"    | "Zing"                  | 600
+  device    | "Pixel payment 3 of 24" | "Pixel payment 4 of 24" | 3000
+  discount  | "Mobile Protect promo"  | "Mobile Protect promo"  | -500
+  tax       | "State tax"             | "State tax"             | 400
+}
+
+fn Usual.billed(self, dates: Str = "") -> Text { "{@this_month} {dates} {dollars(@cents)}" }
+
+fn last_months(lines: [Usual]) -> Text {
+  lines.map(it => "{it.last_month} {dollars(it.cents)}").join("\n")
+}
+
+test "wherever a fee and its heading come among the usual lines, the fee is the only change" (
+  is_dated: Set<Usual>,
+  below: u8,
+  seed: u32,
+) {
+  set_time_limit(120s)
+  var lines =
+    Usual.all.map(it => it.billed(dates: if is_dated.has(it) { "Dec 8 - Jan 7" } else { "" }))
+  var order = random.new(seed)
+  order.shuffle(edit lines)
+  lines.insert(Int(below) % (lines.size + 1), fee)
+  reading = read_danas(lines.join("\n"), earlier: last_months(Usual.all))
+  expect forecast(reading) == Usual.all.sum(it => it.cents)
+  expect events(reading) == ["one_time 3500"] and doubled(reading) == []
+}
+
+// Each of these is a reason to believe the heading.
+type Doubt =
+  | is_new
+  | was_on_another_phone
+  | was_one_time
+  | was_for_part_of_a_month
+  | has_a_new_price
+  | says_one_time
+  | is_for_part_of_a_month
+  | is_dated_last_month
+  | has_a_day_of_last_month
+  | names_last_month
+
+test "whatever its kind, a line stays one-time if anything but its heading says so" {
+  (line, doubt) = (each(Usual.all), each(Doubt.all))
+  earlier = match doubt {
+    :is_new => ""
+    :was_on_another_phone => "Leo 555-010-2222\n{last_months([line])}"
+    :was_one_time => "One-time charges\n{last_months([line])}"
+    :was_for_part_of_a_month => "{line.this_month} Nov 20 - Dec 7 {dollars(line.cents)}"
+    :has_a_new_price => "{line.last_month} {dollars(line.cents + 1)}"
+    else => last_months([line])
+  }
+
+  later = line.billed(dates: match doubt {
+    :says_one_time => "(one-time)"
+    :is_for_part_of_a_month => "Dec 10 - Jan 7"
+    :is_dated_last_month => "Nov 8 - Dec 7"
+    :has_a_day_of_last_month => "Nov 8"
+    :names_last_month => "(November)"
+    else => ""
+  })
+
+  expect forecast(read_danas("{fee}\n{later}", earlier: earlier)) == 0
+}
+
+test "however many copies of a line there are, and wherever they are, one is forecast" {
+  (line, above, below) = (each(Usual.all), each(0..2), each(1..4))
+  copy_of_it = "{line.billed()}\n"
+  later = "{copy_of_it.repeat(above)}{fee}\n{copy_of_it.repeat(below)}"
+  expect forecast(read_danas(later, earlier: last_months([line]))) == line.cents
 }
