@@ -6,6 +6,7 @@ import ./calendar { calendars_of }
 import ./counts { settle_counts }
 import ./cycles { mark_long_partials }
 import ./guesses { end_guessing, guess_kinds }
+import ./misfiled { refile_as_monthly }
 import ./months { Months, find_months, first_clues_in }
 import ./newcomers { doubt_newcomers }
 import ./outline { outline }
@@ -92,6 +93,7 @@ pub fn read_bills(
 
     so_far = months_so_far(first, second, today)
     guess_kinds(edit first.items, second.items, so_far.earlier)
+    refile_as_monthly(edit second.items, first.items, so_far)
     guess_kinds(edit second.items, first.items, so_far.later)
   }
 

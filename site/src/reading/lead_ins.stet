@@ -42,7 +42,7 @@ fn could_lead_in(charge: Charge, own_bill: Lines) -> Bool {
   lines.any(it => is_whole_month(it) and is_part_of(charge, it) and not is_cut_short(it, lines))
 }
 
-fn is_whole_month(charge: Charge) -> Bool {
+pub fn is_whole_month(charge: Charge) -> Bool {
   not (charge.is_partial or charge.is_reversal() or charge.is_one_time())
     and charge.days is some(span)
     and span.is_month_long()

@@ -1,7 +1,9 @@
 // A monthly line may come after the one-time charges, with no heading of its own.
 import random
+import ../helpers { on }
 import ../money { dollars }
-import ./danas { doubled, events, forecast, read_danas, start }
+import ./both { Pasted, read_bills }
+import ./danas { december, doubled, events, forecast, november, read_danas, read_texts, start }
 
 const fee = "One-time charges\nUpgrade fee $35.00"
 
@@ -94,4 +96,41 @@ test "however many copies of a line there are, and wherever they are, one is for
   copy_of_it = "{line.billed()}\n"
   later = "{copy_of_it.repeat(above)}{fee}\n{copy_of_it.repeat(below)}"
   expect forecast(read_danas(later, earlier: last_months([line]))) == line.cents
+}
+
+test "an unfamiliar line needs a sign that it's monthly, since a fee may be on both bills" {
+  expect forecast(read_danas("{fee}\nScreen repair $99", earlier: "Screen repair $99")) == 0
+  for line in ["Experience More Dec 8 - Jan 7 $45", "Experience More $45/mo"] {
+    reading = read_danas("{fee}\n{line}", earlier: "Experience More $45")
+    expect forecast(reading) == 4500 and events(reading) == ["one_time 3500"]
+  }
+}
+
+test "a line may name its own month, but may not repeat a count or be an adjustment" {
+  expect forecast(read_danas("{fee}\nUnlimited Start (December) $45")) == 4500
+  expect forecast(read_danas("{fee}\nUnlimited Start adjustment $45")) == 0
+  for later in ["Pixel 22 of 24 $30", "Pixel 23 of 24 $30\nPixel 24 of 24 $30"] {
+    expect forecast(read_danas("{fee}\n{later}", earlier: "Pixel 22 of 24 $30")) == 0
+  }
+}
+
+test "the account's line is monthly too, even under a phone's fees, unless it's billed there again" {
+  (cloud, dana) = ("Cloud storage $6", "Dana 555-010-4417\n{start}")
+  for later in [
+    "{fee}\n{cloud}\n{dana}",
+    "{dana}\n{fee}\n{cloud}",
+    "{cloud}\n{dana}\n{fee}\n{cloud}",
+  ] {
+    expect forecast(read_texts("{november}\n{cloud}\n{dana}", "{december}\n{later}")) == 5100
+  }
+}
+
+test "the family's corrections count, on either bill" {
+  var earlier = Pasted { text: "{november}\nZing $6" }
+  var later = Pasted { text: "{december}\n{fee}\nZing $6" }
+  reading = read_bills(earlier, later, on(12, 31))
+  earlier.corrections[reading.earlier.lines[0].key] = :add_on
+  expect forecast(read_bills(earlier, later, on(12, 31))) == 600
+  later.corrections[reading.later.lines[1].key] = :one_time
+  expect forecast(read_bills(earlier, later, on(12, 31))) == 0
 }

@@ -202,9 +202,18 @@ const december = "Dec 8 - Jan 7"
 
 test "whatever their dates, and wherever they are on either bill, fees leave the forecast alone" (
   earlier: Drawn,
-  later: Drawn,
+  drawn: Drawn,
 ) {
   set_time_limit(120s)
+
+  // A heading alone doesn't make a fee of last month's line at last month's price.
+  var later = drawn
+  for edit fee in later.fees {
+    if earlier.lines.any(((_, it)) => it.label.text == fee.label.text and it.price == fee.price) {
+      fee.saying = :in_its_label
+    }
+  }
+
   padded = read_bills(
     earlier.pasted(november, has_fees: true),
     later.pasted(december, has_fees: true),

@@ -60,8 +60,15 @@ fn tells_the_time(words: [Str], at: Int) -> Bool {
   words[at + 1..] is ["day" | "days", ..] | ["of", _, "days", ..]
 }
 
-fn is_a_month(word: Str) -> Bool {
-  word.size >= 3 and month_names.any(it => it.first_bytes(word.size).equals_no_case_ascii(word))
+fn is_a_month(word: Str) -> Bool { month_called(word) is not none }
+
+fn month_called(word: Str) -> Int? {
+  if word.size < 3 { return none }
+  1 + try month_names.find_where(it => it.first_bytes(word.size).equals_no_case_ascii(word))
+}
+
+pub fn months_named(label: Str) -> List<Int> {
+  Words.of(label).text.words().list().filter_map(month_called)
 }
 
 // The words that one name has besides another's, or none unless it has all of those.

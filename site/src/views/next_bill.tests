@@ -154,6 +154,21 @@ test "a month later, that add-on doesn't seem to cost less" {
   expect tab.texts(css(".explanation")) == ["One-time items and partial months took off $10.20."]
 }
 
+test "a plan that follows the one-time charges goes on, unless the family says otherwise" {
+  set_time_limit(120s)
+  tab = explain_danas(
+    "One-time charges\nUpgrade fee $35.00\nUnlimited Start Dec 8 - Jan 7 $45.00\nTaxes and fees $4.00",
+    earlier: "Unlimited Start $45.00\nTaxes and fees $4.00",
+  )
+  expect tab.texts(css("h1, .likely dd, .change h3"))
+    == ["This bill is $35.00 higher.", "$49.00", "Upgrade fee"]
+  tab.click("Bills")
+  tab.click("Check how this month's bill was read")
+  tab.type("This month's bill: Unlimited Start, Dana · Dec 8 – Jan 7", "one_time")
+  tab.click("What changed")
+  expect tab.texts(css(".likely dd")) == ["$4.00"]
+}
+
 test "a plan that's under a heading for fees can be counted as monthly, on either bill" {
   set_time_limit(120s)
   misfiled = "One-time charges\nLate fee $7.00\nUnlimited Start"
@@ -162,8 +177,8 @@ test "a plan that's under a heading for fees can be counted as monthly, on eithe
   tab.click("Bills")
   tab.click("Check how last month's bill was read")
   tab.click("Check how this month's bill was read")
-  tab.click("Count it as monthly: Unlimited Start, Dana · Nov 8 – Dec 7, on last month's bill")
   tab.click("Count it as monthly: Unlimited Start, Dana · Dec 8 – Jan 7, on this month's bill")
+  tab.click("Count it as monthly: Unlimited Start, Dana · Nov 8 – Dec 7, on last month's bill")
   expect tab.count(css("button", text: "Count it as monthly")) == 0
   tab.reload()
   expect tab.texts(css(".explanation, .likely dd")) == ["Nothing has changed.", "$45.00"]
