@@ -1,3 +1,6 @@
+import ../cautions { cautions }
+import ../comparison { compare }
+import ../people { People }
 import ./danas { december, events, forecast, november, read_texts, start }
 import ./both { Reading }
 
@@ -22,6 +25,25 @@ test "a late fee is a fee, though it says what it's for" {
 test "the amount that was financed or saved isn't the amount that's due" {
   for line in ["Total amount financed $999.00", "Total amount saved $20.00"] {
     expect with_summaries("", line, "$45.00").later.bill.total == 4500
+  }
+}
+
+test "last month's total is a balance, which its payment settles" {
+  usual = "Dana 555-010-4417\n{start}"
+  earlier = "{november}\n{usual}\nTotal $45.00"
+  for owed in ["Previous amount due", "Previous total", "Last month's total"] {
+    paid = read_texts(
+      earlier,
+      "{owed} $45.00\nPayment received -$45.00\n{december}\n{usual}\nTotal $45.00",
+    )
+    expect paid.later.bill.total == 4500 and events(paid) == []
+    unpaid = read_texts(earlier, "{owed} $45.00\n{december}\n{usual}\nTotal due $90.00")
+    expect unpaid.later.bill.total == 9000 and events(unpaid) == ["balance 4500"]
+    for reading in [paid, unpaid] {
+      comparison = compare(reading.earlier.bill, reading.later.bill)
+      expect cautions(comparison, People {}, reading) == [] and comparison.remainder == 0
+      expect forecast(reading) == 4500
+    }
   }
 }
 
