@@ -47,12 +47,21 @@ test "last month's total is a balance, which its payment settles" {
   }
 }
 
-table Owed | text: Str {
-  previous | "Previous balance"
-  prior    | "Prior balance"
-  opening  | "Opening balance"
-  brought  | "Balance brought forward"
-  bill     | "Previous bill"
+table Owed    | text: Str {
+  previous    | "Previous balance"
+  prior       | "Prior balance"
+  opening     | "Opening balance"
+  brought     | "Balance brought forward"
+  bill        | "Previous bill"
+  due         | "Previous amount due"
+  prior_due   | "Prior amount due"
+  total       | "Previous total"
+  prior_total | "Prior bill total"
+  balance_due | "Previous balance due"
+  last_total  | "Last month's total"
+  last_due    | "Last month’s amount due"
+  total_last  | "Total due last month"
+  total_of    | "Total of previous bill"
 }
 
 table LateFee | text: Str {
@@ -60,6 +69,7 @@ table LateFee | text: Str {
   past_due    | "Late fee on past due balance"
   unpaid      | "Late payment charge on unpaid balance"
   last_bill   | "Late charge for last bill"
+  amount_due  | "Late fee on previous amount due"
 }
 
 type Unpaid = Int where 0 <= it <= 45
@@ -80,4 +90,25 @@ test "however it's worded, what's unpaid is a balance, a late fee is a fee, and 
     ["balance {unpaid * 100}", "one_time {fee_price * 100}"].filter(it => not it.ends_with(" 0"))
   expect events(reading).sorted() == expected and reading.later.bill.unitemized() == 0
   expect forecast(reading) == 4500
+}
+
+test "an earlier total counts once, whatever other line gives the same balance" {
+  (total, other) = (each("Previous total", "Last month's amount due"), each(Owed.all).text)
+  for (first, second) in [(total, other), (other, total)] {
+    reading = with_summaries("", "{first} $45\nPayment received -$25\n{second} $45", "$65")
+    expect events(reading) == ["balance 2000"] and reading.later.bill.unitemized() == 0
+  }
+}
+
+test "a total that only mentions an earlier time is no balance" {
+  for line in [
+    "Total due prior to Jan 28 $45",
+    "Total including previous balance $45",
+    "Total before previous balance $45",
+    "Total saved last month $20",
+    "Total change from last month $0.50",
+  ] {
+    reading = with_summaries("", line, "$45")
+    expect events(reading) == [] and reading.later.bill.total == 4500
+  }
 }
