@@ -230,6 +230,7 @@ fn counted(items: [Item]) -> Cents {
 
 // Only what's still owed from earlier bills counts, and it counts once.
 fn settle_balances(edit items: List<Item>, is_in_total: Bool) {
+  drop_restated_totals(edit items)
   net = items.find_where(
     item => item.charge.kind == :balance and wording.says_net_balance(item.charge.label)
   )
@@ -244,6 +245,21 @@ fn settle_balances(edit items: List<Item>, is_in_total: Bool) {
     if items[index].charge.kind == :balance and not is_owed {
       items[index].charge.kind = :not_a_charge
     }
+  }
+}
+
+// "Previous total" may only say again what "Previous balance" or another such total does.
+fn drop_restated_totals(edit items: List<Item>) {
+  balances = items.map(item => item.charge).filter(it => it.kind == :balance)
+  var signs =
+    Set.of(balances.filter(it => not wording.says_earlier_total(it.label)).map(it => it.amount < 0))
+  for edit item in items {
+    if item.charge.kind != :balance or not wording.says_earlier_total(item.charge.label) {
+      continue
+    }
+
+    if signs.has(item.charge.amount < 0) { item.charge.kind = :not_a_charge }
+    signs.add(item.charge.amount < 0)
   }
 }
 

@@ -154,7 +154,8 @@ const plan_words = "plan, unlimited, magenta, go5g, essentials, talk and text, p
 // plan.
 pub fn kind_of(label: Str, amount: Int, has_installment: Bool) -> Kind {
   words = Words.of(label).main_part()
-  is_owed = words.has(balance_words) and not words.has("late fee, late charge, late payment")
+  is_owed = (words.has(balance_words) or is_earlier_total(words))
+    and not words.has("late fee, late charge, late payment")
   if is_owed or (amount < 0 and not has_installment and is_payment(words)) { return :balance }
 
   is_regular = has_installment or words.has("monthly, per month, add on")
@@ -185,8 +186,27 @@ const due_words = """
   total amount, please pay
   """
 
+// An earlier bill's total is a balance, and none of this one's.
 pub fn total_of(label: Str) -> Total? {
   words = Words.of(label)
+  if is_earlier_total(words.main_part()) { none } else { any_total_in(words) }
+}
+
+pub fn says_earlier_total(label: Str) -> Bool { is_earlier_total(Words.of(label).main_part()) }
+
+// With one of these, a total only mentions an earlier time, or is for some part of a bill.
+const other_sum_words = """
+  prior to, before, after, plus, excluding, without, than, vs, change, saved, saving, financed,
+  subtotal
+  """
+
+fn is_earlier_total(words: Words) -> Bool {
+  words.has("previous, prior, last month")
+    and any_total_in(words) is not none
+    and not words.has(other_sum_words)
+}
+
+fn any_total_in(words: Words) -> Total? {
   if words.has(due_words) {
     is_another_sum = words.has("previous, last, past, after, financed, saved")
     return if is_another_sum { :partial } else { :due }

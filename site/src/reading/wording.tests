@@ -43,7 +43,7 @@ test "a plan keeps its name through its partial charges and credits" {
 
 test "the total is told from subtotals and products" {
   expect total_of("Total amount due") == :due and total_of("TOTAL") == :bare
-  expect total_of("Total for Maya") == :partial and total_of("Previous amount due") == :partial
+  expect total_of("Total for Maya") == :partial and total_of("Previous amount due") is none
   expect total_of("Total Mobile Protection") is none
 }
 
