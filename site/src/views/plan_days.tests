@@ -1,4 +1,4 @@
-import test_tabs { css }
+import test_tabs { BrowserTab, css }
 import ./visits { explain, explain_danas, open_example, second_example }
 
 with test_tabs
@@ -38,6 +38,27 @@ test "the timeline draws each charge's days, with the doubled ones marked" {
 test "a credit that's too small is called that, and is taken off what's owed" {
   tab = explain(earlier, "{later}\nUnlimited Start Feb 19 - Feb 28 -$5")
   expect tab.texts(css(".owed")) == ["About $15.00 too much"]
+  expect tab.has_text(css(".facts"), "the credit for those days is too small")
+}
+
+fn with_two_credits(second: Str) -> BrowserTab {
+  explain_danas(
+    "Unlimited Start Nov 20 - Dec 7 -$13.50\nUnlimited Start Nov 20 - Dec 7 {second}\n"
+      + "Unlimited Plus Nov 20 - Dec 7 $39.00\nUnlimited Plus Dec 8 - Jan 7 $65.00"
+  )
+}
+
+test "a credit that comes in two halves leaves nothing to raise" {
+  tab = with_two_credits("-$13.50")
+  expect tab.texts(css(".likely dd, .owed")) == ["$65.00"]
+  tab.click("See what to raise")
+  expect tab.is_visible("Nothing to raise yet.")
+}
+
+test "two credits that are too small together are both taken off what's owed" {
+  tab = with_two_credits("-$6.50")
+  expect tab.texts(css(".overlap h2, .owed"))
+    == ["18 days billed under two plans on Dana's phone", "About $7.00 too much"]
   expect tab.has_text(css(".facts"), "the credit for those days is too small")
 }
 
