@@ -1,3 +1,4 @@
+import random
 import ./helpers { charge, on, span }
 
 // The old plan costs $2.50 a day, and the change comes with 16 of its 28 days left.
@@ -95,4 +96,117 @@ test "it agrees with a tally of each plan's charges and credits, day by day" (pi
 test "hundreds of plans on one phone are priced in good time" {
   yearly = charge(:plan, "start", 100, span(on(1, 1), on(12, 31)))
   expect found(List.filled(250, yearly)) == ["1: Jan 1 – Dec 31, 24900"]
+}
+
+// A credit for the days that are left, cut into pieces by its amount and by its days.
+data Cut { cents: u16, day: Offset, is_by_days: Bool }
+
+fn pieces_of(daily: Int, cuts: [Cut]) -> List<Charge> {
+  var pieces: List<Charge> = [charge(:plan, "start", -daily * 16, days_left())]
+  for at, cut in cuts.chunks(3).first() else [] {
+    whole = pieces.remove(at % pieces.size)
+    days = whole.days else panic("every piece has days")
+    (rate, length) = (-whole.amount / days.length(), days.length())
+    (part, first_days) = (1 + Int(cut.cents) % rate, 1 + cut.day % length)
+    halves: [(Int, Int, Int); 2] = if cut.is_by_days {
+      [(rate, days.first, first_days), (rate, days.first + first_days, length - first_days)]
+    } else {
+      [(part, days.first, length), (rate - part, days.first, length)]
+    }
+
+    for (price, first, count) in halves.filter(it => it.0 > 0 and it.2 > 0) {
+      pieces.push(charge(:plan, "start", -price * count, span(first, first + count - 1)))
+    }
+  }
+
+  pieces
+}
+
+// The old plan's $2.50 a day needs $2.25.
+type Daily = Int where 220 <= it <= 230
+
+test "however a credit is split or ordered, the answer is what it would be for the whole" (
+  daily: Daily,
+  cuts: List<Cut>,
+  seed: u32,
+) {
+  var charges: List<Charge> = [old_plan(), new_plan()] + pieces_of(daily, cuts)
+  var order = random.new(seed)
+  order.shuffle(edit charges)
+  expect found(charges)
+    == if daily >= 225 { [] } else { ["1: Feb 20 – Mar 7, {(250 - daily) * 16}"] }
+}
+
+type Tenths = Int where 1 <= it <= 20
+
+// Tries every way of giving each credit to one charge. Both are in tenths of a dollar a day.
+fn most_canceled(prices: [Int], credits: [Int]) -> Int {
+  ways = prices.size.pow(credits.size)
+  List
+      .filled_by(
+        ways,
+        way => List
+          .filled_by(prices.size, at => {
+            given = List
+              .filled_by(credits.size, it => it)
+              .filter(it => way / prices.size.pow(it) % prices.size == at)
+            given.sum(it => credits[it]) * 10 >= prices[at] * 9
+          })
+          .count(it => it),
+      )
+      .max()
+    else 0
+}
+
+test "copies of a plan are cleared just when their credits can be shared out, each to one" (
+  first: Tenths,
+  second: Tenths,
+  third: Tenths?,
+  drawn: List<Tenths>,
+  has_new_plan: Bool,
+  seed: u32,
+) {
+  prices = [some(first), some(second), third].filter_map(it => it).map(it => Int(it))
+  credits = (drawn.chunks(6).first() else []).map(it => Int(it))
+  var charges =
+    (prices + credits.map(it => -it)).map(it => charge(:plan, "start", it * 160, days_left()))
+  if has_new_plan { charges.push(new_plan()) }
+  in_order = found(charges)
+  left = prices.size - most_canceled(prices, credits) + if has_new_plan { 1 } else { 0 }
+  expect in_order.size == if left > 1 { 1 } else { 0 }
+
+  var order = random.new(seed)
+  order.shuffle(edit charges)
+  expect found(charges) == in_order
+}
+
+test "credits that paid for one copy of a plan aren't taken off what's owed for the other" {
+  half = charge(:plan, "start", -2000, days_left())
+  again = Charge { ..half, amount: 4000 }
+  expect found([old_plan(), again, new_plan(), half, half]) == ["1: Feb 20 – Mar 7, 4000"]
+  expect found([old_plan(), again, new_plan(), half, half, half]) == ["1: Feb 20 – Mar 7, 2000"]
+  expect found([old_plan(), again, new_plan(), half, half, half, half]) == []
+}
+
+test "only one plan's credits on one phone add up, and only on the days that they share" {
+  half = charge(:plan, "start", -2000, days_left())
+  for other in [Charge { ..half, phone: "2" }, Charge { ..half, kind: :discount }] {
+    expect found([old_plan(), new_plan(), half, other]) == ["1: Feb 20 – Mar 7, 2000"]
+  }
+
+  expect found([old_plan(), new_plan(), half, Charge { ..half, name: "plus", amount: -1000 }])
+    == ["1: Feb 20 – Mar 7, 1000"]
+  expect found([
+    old_plan(),
+    new_plan(),
+    half,
+    charge(:plan, "start", -875, span(on(3, 1), on(3, 7))),
+  ]) == ["1: Feb 20 – Feb 28, 1125"]
+}
+
+test "pieces reach nine tenths to the cent, though they don't divide into their days" {
+  credit = charge(:plan, "start", -1, span(on(2, 20), on(2, 22)))
+  plans = [old_plan(), Charge { ..credit, name: "plus", amount: 900 }]
+  expect found(plans + [credit, Charge { ..credit, amount: -674 }]) == []
+  expect found(plans + [credit, Charge { ..credit, amount: -673 }]) == ["1: Feb 20 – Feb 22, 76"]
 }
