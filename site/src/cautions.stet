@@ -1,8 +1,9 @@
 // Words for the days that were billed twice, and for anything that puts the answers in doubt.
 import ./bill { Bill, Charge, sum_of, whole_account }
 import ./comparison { Comparison }
+import ./credits { is_plan_credit }
 import ./days { day_text }
-import ./double_billing { Overlap, is_plan_charge, is_plan_credit, is_short_credit }
+import ./double_billing { Overlap, is_plan_charge }
 import ./money { dollars, unsigned }
 import ./people { People }
 import ./reading/both { Reading, Side }
@@ -15,15 +16,14 @@ pub fn overlap_title(overlap: Overlap, people: People) -> Text {
 }
 
 pub fn overlap_facts(overlap: Overlap, charges: [Charge]) -> Text {
-  evidence = overlap.evidence(charges)
-  plans = evidence.filter(is_plan_charge)
+  plans = overlap.evidence(charges).filter(is_plan_charge)
   billed = if plans.all(plan => plan.name == plans[0].name) {
     "{short_label(plans[0])} was billed more than once"
   } else {
     "{distinct_labels(plans).join(" and ")} were each billed"
   }
 
-  credit = if evidence.any(charge => is_short_credit(charge, evidence)) {
+  credit = if overlap.has_short_credit(charges) {
     "and the credit for those days is too small"
   } else {
     "with no matching credit"

@@ -1,56 +1,15 @@
 // Finds the days on which a phone paid for two plans. It takes the charges of both bills together,
 // since a plan is often billed in advance on one bill and credited on the next.
 import ./bill { Charge }
+import ./credits { is_plan_credit, is_same_plan, least_worth, share_out, worth }
 import ./days { Day, Span }
 import ./money { Cents, share }
-
-// Carriers prorate by slightly different calendars, so a credit may fall this short and still
-// match.
-const least_percent_credited = 90
 
 pub data Overlap { phone: Text, days: Span }
 
 pub fn is_plan_charge(charge: Charge) -> Bool { charge.kind == :plan and charge.amount > 0 }
 
-pub fn is_plan_credit(charge: Charge) -> Bool { charge.kind == :plan and charge.amount < 0 }
-
-fn is_same_plan(a: Charge, b: Charge) -> Bool { a.phone == b.phone and a.name == b.name }
-
-// A credit matches a plan if it's for the same plan on the same phone, and gives back about as much
-// for each day as the plan charged.
-pub fn matches(credit: Charge, plan: Charge) -> Bool {
-  claim if result {
-    credit.amount < 0 and credit.phone == plan.phone and credit.name == plan.name
-  }
-
-  claim if result {
-    credit.days is some(given)
-      and plan.days is some(paid)
-      and -credit.amount * (paid.last - paid.first + 1) * 10
-        >= plan.amount * (given.last - given.first + 1) * 9
-  }
-
-  // A credit that's as large as that is never turned down.
-  claim if credit.kind == :plan
-      and credit.amount < 0
-      and credit.phone == plan.phone
-      and credit.name == plan.name {
-    result
-      == (credit.days is some(given)
-        and plan.days is some(paid)
-        and -credit.amount * (paid.last - paid.first + 1) * 10
-          >= plan.amount * (given.last - given.first + 1) * 9)
-  }
-
-  (some(credited), some(billed)) = (credit.days, plan.days) else return false
-  if not is_plan_credit(credit) or not is_same_plan(credit, plan) { return false }
-
-  -credit.amount * billed.length() * 100 >= plan.amount * credited.length() * least_percent_credited
-}
-
 // The positions of the charges that bill a phone for a plan on a day, and weren't credited for it.
-// Where one plan is billed several times over, each credit cancels just the dearest that it
-// matches.
 fn standing(charges: [Charge], phone: Str, day: Day) -> List<Int> {
   claim every at in result {
     0 <= at < charges.size and bills_a_plan(charges[at], phone, day)
@@ -70,35 +29,85 @@ fn standing(charges: [Charge], phone: Str, day: Day) -> List<Int> {
     if is_credited(charges[at], charges, day) { has_a_copy(charges, at, day) }
   }
 
+  open = plans_billed(charges, phone, day)
+  shares = shares_among(charges, open, day)
+  open.filter(at => shares.sum(it => it.worth_to(at)) < least_worth(charges[at]))
+}
+
+fn plans_billed(charges: [Charge], phone: Str, day: Day) -> List<Int> {
+  claim every at: Int {
+    result.has(at) == (0 <= at < charges.size and bills_a_plan(charges[at], phone, day))
+  }
+
+  claim every second in 0..result.size {
+    every first in 0..second { result[first] < result[second] }
+  }
+
   var open = List<Int>()
   for at, plan in charges {
     if is_plan_charge(plan) and plan.phone == phone and plan.covers(day) { open.push(at) }
   }
 
-  for done, credit in charges {
-    invariant every at in open {
-      0 <= at < charges.size and bills_a_plan(charges[at], phone, day)
-    }
-
-    invariant every second in 0..open.size {
-      every first in 0..second { open[first] < open[second] }
-    }
-
-    invariant every at in open {
-      if is_credited(charges[at], charges[..done], day) { has_a_copy(charges, at, day) }
-    }
-
-    if not is_plan_credit(credit) or not credit.covers(day) { continue }
-    matched = open.filter(at => matches(credit, charges[at]))
-    dearest = matched.max_by(at => (yearly_price(charges[at]), -at)) else continue
-    open.retain(at => at != dearest)
-  }
-
   open
 }
 
-spec fn is_credited(plan: Charge, charges: [Charge], day: Day) -> Bool {
-  charges.any(credit => credit.covers(day) and matches(credit, plan))
+// The positions of a credit and of the charge that it counts toward on some day.
+data Share { credit: Int, plan: Int, worth: i128 }
+
+fn Share.worth_to(self, plan: Int) -> i128 {
+  if @plan == plan { @worth } else { 0 }
+}
+
+spec fn given_to(plan: Int, shares: [Share]) -> Int { shares.sum(it => it.worth_to(plan)) }
+
+// Each credit for the day counts toward one of its plan's open charges, if there are any.
+fn shares_among(charges: [Charge], open: [Int], day: Day) -> List<Share> {
+  proved require every at in open { 0 <= at < charges.size }
+
+  // No credit counts toward two charges.
+  claim every second in 0..result.size {
+    every first in 0..second { result[first].credit < result[second].credit }
+  }
+
+  claim every at in open { given_to(at, result) <= credited(charges[at], charges, day) }
+  claim every at in open {
+    is_copied(charges, open, at) or given_to(at, result) == credited(charges[at], charges, day)
+  }
+
+  proposed = share_out(charges, open, day)
+  var shares = List<Share>()
+  for at, credit in charges {
+    invariant every it in open {
+      given_to(it, shares) <= credited(charges[it], charges[..at], day)
+    }
+
+    invariant every it in open {
+      is_copied(charges, open, it)
+        or given_to(it, shares) == credited(charges[it], charges[..at], day)
+    }
+
+    if not is_plan_credit(credit) or not credit.covers(day) { continue }
+    copies = open.filter(it => is_same_plan(charges[it], credit))
+    plan = copies.first_where(it => proposed.get(at) == it) else copies.first() else continue
+    shares.push(Share { credit: at, plan, worth: worth(credit, charges[plan]) })
+  }
+
+  shares
+}
+
+spec fn is_copied(charges: [Charge], open: [Int], at: Int) -> Bool {
+  require 0 <= at < charges.size and every it in open { 0 <= it < charges.size }
+
+  open.any(other => other != at and is_same_plan(charges[other], charges[at]))
+}
+
+// What all of a plan's credits for a day are worth.
+spec fn credited(plan: Charge, charges: [Charge], day: Day) -> Int {
+  charges.sum(credit => if credit.covers(day) { worth(credit, plan) } else { 0 })
+}
+
+pub spec fn is_credited(plan: Charge, charges: [Charge], day: Day) -> Bool {
+  credited(plan, charges, day) >= least_worth(plan)
 }
 
 spec fn has_a_copy(charges: [Charge], at: Int, day: Day) -> Bool {
@@ -111,12 +120,6 @@ spec fn has_a_copy(charges: [Charge], at: Int, day: Day) -> Bool {
   }
 }
 
-// What a plan would cost for a year. One that has no days matches no credit, and needs no price.
-fn yearly_price(plan: Charge) -> Cents {
-  days = plan.days else return 0
-  share(plan.amount, 365, days.length())
-}
-
 fn is_doubled(charges: [Charge], phone: Str, day: Day) -> Bool {
   standing(charges, phone, day).size > 1
 }
@@ -125,6 +128,10 @@ fn is_doubled(charges: [Charge], phone: Str, day: Day) -> Bool {
 pub fn overlaps(charges: [Charge]) -> List<Overlap> {
   claim every phone: Text {
     every day: Day { lists(result, phone, day) == is_doubled(charges, phone, day) }
+  }
+
+  claim every phone: Text {
+    every day: Day { is_checked(charges, phone, day) }
   }
 
   var found = List<Overlap>()
@@ -136,26 +143,31 @@ pub fn overlaps(charges: [Charge]) -> List<Overlap> {
       }
     }
 
+    invariant every other in phones[..done] {
+      every day: Day { is_checked(charges, other, day) }
+    }
+
     found.append(doubled_runs(charges, phone).map(run => Overlap { phone, days: run }))
   }
 
   found
 }
 
-// The rule as the family would put it: two plans billed a day, and no credit matches either one.
+// The rule as the family would put it: two plans billed a day, and neither one's credits match it.
 pub proof fn uncredited_days_are_pointed_out(charges: [Charge], first: Int, second: Int, day: Day) {
-  require 0 <= first < second < charges.size
+  require 0 <= first < second < charges.size and overlaps(charges) returns _
 
   spec a = charges[first]
   spec b = charges[second]
 
   require a.kind == :plan and b.kind == :plan and a.amount > 0 and b.amount > 0
   require a.phone == b.phone and a.covers(day) and b.covers(day)
-  require not charges.any(
-    credit => credit.covers(day) and (matches(credit, a) or matches(credit, b))
-  )
+  require not is_credited(a, charges, day) and not is_credited(b, charges, day)
 
   claim lists(overlaps(charges), a.phone, day)
+
+  prove is_checked(charges, a.phone, day)
+  prove standing(charges, a.phone, day).has(first) and standing(charges, a.phone, day).has(second)
 }
 
 // Nobody is sent to complain about a day that only one plan billed.
@@ -169,14 +181,8 @@ pub proof fn only_doubled_days_are_pointed_out(charges: [Charge], found: Overlap
   prove lists(overlaps(charges), found.phone, day)
 }
 
-// Nor about a day of an ordinary plan change, if a credit for that day matches the old plan.
-pub proof fn credited_days_are_cleared(
-  charges: [Charge],
-  was: Int,
-  now: Int,
-  credit: Charge,
-  day: Day,
-) {
+// Nor about a day of an ordinary plan change, if that day's credits match the old plan.
+pub proof fn credited_days_are_cleared(charges: [Charge], was: Int, now: Int, day: Day) {
   require 0 <= was < charges.size and 0 <= now < charges.size
 
   spec phone = charges[was].phone
@@ -186,13 +192,32 @@ pub proof fn credited_days_are_cleared(
   }
 
   require was == now or charges[was].name != charges[now].name
-  require charges.has(credit) and credit.covers(day) and matches(credit, charges[was])
+  require is_credited(charges[was], charges, day)
 
   claim not lists(overlaps(charges), phone, day)
+
+  prove every at in standing(charges, phone, day) { at == now }
+}
+
+// A credit that matches by itself is enough, whatever others there are.
+pub proof fn one_credit_is_enough(plan: Charge, charges: [Charge], credit: Charge, day: Day) {
+  require charges.has(credit) and credit.covers(day) and worth(credit, plan) >= least_worth(plan)
+  claim is_credited(plan, charges, day)
+}
+
+// The order of the lines doesn't change whether a plan's credits match it.
+pub proof fn credits_match_in_any_order(plan: Charge, a: [Charge], b: [Charge], day: Day) {
+  require is_permutation(a, b)
+  claim is_credited(plan, a, day) == is_credited(plan, b, day)
 }
 
 spec fn lists(found: [Overlap], phone: Str, day: Day) -> Bool {
   found.any(overlap => overlap.phone == phone and overlap.days.has(day))
+}
+
+// If a plan billed the day, its charges and credits were worked out to the end.
+spec fn is_checked(charges: [Charge], phone: Str, day: Day) -> Bool {
+  not charges.any(it => bills_a_plan(it, phone, day)) or standing(charges, phone, day) returns _
 }
 
 spec fn bills_a_plan(charge: Charge, phone: Str, day: Day) -> Bool {
@@ -217,10 +242,16 @@ fn doubled_runs(charges: [Charge], phone: Str) -> List<Span> {
     is_doubled(charges, phone, day) == result.any(run => run.has(day))
   }
 
+  claim every day: Day { is_checked(charges, phone, day) }
+
   plans = charges.filter(charge => charge.kind == :plan and charge.phone == phone)
   all_days = extent(plans) else return []
   var runs = List<Span>()
   for day in all_days.first..=all_days.last {
+    invariant every done: Day {
+      if done < day { is_checked(charges, phone, done) }
+    }
+
     if is_doubled(charges, phone, day) { add_day(edit runs, day) }
   }
 
@@ -262,40 +293,44 @@ pub fn Overlap.evidence(self, charges: [Charge]) -> List<Charge> {
   )
 }
 
-// Estimates what the carrier owes: the older plans' share of those days, less any credit that was
+// Estimates what the carrier owes: the older plans' share of those days, less any credits that were
 // too small to match.
 pub fn Overlap.overcharge(self, charges: [Charge]) -> Cents {
   plans = @evidence(charges)
-  surplus = surplus_days(plans, self)
+  counts = days_at_issue(plans, self)
   var owed = 0
   for index, charge in plans {
     billed = charge.days else continue
-    if is_plan_charge(charge) {
-      owed += share(charge.amount, surplus[index], billed.length())
-    } else if is_short_credit(charge, plans) {
-      owed += share(charge.amount, days_in(charge, @days), billed.length())
-    }
+    owed += share(charge.amount, counts[index], billed.length())
   }
 
   max(0, owed)
 }
 
-pub fn is_short_credit(credit: Charge, charges: [Charge]) -> Bool {
-  plans = charges.filter(plan => is_plan_charge(plan) and is_same_plan(plan, credit))
-  is_plan_credit(credit) and not plans.is_empty() and not plans.any(plan => matches(credit, plan))
+pub fn Overlap.has_short_credit(self, charges: [Charge]) -> Bool {
+  plans = @evidence(charges)
+  credits = List.filled_by(plans.size, at => at).filter(at => is_plan_credit(plans[at]))
+  if credits.is_empty() { return false }
+
+  counts = days_at_issue(plans, self)
+  credits.any(at => counts[at] > 0)
 }
 
 fn days_in(charge: Charge, span: Span) -> Int { charge.days?.shared_with(span)?.length() else 0 }
 
 // Counts, for each charge, the days on which it stands beside a plan that the family would keep
-// instead. That's the one that began last.
-fn surplus_days(plans: [Charge], overlap: Overlap) -> List<Int> {
+// instead. That's the one that began last. For a credit, it counts the days on which it fell short.
+fn days_at_issue(plans: [Charge], overlap: Overlap) -> List<Int> {
   var counts = List.filled(plans.size, 0)
   for day in overlap.days.first..=overlap.days.last {
     billed = standing(plans, overlap.phone, day)
     kept = billed.max_by(at => (plans[at].days?.first else 0, plans[at].amount, at))
     for at in billed {
       if kept != at { counts[at] += 1 }
+    }
+
+    for it in shares_among(plans, plans_billed(plans, overlap.phone, day), day) {
+      if billed.has(it.plan) { counts[it.credit] += 1 }
     }
   }
 

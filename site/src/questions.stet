@@ -4,7 +4,7 @@ import ./cautions { overlap_facts, overlap_title }
 import ./changes { Change }
 import ./comparison { Comparison }
 import ./days { Day }
-import ./double_billing { Overlap, matches, overlaps, uncredited_days_are_pointed_out }
+import ./double_billing { Overlap, is_credited, overlaps, uncredited_days_are_pointed_out }
 import ./marks { Mark, Marks, remainder_id, remainder_title }
 import ./money { Cents, dollars }
 import ./next_bill { rise_next_month }
@@ -236,9 +236,7 @@ pub proof fn uncredited_days_reach_the_carrier(
 
   require a.kind == :plan and b.kind == :plan and a.amount > 0 and b.amount > 0
   require a.phone == b.phone and a.covers(day) and b.covers(day)
-  require not charges.any(
-    credit => credit.covers(day) and (matches(credit, a) or matches(credit, b))
-  )
+  require not is_credited(a, charges, day) and not is_credited(b, charges, day)
 
   spec all = questions(comparison, marks, people)
 

@@ -1,7 +1,8 @@
 // Fills in the days and the plan names that a bill leaves for its reader to work out.
 import ../bill { Charge, filter_skips_fees, map_keeps_fees, without_fees }
+import ../credits { is_plan_credit }
 import ../days { Span }
-import ../double_billing { is_plan_charge, is_plan_credit }
+import ../double_billing { is_plan_charge }
 import ./wording
 
 // A monthly charge that has no dates pays for the bill's month.

@@ -1,8 +1,8 @@
 // Works out which month each bill pays for. Carriers that bill in advance print the month that has
 // just gone at the top, so the plans' own dates count for more than the billing period.
 import ../bill { Charge, Kind }
+import ../credits { is_plan_credit }
 import ../days { Day, Span, date_of, month_ending, month_starting }
-import ../double_billing { is_plan_credit }
 import ../money { share }
 import ./sheet { Item, Sheet }
 
