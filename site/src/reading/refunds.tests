@@ -24,6 +24,16 @@ test "a plan goes on once a change that was made by mistake is refunded" {
   expect forecast(reading) == 4500 and events(reading) == []
 }
 
+test "a plan's charge that's refunded in two halves isn't forecast" {
+  for (mistake, half) in [
+    (start, "Unlimited Start Dec 8 - Jan 7 -$22.50"),
+    ("Unlimited Plus Dec 20 - Jan 7 $38", "Unlimited Plus Dec 20 - Jan 7 -$19"),
+  ] {
+    reading = read_danas("{start}\n{mistake}\n{half}\n{half}")
+    expect forecast(reading) == 4500 and events(reading) == [] and doubled(reading) == []
+  }
+}
+
 test "a phone's only plan goes on after a month's refund that has no dates" {
   expect forecast(read_danas("{start}\nUnlimited Start refund -$45")) == 4500
 }
