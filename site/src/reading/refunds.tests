@@ -93,3 +93,25 @@ test "a new price is forecast on a bill that's in advance too, whichever month h
     expect forecast(reading) == 6000 and doubled(reading) == []
   }
 }
+
+type Percent = Int where 1 <= it <= 99
+
+test "however its refund is cut up, a second copy or a mistaken change isn't forecast" (
+  change: Delay?,
+  cuts: Set<Percent>,
+  seed: u32,
+) {
+  set_time_limit(120s)
+  (title, daily) = if change is none { ("Unlimited Start", 100) } else { ("Unlimited Plus", 200) }
+  days = span(on(12, 8) + (change else 0), on(12, 8) + 30)
+  edges = ([0, 100] + cuts.map(it => Int(it))).sorted()
+  var lines: List<Text> = [rest_of_month(:start, 0, 1), part(title, daily, days)]
+  for at in 1..edges.size {
+    lines.push(part(title, (edges[at - 1] - edges[at]) * daily / 100, days))
+  }
+
+  var order = random.new(seed)
+  order.shuffle(edit lines)
+  reading = read_danas(lines.join(""))
+  expect forecast(reading) == 3100 and doubled(reading) == []
+}
