@@ -1,7 +1,7 @@
 // Works out what becomes of each charge next month, and so what the next bill should be.
-import ./bill { Bill, Charge, filter_skips_fees, without_fees }
+import ./bill { Bill, Charge, filter_skips_fees, sum_of, without_fees }
 import ./days { Span }
-import ./money { Cents, share }
+import ./money { Amount, Cents, share }
 
 // A charge for more days than this is a payment in advance, and isn't due again next month.
 const longest_monthly_span = 62
@@ -204,16 +204,30 @@ fn rate_of(charge: Charge, month: Span) -> Cents {
 fn cancellations(monthly: [Charge]) -> Map<Int, Cents> {
   claim if not monthly.any(charge => charge.is_reversal()) { result.is_empty() }
 
-  positions = List.filled_by(monthly.size, at => at)
-  var canceled = Map<Int, Cents>()
+  var canceled = Map<Int, Cents>(), pieces = Map<(Text, Text, Span?), List<Charge>>()
   for reversal in monthly {
     if not reversal.is_reversal() or reversal.is_lead_in { continue }
-    open = positions.filter(at => not canceled.has(at) and cancels(reversal, monthly[at]))
-    closest = open.min_by(at => misfit(reversal, monthly[at])) else continue
-    canceled[closest] = reversal.amount
+    if closest_to(reversal, monthly, canceled) is some(at) {
+      canceled[at] = reversal.amount
+    } else if reversal.kind == :plan {
+      pieces.get_or_insert((reversal.phone, reversal.name, reversal.days), []).push(reversal)
+    }
+  }
+
+  // A plan's credits that cancel nothing by themselves may be one refund, in pieces.
+  for _, credits in pieces {
+    refund = Charge { ..credits[0], amount: Amount.of(sum_of(credits)) else continue }
+    if closest_to(refund, monthly, canceled) is some(at) { canceled[at] = refund.amount }
   }
 
   canceled
+}
+
+fn closest_to(reversal: Charge, monthly: [Charge], canceled: Map<Int, Cents>) -> Int? {
+  List
+    .filled_by(monthly.size, at => at)
+    .filter(at => not canceled.has(at) and cancels(reversal, monthly[at]))
+    .min_by(at => misfit(reversal, monthly[at]))
 }
 
 // How far a reversal is from what a charge took for those days, and then from its whole amount.
