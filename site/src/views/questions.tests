@@ -142,6 +142,55 @@ test "the warning that no plan was found isn't in the message for the carrier" {
   expect tab.copied() == expected
 }
 
+const second_plan = "Unlimited Start $45.00\nPremium + Netflix Dec 20 - Jan 7 $39.84"
+
+test "a second plan that's taken for an add-on is warned of until it's set to Plan" {
+  set_time_limit(120s)
+  tab = explain_danas(second_plan)
+  warning =
+    "Premium + Netflix ($39.84 for Dec 20 – Jan 7) on Dana's phone may be a second plan, so "
+      + "those days may have been billed twice. If it is one, open “Check how this month's bill was "
+      + "read” under Bills, and set it to Plan."
+  for screen in ["What changed", "To raise"] {
+    tab.click(css("[role=tab]", showing: screen))
+    expect tab.texts(css(".caution")) == [warning]
+  }
+
+  tab.click("Bills")
+  tab.click("Check how this month's bill was read")
+  tab.type("This month's bill: Premium + Netflix, Dana · Dec 20 – Jan 7", "plan")
+  tab.click("What changed")
+  expect tab.texts(css(".caution, .likely dd")) == ["$65.00"]
+  tab.click("See what to raise")
+  expect tab.texts(css(".caution, li h2, .stakes"))
+    == ["19 days billed under two plans on Dana's phone", "$27.58"]
+}
+
+test "the warning of a second plan isn't copied, downloaded or printed" {
+  set_time_limit(120s)
+  tab = explain_danas("{second_plan}\nLate fee $7.00")
+  tab.click("Questionable: Late fee, Dana")
+  tab.click("See what to raise")
+  expect tab.count(css(".caution")) == 1
+  tab.click("Copy as a message")
+  tab.click("Download")
+  expected = """
+    Our bill is $91.84, and the one before it was $45.00. We have 1 question.
+
+    1. Dana, (555) 010-4417
+    There's a one-time charge of $7.00 on Dana's phone for Late fee. What is it for, and can it be waived?
+
+    """
+  expect tab.copied() == expected and tab.downloads().map(file => file.text()) == [expected]
+  tab.set_printing(true)
+  expect tab.texts(css(".caution, li h2")) == ["Late fee"]
+}
+
+test "an ordinary add-on's partial month brings no warning" {
+  tab = explain_danas("Unlimited Start $45.00\nMobile Protect Dec 20 - Jan 7 $10.42")
+  expect tab.count(css(".caution")) == 0
+}
+
 test "correcting an unfamiliar plan doesn't make its credited days billed twice" {
   set_time_limit(120s)
   tab = explain_danas(
