@@ -145,3 +145,64 @@ test "there's a warning just when this month has a total that its charges don't 
     expect found == []
   }
 }
+
+fn second_plans(reading: Reading) -> List<Text> {
+  warnings(reading).filter(it => it.contains("may be a second plan"))
+}
+
+// A few cents either side of $25 for 30 days.
+type Margin = Int where -3 <= it <= 3
+type Length = Int where 1 <= it <= 27
+type Place = with_the_plan | among_fees | on_another_phone
+
+test "an add-on's partial month is warned of just if it costs a plan's price on a plan's days" (
+  start: DaysIn,
+  length: Length,
+  margin: Margin,
+  is_last_months: Bool,
+  place: Place,
+) {
+  set_time_limit(120s)
+
+  // The only plan is last month's, from Mar 8 to Apr 7.
+  days = span(on(3, 20) + start, on(3, 20) + start + length - 1)
+  cents = 2500 * length / 30 + margin
+  heading = match place {
+    :with_the_plan => ""
+    :among_fees => "One-time charges"
+    :on_another_phone => leo
+  }
+
+  line = "{heading}\nPremium + Netflix {days.text()} {unsigned(cents)}"
+  (before, after) = if is_last_months { (line, "") } else { ("", line) }
+  found = second_plans(read("{dana}\nUnlimited $45\n{before}", "{dana}\nState tax $4\n{after}"))
+  if cents * 30 >= 2500 * length and days.first <= on(4, 7) and place != :on_another_phone {
+    expect found.size == 1 and found[0].starts_with("Premium + Netflix")
+    expect found[0].contains("Dana's phone")
+      and found[0].contains(if is_last_months { "last month's" } else { "this month's" })
+  } else {
+    expect found == []
+  }
+}
+
+test "a whole month, a credit, a fee or what isn't a plan is no second plan" {
+  usual = "{dana}\nUnlimited $45"
+  for line in [
+    "Premium + Netflix Apr 8 - May 7 $65",
+    "Premium + Netflix Apr 20 - May 7 -$39",
+    "TravelPass Apr 20 - Apr 22 $36",
+    "Cruise Apr 20 - Apr 22 $36",
+  ] {
+    expect warnings(read(usual, "{usual}\n{line}")) == []
+  }
+
+  ruled_out = read_bills(
+    Pasted { text: "Period Mar 8 - Apr 7, 2026\n{usual}" },
+    Pasted {
+      text: "Period Apr 8 - May 7, 2026\n{usual}\nPlus Apr 20 - May 7 $39\nPlus Apr 8 - May 7 $65",
+    },
+    on(5, 1),
+    not_plans: Set.of([plan_key("(555) 010-4417", "Plus")]),
+  )
+  expect ruled_out.later.bill.charges[1].kind == :add_on and warnings(ruled_out) == []
+}
