@@ -2,12 +2,14 @@
 import ./bill { Bill, Charge, sum_of, whole_account }
 import ./comparison { Comparison }
 import ./credits { is_plan_credit }
-import ./days { day_text }
+import ./days { Span, day_text }
 import ./double_billing { Overlap, is_plan_charge }
 import ./money { dollars, unsigned }
 import ./people { People }
 import ./reading/both { Reading, Side }
+import ./reading/guesses { has_a_plans_price }
 import ./reading/sheet { plan_key }
+import ./reading/wording
 import ./story { short_label }
 
 pub fn overlap_title(overlap: Overlap, people: People) -> Text {
@@ -64,7 +66,43 @@ pub fn doubts_about_days(comparison: Comparison, people: People, reading: Readin
   charges = comparison.charges()
   undated = charges.filter(charge => is_plan_charge(charge) and charge.days is none)
   found.append(undated.map(plan => undated_plan(plan, charges, people)))
-  found + missing_plans(reading, people) + stray_plans(comparison)
+  found
+    + missing_plans(reading, people)
+    + stray_plans(comparison)
+    + second_plans(comparison, people)
+}
+
+// A plan may have an add-on's words, and then its days aren't checked against the phone's others.
+fn second_plans(comparison: Comparison, people: People) -> List<Text> {
+  plans = plans_on(comparison.earlier) + plans_on(comparison.later)
+  var found = List<Text>()
+  for (side, bill) in [(Side.earlier, comparison.earlier), (Side.later, comparison.later)] {
+    for piece in bill.charges.filter(it => it.is_partial or it.is_lead_in) {
+      days = piece.days else continue
+      is_suspect = has_a_plans_price(piece.amount, days)
+        and looks_like_an_add_on(piece)
+        and not piece.is_never_a_plan
+        and plans.any(
+          plan => plan.phone == piece.phone and plan.days?.shared_with(days) is not none
+        )
+      if is_suspect { found.push(second_plan(piece, days, side, people)) }
+    }
+  }
+
+  found
+}
+
+// A new add-on that stops before the month's end is read as Not sure.
+fn looks_like_an_add_on(charge: Charge) -> Bool {
+  charge.kind == :add_on
+    or (charge.kind == :unclear and wording.kind_of(charge.label, charge.amount, false) == :add_on)
+}
+
+fn second_plan(add_on: Charge, days: Span, side: Side, people: People) -> Text {
+  "{short_label(add_on)} ({unsigned(add_on.amount)} for {days.text()}) on "
+    + "{people.phone_of(add_on.phone)} may be a second plan, so those days may have been billed "
+    + "twice. If it is one, open “Check how {side.title.lower_ascii()} was read” under Bills, and "
+    + "set it to Plan."
 }
 
 // Days are compared phone by phone, and the bills may not show that two plans are on the same one.

@@ -146,7 +146,7 @@ test "there's a warning just when this month has a total that its charges don't 
   }
 }
 
-fn second_plans(reading: Reading) -> List<Text> {
+fn about_second_plans(reading: Reading) -> List<Text> {
   warnings(reading).filter(it => it.contains("may be a second plan"))
 }
 
@@ -173,9 +173,11 @@ test "an add-on's partial month is warned of just if it costs a plan's price on 
     :on_another_phone => leo
   }
 
-  line = "{heading}\nPremium + Netflix {days.text()} {unsigned(cents)}"
+  line =
+    "{heading}\nPremium + Netflix {day_text(days.first)} - {day_text(days.last)} {unsigned(cents)}"
   (before, after) = if is_last_months { (line, "") } else { ("", line) }
-  found = second_plans(read("{dana}\nUnlimited $45\n{before}", "{dana}\nState tax $4\n{after}"))
+  found =
+    about_second_plans(read("{dana}\nUnlimited $45\n{before}", "{dana}\nState tax $4\n{after}"))
   if cents * 30 >= 2500 * length and days.first <= on(4, 7) and place != :on_another_phone {
     expect found.size == 1 and found[0].starts_with("Premium + Netflix")
     expect found[0].contains("Dana's phone")

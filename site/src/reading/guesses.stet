@@ -2,12 +2,17 @@
 import ../bill { Charge, Kind }
 import ../days { Span }
 import ../double_billing { is_plan_charge }
+import ../money { Cents }
 import ./sheet { Item }
 import ./tally { tally }
 import ./wording
 
 // An unknown monthly charge of $25 or more is likelier to be a plan than an add-on.
 const cheapest_plan = 2500
+
+pub fn has_a_plans_price(amount: Cents, days: Span) -> Bool {
+  amount * 30 >= cheapest_plan * days.length()
+}
 
 pub fn guess_kinds(edit items: List<Item>, other_bill: [Item], month: Span) {
   claim tally(items) == tally(old items)
@@ -129,7 +134,7 @@ fn could_be_a_plan(charge: Charge, is_monthly: Bool, own_bill: [Charge], month: 
   if charge.amount < 0 and charge.is_partial and charge.name.is_empty() { return true }
   if charge.is_partial and charge.days is some(span) {
     ends_with_a_cycle = span.last == month.last or span.last == month.first - 1
-    return ends_with_a_cycle and charge.amount * 30 >= cheapest_plan * span.length()
+    return ends_with_a_cycle and has_a_plans_price(charge.amount, span)
   }
 
   has_plan = own_bill.any(

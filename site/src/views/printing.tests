@@ -47,14 +47,14 @@ test "a long note isn't cut off on paper" {
   expect tab.bounding_box(css("textarea")).height >= one_line + 29.0 * 14.0
 }
 
-test "the warning that no plan was found isn't printed" {
+test "the warnings that no plan was found and that an add-on may be one aren't printed" {
   set_time_limit(120s)
   tab = explain_danas(
     "Unlimited Plus + Netflix Nov 20 - Dec 7 $39.00\nUnlimited Plus + Netflix $65.00"
   )
   tab.click("Questionable: Unlimited Start is no longer billed, Dana")
   tab.click("See what to raise")
-  expect tab.texts(css(".caution")).size == 1
+  expect tab.texts(css(".caution")).size == 2
   tab.set_printing(true)
   expect tab.texts(css(".caution, li h2")) == ["Unlimited Start is no longer billed"]
 }

@@ -78,13 +78,13 @@ test "two people in two tabs keep each other's marks" {
   expect first.is_visible("Explain the difference")
 }
 
-fn expect_warning_on_both_screens(tab: BrowserTab, bill: Str) {
+fn expect_warning_on_both_screens(tab: BrowserTab, bill: Str, others: [Text] = []) {
   warning = "No plan was found for Dana's phone on {bill}, so its days couldn't be checked for "
     + "double billing. Under Bills, open “Check how {bill} was read”, and set each of the plan's "
     + "lines to Plan, including any for part of a month."
   for screen in ["What changed", "To raise"] {
     tab.click(css("[role=tab]", showing: screen))
-    expect tab.texts(css(".caution")) == [warning]
+    expect tab.texts(css(".caution")) == [warning] + others
   }
 }
 
@@ -109,13 +109,20 @@ test "an unfamiliar plan on last month's bill is warned of until it's corrected"
   expect_eighteen_days_and_no_warning(tab)
 }
 
+fn may_be_a_second_plan(line: Str) -> Text {
+  "{line} on Dana's phone may be a second plan, so those days may have been billed twice. If it is "
+    + "one, open “Check how this month's bill was read” under Bills, and set it to Plan."
+}
+
 const plan_with_netflix =
   "Unlimited Plus + Netflix Nov 20 - Dec 7 $39.00\nUnlimited Plus + Netflix Dec 8 - Jan 7 $65.00"
 
 test "a plan that's taken for an add-on on this month's bill is warned of until it's corrected" {
   set_time_limit(120s)
   tab = explain_danas(plan_with_netflix)
-  expect_warning_on_both_screens(tab, "this month's bill")
+  expect_warning_on_both_screens(tab, "this month's bill", others: [
+    may_be_a_second_plan("Unlimited Plus + Netflix ($39.00 for Nov 20 – Dec 7)"),
+  ])
   tab.click("Bills")
   tab.click("Check how this month's bill was read")
   for days in ["Nov 20 – Dec 7", "Dec 8 – Jan 7"] {
@@ -130,7 +137,7 @@ test "the warning that no plan was found isn't in the message for the carrier" {
   tab = explain_danas(plan_with_netflix)
   tab.click("Questionable: Unlimited Start is no longer billed, Dana")
   tab.click("See what to raise")
-  expect tab.count(css(".caution")) == 1
+  expect tab.count(css(".caution")) == 2
   tab.click("Copy as a message")
   expected = """
     Our bill is $104.00, and the one before it was $45.00. We have 1 question.
@@ -147,10 +154,7 @@ const second_plan = "Unlimited Start $45.00\nPremium + Netflix Dec 20 - Jan 7 $3
 test "a second plan that's taken for an add-on is warned of until it's set to Plan" {
   set_time_limit(120s)
   tab = explain_danas(second_plan)
-  warning =
-    "Premium + Netflix ($39.84 for Dec 20 – Jan 7) on Dana's phone may be a second plan, so "
-      + "those days may have been billed twice. If it is one, open “Check how this month's bill was "
-      + "read” under Bills, and set it to Plan."
+  warning = may_be_a_second_plan("Premium + Netflix ($39.84 for Dec 20 – Jan 7)")
   for screen in ["What changed", "To raise"] {
     tab.click(css("[role=tab]", showing: screen))
     expect tab.texts(css(".caution")) == [warning]
