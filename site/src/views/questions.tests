@@ -56,6 +56,29 @@ test "the remainder can be questioned too" {
     == ["This month's total is $2.50 more than its lines add up to. What makes up the difference?"]
 }
 
+test "a fee that's on both bills has a card, and can be raised" {
+  set_time_limit(120s)
+  both = "Unlimited Start $45.00\nActivation fee $35.00"
+  tab = explain_danas(both, earlier: both)
+  expect tab.texts(css("h1, .likely dd, .change h3, .change .amount"))
+    == ["Both bills come to the same amount.", "$45.00", "Activation fee is on both bills", "$0.00"]
+  tab.click("Questionable: Activation fee is on both bills, Dana")
+  tab.reload()
+  expect tab.count(css(".change.questionable")) == 1
+  tab.click("See what to raise")
+  expect tab.texts(css("h1, .at-stake"))
+    == ["1 thing to raise with the carrier", "At stake: $35.00."]
+  tab.click("Copy as a message")
+  expected = """
+    Our bill is $80.00, and the one before it was $80.00. We have 1 question.
+
+    1. Dana, (555) 010-4417
+    Activation fee, a one-time charge of $35.00 on Dana's phone, was on both bills. Why was it charged again, and can this month's be refunded?
+
+    """
+  expect tab.copied() == expected
+}
+
 test "an empty list says how to fill it" {
   tab = explain("Cloud $5", "Cloud $6")
   tab.click("See what to raise")
