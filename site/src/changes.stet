@@ -2,7 +2,8 @@
 import ./bill { Charge }
 import ./forecast { Outlook }
 import ./money { Cents }
-import ./pairing { Pair, net }
+import ./pairing { Pair, billed, net }
+import ./repeated_fees { is_repeated_fee }
 
 pub type Event =
   | unchanged
@@ -16,6 +17,7 @@ pub type Event =
   | partial_month
   | one_time
   | one_time_gone
+  | repeated_fee
   | unclear
   | taxes
   | balance
@@ -23,6 +25,7 @@ pub type Event =
 pub type Change { pub readonly pair: Pair, pub readonly event: Event }
   // An unchanged pair is left out of the explanation, so it mustn't be hiding any money.
   claim if @event == :unchanged { net(@pair) == 0 }
+  claim if @event == :repeated_fee { net(@pair) == 0 }
 
 pub fn Change.of(pair: Pair) -> Change {
   claim result.pair == pair
@@ -59,7 +62,12 @@ pub fn Change.subject(self) -> Charge {
 }
 
 // A mark is kept under this, so it's dropped if an edit to the bills changes the amount.
-pub fn Change.id(self) -> Text { "{@pair.key}|{@amount()}" }
+pub fn Change.id(self) -> Text { "{@pair.key}|{@at_issue()}" }
+
+// What questioning it is about. A fee that's on both bills adds nothing to the difference.
+pub fn Change.at_issue(self) -> Cents {
+  if @event == :repeated_fee { billed(@pair.after) } else { @amount() }
+}
 
 pub fn rate(outlooks: [Outlook]) -> Cents { outlooks.sum(outlook => outlook.rate) }
 
@@ -68,7 +76,7 @@ fn running(outlooks: [Outlook]) -> List<Outlook> {
 }
 
 fn event_of(pair: Pair) -> Event {
-  claim if result == :unchanged { net(pair) == 0 }
+  claim if result is :unchanged | :repeated_fee { net(pair) == 0 }
 
   outlooks = pair.both_sides()
   is_tax = outlooks.any(outlook => outlook.charge.kind == :tax)
@@ -76,7 +84,10 @@ fn event_of(pair: Pair) -> Event {
     return event
   }
 
-  if pair.difference() == 0 { return :unchanged }
+  if pair.difference() == 0 {
+    return if is_repeated_fee(pair) { :repeated_fee } else { :unchanged }
+  }
+
   if is_tax { return :taxes }
   if outlooks.any(outlook => outlook.charge.kind == :balance) { return :balance }
   if outlooks.any(outlook => outlook.charge.kind.is_monthly and outlook.fate != :prepaid) {
@@ -89,7 +100,7 @@ fn event_of(pair: Pair) -> Event {
 
 // What happened to the monthly charges, if anything did.
 fn monthly_event(was: [Outlook], now: [Outlook]) -> Event? {
-  claim result != some(Event.unchanged)
+  claim result != some(Event.unchanged) and result != some(Event.repeated_fee)
 
   if was.is_empty() {
     return if now.is_empty() { none } else { :started }

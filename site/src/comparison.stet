@@ -5,11 +5,12 @@ import ./changes { Change }
 import ./forecast { outlooks }
 import ./money { Cents }
 import ./pairing { net, pair_up }
+import ./repeated_fees { fee_key, part_repeated_fees }
 
 pub type Comparison {
   pub readonly earlier: Bill,
   pub readonly later: Bill,
-  // What's different, with the largest rise first.
+  // What's different, and any fee that's on both bills, with the largest rise first.
   pub readonly changes: List<Change>,
   pub readonly unchanged: List<Change>,
   pub readonly remainder: Cents,
@@ -23,7 +24,10 @@ pub fn compare(earlier: Bill, later: Bill) -> Comparison {
   claim result.earlier == earlier and result.later == later
 
   aliases = find_aliases(earlier.charges, later.charges)
-  pairs = pair_up(outlooks(earlier), outlooks(later), outlook => topic_of(outlook.charge, aliases))
+  before = part_repeated_fees(outlooks(earlier), later.charges)
+  after = part_repeated_fees(outlooks(later), earlier.charges)
+  pairs = pair_up(before.rest, after.rest, outlook => topic_of(outlook.charge, aliases))
+    + pair_up(before.repeated, after.repeated, outlook => fee_key(outlook.charge))
   var changes = List<Change>(), unchanged = List<Change>()
   for done, pair in pairs {
     invariant changes.sum(it => net(it.pair)) == pairs[..done].sum(net)

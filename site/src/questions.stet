@@ -95,13 +95,16 @@ spec fn asks_for_days(question: Question, overlap: Overlap) -> Bool {
     and question.words.contains(dollars(question.amount))
 }
 
-// No more is at stake on these bills than the change added to them.
+// No more is at stake on these bills than the change added to them, or than this month's fee if
+// it's on both.
 spec fn asks_about_change(question: Question, change: Change, people: People) -> Bool {
+  this_months = change.pair.after.sum(it => it.charge.amount)
+  most = if change.event == :repeated_fee { this_months } else { net(change.pair) }
   not question.is_billed_twice
     and question.id == change.id()
     and question.phone.contains(phone_of(change))
     and question.words == tell(change, people).question
-    and 0 <= question.amount <= max(0, net(change.pair))
+    and 0 <= question.amount <= max(0, most)
 }
 
 fn about_overlap(overlap: Overlap, comparison: Comparison, people: People) -> Question {
@@ -140,7 +143,7 @@ fn about_change(change: Change, comparison: Comparison, people: People) -> Quest
     title: story.title,
     phone: people.name_and_number(phone_of(change)),
     words: story.question,
-    amount: max(0, change.amount() - already_asked_for(change, comparison)),
+    amount: max(0, change.at_issue() - already_asked_for(change, comparison)),
     monthly: rise_next_month(change),
   }
 }

@@ -1,4 +1,3 @@
-// A fee that's on both bills makes no difference between them, but may have been charged twice.
 import ./bill { Bill, Charge, Kind, sum_of }
 import ./comparison { compare }
 import ./forecast { likely_total }

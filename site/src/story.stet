@@ -28,6 +28,7 @@ pub fn tell(change: Change, people: People) -> Story {
     :partial_month => partial_month(change, place)
     :one_time | :unclear => one_time(change, place)
     :one_time_gone => one_time_gone(change, place)
+    :repeated_fee => repeated_fee(change, place)
     :taxes => taxes(change)
     :balance => balance(change)
   }
@@ -271,6 +272,19 @@ fn one_time_gone(change: Change, place: Str) -> Story {
     explanation: "Last month's bill had this {what}, and this one doesn't.{doubt}",
     question: "Last month {place} had a {what} for {name}. Was it meant to be only once?",
     is_worth_asking: could_be_a_discount,
+  }
+}
+
+fn repeated_fee(change: Change, place: Str) -> Story {
+  name = short_label(change.subject())
+  what = "one-time charge of {unsigned(change.at_issue())}"
+  Story {
+    title: "{name} is on both bills",
+    explanation: "This {what} was on last month's bill too, so it adds nothing to the difference. "
+      + "It's left out of the forecast.",
+    question: "{name}, a {what} on {place}, was on both bills. Why was it charged again, "
+      + "and can this month's be refunded?",
+    is_worth_asking: true,
   }
 }
 

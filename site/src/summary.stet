@@ -32,7 +32,8 @@ pub fn explanation(comparison: Comparison) -> Text {
   }
 
   if not sentences.is_empty() { return sentences.join(" ") }
-  if comparison.changes.is_empty() { "Nothing has changed." } else { "The changes cancel out." }
+  is_the_same = comparison.changes.all(change => change.event == :repeated_fee)
+  if is_the_same { "Nothing has changed." } else { "The changes cancel out." }
 }
 
 // Says how each bill's total differs from the sum of its lines.

@@ -30,11 +30,11 @@ test "a row leads to its card" {
 
 test "a bar's solid part is its monthly part, and never runs past its end" {
   tab = explain("Late fee $1", "Late fee $1\nCloud Feb 14 - Feb 28 $5\nCloud Mar 1 - Mar 31 $15")
-  expect tab.attribute(css("button.step .solid"), "style") == "left: 0%; width: 75%;"
+  expect tab.attribute(css(".step:nth-child(1) .solid"), "style") == "left: 0%; width: 75%;"
 
   // This plan is $60 a month, but only $30 of it is on the bill.
   tab.click("Bills")
   tab.type("This month's bill", "Period Apr 1 - Apr 30\nLate fee $1\nUnlimited Apr 16 - Apr 30 $30")
   tab.click("What changed")
-  expect tab.attribute(css("button.step .solid"), "style") == "left: 0%; width: 100%;"
+  expect tab.attribute(css(".step:nth-child(1) .solid"), "style") == "left: 0%; width: 100%;"
 }
