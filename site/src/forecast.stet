@@ -1,5 +1,5 @@
 // Works out what becomes of each charge next month, and so what the next bill should be.
-import ./bill { Bill, Charge, filter_skips_fees, sum_of, without_fees }
+import ./bill { Bill, Charge, filter_skips_fees, without_fees }
 import ./days { Span }
 import ./money { Amount, Cents, share }
 
@@ -204,19 +204,20 @@ fn rate_of(charge: Charge, month: Span) -> Cents {
 fn cancellations(monthly: [Charge]) -> Map<Int, Cents> {
   claim if not monthly.any(charge => charge.is_reversal()) { result.is_empty() }
 
-  var canceled = Map<Int, Cents>(), pieces = Map<(Text, Text, Span?), List<Charge>>()
+  var canceled = Map<Int, Cents>(), refunds = Map<(Text, Text, Span?), Charge>()
   for reversal in monthly {
     if not reversal.is_reversal() or reversal.is_lead_in { continue }
     if closest_to(reversal, monthly, canceled) is some(at) {
       canceled[at] = reversal.amount
     } else if reversal.kind == :plan {
-      pieces.get_or_insert((reversal.phone, reversal.name, reversal.days), []).push(reversal)
+      // A plan's credits that cancel nothing by themselves may be one refund, in pieces.
+      key = (reversal.phone, reversal.name, reversal.days)
+      so_far = refunds.get(key)?.amount else 0
+      if Amount.of(so_far + reversal.amount) is some(amount) { refunds[key] = Charge { ..reversal, amount } }
     }
   }
 
-  // A plan's credits that cancel nothing by themselves may be one refund, in pieces.
-  for _, credits in pieces {
-    refund = Charge { ..credits[0], amount: Amount.of(sum_of(credits)) else continue }
+  for _, refund in refunds {
     if closest_to(refund, monthly, canceled) is some(at) { canceled[at] = refund.amount }
   }
 
