@@ -5,22 +5,24 @@ import ./figures { is_figure_end, read_number, split_letters }
 pub data WrittenDate { year: Int?, month: Int, day: Int }
 pub data WrittenSpan { from: WrittenDate, to: WrittenDate }
 
-// Reads Mar 7, March 7th, 2026, 7 Mar 2026, 3/7, 03/07/26 or 2026-03-07.
+// Reads Mar 7, March 7th, 2026, 7 Mar 2026, 3/7, 03/07/26, 03-07-26 or 2026-03-07.
 pub fn read_date(text: Str) -> (WrittenDate, Str)? {
-  found =
-    read_month_first(text) else read_slashed(text) else read_iso(text) else read_day_first(text)
+  found = read_month_first(text)
+    else read_numbers(text, "/")
+    else read_hyphenated(text)
+    else read_iso(text)
+    else read_day_first(text)
   (date, rest) = try found
-
-  // A date with no year is tried in a leap year, where every date exists.
-  if day_of(date.year else 2024, date.month, date.day) is none or not is_figure_end(rest) {
-    return none
-  }
-
-  (date, rest)
+  if date.exists() and is_figure_end(rest) { (date, rest) } else { none }
 }
+
+// A date with no year is tried in a leap year, where every date exists.
+fn WrittenDate.exists(self) -> Bool { day_of(@year else 2024, @month, @day) is not none }
 
 // Reads two dates with a dash or a word between them, or "Mar 8 - 19".
 pub fn read_span(text: Str) -> (WrittenSpan, Str)? {
+  if read_hyphenated_span(text) is some(found) { return found }
+
   (from, after_from) = try read_date(text)
   second = try skip_connector(after_from.trim_start())
   if read_date(second) is some((to, rest)) { return (WrittenSpan { from, to }, rest) }
@@ -100,14 +102,44 @@ fn read_day_first(text: Str) -> (WrittenDate, Str)? {
   (WrittenDate { year: try year, month, day }, rest)
 }
 
-fn read_slashed(text: Str) -> (WrittenDate, Str)? {
+// Reads a month, a day and perhaps a year, with the same mark between them.
+fn read_numbers(text: Str, mark: Str) -> (WrittenDate, Str)? {
   (month, after_month) = try read_number(text, 2)
-  (day, after_day) = try read_number(try after_month.strip_prefix("/"), 2)
+  (day, after_day) = try read_number(try after_month.strip_prefix(mark), 2)
   year_text =
-    after_day.strip_prefix("/") else return (WrittenDate { year: none, month, day }, after_day)
+    after_day.strip_prefix(mark) else return (WrittenDate { year: none, month, day }, after_day)
   (number, rest) = try read_number(year_text, 4)
+
+  // "1-2-3" is no date.
+  if mark == "-" and year_text.size - rest.size is not 2 | 4 { return none }
   year = if number < 100 { 2000 + number } else { number }
   if is_likely_year(year) { (WrittenDate { year, month, day }, rest) } else { none }
+}
+
+// This form needs its year, or a range such as "1-2" would be taken for a date.
+fn read_hyphenated(text: Str) -> (WrittenDate, Str)? {
+  (date, rest) = try read_numbers(text, "-")
+  if date.year is none or has_more_digits(rest) { none } else { (date, rest) }
+}
+
+// One end may leave off its year, unless just another hyphen joins it to the other.
+fn read_hyphenated_span(text: Str) -> (WrittenSpan, Str)? {
+  (from, after_from) = try read_numbers(text, "-")
+  (to, rest) = try read_numbers(try skip_connector(after_from.trim_start()), "-")
+  years_needed = if has_more_digits(after_from) { 2 } else { 1 }
+  if [from, to].count(date => date.year is not none) < years_needed { return none }
+  if not (from.exists() and to.exists() and is_figure_end(rest)) or has_more_digits(rest) {
+    return none
+  }
+
+  (WrittenSpan { from, to }, rest)
+}
+
+// What looks like a date may be the start of a phone's or an account's number, or the end of one.
+fn has_more_digits(rest: Str) -> Bool { rest.bytes is ['-', '0'..='9', ..] }
+
+pub fn is_end_of_a_number(before: Str, text: Str) -> Bool {
+  before.bytes is [.., '0'..='9', '-'] and read_numbers(text, "-") is not none
 }
 
 fn read_iso(text: Str) -> (WrittenDate, Str)? {

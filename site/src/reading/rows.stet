@@ -1,7 +1,7 @@
 // Takes each line of a pasted bill apart into its words and its figures.
 import ../bill { Installment }
 import ../money { Amount }
-import ./dates { WrittenDate, WrittenSpan, read_date, read_ending, read_span }
+import ./dates { WrittenDate, WrittenSpan, is_end_of_a_number, read_date, read_ending, read_span }
 import ./figures {
   is_letter, read_amount, read_installment, read_number, read_phone, split_letters,
 }
@@ -132,8 +132,10 @@ fn read_row(line: Str) -> Row {
       next = rest.first_chars(1)
       if not is_in_remark { words.add(next) }
       if next == ")" { is_in_remark = false }
-      is_in_word = is_letter(next[0]) or next[0].is_digit()
       rest = rest[next.size..]
+      is_in_word = is_letter(next[0])
+        or next[0].is_digit()
+        or is_end_of_a_number(line[..line.size - rest.size], rest)
     }
   }
 
