@@ -53,10 +53,15 @@ fn add_keys(edit rows: List<Placed>, corrections: Map<Text, Kind>) {
   var times_seen = Map<Text, Int>()
   for edit placed in rows {
     amount = placed.row.amount else continue
-    stem = "{placed.phone}|{placed.label()}|{amount}"
+
+    // The key mustn't depend on how a dash is read, since a correction can change that.
+    stem = "{placed.phone}|{placed.label()}|{if placed.row.has_loose_dash { amount.abs() } else { amount }}"
     times_seen.get_or_insert(stem, 0) += 1
     placed.key = "{stem}|{times_seen[stem]}"
     placed.correction = corrections.get(placed.key)
+    if placed.correction is some(kind) and kind.is_monthly {
+      placed.row.read_dash(is_minus: kind == :discount)
+    }
   }
 }
 

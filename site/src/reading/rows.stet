@@ -10,6 +10,8 @@ import ./wording
 pub data Row {
   label: Text = "",
   amount: Amount? = none,
+  // The amount has no sign of its own, but there's a dash before it, which may be a minus.
+  has_loose_dash: Bool = false,
   phone: Text? = none,
   span: WrittenSpan? = none,
   date: WrittenDate? = none,
@@ -41,7 +43,19 @@ pub fn read_rows(text: Str) -> List<Row> {
   }
 
   forget_paid_through(edit rows)
+  for edit row in rows {
+    if row.has_loose_dash {
+      row.read_dash(is_minus: wording.names_a_discount(row.label, row.installment is not none))
+    }
+  }
+
   rows
+}
+
+pub fn Row.read_dash(edit self, is_minus: Bool) {
+  if @has_loose_dash and @amount is some(amount) {
+    @amount = if is_minus { -amount.abs() } else { amount.abs() }
+  }
 }
 
 // If a plan is billed "through Jan 7", that's how this bill dates its month, and nothing ends then.
@@ -103,6 +117,7 @@ fn joined(above: Row, row: Row) -> Row {
   Row {
     ..above,
     amount: above.amount else row.amount,
+    has_loose_dash: above.has_loose_dash or row.has_loose_dash,
     phone: above.phone else row.phone,
     span: above.span else row.span,
     date: above.date else row.date,
@@ -125,7 +140,11 @@ fn read_row(line: Str) -> Row {
     if not is_in_word and read_detail(rest, edit row) is some(after) {
       rest = after
     } else if not is_in_word and read_amount(rest) is some((amount, after)) {
-      if not is_in_remark and not is_rate(after) { (row.amount, amount_at) = (amount, words.size) }
+      if not is_in_remark and not is_rate(after) {
+        (row.amount, amount_at) = (amount, words.size)
+        row.has_loose_dash = amount > 0 and line[..line.size - rest.size].trim_end().ends_with("-")
+      }
+
       rest = after
     } else {
       is_in_remark = is_in_remark or opens_remark(rest)
@@ -195,7 +214,13 @@ fn with_words(row: Row, words: Str, amount_at: Int) -> Row {
   // In "Discount - $10.00" the dash is a minus sign, but in "Plan - $70.00" it's only a dash.
   is_credit = before.trim_end().ends_with(" -") and wording.sounds_like_a_credit(label)
   is_prose = not before.is_blank() and tidy(after).words().list().size > 2
-  Row { ..row, label, is_prose, amount: if is_credit { -amount.abs() } else { amount } }
+  Row {
+    ..row,
+    label,
+    is_prose,
+    amount: if is_credit { -amount.abs() } else { amount },
+    has_loose_dash: row.has_loose_dash and not is_credit,
+  }
 }
 
 const loose_punctuation = ascii_set(" .,:;-_=*#")

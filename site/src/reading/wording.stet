@@ -168,6 +168,23 @@ pub fn kind_of(label: Str, amount: Int, has_installment: Bool) -> Kind {
   if words.has("discount") { :discount } else { :unclear }
 }
 
+// Whether a line is a discount, when its amount's sign can't help to tell. A plan or an add-on may
+// have a discount's word too, as "Magenta Military" and "Sports bundle" do.
+pub fn names_a_discount(label: Str, has_installment: Bool) -> Bool {
+  if kind_of(label, -1, has_installment) != :discount { return false }
+  if sounds_like_a_credit(label) { return true }
+
+  words = Words.of(label).main_part()
+  if words.has("fee, chargeback, reversal, one off, pay off") { return false }
+  if kind_of(label, 1, has_installment and mentions_payments(label)) == :unclear {
+    return Words.of(words.without("bundle bundles")).has(discount_words)
+  }
+
+  // "Device promo" is a promo, but "Promo plan" is a plan.
+  head = Words.of(label.cut('(').0).main_part().text
+  ["promo", "promotion", "savings", "trade in", "on us"].any(it => head.ends_with(" {it} "))
+}
+
 fn is_payment(words: Words) -> Bool {
   words.has("payment, paid") and not words.has("credit, discount, promo, device, refund, fee")
     or words.has("card payment")
