@@ -30,12 +30,13 @@ def bill(period, lines_of, has_sums=False, unexplained=0, watch=0, phones=12):
     return "\n".join(text + [f"Total due {dollars(total)}"])
 
 
-def case(name, extras, fees=(), warnings=0, **layout):
-    """Every phone goes from $45 to $65, and the first gets no credit for 18 days."""
+def case(name, extras, fees=(), warnings=0, credits=(-2700,), tangle=(), misfiled=False, **layout):
+    """Every phone goes from $45 to $65, and the first gets too little credit for 18 days."""
     def changed(phone):
-        credit = [("Unlimited Start Nov 20 - Dec 7", -2700)] if phone else []
+        old_days = [("Unlimited Start Nov 20 - Dec 7", cents) for cents in (credits if phone else tangle)]
         plan = [("Unlimited Plus Nov 20 - Dec 7", 3900), ("Unlimited Plus", 6500)]
-        return [*credit, *plan, *extras, *fees]
+        heading = [("One-time charges\nUpgrade fee", 3500)] if misfiled else []
+        return [*old_days, *plan, *heading, *extras, *fees]
 
     usual = [("Unlimited Start", 4500), *extras]
     monthly = 6500 + sum(cents for _, cents in extras)
@@ -64,6 +65,10 @@ CASES = [
     case("lines of $0.00 that match no total", [("Zing", 0)] * EXTRAS, warnings=1, unexplained=1),
     case("hundreds of new fees", [], fees=[(f"Roaming x{at}", 100 + at) for at in range(EXTRAS)]),
     case("a fee that's dated for a century", familiar, fees=[("Setup 1/1/2000 - 12/31/2099", 500)]),
+    case("monthly lines below a fee", familiar, misfiled=True),
+    case("credits in 54 pieces", [], credits=[-50] * 54),
+    # No sharing cancels every copy, so the search runs to its bound on each day.
+    case("credits to share among copies", [], tangle=[*range(2000, 2064), *range(-900, -964, -1)]),
 ]
 
 # This runs beside the page, in the same origin, and reports each case as it ends.
