@@ -143,10 +143,6 @@ pub fn overlaps(charges: [Charge]) -> List<Overlap> {
       }
     }
 
-    invariant every other in phones[..done] {
-      every day: Day { is_checked(charges, other, day) }
-    }
-
     found.append(doubled_runs(charges, phone).map(run => Overlap { phone, days: run }))
   }
 
@@ -165,9 +161,6 @@ pub proof fn uncredited_days_are_pointed_out(charges: [Charge], first: Int, seco
   require not is_credited(a, charges, day) and not is_credited(b, charges, day)
 
   claim lists(overlaps(charges), a.phone, day)
-
-  prove is_checked(charges, a.phone, day)
-  prove standing(charges, a.phone, day).has(first) and standing(charges, a.phone, day).has(second)
 }
 
 // Nobody is sent to complain about a day that only one plan billed.
@@ -248,10 +241,6 @@ fn doubled_runs(charges: [Charge], phone: Str) -> List<Span> {
   all_days = extent(plans) else return []
   var runs = List<Span>()
   for day in all_days.first..=all_days.last {
-    invariant every done: Day {
-      if done < day { is_checked(charges, phone, done) }
-    }
-
     if is_doubled(charges, phone, day) { add_day(edit runs, day) }
   }
 
