@@ -208,7 +208,7 @@ spec fn lists(found: [Overlap], phone: Str, day: Day) -> Bool {
   found.any(overlap => overlap.phone == phone and overlap.days.has(day))
 }
 
-// If a plan billed the day, its charges and credits were worked out to the end.
+// If a plan billed the day, working it out didn't panic. A proof knows nothing of a call that does.
 spec fn is_checked(charges: [Charge], phone: Str, day: Day) -> Bool {
   not charges.any(it => bills_a_plan(it, phone, day)) or standing(charges, phone, day) returns _
 }

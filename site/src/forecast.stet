@@ -213,7 +213,9 @@ fn cancellations(monthly: [Charge]) -> Map<Int, Cents> {
       // A plan's credits that cancel nothing by themselves may be one refund, in pieces.
       key = (reversal.phone, reversal.name, reversal.days)
       so_far = refunds.get(key)?.amount else 0
-      if Amount.of(so_far + reversal.amount) is some(amount) { refunds[key] = Charge { ..reversal, amount } }
+      if Amount.of(so_far + reversal.amount) is some(amount) {
+        refunds[key] = Charge { ..reversal, amount }
+      }
     }
   }
 

@@ -20,7 +20,7 @@ pub fn refile_as_monthly(edit items: List<Item>, last_bill: [Item], months: Mont
     Set.of(items.map(item => item.corrected()).filter(may_be_whole).map(it => slot(it, it.phone)))
 
   // Only one copy can be the monthly one, and it mustn't matter which is listed first.
-  for at in suspects.sorted_by(it => claim_to_go_on(items[it].charge)) {
+  for at in suspects.sorted_by(it => precedence(items[it].charge)) {
     item = copy items[at]
     if billed.has(slot(item.charge, item.charge.phone)) { continue }
     was = before.first_where(
@@ -57,7 +57,7 @@ fn slot(charge: Charge, phone: Str) -> (Text, Text, Bool) {
 }
 
 // The latest of a series comes first, and then a line that has dates.
-fn claim_to_go_on(charge: Charge) -> (Int, Bool) {
+fn precedence(charge: Charge) -> (Int, Bool) {
   (-(charge.installment?.number else 0), charge.days is none)
 }
 
