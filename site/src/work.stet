@@ -10,6 +10,7 @@ import ./double_billing { overlaps }
 import ./examples { Example, examples }
 import ./marks { Mark, Marks }
 import ./people { People }
+import ./promises { Promise, Promises }
 import ./questions { questions }
 import ./reading/both { Line, Pasted, ReadBill, Side, read_bills }
 import ./reading/sheet { plan_key }
@@ -21,6 +22,7 @@ data Work {
   notes: Map<Text, Text> = Map(),
   // These hold for both bills, and overrule a correction to Plan without erasing it.
   not_plans: Set<Text> = Set(),
+  promises: Promises = Map(),
 }
 
 Work is Json
@@ -48,6 +50,7 @@ pub live has_own_bills = [@earlier.text, @later.text].any(
 
 pub live marks = @saved.value.marks
 pub live notes = @saved.value.notes
+pub live promises = @saved.value.promises
 pub live is_pasted_twice = not @is_blank and @earlier.text.trim() == @later.text.trim()
 
 live has_both_bills =
@@ -121,6 +124,12 @@ pub fn toggle_mark(id: Str, mark: Mark) {
 }
 
 pub fn set_note(id: Str, note: Str) { @saved.change(work => work.notes[id] = note) }
+
+pub fn set_promise(id: Str, promise: Promise?) {
+  @saved.change(work => {
+    if promise is some(amount) { work.promises[id] = amount } else { _ = work.promises.swap_remove(id) }
+  })
+}
 
 pub fn swap() {
   @saved.change(work => (work.earlier, work.later) = (work.later, work.earlier))

@@ -7,6 +7,7 @@ import ../comparison { Comparison }
 import ../marks { marked }
 import ../questions { Question, as_message, stakes }
 import ../work
+import ./promised { PromisedField }
 
 action copy_message(message: Text) {
   skip if running
@@ -97,5 +98,6 @@ view QuestionItem(question: Question) {
       value={@note}
       on.input={work.set_note(question.id, value)}
     ></textarea>
+    <PromisedField question={question}/>
   </li>
 }
