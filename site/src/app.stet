@@ -18,11 +18,17 @@ table Screen | title: Str {
 
 // Someone who comes back to bills that they've already pasted wants the explanation.
 var chosen = if work.comparison is none { Screen.bills } else { Screen.changes }
-live screen = if work.comparison is none { Screen.bills } else { @chosen }
+live screen = if is_open(@chosen) { @chosen } else { Screen.bills }
+
+fn is_open(screen: Screen) -> Bool {
+  screen == :bills
+    or work.comparison is not none
+    or (screen == :questions and not work.follow_ups.is_empty())
+}
 
 // Once the bills are cleared, typing new ones mustn't jump to the screen that was open before.
 task return_to_bills {
-  run while work.comparison is none
+  run while not is_open(@chosen)
 
   @chosen = :bills
 }
@@ -42,15 +48,16 @@ view Page() {
   <main>
     <tabs.Panel id="screens">
       <div id="screen" class="screen" tabindex="-1">
-        if work.comparison is some(comparison) and @screen != :bills {
+        if @screen == :questions {
+          <QuestionsScreen comparison={work.comparison} on.review={go_to(:changes)}/>
+        } else if work.comparison is some(comparison) and @screen != :bills {
           match @screen {
-            :bills | :changes => <ChangesScreen
+            :bills | :changes | :questions => <ChangesScreen
               comparison={comparison}
               on.finish={go_to(:questions)}
             />
             :ledger => <LedgerScreen comparison={comparison}/>
             :next_bill => <NextBillScreen comparison={comparison}/>
-            :questions => <QuestionsScreen comparison={comparison} on.review={go_to(:changes)}/>
           }
         } else {
           <PasteScreen on.explain={go_to(:changes)}/>
@@ -62,11 +69,7 @@ view Page() {
 }
 
 view Masthead() {
-  live locked = if work.comparison is none {
-    List.filled_by(Screen.all.size - 1, at => at + 1)
-  } else {
-    []
-  }
+  live locked = Screen.all.filter(it => not is_open(it)).map(it => Int(it))
 
   <header id="top" class="masthead">
     <span class="brand"><Icon name={icons.receipt_text}/>"Why This Bill Is Higher"</span>

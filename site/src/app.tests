@@ -65,7 +65,7 @@ test "the examples can't take the place of the family's own bills" {
   expect tab.is_visible("This bill is $107.82 higher.")
 }
 
-test "no button on any screen changes the family's bills" {
+test "no button changes the family's bills, but for Add the next bill, which can be undone" {
   set_time_limit(120s)
   tab = open_tab("/")
   tab.type("Last month's bill", "Unlimited $50")
@@ -79,6 +79,7 @@ test "no button on any screen changes the family's bills" {
     for label in labels.filter(it => it != "Open a text file" and it != "Print") {
       tab.click(its_tab)
       tab.click(css("main button", text: label))
+      if label == "Add the next bill" { tab.click("Undo") }
       tab.click("Bills")
       expect tab.value("Last month's bill") == "Unlimited $50"
       expect tab.value("This month's bill") == "Unlimited $60"

@@ -5,6 +5,7 @@ import ./changes { Change }
 import ./comparison { Comparison }
 import ./days { Day }
 import ./double_billing { Overlap, is_credited, overlaps, uncredited_days_are_pointed_out }
+import ./follow_ups { Standing, still_owed }
 import ./marks { Mark, Marks, remainder_id, remainder_title }
 import ./money { Cents, dollars }
 import ./next_bill { rise_next_month }
@@ -168,6 +169,24 @@ fn about_remainder(comparison: Comparison, people: People) -> Question {
   }
 }
 
+// The follow-ups that are owed come first, and then this month's items.
+pub fn whole_list(standings: [Standing], items: [Question]) -> List<Question> {
+  still_owed(standings).map(about_follow_up) + items
+}
+
+pub fn about_follow_up(standing: Standing) -> Question {
+  follow_up = standing.follow_up
+  promise = if follow_up.is_promised { "We were promised {dollars(follow_up.claimed)}. " } else { "" }
+  Question {
+    id: standing.id(),
+    title: follow_up.title,
+    phone: follow_up.phone,
+    words: "Following up on our {follow_up.source}: {follow_up.words}\n"
+      + "{promise}Please credit the {dollars(standing.owed)} that's still owed.",
+    amount: standing.owed,
+  }
+}
+
 pub fn stakes(amount: Cents, monthly: Cents) -> Text {
   if monthly == 0 {
     dollars(amount)
@@ -176,14 +195,16 @@ pub fn stakes(amount: Cents, monthly: Cents) -> Text {
   }
 }
 
-// The list as a message, for the carrier's chat or an email.
-pub fn as_message(all: [Question], comparison: Comparison, notes: Map<Text, Text>) -> Text {
+// The list as a message, for the carrier's chat or an email. Follow-ups need no bills to compare.
+pub fn as_message(all: [Question], comparison: Comparison?, notes: Map<Text, Text>) -> Text {
   claim result.bytes == opening(comparison, all.size) + numbered(all, notes)
   claim every question in all { passes_on(result, question) }
 
-  var message = "Our bill is {dollars(comparison.later.total)}, and the one before it was "
-    + "{dollars(comparison.earlier.total)}. We have "
-    + "{all.size.with_noun("question", "questions")}.\n"
+  totals = comparison.map(
+    it => "Our bill is {dollars(it.later.total)}, and the one before it was "
+      + "{dollars(it.earlier.total)}. "
+  )
+  var message = "{totals else ""}We have {all.size.with_noun("question", "questions")}.\n"
   for index, question in all {
     invariant message.bytes == opening(comparison, all.size) + numbered(all[..index], notes)
     invariant every asked in all[..index] { passes_on(message, asked) }
@@ -201,10 +222,11 @@ spec fn passes_on(message: Str, question: Question) -> Bool {
   message.contains("{question.phone}\n{question.words}\n")
 }
 
-spec fn opening(comparison: Comparison, count: Size) -> [u8] {
-  (now, before) = (dollars(comparison.later.total), dollars(comparison.earlier.total))
-  "Our bill is {now}, and the one before it was {before}. ".bytes
-    + "We have {count.with_noun("question", "questions")}.\n".bytes
+spec fn opening(comparison: Comparison?, count: Size) -> [u8] {
+  how_many = "We have {count.with_noun("question", "questions")}.\n".bytes
+  bills = comparison else return how_many
+  (now, before) = (dollars(bills.later.total), dollars(bills.earlier.total))
+  "Our bill is {now}, and the one before it was {before}. ".bytes + how_many
 }
 
 // Each question has its number, its phone and its own note. A note on anything else isn't sent.

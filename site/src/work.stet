@@ -8,10 +8,12 @@ import ./bill { Charge, Kind }
 import ./comparison { Comparison, compare }
 import ./double_billing { overlaps }
 import ./examples { Example, examples }
+import ./follow_ups { FollowUp, standings }
 import ./marks { Mark, Marks }
+import ./moving_on { next_follow_ups, next_notes }
 import ./people { People }
 import ./promises { Promise, Promises }
-import ./questions { questions }
+import ./questions { questions, whole_list }
 import ./reading/both { Line, Pasted, ReadBill, Side, read_bills }
 import ./reading/sheet { plan_key }
 
@@ -23,6 +25,7 @@ data Work {
   // These hold for both bills, and overrule a correction to Plan without erasing it.
   not_plans: Set<Text> = Set(),
   promises: Promises = Map(),
+  follow_ups: List<FollowUp> = [],
 }
 
 Work is Json
@@ -38,20 +41,21 @@ var today = (locale.local_date(Clock.now()) else time.date(Clock.now())).day_num
 live earlier = @saved.value.earlier
 live later = @saved.value.later
 live not_plans = @saved.value.not_plans
+live carried = @saved.value.follow_ups
 
 pub live reading = read_bills(@earlier, @later, @today, not_plans: @not_plans)
 pub live people = People { owners: @reading.owners }
-pub live is_blank = @earlier.text.is_blank() and @later.text.is_blank()
+pub live is_blank = @earlier.text.is_blank() and @later.text.is_blank() and @carried.is_empty()
 
 // An example may only take the place of nothing, or of another example.
-pub live has_own_bills = [@earlier.text, @later.text].any(
+pub live has_own_work = not @carried.is_empty() or [@earlier.text, @later.text].any(
   text => not text.is_blank() and not examples.any(it => text == it.earlier or text == it.later)
 )
 
 pub live marks = @saved.value.marks
 pub live notes = @saved.value.notes
 pub live promises = @saved.value.promises
-pub live is_pasted_twice = not @is_blank and @earlier.text.trim() == @later.text.trim()
+pub live is_pasted_twice = not @later.text.is_blank() and @earlier.text.trim() == @later.text.trim()
 
 live has_both_bills =
   not (@reading.earlier.bill.charges.is_empty() or @reading.later.bill.charges.is_empty())
@@ -63,7 +67,9 @@ pub live comparison: Comparison? = if @has_both_bills and not @is_pasted_twice {
 }
 
 pub live doubled = overlaps(@comparison?.charges() else [])
-pub live to_raise = @comparison.map(it => questions(it, @marks, @people)) else []
+pub live follow_ups = standings(@carried)
+pub live items = @comparison.map(it => questions(it, @marks, @people)) else []
+pub live to_raise = whole_list(@follow_ups, @items)
 
 pub fn text_of(side: Side) -> Text {
   if side == :earlier { @earlier.text } else { @later.text }
@@ -133,6 +139,18 @@ pub fn set_promise(id: Str, promise: Promise?) {
 
 pub fn swap() {
   @saved.change(work => (work.earlier, work.later) = (work.later, work.earlier))
+}
+
+pub fn move_on() {
+  bill = @comparison?.later else return
+  work = Work {
+    earlier: @later,
+    not_plans: @not_plans,
+    follow_ups: next_follow_ups(@follow_ups, @items, @promises, bill),
+    notes: next_notes(@follow_ups, @items, @promises, @notes),
+  }
+
+  replace_work(work, "This month's bill is now last month's. Paste the next one beside it.")
 }
 
 pub fn open_example(example: Example) {

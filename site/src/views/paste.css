@@ -67,6 +67,18 @@ select { width: 10.2rem; font-size: 0.8rem; }
 .listed { display: block; color: var(--muted-foreground); white-space: normal; }
 select.unsure { border-color: var(--doubt); background-color: var(--doubt-wash); }
 
+.move-on {
+  display: flex;
+  flex-wrap: wrap;
+  justify-content: space-between;
+  align-items: center;
+  gap: 0.7rem 2rem;
+  padding: 1rem 1.1rem;
+}
+
+.move-on p { flex: 1 1 18rem; margin: 0; color: var(--muted-foreground); }
+.move-on b { display: block; color: var(--foreground); font: 600 1.15rem/1.5 var(--font-heading); }
+
 @media (max-width: 760px) {
   .intro, .bills { grid-template-columns: minmax(0, 1fr); }
 }

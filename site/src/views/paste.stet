@@ -21,7 +21,7 @@ pub view PasteScreen(on.explain) {
     </hgroup>
     <div class="examples" role="group" aria-label="Examples">
       <small>
-        if work.has_own_bills {
+        if work.has_own_work {
           "To try an example, press Start over first."
         } else {
           "No bill handy? Try an example."
@@ -31,7 +31,7 @@ pub view PasteScreen(on.explain) {
         <button
           class="plain example"
           aria-label="Example: {example.title}"
-          disabled={work.has_own_bills}
+          disabled={work.has_own_work}
           on.click={
             work.open_example(example)
             on.explain()
@@ -54,6 +54,21 @@ pub view PasteScreen(on.explain) {
       <p class="warning" role="status">"That's the same bill twice. Paste the other month's."</p>
     }
   </div>
+  if work.comparison is not none {
+    <div class="move-on sheet">
+      <p>
+        <b>"Has the next bill come?"</b>
+        "This month's becomes last month's, and what's under To raise is followed up until it's paid."
+      </p>
+      <button on.click={add_next_bill()}><Icon name={icons.file_plus}/>"Add the next bill"</button>
+    </div>
+  }
+}
+
+// The button goes away, so the focus is moved to the empty box.
+fn add_next_bill() {
+  work.move_on()
+  Window.focus("text-{Side.later.name}")
 }
 
 const placeholder = """
@@ -97,6 +112,7 @@ view BillPane(side: Side) {
           </uploads.FileButton>
         </header>
         <textarea
+          id="text-{side.name}"
           aria-label={side.title}
           spellcheck="false"
           placeholder={placeholder}

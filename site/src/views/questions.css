@@ -46,6 +46,7 @@ blockquote {
   color: inherit;
   font-size: 1.05rem;
   line-height: 1.5;
+  white-space: pre-line;
 }
 
 blockquote::before { content: "“"; }

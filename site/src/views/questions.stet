@@ -4,8 +4,10 @@ import icons { Icon }
 import widgets/toasts
 import ../cautions { doubts_about_days }
 import ../comparison { Comparison }
+import ../follow_ups { Standing }
 import ../marks { marked }
-import ../questions { Question, as_message, stakes }
+import ../money { dollars }
+import ../questions { Question, about_follow_up, as_message, stakes }
 import ../work
 import ./promised { PromisedField }
 
@@ -19,12 +21,13 @@ action copy_message(message: Text) {
   }
 }
 
-pub view QuestionsScreen(comparison: Comparison, on.review) {
+pub view QuestionsScreen(comparison: Comparison?, on.review) {
   live all = work.to_raise
   live message = as_message(@all, comparison, work.notes)
-  live unmarked = marked(comparison, work.marks, none).size
+  live unmarked = comparison.map(it => marked(it, work.marks, none).size) else 0
+  live doubts = comparison.map(it => doubts_about_days(it, work.people, work.reading)) else []
 
-  for index, caution in doubts_about_days(comparison, work.people, work.reading) key index {
+  for index, caution in @doubts key index {
     <p class="caution">{caution}</p>
   }
   <header class="title">
@@ -65,7 +68,8 @@ pub view QuestionsScreen(comparison: Comparison, on.review) {
   }
   if not @all.is_empty() {
     <ol class="questions paper">
-      for question in @all { <QuestionItem question={question}/> }
+      for standing in work.follow_ups key standing.place { <FollowUpItem standing={standing}/> }
+      for question in work.items { <QuestionItem question={question}/> }
     </ol>
   }
   if @unmarked > 0 {
@@ -77,8 +81,6 @@ pub view QuestionsScreen(comparison: Comparison, on.review) {
 }
 
 view QuestionItem(question: Question) {
-  live note = work.notes.get(question.id) else ""
-
   <li>
     <div class="heading">
       <h2>{question.title}</h2>
@@ -91,13 +93,34 @@ view QuestionItem(question: Question) {
       if question.is_billed_twice { " · Days billed twice are always listed." }
     </p>
     <blockquote>{question.words}</blockquote>
-    <textarea
-      rows="1"
-      aria-label="Note: {question.title}, {question.phone}"
-      placeholder="Add a note to the message"
-      value={@note}
-      on.input={work.set_note(question.id, value)}
-    ></textarea>
+    <Note id={question.id} subject="{question.title}, {question.phone}"/>
     <PromisedField question={question}/>
   </li>
+}
+
+view FollowUpItem(standing: Standing) {
+  follow_up = standing.follow_up
+  subject = "{follow_up.title}, {follow_up.phone}, from the {follow_up.source}"
+
+  <li class="follow-up">
+    <div class="heading">
+      <h2>{follow_up.title}</h2>
+      <b class="stakes rise">{dollars(standing.owed)}</b>
+    </div>
+    <p class="muted">"{follow_up.phone} · From the {follow_up.source}"</p>
+    <blockquote>{about_follow_up(standing).words}</blockquote>
+    <Note id={standing.id()} subject={subject}/>
+  </li>
+}
+
+view Note(id: Str, subject: Str) {
+  live note = work.notes.get(id) else ""
+
+  <textarea
+    rows="1"
+    aria-label="Note: {subject}"
+    placeholder="Add a note to the message"
+    value={@note}
+    on.input={work.set_note(id, value)}
+  ></textarea>
 }

@@ -1,5 +1,5 @@
 // Ways for a page test to get to an explanation.
-import test_tabs { BrowserTab, open_tab }
+import test_tabs { BrowserTab, css, open_tab }
 
 pub fn open_example(title: Str = "Two upgrades, one missing credit") -> BrowserTab {
   tab = open_tab("/")
@@ -28,4 +28,30 @@ pub fn explain_dated(earlier: Str, later: Str) -> BrowserTab {
 // The same, with only Dana's phone.
 pub fn explain_danas(later: Str, earlier: Str = "Unlimited Start $45.00") -> BrowserTab {
   explain_dated("Dana 555-010-4417\n{earlier}", "Dana 555-010-4417\n{later}")
+}
+
+pub fn open_screen(tab: BrowserTab, title: Str) { tab.click(css("[role=tab]", showing: title)) }
+
+pub fn move_on(tab: BrowserTab) {
+  tab.click("Bills")
+  tab.click("Add the next bill")
+}
+
+pub const january = "Billing period Jan 8 - Feb 7, 2027\nDana 555-010-4417"
+pub const february = "Billing period Feb 8 - Mar 7, 2027\nDana 555-010-4417"
+pub const plus = "Unlimited Plus $65.00"
+
+// December's lines for a change of plan on Nov 20, which leave $27.00 owed for 18 days.
+pub const uncredited = "Unlimited Plus Nov 20 - Dec 7 $39.00\nUnlimited Plus Dec 8 - Jan 7 $65.00"
+
+// Pastes this month's bill, and opens To raise.
+pub fn paste_next(tab: BrowserTab, text: Str) {
+  tab.click("Bills")
+  tab.type("This month's bill", text)
+  open_screen(tab, "To raise")
+}
+
+pub fn message(tab: BrowserTab) -> Text {
+  tab.click("Copy as a message")
+  tab.copied() else panic("nothing was copied")
 }

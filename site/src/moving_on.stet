@@ -1,0 +1,56 @@
+// What's kept of this month's list when the next bill comes.
+import ./bill { Bill }
+import ./days { date_of }
+import ./follow_ups { FollowUp, Standing, follow_up_id, still_owed }
+import ./money { Cents, dollars }
+import ./promises { Promises }
+import ./questions { Question }
+
+// The follow-ups that are still owed go on, and the items that were raised about a bill join them.
+pub fn next_follow_ups(
+  standings: [Standing],
+  items: [Question],
+  promises: Promises,
+  bill: Bill,
+) -> List<FollowUp> {
+  still_owed(standings).map(it => it.follow_up)
+    + followed(items, promises).map(item => follow(item, promises, bill))
+}
+
+// Each note goes with its follow-up to its new place, and the rest are cleared.
+pub fn next_notes(
+  standings: [Standing],
+  items: [Question],
+  promises: Promises,
+  notes: Map<Text, Text>,
+) -> Map<Text, Text> {
+  ids = still_owed(standings).map(it => it.id()) + followed(items, promises).map(it => it.id)
+  var kept = Map<Text, Text>()
+  for place, id in ids {
+    if notes.get(id) is some(note) { kept[follow_up_id(place)] = note }
+  }
+
+  kept
+}
+
+fn claim_of(item: Question, promises: Promises) -> Cents { promises.get(item.id) else item.amount }
+
+fn followed(items: [Question], promises: Promises) -> List<Question> {
+  items.filter(item => claim_of(item, promises) > 0)
+}
+
+fn follow(item: Question, promises: Promises, bill: Bill) -> FollowUp {
+  FollowUp {
+    title: item.title,
+    phone: item.phone,
+    words: item.words,
+    source: name_of(bill),
+    claimed: claim_of(item, promises),
+    is_promised: promises.has(item.id),
+  }
+}
+
+fn name_of(bill: Bill) -> Text {
+  if bill.is_month_assumed { return "earlier bill of {dollars(bill.total)}" }
+  "bill of {dollars(bill.total)} for {bill.month.text()}, {date_of(bill.month.last).year}"
+}
