@@ -9,7 +9,9 @@ pub data FollowUp {
   source: Text,
   claimed: Cents,
   is_promised: Bool = false,
-} where claimed > 0
+  // What was owed when the family let it go.
+  given_up: Cents = 0,
+} where claimed > 0 and given_up >= 0
 
 // Follow-ups are oldest first, and only a move changes their places. A note is kept under this.
 pub fn follow_up_id(place: Int) -> Text { "follow-up|{place}" }
@@ -18,16 +20,21 @@ pub fn follow_up_id(place: Int) -> Text { "follow-up|{place}" }
 pub type Standing {
   pub readonly place: Int,
   pub readonly follow_up: FollowUp,
+  pub readonly let_go: Cents,
   pub readonly owed: Cents,
 }
 
 pub fn Standing.id(self) -> Text { follow_up_id(@place) }
 
 pub fn standings(follow_ups: [FollowUp]) -> List<Standing> {
-  List.filled_by(
-    follow_ups.size,
-    place => Standing { place, follow_up: follow_ups[place], owed: follow_ups[place].claimed },
-  )
+  List.filled_by(follow_ups.size, place => standing_of(follow_ups[place], place))
+}
+
+fn standing_of(follow_up: FollowUp, place: Int) -> Standing {
+  let_go = min(follow_up.given_up, follow_up.claimed)
+  Standing { place, follow_up, let_go, owed: follow_up.claimed - let_go }
 }
 
 pub fn still_owed(standings: [Standing]) -> List<Standing> { standings.filter(it => it.owed > 0) }
+
+pub fn total_owed(standings: [Standing]) -> Cents { standings.sum(it => it.owed) }

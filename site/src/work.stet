@@ -8,8 +8,9 @@ import ./bill { Charge, Kind }
 import ./comparison { Comparison, compare }
 import ./double_billing { overlaps }
 import ./examples { Example, examples }
-import ./follow_ups { FollowUp, standings }
+import ./follow_ups { FollowUp, Standing, standings }
 import ./marks { Mark, Marks }
+import ./money { Cents }
 import ./moving_on { next_follow_ups, next_notes }
 import ./people { People }
 import ./promises { Promise, Promises }
@@ -134,6 +135,19 @@ pub fn set_note(id: Str, note: Str) { @saved.change(work => work.notes[id] = not
 pub fn set_promise(id: Str, promise: Promise?) {
   @saved.change(work => {
     if promise is some(amount) { work.promises[id] = amount } else { _ = work.promises.swap_remove(id) }
+  })
+}
+
+pub fn let_go(standing: Standing) { give_up(standing, standing.let_go + standing.owed) }
+
+pub fn ask_again(standing: Standing) { give_up(standing, 0) }
+
+fn give_up(standing: Standing, amount: Cents) {
+  @saved.change(work => {
+    // Another tab may have moved on.
+    if edit work.follow_ups.get(standing.place) is some(it) and it == standing.follow_up {
+      it.given_up = amount
+    }
   })
 }
 

@@ -24,6 +24,7 @@ h3 {
 .entry small { color: var(--muted-foreground); }
 .strong { font-size: 1.1em; font-weight: 700; }
 .last { margin-top: 0.9rem; padding-top: 0.6rem; border-top: 3px double var(--foreground); }
+.still-owed .muted { margin: -0.3rem 0 0.5rem; }
 .ahead p { margin: 0.4rem 0 0; }
 
 .receipt { padding-bottom: 2rem; font: 0.83rem/1.4 var(--font-bill); }

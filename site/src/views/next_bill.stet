@@ -3,6 +3,7 @@ import ../bill { Bill }
 import ../cautions { unmatched_total }
 import ../comparison { Comparison }
 import ../days { month_starting }
+import ../follow_ups { still_owed, total_owed }
 import ../forecast { Outlook, likely_total }
 import ../money { dollars, signed, unsigned }
 import ../next_bill {
@@ -32,6 +33,7 @@ pub view NextBillScreen(comparison: Comparison) {
   <div class="halves">
     <div class="reasons">
       <Bridge bill={comparison.later}/>
+      <StillOwed/>
       <FurtherAhead bill={comparison.later}/>
     </div>
     <Receipt bill={comparison.later}/>
@@ -80,6 +82,25 @@ view AdjustmentEntry(adjustment: Adjustment) {
     }
     <span>{signed(adjustment.amount)}</span>
   </p>
+}
+
+view StillOwed() {
+  live owed = still_owed(work.follow_ups)
+
+  if @owed.is_empty() { return }
+  <section class="still-owed sheet">
+    <h2>"Owed to you from earlier bills"</h2>
+    <p class="muted">"This isn't in the forecast, since the carrier may not credit it next month."</p>
+    for standing in @owed key standing.place {
+      <p class="entry">
+        <span>"{standing.follow_up.title} " <small>{standing.follow_up.phone}</small></span>
+        <span>{dollars(standing.owed)}</span>
+      </p>
+    }
+    <p class="entry strong last">
+      <span>"Still owed"</span> <span>{dollars(total_owed(@owed))}</span>
+    </p>
+  </section>
 }
 
 view FurtherAhead(bill: Bill) {

@@ -27,6 +27,16 @@ li::before {
   text-align: center;
 }
 
+/* A settled follow-up isn't in the message, so it takes no number. */
+li.settled::before {
+  counter-increment: none;
+  content: "✓";
+  border-color: var(--fall);
+  color: var(--fall);
+}
+
+.settled blockquote { color: var(--muted-foreground); }
+
 li > * { margin: 0; }
 
 .heading {
@@ -59,6 +69,6 @@ textarea { max-width: 46rem; min-height: 0; border-color: var(--border); resize:
 }
 
 @media print {
-  .actions, .unmarked, .caution, .hint { display: none; }
+  .actions, .unmarked, .caution, .hint, .settled, .all-settled { display: none; }
   textarea::placeholder { color: transparent; }
 }

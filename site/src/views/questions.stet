@@ -9,6 +9,7 @@ import ../marks { marked }
 import ../money { dollars }
 import ../questions { Question, about_follow_up, as_message, stakes }
 import ../work
+import ./account { Account }
 import ./promised { PromisedField }
 
 action copy_message(message: Text) {
@@ -66,8 +67,8 @@ pub view QuestionsScreen(comparison: Comparison?, on.review) {
       "."
     </p>
   }
-  if not @all.is_empty() {
-    <ol class="questions paper">
+  if not (work.follow_ups.is_empty() and work.items.is_empty()) {
+    <ol class="questions paper" class.all-settled={@all.is_empty()}>
       for standing in work.follow_ups key standing.place { <FollowUpItem standing={standing}/> }
       for question in work.items { <QuestionItem question={question}/> }
     </ol>
@@ -102,14 +103,21 @@ view FollowUpItem(standing: Standing) {
   follow_up = standing.follow_up
   subject = "{follow_up.title}, {follow_up.phone}, from the {follow_up.source}"
 
-  <li class="follow-up">
+  <li class="follow-up" class.settled={standing.owed == 0}>
     <div class="heading">
       <h2>{follow_up.title}</h2>
-      <b class="stakes rise">{dollars(standing.owed)}</b>
+      if standing.owed > 0 {
+        <b class="stakes rise">{dollars(standing.owed)}</b>
+      } else {
+        <span class="badge success">"Settled"</span>
+      }
     </div>
     <p class="muted">"{follow_up.phone} · From the {follow_up.source}"</p>
-    <blockquote>{about_follow_up(standing).words}</blockquote>
+    <blockquote>
+      {if standing.owed > 0 { about_follow_up(standing).words } else { follow_up.words }}
+    </blockquote>
     <Note id={standing.id()} subject={subject}/>
+    <Account standing={standing} subject={subject}/>
   </li>
 }
 

@@ -55,3 +55,13 @@ pub fn message(tab: BrowserTab) -> Text {
   tab.click("Copy as a message")
   tab.copied() else panic("nothing was copied")
 }
+
+// For each follow-up, what was claimed and let go, and what's still owed.
+pub fn accounts(tab: BrowserTab) -> List<Text> {
+  tab.texts(css(".account dd")).chunks(3).map(figures => figures.join(" "))
+}
+
+// Presses a button of the follow-up at a place, counting from 1.
+pub fn press(tab: BrowserTab, button: Str, place: Int = 1) {
+  tab.click(css(".follow-up:nth-child({place}) button", text: button))
+}

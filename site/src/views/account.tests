@@ -1,0 +1,64 @@
+import test_tabs { BrowserTab, css }
+import ./visits {
+  accounts, explain_danas, january, message, move_on, open_screen, paste_next, plus, press,
+  uncredited,
+}
+
+with test_tabs
+
+// Leaves $27.00 owed for the doubled days, and then $20.00 for a fee.
+fn follow_the_days_and_a_fee() -> BrowserTab {
+  tab = explain_danas("{uncredited}\nActivation fee $35.00")
+  tab.click("Questionable: Activation fee, Dana")
+  tab.click("See what to raise")
+  tab.type("Promised: Activation fee, Dana, (555) 010-4417", "20")
+  tab.type("Note: Activation fee, Dana, (555) 010-4417", "Ask for Pat")
+  move_on(tab)
+  tab
+}
+
+test "a follow-up that's let go stays in sight, but isn't copied, downloaded or printed" {
+  set_time_limit(120s)
+  tab = follow_the_days_and_a_fee()
+  open_screen(tab, "To raise")
+  press(tab, "Let it go")
+  expect accounts(tab) == ["$27.00 $27.00 $0.00", "$20.00 $0.00 $20.00"]
+  expect tab.texts(css(".count, .at-stake")) == ["1", "At stake: $20.00."]
+  tab.click("Download")
+  expect tab.downloads().map(file => file.text()) == [message(tab)]
+  expect message(tab).contains("1. Dana") and not message(tab).contains("Nov 20")
+  tab.set_printing(true)
+  expect tab.texts(css("li h2, button, .way")) == ["Activation fee"]
+
+  tab.set_printing(false)
+  press(tab, "Take it back")
+  expect accounts(tab) == ["$27.00 $0.00 $27.00", "$20.00 $0.00 $20.00"]
+  expect message(tab).contains("Nov 20")
+}
+
+test "the next move drops what's settled, and carries the rest on with its note" {
+  set_time_limit(120s)
+  tab = follow_the_days_and_a_fee()
+  paste_next(tab, "{january}\n{plus}")
+  press(tab, "Let it go")
+  move_on(tab)
+  open_screen(tab, "To raise")
+  expect tab.texts(css("li h2")) == ["Activation fee"]
+  expect message(tab).contains("our bill of $139.00 for Dec 8 – Jan 7, 2027")
+  expect message(tab).ends_with("Note: Ask for Pat\n")
+}
+
+test "Next bill gives what's still owed, apart from its forecast" {
+  set_time_limit(120s)
+  tab = follow_the_days_and_a_fee()
+  paste_next(tab, "{january}\n{plus}")
+  tab.click("Next bill")
+  expect tab.texts(css("h1, .still-owed .entry > :last-child"))
+    == ["The next bill should be about $65.00.", "$27.00", "$20.00", "$47.00"]
+
+  open_screen(tab, "To raise")
+  for place in [1, 2] { press(tab, "Let it go", place: place) }
+  expect tab.texts(css("h1, .badge")) == ["Nothing to raise yet.", "Settled", "Settled"]
+  tab.click("Next bill")
+  expect tab.texts(css("h1, .still-owed")) == ["The next bill should be about $65.00."]
+}
