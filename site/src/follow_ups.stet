@@ -1,5 +1,7 @@
 // What was raised about an earlier bill, and how much of it is still owed.
+import ./double_billing { Overlap }
 import ./money { Cents }
+import ./refunds { Debt, Payment, Refund, paid_to, payments_of }
 
 pub data FollowUp {
   title: Text,
@@ -7,32 +9,70 @@ pub data FollowUp {
   words: Text,
   // The bill that it's from, as in "bill of $104.00 for Dec 8 – Jan 7, 2027".
   source: Text,
+  doubled: Overlap? = none,
   claimed: Cents,
   is_promised: Bool = false,
+  // What the bills before this month's paid, which is final, and how much of it was for a plan's
+  // days.
+  paid: Cents = 0,
+  paid_for_days: Cents = 0,
   // What was owed when the family let it go.
   given_up: Cents = 0,
-} where claimed > 0 and given_up >= 0
+} where claimed > 0 and 0 <= paid_for_days <= paid <= claimed and given_up >= 0
 
 // Follow-ups are oldest first, and only a move changes their places. A note is kept under this.
 pub fn follow_up_id(place: Int) -> Text { "follow-up|{place}" }
 
-// Where a follow-up stands today.
+// Where a follow-up stands, once this month's credits are counted.
 pub type Standing {
   pub readonly place: Int,
   pub readonly follow_up: FollowUp,
+  pub readonly paid: Cents,
+  pub readonly paid_for_days: Cents,
   pub readonly let_go: Cents,
   pub readonly owed: Cents,
 }
 
 pub fn Standing.id(self) -> Text { follow_up_id(@place) }
 
-pub fn standings(follow_ups: [FollowUp]) -> List<Standing> {
-  List.filled_by(follow_ups.size, place => standing_of(follow_ups[place], place))
+// The claim for doubled days is an estimate, so a plan's credits may fall a tenth short of it.
+pub fn is_close_enough(paid_for_days: Cents, claimed: Cents) -> Bool {
+  i128(paid_for_days) * 10 >= i128(claimed) * 9
 }
 
-fn standing_of(follow_up: FollowUp, place: Int) -> Standing {
-  let_go = min(follow_up.given_up, follow_up.claimed)
-  Standing { place, follow_up, let_go, owed: follow_up.claimed - let_go }
+// The follow-up as it goes on to the next bill, with what's been paid made final.
+pub fn Standing.carried_on(self) -> FollowUp {
+  FollowUp { ..@follow_up, paid: @paid, paid_for_days: @paid_for_days, given_up: @let_go }
+}
+
+pub type Accounts {
+  pub readonly standings: List<Standing>,
+  pub readonly refunds: List<Refund>,
+  pub readonly payments: List<Payment>,
+}
+
+pub fn settle(follow_ups: [FollowUp], refunds: [Refund]) -> Accounts {
+  debts = follow_ups.map(it => Debt { unpaid: it.claimed - it.paid, doubled: it.doubled })
+  payments = payments_of(debts, refunds)
+  for_days = payments.filter(it => refunds[it.refund].is_for_a_plans_days())
+  standings = List.filled_by(
+    follow_ups.size,
+    place => standing_of(
+      follow_ups[place],
+      place,
+      paid_to(place, payments),
+      paid_to(place, for_days),
+    ),
+  )
+  Accounts { standings, refunds, payments }
+}
+
+fn standing_of(follow_up: FollowUp, place: Int, paid_now: Cents, for_days: Cents) -> Standing {
+  (paid, paid_for_days) = (follow_up.paid + paid_now, follow_up.paid_for_days + for_days)
+  rest = follow_up.claimed - paid
+  is_settled = is_close_enough(paid_for_days, follow_up.claimed)
+  let_go = if is_settled { rest } else { min(follow_up.given_up, rest) }
+  Standing { place, follow_up, paid, paid_for_days, let_go, owed: rest - let_go }
 }
 
 pub fn still_owed(standings: [Standing]) -> List<Standing> { standings.filter(it => it.owed > 0) }

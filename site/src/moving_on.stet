@@ -13,7 +13,7 @@ pub fn next_follow_ups(
   promises: Promises,
   bill: Bill,
 ) -> List<FollowUp> {
-  still_owed(standings).map(it => it.follow_up)
+  still_owed(standings).map(it => it.carried_on())
     + followed(items, promises).map(item => follow(item, promises, bill))
 }
 
@@ -45,6 +45,7 @@ fn follow(item: Question, promises: Promises, bill: Bill) -> FollowUp {
     phone: item.phone,
     words: item.words,
     source: name_of(bill),
+    doubled: item.doubled,
     claimed: claim_of(item, promises),
     is_promised: promises.has(item.id),
   }

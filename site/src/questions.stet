@@ -58,8 +58,10 @@ pub data Question {
   // What's at stake on these bills, and then on each one after them.
   amount: Cents,
   monthly: Cents = 0,
-  is_billed_twice: Bool = false,
+  doubled: Overlap? = none,
 }
+
+pub fn Question.is_billed_twice(self) -> Bool { @doubled is not none }
 
 pub fn questions(comparison: Comparison, marks: Marks, people: People) -> List<Question> {
   // Each concern is asked about once, in its place, and nothing else is.
@@ -84,13 +86,13 @@ spec fn asks_about(
     :billed_twice(overlap) => asks_for_days(question, overlap)
       and question.amount == overlap.overcharge(comparison.charges())
     :change(change) => asks_about_change(question, change, people)
-    :remainder => not question.is_billed_twice and question.amount == max(0, comparison.remainder)
+    :remainder => not question.is_billed_twice() and question.amount == max(0, comparison.remainder)
   }
 }
 
 // The carrier is told the phone's number, the days, and what's asked back for them.
 spec fn asks_for_days(question: Question, overlap: Overlap) -> Bool {
-  question.is_billed_twice
+  question.doubled == overlap
     and question.phone.contains(overlap.phone)
     and question.words.contains(overlap.days.text())
     and question.words.contains(dollars(question.amount))
@@ -101,7 +103,7 @@ spec fn asks_for_days(question: Question, overlap: Overlap) -> Bool {
 spec fn asks_about_change(question: Question, change: Change, people: People) -> Bool {
   this_months = change.pair.after.sum(it => it.charge.amount)
   most = if change.event == :repeated_fee { this_months } else { net(change.pair) }
-  not question.is_billed_twice
+  not question.is_billed_twice()
     and question.id == change.id()
     and question.phone.contains(phone_of(change))
     and question.words == tell(change, people).question
@@ -120,7 +122,7 @@ fn about_overlap(overlap: Overlap, comparison: Comparison, people: People) -> Qu
     words: "{overlap_facts(overlap, charges)} Please credit those days. "
       + "That comes to about {dollars(amount)}.",
     amount,
-    is_billed_twice: true,
+    doubled: overlap,
   }
 }
 
@@ -177,12 +179,13 @@ pub fn whole_list(standings: [Standing], items: [Question]) -> List<Question> {
 pub fn about_follow_up(standing: Standing) -> Question {
   follow_up = standing.follow_up
   promise = if follow_up.is_promised { "We were promised {dollars(follow_up.claimed)}. " } else { "" }
+  credited = if standing.paid > 0 { "So far, {dollars(standing.paid)} has been credited. " } else { "" }
   Question {
     id: standing.id(),
     title: follow_up.title,
     phone: follow_up.phone,
     words: "Following up on our {follow_up.source}: {follow_up.words}\n"
-      + "{promise}Please credit the {dollars(standing.owed)} that's still owed.",
+      + "{promise}{credited}Please credit the {dollars(standing.owed)} that's still owed.",
     amount: standing.owed,
   }
 }

@@ -77,7 +77,7 @@ fn check_every_screen(reading: Reading) {
 
   marks = Map.of(parts_of(comparison), part => (part.id, Mark.questionable))
   asked = questions(comparison, marks, people)
-  expect asked.count(it => not it.is_billed_twice) == steps.size
+  expect asked.count(it => not it.is_billed_twice()) == steps.size
   expect Set.of(asked.map(it => it.id)).size == asked.size
 
   // These have no figure to check here, but a panic in one would blank its part of the page.

@@ -8,7 +8,7 @@ import ./bill { Charge, Kind }
 import ./comparison { Comparison, compare }
 import ./double_billing { overlaps }
 import ./examples { Example, examples }
-import ./follow_ups { FollowUp, Standing, standings }
+import ./follow_ups { FollowUp, Standing, settle }
 import ./marks { Mark, Marks }
 import ./money { Cents }
 import ./moving_on { next_follow_ups, next_notes }
@@ -17,6 +17,7 @@ import ./promises { Promise, Promises }
 import ./questions { questions, whole_list }
 import ./reading/both { Line, Pasted, ReadBill, Side, read_bills }
 import ./reading/sheet { plan_key }
+import ./refunds { refunds_among }
 
 data Work {
   earlier: Pasted = Pasted {},
@@ -68,7 +69,12 @@ pub live comparison: Comparison? = if @has_both_bills and not @is_pasted_twice {
 }
 
 pub live doubled = overlaps(@comparison?.charges() else [])
-pub live follow_ups = standings(@carried)
+
+// Last month's credits have been counted, so they mustn't pay again if that bill is pasted twice.
+live refunds = if @carried.is_empty() or @is_pasted_twice { [] } else { refunds_among(@reading.later.bill.charges) }
+
+pub live accounts = settle(@carried, @refunds)
+pub live follow_ups = @accounts.standings
 pub live items = @comparison.map(it => questions(it, @marks, @people)) else []
 pub live to_raise = whole_list(@follow_ups, @items)
 

@@ -25,6 +25,7 @@ dd { margin: 0; font-size: 1.1rem; font-weight: 650; font-variant-numeric: tabul
 }
 
 .way + .way { border-top: 1px dashed var(--border); }
+.way small { display: block; color: var(--muted-foreground); }
 .way button { flex: none; }
 
 @media (max-width: 620px) {

@@ -1,23 +1,50 @@
 // The figures of a follow-up, and the ways to settle it.
-import ../follow_ups { Standing }
+import ../follow_ups { Standing, is_close_enough }
 import ../money { dollars }
+import ../refunds { Payment, Refund }
 import ../work
 
 pub view Account(standing: Standing, subject: Str) {
   <div class="account">
     <dl>
       <div><dt>"Claimed"</dt><dd>{dollars(standing.follow_up.claimed)}</dd></div>
+      <div><dt>"Paid"</dt><dd class.fall={standing.paid > 0}>{dollars(standing.paid)}</dd></div>
       <div><dt>"Let go"</dt><dd>{dollars(standing.let_go)}</dd></div>
       <div>
         <dt>"Still owed"</dt><dd class.rise={standing.owed > 0}>{dollars(standing.owed)}</dd>
       </div>
     </dl>
+    if standing.follow_up.paid > 0 {
+      <p class="way">"Earlier bills paid {dollars(standing.follow_up.paid)}."</p>
+    }
+    for payment in work.accounts.payments.filter(it => it.debt == standing.place)
+        key payment.refund {
+      <Paid payment={payment}/>
+    }
     <LettingGo standing={standing} subject={subject}/>
   </div>
 }
 
+fn describe(refund: Refund) -> Text {
+  charge = refund.charge
+  when = charge.days.map(span => ", {span.text()}") else ""
+  "{work.people.name(charge.phone)}{when}, {dollars(charge.amount)}"
+}
+
+view Paid(payment: Payment) {
+  refund = work.accounts.refunds.get(payment.refund) else return
+
+  <p class="way paid">
+    <span>
+      "{refund.charge.label} paid {dollars(payment.amount)}. " <small>{describe(refund)}</small>
+    </span>
+  </p>
+}
+
 view LettingGo(standing: Standing, subject: Str) {
-  if standing.let_go > 0 {
+  if standing.let_go > 0 and is_close_enough(standing.paid_for_days, standing.follow_up.claimed) {
+    <p class="way muted">"That's nine tenths of the claim or more, so the rest is let go."</p>
+  } else if standing.let_go > 0 {
     <p class="way">
       <span>"You let {dollars(standing.let_go)} go."</span>
       <button

@@ -22,7 +22,7 @@ test "a follow-up that's let go stays in sight, but isn't copied, downloaded or 
   tab = follow_the_days_and_a_fee()
   open_screen(tab, "To raise")
   press(tab, "Let it go")
-  expect accounts(tab) == ["$27.00 $27.00 $0.00", "$20.00 $0.00 $20.00"]
+  expect accounts(tab) == ["$27.00 $0.00 $27.00 $0.00", "$20.00 $0.00 $0.00 $20.00"]
   expect tab.texts(css(".count, .at-stake")) == ["1", "At stake: $20.00."]
   tab.click("Download")
   expect tab.downloads().map(file => file.text()) == [message(tab)]
@@ -32,7 +32,7 @@ test "a follow-up that's let go stays in sight, but isn't copied, downloaded or 
 
   tab.set_printing(false)
   press(tab, "Take it back")
-  expect accounts(tab) == ["$27.00 $0.00 $27.00", "$20.00 $0.00 $20.00"]
+  expect accounts(tab) == ["$27.00 $0.00 $0.00 $27.00", "$20.00 $0.00 $0.00 $20.00"]
   expect message(tab).contains("Nov 20")
 }
 
@@ -61,4 +61,29 @@ test "Next bill gives what's still owed, apart from its forecast" {
   expect tab.texts(css("h1, .badge")) == ["Nothing to raise yet.", "Settled", "Settled"]
   tab.click("Next bill")
   expect tab.texts(css("h1, .still-owed")) == ["The next bill should be about $65.00."]
+}
+
+test "a plan's dated credit pays for its days without a press" {
+  set_time_limit(120s)
+  tab = explain_danas(uncredited)
+  move_on(tab)
+  credited = "{january}\n{plus}\nUnlimited Start Nov 20 - Dec 7"
+  paste_next(tab, "{credited} -$27.00")
+  expect accounts(tab) == ["$27.00 $27.00 $0.00 $0.00"]
+  expect tab.texts(css("h1, .way"))
+    == ["Nothing to raise yet.", "Unlimited Start paid $27.00. Dana, Nov 20 – Dec 7, −$27.00"]
+
+  paste_next(tab, "{credited} -$26.13")
+  expect accounts(tab) == ["$27.00 $26.13 $0.87 $0.00"] and tab.count(css(".account button")) == 0
+
+  paste_next(tab, "{credited} -$10.00")
+  expect accounts(tab) == ["$27.00 $10.00 $0.00 $17.00"]
+  expect message(tab).contains("So far, $10.00 has been credited. Please credit the $17.00 that's")
+
+  paste_next(
+    tab,
+    "{january}\n{plus}\nUnlimited Plus Jan 20 - Feb 7 -$39.84\nUnlimited Start Jan 20 - Feb 7 $27.58",
+  )
+  expect accounts(tab) == ["$27.00 $0.00 $0.00 $27.00"]
+  expect tab.texts(css(".account button")) == ["Let it go"]
 }

@@ -58,7 +58,7 @@ pub view QuestionsScreen(comparison: Comparison?, on.review) {
       </div>
     }
   </header>
-  if @all.any(question => question.is_billed_twice) {
+  if @all.any(question => question.is_billed_twice()) {
     <p class="hint">
       "If a line that's listed as billed twice isn't really a plan, press “Not a plan” beside it under "
       <button class="link" aria-label="Go to What changed" on.click={on.review()}>
@@ -91,7 +91,7 @@ view QuestionItem(question: Question) {
     </div>
     <p class="muted">
       {question.phone}
-      if question.is_billed_twice { " · Days billed twice are always listed." }
+      if question.is_billed_twice() { " · Days billed twice are always listed." }
     </p>
     <blockquote>{question.words}</blockquote>
     <Note id={question.id} subject="{question.title}, {question.phone}"/>

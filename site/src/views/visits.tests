@@ -56,9 +56,9 @@ pub fn message(tab: BrowserTab) -> Text {
   tab.copied() else panic("nothing was copied")
 }
 
-// For each follow-up, what was claimed and let go, and what's still owed.
+// For each follow-up, what was claimed, paid and let go, and what's still owed.
 pub fn accounts(tab: BrowserTab) -> List<Text> {
-  tab.texts(css(".account dd")).chunks(3).map(figures => figures.join(" "))
+  tab.texts(css(".account dd")).chunks(4).map(figures => figures.join(" "))
 }
 
 // Presses a button of the follow-up at a place, counting from 1.
