@@ -1,7 +1,7 @@
 // What was raised about an earlier bill, and how much of it is still owed.
 import ./double_billing { Overlap }
 import ./money { Cents }
-import ./refunds { Debt, Payment, Refund, paid_to, payments_of }
+import ./refunds { Debt, Payment, Press, Refund, paid_from, paid_to, payments_of }
 
 pub data FollowUp {
   title: Text,
@@ -51,9 +51,9 @@ pub type Accounts {
   pub readonly payments: List<Payment>,
 }
 
-pub fn settle(follow_ups: [FollowUp], refunds: [Refund]) -> Accounts {
+pub fn settle(follow_ups: [FollowUp], refunds: [Refund], presses: [Press]) -> Accounts {
   debts = follow_ups.map(it => Debt { unpaid: it.claimed - it.paid, doubled: it.doubled })
-  payments = payments_of(debts, refunds)
+  payments = payments_of(debts, refunds, presses)
   for_days = payments.filter(it => refunds[it.refund].is_for_a_plans_days())
   standings = List.filled_by(
     follow_ups.size,
@@ -73,6 +73,45 @@ fn standing_of(follow_up: FollowUp, place: Int, paid_now: Cents, for_days: Cents
   is_settled = is_close_enough(paid_for_days, follow_up.claimed)
   let_go = if is_settled { rest } else { min(follow_up.given_up, rest) }
   Standing { place, follow_up, paid, paid_for_days, let_go, owed: rest - let_go }
+}
+
+// What's left of a refund that the family may put toward any follow-up that's owed.
+pub data Offer { refund: Refund, left: Cents }
+
+pub fn Accounts.offers(self) -> List<Offer> {
+  all = List.filled_by(@refunds.size, at => Offer {
+    refund: @refunds[at],
+    left: @refunds[at].amount() - paid_from(at, @payments),
+  })
+
+  all.filter(offer => offer.left > 0 and not offer.refund.is_for_a_plans_days())
+}
+
+// The presses to save once a refund is pressed for a follow-up. It takes up to what's owed.
+pub fn Accounts.with_press(self, place: Int, key: Str) -> List<Press> {
+  var presses = @presses()
+  (some(standing), some(offer)) =
+    (@standings.get(place), @offers().first_where(it => it.refund.key == key)) else return presses
+  amount = min(standing.owed, offer.left)
+  if presses.find_where(it => it.debt == place and it.refund == key) is some(at) {
+    presses[at].amount += amount
+  } else if amount > 0 {
+    presses.push(Press { debt: place, refund: key, amount })
+  }
+
+  presses
+}
+
+pub fn Accounts.without_press(self, place: Int, key: Str) -> List<Press> {
+  @presses().filter(it => it.debt != place or it.refund != key)
+}
+
+// These have just what each press pays now, so one that has lapsed can't come back over a newer
+// one.
+fn Accounts.presses(self) -> List<Press> {
+  @payments
+    .filter(it => not @refunds[it.refund].is_for_a_plans_days())
+    .map(it => Press { debt: it.debt, refund: @refunds[it.refund].key, amount: it.amount })
 }
 
 pub fn still_owed(standings: [Standing]) -> List<Standing> { standings.filter(it => it.owed > 0) }

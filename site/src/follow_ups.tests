@@ -18,9 +18,19 @@ fn plan_credit(
   charge(:plan, "start", -amount, during: days, phone: phone)
 }
 
-fn settled(follow_ups: [FollowUp], credits: [Charge]) -> Accounts {
-  settle(follow_ups, credits.map(it => Refund { charge: it }))
+fn settled(follow_ups: [FollowUp], credits: [Charge], presses: [Press] = []) -> Accounts {
+  settle(follow_ups, credits.map(it => Refund { key: it.name, charge: it }), presses)
 }
+
+fn Accounts.after(self, presses: [Press]) -> Accounts {
+  settle(@standings.map(it => it.follow_up), @refunds, presses)
+}
+
+fn Accounts.pressed(self, place: Int, key: Str = "courtesy") -> Accounts {
+  @after(@with_press(place, key))
+}
+
+fn courtesy(amount: Cents) -> Charge { charge(:one_time, "courtesy", -amount) }
 
 // What each has been paid, has let go and is still owed.
 fn figures(accounts: Accounts) -> List<(Cents, Cents, Cents)> {
@@ -64,4 +74,36 @@ test "the rest is let go from nine tenths exactly, counting earlier bills' credi
 test "a plan's credit that comes after the claim was let go still counts as paid" {
   let_go = FollowUp { ..doubled(2700), given_up: 2700 }
   expect figures(settled([let_go], [plan_credit(1000)])) == [(1000, 1700, 0)]
+}
+
+test "a press takes up to what's owed, and taking it back moves nothing else" {
+  both = settled([doubled(2700), fee(2000)], [courtesy(3000)]).pressed(1).pressed(0)
+  expect figures(both) == [(1000, 0, 1700), (2000, 0, 0)] and both.offers().is_empty()
+
+  freed = both.after(both.without_press(1, "courtesy"))
+  expect figures(freed) == [(1000, 0, 1700), (0, 0, 2000)]
+  expect figures(freed.pressed(0)) == [(2700, 0, 0), (0, 0, 2000)]
+  expect freed.pressed(0).offers().map(it => it.left) == [300]
+}
+
+test "a pressed credit doesn't count toward nine tenths, and a plan's can't be pressed" {
+  expect figures(settled([doubled(2700)], [courtesy(2600)]).pressed(0)) == [(2600, 0, 100)]
+  forged = Press { debt: 0, refund: "start", amount: 500 }
+  expect figures(settled([fee(500)], [plan_credit(900)], presses: [forged])) == [(0, 0, 500)]
+}
+
+test "what a credit paid is owed again when it goes, even if the rest was let go" {
+  presses = settled([fee(2700)], [courtesy(1000)]).with_press(0, "courtesy")
+  let_go = FollowUp { ..fee(2700), given_up: 1700 }
+  expect figures(settled([let_go], [courtesy(1000)], presses: presses)) == [(1000, 1700, 0)]
+  expect figures(settled([let_go], [], presses: presses)) == [(0, 1700, 1000)]
+  expect figures(settled([let_go], [courtesy(9000)]).pressed(0)) == [(1000, 1700, 0)]
+}
+
+test "a press that a plan's credit has made needless doesn't come back over a newer one" {
+  all = [doubled(2700), fee(2000)]
+  first = settled(all, [courtesy(3000)]).with_press(0, "courtesy")
+  second =
+    settled(all, [courtesy(3000), plan_credit(2700)], presses: first).with_press(1, "courtesy")
+  expect figures(settled(all, [courtesy(3000)], presses: second)) == [(0, 0, 2700), (2000, 0, 0)]
 }

@@ -1,15 +1,19 @@
 // The credits on this month's bill that could pay a follow-up, and what each one pays.
-import ./bill { Charge }
+import ./bill { Bill, Charge }
 import ./credits { is_plan_credit }
 import ./double_billing { Overlap }
+import ./forecast { Outlook, outlooks }
 import ./money { Cents, share }
 
-pub data Refund { charge: Charge } where charge.amount < 0
+// Its key outlasts edits to the rest of the bill, but no edit or correction of its own line.
+pub data Refund { key: Text, charge: Charge } where charge.amount < 0
 
 pub fn Refund.amount(self) -> Cents { -@charge.amount }
 
 // It pays for the days that it gives back, with no press, and for nothing else.
-pub fn Refund.is_for_a_plans_days(self) -> Bool { is_plan_credit(@charge) and @charge.days is not none }
+pub fn Refund.is_for_a_plans_days(self) -> Bool {
+  is_plan_credit(@charge) and @charge.days is not none
+}
 
 // The part of a plan's dated credit that's for some of a phone's doubled days.
 fn Refund.part_for(self, doubled: Overlap?) -> Cents {
@@ -18,8 +22,24 @@ fn Refund.part_for(self, doubled: Overlap?) -> Cents {
   share(@amount(), days.shared_with(overlap.days)?.length() else 0, days.length())
 }
 
-pub fn refunds_among(charges: [Charge]) -> List<Refund> {
-  charges.filter(is_plan_credit).map(charge => Refund { charge })
+pub fn refunds_on(bill: Bill) -> List<Refund> {
+  var found = List<Refund>(), times_seen = Map<Text, Int>()
+  for outlook in outlooks(bill) {
+    charge = outlook.charge
+    if charge.amount >= 0 or charge.kind == :balance or is_monthly(outlook) { continue }
+
+    stem = "{charge.phone}|{charge.label}|{charge.amount}|{charge.kind.name}|{charge.days?.text() else ""}"
+    times_seen.get_or_insert(stem, 0) += 1
+    found.push(Refund { key: "{stem}|{times_seen[stem]}", charge })
+  }
+
+  found
+}
+
+// Only a discount is a credit that comes every month, and one that makes up for missed months
+// doesn't.
+fn is_monthly(credit: Outlook) -> Bool {
+  credit.charge.kind == :discount and credit.fate is not :one_time | :caught_up | :prepaid
 }
 
 // What a follow-up lacked before this month's bill, and its days if it's for doubled ones.
@@ -27,6 +47,9 @@ pub data Debt { unpaid: Cents, doubled: Overlap? } where unpaid >= 0
 
 // The debt and the refund are given by their places.
 pub data Payment { debt: Int, refund: Int, amount: Cents } where amount > 0
+
+// The family has said that the refund with this key pays so much of a debt.
+pub data Press { debt: Int, refund: Text, amount: Cents } where amount > 0
 
 pub fn paid_to(debt: Int, payments: [Payment]) -> Cents {
   payments.sum(it => if it.debt == debt { it.amount } else { 0 })
@@ -36,13 +59,22 @@ pub fn paid_from(refund: Int, payments: [Payment]) -> Cents {
   payments.sum(it => if it.refund == refund { it.amount } else { 0 })
 }
 
-// The oldest debt is paid first.
-pub fn payments_of(debts: [Debt], refunds: [Refund]) -> List<Payment> {
+// The plans' dated credits pay first, beginning with the oldest debt, and then the presses in turn.
+pub fn payments_of(debts: [Debt], refunds: [Refund], presses: [Press]) -> List<Payment> {
   var payments = List<Payment>()
   for refund in 0..refunds.size {
     for debt in 0..debts.size {
       part = refunds[refund].part_for(debts[debt].doubled)
-      if part > 0 { pay(edit payments, Payment { debt, refund, amount: part }, debts, refunds) }
+      if part > 0 {
+        pay(edit payments, Payment { debt, refund, amount: part }, debts, refunds)
+      }
+    }
+  }
+
+  for press in presses {
+    refund = refunds.find_where(it => it.key == press.refund) else continue
+    if 0 <= press.debt < debts.size and not refunds[refund].is_for_a_plans_days() {
+      pay(edit payments, Payment { debt: press.debt, refund, amount: press.amount }, debts, refunds)
     }
   }
 

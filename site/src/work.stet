@@ -17,7 +17,7 @@ import ./promises { Promise, Promises }
 import ./questions { questions, whole_list }
 import ./reading/both { Line, Pasted, ReadBill, Side, read_bills }
 import ./reading/sheet { plan_key }
-import ./refunds { refunds_among }
+import ./refunds { Press, Refund, refunds_on }
 
 data Work {
   earlier: Pasted = Pasted {},
@@ -28,6 +28,7 @@ data Work {
   not_plans: Set<Text> = Set(),
   promises: Promises = Map(),
   follow_ups: List<FollowUp> = [],
+  presses: List<Press> = [],
 }
 
 Work is Json
@@ -44,6 +45,7 @@ live earlier = @saved.value.earlier
 live later = @saved.value.later
 live not_plans = @saved.value.not_plans
 live carried = @saved.value.follow_ups
+live presses = @saved.value.presses
 
 pub live reading = read_bills(@earlier, @later, @today, not_plans: @not_plans)
 pub live people = People { owners: @reading.owners }
@@ -71,9 +73,10 @@ pub live comparison: Comparison? = if @has_both_bills and not @is_pasted_twice {
 pub live doubled = overlaps(@comparison?.charges() else [])
 
 // Last month's credits have been counted, so they mustn't pay again if that bill is pasted twice.
-live refunds = if @carried.is_empty() or @is_pasted_twice { [] } else { refunds_among(@reading.later.bill.charges) }
+live refunds = if @carried.is_empty() or @is_pasted_twice { [] } else { refunds_on(@reading.later.bill) }
 
-pub live accounts = settle(@carried, @refunds)
+pub live accounts = settle(@carried, @refunds, @presses)
+pub live offers = @accounts.offers()
 pub live follow_ups = @accounts.standings
 pub live items = @comparison.map(it => questions(it, @marks, @people)) else []
 pub live to_raise = whole_list(@follow_ups, @items)
@@ -143,6 +146,16 @@ pub fn set_promise(id: Str, promise: Promise?) {
     if promise is some(amount) { work.promises[id] = amount } else { _ = work.promises.swap_remove(id) }
   })
 }
+
+pub fn pay_with(refund: Refund, standing: Standing) {
+  set_presses(@accounts.with_press(standing.place, refund.key))
+}
+
+pub fn stop_paying_with(refund: Refund, standing: Standing) {
+  set_presses(@accounts.without_press(standing.place, refund.key))
+}
+
+fn set_presses(chosen: [Press]) { @saved.change(work => work.presses = chosen) }
 
 pub fn let_go(standing: Standing) { give_up(standing, standing.let_go + standing.owed) }
 

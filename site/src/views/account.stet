@@ -1,5 +1,5 @@
 // The figures of a follow-up, and the ways to settle it.
-import ../follow_ups { Standing, is_close_enough }
+import ../follow_ups { Offer, Standing, is_close_enough }
 import ../money { dollars }
 import ../refunds { Payment, Refund }
 import ../work
@@ -19,7 +19,12 @@ pub view Account(standing: Standing, subject: Str) {
     }
     for payment in work.accounts.payments.filter(it => it.debt == standing.place)
         key payment.refund {
-      <Paid payment={payment}/>
+      <Paid payment={payment} standing={standing} subject={subject}/>
+    }
+    if standing.owed > 0 {
+      for offer in work.offers key offer.refund.key {
+        <Offered offer={offer} standing={standing} subject={subject}/>
+      }
     }
     <LettingGo standing={standing} subject={subject}/>
   </div>
@@ -31,13 +36,39 @@ fn describe(refund: Refund) -> Text {
   "{work.people.name(charge.phone)}{when}, {dollars(charge.amount)}"
 }
 
-view Paid(payment: Payment) {
+view Paid(payment: Payment, standing: Standing, subject: Str) {
   refund = work.accounts.refunds.get(payment.refund) else return
 
   <p class="way paid">
     <span>
       "{refund.charge.label} paid {dollars(payment.amount)}. " <small>{describe(refund)}</small>
     </span>
+    if not refund.is_for_a_plans_days() {
+      <button
+        class="small"
+        aria-label="Take it back: {refund.charge.label}, {describe(refund)}, for {subject}"
+        on.click={work.stop_paying_with(refund, standing)}
+      >
+        "Take it back"
+      </button>
+    }
+  </p>
+}
+
+view Offered(offer: Offer, standing: Standing, subject: Str) {
+  refund = offer.refund
+
+  <p class="way offer">
+    <span>
+      "{refund.charge.label} has {dollars(offer.left)} to use. " <small>{describe(refund)}</small>
+    </span>
+    <button
+      class="small"
+      aria-label="This pays it: {refund.charge.label}, {describe(refund)}, for {subject}"
+      on.click={work.pay_with(refund, standing)}
+    >
+      "This pays it"
+    </button>
   </p>
 }
 

@@ -1,7 +1,7 @@
-import test_tabs { BrowserTab, css }
+import test_tabs { BrowserTab, css, open_tab }
 import ./visits {
-  accounts, explain_danas, january, message, move_on, open_screen, paste_next, plus, press,
-  uncredited,
+  accounts, explain_danas, february, january, message, move_on, open_screen, paste_next, plus,
+  press, uncredited,
 }
 
 with test_tabs
@@ -86,4 +86,85 @@ test "a plan's dated credit pays for its days without a press" {
   )
   expect accounts(tab) == ["$27.00 $0.00 $0.00 $27.00"]
   expect tab.texts(css(".account button")) == ["Let it go"]
+}
+
+const courtesy = "Courtesy credit -$30.00"
+
+const discounted = "Previous balance $139.00\nPayment received -$139.00\n{january}\n{plus}\nLoyalty discount, monthly -$5.00"
+
+fn expect_a_forecast_of_sixty(tab: BrowserTab) {
+  tab.click("Next bill")
+  expect tab.texts(css("h1")) == ["The next bill should be about $60.00."]
+  open_screen(tab, "To raise")
+}
+
+test "a courtesy credit is shared out by pressing, and is owed again once it's deleted" {
+  set_time_limit(120s)
+  tab = follow_the_days_and_a_fee()
+  paste_next(tab, "{discounted}\n{courtesy}")
+  expect tab.texts(css(".at-stake")) == ["At stake: $47.00."]
+  expect tab.texts(css(".offer span"))
+    == List.filled(2, Text("Courtesy credit has $30.00 to use. Dana, −$30.00"))
+  expect_a_forecast_of_sixty(tab)
+
+  press(tab, "This pays it", place: 2)
+  expect accounts(tab) == ["$27.00 $0.00 $0.00 $27.00", "$20.00 $20.00 $0.00 $0.00"]
+  press(tab, "This pays it")
+  tab.reload()
+  expect_a_forecast_of_sixty(tab)
+  expect accounts(tab) == ["$27.00 $10.00 $0.00 $17.00", "$20.00 $20.00 $0.00 $0.00"]
+  expect message(tab).contains("credit the $17.00") and not message(tab).contains("Activation")
+
+  paste_next(tab, discounted)
+  expect tab.texts(css(".at-stake")) == ["At stake: $47.00."]
+  expect_a_forecast_of_sixty(tab)
+}
+
+test "a press can be taken back, and a correction of its credit undoes it" {
+  set_time_limit(120s)
+  tab = follow_the_days_and_a_fee()
+  paste_next(tab, "{discounted}\n{courtesy}")
+  press(tab, "This pays it", place: 2)
+  press(tab, "Take it back", place: 2)
+  expect tab.texts(css(".at-stake")) == ["At stake: $47.00."]
+
+  press(tab, "This pays it")
+  paste_next(tab, "{discounted}\nLate fee $7.00\n{courtesy}")
+  expect tab.texts(css(".at-stake")) == ["At stake: $20.00."]
+  tab.click("Bills")
+  tab.click("Check how this month's bill was read")
+  tab.type("This month's bill: Courtesy credit, Dana", "discount")
+  open_screen(tab, "To raise")
+  expect tab.texts(css(".at-stake, .offer")) == ["At stake: $47.00."]
+}
+
+test "moving on makes what's paid final, and the next bill's credit is a new one" {
+  set_time_limit(120s)
+  tab = follow_the_days_and_a_fee()
+  paste_next(tab, "{discounted}\n{courtesy}")
+  for place in [2, 1] { press(tab, "This pays it", place: place) }
+  move_on(tab)
+  paste_next(tab, "{february}\n{plus}\n{courtesy}")
+  expect accounts(tab) == ["$27.00 $10.00 $0.00 $17.00"]
+  press(tab, "This pays it")
+  expect accounts(tab) == ["$27.00 $27.00 $0.00 $0.00"]
+
+  press(tab, "Take it back")
+  press(tab, "Let it go")
+  expect accounts(tab) == ["$27.00 $10.00 $17.00 $0.00"] and not tab.is_visible("Copy as a message")
+  press(tab, "Take it back")
+  expect accounts(tab) == ["$27.00 $10.00 $0.00 $17.00"] and tab.is_visible("Copy as a message")
+}
+
+test "two people in two tabs can't spend one credit twice" {
+  set_time_limit(120s)
+  first = follow_the_days_and_a_fee()
+  paste_next(first, "{discounted}\n{courtesy}")
+  second = open_tab("/")
+  open_screen(second, "To raise")
+  press(first, "This pays it")
+  press(second, "This pays it", place: 2)
+  for tab in [first, second] {
+    expect accounts(tab) == ["$27.00 $27.00 $0.00 $0.00", "$20.00 $3.00 $0.00 $17.00"]
+  }
 }
