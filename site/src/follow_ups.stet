@@ -1,5 +1,6 @@
 // What was raised about an earlier bill, and how much of it is still owed.
 import ./double_billing { Overlap }
+import ./followed_days { Followed }
 import ./money { Cents }
 import ./refunds { Debt, Payment, Press, Refund, paid_from, paid_to, payments_of }
 
@@ -117,3 +118,7 @@ fn Accounts.presses(self) -> List<Press> {
 pub fn still_owed(standings: [Standing]) -> List<Standing> { standings.filter(it => it.owed > 0) }
 
 pub fn total_owed(standings: [Standing]) -> Cents { standings.sum(it => it.owed) }
+
+pub fn days_followed(standings: [Standing]) -> List<Followed> {
+  standings.filter_map(it => Followed { overlap: try it.follow_up.doubled, is_owed: it.owed > 0 })
+}

@@ -6,6 +6,7 @@ import ./comparison { Comparison }
 import ./days { Day }
 import ./double_billing { Overlap, is_credited, overlaps, uncredited_days_are_pointed_out }
 import ./follow_ups { Standing, still_owed }
+import ./followed_days { History, Stretch, stretches }
 import ./marks { Mark, Marks, remainder_id, remainder_title }
 import ./money { Cents, dollars }
 import ./next_bill { rise_next_month }
@@ -14,11 +15,12 @@ import ./people { People }
 import ./story { phone_of, tell }
 import ./summary { gaps }
 
-pub type Concern = billed_twice(Overlap) | change(Change) | remainder
+pub type Concern = billed_twice(Stretch) | change(Change) | remainder
 
-pub fn concerns(comparison: Comparison, marks: Marks) -> List<Concern> {
+pub fn concerns(comparison: Comparison, marks: Marks, history: History) -> List<Concern> {
   // No mark can take a day that was billed twice off the list.
-  claim every overlap in overlaps(comparison.charges()) { result.has(:billed_twice(overlap)) }
+  spec doubled = stretches(overlaps(comparison.charges()), history)
+  claim every stretch in doubled { result.has(:billed_twice(stretch)) }
   claim every change in comparison.changes {
     result.has(:change(change)) == (marks.get(change.id()) == Mark.questionable)
   }
@@ -28,18 +30,18 @@ pub fn concerns(comparison: Comparison, marks: Marks) -> List<Concern> {
 
   // Nothing is made up, or listed twice.
   claim result.size
-    == overlaps(comparison.charges()).size
+    == doubled.size
       + comparison.changes.count(change => marks.get(change.id()) == Mark.questionable)
       + if result.has(:remainder) { 1 } else { 0 }
   claim every concern in result {
     match concern {
-      :billed_twice(overlap) => overlaps(comparison.charges()).has(overlap)
+      :billed_twice(stretch) => doubled.has(stretch)
       :change(change) => comparison.changes.has(change)
       :remainder => true
     }
   }
 
-  var found = overlaps(comparison.charges()).map(overlap => Concern.billed_twice(overlap))
+  var found = stretches(overlaps(comparison.charges()), history).map(it => Concern.billed_twice(it))
   questioned = comparison.changes.filter(change => marks.get(change.id()) == Mark.questionable)
   found.append(questioned.map(change => Concern.change(change)))
   if comparison.remainder != 0 and marks.get(remainder_id(comparison)) == Mark.questionable {
@@ -63,14 +65,14 @@ pub data Question {
 
 pub fn Question.is_billed_twice(self) -> Bool { @doubled is not none }
 
-pub fn questions(comparison: Comparison, marks: Marks, people: People) -> List<Question> {
+pub fn questions(comparison: Comparison, marks: Marks, people: People, history: History = History {}) -> List<Question> {
   // Each concern is asked about once, in its place, and nothing else is.
-  spec all = concerns(comparison, marks)
+  spec all = concerns(comparison, marks, history)
   claim result.size == all.size
-  claim every at in 0..all.size { asks_about(result[at], all[at], comparison, people) }
+  claim every at in 0..all.size { asks_about(result[at], all[at], comparison, people, history) }
 
-  concerns(comparison, marks).map(concern => match concern {
-    :billed_twice(overlap) => about_overlap(overlap, comparison, people)
+  concerns(comparison, marks, history).map(concern => match concern {
+    :billed_twice(stretch) => about_days(stretch, comparison, people, history)
     :change(change) => about_change(change, comparison, people)
     :remainder => about_remainder(comparison, people)
   })
@@ -81,10 +83,11 @@ spec fn asks_about(
   concern: Concern,
   comparison: Comparison,
   people: People,
+  history: History,
 ) -> Bool {
   match concern {
-    :billed_twice(overlap) => asks_for_days(question, overlap)
-      and question.amount == overlap.overcharge(comparison.charges())
+    :billed_twice(stretch) => asks_for_days(question, stretch.overlap)
+      and question.amount == stretch.at_stake(comparison.charges(), history)
     :change(change) => asks_about_change(question, change, people)
     :remainder => not question.is_billed_twice() and question.amount == max(0, comparison.remainder)
   }
@@ -110,17 +113,23 @@ spec fn asks_about_change(question: Question, change: Change, people: People) ->
     and 0 <= question.amount <= max(0, most)
 }
 
-fn about_overlap(overlap: Overlap, comparison: Comparison, people: People) -> Question {
-  claim asks_for_days(result, overlap) and result.amount == overlap.overcharge(comparison.charges())
+fn about_days(stretch: Stretch, comparison: Comparison, people: People, history: History) -> Question {
+  claim asks_for_days(result, stretch.overlap)
+  claim result.amount == stretch.at_stake(comparison.charges(), history)
 
-  charges = comparison.charges()
-  amount = overlap.overcharge(charges)
+  (overlap, charges) = (stretch.overlap, comparison.charges())
+  amount = stretch.at_stake(charges, history)
+  request = match stretch.status {
+    :unasked => "Please credit those days. That comes to about"
+    :billed_again => "This bill charges for those days once more. Please credit that, which adds about"
+    :settled => "We've since settled those days, so what's left to credit is"
+  }
+
   Question {
     id: "twice|{overlap.phone}|{start_of(overlap, comparison)}",
     title: overlap_title(overlap, people),
     phone: people.name_and_number(overlap.phone),
-    words: "{overlap_facts(overlap, charges)} Please credit those days. "
-      + "That comes to about {dollars(amount)}.",
+    words: "{overlap_facts(overlap, charges)} {request} {dollars(amount)}.",
     amount,
     doubled: overlap,
   }

@@ -8,7 +8,8 @@ import ./bill { Charge, Kind }
 import ./comparison { Comparison, compare }
 import ./double_billing { overlaps }
 import ./examples { Example, examples }
-import ./follow_ups { FollowUp, Standing, settle }
+import ./follow_ups { FollowUp, Standing, days_followed, settle }
+import ./followed_days { History }
 import ./marks { Mark, Marks }
 import ./money { Cents }
 import ./moving_on { next_follow_ups, next_notes }
@@ -78,7 +79,8 @@ live refunds = if @carried.is_empty() or @is_pasted_twice { [] } else { refunds_
 pub live accounts = settle(@carried, @refunds, @presses)
 pub live offers = @accounts.offers()
 pub live follow_ups = @accounts.standings
-pub live items = @comparison.map(it => questions(it, @marks, @people)) else []
+live history = History { followed: days_followed(@follow_ups), since: @reading.later.bill.charges }
+pub live items = @comparison.map(it => questions(it, @marks, @people, history: @history)) else []
 pub live to_raise = whole_list(@follow_ups, @items)
 
 pub fn text_of(side: Side) -> Text {

@@ -1,0 +1,81 @@
+// Last month's bill may still show doubled days that a follow-up is for. This works out which days
+// need an item of their own, so that none is missed or asked for twice.
+import ./bill { Charge }
+import ./days { Day, Span }
+import ./double_billing { Overlap, is_plan_charge }
+import ./money { Cents }
+
+pub data Followed { overlap: Overlap, is_owed: Bool }
+
+pub fn Followed.covers(self, phone: Str, day: Day) -> Bool {
+  @overlap.phone == phone and @overlap.days.has(day)
+}
+
+// The days that are being followed up, and the charges that have come since.
+pub data History { followed: List<Followed> = [], since: List<Charge> = [] }
+
+pub type Status =
+  | unasked
+  // They were followed up, and then this month's bill charged for them once more.
+  | billed_again
+  | settled
+
+// A run of doubled days that has an item of its own.
+pub data Stretch { overlap: Overlap, status: Status }
+
+// It's none if a follow-up is asking for all that's owed for the day.
+fn History.status_of(self, phone: Str, day: Day) -> Status? {
+  if not @followed.any(it => it.covers(phone, day)) { return :unasked }
+  if @since.any(it => is_plan_charge(it) and it.phone == phone and it.covers(day)) {
+    return :billed_again
+  }
+
+  if @followed.any(it => it.is_owed and it.covers(phone, day)) { none } else { :settled }
+}
+
+pub fn stretches(overlaps: [Overlap], history: History) -> List<Stretch> {
+  if history.followed.is_empty() {
+    return overlaps.map(overlap => Stretch { overlap, status: :unasked })
+  }
+
+  var found = List<Stretch>()
+  for overlap in overlaps {
+    for day in overlap.days.first..=overlap.days.last {
+      status = history.status_of(overlap.phone, day) else continue
+      add_day(edit found, overlap.phone, day, status)
+    }
+  }
+
+  found
+}
+
+fn add_day(edit found: List<Stretch>, phone: Str, day: Day, status: Status) {
+  if found.last() is some(run)
+      and run.status == status
+      and run.overlap.phone == phone
+      and run.overlap.days.last == day - 1 {
+    found[found.size - 1].overlap.days = Span { first: run.overlap.days.first, last: day }
+  } else {
+    found.push(Stretch { overlap: Overlap { phone, days: Span { first: day, last: day } }, status })
+  }
+}
+
+// What's owed for these days, apart from anything that a follow-up has claimed.
+pub fn Stretch.at_stake(self, charges: [Charge], history: History) -> Cents {
+  match @status {
+    :unasked => @overlap.overcharge(charges)
+    :billed_again => min(@overlap.overcharge(charges), added_by(history.since, @overlap, charges))
+    :settled => 0
+  }
+}
+
+// How much the newer charges add to an overlap, before any credits.
+fn added_by(newer: [Charge], overlap: Overlap, charges: [Charge]) -> Cents {
+  all = overlap.evidence(charges).filter(is_plan_charge)
+  var older = copy all
+  for charge in newer {
+    if older.find(charge) is some(at) { _ = older.remove(at) }
+  }
+
+  max(0, overlap.overcharge(all) - overlap.overcharge(older))
+}

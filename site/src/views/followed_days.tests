@@ -1,0 +1,87 @@
+// Doubled days that are followed up while last month's bill still shows them.
+import test_tabs { BrowserTab, css }
+import ./visits {
+  accounts, explain_danas, february, january, message, move_on, open_screen, paste_next, plus,
+  press, uncredited,
+}
+
+with test_tabs
+
+const start = "Unlimited Start $45.00"
+const nineteen_days = "Unlimited Start Dec 8 - Jan 7 $45.00\nUnlimited Plus Dec 20 - Jan 7 $39.84"
+
+fn follow_nineteen_days() -> BrowserTab {
+  tab = explain_danas(nineteen_days)
+  move_on(tab)
+  tab
+}
+
+fn expect_them_once(tab: BrowserTab, at_stake: Str) {
+  tab.click("What changed")
+  expect tab.texts(css(".overlap h2")) == ["19 days billed under two plans on Dana's phone"]
+  tab.click("See what to raise")
+  expect tab.texts(css("h1, .at-stake"))
+    == ["1 thing to raise with the carrier", "At stake: {at_stake}."]
+  expect message(tab).count("Dec 20 – Jan 7") == 1 and message(tab).contains(at_stake)
+}
+
+test "days that the bills still show are asked for once, less what's been paid" {
+  set_time_limit(120s)
+  tab = follow_nineteen_days()
+  paste_next(tab, "{january}\n{plus}")
+  expect_them_once(tab, "$27.58")
+  paste_next(tab, "{january}\n{plus}\nCourtesy credit -$10.00")
+  press(tab, "This pays it")
+  expect_them_once(tab, "$17.58")
+  paste_next(tab, "{january}\n{plus}\nUnlimited Start Dec 20 - Jan 7 -$10.00")
+  expect_them_once(tab, "$17.58")
+}
+
+test "they stay in the message when they're let go or paid by another credit, until credits match" {
+  set_time_limit(120s)
+  tab = follow_nineteen_days()
+  paste_next(tab, "{january}\n{plus}\nCourtesy credit -$30.00")
+  for button in ["Let it go", "This pays it"] {
+    press(tab, button)
+    expect_them_once(tab, "$0.00")
+    press(tab, "Take it back")
+  }
+
+  paste_next(tab, "{january}\n{plus}\nUnlimited Start Dec 20 - Jan 7 -$27.58")
+  expect tab.texts(css("h1")) == ["Nothing to raise yet."]
+}
+
+test "days that go on being doubled are added to those that are followed" {
+  set_time_limit(120s)
+  tab = follow_nineteen_days()
+  paste_next(tab, "{january}\n{plus}\n{start}")
+  expect tab.texts(css(".at-stake, .stakes")) == ["At stake: $72.58.", "$27.58", "$45.00"]
+  expect ["Dec 20 – Jan 7", "Jan 8 – Feb 7"].map(days => message(tab).count(days)) == [1, 1]
+  tab.click("What changed")
+  expect tab.texts(css(".overlap h2")) == ["50 days billed under two plans on Dana's phone"]
+
+  move_on(tab)
+  paste_next(tab, "{february}\n{plus}")
+  expect accounts(tab) == ["$27.58 $0.00 $0.00 $27.58", "$45.00 $0.00 $0.00 $45.00"]
+  expect tab.texts(css("h1, .at-stake"))
+    == ["2 things to raise with the carrier", "At stake: $72.58."]
+}
+
+test "a promise stands for the days that it was made for" {
+  set_time_limit(120s)
+  tab = explain_danas(nineteen_days)
+  tab.click("See what to raise")
+  tab.type(css(".promised input"), "20")
+  move_on(tab)
+  paste_next(tab, "{january}\n{plus}")
+  expect_them_once(tab, "$20.00")
+}
+
+test "a new charge for days that are followed isn't hidden by their follow-up" {
+  set_time_limit(120s)
+  tab = explain_danas(uncredited)
+  move_on(tab)
+  paste_next(tab, "{january}\n{plus}\nUnlimited Plus Nov 20 - Dec 7 $39.00")
+  expect tab.texts(css(".at-stake, .stakes")) == ["At stake: $66.00.", "$27.00", "$39.00"]
+  expect message(tab).contains("once more. Please credit that, which adds about $39.00.")
+}
