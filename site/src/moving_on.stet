@@ -1,5 +1,5 @@
 // What's kept of this month's list when the next bill comes.
-import ./bill { Bill }
+import ./bill { Bill, Charge }
 import ./days { date_of }
 import ./follow_ups { FollowUp, Standing, follow_up_id, still_owed }
 import ./money { Cents, dollars }
@@ -54,4 +54,19 @@ fn follow(item: Question, promises: Promises, bill: Bill) -> FollowUp {
 fn name_of(bill: Bill) -> Text {
   if bill.is_month_assumed { return "earlier bill of {dollars(bill.total)}" }
   "bill of {dollars(bill.total)} for {bill.month.text()}, {date_of(bill.month.last).year}"
+}
+
+// A bill may be pasted again after a move, and its credits and plans mustn't then count as new.
+// These are kept to know them by. A bill with no dates can't be told from the next one.
+pub fn lines_to_remember(bill: Bill) -> List<Text> {
+  if bill.is_month_assumed { return [] }
+  bill.charges.filter(it => it.amount < 0 or it.kind == :plan).map(it => line_key(it, bill))
+}
+
+pub fn is_new(charge: Charge, bill: Bill, remembered: Set<Text>) -> Bool {
+  bill.is_month_assumed or not remembered.has(line_key(charge, bill))
+}
+
+fn line_key(charge: Charge, bill: Bill) -> Text {
+  "{bill.month.first}|{charge.phone}|{charge.label}|{charge.amount}"
 }

@@ -12,7 +12,7 @@ import ./follow_ups { FollowUp, Standing, days_followed, settle }
 import ./followed_days { History }
 import ./marks { Mark, Marks }
 import ./money { Cents }
-import ./moving_on { next_follow_ups, next_notes }
+import ./moving_on { is_new, lines_to_remember, next_follow_ups, next_notes }
 import ./people { People }
 import ./promises { Promise, Promises }
 import ./questions { questions, whole_list }
@@ -30,6 +30,7 @@ data Work {
   promises: Promises = Map(),
   follow_ups: List<FollowUp> = [],
   presses: List<Press> = [],
+  past_lines: Set<Text> = Set(),
 }
 
 Work is Json
@@ -47,6 +48,7 @@ live later = @saved.value.later
 live not_plans = @saved.value.not_plans
 live carried = @saved.value.follow_ups
 live presses = @saved.value.presses
+live past_lines = @saved.value.past_lines
 
 pub live reading = read_bills(@earlier, @later, @today, not_plans: @not_plans)
 pub live people = People { owners: @reading.owners }
@@ -73,13 +75,21 @@ pub live comparison: Comparison? = if @has_both_bills and not @is_pasted_twice {
 
 pub live doubled = overlaps(@comparison?.charges() else [])
 
-// Last month's credits have been counted, so they mustn't pay again if that bill is pasted twice.
-live refunds = if @carried.is_empty() or @is_pasted_twice { [] } else { refunds_on(@reading.later.bill) }
+live this_month = @reading.later.bill
+live refunds = if @carried.is_empty() or @is_pasted_twice {
+  []
+} else {
+  refunds_on(@this_month).filter(it => is_new(it.charge, @this_month, @past_lines))
+}
 
 pub live accounts = settle(@carried, @refunds, @presses)
 pub live offers = @accounts.offers()
 pub live follow_ups = @accounts.standings
-live history = History { followed: days_followed(@follow_ups), since: @reading.later.bill.charges }
+live history = History {
+  followed: days_followed(@follow_ups),
+  since: @this_month.charges.filter(it => is_new(it, @this_month, @past_lines)),
+}
+
 pub live items = @comparison.map(it => questions(it, @marks, @people, history: @history)) else []
 pub live to_raise = whole_list(@follow_ups, @items)
 
@@ -177,12 +187,14 @@ pub fn swap() {
 }
 
 pub fn move_on() {
-  bill = @comparison?.later else return
+  bills = @comparison else return
+  seen = lines_to_remember(bills.earlier) + lines_to_remember(bills.later)
   work = Work {
     earlier: @later,
     not_plans: @not_plans,
-    follow_ups: next_follow_ups(@follow_ups, @items, @promises, bill),
+    follow_ups: next_follow_ups(@follow_ups, @items, @promises, bills.later),
     notes: next_notes(@follow_ups, @items, @promises, @notes),
+    past_lines: Set.of(@past_lines.keys() + seen),
   }
 
   replace_work(work, "This month's bill is now last month's. Paste the next one beside it.")

@@ -85,3 +85,30 @@ test "a new charge for days that are followed isn't hidden by their follow-up" {
   expect tab.texts(css(".at-stake, .stakes")) == ["At stake: $66.00.", "$27.00", "$39.00"]
   expect message(tab).contains("once more. Please credit that, which adds about $39.00.")
 }
+
+test "an old bill that's pasted again or swapped back neither pays nor bills a second time" {
+  set_time_limit(120s)
+  tab = explain_danas(nineteen_days)
+  tab.click("Bills")
+  (november, december) = (tab.value("Last month's bill"), tab.value("This month's bill"))
+  move_on(tab)
+  credited = "{january}\n{plus}\nUnlimited Start Dec 20 - Jan 7 -$10.00\nCourtesy credit -$5.00"
+  paste_next(tab, credited)
+  press(tab, "This pays it")
+  move_on(tab)
+  unchanged: List<Text> = ["$27.58 $15.00 $0.00 $12.58"]
+  for text in [credited, "Page 1\n{credited}", december] {
+    paste_next(tab, text)
+    expect accounts(tab) == unchanged and tab.count(css(".offer")) == 0
+  }
+
+  tab.click("What changed")
+  tab.click("Swap them")
+  tab.click("See what to raise")
+  expect accounts(tab) == unchanged and tab.texts(css(".at-stake, .offer")) == ["At stake: $12.58."]
+
+  tab.click("Bills")
+  tab.type("Last month's bill", november)
+  paste_next(tab, december)
+  expect_them_once(tab, "$12.58")
+}
