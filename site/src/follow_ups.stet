@@ -1,8 +1,24 @@
 // What was raised about an earlier bill, and how much of it is still owed.
+import ./bill { Bill }
 import ./double_billing { Overlap }
 import ./followed_days { Followed }
 import ./money { Cents }
 import ./refunds { Debt, Payment, Press, Refund, paid_from, paid_to, payments_of }
+
+// The days that a follow-up is for.
+pub data Doubled {
+  overlap: Overlap,
+  // Neither bill gave its dates.
+  is_guessed: Bool = false,
+  // They take in the whole month of the bill that's now last month's.
+  has_last_month: Bool = false,
+}
+
+// A guessed month shifts with each move and each day, and then it can only be known by its bill.
+fn Doubled.as_dated_by(self, last_bill: Bill) -> Overlap? {
+  if not @is_guessed and not last_bill.is_month_assumed { return @overlap }
+  if @has_last_month { Overlap { ..@overlap, days: last_bill.month } } else { none }
+}
 
 pub data FollowUp {
   title: Text,
@@ -10,7 +26,7 @@ pub data FollowUp {
   words: Text,
   // The bill that it's from, as in "bill of $104.00 for Dec 8 – Jan 7, 2027".
   source: Text,
-  doubled: Overlap? = none,
+  doubled: Doubled? = none,
   claimed: Cents,
   is_promised: Bool = false,
   // What the bills before this month's paid, which is final, and how much of it was for a plan's
@@ -28,6 +44,7 @@ pub fn follow_up_id(place: Int) -> Text { "follow-up|{place}" }
 pub type Standing {
   pub readonly place: Int,
   pub readonly follow_up: FollowUp,
+  pub readonly doubled: Overlap?,
   pub readonly paid: Cents,
   pub readonly paid_for_days: Cents,
   pub readonly let_go: Cents,
@@ -43,7 +60,8 @@ pub fn is_close_enough(paid_for_days: Cents, claimed: Cents) -> Bool {
 
 // The follow-up as it goes on to the next bill, with what's been paid made final.
 pub fn Standing.carried_on(self) -> FollowUp {
-  FollowUp { ..@follow_up, paid: @paid, paid_for_days: @paid_for_days, given_up: @let_go }
+  doubled = @follow_up.doubled.map(it => Doubled { ..it, has_last_month: false })
+  FollowUp { ..@follow_up, doubled, paid: @paid, paid_for_days: @paid_for_days, given_up: @let_go }
 }
 
 pub type Accounts {
@@ -52,28 +70,44 @@ pub type Accounts {
   pub readonly payments: List<Payment>,
 }
 
-pub fn settle(follow_ups: [FollowUp], refunds: [Refund], presses: [Press]) -> Accounts {
-  debts = follow_ups.map(it => Debt { unpaid: it.claimed - it.paid, doubled: it.doubled })
+pub fn settle(
+  follow_ups: [FollowUp],
+  refunds: [Refund],
+  presses: [Press],
+  last_bill: Bill,
+) -> Accounts {
+  debts = follow_ups.map(it => Debt {
+    unpaid: it.claimed - it.paid,
+    doubled: it.doubled?.as_dated_by(last_bill),
+  })
+
   payments = payments_of(debts, refunds, presses)
   for_days = payments.filter(it => refunds[it.refund].is_for_a_plans_days())
   standings = List.filled_by(
     follow_ups.size,
-    place => standing_of(
-      follow_ups[place],
-      place,
-      paid_to(place, payments),
-      paid_to(place, for_days),
+    at => standing_of(
+      follow_ups[at],
+      at,
+      debts[at].doubled,
+      paid_to(at, payments),
+      paid_to(at, for_days),
     ),
   )
   Accounts { standings, refunds, payments }
 }
 
-fn standing_of(follow_up: FollowUp, place: Int, paid_now: Cents, for_days: Cents) -> Standing {
+fn standing_of(
+  follow_up: FollowUp,
+  place: Int,
+  doubled: Overlap?,
+  paid_now: Cents,
+  for_days: Cents,
+) -> Standing {
   (paid, paid_for_days) = (follow_up.paid + paid_now, follow_up.paid_for_days + for_days)
   rest = follow_up.claimed - paid
   is_settled = is_close_enough(paid_for_days, follow_up.claimed)
   let_go = if is_settled { rest } else { min(follow_up.given_up, rest) }
-  Standing { place, follow_up, paid, paid_for_days, let_go, owed: rest - let_go }
+  Standing { place, follow_up, doubled, paid, paid_for_days, let_go, owed: rest - let_go }
 }
 
 // What's left of a refund that the family may put toward any follow-up that's owed.
@@ -120,5 +154,5 @@ pub fn still_owed(standings: [Standing]) -> List<Standing> { standings.filter(it
 pub fn total_owed(standings: [Standing]) -> Cents { standings.sum(it => it.owed) }
 
 pub fn days_followed(standings: [Standing]) -> List<Followed> {
-  standings.filter_map(it => Followed { overlap: try it.follow_up.doubled, is_owed: it.owed > 0 })
+  standings.filter_map(it => Followed { overlap: try it.doubled, is_owed: it.owed > 0 })
 }

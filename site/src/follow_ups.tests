@@ -7,7 +7,7 @@ fn fee(claimed: Cents) -> FollowUp {
 }
 
 fn doubled(claimed: Cents, days: Span = span(on(11, 20), on(12, 7))) -> FollowUp {
-  FollowUp { ..fee(claimed), doubled: Overlap { phone: "1", days } }
+  FollowUp { ..fee(claimed), doubled: Doubled { overlap: Overlap { phone: "1", days } } }
 }
 
 fn plan_credit(
@@ -18,12 +18,16 @@ fn plan_credit(
   charge(:plan, "start", -amount, during: days, phone: phone)
 }
 
+fn december() -> Bill {
+  Bill { charges: [], total: 0, month: span(on(12, 1), on(12, 31)) }
+}
+
 fn settled(follow_ups: [FollowUp], credits: [Charge], presses: [Press] = []) -> Accounts {
-  settle(follow_ups, credits.map(it => Refund { key: it.name, charge: it }), presses)
+  settle(follow_ups, credits.map(it => Refund { key: it.name, charge: it }), presses, december())
 }
 
 fn Accounts.after(self, presses: [Press]) -> Accounts {
-  settle(@standings.map(it => it.follow_up), @refunds, presses)
+  settle(@standings.map(it => it.follow_up), @refunds, presses, december())
 }
 
 fn Accounts.pressed(self, place: Int, key: Str = "courtesy") -> Accounts {

@@ -1,7 +1,7 @@
 // What's kept of this month's list when the next bill comes.
 import ./bill { Bill, Charge }
 import ./days { date_of }
-import ./follow_ups { FollowUp, Standing, follow_up_id, still_owed }
+import ./follow_ups { Doubled, FollowUp, Standing, follow_up_id, still_owed }
 import ./money { Cents, dollars }
 import ./promises { Promises }
 import ./questions { Question }
@@ -45,7 +45,11 @@ fn follow(item: Question, promises: Promises, bill: Bill) -> FollowUp {
     phone: item.phone,
     words: item.words,
     source: name_of(bill),
-    doubled: item.doubled,
+    doubled: item.doubled.map(overlap => Doubled {
+      overlap,
+      is_guessed: bill.is_month_assumed,
+      has_last_month: overlap.days.contains(bill.month),
+    }),
     claimed: claim_of(item, promises),
     is_promised: promises.has(item.id),
   }

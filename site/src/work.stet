@@ -82,7 +82,7 @@ live refunds = if @carried.is_empty() or @is_pasted_twice {
   refunds_on(@this_month).filter(it => is_new(it.charge, @this_month, @past_lines))
 }
 
-pub live accounts = settle(@carried, @refunds, @presses)
+pub live accounts = settle(@carried, @refunds, @presses, @reading.earlier.bill)
 pub live offers = @accounts.offers()
 pub live follow_ups = @accounts.standings
 live history = History {

@@ -1,8 +1,8 @@
 // Doubled days that are followed up while last month's bill still shows them.
-import test_tabs { BrowserTab, css }
+import test_tabs { BrowserTab, css, wait }
 import ./visits {
-  accounts, explain_danas, february, january, message, move_on, open_screen, paste_next, plus,
-  press, uncredited,
+  accounts, explain, explain_danas, february, january, message, move_on, open_screen, paste_next,
+  plus, press, uncredited,
 }
 
 with test_tabs
@@ -111,4 +111,24 @@ test "an old bill that's pasted again or swapped back neither pays nor bills a s
   tab.type("Last month's bill", november)
   paste_next(tab, december)
   expect_them_once(tab, "$12.58")
+}
+
+test "a doubled month is asked for once though the bills give no dates, and the next is new" {
+  set_time_limit(120s)
+  tab = explain("Unlimited $50", "Unlimited $50\nUnlimited $50")
+  move_on(tab)
+  paste_next(tab, "Unlimited $50")
+  expect tab.texts(css(".at-stake, .stakes")) == ["At stake: $50.00.", "$50.00"]
+  expect message(tab).contains("Following up on our earlier bill of $100.00:")
+
+  wait(72h)
+  tab.reload()
+  paste_next(tab, "Billing period Jan 8 - Feb 7, 2027\nUnlimited $50\nUnlimited Dec 8 - Jan 7 -$20")
+  expect tab.texts(css(".at-stake, .stakes")) == ["At stake: $30.00.", "$30.00"]
+  paste_next(tab, "Unlimited $40\nUnlimited $40")
+  expect tab.texts(css(".at-stake, .stakes")) == ["At stake: $90.00.", "$50.00", "$40.00"]
+
+  move_on(tab)
+  paste_next(tab, "Unlimited $40")
+  expect tab.texts(css(".at-stake, .stakes")) == ["At stake: $90.00.", "$50.00", "$40.00"]
 }
