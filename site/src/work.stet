@@ -19,6 +19,7 @@ import ./questions { questions, whole_list }
 import ./reading/both { Line, Pasted, ReadBill, Side, read_bills }
 import ./reading/sheet { plan_key }
 import ./refunds { Press, Refund, refunds_on }
+import ./surprises { Forecast, forecast_from, gap_between }
 
 data Work {
   earlier: Pasted = Pasted {},
@@ -31,6 +32,7 @@ data Work {
   follow_ups: List<FollowUp> = [],
   presses: List<Press> = [],
   past_lines: Set<Text> = Set(),
+  forecast: Forecast? = none,
 }
 
 Work is Json
@@ -49,6 +51,7 @@ live not_plans = @saved.value.not_plans
 live carried = @saved.value.follow_ups
 live presses = @saved.value.presses
 live past_lines = @saved.value.past_lines
+live forecast = @saved.value.forecast
 
 pub live reading = read_bills(@earlier, @later, @today, not_plans: @not_plans)
 pub live people = People { owners: @reading.owners }
@@ -92,6 +95,12 @@ live history = History {
 
 pub live items = @comparison.map(it => questions(it, @marks, @people, history: @history)) else []
 pub live to_raise = whole_list(@follow_ups, @items)
+
+pub live gap = if @forecast is some(shown) and shown.source == @earlier.text {
+  some(gap_between(shown, @this_month))
+} else {
+  none
+}
 
 pub fn text_of(side: Side) -> Text {
   if side == :earlier { @earlier.text } else { @later.text }
@@ -195,6 +204,7 @@ pub fn move_on() {
     follow_ups: next_follow_ups(@follow_ups, @items, @promises, bills.later),
     notes: next_notes(@follow_ups, @items, @promises, @notes),
     past_lines: Set.of(@past_lines.keys() + seen),
+    forecast: forecast_from(bills.later, @later.text),
   }
 
   replace_work(work, "This month's bill is now last month's. Paste the next one beside it.")

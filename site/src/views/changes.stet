@@ -11,6 +11,7 @@ import ../story { phone_of, tell }
 import ../summary { explanation, gaps, headline }
 import ../work
 import ./plan_days { OverlapAlert, Timeline }
+import ./surprises { AgainstForecast }
 import ./waterfall { Waterfall }
 
 pub view ChangesScreen(comparison: Comparison, on.finish) {
@@ -31,6 +32,7 @@ pub view ChangesScreen(comparison: Comparison, on.finish) {
     </div>
     if @has_changes { <Waterfall comparison={comparison}/> }
   </div>
+  if work.gap is some(gap) { <AgainstForecast gap={gap}/> }
   for overlap in work.doubled key "{overlap.phone}|{overlap.days.first}" {
     <OverlapAlert overlap={overlap} comparison={comparison}/>
   }
