@@ -1,4 +1,5 @@
 .account { max-width: 46rem; margin-top: 0.4rem; }
+.account:focus { outline: 0; }
 
 dl {
   display: grid;

@@ -5,7 +5,7 @@ import ../refunds { Payment, Refund }
 import ../work
 
 pub view Account(standing: Standing, subject: Str) {
-  <div class="account">
+  <div id="account-{standing.place}" class="account" tabindex="-1">
     <dl>
       <div><dt>"Claimed"</dt><dd>{dollars(standing.follow_up.claimed)}</dd></div>
       <div><dt>"Paid"</dt><dd class.fall={standing.paid > 0}>{dollars(standing.paid)}</dd></div>
@@ -30,6 +30,9 @@ pub view Account(standing: Standing, subject: Str) {
   </div>
 }
 
+// The button that was pressed goes away, so the focus stays with its follow-up.
+fn keep_focus(standing: Standing) { Window.focus("account-{standing.place}") }
+
 fn describe(refund: Refund) -> Text {
   charge = refund.charge
   when = charge.days.map(span => ", {span.text()}") else ""
@@ -38,16 +41,21 @@ fn describe(refund: Refund) -> Text {
 
 view Paid(payment: Payment, standing: Standing, subject: Str) {
   refund = work.accounts.refunds.get(payment.refund) else return
+  label = refund.charge.label
+  name = if refund.is_for_a_plans_days() { "A credit for {label}" } else { label }
 
   <p class="way paid">
     <span>
-      "{refund.charge.label} paid {dollars(payment.amount)}. " <small>{describe(refund)}</small>
+      "{name} paid {dollars(payment.amount)}. " <small>{describe(refund)}</small>
     </span>
     if not refund.is_for_a_plans_days() {
       <button
         class="small"
         aria-label="Take it back: {refund.charge.label}, {describe(refund)}, for {subject}"
-        on.click={work.stop_paying_with(refund, standing)}
+        on.click={
+          work.stop_paying_with(refund, standing)
+          keep_focus(standing)
+        }
       >
         "Take it back"
       </button>
@@ -65,7 +73,10 @@ view Offered(offer: Offer, standing: Standing, subject: Str) {
     <button
       class="small"
       aria-label="This pays it: {refund.charge.label}, {describe(refund)}, for {subject}"
-      on.click={work.pay_with(refund, standing)}
+      on.click={
+        work.pay_with(refund, standing)
+        keep_focus(standing)
+      }
     >
       "This pays it"
     </button>
@@ -81,7 +92,10 @@ view LettingGo(standing: Standing, subject: Str) {
       <button
         class="small"
         aria-label="Take it back: letting go of {subject}"
-        on.click={work.ask_again(standing)}
+        on.click={
+          work.ask_again(standing)
+          keep_focus(standing)
+        }
       >
         "Take it back"
       </button>
@@ -90,7 +104,14 @@ view LettingGo(standing: Standing, subject: Str) {
   if standing.owed > 0 {
     <p class="way">
       <span class="muted">"Not worth chasing any more?"</span>
-      <button class="small" aria-label="Let it go: {subject}" on.click={work.let_go(standing)}>
+      <button
+        class="small"
+        aria-label="Let it go: {subject}"
+        on.click={
+          work.let_go(standing)
+          keep_focus(standing)
+        }
+      >
         "Let it go"
       </button>
     </p>

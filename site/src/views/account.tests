@@ -23,6 +23,7 @@ test "a follow-up that's let go stays in sight, but isn't copied, downloaded or 
   open_screen(tab, "To raise")
   press(tab, "Let it go")
   expect accounts(tab) == ["$27.00 $0.00 $27.00 $0.00", "$20.00 $0.00 $0.00 $20.00"]
+  expect tab.is_focused(css(".settled .account"))
   expect tab.texts(css(".count, .at-stake")) == ["1", "At stake: $20.00."]
   tab.click("Download")
   expect tab.downloads().map(file => file.text()) == [message(tab)]
@@ -70,8 +71,10 @@ test "a plan's dated credit pays for its days without a press" {
   credited = "{january}\n{plus}\nUnlimited Start Nov 20 - Dec 7"
   paste_next(tab, "{credited} -$27.00")
   expect accounts(tab) == ["$27.00 $27.00 $0.00 $0.00"]
-  expect tab.texts(css("h1, .way"))
-    == ["Nothing to raise yet.", "Unlimited Start paid $27.00. Dana, Nov 20 – Dec 7, −$27.00"]
+  expect tab.texts(css("h1, .way")) == [
+    "Nothing to raise yet.",
+    "A credit for Unlimited Start paid $27.00. Dana, Nov 20 – Dec 7, −$27.00",
+  ]
 
   paste_next(tab, "{credited} -$26.13")
   expect accounts(tab) == ["$27.00 $26.13 $0.87 $0.00"] and tab.count(css(".account button")) == 0
@@ -167,4 +170,18 @@ test "two people in two tabs can't spend one credit twice" {
   for tab in [first, second] {
     expect accounts(tab) == ["$27.00 $27.00 $0.00 $0.00", "$20.00 $3.00 $0.00 $17.00"]
   }
+}
+
+test "follow-ups, their credits and the gap from the forecast fit a phone" {
+  set_time_limit(120s)
+  tab = follow_the_days_and_a_fee()
+  paste_next(tab, "{discounted}\n{courtesy}\nGoodwill{"x".repeat(60)} -$1,234,567.00")
+  tab.resize(360, 740)
+  for screen in ["Bills", "What changed", "Next bill", "To raise"] {
+    open_screen(tab, screen)
+    expect not tab.overflows_horizontally(css("html"))
+  }
+
+  expect tab.count(css(".offer")) == 4
+  tab.run_random_steps(40)
 }

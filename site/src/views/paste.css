@@ -67,16 +67,18 @@ select { width: 10.2rem; font-size: 0.8rem; }
 .listed { display: block; color: var(--muted-foreground); white-space: normal; }
 select.unsure { border-color: var(--doubt); background-color: var(--doubt-wash); }
 
+/* It's in the middle, so that its Undo doesn't come up under the pointer. */
 .move-on {
-  display: flex;
-  flex-wrap: wrap;
-  justify-content: space-between;
-  align-items: center;
-  gap: 0.7rem 2rem;
-  padding: 1rem 1.1rem;
+  display: grid;
+  justify-self: center;
+  justify-items: center;
+  gap: 0.7rem;
+  width: min(30rem, 100%);
+  padding: 1rem 1.4rem 1.2rem;
+  text-align: center;
 }
 
-.move-on p { flex: 1 1 18rem; margin: 0; color: var(--muted-foreground); }
+.move-on p { margin: 0; color: var(--muted-foreground); }
 .move-on b { display: block; color: var(--foreground); font: 600 1.15rem/1.5 var(--font-heading); }
 
 @media (max-width: 760px) {

@@ -22,7 +22,7 @@ pub view PromisedField(question: Question) {
     <label>
       <span>"Promised"</span>
       <span class="input">
-        "$"
+        <span class="sign">"$"</span>
         <input
           inputmode="decimal"
           autocomplete="off"

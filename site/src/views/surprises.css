@@ -26,4 +26,5 @@ b { white-space: nowrap; font-weight: 400; font-variant-numeric: tabular-nums; }
 
 @media (max-width: 620px) {
   .gap { padding: 0.9rem; }
+  small { display: block; }
 }
