@@ -21,11 +21,7 @@ pub view Account(standing: Standing, subject: Str) {
         key payment.refund {
       <Paid payment={payment} standing={standing} subject={subject}/>
     }
-    if standing.owed > 0 {
-      for offer in work.offers key offer.refund.key {
-        <Offered offer={offer} standing={standing} subject={subject}/>
-      }
-    }
+    if standing.owed > 0 { <Offers standing={standing} subject={subject}/> }
     <LettingGo standing={standing} subject={subject}/>
   </div>
 }
@@ -61,6 +57,31 @@ view Paid(payment: Payment, standing: Standing, subject: Str) {
       </button>
     }
   </p>
+}
+
+// Every follow-up has every credit beside it, which on a huge bill would be thousands of rows.
+const offers_at_first = 10
+
+view Offers(standing: Standing, subject: Str) {
+  var shows_all = false
+  live shown = if @shows_all { work.offers.size } else { min(work.offers.size, offers_at_first) }
+
+  for offer in work.offers[..@shown] key offer.refund.key {
+    <Offered offer={offer} standing={standing} subject={subject}/>
+  }
+  if @shown < work.offers.size {
+    <p class="way">
+      <button
+        class="link"
+        on.click={
+          @shows_all = true
+          keep_focus(standing)
+        }
+      >
+        "Show all {work.offers.size} credits"
+      </button>
+    </p>
+  }
 }
 
 view Offered(offer: Offer, standing: Standing, subject: Str) {

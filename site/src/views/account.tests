@@ -185,3 +185,12 @@ test "follow-ups, their credits and the gap from the forecast fit a phone" {
   expect tab.count(css(".offer")) == 4
   tab.run_random_steps(40)
 }
+
+test "a long list of credits begins with ten, and the rest are a press away" {
+  set_time_limit(120s)
+  tab = follow_the_days_and_a_fee()
+  paste_next(tab, "{january}\n{plus}\n{"Courtesy credit -$1.00\n".repeat(11)}")
+  expect tab.count(css(".offer")) == 20
+  press(tab, "Show all 11 credits")
+  expect tab.count(css(".offer")) == 21
+}
