@@ -30,8 +30,12 @@ def bill(period, lines_of, has_sums=False, unexplained=0, watch=0, phones=12):
     return "\n".join(text + [f"Total due {dollars(total)}"])
 
 
-def case(name, extras, fees=(), warnings=0, credits=(-2700,), tangle=(), misfiled=False, **layout):
-    """Every phone goes from $45 to $65, and the first gets too little credit for 18 days."""
+def case(name, extras, fees=(), warnings=0, credits=(-2700,), tangle=(), misfiled=False, refunds=(),
+         **layout):
+    """Every phone goes from $45 to $65, and the first gets too little credit for 18 days.
+
+    With no credits, they all do. The bill after that has the refunds, on every phone.
+    """
     def changed(phone):
         old_days = [("Unlimited Start Nov 20 - Dec 7", cents) for cents in (credits if phone else tangle)]
         plan = [("Unlimited Plus Nov 20 - Dec 7", 3900), ("Unlimited Plus", 6500)]
@@ -40,14 +44,26 @@ def case(name, extras, fees=(), warnings=0, credits=(-2700,), tangle=(), misfile
 
     usual = [("Unlimited Start", 4500), *extras]
     monthly = 6500 + sum(cents for _, cents in extras)
+    phones = layout.get("phones", 12)
+    doubled = [f"18 days billed under two plans on Kim{at} Reyes's phone" for at in range(phones)]
+    doubled = doubled[:1] if credits else doubled
+    forecast = dollars(phones * monthly + layout.get("watch", 0))
+    gap = phones * sum(cents for _, cents in refunds) + layout.get("unexplained", 0)
+    next_lines = [("Unlimited Plus", 6500), *extras, *refunds]
     return {
         "name": name,
         "earlier": bill("Nov 8 - Dec 7, 2026", lambda _: usual, **layout),
         "later": bill("Dec 8, 2026 - Jan 7, 2027", changed, **layout),
+        "next": bill("Jan 8 - Feb 7, 2027", lambda _: next_lines, **layout),
         "expected": {
-            "forecast": [dollars(layout.get("phones", 12) * monthly + layout.get("watch", 0))],
-            "doubled": ["18 days billed under two plans on Kim0 Reyes's phone"],
+            "forecast": [forecast],
+            "doubled": doubled,
             "warnings": warnings,
+            "gap": [
+                f"This bill is {dollars(abs(gap))} {'above' if gap > 0 else 'below'} the forecast of {forecast}."
+                if gap else f"This bill is just as forecast, at {forecast}."
+            ],
+            "followed": doubled,
         },
     }
 
@@ -69,6 +85,10 @@ CASES = [
     case("credits in 54 pieces", [], credits=[-50] * 54),
     # No sharing cancels every copy, so the search runs to its bound on each day.
     case("credits to share among copies", [], tangle=[*range(2000, 2064), *range(-900, -964, -1)]),
+    case("12 follow-ups, paid in 54 pieces", [], credits=[], refunds=[("Unlimited Start Nov 20 - Dec 7", -40)] * 54),
+    case("12 follow-ups, and hundreds of credits", [], credits=[],
+         refunds=[(f"Courtesy credit x{at}", -10 - at) for at in range(EXTRAS)]),
+    case("100 follow-ups, and 100 credits", [], credits=[], refunds=[("Courtesy credit", -500)], phones=100),
 ]
 
 # This runs beside the page, in the same origin, and reports each case as it ends.
@@ -89,14 +109,14 @@ try {
       const start = performance.now();
       act();
       do await pause(); while (all(selector).length == 0);
-      seconds[step] = (performance.now() - start) / 1000;
+      seconds[step] = Math.max(seconds[step] ?? 0, (performance.now() - start) / 1000);
     }
-    for (const [at, side] of ["earlier", "later"].entries()) {
-      await timed(`pasting the ${side} bill`, () => {
-        all("textarea")[at].value = bills[side];
-        all("textarea")[at].dispatchEvent(new Event("input", { bubbles: true }));
-      }, `.pane-${side} .tally`);
-    }
+    const paste = (side, which) => timed(`pasting the ${which} bill`, () => {
+      const [box] = all(`.pane-${side} textarea`);
+      box.value = bills[which];
+      box.dispatchEvent(new Event("input", { bubbles: true }));
+    }, `.pane-${side} .tally`);
+    for (const side of ["earlier", "later"]) await paste(side, side);
     const tab = title => all("[role=tab]").find(it => it.textContent.includes(title));
     const open = (title, selector) => timed(title, () => tab(title).click(), selector);
     await open("What changed", ".likely");
@@ -105,6 +125,17 @@ try {
     await open("Next bill", ".receipt");
     await open("To raise", ".questions");
     found.doubled = texts(".questions h2");
+
+    await open("Bills", ".move-on");
+    await timed("moving on", () => all(".move-on button")[0].click(), ".onward button:disabled");
+    await paste("later", "next");
+    await open("What changed", ".gap");
+    found.gap = texts(".gap h2");
+    await open("Next bill", ".still-owed");
+    await open("To raise", ".follow-up");
+    found.followed = texts(".questions h2");
+    const [offer] = all(".offer button");
+    if (offer) await timed("paying", () => offer.click(), ".paid button");
     frame.remove();
     await report({ seconds, found });
   }
