@@ -3,7 +3,9 @@ import ./bill { Bill }
 import ./double_billing { Overlap }
 import ./followed_days { Followed }
 import ./money { Cents }
-import ./refunds { Debt, Payment, Press, Refund, paid_from, paid_to, payments_of }
+import ./refunds {
+  Debt, Payment, Press, Refund, given_by, given_to, paid_from, paid_to, payments_of,
+}
 
 // The days that a follow-up is for.
 pub data Doubled {
@@ -50,6 +52,15 @@ pub type Standing {
   pub readonly let_go: Cents,
   pub readonly owed: Cents,
 }
+  // What was claimed is paid, let go or still owed, to the cent.
+  claim @follow_up.claimed == @paid + @let_go + @owed
+  claim 0 <= @paid_for_days <= @paid and @let_go >= 0 and @owed >= 0
+  // Nothing is let go but what the family gave up, or the last tenth after a plan's credits.
+  claim if @paid_for_days * 10 >= @follow_up.claimed * 9 {
+    @owed == 0
+  } else {
+    @let_go == min(@follow_up.given_up, @follow_up.claimed - @paid)
+  }
 
 pub fn Standing.id(self) -> Text { follow_up_id(@place) }
 
@@ -69,6 +80,12 @@ pub type Accounts {
   pub readonly refunds: List<Refund>,
   pub readonly payments: List<Payment>,
 }
+  // Each cent that's paid this month comes from a credit, and no cent of a credit pays twice.
+  claim every at in 0..@standings.size {
+    @standings[at].paid == @standings[at].follow_up.paid + given_to(at, @payments)
+  }
+  claim every payment in @payments { 0 <= payment.refund < @refunds.size }
+  claim every at in 0..@refunds.size { given_by(at, @payments) <= -@refunds[at].charge.amount }
 
 pub fn settle(
   follow_ups: [FollowUp],
@@ -76,6 +93,9 @@ pub fn settle(
   presses: [Press],
   last_bill: Bill,
 ) -> Accounts {
+  claim result.standings.size == follow_ups.size and result.refunds == refunds
+  claim every at in 0..follow_ups.size { result.standings[at].follow_up == follow_ups[at] }
+
   debts = follow_ups.map(it => Debt {
     unpaid: it.claimed - it.paid,
     doubled: it.doubled?.as_dated_by(last_bill),
@@ -103,6 +123,8 @@ fn standing_of(
   paid_now: Cents,
   for_days: Cents,
 ) -> Standing {
+  proved require 0 <= for_days <= paid_now <= follow_up.claimed - follow_up.paid
+
   (paid, paid_for_days) = (follow_up.paid + paid_now, follow_up.paid_for_days + for_days)
   rest = follow_up.claimed - paid
   is_settled = is_close_enough(paid_for_days, follow_up.claimed)
@@ -154,5 +176,13 @@ pub fn still_owed(standings: [Standing]) -> List<Standing> { standings.filter(it
 pub fn total_owed(standings: [Standing]) -> Cents { standings.sum(it => it.owed) }
 
 pub fn days_followed(standings: [Standing]) -> List<Followed> {
+  claim every followed in result {
+    standings.any(it => it.doubled == followed.overlap and followed.is_owed == (it.owed > 0))
+  }
+
+  claim every standing in standings {
+    if standing.doubled is some(overlap) { result.any(it => it.overlap == overlap) }
+  }
+
   standings.filter_map(it => Followed { overlap: try it.doubled, is_owed: it.owed > 0 })
 }

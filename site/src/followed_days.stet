@@ -25,6 +25,12 @@ pub data Stretch { overlap: Overlap, status: Status }
 
 // It's none if a follow-up is asking for all that's owed for the day.
 fn History.status_of(self, phone: Str, day: Day) -> Status? {
+  spec is_followed = @followed.any(it => it.overlap.phone == phone and it.overlap.days.has(day))
+  claim (result == Status.unasked) == not is_followed
+  claim if result is none {
+    @followed.any(it => it.is_owed and it.overlap.phone == phone and it.overlap.days.has(day))
+  }
+
   if not @followed.any(it => it.covers(phone, day)) { return :unasked }
   if @since.any(it => is_plan_charge(it) and it.phone == phone and it.covers(day)) {
     return :billed_again
@@ -34,19 +40,88 @@ fn History.status_of(self, phone: Str, day: Day) -> Status? {
 }
 
 pub fn stretches(overlaps: [Overlap], history: History) -> List<Stretch> {
+  claim if history.followed.is_empty() {
+    result == overlaps.map(overlap => Stretch { overlap, status: :unasked })
+  }
+
+  // No doubled day is missed or made up.
+  claim every phone: Text {
+    every day: Day {
+      is_listed(result, phone, day)
+        == (is_among(overlaps, phone, day) and history.status_of(phone, day) is not none)
+    }
+  }
+
+  // No day that's followed is asked for afresh.
+  claim every stretch in result { has_its_status(stretch, history) }
+
   if history.followed.is_empty() {
     return overlaps.map(overlap => Stretch { overlap, status: :unasked })
   }
 
   var found = List<Stretch>()
-  for overlap in overlaps {
-    for day in overlap.days.first..=overlap.days.last {
-      status = history.status_of(overlap.phone, day) else continue
-      add_day(edit found, overlap.phone, day, status)
+  for done, overlap in overlaps {
+    invariant every phone: Text {
+      every day: Day {
+        is_listed(found, phone, day)
+          == (is_among(overlaps[..done], phone, day) and history.status_of(phone, day) is not none)
+      }
     }
+
+    invariant every stretch in found { has_its_status(stretch, history) }
+
+    found.append(stretches_of(overlap, history))
   }
 
   found
+}
+
+fn stretches_of(overlap: Overlap, history: History) -> List<Stretch> {
+  claim every phone: Text {
+    every day: Day {
+      is_listed(result, phone, day)
+        == (phone == overlap.phone
+          and overlap.days.has(day)
+          and history.status_of(phone, day) is not none)
+    }
+  }
+
+  claim every stretch in result { has_its_status(stretch, history) }
+
+  var found = List<Stretch>()
+  for next in overlap.days.first..=overlap.days.last {
+    invariant every phone: Text {
+      every day: Day {
+        is_listed(found, phone, day)
+          == (phone == overlap.phone
+            and overlap.days.first <= day < next
+            and history.status_of(phone, day) is not none)
+      }
+    }
+
+    invariant every stretch in found { has_its_status(stretch, history) }
+
+    status = history.status_of(overlap.phone, next) else continue
+    add_day(edit found, overlap.phone, next, status)
+  }
+
+  found
+}
+
+pub spec fn is_listed(found: [Stretch], phone: Str, day: Day) -> Bool {
+  found.any(it => it.overlap.phone == phone and it.overlap.days.has(day))
+}
+
+spec fn is_among(overlaps: [Overlap], phone: Str, day: Day) -> Bool {
+  overlaps.any(it => it.phone == phone and it.days.has(day))
+}
+
+spec fn has_its_status(stretch: Stretch, history: History) -> Bool {
+  every day: Day {
+    if stretch.overlap.days.has(day) {
+      history.status_of(stretch.overlap.phone, day) == stretch.status
+    }
+  }
 }
 
 fn add_day(edit found: List<Stretch>, phone: Str, day: Day, status: Status) {
@@ -62,6 +137,9 @@ fn add_day(edit found: List<Stretch>, phone: Str, day: Day, status: Status) {
 
 // What's owed for these days, apart from anything that a follow-up has claimed.
 pub fn Stretch.at_stake(self, charges: [Charge], history: History) -> Cents {
+  claim if @status == :unasked { result == @overlap.overcharge(charges) }
+  claim if @status == :settled { result == 0 }
+
   match @status {
     :unasked => @overlap.overcharge(charges)
     :billed_again => min(@overlap.overcharge(charges), added_by(history.since, @overlap, charges))

@@ -13,8 +13,34 @@ pub fn next_follow_ups(
   promises: Promises,
   bill: Bill,
 ) -> List<FollowUp> {
+  spec owed = standings.filter(it => it.owed > 0)
+  spec raised = items.filter(it => promises.has(it.id) or it.amount > 0)
+  claim result.size == owed.size + raised.size
+  claim every at in 0..owed.size { goes_on(owed[at], result[at]) }
+  claim every at in 0..raised.size { follows(raised[at], promises, result[owed.size + at]) }
+
   still_owed(standings).map(it => it.carried_on())
     + followed(items, promises).map(item => follow(item, promises, bill))
+}
+
+// A move loses no cent that's owed, and changes nothing that the carrier is told.
+spec fn goes_on(was: Standing, now: FollowUp) -> Bool {
+  (now.claimed, now.paid, now.given_up) == (was.follow_up.claimed, was.paid, was.let_go)
+    and now.paid_for_days == was.paid_for_days
+    and (now.phone, now.words, now.source)
+      == (was.follow_up.phone, was.follow_up.words, was.follow_up.source)
+    and now.doubled?.overlap == was.follow_up.doubled?.overlap
+}
+
+spec fn follows(item: Question, promises: Promises, now: FollowUp) -> Bool {
+  (if promises.get(item.id) is some(promise) {
+    now.claimed == promise
+  } else {
+    now.claimed == item.amount
+  })
+    and (now.paid, now.given_up) == (0, 0)
+    and (now.phone, now.words) == (item.phone, item.words)
+    and now.doubled?.overlap == item.doubled
 }
 
 // Each note goes with its follow-up to its new place, and the rest are cleared.

@@ -6,7 +6,7 @@ import ./comparison { Comparison }
 import ./days { Day }
 import ./double_billing { Overlap, is_credited, overlaps, uncredited_days_are_pointed_out }
 import ./follow_ups { Standing, still_owed }
-import ./followed_days { History, Stretch, stretches }
+import ./followed_days { History, Stretch, is_listed, stretches }
 import ./marks { Mark, Marks, remainder_id, remainder_title }
 import ./money { Cents, dollars }
 import ./next_bill { rise_next_month }
@@ -65,7 +65,12 @@ pub data Question {
 
 pub fn Question.is_billed_twice(self) -> Bool { @doubled is not none }
 
-pub fn questions(comparison: Comparison, marks: Marks, people: People, history: History = History {}) -> List<Question> {
+pub fn questions(
+  comparison: Comparison,
+  marks: Marks,
+  people: People,
+  history: History = History {},
+) -> List<Question> {
   // Each concern is asked about once, in its place, and nothing else is.
   spec all = concerns(comparison, marks, history)
   claim result.size == all.size
@@ -113,7 +118,12 @@ spec fn asks_about_change(question: Question, change: Change, people: People) ->
     and 0 <= question.amount <= max(0, most)
 }
 
-fn about_days(stretch: Stretch, comparison: Comparison, people: People, history: History) -> Question {
+fn about_days(
+  stretch: Stretch,
+  comparison: Comparison,
+  people: People,
+  history: History,
+) -> Question {
   claim asks_for_days(result, stretch.overlap)
   claim result.amount == stretch.at_stake(comparison.charges(), history)
 
@@ -121,7 +131,8 @@ fn about_days(stretch: Stretch, comparison: Comparison, people: People, history:
   amount = stretch.at_stake(charges, history)
   request = match stretch.status {
     :unasked => "Please credit those days. That comes to about"
-    :billed_again => "This bill charges for those days once more. Please credit that, which adds about"
+    :billed_again =>
+      "This bill charges for those days once more. Please credit that, which adds about"
     :settled => "We've since settled those days, so what's left to credit is"
   }
 
@@ -182,13 +193,38 @@ fn about_remainder(comparison: Comparison, people: People) -> Question {
 
 // The follow-ups that are owed come first, and then this month's items.
 pub fn whole_list(standings: [Standing], items: [Question]) -> List<Question> {
+  spec owed = standings.filter(it => it.owed > 0)
+  claim result.size == owed.size + items.size and result[owed.size..] == items
+  claim every at in 0..owed.size { asks_for_the_rest(result[at], owed[at]) }
+
   still_owed(standings).map(about_follow_up) + items
 }
 
+// The carrier is told the phone, the bill, what was asked about it and what's still owed.
+spec fn asks_for_the_rest(question: Question, standing: Standing) -> Bool {
+  question.amount == standing.owed
+    and question.phone == standing.follow_up.phone
+    and question.words.contains(standing.follow_up.source)
+    and question.words.contains(standing.follow_up.words)
+    and question.words.contains(dollars(standing.owed))
+}
+
 pub fn about_follow_up(standing: Standing) -> Question {
+  claim asks_for_the_rest(result, standing)
+
   follow_up = standing.follow_up
-  promise = if follow_up.is_promised { "We were promised {dollars(follow_up.claimed)}. " } else { "" }
-  credited = if standing.paid > 0 { "So far, {dollars(standing.paid)} has been credited. " } else { "" }
+  promise = if follow_up.is_promised {
+    "We were promised {dollars(follow_up.claimed)}. "
+  } else {
+    ""
+  }
+
+  credited = if standing.paid > 0 {
+    "So far, {dollars(standing.paid)} has been credited. "
+  } else {
+    ""
+  }
+
   Question {
     id: standing.id(),
     title: follow_up.title,
@@ -303,4 +339,60 @@ proof fn every_overlap_is_asked_for(
   require questions(comparison, marks, people) returns _
   require overlaps(comparison.charges()).has(overlap)
   claim any question in questions(comparison, marks, people) { asks_for_days(question, overlap) }
+}
+
+// After a move, such a day has an item of its own, or else a follow-up that's owed is for it.
+pub proof fn uncredited_days_stay_on_the_list(
+  comparison: Comparison,
+  marks: Marks,
+  people: People,
+  history: History,
+  first: Int,
+  second: Int,
+  day: Day,
+) {
+  require questions(comparison, marks, people, history: history) returns _
+
+  spec charges = comparison.charges()
+
+  require 0 <= first < second < charges.size
+
+  spec a = charges[first]
+  spec b = charges[second]
+
+  require a.kind == :plan and b.kind == :plan and a.amount > 0 and b.amount > 0
+  require a.phone == b.phone and a.covers(day) and b.covers(day)
+  require not is_credited(a, charges, day) and not is_credited(b, charges, day)
+
+  spec all = questions(comparison, marks, people, history: history)
+  claim history.followed.any(it => it.is_owed and it.covers(a.phone, day)) or any question in all {
+    question.doubled is some(overlap)
+      and overlap.phone == a.phone
+      and overlap.days.has(day)
+      and asks_for_days(question, overlap)
+  }
+
+  uncredited_days_are_pointed_out(charges, first, second, day)
+  spec found = stretches(overlaps(charges), history)
+  prove history.followed.any(it => it.is_owed and it.covers(a.phone, day))
+    or is_listed(found, a.phone, day)
+  prove every stretch in found {
+    any question in all { asks_for_days(question, stretch.overlap) }
+  } by {
+    every_stretch_is_asked_for(comparison, marks, people, history, stretch)
+  }
+}
+
+proof fn every_stretch_is_asked_for(
+  comparison: Comparison,
+  marks: Marks,
+  people: People,
+  history: History,
+  stretch: Stretch,
+) {
+  require questions(comparison, marks, people, history: history) returns _
+  require stretches(overlaps(comparison.charges()), history).has(stretch)
+  claim any question in questions(comparison, marks, people, history: history) {
+    asks_for_days(question, stretch.overlap)
+  }
 }

@@ -61,9 +61,18 @@ pub fn paid_from(refund: Int, payments: [Payment]) -> Cents {
 
 // The plans' dated credits pay first, beginning with the oldest debt, and then the presses in turn.
 pub fn payments_of(debts: [Debt], refunds: [Refund], presses: [Press]) -> List<Payment> {
+  claim is_within(result, debts, refunds)
+  claim every payment in result { is_allowed(payment, debts, refunds, presses) }
+
   var payments = List<Payment>()
   for refund in 0..refunds.size {
+    invariant is_within(payments, debts, refunds)
+    invariant every it in payments { is_allowed(it, debts, refunds, presses) }
+
     for debt in 0..debts.size {
+      invariant is_within(payments, debts, refunds)
+      invariant every it in payments { is_allowed(it, debts, refunds, presses) }
+
       part = refunds[refund].part_for(debts[debt].doubled)
       if part > 0 {
         pay(edit payments, Payment { debt, refund, amount: part }, debts, refunds)
@@ -72,6 +81,9 @@ pub fn payments_of(debts: [Debt], refunds: [Refund], presses: [Press]) -> List<P
   }
 
   for press in presses {
+    invariant is_within(payments, debts, refunds)
+    invariant every it in payments { is_allowed(it, debts, refunds, presses) }
+
     refund = refunds.find_where(it => it.key == press.refund) else continue
     if 0 <= press.debt < debts.size and not refunds[refund].is_for_a_plans_days() {
       pay(edit payments, Payment { debt: press.debt, refund, amount: press.amount }, debts, refunds)
@@ -79,6 +91,42 @@ pub fn payments_of(debts: [Debt], refunds: [Refund], presses: [Press]) -> List<P
   }
 
   payments
+}
+
+// No cent of a credit pays twice, and no debt is paid more than it lacks.
+spec fn is_within(payments: [Payment], debts: [Debt], refunds: [Refund]) -> Bool {
+  (every at in 0..refunds.size { given_by(at, payments) <= -refunds[at].charge.amount })
+    and (every at in 0..debts.size { given_to(at, payments) <= debts[at].unpaid })
+}
+
+pub spec fn given_by(refund: Int, payments: [Payment]) -> Int {
+  payments.sum(it => if it.refund == refund { it.amount } else { 0 })
+}
+
+pub spec fn given_to(debt: Int, payments: [Payment]) -> Int {
+  payments.sum(it => if it.debt == debt { it.amount } else { 0 })
+}
+
+// A plan's dated credit pays only for its own phone's days, and any other only as it was pressed.
+spec fn is_allowed(payment: Payment, debts: [Debt], refunds: [Refund], presses: [Press]) -> Bool {
+  if not (0 <= payment.debt < debts.size and 0 <= payment.refund < refunds.size) { return false }
+
+  refund = refunds[payment.refund]
+  if refund.charge.kind == :plan and refund.charge.days is not none {
+    return is_its_share_at_most(payment.amount, refund.charge, debts[payment.debt].doubled)
+  }
+
+  presses.any(
+    it => it.debt == payment.debt and it.refund == refund.key and payment.amount <= it.amount
+  )
+}
+
+// It may be rounded up by half a cent.
+spec fn is_its_share_at_most(amount: Int, credit: Charge, doubled: Overlap?) -> Bool {
+  (some(overlap), some(days)) = (doubled, credit.days) else return false
+  shared = min(days.last, overlap.days.last) - max(days.first, overlap.days.first) + 1
+  length = days.last - days.first + 1
+  credit.phone == overlap.phone and (amount * length + credit.amount * shared) * 2 <= length
 }
 
 // Pays as much of an amount as the debt still lacks, and the refund still has.

@@ -1,6 +1,7 @@
 // Explains how far a bill is from the forecast that the family was shown for it.
 import ./bill { Bill, Charge }
 import ./days { Span }
+import ./forecast { likely_total }
 import ./money { Cents, dollars, unsigned }
 import ./next_bill { expected_charges }
 import ./story { short_label }
@@ -15,6 +16,8 @@ pub data Forecast {
 }
 
 pub fn forecast_from(bill: Bill, source: Str) -> Forecast {
+  claim result.charges.sum(it => it.amount) == likely_total(bill)
+
   charges = expected_charges(bill).map(it => Expected {
     phone: it.charge.phone,
     name: it.charge.name,
@@ -34,7 +37,13 @@ pub data Surprise {
   billed: Cents?,
 }
 
-pub fn Surprise.amount(self) -> Cents { (@billed else 0) - (@expected else 0) }
+pub fn Surprise.amount(self) -> Cents {
+  claim result == net(self)
+
+  (@billed else 0) - (@expected else 0)
+}
+
+spec fn net(surprise: Surprise) -> Int { (surprise.billed else 0) - (surprise.expected else 0) }
 
 pub fn Surprise.remark(self) -> Text {
   when = @part_of_month.map(span => " for {span.text()}") else ""
@@ -49,11 +58,21 @@ pub type Gap {
   pub readonly surprises: List<Surprise>,
   pub readonly remainder: Cents,
 }
+  // The surprises and the remainder equal the gap, to the cent.
+  claim @surprises.sum(net) + @remainder == @total - @forecast
 
 pub fn gap_between(forecast: Forecast, bill: Bill) -> Gap {
+  claim result.total == bill.total and result.forecast == forecast.charges.sum(it => it.amount)
+
+  // The remainder is no plug. It's only what the bill's own charges leave out of its total.
+  claim result.remainder == bill.total - bill.charges.sum(it => it.amount)
+
   // Exact matches go first, so that a second copy or a partial month can't take their place.
   var unmatched = copy bill.charges, unmet = List<Expected>()
-  for expected in forecast.charges {
+  for done, expected in forecast.charges {
+    invariant unmatched.sum(it => it.amount) - unmet.sum(it => it.amount)
+      == bill.charges.sum(it => it.amount) - forecast.charges[..done].sum(it => it.amount)
+
     if unmatched.find_where(it => it.amount == expected.amount and is_for(it, expected))
         is some(at) {
       _ = unmatched.remove(at)
@@ -63,7 +82,12 @@ pub fn gap_between(forecast: Forecast, bill: Bill) -> Gap {
   }
 
   var surprises = List<Surprise>()
-  for expected in unmet {
+  for done, expected in unmet {
+    invariant surprises.sum(net)
+        + unmatched.sum(it => it.amount)
+        - unmet[done..].sum(it => it.amount)
+      == bill.charges.sum(it => it.amount) - forecast.charges.sum(it => it.amount)
+
     if likeliest_for(expected, unmatched) is some(at) {
       surprises.push(surprise_of(unmatched.remove(at), expected.amount))
     } else {

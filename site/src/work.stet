@@ -58,9 +58,10 @@ pub live people = People { owners: @reading.owners }
 pub live is_blank = @earlier.text.is_blank() and @later.text.is_blank() and @carried.is_empty()
 
 // An example may only take the place of nothing, or of another example.
-pub live has_own_work = not @carried.is_empty() or [@earlier.text, @later.text].any(
-  text => not text.is_blank() and not examples.any(it => text == it.earlier or text == it.later)
-)
+pub live has_own_work = not @carried.is_empty()
+  or [@earlier.text, @later.text].any(
+    text => not text.is_blank() and not examples.any(it => text == it.earlier or text == it.later)
+  )
 
 pub live marks = @saved.value.marks
 pub live notes = @saved.value.notes
@@ -79,6 +80,7 @@ pub live comparison: Comparison? = if @has_both_bills and not @is_pasted_twice {
 pub live doubled = overlaps(@comparison?.charges() else [])
 
 live this_month = @reading.later.bill
+
 live refunds = if @carried.is_empty() or @is_pasted_twice {
   []
 } else {
@@ -88,6 +90,7 @@ live refunds = if @carried.is_empty() or @is_pasted_twice {
 pub live accounts = settle(@carried, @refunds, @presses, @reading.earlier.bill)
 pub live offers = @accounts.offers()
 pub live follow_ups = @accounts.standings
+
 live history = History {
   followed: days_followed(@follow_ups),
   since: @this_month.charges.filter(it => is_new(it, @this_month, @past_lines)),
@@ -164,7 +167,11 @@ pub fn set_note(id: Str, note: Str) { @saved.change(work => work.notes[id] = not
 
 pub fn set_promise(id: Str, promise: Promise?) {
   @saved.change(work => {
-    if promise is some(amount) { work.promises[id] = amount } else { _ = work.promises.swap_remove(id) }
+    if promise is some(amount) {
+      work.promises[id] = amount
+    } else {
+      _ = work.promises.swap_remove(id)
+    }
   })
 }
 

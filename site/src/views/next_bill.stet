@@ -90,7 +90,9 @@ view StillOwed() {
   if @owed.is_empty() { return }
   <section class="still-owed sheet">
     <h2>"Owed to you from earlier bills"</h2>
-    <p class="muted">"This isn't in the forecast, since the carrier may not credit it next month."</p>
+    <p class="muted">
+      "This isn't in the forecast, since the carrier may not credit it next month."
+    </p>
     for standing in @owed key standing.place {
       <p class="entry">
         <span>"{standing.follow_up.title} " <small>{standing.follow_up.phone}</small></span>
