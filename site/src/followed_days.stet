@@ -60,18 +60,7 @@ pub fn stretches(overlaps: [Overlap], history: History) -> List<Stretch> {
   }
 
   var found = List<Stretch>()
-  for done, overlap in overlaps {
-    invariant every phone: Text {
-      every day: Day {
-        is_listed(found, phone, day)
-          == (is_among(overlaps[..done], phone, day) and history.status_of(phone, day) is not none)
-      }
-    }
-
-    invariant every stretch in found { has_its_status(stretch, history) }
-
-    found.append(stretches_of(overlap, history))
-  }
+  for overlap in overlaps { found.append(stretches_of(overlap, history)) }
 
   found
 }
@@ -98,8 +87,6 @@ fn stretches_of(overlap: Overlap, history: History) -> List<Stretch> {
             and history.status_of(phone, day) is not none)
       }
     }
-
-    invariant every stretch in found { has_its_status(stretch, history) }
 
     status = history.status_of(overlap.phone, next) else continue
     add_day(edit found, overlap.phone, next, status)

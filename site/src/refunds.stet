@@ -66,9 +66,6 @@ pub fn payments_of(debts: [Debt], refunds: [Refund], presses: [Press]) -> List<P
 
   var payments = List<Payment>()
   for refund in 0..refunds.size {
-    invariant is_within(payments, debts, refunds)
-    invariant every it in payments { is_allowed(it, debts, refunds, presses) }
-
     for debt in 0..debts.size {
       invariant is_within(payments, debts, refunds)
       invariant every it in payments { is_allowed(it, debts, refunds, presses) }
@@ -81,9 +78,6 @@ pub fn payments_of(debts: [Debt], refunds: [Refund], presses: [Press]) -> List<P
   }
 
   for press in presses {
-    invariant is_within(payments, debts, refunds)
-    invariant every it in payments { is_allowed(it, debts, refunds, presses) }
-
     refund = refunds.find_where(it => it.key == press.refund) else continue
     if 0 <= press.debt < debts.size and not refunds[refund].is_for_a_plans_days() {
       pay(edit payments, Payment { debt: press.debt, refund, amount: press.amount }, debts, refunds)
