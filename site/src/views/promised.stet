@@ -18,6 +18,10 @@ pub view PromisedField(question: Question) {
     work.set_promise(question.id, if @is_refused { @before } else { read_promise(text) })
   }
 
+  fn finish() {
+    if not @is_refused { @typed = none }
+  }
+
   <div class="promised">
     <label>
       <span>"Promised"</span>
@@ -30,7 +34,8 @@ pub view PromisedField(question: Question) {
           aria-invalid={@is_refused}
           value={@typed else @promise.map(it => Text(dollars(it).trim_prefix("$"))) else ""}
           on.input={enter(value)}
-          on.blur={if not @is_refused { @typed = none }}
+          on.keydown.enter={finish()}
+          on.blur={finish()}
         />
       </span>
     </label>

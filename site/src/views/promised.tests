@@ -44,6 +44,11 @@ test "a refused entry leaves the promise as it was, even if it began as an amoun
   tab.type(field, "12,50")
   expect tab.texts(css(".promised [role=alert]")) == ["{refusal} The promise is still $20.00."]
   expect saved_promise(tab) == "20.00"
+
+  tab.type(field, "30")
+  tab.press("enter")
+  tab.type(field, "abc")
+  expect saved_promise(tab) == "30.00"
 }
 
 test "a promise changes neither this month's message nor what's at stake" {
