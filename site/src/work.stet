@@ -31,7 +31,9 @@ data Work {
   promises: Promises = Map(),
   follow_ups: List<FollowUp> = [],
   presses: List<Press> = [],
+  // The credits and plans of the bills that the family has moved on from.
   past_lines: Set<Text> = Set(),
+  // What this month's bill was expected to have, as of the last move.
   forecast: Forecast? = none,
 }
 
@@ -81,6 +83,7 @@ pub live doubled = overlaps(@comparison?.charges() else [])
 
 live this_month = @reading.later.bill
 
+// Last month's credits have been counted, and mustn't pay again if that bill is pasted once more.
 live refunds = if @carried.is_empty() or @is_pasted_twice {
   []
 } else {
