@@ -4,7 +4,7 @@ import ./double_billing { Overlap }
 import ./followed_days { Followed }
 import ./money { Cents }
 import ./refunds {
-  Debt, Payment, Press, Refund, given_by, given_to, paid_from, paid_to, payments_of,
+  Debt, Payment, Press, Refund, given_by, given_to, is_allowed, paid_from, paid_to, payments_of,
 }
 
 // The days that a follow-up is for.
@@ -85,6 +85,11 @@ pub type Accounts {
     @standings[at].paid == @standings[at].follow_up.paid + given_to(at, @payments)
   }
   claim every payment in @payments { 0 <= payment.refund < @refunds.size }
+  claim every at in 0..@standings.size {
+    @standings[at].paid_for_days
+      == @standings[at].follow_up.paid_for_days
+        + given_to(at, @payments.filter(it => @refunds[it.refund].is_for_a_plans_days()))
+  }
   claim every at in 0..@refunds.size { given_by(at, @payments) <= -@refunds[at].charge.amount }
 
 pub fn settle(
@@ -95,12 +100,11 @@ pub fn settle(
 ) -> Accounts {
   claim result.standings.size == follow_ups.size and result.refunds == refunds
   claim every at in 0..follow_ups.size { result.standings[at].follow_up == follow_ups[at] }
+  claim every payment in result.payments {
+    is_allowed(payment, debts_of(follow_ups, last_bill), refunds, presses)
+  }
 
-  debts = follow_ups.map(it => Debt {
-    unpaid: it.claimed - it.paid,
-    doubled: it.doubled?.as_dated_by(last_bill),
-  })
-
+  debts = debts_of(follow_ups, last_bill)
   payments = payments_of(debts, refunds, presses)
   for_days = payments.filter(it => refunds[it.refund].is_for_a_plans_days())
   standings = List.filled_by(
@@ -114,6 +118,13 @@ pub fn settle(
     ),
   )
   Accounts { standings, refunds, payments }
+}
+
+fn debts_of(follow_ups: [FollowUp], last_bill: Bill) -> List<Debt> {
+  follow_ups.map(it => Debt {
+    unpaid: it.claimed - it.paid,
+    doubled: it.doubled?.as_dated_by(last_bill),
+  })
 }
 
 fn standing_of(

@@ -102,7 +102,12 @@ pub spec fn given_to(debt: Int, payments: [Payment]) -> Int {
 }
 
 // A plan's dated credit pays only for its own phone's days, and any other only as it was pressed.
-spec fn is_allowed(payment: Payment, debts: [Debt], refunds: [Refund], presses: [Press]) -> Bool {
+pub spec fn is_allowed(
+  payment: Payment,
+  debts: [Debt],
+  refunds: [Refund],
+  presses: [Press],
+) -> Bool {
   if not (0 <= payment.debt < debts.size and 0 <= payment.refund < refunds.size) { return false }
 
   refund = refunds[payment.refund]
