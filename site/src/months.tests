@@ -94,13 +94,13 @@ test "month after month, each doubled day is asked for once until it's paid or l
     for step in months.get(bill)?.steps else [] {
       take_step(
         step,
-        settle(carried, refunds_on(later), presses, earlier),
+        settle(carried, refunds_on(reading.later), presses, earlier),
         edit carried,
         edit presses,
       )
     }
 
-    standings = settle(carried, refunds_on(later), presses, earlier).standings
+    standings = settle(carried, refunds_on(reading.later), presses, earlier).standings
     history = History { followed: days_followed(standings), since: later.charges }
     items = questions(compare(earlier, later), Map(), People {}, history: history)
 

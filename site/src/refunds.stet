@@ -1,9 +1,11 @@
 // The credits on this month's bill that could pay a follow-up, and what each one pays.
-import ./bill { Bill, Charge }
+import ./bill { Charge }
 import ./credits { is_plan_credit }
 import ./double_billing { Overlap }
 import ./forecast { Outlook, outlooks }
 import ./money { Cents, share }
+import ./reading/both { ReadBill }
+import ./reading/wording
 
 // Its key outlasts edits to the rest of the bill, but no edit or correction of its own line.
 pub data Refund { key: Text, charge: Charge } where charge.amount < 0
@@ -22,11 +24,16 @@ fn Refund.part_for(self, doubled: Overlap?) -> Cents {
   share(@amount(), days.shared_with(overlap.days)?.length() else 0, days.length())
 }
 
-pub fn refunds_on(bill: Bill) -> List<Refund> {
+pub fn refunds_on(read: ReadBill) -> List<Refund> {
   var found = List<Refund>(), times_seen = Map<Text, Int>()
-  for outlook in outlooks(bill) {
-    charge = outlook.charge
-    if charge.amount >= 0 or charge.kind == :balance or is_monthly(outlook) { continue }
+  for outlook in outlooks(read.bill) {
+    var charge = copy outlook.charge
+    if charge.amount >= 0 or charge.kind == :balance { continue }
+    if is_a_plans_second_refund(charge, read) {
+      charge.kind = :plan
+    } else if is_monthly(outlook) {
+      continue
+    }
 
     stem = "{charge.phone}|{charge.label}|{charge.amount}|{charge.kind.name}|{charge.days?.text() else ""}"
     times_seen.get_or_insert(stem, 0) += 1
@@ -34,6 +41,16 @@ pub fn refunds_on(bill: Bill) -> List<Refund> {
   }
 
   found
+}
+
+// When a plan is refunded for a past month on two bills running, that's guessed to be a discount.
+fn is_a_plans_second_refund(credit: Charge, read: ReadBill) -> Bool {
+  credit.kind == :discount
+    and not credit.is_never_a_plan
+    and credit.days is some(span)
+    and span.last < read.bill.month.first
+    and wording.kind_of(credit.label, credit.amount, credit.installment is not none) == :plan
+    and read.lines.any(line => line.is_for(credit) and line.guess == :discount)
 }
 
 // Only a discount is a credit that comes every month, and one that makes up for missed months

@@ -2,7 +2,7 @@ import ./reading/danas { read_danas, start }
 
 // The amounts of the credits that the family could press.
 fn offered(lines: Str, earlier: Str = start) -> List<Cents> {
-  refunds = refunds_on(read_danas("{start}\n{lines}", earlier: earlier).later.bill)
+  refunds = refunds_on(read_danas("{start}\n{lines}", earlier: earlier).later)
   refunds.filter(it => not it.is_for_a_plans_days()).map(it => it.amount())
 }
 
@@ -44,5 +44,17 @@ test "each copy of a credit has its own key, which changes with its line" {
     "Courtesy credit -$5", "Courtesy credit -$5", "Courtesy credit -$6", "Goodwill credit -$5",
     "Courtesy credit Dec 8 - Dec 9 -$5", "Zoe 555-010-6652\nCourtesy credit -$5",
   ]
-  expect Set.of(refunds_on(read_danas(lines.join("\n")).later.bill).map(it => it.key)).size == 6
+  expect Set.of(refunds_on(read_danas(lines.join("\n")).later).map(it => it.key)).size == 6
+}
+
+test "a plan's refund for a past month is its dated credit, even if last month's bill had one too" {
+  earlier = "{start}\nUnlimited Start Oct 8 - Nov 7 -$15.50"
+  refunds =
+    refunds_on(read_danas("{start}\nUnlimited Start Nov 8 - Dec 7 -$15.50", earlier: earlier).later)
+  expect refunds.map(it => (it.is_for_a_plans_days(), it.amount())) == [(true, 1550)]
+
+  // With no dates, or a discount's words, it does come every month.
+  for line in ["Unlimited Start -$5", "Loyalty discount Nov 8 - Dec 7 -$5"] {
+    expect refunds_on(read_danas("{start}\n{line}", earlier: "{start}\n{line}").later) == []
+  }
 }

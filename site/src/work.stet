@@ -87,7 +87,7 @@ live this_month = @reading.later.bill
 live refunds = if @carried.is_empty() or @is_pasted_twice {
   []
 } else {
-  refunds_on(@this_month).filter(it => is_new(it.charge, @this_month, @past_lines))
+  refunds_on(@reading.later).filter(it => is_new(it.charge, @this_month, @past_lines))
 }
 
 pub live accounts = settle(@carried, @refunds, @presses, @reading.earlier.bill)
