@@ -12,6 +12,7 @@ import ./reading/carriers { Carrier }
 import ./reading/families {
   AddOnStory, DeviceStory, DiscountStory, Family, FeeStory, Phone, PlanStory, Sums,
 }
+import ./shares { shares_of }
 import ./story { phone_of }
 
 fn check_against_its_answers(family: Family) {
@@ -25,6 +26,8 @@ fn check_against_its_answers(family: Family) {
   expect overlaps(charges).map(it => (it.phone, it.days, it.overcharge(charges))) == answers.doubled
   expect found.changes.map(it => (phone_of(it), Text(it.event.name), it.amount())).sorted()
     == answers.changes.sorted()
+  shares = shares_of(found.earlier.charges, found.later.charges)
+  expect shares.map(it => (it.phone, it.before, it.after)).sorted() == answers.shares
   expect cautions(found, people, reading) == []
 
   // With nothing marked, the carrier is asked about the doubled days alone.

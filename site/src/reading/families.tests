@@ -56,6 +56,8 @@ pub data Answers {
   forecast: Int = 0,
   doubled: List<(Text, Span, Int)> = [],
   changes: List<(Text, Text, Int)> = [],
+  // What each phone came to last month, and this month.
+  shares: List<(Text, Int, Int)> = [],
 }
 
 // The number of the cycle that this month's bill pays for.
@@ -281,7 +283,8 @@ pub fn Family.answers(self) -> Answers {
   var answers = Answers {}, taxes = 0
   phones = @phones()
   for at, phone in phones {
-    for part in @parts(at) {
+    parts = @parts(at)
+    for part in parts {
       answers.forecast += part.next
       event = part.event else continue
       answers.changes.push(
@@ -289,6 +292,9 @@ pub fn Family.answers(self) -> Answers {
       )
     }
 
+    answers.shares.push(
+      (number_of(at), parts.sum(it => total_of(it.before)), parts.sum(it => total_of(it.after)))
+    )
     taxes += total_of(tax_part(phone).after) - total_of(tax_part(phone).before)
     if @carrier.doubled(phone.plan) is some((days, owed)) {
       answers.doubled.push((number_of(at), days, owed))
