@@ -18,6 +18,8 @@ pub fn shares_of(earlier: [Charge], later: [Charge]) -> List<Share> {
   shares.values().sorted_by(share => -share.rise())
 }
 
+pub fn has_several_phones(charges: [Charge]) -> Bool { split(charges).size >= 2 }
+
 // The account's charges on a bill that has no phone to share them.
 pub fn unshared(charges: [Charge]) -> Cents {
   if charges.any(it => it.phone != whole_account) { 0 } else { sum_of(charges) }

@@ -1,14 +1,18 @@
-// Lays the changes end to end, so that the last one stops at the difference between the bills.
+// Lays the changes, or each person's part of them, end to end, so that the last one stops at the
+// difference between the bills.
+import ./bill { whole_account }
 import ./comparison { Comparison }
 import ./marks { remainder_id, remainder_title }
-import ./money { Cents }
+import ./money { Cents, dollars }
 import ./people { People }
+import ./shares { shares_of, unshared }
 import ./story { phone_of, tell }
 
 pub data Step {
   key id: Text,
   title: Text,
-  owner: Text,
+  owner: Text = "",
+  note: Text = "",
   start: Cents = 0,
   amount: Cents,
   // How much of the amount comes every month. It's drawn solid, and the rest is drawn striped.
@@ -36,11 +40,43 @@ pub fn steps_of(comparison: Comparison, people: People) -> List<Step> {
     steps.push(Step {
       id: remainder_id(comparison),
       title: remainder_title,
-      owner: "",
       amount: comparison.remainder,
     })
   }
 
+  end_to_end(steps)
+}
+
+// What isn't anyone's comes after the people, so that their bars still add up.
+pub fn steps_by_person(comparison: Comparison, people: People) -> List<Step> {
+  (earlier, later) = (comparison.earlier, comparison.later)
+  everyone = shares_of(earlier.charges, later.charges).map(share => Step {
+    id: share.phone,
+    title: people.name(share.phone),
+    note: "pays {dollars(share.after)} this month",
+    amount: share.rise(),
+  })
+
+  end_to_end(
+    everyone
+      + nobodys(people.name(whole_account), unshared(earlier.charges), unshared(later.charges))
+      + nobodys(remainder_title, earlier.unitemized(), later.unitemized())
+  )
+}
+
+fn nobodys(title: Str, before: Cents, after: Cents) -> List<Step> {
+  if before == 0 and after == 0 { return [] }
+  [
+    Step {
+      id: "nobody's|{title}",
+      title,
+      note: "not shared, {dollars(after)} this month",
+      amount: after - before,
+    },
+  ]
+}
+
+fn end_to_end(take steps: List<Step>) -> List<Step> {
   for at in 1..steps.size { steps[at].start = steps[at - 1].end() }
   steps
 }

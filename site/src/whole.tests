@@ -11,7 +11,7 @@ import ./people { People }
 import ./questions { questions }
 import ./reading/both { Pasted, Reading, read_bills }
 import ./summary { explanation }
-import ./waterfall { scale_for, steps_of }
+import ./waterfall { scale_for, steps_by_person, steps_of }
 
 table Label       | text: Str {
   old_plan        | "Unlimited Start"
@@ -65,6 +65,10 @@ fn check_every_screen(reading: Reading) {
   steps = steps_of(comparison, people)
   expect (steps.last()?.end() else 0) == difference
     and Set.of(steps.map(it => it.id)).size == steps.size
+
+  by_person = steps_by_person(comparison, people)
+  expect (by_person.last()?.end() else 0) == difference
+    and Set.of(by_person.map(it => it.id)).size == by_person.size
 
   entries = entries_of(comparison, people)
   expect entries.sum(it => it.before else 0) == earlier.total

@@ -19,6 +19,7 @@ import ./questions { questions, whole_list }
 import ./reading/both { Line, Pasted, ReadBill, Side, read_bills }
 import ./reading/sheet { plan_key }
 import ./refunds { Press, Refund, refunds_on }
+import ./shares { has_several_phones }
 import ./surprises { Forecast, forecast_from, gap_between }
 
 data Work {
@@ -44,6 +45,10 @@ fn Work.side(self, side: Side) -> edit Pasted {
 }
 
 live saved = storage.slot("work", Work {})
+
+// This is no part of the work, so it outlasts a move, and doesn't get in the way of an Undo.
+live by_person = storage.slot("by_person", false)
+
 var today = (locale.local_date(Clock.now()) else time.date(Clock.now())).day_number()
 
 // These are apart from the rest of the work, so that only a change to a bill has it read again.
@@ -78,6 +83,9 @@ pub live comparison: Comparison? = if @has_both_bills and not @is_pasted_twice {
 } else {
   none
 }
+
+pub live offers_by_person = has_several_phones(@comparison?.charges() else [])
+pub live is_by_person = @offers_by_person and @by_person.value
 
 pub live doubled = overlaps(@comparison?.charges() else [])
 
@@ -165,6 +173,8 @@ pub fn toggle_mark(id: Str, mark: Mark) {
     if work.marks.get(id) == mark { _ = work.marks.swap_remove(id) } else { work.marks[id] = mark }
   })
 }
+
+pub fn set_by_person(is_on: Bool) { @by_person.set(is_on) }
 
 pub fn set_note(id: Str, note: Str) { @saved.change(work => work.notes[id] = note) }
 

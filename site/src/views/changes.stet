@@ -30,7 +30,7 @@ pub view ChangesScreen(comparison: Comparison, on.finish) {
         </div>
       </dl>
     </div>
-    if @has_changes { <Waterfall comparison={comparison}/> }
+    if @has_changes or work.offers_by_person { <Waterfall comparison={comparison}/> }
   </div>
   if work.gap is some(gap) { <AgainstForecast gap={gap}/> }
   for overlap in work.doubled key "{overlap.phone}|{overlap.days.first}" {

@@ -66,3 +66,12 @@ test "a printout of What changed has the doubled days, without the buttons that 
   tab.set_printing(true)
   expect tab.texts(css(".overlap h2, .doubts")) == ["12 days billed under two plans on Zoe's phone"]
 }
+
+test "a printout has each person's bar, without the switch" {
+  set_time_limit(120s)
+  tab = open_example()
+  tab.click("By person")
+  expect tab.texts(css(".by-person")) == ["By person"]
+  tab.set_printing(true)
+  expect tab.texts(css(".by-person, .person b")) == ["Zoe", "Dana", "Marcus", "Theo"]
+}

@@ -1,5 +1,7 @@
 .waterfall { display: grid; margin: 0; padding: 0.8rem 0.7rem; }
 
+.by-person { justify-self: end; margin: 0 0.4rem 0.4rem; font-size: 0.88rem; }
+
 .step {
   display: grid;
   grid-template-columns: minmax(0, 1.25fr) minmax(0, 1fr) 4.8rem;
@@ -17,6 +19,12 @@ button.step:hover { background: var(--desk); }
 .name { overflow: hidden; text-overflow: ellipsis; white-space: nowrap; }
 .name small { color: var(--muted-foreground); font-size: inherit; }
 .figure { text-align: end; font-variant-numeric: tabular-nums; }
+
+/* A name may end in the number that tells two phones apart, so it's never cut short. */
+.person { padding-block: 0.35rem; }
+.person .name { overflow-wrap: anywhere; white-space: normal; }
+.person b { font-weight: 600; }
+.person small { display: block; }
 
 .sum {
   margin-top: 0.35rem;
@@ -50,7 +58,12 @@ figcaption {
 figcaption span { display: flex; align-items: center; gap: 0.35rem; }
 .swatch { width: 1.1rem; height: 0.7rem; }
 
+@media print {
+  .by-person { display: none; }
+}
+
 @media (max-width: 520px) {
   .step { grid-template-columns: minmax(0, 1fr) auto; gap: 0.15rem 0.6rem; padding-block: 0.25rem; }
   .track { order: 1; grid-column: 1 / -1; height: 0.6rem; }
+  .person { align-items: start; padding-block: 0.45rem; }
 }
