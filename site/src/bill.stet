@@ -23,6 +23,8 @@ pub const whole_account = ""
 pub data Charge {
   // The phone's ten digits, or `whole_account`.
   phone: Text,
+  // The phone that it's under, if its own number is no one's, such as a callee's or a loan's.
+  paid_by: Text? = none,
   // The bill's own words, without the dates and the amount.
   label: Text,
   // The words that stay the same from month to month, by which charges are paired.
@@ -57,6 +59,8 @@ pub fn Charge.is_one_time(self) -> Bool {
 pub fn Charge.is_reversal(self) -> Bool {
   if @kind == :discount { @amount > 0 } else { @amount < 0 }
 }
+
+pub fn Charge.payer(self) -> Str { @paid_by else @phone }
 
 pub fn Charge.covers(self, day: Day) -> Bool { @days is some(span) and span.has(day) }
 

@@ -22,17 +22,17 @@ pub fn has_several_phones(charges: [Charge]) -> Bool { split(charges).size >= 2 
 
 // The account's charges on a bill that has no phone to share them.
 pub fn unshared(charges: [Charge]) -> Cents {
-  if charges.any(it => it.phone != whole_account) { 0 } else { sum_of(charges) }
+  if charges.any(it => it.payer() != whole_account) { 0 } else { sum_of(charges) }
 }
 
 // Each phone's part of one bill, in that bill's order.
 fn split(charges: [Charge]) -> Map<Text, Cents> {
   var parts = Map<Text, Cents>(), account = 0
   for charge in charges {
-    if charge.phone == whole_account {
+    if charge.payer() == whole_account {
       account += charge.amount
     } else {
-      parts.get_or_insert(charge.phone, 0) += charge.amount
+      parts.get_or_insert(charge.payer(), 0) += charge.amount
     }
   }
 

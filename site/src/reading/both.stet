@@ -9,7 +9,7 @@ import ./guesses { end_guessing, guess_kinds }
 import ./misfiled { refile_as_monthly }
 import ./months { Months, find_months, first_clues_in }
 import ./newcomers { doubt_newcomers }
-import ./outline { outline }
+import ./outline { outline, settle_payers }
 import ./repeats { drop_sums }
 import ./rows { read_rows }
 import ./sheet { Item, Sheet, dating_rows, read_sheet }
@@ -76,8 +76,9 @@ pub fn read_bills(
   not_plans: Set<Text> = Set(),
 ) -> Reading {
   (first_rows, second_rows) = (read_rows(earlier.text), read_rows(later.text))
-  first_outline = outline(settle_counts(first_rows, second_rows), earlier.corrections)
-  second_outline = outline(settle_counts(second_rows, first_rows), later.corrections)
+  var first_outline = outline(settle_counts(first_rows, second_rows), earlier.corrections)
+  var second_outline = outline(settle_counts(second_rows, first_rows), later.corrections)
+  settle_payers(edit first_outline, edit second_outline)
   calendars = calendars_of(dating_rows(first_outline), dating_rows(second_outline), today)
   var first = read_sheet(first_outline, calendars.0, not_plans: not_plans)
   var second = read_sheet(second_outline, calendars.1, not_plans: not_plans)

@@ -1,6 +1,7 @@
 import ../cautions { cautions }
 import ../comparison { compare }
 import ../people { People }
+import ../shares { has_several_phones, shares_of }
 import ./both { Reading }
 import ./danas { december, doubled, november, read_danas, read_texts, start, upgrade }
 
@@ -72,4 +73,32 @@ test "a phone that's added beside the others, or beside the account's plan, brin
 test "a plan that's on a line with its phone's number still takes the lines below it" {
   reading = read_danas("{start}\nLeo 555-010-2222 Unlimited Plus $65\nState tax $4")
   expect reading.later.bill.charges.last()?.phone == "(555) 010-2222"
+}
+
+// Each phone's last four digits, and what it pays this month.
+fn payers(reading: Reading) -> List<Text> {
+  shares = shares_of(reading.earlier.bill.charges, reading.later.bill.charges)
+  shares.map(it => "{it.phone[10..]} {it.after}")
+}
+
+test "a callee's or a loan's number is no person, and takes no share of the account's charges" {
+  line = each(
+    "Directory assistance 212-555-1212 $20.00",
+    "Long distance 416-555-0199 $20.00",
+    "Roaming 555-222-3333 $20.00",
+    "Device payment 1 of 36, agreement 1234567890 $20.00",
+  )
+  (dana, leo) = ("Dana 555-010-4417\n{start}", "Leo 555-010-2222\n{start}")
+  later = "{december}\nFamily plan $90\n{dana}\n{line}\nState tax $1\n{leo}\n{line}\nTotal due $221"
+  expect payers(read_texts("{november}\n{dana}\n{leo}", later)) == ["4417 11100", "2222 11000"]
+
+  alone = read_danas("{start}\n{line}")
+  expect not has_several_phones(alone.earlier.bill.charges + alone.later.bill.charges)
+}
+
+test "a line with the number of one of the family's phones is that phone's, wherever it's listed" {
+  (cloud, leo) = ("Cloud storage 555-010-2222 $3", "Leo 555-010-2222")
+  expect payers(read_danas("{start}\n{cloud}\n{leo}")) == ["2222 300", "4417 4500"]
+  expect payers(read_danas("{start}\n{cloud}", earlier: "{start}\n{leo}\n{start}"))
+    == ["4417 4500", "2222 300"]
 }

@@ -9,6 +9,8 @@ import ./wording { Section }
 pub data Placed {
   row: Row,
   phone: Text,
+  // The phone that it's under, if it has some other number.
+  paid_by: Text?,
   section: Section?,
   // It heads a phone or a section, so any amount on it is the sum of the rows below.
   is_heading: Bool,
@@ -36,9 +38,11 @@ pub fn outline(rows: [Row], corrections: Map<Text, Kind>) -> Outline {
   for index, row in marked {
     place.advance(row, headings[index])
     span = row.span else place.month_for(row)
+    phone = row.phone else place.phone
     placed.push(Placed {
       row: Row { ..row, span },
-      phone: row.phone else place.phone,
+      phone,
+      paid_by: if phone == place.phone { none } else { place.phone },
       section: place.section,
       is_heading: headings[index],
       is_dated_by_its_heading: span != row.span,
@@ -47,6 +51,21 @@ pub fn outline(rows: [Row], corrections: Map<Text, Kind>) -> Outline {
 
   add_keys(edit placed, corrections)
   Outline { rows: placed, owners: owners_of(marked, headings) }
+}
+
+// A stray number is one of the family's after all if either bill gives it a place of its own.
+pub fn settle_payers(edit first: Outline, edit second: Outline) {
+  family = Set.of(first.own_phones() + second.own_phones())
+  first.leave_to(family)
+  second.leave_to(family)
+}
+
+fn Outline.own_phones(self) -> List<Text> { @rows.map(it => it.paid_by else it.phone) }
+
+fn Outline.leave_to(edit self, family: Set<Text>) {
+  for edit placed in @rows {
+    if family.has(placed.phone) { placed.paid_by = none }
+  }
 }
 
 fn add_keys(edit rows: List<Placed>, corrections: Map<Text, Kind>) {

@@ -123,6 +123,7 @@ fn item_of(placed: Placed, calendar: Calendar, not_plans: Set<Text>) -> Item? {
   keeps_its_kind = is_piece or kind is :balance | :not_a_charge
   charge = Charge {
     phone: placed.phone,
+    paid_by: placed.paid_by,
     label,
     name: wording.name_of(row.label),
     kind: if is_listed_as_one_time and not keeps_its_kind { :one_time } else { kind },
