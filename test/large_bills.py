@@ -50,6 +50,10 @@ def case(name, extras, fees=(), warnings=0, credits=(-2700,), tangle=(), misfile
     forecast = dollars(phones * monthly + layout.get("watch", 0))
     gap = phones * sum(cents for _, cents in refunds) + layout.get("unexplained", 0)
     next_lines = [("Unlimited Plus", 6500), *extras, *refunds]
+    parts = [sum(cents for _, cents in changed(phone)) for phone in range(phones)]
+    last_part = sum(cents for _, cents in usual)
+    bars = [(f"Kim{at} Reyes", part - last_part, part) for at, part in enumerate(parts)]
+    bars += [("(555) 010-9999", 0, layout["watch"])] if "watch" in layout else []
     return {
         "name": name,
         "earlier": bill("Nov 8 - Dec 7, 2026", lambda _: usual, **layout),
@@ -57,6 +61,10 @@ def case(name, extras, fees=(), warnings=0, credits=(-2700,), tangle=(), misfile
         "next": bill("Jan 8 - Feb 7, 2027", lambda _: next_lines, **layout),
         "expected": {
             "forecast": [forecast],
+            "people": [
+                f"{owner} pays {dollars(part)} this month {'+' if rise > 0 else ''}{dollars(rise)}"
+                for owner, rise, part in sorted(bars, key=lambda bar: -bar[1])
+            ] + ["Not explained by any line not shared, $0.01 this month $0.00"] * ("unexplained" in layout),
             "doubled": doubled,
             "warnings": warnings,
             "gap": [
@@ -121,6 +129,11 @@ try {
     const open = (title, selector) => timed(title, () => tab(title).click(), selector);
     await open("What changed", ".likely");
     Object.assign(found, { forecast: texts(".likely dd"), warnings: all(".caution").length });
+    const flip = selector => timed("By person", () => all(".by-person input")[0].click(), selector);
+    await flip(".person");
+    const figures = texts(".person .figure");
+    found.people = texts(".person .name").map((name, at) => `${name} ${figures[at]}`);
+    await flip("button.step");
     await open("Side by side", "main table");
     await open("Next bill", ".receipt");
     await open("To raise", ".questions");
