@@ -49,6 +49,8 @@ pub fn steps_of(comparison: Comparison, people: People) -> List<Step> {
 
 // What isn't anyone's comes after the people, so that their bars still add up.
 pub fn steps_by_person(comparison: Comparison, people: People) -> List<Step> {
+  claim result.sum(step => step.amount) == comparison.later.total - comparison.earlier.total
+
   (earlier, later) = (comparison.earlier, comparison.later)
   everyone = shares_of(earlier.charges, later.charges).map(share => Step {
     id: share.phone,
