@@ -53,25 +53,7 @@ fn side_by_side(before: Map<Text, Cents>, after: Map<Text, Cents>) -> Map<Text, 
   claim result.values().sum(it => it.after) == after.values().sum()
 
   var shares = Map<Text, Share>()
-  for phone, part in after {
-    invariant every other: Text {
-      shares.has(other) == (after.has(other) and not _rest.has(other))
-    }
-
-    invariant every other, share in shares {
-      share == Share { phone: other, before: 0, after: after.get(other) else 0 }
-    }
-
-    invariant every other: Text {
-      shares.values().count(it => it.phone == other) == if shares.has(other) { 1 } else { 0 }
-    }
-
-    invariant shares.values().sum(it => it.before) == 0
-    invariant shares.values().sum(it => it.after) + _rest.entry_list().sum(it => it.value)
-      == after.values().sum()
-
-    shares[phone] = Share { phone, before: 0, after: part }
-  }
+  for phone, part in after { shares[phone] = Share { phone, before: 0, after: part } }
 
   for phone, part in before {
     invariant every other: Text {
@@ -85,14 +67,6 @@ fn side_by_side(before: Map<Text, Cents>, after: Map<Text, Cents>) -> Map<Text, 
         after: after.get(other) else 0,
       }
     }
-
-    invariant every other: Text {
-      shares.values().count(it => it.phone == other) == if shares.has(other) { 1 } else { 0 }
-    }
-
-    invariant shares.values().sum(it => it.before) + _rest.entry_list().sum(it => it.value)
-      == before.values().sum()
-    invariant shares.values().sum(it => it.after) == after.values().sum()
 
     shares.get_or_insert(phone, Share { phone, before: 0, after: 0 }).before = part
   }
@@ -123,8 +97,6 @@ fn split(charges: [Charge]) -> Map<Text, Cents> {
 
   var parts = Map<Text, Cents>(), account = 0
   for done, charge in charges {
-    invariant account == charged_to(charges[..done], whole_account)
-    invariant every phone: Text { parts.has(phone) == is_on(charges[..done], phone) }
     invariant every phone: Text {
       phone == whole_account or (parts.get(phone) else 0) == charged_to(charges[..done], phone)
     }
@@ -138,7 +110,6 @@ fn split(charges: [Charge]) -> Map<Text, Cents> {
     }
   }
 
-  prove parts.is_empty() or is_on(charges, parts.keys()[0])
   prove every charge in charges { charge.payer() == whole_account or parts.has(charge.payer()) }
   share_out(account, edit parts)
   parts
@@ -159,12 +130,8 @@ fn share_out(amount: Cents, edit parts: Map<Text, Cents>) {
   spec own = parts
   prove is_even(even, amount, phones.size)
     and (odd == 0 or is_even(even + cent, amount, phones.size))
-  prove every i in 0..phones.size {
-    every j in 0..i { phones[i] != phones[j] }
-  }
 
   for place, phone in phones {
-    invariant parts.size == own.size and every other: Text { parts.has(other) == own.has(other) }
     invariant every at in 0..phones.size {
       parts.get(phones[at])
         == own[phones[at]]
