@@ -1,4 +1,5 @@
 // The payment of an earlier bill, however it's worded.
+import ../money { dollars }
 import ./both { Reading }
 import ./danas { december, events, forecast, november, read_texts, start }
 
@@ -22,4 +23,91 @@ test "nor is one that leaves some of the balance unpaid" {
   reading = after_summary("Previous balance $40.00\nPayments and credits -$30.00", unpaid: 10)
   expect forecast(reading) == 4400 and events(reading) == ["repriced 400"]
   expect reading.later.bill.unitemized() == 0
+}
+
+table Balance | text: Str {
+  previous    | "Previous balance"
+  bill        | "Previous bill"
+  due         | "Prior amount due"
+  last_total  | "Last month's total"
+  forward     | "Balance forward"
+}
+
+// Words that don't speak of paying can only be known by their amount.
+table Payment  | text: Str                      | speaks_of_paying: Bool {
+  received     | "Payment received"             | true
+  with_credits | "Payments and credits"         | true
+  by_card      | "Paid by credit card"          | true
+  card         | "Payment - credit card"        | true
+  thanks       | "AutoPay - Thank you"          | true
+  spaced       | "Auto Pay"                     | true
+  from_savings | "AutoPay from savings account" | true
+  summed       | "Total payments"               | true
+  told         | "You paid"                     | true
+  bank         | "Visa 4417"                    | false
+  only_thanks  | "Thank you"                    | false
+  credits      | "Credits"                      | false
+}
+
+table Discount | text: Str {
+  autopay      | "AutoPay discount"
+  paperless    | "AutoPay and paperless billing"
+  loyalty      | "Loyalty credit"
+  promo        | "Bill pay promo"
+  on_the_plan  | "Unlimited Start credit"
+}
+
+type Unpaid = Int where 0 <= it <= 39
+type DayOfMonth = Int where 1 <= it <= 30
+
+data Summary {
+  balance: Balance,
+  payment: Payment,
+  unpaid: Unpaid,
+  paid_on: DayOfMonth?,
+  has_cells_apart: Bool,
+}
+
+fn Summary.owed(self) -> Int {
+  if @payment.speaks_of_paying { @unpaid } else { 0 }
+}
+
+fn Summary.printed(self, month: Int) -> Text {
+  gap = if @has_cells_apart { "\n" } else { " " }
+  date = @paid_on.map(day => "{month}/{day}") else ""
+  [@balance.text, "$40.00", "\n{@payment.text}", date, dollars((@owed() - 40) * 100)].join(gap)
+}
+
+test "however a balance was paid, only what's unpaid is charged, and only the plan is forecast" (
+  summary: Summary,
+  is_below_the_phone: Bool,
+) {
+  set_time_limit(120s)
+  [earlier, later] = [(november, 11, 45), (december, 12, 49)].map(((period, month, price)) => {
+    // Just "AutoPay" is a discount too, once the balance has had its payment.
+    (above, phone) = (summary.printed(month), "Dana 555-010-4417\nUnlimited Start ${price}")
+    lines = if is_below_the_phone {
+      "{phone}\n{above}\nAutoPay -$5"
+    } else {
+      "{above}\nAutoPay -$5\n{phone}"
+    }
+
+    "{period}\n{lines}\nTotal due ${price - 5 + summary.owed()}"
+  }) else panic("two bills were printed")
+
+  reading = read_texts(earlier, later)
+  expect forecast(reading) == 4400 and events(reading) == ["repriced 400"]
+  expect reading.earlier.bill.unitemized() == 0 and reading.later.bill.unitemized() == 0
+}
+
+test "a credit that names a plan or a discount stays monthly, even if it equals the balance above it" {
+  (balance, discount, owed) = (each(Balance.all), each(Discount.all), each(3, 40))
+  summary = "{balance.text} ${owed}\n{discount.text} -$3"
+  expect forecast(after_summary(summary, unpaid: owed - 3)) == 4100
+}
+
+test "so does a credit that isn't directly below a balance, or neither equals it nor speaks of paying" {
+  for lines in ["Cloud storage $0\nAutoPay -$3", "Account charges\nAutoPay -$3", "Referral -$3"] {
+    expect forecast(after_summary("Previous balance $40\n{lines}", unpaid: 37)) == 4100
+  }
 }
