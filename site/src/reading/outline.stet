@@ -18,6 +18,8 @@ pub data Placed {
   // A row with an amount has a key, which outlasts edits to the rest of the bill.
   key: Text = "",
   correction: Kind? = none,
+  // It's an earlier balance with its payment just below it, or it's that payment.
+  is_balance_or_payment: Bool = false,
 }
 
 pub fn Placed.label(self) -> Text {
@@ -50,6 +52,7 @@ pub fn outline(rows: [Row], corrections: Map<Text, Kind>) -> Outline {
   }
 
   add_keys(edit placed, corrections)
+  mark_payments(edit placed)
   Outline { rows: placed, owners: owners_of(marked, headings) }
 }
 
@@ -81,6 +84,24 @@ fn add_keys(edit rows: List<Placed>, corrections: Map<Text, Kind>) {
     if placed.correction is some(kind) and kind.is_monthly {
       placed.row.read_dash(is_minus: kind == :discount)
     }
+  }
+}
+
+fn mark_payments(edit rows: List<Placed>) {
+  for at in 1..rows.size {
+    (above, row) = (rows[at - 1], rows[at].row)
+    (some(owed), some(amount)) = (above.row.amount, row.amount) else continue
+    if owed < 0 or amount >= 0 { continue }
+
+    is_named = wording.names_a_balance(above.row.label)
+    if not is_named and above.correction != Kind.balance { continue }
+    if not wording.pays_a_balance(row.label, amount == -owed) { continue }
+
+    rows[at - 1].is_balance_or_payment = is_named
+    rows[at].is_balance_or_payment = true
+
+    // What looked like its count was its date, or a page's number.
+    rows[at].row.installment = none
   }
 }
 

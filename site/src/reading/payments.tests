@@ -1,6 +1,8 @@
 // The payment of an earlier bill, however it's worded.
 import ../money { dollars }
-import ./both { Reading }
+import ../bill { Kind }
+import ../helpers { on }
+import ./both { Pasted, Reading, read_bills }
 import ./danas { december, events, forecast, november, read_texts, start }
 
 // Both bills begin with the same summary, and then Dana's plan rises by $4.00.
@@ -110,4 +112,39 @@ test "so does a credit that isn't directly below a balance, or neither equals it
   for lines in ["Cloud storage $0\nAutoPay -$3", "Account charges\nAutoPay -$3", "Referral -$3"] {
     expect forecast(after_summary("Previous balance $40\n{lines}", unpaid: 37)) == 4100
   }
+}
+
+test "a payment that's given twice counts once" {
+  paid = each("Total payments", "You paid")
+  reading = after_summary("Previous balance $40\n{paid} -$30\nPayment received -$30", unpaid: 10)
+  expect reading.later.bill.unitemized() == 0 and forecast(reading) == 4400
+}
+
+test "what's left after a payment counts once, wherever it's given" {
+  for summary in [
+    "Previous balance $40\nPaid by credit card -$30\nBalance forward $10",
+    "Previous balance $40\nPast due $10\nPaid by credit card -$30",
+  ] {
+    expect after_summary(summary, unpaid: 10).later.bill.unitemized() == 0
+  }
+}
+
+test "a balance or its payment may have been set to Earlier balance by hand" {
+  (owed, key) = each(
+    ("Previous balance", "|Payments and credits|-4500|1"),
+    ("Brought over", "|Brought over|4500|1"),
+  )
+  [earlier, later] = [november, december].map(period => Pasted {
+    text: "{period}\n{owed} $45\nPayments and credits -$45\n{start}\nTotal due $45",
+    corrections: Map.of([(Text(key), Kind.balance)], it => it),
+  }) else panic("two bills were printed")
+
+  reading = read_bills(earlier, later, on(12, 31))
+  expect forecast(reading) == 4500 and reading.later.bill.unitemized() == 0
+}
+
+test "a balance that's given in a sentence goes with its payment" {
+  paid = each("You paid", "Payments and credits")
+  reading = after_summary("Your previous balance was $40\n{paid} -$40")
+  expect forecast(reading) == 4400 and reading.later.bill.unitemized() == 0
 }

@@ -171,6 +171,7 @@ pub fn Item.mark_as_partial(edit self) {
 
 fn kind_in_place(placed: Placed, amount: Amount, is_never_a_plan: Bool) -> Kind {
   row = placed.row
+  if placed.is_balance_or_payment { return :balance }
   if row.is_prose or row.label.is_empty() { return :not_a_charge }
   if wording.is_remark(row.label) or wording.total_of(row.label) is not none {
     return :not_a_charge
@@ -232,36 +233,54 @@ fn counted(items: [Item]) -> Cents {
 // Only what's still owed from earlier bills counts, and it counts once.
 fn settle_balances(edit items: List<Item>, is_in_total: Bool) {
   drop_restated_totals(edit items)
-  net = items.find_where(
-    item => item.charge.kind == :balance and wording.says_net_balance(item.charge.label)
-  )
+  net = net_balance(items)
   owed = if net is some(at) {
     items[at].charge.amount
   } else {
     counted(items.filter(item => item.charge.kind == :balance))
   }
 
+  // A payment that the family has set to Earlier balance counts, so what it paid has to count too.
+  is_counted = owed != 0
+    or items.any(
+      it => it.charge.kind == :balance and it.charge.amount < 0 and it.correction == Kind.balance
+    )
   for index in 0..items.size {
-    is_owed = is_in_total and owed != 0 and (net is none or net == index)
+    is_owed = is_in_total and is_counted and (net is none or net == index)
     if items[index].charge.kind == :balance and not is_owed {
       items[index].charge.kind = :not_a_charge
     }
   }
 }
 
-// "Previous total" may only say again what "Previous balance" or another such total does.
+// "Balance forward" is what's left after the payments, unless it comes first and one follows it.
+fn net_balance(items: [Item]) -> Int? {
+  at = try items.find_where(
+    item => item.charge.kind == :balance and wording.says_net_balance(item.charge.label)
+  )
+  is_paid =
+    items.get(at + 1) is some(next) and next.charge.kind == :balance and next.charge.amount < 0
+  is_first = items[..at].all(item => item.charge.kind != :balance)
+  if is_first and is_paid and items[at].charge.amount > 0 { none } else { at }
+}
+
+// "Previous total" may only say again what "Previous balance" or another such total does, and
+// "Total payments" or "You paid" what another payment does.
 fn drop_restated_totals(edit items: List<Item>) {
   balances = items.map(item => item.charge).filter(it => it.kind == :balance)
-  var signs =
-    Set.of(balances.filter(it => not wording.says_earlier_total(it.label)).map(it => it.amount < 0))
+  var signs = Set.of(balances.filter(it => not may_restate(it.label)).map(it => it.amount < 0))
   for edit item in items {
-    if item.charge.kind != :balance or not wording.says_earlier_total(item.charge.label) {
-      continue
-    }
+    if item.charge.kind != :balance or not may_restate(item.charge.label) { continue }
 
     if signs.has(item.charge.amount < 0) { item.charge.kind = :not_a_charge }
     signs.add(item.charge.amount < 0)
   }
+}
+
+fn may_restate(label: Str) -> Bool {
+  wording.says_earlier_total(label)
+    or wording.total_of(label) is not none
+    or wording.is_remark(label)
 }
 
 // A first page may repeat each section's sum far from its details. The total shows when it has.

@@ -154,9 +154,9 @@ const plan_words = "plan, unlimited, magenta, go5g, essentials, talk and text, p
 // plan.
 pub fn kind_of(label: Str, amount: Int, has_installment: Bool) -> Kind {
   words = Words.of(label).main_part()
-  is_owed = (words.has(balance_words) or is_earlier_total(words))
-    and not words.has("late fee, late charge, late payment")
-  if is_owed or (amount < 0 and not has_installment and is_payment(words)) { return :balance }
+  if is_owed(words) or (amount < 0 and not has_installment and is_payment(words)) {
+    return :balance
+  }
 
   is_regular = has_installment or words.has("monthly, per month, add on")
   if words.has(occasional_words) and not is_regular { return :one_time }
@@ -183,6 +183,25 @@ pub fn names_a_discount(label: Str, has_installment: Bool) -> Bool {
   // "Device promo" is a promo, but "Promo plan" is a plan.
   head = Words.of(label.cut('(').0).main_part().text
   ["promo", "promotion", "savings", "trade in", "on us"].any(it => head.ends_with(" {it} "))
+}
+
+pub fn names_a_balance(label: Str) -> Bool {
+  is_owed(Words.of(label).main_part()) and total_of(label) is none
+}
+
+fn is_owed(words: Words) -> Bool {
+  (words.has(balance_words) or is_earlier_total(words))
+    and not words.has("late fee, late charge, late payment")
+}
+
+// Whether a credit that directly follows an earlier balance is its payment. There, "AutoPay" and
+// "from savings" only say how it was paid.
+pub fn pays_a_balance(label: Str, equals_it: Bool) -> Bool {
+  words = Words.of(label)
+  rest = Words.of(words.text.replace(" from savings ", " ")).without("autopay auto")
+  (equals_it or words.has("payment, paid, pay, autopay"))
+    and not Words.of(rest).has("{plan_words}, {discount_words}")
+    and total_of(label) is none | some(:partial)
 }
 
 fn is_payment(words: Words) -> Bool {
