@@ -1,11 +1,12 @@
 // Bills that come with more than their charges, as they do when a whole PDF's text is pasted.
-import test_tabs { css }
-import ./visits { explain_dated }
+import test_tabs { BrowserTab, css }
+import ./visits { explain_danas, explain_dated, open_screen }
 
 with test_tabs
 
 const dana = "Dana 555-010-4417"
 const start = "Unlimited Start $45.00"
+const new_plan = "Unlimited Plus Dec 20 - Jan 7 $39.84"
 
 test "last month's payment isn't taken off the next bill" {
   set_time_limit(120s)
@@ -15,4 +16,22 @@ test "last month's payment isn't taken off the next bill" {
     "{summary}\nUnlimited Start $49.00\nTotal due $49.00",
   )
   expect tab.texts(css("h1, .caution, .likely dd")) == ["This bill is $4.00 higher.", "$49.00"]
+}
+
+fn expect_the_change(tab: BrowserTab) {
+  open_screen(tab, "To raise")
+  expect tab.texts(css(".caution, li h2, .stakes"))
+    == ["19 days billed under two plans on Dana's phone", "$27.58"]
+  open_screen(tab, "Next bill")
+  expect tab.texts(css("h1, .period")) == ["The next bill should be about $65.00.", "Jan 8 – Feb 7"]
+}
+
+test "a page number doesn't keep doubled days off the list" {
+  set_time_limit(120s)
+  expect_the_change(
+    explain_danas(
+      "{start}\n{new_plan}\n1 of 2\nTotal due $84.84",
+      earlier: "{start}\nTotal due $45.00",
+    )
+  )
 }
