@@ -9,7 +9,8 @@ import ./guesses { end_guessing, guess_kinds }
 import ./misfiled { refile_as_monthly }
 import ./months { Months, find_months, first_clues_in }
 import ./newcomers { doubt_newcomers }
-import ./outline { outline, settle_payers }
+import ./outline { Outline, outline, settle_payers }
+import ./page_numbers { Trial, is_in_doubt, settle_doubts, without_doubtful_counts, without_page_numbers }
 import ./repeats { drop_sums }
 import ./rows { read_rows }
 import ./sheet { Item, Sheet, dating_rows, read_sheet }
@@ -76,8 +77,32 @@ pub fn read_bills(
   not_plans: Set<Text> = Set(),
 ) -> Reading {
   (first_rows, second_rows) = (read_rows(earlier.text), read_rows(later.text))
-  var first_outline = outline(settle_counts(first_rows, second_rows), earlier.corrections)
-  var second_outline = outline(settle_counts(second_rows, first_rows), later.corrections)
+  var first = without_page_numbers(settle_counts(first_rows, second_rows), today)
+  var second = without_page_numbers(settle_counts(second_rows, first_rows), today)
+  if first.any(row => is_in_doubt(row, today)) or second.any(row => is_in_doubt(row, today)) {
+    uncounted = read_outlines(
+      outline(without_doubtful_counts(first, today), earlier.corrections),
+      outline(without_doubtful_counts(second, today), later.corrections),
+      today,
+      not_plans,
+    )
+    settle_doubts(edit first, trials_of(uncounted.earlier, earlier), today)
+    settle_doubts(edit second, trials_of(uncounted.later, later), today)
+  }
+
+  read_outlines(outline(first, earlier.corrections), outline(second, later.corrections), today, not_plans)
+}
+
+fn trials_of(read: ReadBill, pasted: Pasted) -> List<Trial> {
+  read.lines.map(line => Trial { guess: line.guess, correction: pasted.corrections.get(line.key) })
+}
+
+fn read_outlines(
+  take first_outline: Outline,
+  take second_outline: Outline,
+  today: Day,
+  not_plans: Set<Text>,
+) -> Reading {
   settle_payers(edit first_outline, edit second_outline)
   calendars = calendars_of(dating_rows(first_outline), dating_rows(second_outline), today)
   var first = read_sheet(first_outline, calendars.0, not_plans: not_plans)

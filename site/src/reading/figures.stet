@@ -77,7 +77,7 @@ fn read_credit_mark(text: Str) -> (Bool, Str) {
 }
 
 // Payment plans run for these many months, which tells 14/36 from a date.
-const usual_terms = [12, 18, 24, 30, 36, 48]
+pub const usual_terms = [12, 18, 24, 30, 36, 48]
 
 // Reads "14 of 36" or "14/36".
 pub fn read_installment(text: Str) -> (Installment, Str)? {

@@ -1,5 +1,7 @@
 // A PDF's text brings its page numbers with it, and "1 of 2" looks like a count of payments.
-import ./both { Reading }
+import ../bill { Kind }
+import ../helpers { on }
+import ./both { Pasted, Reading, read_bills }
 import ./danas { december, doubled, events, forecast, november, read_danas, read_texts, start }
 
 const new_plan = "Unlimited Plus Dec 20 - Jan 7 $39.84"
@@ -113,4 +115,13 @@ test "below a payment, a discount or an unfamiliar line, a count means what it w
 
   expect below.later.bill == beside.later.bill and forecast(below) == 9000
   expect forecast(read_danas("{start}\nZing $30\n1 of 3")) == 7500
+}
+
+test "a page number doesn't end an unfamiliar line that the family has called an add-on" {
+  later = Pasted {
+    text: "{december}\n{start}\nZing $6\n2 of 2",
+    corrections: Map.of([(Text("|Zing|600|1"), Kind.add_on)], it => it),
+  }
+
+  expect forecast(read_bills(Pasted { text: "{november}\n{start}" }, later, on(12, 31))) == 5100
 }

@@ -21,6 +21,8 @@ pub data Row {
   installment: Installment? = none,
   // A count such as "12/24" could be this date instead.
   date_if_no_count: WrittenDate? = none,
+  // Its count was on a line by itself, so it may be a page's number.
+  has_lone_count: Bool = false,
   says_monthly: Bool = false,
   // The amount is in the middle of a sentence, and not at the end of a row.
   is_prose: Bool = false,
@@ -33,8 +35,9 @@ pub fn read_rows(text: Str) -> List<Row> {
   for line in text.lines() {
     var row = read_row(without_list_number(plain(line).trim()))
     row.says_monthly = wording.says_monthly(line)
-    if row == Row {} { continue }
+    if row == Row {} or is_a_page_heading(row) { continue }
 
+    row.has_lone_count = has_only_a_count(row) and row.label.is_empty()
     if rows.last() is some(above) and continues(above, row) {
       rows[rows.size - 1] = joined(above, row)
     } else {
@@ -50,6 +53,20 @@ pub fn read_rows(text: Str) -> List<Row> {
   }
 
   rows
+}
+
+// "Page 1 of 2" may come between a line's cells, and mustn't take those that follow it.
+fn is_a_page_heading(row: Row) -> Bool {
+  row.label.equals_no_case_ascii("page") and has_only_a_count(row)
+}
+
+fn has_only_a_count(row: Row) -> Bool {
+  row.installment is not none
+    and row == Row {
+      label: row.label,
+      installment: row.installment,
+      date_if_no_count: row.date_if_no_count,
+    }
 }
 
 pub fn Row.read_dash(edit self, is_minus: Bool) {
@@ -101,6 +118,7 @@ fn without_list_number(line: Str) -> Str {
 }
 
 fn continues(above: Row, row: Row) -> Bool {
+  if row.has_lone_count { return true }
   if row.installment is not none and row.amount is none and wording.says_only_payment(row.label) {
     return above.installment is none
   }
@@ -128,6 +146,11 @@ fn joined(above: Row, row: Row) -> Row {
       row.date_if_no_count
     } else {
       above.date_if_no_count
+    },
+    has_lone_count: if above.installment is none {
+      row.has_lone_count
+    } else {
+      above.has_lone_count
     },
     says_monthly: above.says_monthly or row.says_monthly,
   }

@@ -107,6 +107,8 @@ pub fn says_only_payment(label: Str) -> Bool {
   Words.of(label).without("payment installment credit month").is_empty()
 }
 
+pub fn says_payment_plan(label: Str) -> Bool { Words.of(label).has("payment plan") }
+
 pub fn mentions_payments(label: Str) -> Bool { Words.of(label).has("payment, {device_words}") }
 
 pub fn sounds_like_a_credit(label: Str) -> Bool {
