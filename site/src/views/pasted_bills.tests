@@ -1,6 +1,6 @@
 // Bills that come with more than their charges, as they do when a whole PDF's text is pasted.
 import test_tabs { BrowserTab, css }
-import ./visits { explain_danas, explain_dated, open_screen }
+import ./visits { explain, explain_danas, explain_dated, open_screen }
 
 with test_tabs
 
@@ -32,6 +32,17 @@ test "a page number doesn't keep doubled days off the list" {
     explain_danas(
       "{start}\n{new_plan}\n1 of 2\nTotal due $84.84",
       earlier: "{start}\nTotal due $45.00",
+    )
+  )
+}
+
+test "nor do the previous bill's dates" {
+  set_time_limit(120s)
+  expect_the_change(
+    explain(
+      "Previous bill Oct 8 - Nov 7, 2026\nBilling period Nov 8 - Dec 7, 2026\n{dana}\n{start}",
+      "Previous bill Nov 8 - Dec 7, 2026\nBilling period Dec 8, 2026 - Jan 7, 2027\n"
+        + "{dana}\n{start}\n{new_plan}",
     )
   )
 }
