@@ -1,5 +1,8 @@
 // A bill may give the dates of the one before it, or of the one after.
+import ../days { Span, month_starting, months_after }
+import ../helpers { on }
 import ./both { Reading }
+import ./carriers { written }
 import ./danas { december, doubled, forecast, november, read_texts, start }
 
 const dana = "Dana 555-010-4417\n{start}"
@@ -32,4 +35,80 @@ test "nor do they make any up" {
   reading =
     read_texts("{november}\n{dana}", "Previous bill Nov 8 - Dec 7, 2026\n{december}\n{dana}")
   expect doubled(reading) == []
+}
+
+table Which | text: Str  | months_on: Int {
+  previous  | "Previous" | -1
+  prior     | "Prior"    | -1
+  last      | "Last"     | -1
+  next      | "Next"     | 1
+}
+
+table Form    | text: Str {
+  bill        | "WHICH bill DATES"
+  period      | "WHICH billing period: DATES"
+  cycle       | "Your WHICH cycle runs DATES"
+  statement   | "WHICH month's statement DATES"
+  invoice     | "WHICH invoice, issued Nov 9, for DATES"
+  service     | "WHICH service dates\nDATES"
+  of_the_bill | "Service dates for WHICH bill DATES"
+  afterward   | "Billing period DATES (WHICH bill)"
+  in_brackets | "Billing period (WHICH) DATES"
+  dates_first | "DATES WHICH statement"
+}
+
+table Heading | text: Str {
+  period      | "Billing period DATES"
+  bare        | "Harbor DATES"
+  since       | "Activity since your last bill DATES"
+  beside      | "Billing period DATES   Next bill date Feb 9"
+  after       | "Last bill date Nov 9   Billing period DATES"
+  continued   | "Billing period DATES, continued on next page"
+}
+
+type Place = Int where 0 <= it <= 3
+
+data Aside { which: Which, form: Form, place: Place, has_shared_ends: Bool }
+
+// The bill whose month begins so many months after Nov 8.
+fn printed(number: Int, heading: Heading, aside: Aside?, charges: Str) -> Text {
+  own = month_starting(months_after(on(11, 8), number))
+  var lines: List<Text> = [heading.text.replace("DATES", written(own)), dana, charges]
+  if aside is some(it) {
+    other = month_starting(months_after(own.first, it.which.months_on))
+    days = Span { ..other, last: other.last + if it.has_shared_ends { 1 } else { 0 } }
+    lines.insert(
+      it.place,
+      it.form.text.replace("WHICH", it.which.text).replace("DATES", written(days)),
+    )
+  }
+
+  lines.join("\n")
+}
+
+test "wherever and however a bill gives another's dates, its own month and doubled days are the same" (
+  heading: Heading,
+  on_novembers: Aside?,
+  on_decembers: Aside?,
+) {
+  set_time_limit(120s)
+  expect_the_change(
+    read_texts(printed(0, heading, on_novembers, ""), printed(1, heading, on_decembers, new_plan))
+  )
+}
+
+test "such dates don't set the month from a line with an amount either" {
+  (line, heading) = (
+    each("Last billing period Nov 8 - Dec 7, 2026 $45", "Next bill Jan 8 - Feb 7, 2027 $65"),
+    each(december, ""),
+  )
+  reading = read_texts("{november}\n{dana}", "{line}\n{heading}\n{dana}\n{new_plan}")
+  expect months(reading) == ["Nov 8 – Dec 7", "Dec 8 – Jan 7"]
+  expect doubled(reading) == ["Dec 20 – Jan 7"]
+}
+
+test "a plan's charge for some of the last bill's days keeps those days" {
+  late = "Unlimited Plus (previous billing period) Nov 20 - Dec 7 $39\nUnlimited Plus $65"
+  reading = read_texts("{november}\n{dana}", "Dana 555-010-4417\n{late}\n{december}")
+  expect doubled(reading) == ["Nov 20 – Dec 7"] and forecast(reading) == 6500
 }
