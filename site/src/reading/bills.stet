@@ -1,10 +1,10 @@
 // Makes the two bills, once it's settled what each of their lines is.
-import ../bill { Bill, Charge, filter_skips_fees, sum_of, without_fees }
+import ../bill { Bill, Charge, sum_of, without_fees }
 import ../days { Day, Span }
 import ../forecast { forecast_ignores_fees, likely_total }
 import ./gaps { days_ignore_fees, fill_in_days, name_credits, names_ignore_fees }
 import ./lead_ins { earlier_with_lead_ins, later_with_lead_ins, lead_ins_ignore_fees }
-import ./months { clues_in, days_billed, find_months }
+import ./months { clues_in, days_billed, find_months, is_a_clue }
 import ./sheet { Item, Sheet }
 import ./tally { charged }
 
@@ -127,19 +127,8 @@ proof fn clues_ignore_fees(a: Sheet, b: Sheet) {
   require are_alike(a, b)
   claim clues_in(a) == clues_in(b)
 
-  prove without_fees(a.items.map(item => item.charge))
-    == monthly_items(a.items).map(item => item.charge)
-  prove without_fees(b.items.map(item => item.charge))
-    == monthly_items(b.items).map(item => item.charge)
-
-  filter_skips_fees(
-    a.items.map(item => item.charge),
-    it => it.kind == :plan or not it.is_one_time(),
-  )
-  filter_skips_fees(
-    b.items.map(item => item.charge),
-    it => it.kind == :plan or not it.is_one_time(),
-  )
+  prove a.items.filter(is_a_clue) == monthly_items(a.items).filter(is_a_clue)
+  prove b.items.filter(is_a_clue) == monthly_items(b.items).filter(is_a_clue)
 }
 
 proof fn dates_ignore_fees(a: [Item], b: [Item], month: Span) {

@@ -15,8 +15,9 @@ pub fn settle_counts(rows: [Row], other_bill: [Row]) -> List<Row> {
 }
 
 fn months_in(rows: [Row]) -> List<Int> {
-  ends = rows.filter_map(row => row.span).flat_map(span => [span.from, span.to])
-  (ends + rows.filter_map(row => row.date)).map(date => date.month)
+  own = rows.filter(row => not row.has_another_bills_span())
+  ends = own.filter_map(row => row.span).flat_map(span => [span.from, span.to])
+  (ends + own.filter_map(row => row.date)).map(date => date.month)
 }
 
 fn is_a_count(row: Row, month: Int, months: [Int], other_bill: [Row]) -> Bool {

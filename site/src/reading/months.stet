@@ -15,11 +15,11 @@ pub data Clues { period: Span?, charges: List<Charge> }
 // A fee's dates say nothing about its bill's. But a carrier may list the pieces of a plan change
 // among its one-time charges, and without those the doubled days couldn't be placed.
 pub fn clues_in(sheet: Sheet) -> Clues {
-  charges = sheet.items.map(item => item.charge)
-  Clues {
-    period: sheet.period,
-    charges: charges.filter(it => it.kind == :plan or not it.is_one_time()),
-  }
+  Clues { period: sheet.period, charges: sheet.items.filter(is_a_clue).map(item => item.charge) }
+}
+
+pub fn is_a_clue(item: Item) -> Bool {
+  not item.is_for_another_bill and (item.charge.kind == :plan or not item.charge.is_one_time())
 }
 
 // Until the guesses are made, an unfamiliar line may be a monthly one.

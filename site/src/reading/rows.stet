@@ -14,6 +14,8 @@ pub data Row {
   has_loose_dash: Bool = false,
   phone: Text? = none,
   span: WrittenSpan? = none,
+  // The words that lead up to its span, and any that follow it if they lead to no other figure.
+  span_words: Text = "",
   date: WrittenDate? = none,
   ending: WrittenDate? = none,
   // The word before its ending is "through", which may only say how far it's paid for.
@@ -67,6 +69,13 @@ fn has_only_a_count(row: Row) -> Bool {
       installment: row.installment,
       date_if_no_count: row.date_if_no_count,
     }
+}
+
+// A line may give this bill's period beside something else, such as the next bill's date.
+pub fn Row.has_another_bills_span(self) -> Bool {
+  @span is not none
+    and wording.names_another_bill(@label)
+    and (wording.names_another_bill(@span_words) or not wording.mentions_period(@span_words))
 }
 
 pub fn Row.read_dash(edit self, is_minus: Bool) {
@@ -159,8 +168,11 @@ fn joined(above: Row, row: Row) -> Row {
 fn read_row(line: Str) -> Row {
   var row = Row {}, words = "", rest = line
   var amount_at = 0, is_in_remark = false, is_in_word = false
+  var span_words_at = 0, span_at = 0, is_span_last = true
   while not rest.is_empty() {
+    had_span = row.span is not none
     if not is_in_word and read_detail(rest, edit row) is some(after) {
+      if had_span { is_span_last = false } else { (span_words_at, span_at) = (span_at, words.size) }
       rest = after
     } else if not is_in_word and read_amount(rest) is some((amount, after)) {
       if not is_in_remark and not is_rate(after) {
@@ -179,6 +191,10 @@ fn read_row(line: Str) -> Row {
         or next[0].is_digit()
         or is_end_of_a_number(line[..line.size - rest.size], rest)
     }
+  }
+
+  if row.span is not none {
+    row.span_words = words[span_words_at..if is_span_last { words.size } else { span_at }]
   }
 
   with_words(row, words, amount_at)

@@ -19,6 +19,8 @@ pub data Item {
   is_under_monthly_heading: Bool,
   // The one date on a row that gives no span, such as the day that a partial month began.
   date: Day?,
+  // The bill calls its days the last bill's or the next one's, so they don't date this one.
+  is_for_another_bill: Bool,
   // What a heading is if the lines below it only happen to add up to it.
   kind_if_no_heading: Kind? = none,
   // It only repeats what a phone's charges come to, or what the bill's do.
@@ -40,7 +42,7 @@ pub fn Item.as_no_heading(self) -> Item {
 
 // A line that's listed as one-time dates its bill only if it's a piece of a plan change.
 pub fn Item.could_date_its_bill(self) -> Bool {
-  if @correction is some(kind) and not kind.is_monthly { return false }
+  if @is_for_another_bill or (@correction is some(kind) and not kind.is_monthly) { return false }
   if @charge.kind == :unclear { return not @charge.is_listed_as_one_time }
   @charge.kind == :plan or not @charge.is_one_time()
 }
@@ -88,10 +90,11 @@ pub fn dating_rows(outline: Outline) -> List<Row> {
   outline.rows.filter(it => is_about_the_month(it) or is_dated_plan(it)).map(it => it.row)
 }
 
-// A fee or an old balance may have any dates, which say nothing about its bill's.
+// A fee, an old balance or a line about another bill may have any dates, which say nothing about
+// this one's.
 fn is_about_the_month(placed: Placed) -> Bool {
   row = placed.row
-  if row.span is none and row.date is none { return false }
+  if (row.span is none and row.date is none) or row.has_another_bills_span() { return false }
   if placed.correction is some(kind) { return kind.is_monthly or kind == :not_a_charge }
 
   kind = kind_by_words(placed)
@@ -148,6 +151,7 @@ fn item_of(placed: Placed, calendar: Calendar, not_plans: Set<Text>) -> Item? {
     says_monthly: row.says_monthly,
     is_under_monthly_heading,
     date: calendar.date_of(row),
+    is_for_another_bill: row.has_another_bills_span(),
   }
 
   if wording.says_partial(row.label) or (span is some(it) and it.length() < 28) {

@@ -324,6 +324,20 @@ pub fn mentions_period(label: Str) -> Bool {
   Words.of(label).has("period, cycle, statement, bill, billing, service dates")
 }
 
+// What's happened "since last bill" is this bill's.
+pub fn names_another_bill(label: Str) -> Bool {
+  text = Words.of(label).without("month months monthly s")
+  words = text.words().list()
+  if words.has("since") { return false }
+  if words is [.., noun, which] and is_another_bill(which, noun) { return true }
+  List.filled_by(words.size, at => at).any(at => at > 0 and is_another_bill(words[at - 1], words[at]))
+}
+
+fn is_another_bill(which: Str, noun: Str) -> Bool {
+  which is "previous" | "prior" | "last" | "next"
+    and noun is "bill" | "billing" | "statement" | "invoice" | "period" | "cycle" | "service" | "dates"
+}
+
 const contact_words = """
   account, invoice, call, contact, questions, support, customer, order, ref, agreement, loan,
   confirmation
