@@ -94,6 +94,7 @@ spec fn asks_about(
     :billed_twice(stretch) => asks_for_days(question, stretch.overlap)
       and question.amount == stretch.at_stake(comparison.charges(), history)
     :change(change) => asks_about_change(question, change, people)
+      and asks_for_its_due(question.amount, change, comparison)
     :remainder => not question.is_billed_twice() and question.amount == max(0, comparison.remainder)
   }
 }
@@ -106,16 +107,29 @@ spec fn asks_for_days(question: Question, overlap: Overlap) -> Bool {
     and question.words.contains(dollars(question.amount))
 }
 
-// No more is at stake on these bills than the change added to them, or than this month's fee if
-// it's on both.
 spec fn asks_about_change(question: Question, change: Change, people: People) -> Bool {
-  this_months = change.pair.after.sum(it => it.charge.amount)
-  most = if change.event == :repeated_fee { this_months } else { net(change.pair) }
   not question.is_billed_twice()
     and question.id == change.id()
     and question.phone.contains(phone_of(change))
     and question.words == tell(change, people).question
-    and 0 <= question.amount <= max(0, most)
+}
+
+// A rise or a lost discount asks for what this bill charges beyond a month at the old price, and a
+// fee for this month's amount. Neither depends on what last month's lines came to. Anything else
+// asks for no more than it added.
+spec fn asks_for_its_due(amount: Int, change: Change, comparison: Comparison) -> Bool {
+  this_months = change.pair.after.sum(it => it.charge.amount)
+  old_price = change.pair.before.sum(it => it.rate)
+  is_rise = (change.event == :repriced and change.pair.after.sum(it => it.rate) > old_price)
+    or (change.event == :stopped and change.subject().kind == :discount)
+  is_fee = change.event == :repeated_fee or (change.event is :one_time | :unclear and this_months >= 0)
+  if not is_rise and not is_fee { return 0 <= amount <= max(0, net(change.pair)) }
+
+  // Only a plan's doubled days, which have an item of their own, can make it less.
+  due = max(0, if is_rise { this_months - old_price } else { this_months })
+  has_doubled_days = change.subject().kind == :plan
+    and overlaps(comparison.charges()).any(it => it.phone == phone_of(change))
+  if has_doubled_days { 0 <= amount <= due } else { amount == due }
 }
 
 fn about_days(
@@ -159,6 +173,7 @@ fn start_of(overlap: Overlap, comparison: Comparison) -> Text {
 
 fn about_change(change: Change, comparison: Comparison, people: People) -> Question {
   claim asks_about_change(result, change, people)
+  claim asks_for_its_due(result.amount, change, comparison)
 
   story = tell(change, people)
   Question {
