@@ -127,8 +127,14 @@ proof fn clues_ignore_fees(a: Sheet, b: Sheet) {
   require are_alike(a, b)
   claim clues_in(a) == clues_in(b)
 
-  prove a.items.filter(is_a_clue) == monthly_items(a.items).filter(is_a_clue)
-  prove b.items.filter(is_a_clue) == monthly_items(b.items).filter(is_a_clue)
+  clues_are_monthly(a.items)
+  clues_are_monthly(b.items)
+}
+
+proof fn clues_are_monthly(items: [Item]) {
+  claim items.filter(is_a_clue) == monthly_items(items).filter(is_a_clue)
+
+  if not items.is_empty() { clues_are_monthly(items[1..]) }
 }
 
 proof fn dates_ignore_fees(a: [Item], b: [Item], month: Span) {
