@@ -64,9 +64,22 @@ pub fn Change.subject(self) -> Charge {
 // A mark is kept under this, so it's dropped if an edit to the bills changes the amount.
 pub fn Change.id(self) -> Text { "{@pair.key}|{@at_issue()}" }
 
-// What questioning it is about. A fee that's on both bills adds nothing to the difference.
+// The amount that its card is about. A fee that's on both bills adds nothing to the difference.
 pub fn Change.at_issue(self) -> Cents {
   if @event == :repeated_fee { billed(@pair.after) } else { @amount() }
+}
+
+// What questioning a rise, a lost discount or a fee asks the carrier to give back. That isn't its
+// part of the difference, which also has last month's partial months and fees.
+pub fn Change.asked_back(self) -> Cents? {
+  charged = billed(@pair.after)
+  match @event {
+    :repriced if @lasting() > 0 => charged - rate(@pair.before)
+    :stopped if @subject().kind == :discount => charged - rate(@pair.before)
+    :one_time | :unclear if charged >= 0 => charged
+    :repeated_fee => charged
+    else => none
+  }
 }
 
 pub fn rate(outlooks: [Outlook]) -> Cents { outlooks.sum(outlook => outlook.rate) }

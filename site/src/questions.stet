@@ -181,19 +181,39 @@ fn about_change(change: Change, comparison: Comparison, people: People) -> Quest
     title: story.title,
     phone: people.name_and_number(phone_of(change)),
     words: story.question,
-    amount: max(0, change.at_issue() - already_asked_for(change, comparison)),
+    amount: max(0, (change.asked_back() else change.amount()) - already_asked_for(change, comparison)),
     monthly: rise_next_month(change),
   }
 }
 
-// A plan's change includes any days that were billed twice, which have a question of their own.
+// The part of a change that another item asks for.
 fn already_asked_for(change: Change, comparison: Comparison) -> Cents {
   claim result >= 0
 
-  if change.subject().kind != :plan { return 0 }
+  is_asked_back = change.asked_back() is not none
+  if change.subject().kind != :plan {
+    return if is_asked_back { 0 } else { fees_charged_again(change, comparison) }
+  }
 
+  // Days that were billed twice have a question of their own. A rise includes only this bill's.
   charges = comparison.charges()
-  overlaps(charges).filter(it => it.phone == phone_of(change)).sum(it => it.overcharge(charges))
+  overlaps(charges).filter(it => it.phone == phone_of(change)).sum(overlap => {
+    last_months = if is_asked_back { overlap.overcharge(comparison.earlier.charges) } else { 0 }
+    max(0, overlap.overcharge(charges) - last_months)
+  })
+}
+
+// If last month's fee was refunded and this month's wasn't, the missing refund is that same money.
+fn fees_charged_again(change: Change, comparison: Comparison) -> Cents {
+  claim result >= 0
+
+  if change.event is not :one_time | :unclear | :one_time_gone { return 0 }
+
+  refund = change.subject()
+  fees = comparison.changes.filter(it => it.event == :repeated_fee).flat_map(it => it.pair.after)
+  fees.map(it => it.charge).sum(
+    fee => if fee.amount > 0 and fee.phone == refund.phone and fee.name == refund.name { fee.amount } else { 0 }
+  )
 }
 
 fn about_remainder(comparison: Comparison, people: People) -> Question {

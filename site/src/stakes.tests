@@ -92,6 +92,14 @@ test "whatever last month's partial months were, a rise is claimed once and in f
     == extra.doubles + if past == :uncredited { days * 100 } else { 0 }
 }
 
+test "last month's doubled days aren't taken off a rise that's backdated over them" {
+  backdated = "Unlimited Plus Dec 3 - Dec 7 -$10\nUnlimited Plus Dec 3 - Dec 7 $12"
+  expect claims(
+    "Unlimited Start $30\nUnlimited Plus Nov 12 - Dec 7 $52",
+    "{backdated}\nUnlimited Plus $67",
+  ).1 == ["$26.00", "$9.00"]
+}
+
 type Fee = Int where 1 <= it <= 3
 type FeeOrRefund = Int where -3 <= it <= 3
 
