@@ -237,3 +237,18 @@ test "two phones with one owner are told apart, even on a phone's screen" {
   expect not tab.overflows_horizontally(css("html"))
   expect not tab.overflows_horizontally(css(".person:nth-child(2) .name"))
 }
+
+test "the account's owner has her own bar, and nothing is raised about her plan" {
+  set_time_limit(120s)
+  above = "{marcus}\n{start}\nDana (Account owner) 555-010-4417\n{start}"
+  tab = by_person(
+    "{above}\n{zoe}\n{start}\nTotal due $135.00",
+    "{above}\nTravelPass $12.00\n{zoe}\n{start}\nTotal due $147.00",
+  )
+  expect bars(tab) == [
+    "Dana +$12.00, pays $57.00 this month",
+    "Marcus $0.00, pays $45.00 this month",
+    "Zoe $0.00, pays $45.00 this month",
+  ]
+  expect tab.texts(css(".overlap, .caution, .likely dd")) == ["$135.00"]
+}
