@@ -29,3 +29,48 @@ test "so has its holder, though the account's number is no one's" {
     read_texts("{november}\n{above}\n{below}", "{december}\n{above}\nTravelPass $12.00\n{below}")
   expect parts(reading) == ["Dana 1200 9700", "Marcus 0 8500"]
 }
+
+table Heading  | text: Str {
+  beside       | "NAME ROLE NUMBER"
+  role_last    | "NAME NUMBER ROLE"
+  role_first   | "ROLE NAME NUMBER"
+  number_first | "NUMBER NAME ROLE"
+  above        | "NAME ROLE\nNUMBER"
+  below        | "NUMBER\nNAME ROLE"
+  cells        | "NAME\nROLE\nNUMBER"
+  with_device  | "NAME ROLE - iPhone 15 NUMBER"
+  with_sum     | "NAME ROLE NUMBER SUM"
+  under_sum    | "NAME ROLE SUM\nNUMBER"
+}
+
+test "whoever holds the account, and however phones are headed, each pays for just their own" {
+  set_time_limit(120s)
+  (heading, holder) = (each(Heading.all), each(0..3))
+  role = each("(Account owner)", "(Account holder)", "(ACCOUNT OWNER)", "(Account Holder)")
+  names: List<Text> = ["Marcus", "Dana Reyes", "Zoe"]
+  [earlier, later] = [(november, 0), (december, 12)].map(((period, fee)) => {
+    var text = "{period}\nAccount number 4829105573\nRegulatory fee $3\n"
+    for at, name in names {
+      own_fee = if at == 1 { fee } else { 0 }
+      text.add(
+        heading.text
+          .replace("NAME", name)
+          .replace("ROLE", if at == holder { role } else { "" })
+          .replace("NUMBER", "555-010-100{at}")
+          .replace("SUM", "${45 + own_fee}")
+      )
+      text.add("\n{start}\nTravelPass ${own_fee}\n")
+    }
+
+    text
+  }) else panic("two bills were printed")
+
+  reading = read_texts(earlier, later)
+  expect parts(reading) == ["Dana Reyes 1200 5800", "Marcus 0 4600", "Zoe 0 4600"]
+  expect doubled(reading) == [] and forecast(reading) == 13800
+}
+
+test "those words don't rename a charge" {
+  line = "Cloud storage (Account owner) $6"
+  expect read_texts(line, line).later.bill.charges[0].label == "Cloud storage (Account owner)"
+}
