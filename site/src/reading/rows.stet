@@ -35,7 +35,7 @@ pub data Row {
 pub fn read_rows(text: Str) -> List<Row> {
   var rows = List<Row>()
   for line in text.lines() {
-    var row = read_row(without_list_number(plain(line).trim()))
+    var row = without_role(read_row(without_list_number(plain(line).trim())))
     row.says_monthly = wording.says_monthly(line)
     if row == Row {} or is_a_page_heading(row) { continue }
 
@@ -55,6 +55,16 @@ pub fn read_rows(text: Str) -> List<Row> {
   }
 
   rows
+}
+
+// Beside a name or a phone's number, "(Account owner)" would make that number the account's.
+fn without_role(take row: Row) -> Row {
+  label = tidy(wording.without_role(row.label) else return row)
+  if row.phone is not none or label.is_empty() or wording.could_be_a_name(label) {
+    row.label = label
+  }
+
+  row
 }
 
 // "Page 1 of 2" may come between a line's cells, and mustn't take those that follow it.

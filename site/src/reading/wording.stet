@@ -346,6 +346,15 @@ const contact_words = """
 // A bill prints the carrier's own numbers too.
 pub fn is_contact(label: Str) -> Bool { Words.of(label).has(contact_words) }
 
+// Takes "(Account owner)" out of a label, or returns none if it has no such words.
+pub fn without_role(label: Str) -> Text? {
+  if not label.has('(') { return none }
+
+  lower = label.lower_ascii()
+  at = try (lower.bytes.find_bytes("(account owner)") else lower.bytes.find_bytes("(account holder)"))
+  "{label[..at]} {label[at..].cut(')').1 else ""}"
+}
+
 // The number in "Call to 555-010-1234" is the other party's.
 pub fn is_call_record(label: Str) -> Bool { Words.of(label).has("call to, call from, text to") }
 
