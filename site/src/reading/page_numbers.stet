@@ -20,7 +20,8 @@ fn is_a_page_number(row: Row, today: Day) -> Bool {
     and not (amount < 0 and has_a_usual_term(row, today))
 }
 
-fn is_uncounted(kind: Kind) -> Bool { kind is :plan | :add_on | :tax | :one_time }
+// With a count, the payment of an earlier bill would be forecast as a discount.
+fn is_uncounted(kind: Kind) -> Bool { kind is :plan | :add_on | :tax | :one_time | :balance }
 
 // Payments run for a year or more, and none is for part of a month.
 fn has_a_usual_term(row: Row, today: Day) -> Bool {
@@ -29,12 +30,15 @@ fn has_a_usual_term(row: Row, today: Day) -> Bool {
   row.installment is some(count) and usual_terms.has(count.out_of) and not is_partial
 }
 
-// An unfamiliar line may turn out to be a plan or a tax, once the bills are read without its count.
+// An unfamiliar line may turn out to be a plan, a tax, a sum or a phone's heading, once the bills
+// are read without its count.
 pub fn is_in_doubt(row: Row, today: Day) -> Bool {
   row.has_lone_count
     and row.installment is not none
     and wording.kind_of(row.label, row.amount else 0, false) == :unclear
-    and not (wording.names_a_device(row.label) or wording.mentions_payments(row.label))
+    and (row.phone is not none or not wording.names_a_device(row.label))
+    and not wording.mentions_payments(row.label)
+    and wording.total_of(row.label) is none
     and not has_a_usual_term(row, today)
 }
 
@@ -50,7 +54,8 @@ pub fn settle_doubts(edit rows: List<Row>, trials: [Trial], today: Day) {
   priced = List.filled_by(rows.size, at => at).filter(at => rows[at].amount is not none)
   for index, at in priced {
     trial = trials[index]
-    is_no_payment = trial.correction.map(is_uncounted) else (trial.guess is :plan | :tax)
+    is_no_payment =
+      trial.correction.map(is_uncounted) else (trial.guess is :plan | :tax | :not_a_charge)
     if is_no_payment and is_in_doubt(rows[at], today) { rows[at] = uncounted(rows[at]) }
   }
 }

@@ -125,3 +125,15 @@ test "a page number doesn't end an unfamiliar line that the family has called an
 
   expect forecast(read_bills(Pasted { text: "{november}\n{start}" }, later, on(12, 31))) == 5100
 }
+
+test "a page number below a phone's heading doesn't give its plan to the phone above" {
+  heading = each("Marcus 555-010-8230", "Marcus - iPhone 15 555-010-8230", "Line 2")
+  (above, below) = ("{start}\n{heading} $45", "{start}\nTotal due $90")
+  reading = read_danas("{above}\n1 of 2\n{below}", earlier: "{above}\n{below}")
+  expect doubled(reading) == [] and events(reading) == [] and forecast(reading) == 9000
+}
+
+test "nor does it make a payment a discount" {
+  paid = "Previous balance $45\nPayment received -$20\nPayment received -$25\n1 of 2"
+  expect forecast(read_danas("{start}\n{paid}")) == 4500
+}
