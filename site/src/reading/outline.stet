@@ -91,7 +91,7 @@ fn mark_payments(edit rows: List<Placed>) {
   for at in 1..rows.size {
     (above, row) = (rows[at - 1], rows[at].row)
     (some(owed), some(amount)) = (above.row.amount, row.amount) else continue
-    if owed < 0 or amount >= 0 { continue }
+    if owed <= 0 or amount >= 0 { continue }
 
     is_named = wording.names_a_balance(above.row.label)
     if not is_named and above.correction != Kind.balance { continue }

@@ -148,3 +148,7 @@ test "a balance that's given in a sentence goes with its payment" {
   reading = after_summary("Your previous balance was $40\n{paid} -$40")
   expect forecast(reading) == 4400 and reading.later.bill.unitemized() == 0
 }
+
+test "a balance of nothing has no payment, so a discount below it stays monthly" {
+  expect forecast(after_summary("Previous balance $0.00\nAutoPay credit -$3", unpaid: -3)) == 4100
+}
