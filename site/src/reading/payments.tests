@@ -129,14 +129,15 @@ test "what's left after a payment counts once, wherever it's given" {
   }
 }
 
-test "a balance or its payment may have been set to Earlier balance by hand" {
-  (owed, key) = each(
-    ("Previous balance", "|Payments and credits|-4500|1"),
-    ("Brought over", "|Brought over|4500|1"),
+test "a balance or its payment may have been corrected by hand" {
+  (owed, key, kind) = each(
+    ("Previous balance", "|Payments and credits|-4500|1", Kind.balance),
+    ("Previous balance", "|Payments and credits|-4500|1", Kind.one_time),
+    ("Brought over", "|Brought over|4500|1", Kind.balance),
   )
   [earlier, later] = [november, december].map(period => Pasted {
     text: "{period}\n{owed} $45\nPayments and credits -$45\n{start}\nTotal due $45",
-    corrections: Map.of([(Text(key), Kind.balance)], it => it),
+    corrections: Map.of([(Text(key), kind)], it => it),
   }) else panic("two bills were printed")
 
   reading = read_bills(earlier, later, on(12, 31))
