@@ -122,7 +122,8 @@ spec fn asks_for_its_due(amount: Int, change: Change, comparison: Comparison) ->
   old_price = change.pair.before.sum(it => it.rate)
   is_rise = (change.event == :repriced and change.pair.after.sum(it => it.rate) > old_price)
     or (change.event == :stopped and change.subject().kind == :discount)
-  is_fee = change.event == :repeated_fee or (change.event is :one_time | :unclear and this_months >= 0)
+  is_fee =
+    change.event == :repeated_fee or (change.event is :one_time | :unclear and this_months >= 0)
   if not is_rise and not is_fee { return 0 <= amount <= max(0, net(change.pair)) }
 
   // Only a plan's doubled days, which have an item of their own, can make it less.
@@ -181,7 +182,10 @@ fn about_change(change: Change, comparison: Comparison, people: People) -> Quest
     title: story.title,
     phone: people.name_and_number(phone_of(change)),
     words: story.question,
-    amount: max(0, (change.asked_back() else change.amount()) - already_asked_for(change, comparison)),
+    amount: max(
+      0,
+      (change.asked_back() else change.amount()) - already_asked_for(change, comparison),
+    ),
     monthly: rise_next_month(change),
   }
 }
@@ -191,9 +195,8 @@ fn already_asked_for(change: Change, comparison: Comparison) -> Cents {
   claim result >= 0
 
   is_asked_back = change.asked_back() is not none
-  if change.subject().kind != :plan {
-    return if is_asked_back { 0 } else { fees_charged_again(change, comparison) }
-  }
+  if not is_asked_back and is_charged_again(change, comparison) { return max(0, change.amount()) }
+  if change.subject().kind != :plan { return 0 }
 
   // Days that were billed twice have a question of their own. A rise includes only this bill's.
   charges = comparison.charges()
@@ -203,17 +206,13 @@ fn already_asked_for(change: Change, comparison: Comparison) -> Cents {
   })
 }
 
-// If last month's fee was refunded and this month's wasn't, the missing refund is that same money.
-fn fees_charged_again(change: Change, comparison: Comparison) -> Cents {
-  claim result >= 0
+// If a fee was refunded last month and is charged again, the fee's own item asks for it back.
+fn is_charged_again(refund: Change, comparison: Comparison) -> Bool {
+  if refund.event is not :one_time | :unclear | :one_time_gone { return false }
 
-  if change.event is not :one_time | :unclear | :one_time_gone { return 0 }
-
-  refund = change.subject()
-  fees = comparison.changes.filter(it => it.event == :repeated_fee).flat_map(it => it.pair.after)
-  fees.map(it => it.charge).sum(
-    fee => if fee.amount > 0 and fee.phone == refund.phone and fee.name == refund.name { fee.amount } else { 0 }
-  )
+  was = refund.subject()
+  fees = comparison.changes.filter(it => it.event == :repeated_fee).map(it => it.subject())
+  fees.any(fee => fee.phone == was.phone and fee.name == was.name)
 }
 
 fn about_remainder(comparison: Comparison, people: People) -> Question {

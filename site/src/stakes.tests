@@ -100,6 +100,11 @@ test "last month's doubled days aren't taken off a rise that's backdated over th
   ).1 == ["$26.00", "$9.00"]
 }
 
+test "last month's refund isn't asked for beside the fee that's charged again" {
+  refund = each("-$7.00", "-$14.00")
+  expect fee_claims("Late fee $7.00\nLate fee refund {refund}", "Late fee $7.00").1 == ["$7.00"]
+}
+
 type Fee = Int where 1 <= it <= 3
 type FeeOrRefund = Int where -3 <= it <= 3
 
