@@ -10,7 +10,9 @@ import ./misfiled { refile_as_monthly }
 import ./months { Months, find_months, first_clues_in }
 import ./newcomers { doubt_newcomers }
 import ./outline { Outline, outline, settle_payers }
-import ./page_numbers { Trial, is_in_doubt, settle_doubts, without_doubtful_counts, without_page_numbers }
+import ./page_numbers {
+  Trial, is_in_doubt, settle_doubts, without_doubtful_counts, without_page_numbers,
+}
 import ./repeats { drop_sums }
 import ./rows { read_rows }
 import ./sheet { Item, Sheet, dating_rows, read_sheet }
@@ -90,7 +92,12 @@ pub fn read_bills(
     settle_doubts(edit second, trials_of(uncounted.later, later), today)
   }
 
-  read_outlines(outline(first, earlier.corrections), outline(second, later.corrections), today, not_plans)
+  read_outlines(
+    outline(first, earlier.corrections),
+    outline(second, later.corrections),
+    today,
+    not_plans,
+  )
 }
 
 fn trials_of(read: ReadBill, pasted: Pasted) -> List<Trial> {

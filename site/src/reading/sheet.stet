@@ -247,7 +247,10 @@ fn settle_balances(edit items: List<Item>, is_in_total: Bool) {
   // If the family has made a payment count as a charge, what it paid has to count too.
   is_counted = owed != 0
     or items.any(
-      it => it.charge.kind == :balance and it.charge.amount < 0 and it.correction is some(kind) and kind != :not_a_charge
+      it => it.charge.kind == :balance
+        and it.charge.amount < 0
+        and it.correction is some(kind)
+        and kind != :not_a_charge
     )
   for index in 0..items.size {
     is_owed = is_in_total and is_counted and (net is none or net == index)

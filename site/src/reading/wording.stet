@@ -330,12 +330,15 @@ pub fn names_another_bill(label: Str) -> Bool {
   words = text.words().list()
   if words.has("since") { return false }
   if words is [.., noun, which] and is_another_bill(which, noun) { return true }
-  List.filled_by(words.size, at => at).any(at => at > 0 and is_another_bill(words[at - 1], words[at]))
+  List
+    .filled_by(words.size, at => at)
+    .any(at => at > 0 and is_another_bill(words[at - 1], words[at]))
 }
 
 fn is_another_bill(which: Str, noun: Str) -> Bool {
   which is "previous" | "prior" | "last" | "next"
-    and noun is "bill" | "billing" | "statement" | "invoice" | "period" | "cycle" | "service" | "dates"
+    and noun is "bill" | "billing" | "statement" | "invoice" | "period" | "cycle" | "service"
+      | "dates"
 }
 
 const contact_words = """
@@ -351,7 +354,8 @@ pub fn without_role(label: Str) -> Text? {
   if not label.has('(') { return none }
 
   lower = label.lower_ascii()
-  at = try (lower.bytes.find_bytes("(account owner)") else lower.bytes.find_bytes("(account holder)"))
+  at = try (lower.bytes.find_bytes("(account owner)")
+    else lower.bytes.find_bytes("(account holder)"))
   "{label[..at]} {label[at..].cut(')').1 else ""}"
 }
 
