@@ -78,11 +78,14 @@ def case(name, extras, fees=(), warnings=0, credits=(-2700,), tangle=(), misfile
 
 familiar = [(f"Cloud storage x{at}", 100 + at) for at in range(EXTRAS)]
 unfamiliar = [(f"Zing x{at}", 100 + at) for at in range(EXTRAS)]
+paged = [(f"1 of 2\n{label}", cents) for label, cents in unfamiliar]
 equal = [("Zing", 500)] * EXTRAS
 CASES = [
     case("familiar lines", familiar),
     case("unfamiliar lines, and each phone's sum", unfamiliar, has_sums=True),
     case("unfamiliar lines that match no total", unfamiliar, warnings=1, unexplained=1),
+    # A count below an unfamiliar line has the bills read twice.
+    case("unfamiliar lines, and a page number after each", paged),
     case("lines that all equal one phone's sum", equal, watch=500),
     case("the same, matching no total", equal, warnings=1, watch=500, unexplained=1),
     case("the same, on 100 phones", equal[:8], warnings=1, watch=500, unexplained=1, phones=100),
