@@ -101,6 +101,7 @@ CASES = [
          refunds=[(f"Courtesy credit x{at}", -10 - at) for at in range(EXTRAS)]),
     case("100 follow-ups, and 100 credits", [], credits=[], refunds=[("Courtesy credit", -500)], phones=100),
 ]
+PLAIN, *AWKWARD = CASES
 
 # This runs beside the page, in the same origin, and reports each case as it ends.
 DRIVER = """<!doctype html><body><script type="module">
@@ -177,7 +178,7 @@ class Site(http.server.SimpleHTTPRequestHandler):
         if self.path == "/driver":
             self.reply(DRIVER, "text/html")
         elif self.path == "/cases":
-            self.reply(json.dumps(CASES * ROUNDS))
+            self.reply(json.dumps([PLAIN] * ROUNDS + AWKWARD * ROUNDS))
         else:
             super().do_GET()
 
@@ -200,11 +201,17 @@ def slowest_step(bills):
 
 
 def check():
-    rounds = [[slowest_step(bills) for bills in CASES] for _ in range(ROUNDS)]
-    times = [min(tries) for tries in zip(*rounds)]
+    plain = min(slowest_step(PLAIN) for _ in range(ROUNDS))
+    limit = min(MOST_SECONDS, plain * MOST_TIMES_SLOWER)
+    rounds = []
+    for _ in range(ROUNDS):
+        rounds.append([slowest_step(bills) for bills in AWKWARD])
+        times = [plain] + [min(tries) for tries in zip(*rounds)]
+        # Another round could only lower the best times.
+        if max(times) <= limit:
+            break
     for bills, seconds in zip(CASES, times):
         print(f"{seconds:.2f} s  {bills['name']}", flush=True)
-    limit = min(MOST_SECONDS, times[0] * MOST_TIMES_SLOWER)
     if max(times) > limit:
         sys.exit(f"The limit for any one step is {limit:.2f} s.")
 
