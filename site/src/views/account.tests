@@ -1,7 +1,7 @@
 import test_tabs { BrowserTab, css, open_tab }
 import ./visits {
   accounts, explain_danas, february, january, message, move_on, open_screen, paste_next, plus,
-  press, uncredited,
+  press, set_kind, uncredited,
 }
 
 with test_tabs
@@ -89,6 +89,22 @@ test "a plan's dated credit pays for its days without a press" {
   )
   expect accounts(tab) == ["$27.00 $0.00 $0.00 $27.00"]
   expect tab.texts(css(".account button")) == ["Let it go"]
+}
+
+test "a plan's dated credit pays for a rise only once it's set to One-time, and pressed" {
+  set_time_limit(120s)
+  tab = explain_danas("Unlimited Start $49.00")
+  tab.click("Questionable: Unlimited Start costs more, Dana")
+  move_on(tab)
+  paste_next(tab, "{january}\nUnlimited Start $45.00\nUnlimited Start Dec 8 - Jan 7 -$4.00")
+  expect accounts(tab) == ["$4.00 $0.00 $0.00 $4.00"] and tab.count(css(".offer")) == 0
+
+  set_kind(tab, "Unlimited Start, Dana · Dec 8 – Jan 7", :one_time)
+  open_screen(tab, "To raise")
+  press(tab, "This pays it")
+  expect accounts(tab) == ["$4.00 $4.00 $0.00 $0.00"] and tab.texts(css(".badge")) == ["Settled"]
+  open_screen(tab, "Next bill")
+  expect tab.texts(css("h1")) == ["The next bill should be about $45.00."]
 }
 
 const courtesy = "Courtesy credit -$30.00"

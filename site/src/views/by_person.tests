@@ -252,3 +252,12 @@ test "the account's owner has her own bar, and nothing is raised about her plan"
   ]
   expect tab.texts(css(".overlap, .caution, .likely dd")) == ["$135.00"]
 }
+
+test "a balance that's past due on the account is shared, and isn't forecast" {
+  set_time_limit(120s)
+  phones = "{dana}\n{start}\n{marcus}\n{start}"
+  tab = by_person(phones, "{phones}\n{account}\nPast due balance $90.00")
+  expect bars(tab)
+    == ["Dana +$45.00, pays $90.00 this month", "Marcus +$45.00, pays $90.00 this month"]
+  expect tab.texts(css(".likely dd")) == ["$90.00"]
+}

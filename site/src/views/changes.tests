@@ -1,13 +1,7 @@
 import test_tabs { BrowserTab, css, open_tab }
-import ./visits { explain, open_example, second_example }
+import ./visits { cards, explain, open_example, second_example }
 
 with test_tabs
-
-fn cards(tab: BrowserTab) -> List<Text> {
-  (titles, owners) = (tab.texts(css(".change h3")), tab.texts(css(".change .owner")))
-  amounts = tab.texts(css(".change .amount"))
-  List.filled_by(titles.size, at => "{owners[at]}: {titles[at]} {amounts[at]}")
-}
 
 test "the first example is explained to the cent" {
   tab = open_example()

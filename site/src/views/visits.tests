@@ -1,5 +1,6 @@
 // Ways for a page test to get to an explanation.
 import test_tabs { BrowserTab, css, open_tab }
+import ../bill { Kind }
 
 pub fn open_example(title: Str = "Two upgrades, one missing credit") -> BrowserTab {
   tab = open_tab("/")
@@ -31,6 +32,21 @@ pub fn explain_danas(later: Str, earlier: Str = "Unlimited Start $45.00") -> Bro
 }
 
 pub fn open_screen(tab: BrowserTab, title: Str) { tab.click(css("[role=tab]", showing: title)) }
+
+// Says what one of this month's lines is. The line goes by its label and what Bills shows below it.
+pub fn set_kind(tab: BrowserTab, line: Str, kind: Kind) {
+  picker = "This month's bill: {line}"
+  tab.click("Bills")
+  if not tab.is_visible(picker) { tab.click("Check how this month's bill was read") }
+  tab.type(picker, kind.name)
+}
+
+// Each card's owner, title and figure.
+pub fn cards(tab: BrowserTab) -> List<Text> {
+  (titles, owners) = (tab.texts(css(".change h3")), tab.texts(css(".change .owner")))
+  amounts = tab.texts(css(".change .amount"))
+  List.filled_by(titles.size, at => "{owners[at]}: {titles[at]} {amounts[at]}")
+}
 
 pub fn move_on(tab: BrowserTab) {
   tab.click("Bills")
