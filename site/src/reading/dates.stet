@@ -77,12 +77,15 @@ fn skip_connector(text: Str) -> Str? {
   if word.lower_ascii() is "to" | "through" | "thru" { rest.trim_start() } else { none }
 }
 
+// The number of the month that a word names, in full or by its first three letters or more.
+pub fn month_called(word: Str) -> Int? {
+  if word.size < 3 { return none }
+  1 + try month_names.find_where(name => name.first_bytes(word.size).equals_no_case_ascii(word))
+}
+
 fn read_month_name(text: Str) -> (Int, Str)? {
   (word, rest) = split_letters(text)
-  if word.size < 3 { return none }
-
-  index = try month_names.find_where(name => name.first_bytes(word.size).equals_no_case_ascii(word))
-  (index + 1, rest.trim_prefix("."))
+  (try month_called(word), rest.trim_prefix("."))
 }
 
 fn read_month_first(text: Str) -> (WrittenDate, Str)? {
