@@ -92,10 +92,11 @@ fn second_plans(comparison: Comparison, people: People) -> List<Text> {
   found
 }
 
-// A new add-on that stops before the month's end is read as Not sure.
+// A new add-on that stops before the month's end is read as Not sure. It's an add-on's words that
+// can hide a plan, so this goes by those alone.
 fn looks_like_an_add_on(charge: Charge) -> Bool {
   charge.kind == :add_on
-    or (charge.kind == :unclear and wording.kind_of(charge.label, charge.amount, false) == :add_on)
+    or (charge.kind == :unclear and wording.kind_of_words(charge.label) == :add_on)
 }
 
 fn second_plan(add_on: Charge, days: Span, side: Side, people: People) -> Text {

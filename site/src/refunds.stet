@@ -49,7 +49,7 @@ fn is_a_plans_second_refund(credit: Charge, read: ReadBill) -> Bool {
     and not credit.is_never_a_plan
     and credit.days is some(span)
     and span.last < read.bill.month.first
-    and wording.kind_of(credit.label, credit.amount, credit.installment is not none) == :plan
+    and wording.kind_of_charge(credit) == :plan
     and read.lines.any(line => line.is_for(credit) and line.guess == :discount)
 }
 

@@ -21,7 +21,7 @@ fn months_in(rows: [Row]) -> List<Int> {
 }
 
 fn is_a_count(row: Row, month: Int, months: [Int], other_bill: [Row]) -> Bool {
-  kind = wording.kind_of(row.label, row.amount else 0, false)
+  kind = row.kind_without_count()
   is_fee = kind is :one_time | :balance
   goes_on = other_bill.any(other => are_neighbors(row, other))
   is_in_season = months.is_empty() or months.has(month) or months.has(month % 12 + 1)

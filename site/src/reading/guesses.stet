@@ -67,12 +67,14 @@ fn is_a_plans_credit(charge: Charge, plans: [Charge]) -> Bool {
 
   // With no change of plan beside it, "Student credit" is a discount even on a "Student plan".
   is_in_a_change = plans.any(plan => plan.phone == charge.phone and plan.is_partial)
+
+  // The question is whether its other words name a discount, and any would with a count.
   charge.is_partial
     and is_in_a_change
     and plans.any(
       plan => plan.phone == charge.phone
         and wording.beyond(charge.name, plan.name) is some(rest)
-        and wording.kind_of(rest, charge.amount, false) != :discount
+        and wording.kind_of(rest, is_credit: true, has_count: false) != :discount
     )
 }
 

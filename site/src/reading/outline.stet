@@ -137,9 +137,7 @@ fn Place.advance(edit self, row: Row, is_heading: Bool) {
 // Under a phone's heading, a charge's number may be a callee's or a loan's. So unless that charge
 // is a plan, the number isn't for the rows below it.
 fn Place.has_a_stray_number(self, row: Row) -> Bool {
-  @is_phone_from_a_heading
-    and @phone != whole_account
-    and wording.kind_of(row.label, row.amount else 0, row.installment is not none) != :plan
+  @is_phone_from_a_heading and @phone != whole_account and row.apparent_kind() != :plan
 }
 
 // A heading such as "Monthly charges Oct 6 - Nov 5" dates the whole months that are listed under
@@ -158,10 +156,7 @@ fn find_headings(rows: [Row]) -> List<Bool> {
     is_title = row.phone is not none or is_worded_as_a_heading(row)
     if not is_title and not heads_a_number(rows, index) { continue }
 
-    amount = row.amount else 0
-    is_bare_phone = row.phone is not none
-      and row.span is none
-      and wording.kind_of(row.label, amount, row.installment is not none) == :unclear
+    is_bare_phone = row.phone is not none and row.span is none and row.apparent_kind() == :unclear
     headings[index] = row.amount is none
       or is_bare_phone
       or is_sum_of_rows(row, rows[index + 1..], headings[index + 1..])

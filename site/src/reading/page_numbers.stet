@@ -12,12 +12,12 @@ pub fn without_page_numbers(rows: [Row], today: Day) -> List<Row> {
 
 fn is_a_page_number(row: Row, today: Day) -> Bool {
   if not row.has_lone_count { return false }
-  amount = row.amount else return true
+  if row.amount is none { return true }
 
   // "Netflix credit" is a discount if it's one of twelve.
-  is_uncounted(wording.kind_of(row.label, amount, false))
+  is_uncounted(row.kind_without_count())
     and not wording.says_payment_plan(row.label)
-    and not (amount < 0 and has_a_usual_term(row, today))
+    and not (row.is_credit() and has_a_usual_term(row, today))
 }
 
 // With a count, the payment of an earlier bill would be forecast as a discount.
@@ -35,7 +35,7 @@ fn has_a_usual_term(row: Row, today: Day) -> Bool {
 pub fn is_in_doubt(row: Row, today: Day) -> Bool {
   row.has_lone_count
     and row.installment is not none
-    and wording.kind_of(row.label, row.amount else 0, false) == :unclear
+    and row.kind_without_count() == :unclear
     and (row.phone is not none or not wording.names_a_device(row.label))
     and not wording.mentions_payments(row.label)
     and wording.total_of(row.label) is none

@@ -6,10 +6,11 @@ pub fn mark_phones(rows: [Row]) -> List<Row> {
   var marked = rows.map(with_own_phone)
   if marked.any(row => row.phone is not none) { return marked }
 
-  // In a bill that was typed by hand, a name above a plan may be all that there is.
+  // In a bill that was typed by hand, a name above a plan may be all that there is. A "payment
+  // plan" shows whose lines these are as well as any, so a count makes no difference.
   for index in 1..rows.size {
     (above, row) = (rows[index - 1], rows[index])
-    is_plan = row.amount is some(amount) and wording.kind_of(row.label, amount, false) == :plan
+    is_plan = row.amount is not none and row.kind_without_count() == :plan
     if is_plan and is_only_a_name(above) { marked[index - 1] = Row { phone: above.label } }
   }
 

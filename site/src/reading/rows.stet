@@ -1,5 +1,5 @@
 // Takes each line of a pasted bill apart into its words and its figures.
-import ../bill { Installment }
+import ../bill { Installment, Kind }
 import ../money { Amount }
 import ./dates { WrittenDate, WrittenSpan, is_end_of_a_number, read_date, read_ending, read_span }
 import ./figures {
@@ -28,6 +28,19 @@ pub data Row {
   says_monthly: Bool = false,
   // The amount is in the middle of a sentence, and not at the end of a row.
   is_prose: Bool = false,
+}
+
+pub fn Row.is_credit(self) -> Bool { @amount is some(amount) and amount < 0 }
+
+// What the row seems to be by itself, before its place and the other bill are looked at.
+pub fn Row.apparent_kind(self) -> Kind {
+  wording.kind_of(@label, is_credit: @is_credit(), has_count: @installment is not none)
+}
+
+// A count makes most lines a device's payment or a discount, so this is what to ask while it may
+// be a date or a page's number.
+pub fn Row.kind_without_count(self) -> Kind {
+  wording.kind_of(@label, is_credit: @is_credit(), has_count: false)
 }
 
 // Text that's copied from a web page often has each cell on a line of its own, so a line with only
@@ -95,8 +108,9 @@ pub fn Row.read_dash(edit self, is_minus: Bool) {
 }
 
 // If a plan is billed "through Jan 7", that's how this bill dates its month, and nothing ends then.
+// This goes by words alone, since the rows' dashes and counts have yet to be settled.
 fn forget_paid_through(edit rows: List<Row>) {
-  plans = rows.filter(row => row.says_through and wording.kind_of(row.label, 0, false) == :plan)
+  plans = rows.filter(row => row.says_through and wording.kind_of_words(row.label) == :plan)
   for edit row in rows {
     if row.says_through and plans.any(plan => plan.ending == row.ending) { row.ending = none }
   }

@@ -1,7 +1,7 @@
 // Reads one bill. Apart from how its dates are meant, what takes both bills is left to ./both.
 import ../bill { Charge, Kind }
 import ../days { Day, Span }
-import ../money { Amount, Cents }
+import ../money { Cents }
 import ./calendar { Calendar }
 import ./outline { Outline, Placed }
 import ./rows { Row }
@@ -50,7 +50,7 @@ pub fn Item.could_date_its_bill(self) -> Bool {
 // An unfamiliar line is read as a tax if it comes after a heading for taxes.
 pub fn Item.is_unfamiliar(self) -> Bool {
   if @kind_by_words != :tax { return @kind_by_words == :unclear }
-  wording.kind_of(@charge.label, @charge.amount, @charge.installment is not none) == :unclear
+  wording.kind_of_charge(@charge) == :unclear
 }
 
 pub data Sheet {
@@ -110,7 +110,11 @@ fn is_dated_plan(placed: Placed) -> Bool {
 }
 
 fn kind_by_words(placed: Placed) -> Kind {
-  kind_in_place(placed, placed.row.amount else return :not_a_charge, is_never_a_plan: false)
+  if placed.row.amount is none {
+    :not_a_charge
+  } else {
+    kind_in_place(placed, is_never_a_plan: false)
+  }
 }
 
 fn item_of(placed: Placed, calendar: Calendar, not_plans: Set<Text>) -> Item? {
@@ -119,7 +123,7 @@ fn item_of(placed: Placed, calendar: Calendar, not_plans: Set<Text>) -> Item? {
   span = calendar.days_of(row)
   (label, is_listed_as_one_time) = (placed.label(), placed.is_listed_as_one_time())
   is_never_a_plan = not not_plans.is_empty() and not_plans.has(plan_key(placed.phone, label))
-  kind = kind_in_place(placed, amount, is_never_a_plan)
+  kind = kind_in_place(placed, is_never_a_plan)
 
   // The pieces of a plan change keep their kind wherever they're listed, so that they're gathered.
   is_piece = kind == :plan and (span is not none or amount < 0)
@@ -173,7 +177,7 @@ pub fn Item.mark_as_partial(edit self) {
   }
 }
 
-fn kind_in_place(placed: Placed, amount: Amount, is_never_a_plan: Bool) -> Kind {
+fn kind_in_place(placed: Placed, is_never_a_plan: Bool) -> Kind {
   row = placed.row
   if placed.is_balance_or_payment { return :balance }
   if row.is_prose or row.label.is_empty() { return :not_a_charge }
@@ -182,15 +186,14 @@ fn kind_in_place(placed: Placed, amount: Amount, is_never_a_plan: Bool) -> Kind 
   }
 
   if not is_never_a_plan and wording.section_of(row.label) is some(section) {
-    return kind_of_lump_sum(section, amount < 0)
+    return kind_of_lump_sum(section, row.is_credit())
   }
 
   // A count of payments still says what a line is, once its words have been overruled.
-  has_count = row.installment is not none
-  kind: Kind = if is_never_a_plan and not has_count {
+  kind: Kind = if is_never_a_plan and row.installment is none {
     :unclear
   } else {
-    wording.kind_of(row.label, amount, has_count)
+    row.apparent_kind()
   }
 
   if kind == :unclear and placed.section == :taxes { :tax } else { kind }

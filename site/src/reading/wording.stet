@@ -1,7 +1,7 @@
 // What carriers' words mean. Everything here is a guess, which the family can correct.
 // Each vocabulary is a part in wording/, and this file has the search for words that they share.
 import unicode
-import ../bill { Kind }
+import ../bill { Charge, Kind }
 import ./dates { month_called }
 
 part wording/balances, wording/headings, wording/kinds, wording/names, wording/phones

@@ -1,13 +1,12 @@
-fn kinds(labels: [Str], amount: Int) -> Set<Kind> {
-  Set.of(labels.map(label => kind_of(label, amount, false)))
+fn kinds(labels: [Str], is_credit: Bool = false) -> Set<Kind> {
+  Set.of(labels.map(label => kind_of(label, is_credit: is_credit, has_count: false)))
 }
 
 test "plans are told from things that are only called plans" {
   plans = ["Unlimited Plus with 30GB hotspot", "Magenta (taxes included)", "Unlimited w/ AutoPay"]
-  expect kinds(plans, 7000) == Set.of([Kind.plan])
-  expect kinds(["Protection plan", "International plan", "Line access"], 1000)
-    == Set.of([Kind.add_on])
-  expect kind_of("Device payment plan", 2500, false) == :device
+  expect kinds(plans) == Set.of([Kind.plan])
+  expect kinds(["Protection plan", "International plan", "Line access"]) == Set.of([Kind.add_on])
+  expect kind_of_words("Device payment plan") == :device
 }
 
 test "fees and usage are one-time, and so is the tax on them" {
@@ -18,18 +17,20 @@ test "fees and usage are one-time, and so is the tax on them" {
     "International calls",
     "Sales tax on purchase",
   ]
-  expect kinds(fees, 3500) == Set.of([Kind.one_time])
-  expect kinds(["Courtesy credit", "Activation fee refund"], -3500) == Set.of([Kind.one_time])
+  expect kinds(fees) == Set.of([Kind.one_time])
+  expect kinds(["Courtesy credit", "Activation fee refund"], is_credit: true)
+    == Set.of([Kind.one_time])
 }
 
 test "a payment isn't a discount" {
-  expect kinds(["Payment - thank you", "AutoPay payment", "Credit card payment"], -9000)
+  expect kinds(["Payment - thank you", "AutoPay payment", "Credit card payment"], is_credit: true)
     == Set.of([Kind.balance])
-  expect kinds(["AutoPay discount", "Device payment promo"], -1000) == Set.of([Kind.discount])
-  expect kind_of("Activation credit", -100, true) == :discount
+  expect kinds(["AutoPay discount", "Device payment promo"], is_credit: true)
+    == Set.of([Kind.discount])
+  expect kind_of("Activation credit", is_credit: true, has_count: true) == :discount
 }
 
-test "unknown words aren't guessed at" { expect kind_of("SVC ADJ 4471", 400, false) == :unclear }
+test "unknown words aren't guessed at" { expect kind_of_words("SVC ADJ 4471") == :unclear }
 
 test "a plan keeps its name through its partial charges and credits" {
   for label in [

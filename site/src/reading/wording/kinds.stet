@@ -29,33 +29,43 @@ const device_words = "device payment, installment, lease, eip, financing"
 
 const plan_words = "plan, unlimited, magenta, go5g, essentials, talk and text, prepaid"
 
-// What a charge's own words say that it is. The order matters, since a "protection plan" is no
-// plan.
-pub fn kind_of(label: Str, amount: Int, has_installment: Bool) -> Kind {
+// What a line's own words say that it is, with the help of its sign and any count of payments. The
+// order matters, since a "protection plan" is no plan.
+pub fn kind_of(label: Str, is_credit: Bool, has_count: Bool) -> Kind {
   words = Words.of(label).main_part()
-  if is_owed(words) or (amount < 0 and not has_installment and is_payment(words)) {
-    return :balance
-  }
+  if is_owed(words) or (is_credit and not has_count and is_payment(words)) { return :balance }
 
-  is_regular = has_installment or words.has("monthly, per month, add on")
+  is_regular = has_count or words.has("monthly, per month, add on")
   if words.has(occasional_words) and not is_regular { return :one_time }
   if words.has(tax_words) and not words.has("included") { return :tax }
-  if amount < 0 and (has_installment or words.has(discount_words)) { return :discount }
+  if is_credit and (has_count or words.has(discount_words)) { return :discount }
   if words.has(add_on_words) { return :add_on }
-  if has_installment or words.has(device_words) { return :device }
+  if has_count or words.has(device_words) { return :device }
   if words.has(plan_words) { return :plan }
   if words.has("discount") { :discount } else { :unclear }
 }
 
+pub fn kind_of_charge(charge: Charge) -> Kind {
+  kind_of(charge.label, is_credit: charge.amount < 0, has_count: charge.installment is not none)
+}
+
+// What the words would be on a plain charge, which has no minus and no count.
+pub fn kind_of_words(label: Str) -> Kind { kind_of(label, is_credit: false, has_count: false) }
+
 // Whether a line is a discount, when its amount's sign can't help to tell. A plan or an add-on may
 // have a discount's word too, as "Magenta Military" and "Sports bundle" do.
-pub fn names_a_discount(label: Str, has_installment: Bool) -> Bool {
-  if kind_of(label, -1, has_installment) != :discount { return false }
+pub fn names_a_discount(label: Str, has_count: Bool) -> Bool {
+  // It has to be a discount if it's given a minus.
+  if kind_of(label, is_credit: true, has_count: has_count) != :discount { return false }
   if sounds_like_a_credit(label) { return true }
 
   words = Words.of(label).main_part()
   if words.has("fee, chargeback, reversal, one off, pay off") { return false }
-  if kind_of(label, 1, has_installment and mentions_payments(label)) == :unclear {
+
+  // If it would be nothing else with no minus, a discount's word is enough. A discount may be
+  // counted too, so only a count of payments says otherwise.
+  counts_payments = has_count and mentions_payments(label)
+  if kind_of(label, is_credit: false, has_count: counts_payments) == :unclear {
     return Words.of(words.without("bundle bundles")).has(discount_words)
   }
 

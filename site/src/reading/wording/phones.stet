@@ -30,7 +30,7 @@ pub fn could_be_a_name(label: Str) -> Bool {
   1 <= label.words().list().size <= 3
     and section_of(label) is none
     and total_of(label) is none
-    and kind_of(label, 0, false) == :unclear
+    and kind_of_words(label) == :unclear
     and not is_contact(label)
 }
 
