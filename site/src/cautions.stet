@@ -8,7 +8,7 @@ import ./money { dollars, unsigned }
 import ./people { People }
 import ./reading/both { Reading, Side }
 import ./reading/guesses { has_a_plans_price }
-import ./reading/sheet { plan_key }
+import ./reading/items { plan_key }
 import ./reading/wording
 import ./story { short_label }
 

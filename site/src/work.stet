@@ -17,7 +17,7 @@ import ./people { People }
 import ./promises { Promise, Promises }
 import ./questions { questions, whole_list }
 import ./reading/both { Line, Pasted, ReadBill, Side, read_bills }
-import ./reading/sheet { plan_key }
+import ./reading/items { plan_key }
 import ./refunds { Press, Refund, refunds_on }
 import ./shares { has_several_phones }
 import ./surprises { Forecast, forecast_from, gap_between }

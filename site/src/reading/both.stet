@@ -6,6 +6,7 @@ import ./calendar { calendars_of }
 import ./counts { settle_counts }
 import ./cycles { mark_long_partials }
 import ./guesses { end_guessing, guess_kinds }
+import ./items { Item }
 import ./misfiled { refile_as_monthly }
 import ./months { Months, find_months, first_clues_in }
 import ./newcomers { doubt_newcomers }
@@ -13,9 +14,10 @@ import ./outline { Outline, outline, settle_payers }
 import ./page_numbers {
   Trial, is_in_doubt, settle_doubts, without_doubtful_counts, without_page_numbers,
 }
+import ./period { dating_rows }
 import ./repeats { drop_sums }
 import ./rows { read_rows }
-import ./sheet { Item, Sheet, dating_rows, read_sheet }
+import ./sheet { Sheet, read_sheet }
 import ./tally { Entry, are_sums_justified, charged, tally }
 
 pub table Side | title: Str {

@@ -3,7 +3,7 @@ import ../bill { Charge, Kind }
 import ../days { Span }
 import ../double_billing { is_plan_charge }
 import ../money { Cents }
-import ./sheet { Item }
+import ./items { Item }
 import ./tally { tally }
 import ./wording
 

@@ -3,9 +3,9 @@
 import ../bill { Charge, whole_account }
 import ../days { date_of }
 import ./gaps { fill_in_days }
+import ./items { Item }
 import ./lead_ins { is_whole_month }
 import ./months { Months }
-import ./sheet { Item }
 import ./tally { tally }
 import ./wording
 

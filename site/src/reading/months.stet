@@ -4,7 +4,8 @@ import ../bill { Charge, Kind }
 import ../credits { is_plan_credit }
 import ../days { Day, Span, date_of, month_ending, month_starting }
 import ../money { share }
-import ./sheet { Item, Sheet }
+import ./items { Item }
+import ./sheet { Sheet }
 
 // A month is assumed when neither bill has any dates.
 pub data Months { earlier: Span, later: Span, is_assumed: Bool = false }
@@ -24,8 +25,18 @@ pub fn is_a_clue(item: Item) -> Bool {
 
 // Until the guesses are made, an unfamiliar line may be a monthly one.
 pub fn first_clues_in(sheet: Sheet) -> Clues {
-  charges = sheet.items.filter(item => item.could_date_its_bill()).map(item => item.charge)
+  charges = sheet.items.filter(could_date_its_bill).map(item => item.charge)
   Clues { period: sheet.period, charges }
+}
+
+// A line that's listed as one-time dates its bill only if it's a piece of a plan change.
+fn could_date_its_bill(item: Item) -> Bool {
+  if item.is_for_another_bill or (item.correction is some(kind) and not kind.is_monthly) {
+    return false
+  }
+
+  if item.charge.kind == :unclear { return not item.charge.is_listed_as_one_time }
+  item.charge.kind == :plan or not item.charge.is_one_time()
 }
 
 pub fn find_months(earlier: Clues, later: Clues, today: Day) -> Months {

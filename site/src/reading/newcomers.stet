@@ -3,8 +3,8 @@
 import ../aliases { find_aliases, identity_of }
 import ../bill { Charge }
 import ../days { Span }
+import ./items { Item }
 import ./months { days_billed }
-import ./sheet { Item }
 import ./tally { tally }
 
 pub fn doubt_newcomers(edit items: List<Item>, last_bill: [Item], month: Span) {

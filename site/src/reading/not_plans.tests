@@ -4,7 +4,7 @@ import ../forecast { likely_total }
 import ../helpers { on }
 import ../money { dollars }
 import ./both { Pasted, Reading, read_bills }
-import ./sheet { plan_key }
+import ./items { plan_key }
 
 table Impostor | text: Str {
   payments     | "iPhone 16 payment plan"

@@ -1,6 +1,7 @@
 // Works out where each row stands in a bill: under which phone, under which heading, and whether
 // it only adds up other rows.
 import ../bill { Kind, whole_account }
+import ./balances { mark_payments }
 import ./dates { WrittenSpan }
 import ./phones { heads_a_number, mark_phones, owners_of }
 import ./rows { Row }
@@ -84,24 +85,6 @@ fn add_keys(edit rows: List<Placed>, corrections: Map<Text, Kind>) {
     if placed.correction is some(kind) and kind.is_monthly {
       placed.row.read_dash(is_minus: kind == :discount)
     }
-  }
-}
-
-fn mark_payments(edit rows: List<Placed>) {
-  for at in 1..rows.size {
-    (above, row) = (rows[at - 1], rows[at].row)
-    (some(owed), some(amount)) = (above.row.amount, row.amount) else continue
-    if owed <= 0 or amount >= 0 { continue }
-
-    is_named = wording.names_a_balance(above.row.label)
-    if not is_named and above.correction != Kind.balance { continue }
-    if not wording.pays_a_balance(row.label, amount == -owed) { continue }
-
-    rows[at - 1].is_balance_or_payment = is_named
-    rows[at].is_balance_or_payment = true
-
-    // What looked like its count was its date, or a page's number.
-    rows[at].row.installment = none
   }
 }
 

@@ -1,7 +1,7 @@
 // The payment of an earlier bill, however it's worded.
-import ../money { dollars }
 import ../bill { Kind }
 import ../helpers { on }
+import ../money { dollars }
 import ./both { Pasted, Reading, read_bills }
 import ./danas { december, events, forecast, november, read_texts, start }
 

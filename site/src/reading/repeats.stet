@@ -1,6 +1,7 @@
 // Hands a bill's lines to the search for sums, and leaves out the ones that it finds.
 import ../money { Cents }
-import ./sheet { Item, Sheet }
+import ./items { Item }
+import ./sheet { Sheet }
 import ./sums { find_sums, sum_without }
 import ./tally { are_sums_justified, rest_of, tally }
 

@@ -1,6 +1,7 @@
 import ../helpers { on, span }
 import ./calendar { calendars_of }
 import ./outline { outline }
+import ./period { dating_rows }
 import ./rows { read_rows }
 
 fn sheet(text: Str) -> Sheet {

@@ -1,6 +1,6 @@
 // What each line adds to its bill. The proofs follow this from the search for sums to the bill.
 import ../money { Cents }
-import ./sheet { Item }
+import ./items { Item }
 
 pub data Entry { amount: Cents, counts_as_read: Bool, counts_as_corrected: Bool, is_sum: Bool }
 
