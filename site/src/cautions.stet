@@ -6,9 +6,10 @@ import ./days { Span, day_text }
 import ./double_billing { Overlap, is_plan_charge }
 import ./money { dollars, unsigned }
 import ./people { People }
-import ./reading/both { Reading, Side }
+import ./reading/both { Reading }
 import ./reading/guesses { has_a_plans_price }
 import ./reading/items { plan_key }
+import ./reading/sides { Side }
 import ./reading/wording
 import ./story { short_label }
 

@@ -16,8 +16,9 @@ import ./moving_on { is_new, lines_to_remember, next_follow_ups, next_notes }
 import ./people { People }
 import ./promises { Promise, Promises }
 import ./questions { questions, whole_list }
-import ./reading/both { Line, Pasted, ReadBill, Side, read_bills }
+import ./reading/both { Line, Pasted, ReadBill, read_bills }
 import ./reading/items { plan_key }
+import ./reading/sides { Side }
 import ./refunds { Press, Refund, refunds_on }
 import ./shares { has_several_phones }
 import ./surprises { Forecast, forecast_from, gap_between }

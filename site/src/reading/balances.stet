@@ -17,9 +17,6 @@ pub fn mark_payments(edit rows: List<Placed>) {
 
     rows[at - 1].is_balance_or_payment = is_named
     rows[at].is_balance_or_payment = true
-
-    // What looked like its count was its date, or a page's number.
-    rows[at].row.installment = none
   }
 }
 

@@ -3,27 +3,20 @@ import ../bill { Bill, Charge, Kind }
 import ../days { Day }
 import ./bills { Bills, bills_keep_their_amounts, bills_of }
 import ./calendar { calendars_of }
-import ./counts { settle_counts }
+import ./counts { Trial, settle_counts }
 import ./cycles { mark_long_partials }
 import ./guesses { end_guessing, guess_kinds }
 import ./items { Item }
 import ./misfiled { refile_as_monthly }
 import ./months { Months, find_months, first_clues_in }
 import ./newcomers { doubt_newcomers }
-import ./outline { Outline, outline, settle_payers }
-import ./page_numbers {
-  Trial, is_in_doubt, settle_doubts, without_doubtful_counts, without_page_numbers,
-}
+import ./outline { outline, settle_payers }
 import ./period { dating_rows }
 import ./repeats { drop_sums }
-import ./rows { read_rows }
+import ./rows { Row, read_rows }
 import ./sheet { Sheet, read_sheet }
+import ./sides { Both }
 import ./tally { Entry, are_sums_justified, charged, tally }
-
-pub table Side | title: Str {
-  earlier      | "Last month's bill"
-  later        | "This month's bill"
-}
 
 pub data Pasted {
   text: Text = "",
@@ -80,38 +73,27 @@ pub fn read_bills(
   today: Day,
   not_plans: Set<Text> = Set(),
 ) -> Reading {
-  (first_rows, second_rows) = (read_rows(earlier.text), read_rows(later.text))
-  var first = without_page_numbers(settle_counts(first_rows, second_rows), today)
-  var second = without_page_numbers(settle_counts(second_rows, first_rows), today)
-  if first.any(row => is_in_doubt(row, today)) or second.any(row => is_in_doubt(row, today)) {
-    uncounted = read_outlines(
-      outline(without_doubtful_counts(first, today), earlier.corrections),
-      outline(without_doubtful_counts(second, today), later.corrections),
-      today,
-      not_plans,
-    )
-    settle_doubts(edit first, trials_of(uncounted.earlier, earlier), today)
-    settle_doubts(edit second, trials_of(uncounted.later, later), today)
-  }
+  pasted = Both { earlier, later }
+  rows = settle_counts(pasted.map(it => read_rows(it.text)), today, tried => {
+    trial = read_from_rows(tried, pasted, today, not_plans)
+    Both { earlier: trial.earlier, later: trial.later }.zip(pasted, trials_of)
+  })
 
-  read_outlines(
-    outline(first, earlier.corrections),
-    outline(second, later.corrections),
-    today,
-    not_plans,
-  )
+  read_from_rows(rows, pasted, today, not_plans)
 }
 
 fn trials_of(read: ReadBill, pasted: Pasted) -> List<Trial> {
   read.lines.map(line => Trial { guess: line.guess, correction: pasted.corrections.get(line.key) })
 }
 
-fn read_outlines(
-  take first_outline: Outline,
-  take second_outline: Outline,
+fn read_from_rows(
+  rows: Both<List<Row>>,
+  pasted: Both<Pasted>,
   today: Day,
   not_plans: Set<Text>,
 ) -> Reading {
+  var first_outline = outline(rows.earlier, pasted.earlier.corrections)
+  var second_outline = outline(rows.later, pasted.later.corrections)
   settle_payers(edit first_outline, edit second_outline)
   calendars = calendars_of(dating_rows(first_outline), dating_rows(second_outline), today)
   var first = read_sheet(first_outline, calendars.0, not_plans: not_plans)

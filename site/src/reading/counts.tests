@@ -1,6 +1,7 @@
 import ../days { date_of, day_text }
 import ../helpers { on }
-import ./danas { doubled, events, forecast, read_danas, start }
+import ./danas { doubled, events, forecast, read_danas, read_texts, start }
+import ./rows { read_rows }
 
 test "a fee or a payment that's dated 12/18 isn't the 12th of 18" {
   for lines in [
@@ -69,4 +70,27 @@ test "a fee or a payment on the same day of each month is no series" {
   lines = "{start}\nPrevious balance $45.00\nPayment MONTH/18 -$45.00\nLate fee MONTH/24 $7.00"
   expect forecast(read_danas(lines.replace("MONTH", "12"), earlier: lines.replace("MONTH", "11")))
     == 4500
+}
+
+table Piece  | text: Str {
+  name       | "Mom"
+  phone      | "Marcus 555-010-8230 $45"
+  plan       | "Unlimited Start $45"
+  unfamiliar | "Zing $30"
+  heading    | "Monthly charges $75"
+  balance    | "Previous balance $20"
+  payment    | "AutoPay -$20"
+  total      | "Total due $75"
+  page       | "1 of 2"
+  date       | "12/24"
+}
+
+// Step 4 finds a row's line by its position, which takes this.
+test "a bill has one line for each row with an amount, in order, whatever its counts turn out to be" (
+  drawn: List<Piece>,
+) {
+  set_time_limit(120s)
+  text = drawn.map(it => it.text).join("\n")
+  lines = read_texts(text, text).later.lines
+  expect lines.map(it => it.charge.amount) == read_rows(text).filter_map(it => it.amount)
 }

@@ -82,7 +82,7 @@ pub fn item_of(placed: Placed, calendar: Calendar, not_plans: Set<Text>) -> Item
     days: span,
     is_listed_as_one_time,
     is_never_a_plan,
-    installment: row.installment,
+    installment: row.count?.installment,
     ends_on: calendar.ending_of(row),
   }
 
@@ -134,11 +134,7 @@ fn kind_in_place(placed: Placed, is_never_a_plan: Bool) -> Kind {
   }
 
   // A count of payments still says what a line is, once its words have been overruled.
-  kind: Kind = if is_never_a_plan and row.installment is none {
-    :unclear
-  } else {
-    row.apparent_kind()
-  }
+  kind: Kind = if is_never_a_plan and row.count is none { :unclear } else { row.apparent_kind() }
 
   if kind == :unclear and placed.section == :taxes { :tax } else { kind }
 }

@@ -2,6 +2,7 @@
 // it only adds up other rows.
 import ../bill { Kind, whole_account }
 import ./balances { mark_payments }
+import ./counts { drop_counts_of_payments }
 import ./dates { WrittenSpan }
 import ./phones { heads_a_number, mark_phones, owners_of }
 import ./rows { Row }
@@ -54,6 +55,7 @@ pub fn outline(rows: [Row], corrections: Map<Text, Kind>) -> Outline {
 
   add_keys(edit placed, corrections)
   mark_payments(edit placed)
+  drop_counts_of_payments(edit placed)
   Outline { rows: placed, owners: owners_of(marked, headings) }
 }
 

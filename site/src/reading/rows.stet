@@ -1,10 +1,11 @@
 // Takes each line of a pasted bill apart into its words and its figures.
-import ../bill { Installment, Kind }
+import ../bill { Kind }
 import ../money { Amount }
-import ./dates { WrittenDate, WrittenSpan, is_end_of_a_number, read_date, read_ending, read_span }
-import ./figures {
-  is_letter, read_amount, read_installment, read_number, read_phone, split_letters,
+import ./counts {
+  Count, is_a_measure, is_a_page_heading, joined_count, mark_lone_count, read_count,
 }
+import ./dates { WrittenDate, WrittenSpan, is_end_of_a_number, read_date, read_ending, read_span }
+import ./figures { is_letter, read_amount, read_number, read_phone, split_letters }
 import ./wording
 
 pub data Row {
@@ -20,11 +21,8 @@ pub data Row {
   ending: WrittenDate? = none,
   // The word before its ending is "through", which may only say how far it's paid for.
   says_through: Bool = false,
-  installment: Installment? = none,
-  // A count such as "12/24" could be this date instead.
-  date_if_no_count: WrittenDate? = none,
-  // Its count was on a line by itself, so it may be a page's number.
-  has_lone_count: Bool = false,
+  // Such as "12/24" or "1 of 2". What it means is left to ./counts.
+  count: Count? = none,
   says_monthly: Bool = false,
   // The amount is in the middle of a sentence, and not at the end of a row.
   is_prose: Bool = false,
@@ -32,9 +30,11 @@ pub data Row {
 
 pub fn Row.is_credit(self) -> Bool { @amount is some(amount) and amount < 0 }
 
+pub fn Row.has_lone_count(self) -> Bool { @count is some(count) and count.is_alone }
+
 // What the row seems to be by itself, before its place and the other bill are looked at.
 pub fn Row.apparent_kind(self) -> Kind {
-  wording.kind_of(@label, is_credit: @is_credit(), has_count: @installment is not none)
+  wording.kind_of(@label, is_credit: @is_credit(), has_count: @count is not none)
 }
 
 // A count makes most lines a device's payment or a discount, so this is what to ask while it may
@@ -52,7 +52,7 @@ pub fn read_rows(text: Str) -> List<Row> {
     row.says_monthly = wording.says_monthly(line)
     if row == Row {} or is_a_page_heading(row) { continue }
 
-    row.has_lone_count = has_only_a_count(row) and row.label.is_empty()
+    mark_lone_count(edit row)
     if rows.last() is some(above) and continues(above, row) {
       rows[rows.size - 1] = joined(above, row)
     } else {
@@ -63,7 +63,7 @@ pub fn read_rows(text: Str) -> List<Row> {
   forget_paid_through(edit rows)
   for edit row in rows {
     if row.has_loose_dash {
-      row.read_dash(is_minus: wording.names_a_discount(row.label, row.installment is not none))
+      row.read_dash(is_minus: wording.names_a_discount(row.label, has_count: row.count is not none))
     }
   }
 
@@ -78,20 +78,6 @@ fn without_role(take row: Row) -> Row {
   }
 
   row
-}
-
-// "Page 1 of 2" may come between a line's cells, and mustn't take those that follow it.
-fn is_a_page_heading(row: Row) -> Bool {
-  row.label.equals_no_case_ascii("page") and has_only_a_count(row)
-}
-
-fn has_only_a_count(row: Row) -> Bool {
-  row.installment is not none
-    and row == Row {
-      label: row.label,
-      installment: row.installment,
-      date_if_no_count: row.date_if_no_count,
-    }
 }
 
 // A line may give this bill's period beside something else, such as the next bill's date.
@@ -151,9 +137,9 @@ fn without_list_number(line: Str) -> Str {
 }
 
 fn continues(above: Row, row: Row) -> Bool {
-  if row.has_lone_count { return true }
-  if row.installment is not none and row.amount is none and wording.says_only_payment(row.label) {
-    return above.installment is none
+  if row.has_lone_count() { return true }
+  if row.count is not none and row.amount is none and wording.says_only_payment(row.label) {
+    return above.count is none
   }
 
   if not row.label.is_empty() { return false }
@@ -174,17 +160,7 @@ fn joined(above: Row, row: Row) -> Row {
     date: above.date else row.date,
     ending: above.ending else row.ending,
     says_through: above.says_through or row.says_through,
-    installment: above.installment else row.installment,
-    date_if_no_count: if above.installment is none and row.label.is_empty() {
-      row.date_if_no_count
-    } else {
-      above.date_if_no_count
-    },
-    has_lone_count: if above.installment is none {
-      row.has_lone_count
-    } else {
-      above.has_lone_count
-    },
+    count: joined_count(above, row),
     says_monthly: above.says_monthly or row.says_monthly,
   }
 }
@@ -242,20 +218,15 @@ fn read_detail(text: Str, edit row: Row) -> Str? {
     return rest
   }
 
-  if read_installment(text) is some((installment, rest)) {
-    // "18 of 30 days" counts no payments.
-    if starts_with_a_unit(rest) { return none }
-    (row.installment, row.date_if_no_count) = (installment, read_date(text)?.0)
+  if read_count(text) is some((count, rest)) {
+    if is_a_measure(rest) { return none }
+    row.count = count
     return rest
   }
 
   (date, rest) = try read_date(text)
   row.date = row.date else date
   rest
-}
-
-fn starts_with_a_unit(text: Str) -> Bool {
-  split_letters(text.trim_start()).0.lower_ascii() is "days" | "gb" | "mb" | "minutes" | "lines"
 }
 
 // "$2.58/day" is a price, and "12.45 GB" is a measure.

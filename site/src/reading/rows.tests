@@ -1,3 +1,5 @@
+import ../bill { Installment }
+
 fn labels_and_amounts(text: Str) -> List<(Text, Int?)> {
   read_rows(text).map(row => (row.label, row.amount.map(amount => Int(amount))))
 }
@@ -11,7 +13,7 @@ test "a row's figures are taken out of its label" {
 test "the charge is the last amount that isn't in a remark" {
   row = read_rows("iPhone 15 payment (14 of 36, $611.10 remaining) $27.78 ($0 APR)")[0]
   expect row.label == "iPhone 15 payment" and row.amount == 2778
-  expect row.installment == Installment { number: 14, out_of: 36 }
+  expect row.count?.installment == Installment { number: 14, out_of: 36 }
   expect labels_and_amounts("Day pass 3 @ $12.00 $36.00") == [("Day pass 3 @", 3600)]
 }
 

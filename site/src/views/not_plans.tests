@@ -1,6 +1,6 @@
 // Lines that have a plan's words, and that the family says aren't plans.
 import test_tabs { BrowserTab, css }
-import ../reading/both { Side }
+import ../reading/sides { Side }
 import ./visits { explain_danas }
 
 with test_tabs

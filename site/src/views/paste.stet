@@ -7,7 +7,8 @@ import widgets/toasts
 import ../bill { Kind, sum_of }
 import ../examples { examples }
 import ../money { dollars, more_or_less }
-import ../reading/both { Line, ReadBill, Side }
+import ../reading/both { Line, ReadBill }
+import ../reading/sides { Side }
 import ../work
 
 pub view PasteScreen(on.explain) {
