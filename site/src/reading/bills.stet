@@ -7,17 +7,16 @@ import ./items { Item }
 import ./lead_ins { earlier_with_lead_ins, later_with_lead_ins, lead_ins_ignore_fees }
 import ./months { clues_in, days_billed, find_months, is_a_clue }
 import ./sheet { Sheet }
+import ./sides { Both }
 import ./tally { charged }
 
-pub data Bills { earlier: Bill, later: Bill }
-
-pub fn bills_of(first: Sheet, second: Sheet, today: Day) -> Bills {
+pub fn bills_of(first: Sheet, second: Sheet, today: Day) -> Both<Bill> {
   months = find_months(clues_in(first), clues_in(second), today)
   before = dated_charges(first.items, months.earlier)
   after = dated_charges(second.items, months.later)
   earlier = name_credits(earlier_with_lead_ins(before, after), before + after)
   later = name_credits(later_with_lead_ins(before, after), before + after)
-  Bills {
+  Both {
     earlier: bill_of(first, earlier, months.earlier, months.is_assumed),
     later: bill_of(second, later, months.later, months.is_assumed),
   }

@@ -1,18 +1,17 @@
-// Reads two pasted bills together, and applies the family's corrections.
+// Reads two pasted bills together, and applies the family's corrections. A bill's text becomes
+// rows, then an outline, then a sheet of items, and at last a bill. `read_from_rows` has the order.
 import ../bill { Bill, Charge, Kind }
 import ../days { Day }
-import ./bills { Bills, bills_keep_their_amounts, bills_of }
+import ./bills { bills_keep_their_amounts, bills_of }
 import ./calendar { calendars_of }
 import ./counts { Trial, settle_counts }
 import ./cycles { mark_long_partials }
-import ./guesses { end_guessing, guess_kinds }
-import ./items { Item }
-import ./misfiled { refile_as_monthly }
-import ./months { Months, find_months, first_clues_in }
+import ./guesses { make_guesses }
+import ./named_plans { join_partials_to_named_plans }
 import ./newcomers { doubt_newcomers }
 import ./outline { outline, settle_payers }
 import ./period { dating_rows }
-import ./repeats { drop_sums }
+import ./repeats { without_sums }
 import ./rows { Row, read_rows }
 import ./sheet { Sheet, read_sheet }
 import ./sides { Both }
@@ -74,16 +73,23 @@ pub fn read_bills(
   not_plans: Set<Text> = Set(),
 ) -> Reading {
   pasted = Both { earlier, later }
-  rows = settle_counts(pasted.map(it => read_rows(it.text)), today, tried => {
-    trial = read_from_rows(tried, pasted, today, not_plans)
-    Both { earlier: trial.earlier, later: trial.later }.zip(pasted, trials_of)
-  })
 
+  // Counts come first, since one changes what its row is, and even whether that heads a phone. To
+  // settle a doubtful one, the bills are read through once on trial.
+  rows = settle_counts(
+    pasted.map(it => read_rows(it.text)),
+    today,
+    tried => trials_of(read_from_rows(tried, pasted, today, not_plans), pasted),
+  )
   read_from_rows(rows, pasted, today, not_plans)
 }
 
-fn trials_of(read: ReadBill, pasted: Pasted) -> List<Trial> {
-  read.lines.map(line => Trial { guess: line.guess, correction: pasted.corrections.get(line.key) })
+fn trials_of(reading: Reading, pasted: Both<Pasted>) -> Both<List<Trial>> {
+  lines = Both { earlier: reading.earlier.lines, later: reading.later.lines }
+  lines.zip(pasted, (own, bill) => own.map(it => Trial {
+    guess: it.guess,
+    correction: bill.corrections.get(it.key),
+  }))
 }
 
 fn read_from_rows(
@@ -92,93 +98,66 @@ fn read_from_rows(
   today: Day,
   not_plans: Set<Text>,
 ) -> Reading {
-  var first_outline = outline(rows.earlier, pasted.earlier.corrections)
-  var second_outline = outline(rows.later, pasted.later.corrections)
-  settle_payers(edit first_outline, edit second_outline)
-  calendars = calendars_of(dating_rows(first_outline), dating_rows(second_outline), today)
-  var first = read_sheet(first_outline, calendars.0, not_plans: not_plans)
-  var second = read_sheet(second_outline, calendars.1, not_plans: not_plans)
-  drop_sums(edit first)
-  drop_sums(edit second)
-  mark_long_partials(edit first, second)
-  mark_long_partials(edit second, first)
+  // A row's phone is part of its key, so the corrections are found as the rows are placed.
+  var outlines = rows.zip(pasted, (own, bill) => outline(own, bill.corrections))
+  settle_payers(edit outlines)
 
-  // A guess about one charge helps with its namesakes, so there's a second round.
-  for _ in 0..2 {
-    invariant are_sums_justified(tally(first.items), first.stated_total)
-    invariant are_sums_justified(tally(second.items), second.stated_total)
+  // Only a row's place shows whether it dates its bill, and one bill may give the other's year.
+  calendars = calendars_of(outlines.map(dating_rows), today)
 
-    so_far = months_so_far(first, second, today)
-    guess_kinds(edit first.items, second.items, so_far.earlier)
-    refile_as_monthly(edit second.items, first.items, so_far)
-    guess_kinds(edit second.items, first.items, so_far.later)
-  }
+  // Sums go before any guess, or one that's the same on both bills would be taken to be monthly.
+  var sheets = outlines.zip(
+    calendars,
+    (own, calendar) => without_sums(read_sheet(own, calendar, not_plans: not_plans)),
+  )
 
-  end_guessing(edit first.items)
-  end_guessing(edit second.items)
-  named = named_plans(first.items) + named_plans(second.items)
-  join_partials_to(named, edit first.items)
-  join_partials_to(named, edit second.items)
-  first_lines = correct(edit first.items)
-  doubt_newcomers(edit second.items, first.items, months_so_far(first, second, today).later)
-  second_lines = correct(edit second.items)
-  Bills { earlier: before, later: after } = bills_of(first, second, today)
-  proof bills_keep_their_amounts(first, second, today)
+  // The guesses treat a partial month differently from a whole one.
+  mark_long_partials(edit sheets)
+  make_guesses(edit sheets, today)
+
+  // These two overrule the guesses, so no guess may follow them. A partial month that has joined
+  // its plan is then no newcomer to doubt.
+  join_partials_to_named_plans(edit sheets)
+  doubt_newcomers(edit sheets, today)
+
+  finish(sheets, today)
+}
+
+// The lines show each guess beside its correction, while the bills have only what was corrected.
+fn finish(sheets: Both<Sheet>, today: Day) -> Reading {
+  proved require are_sums_justified(tally(sheets.earlier.items), sheets.earlier.stated_total)
+  proved require are_sums_justified(tally(sheets.later.items), sheets.later.stated_total)
+
+  corrected = sheets.map(it => it.corrected())
+  bills = bills_of(corrected.earlier, corrected.later, today)
+  proof bills_keep_their_amounts(corrected.earlier, corrected.later, today)
   Reading {
-    earlier: ReadBill {
-      bill: before,
-      lines: first_lines,
-      has_total: first.stated_total is not none,
-    },
-    later: ReadBill {
-      bill: after,
-      lines: second_lines,
-      has_total: second.stated_total is not none,
-    },
+    earlier: with_lines(bills.earlier, sheets.earlier),
+    later: with_lines(bills.later, sheets.later),
     owners: Map.of(
-      first.owners.map((a, b) => (a, b)) + second.owners.map((a, b) => (a, b)),
+      sheets.earlier.owners.map((a, b) => (a, b)) + sheets.later.owners.map((a, b) => (a, b)),
       it => it,
     ),
   }
 }
 
-fn months_so_far(first: Sheet, second: Sheet, today: Day) -> Months {
-  find_months(first_clues_in(first), first_clues_in(second), today)
+fn with_lines(take bill: Bill, sheet: Sheet) -> ReadBill {
+  proved require are_sums_justified(tally(sheet.items), sheet.stated_total)
+  proved require bill.charges.sum(it => it.amount) == charged(sheet.corrected().items)
+  proved require if sheet.stated_total is some(total) { bill.total == total }
+
+  ReadBill { bill, lines: lines_of(sheet), has_total: sheet.stated_total is not none }
 }
 
-fn correct(edit items: List<Item>) -> List<Line> {
-  claim result.map(entry_for) == tally(old items)
-  claim charged(items)
+fn lines_of(sheet: Sheet) -> List<Line> {
+  claim result.map(entry_for) == tally(sheet.items)
+  claim charged(sheet.corrected().items)
     == result.sum(it => if it.charge.kind == :not_a_charge { 0 } else { it.charge.amount })
 
-  lines = items.map(line_of)
-  for edit item in items { item.charge = item.corrected() }
-  lines
-}
-
-fn line_of(item: Item) -> Line {
-  Line { key: item.key, charge: item.corrected(), guess: item.charge.kind, is_sum: item.is_sum }
-}
-
-// The whole months that only the family knew to be plans.
-fn named_plans(items: [Item]) -> List<Charge> {
-  items.map(line_of)
-    .filter(
-      line => line.charge.kind == :plan and line.guess != :plan and not line.charge.is_partial
-    )
-    .map(line => line.charge)
-}
-
-// Without its partial charges a plan's doubled days would be missed, and without its credits they'd
-// be made up.
-fn join_partials_to(plans: [Charge], edit items: List<Item>) {
-  claim tally(items) == tally(old items)
-
-  for edit item in items {
-    if not item.charge.is_partial or item.charge.kind == :not_a_charge { continue }
-    if item.charge.is_never_a_plan { continue }
-    if plans.any(plan => plan.phone == item.charge.phone and plan.name == item.charge.name) {
-      item.charge.kind = :plan
-    }
-  }
+  sheet.items.map(it => Line {
+    key: it.key,
+    charge: it.corrected(),
+    guess: it.charge.kind,
+    is_sum: it.is_sum,
+  })
 }

@@ -2,6 +2,7 @@
 import ../days { Day, Span, date_of }
 import ./dates { WrittenDate, WrittenSpan }
 import ./rows { Row }
+import ./sides { Both }
 import ./wording
 
 pub type Calendar {
@@ -12,15 +13,16 @@ pub type Calendar {
   has_shared_ends: Bool,
 }
 
-pub fn calendars_of(earlier: [Row], later: [Row], today: Day) -> (Calendar, Calendar) {
-  stated = stated_day(later) else stated_day(earlier)
-  near = stated else first_day(later + earlier, today) else today
-  (before, after) = (spans_of(earlier, near), spans_of(later, near))
-  (all, has_years) = (before + after, stated is not none)
-  (
-    Calendar { near, has_years, has_shared_ends: before.any(span => shares_its_end(span, all)) },
-    Calendar { near, has_years, has_shared_ends: after.any(span => shares_its_end(span, all)) },
-  )
+pub fn calendars_of(rows: Both<List<Row>>, today: Day) -> Both<Calendar> {
+  stated = stated_day(rows.later) else stated_day(rows.earlier)
+  near = stated else first_day(rows.later + rows.earlier, today) else today
+  spans = rows.map(own => spans_of(own, near))
+  (all, has_years) = (spans.earlier + spans.later, stated is not none)
+  spans.map(own => Calendar {
+    near,
+    has_years,
+    has_shared_ends: own.any(span => shares_its_end(span, all)),
+  })
 }
 
 // A day from the bill's own time, if any of its dates has a year.

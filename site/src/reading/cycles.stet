@@ -3,7 +3,8 @@
 import ../days { Day, Span, date_of, month_ending, month_starting }
 import ./months { first_clues_in }
 import ./sheet { Sheet }
-import ./tally { tally }
+import ./sides { Both }
+import ./tally { add_up_alike, tally }
 
 type Cycles {
   // The billing periods that either bill gives.
@@ -13,7 +14,14 @@ type Cycles {
   all_plans: List<Span>,
 }
 
-pub fn mark_long_partials(edit sheet: Sheet, other: Sheet) {
+pub fn mark_long_partials(edit sheets: Both<Sheet>) {
+  claim add_up_alike(sheets, old sheets)
+
+  mark_long_partials_on(edit sheets.earlier, sheets.later)
+  mark_long_partials_on(edit sheets.later, sheets.earlier)
+}
+
+fn mark_long_partials_on(edit sheet: Sheet, other: Sheet) {
   claim tally(sheet.items) == tally(old sheet.items)
     and sheet.stated_total == old sheet.stated_total
 

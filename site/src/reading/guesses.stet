@@ -1,10 +1,14 @@
 // Decides what the charges with unfamiliar words are, from how they appear on the two bills.
 import ../bill { Charge, Kind }
-import ../days { Span }
+import ../days { Day, Span }
 import ../double_billing { is_plan_charge }
 import ../money { Cents }
 import ./items { Item }
-import ./tally { tally }
+import ./misfiled { refile_as_monthly }
+import ./months { months_so_far }
+import ./sheet { Sheet }
+import ./sides { Both }
+import ./tally { add_up_alike, tally }
 import ./wording
 
 // An unknown monthly charge of $25 or more is likelier to be a plan than an add-on.
@@ -14,7 +18,26 @@ pub fn has_a_plans_price(amount: Cents, days: Span) -> Bool {
   amount * 30 >= cheapest_plan * days.length()
 }
 
-pub fn guess_kinds(edit items: List<Item>, other_bill: [Item], month: Span) {
+pub fn make_guesses(edit sheets: Both<Sheet>, today: Day) {
+  claim add_up_alike(sheets, old sheets)
+
+  // A guess about one charge helps with its namesakes and may date a bill, so there's a second
+  // round.
+  for _ in 0..2 {
+    invariant add_up_alike(sheets, old sheets)
+
+    // Last month's goes first, since its monthly lines show which of this month's are misfiled.
+    months = months_so_far(sheets.earlier, sheets.later, today)
+    guess_kinds(edit sheets.earlier.items, sheets.later.items, months.earlier)
+    refile_as_monthly(edit sheets.later.items, sheets.earlier.items, months)
+    guess_kinds(edit sheets.later.items, sheets.earlier.items, months.later)
+  }
+
+  end_guessing(edit sheets.earlier.items)
+  end_guessing(edit sheets.later.items)
+}
+
+fn guess_kinds(edit items: List<Item>, other_bill: [Item], month: Span) {
   claim tally(items) == tally(old items)
 
   // A line doesn't come every month for being like one of the other bill's fees.
@@ -37,7 +60,7 @@ pub fn guess_kinds(edit items: List<Item>, other_bill: [Item], month: Span) {
 
 // A few days of something unfamiliar may be a plan's, even among the one-time charges. Once the
 // guesses have found no such thing, it's what the bill says that it is.
-pub fn end_guessing(edit items: List<Item>) {
+fn end_guessing(edit items: List<Item>) {
   claim tally(items) == tally(old items)
 
   for edit item in items {

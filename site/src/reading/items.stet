@@ -9,7 +9,10 @@ import ./wording { Section }
 // A row that has an amount, whether or not it turned out to be a charge.
 pub data Item {
   key: Text,
-  // What the family says that it is. That's applied once the guesses have been made.
+  // What the family says that it is. `charge` keeps the guess, and `corrected` gives the two
+  // together. Some steps look at it before the guesses are over, since it bears on a dash's sign or
+  // on other lines: a count, a balance and its payment, the bill's dates, a sum, a misfiled line or
+  // a plan's partial months.
   correction: Kind?,
   charge: Charge,
   // What it would be if it weren't listed as one-time.

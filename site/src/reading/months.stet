@@ -29,6 +29,11 @@ pub fn first_clues_in(sheet: Sheet) -> Clues {
   Clues { period: sheet.period, charges }
 }
 
+// The months as they seem while the lines' kinds are still being worked out.
+pub fn months_so_far(earlier: Sheet, later: Sheet, today: Day) -> Months {
+  find_months(first_clues_in(earlier), first_clues_in(later), today)
+}
+
 // A line that's listed as one-time dates its bill only if it's a piece of a plan change.
 fn could_date_its_bill(item: Item) -> Bool {
   if item.is_for_another_bill or (item.correction is some(kind) and not kind.is_monthly) {

@@ -2,12 +2,24 @@
 // new this month is taken to be monthly only if something else says so.
 import ../aliases { find_aliases, identity_of }
 import ../bill { Charge }
-import ../days { Span }
+import ../days { Day, Span }
 import ./items { Item }
-import ./months { days_billed }
-import ./tally { tally }
+import ./months { days_billed, months_so_far }
+import ./sheet { Sheet }
+import ./sides { Both }
+import ./tally { add_up_alike, tally }
 
-pub fn doubt_newcomers(edit items: List<Item>, last_bill: [Item], month: Span) {
+// Last month's lines are taken as corrected, so one that the family called one-time vouches for
+// nothing. This month's are taken as guessed, since it's the guesses that are in doubt.
+pub fn doubt_newcomers(edit sheets: Both<Sheet>, today: Day) {
+  claim add_up_alike(sheets, old sheets)
+
+  last_bill = sheets.earlier.corrected()
+  month = months_so_far(last_bill, sheets.later, today).later
+  doubt_new_items(edit sheets.later.items, last_bill.items, month)
+}
+
+fn doubt_new_items(edit items: List<Item>, last_bill: [Item], month: Span) {
   claim tally(items) == tally(old items)
 
   (before, own) = (monthly_charges(last_bill), monthly_charges(items))

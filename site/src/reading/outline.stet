@@ -6,6 +6,7 @@ import ./counts { drop_counts_of_payments }
 import ./dates { WrittenSpan }
 import ./phones { heads_a_number, mark_phones, owners_of }
 import ./rows { Row }
+import ./sides { Both }
 import ./wording { Section }
 
 pub data Placed {
@@ -53,17 +54,19 @@ pub fn outline(rows: [Row], corrections: Map<Text, Kind>) -> Outline {
     })
   }
 
-  add_keys(edit placed, corrections)
+  // A correction may change a row's sign or make it a balance, and payments are found by those.
+  add_keys(edit placed)
+  add_corrections(edit placed, corrections)
   mark_payments(edit placed)
   drop_counts_of_payments(edit placed)
   Outline { rows: placed, owners: owners_of(marked, headings) }
 }
 
 // A stray number is one of the family's after all if either bill gives it a place of its own.
-pub fn settle_payers(edit first: Outline, edit second: Outline) {
-  family = Set.of(first.own_phones() + second.own_phones())
-  first.leave_to(family)
-  second.leave_to(family)
+pub fn settle_payers(edit outlines: Both<Outline>) {
+  family = Set.of(outlines.earlier.own_phones() + outlines.later.own_phones())
+  outlines.earlier.leave_to(family)
+  outlines.later.leave_to(family)
 }
 
 fn Outline.own_phones(self) -> List<Text> { @rows.map(it => it.paid_by else it.phone) }
@@ -74,7 +77,7 @@ fn Outline.leave_to(edit self, family: Set<Text>) {
   }
 }
 
-fn add_keys(edit rows: List<Placed>, corrections: Map<Text, Kind>) {
+fn add_keys(edit rows: List<Placed>) {
   var times_seen = Map<Text, Int>()
   for edit placed in rows {
     amount = placed.row.amount else continue
@@ -83,6 +86,13 @@ fn add_keys(edit rows: List<Placed>, corrections: Map<Text, Kind>) {
     stem = "{placed.phone}|{placed.label()}|{if placed.row.has_loose_dash { amount.abs() } else { amount }}"
     times_seen.get_or_insert(stem, 0) += 1
     placed.key = "{stem}|{times_seen[stem]}"
+  }
+}
+
+fn add_corrections(edit rows: List<Placed>, corrections: Map<Text, Kind>) {
+  for edit placed in rows {
+    if placed.row.amount is none { continue }
+
     placed.correction = corrections.get(placed.key)
     if placed.correction is some(kind) and kind.is_monthly {
       placed.row.read_dash(is_minus: kind == :discount)

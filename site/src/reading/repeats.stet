@@ -5,14 +5,14 @@ import ./sheet { Sheet }
 import ./sums { find_sums, sum_without }
 import ./tally { are_sums_justified, rest_of, tally }
 
-pub fn drop_sums(edit sheet: Sheet) {
+pub fn without_sums(take sheet: Sheet) -> Sheet {
   proved require every item in sheet.items { not item.is_sum }
-  claim are_sums_justified(tally(sheet.items), sheet.stated_total)
-  claim every item in sheet.items {
+  claim are_sums_justified(tally(result.items), result.stated_total)
+  claim every item in result.items {
     if item.is_sum { item.is_unfamiliar() }
   }
 
-  total = sheet.possible_total else return
+  total = sheet.possible_total else return sheet
   var found = with_sums_marked(sheet.items, total, sheet.owners)
 
   // A charge that was taken for a heading may be what keeps the rest from matching.
@@ -21,7 +21,9 @@ pub fn drop_sums(edit sheet: Sheet) {
   }
 
   if found is some(items) and items.any(item => item.is_sum) {
-    (sheet.items, sheet.stated_total) = (items, total)
+    Sheet { ..sheet, items, stated_total: total }
+  } else {
+    sheet
   }
 }
 

@@ -20,6 +20,11 @@ pub data Sheet {
   owners: Map<Text, Text>,
 }
 
+// The sheet as the family has it, with each correction in place of its guess.
+pub fn Sheet.corrected(self) -> Sheet {
+  Sheet { ..self, items: @items.map(item => Item { ..item, charge: item.corrected() }) }
+}
+
 pub fn read_sheet(outline: Outline, calendar: Calendar, not_plans: Set<Text> = Set()) -> Sheet {
   claim every item in result.items { not item.is_sum }
 

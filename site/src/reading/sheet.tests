@@ -3,10 +3,11 @@ import ./calendar { calendars_of }
 import ./outline { outline }
 import ./period { dating_rows }
 import ./rows { read_rows }
+import ./sides { Both }
 
 fn sheet(text: Str) -> Sheet {
   placed = outline(read_rows(text), Map())
-  read_sheet(placed, calendars_of([], dating_rows(placed), on(3, 1)).1)
+  read_sheet(placed, calendars_of(Both { earlier: [], later: dating_rows(placed) }, on(3, 1)).later)
 }
 
 // Each charge as the end of its phone number, its kind and its amount.

@@ -1,6 +1,8 @@
 // What each line adds to its bill. The proofs follow this from the search for sums to the bill.
 import ../money { Cents }
 import ./items { Item }
+import ./sheet { Sheet }
+import ./sides { Both }
 
 pub data Entry { amount: Cents, counts_as_read: Bool, counts_as_corrected: Bool, is_sum: Bool }
 
@@ -14,6 +16,14 @@ pub spec fn entry_of(item: Item) -> Entry {
 }
 
 pub spec fn tally(items: [Item]) -> [Entry] { items.map(entry_of) }
+
+// A step may change what sort of charge a line is, but not whether it's one, or for how much.
+pub spec fn add_up_alike(a: Both<Sheet>, b: Both<Sheet>) -> Bool {
+  tally(a.earlier.items) == tally(b.earlier.items)
+    and tally(a.later.items) == tally(b.later.items)
+    and a.earlier.stated_total == b.earlier.stated_total
+    and a.later.stated_total == b.later.stated_total
+}
 
 pub spec fn charged(items: [Item]) -> Int {
   items.sum(item => if item.charge.kind == :not_a_charge { 0 } else { item.charge.amount })
