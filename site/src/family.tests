@@ -4,9 +4,10 @@ import ./comparison { compare }
 import ./double_billing { overlaps }
 import ./forecast { likely_total }
 import ./helpers { on }
+import ./message { as_message }
 import ./money { dollars }
 import ./people { People }
-import ./questions { as_message, questions }
+import ./questions { questions }
 import ./reading/both { Pasted, read_bills }
 import ./reading/carriers { Carrier }
 import ./reading/families {

@@ -6,8 +6,9 @@ import ../cautions { doubts_about_days }
 import ../comparison { Comparison }
 import ../follow_ups { Standing }
 import ../marks { marked }
+import ../message { as_message }
 import ../money { dollars }
-import ../questions { Question, about_follow_up, as_message, stakes }
+import ../questions { Question, about_follow_up, stakes }
 import ../work
 import ./account { Account }
 import ./promised { PromisedField }
