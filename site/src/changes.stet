@@ -33,6 +33,7 @@ pub fn Change.of(pair: Pair) -> Change {
   Change { pair, event: event_of(pair) }
 }
 
+// What it adds to the difference, which is its card's figure. What's at stake is in ./stakes.
 pub fn Change.amount(self) -> Cents {
   claim result == net(@pair)
 
@@ -61,25 +62,10 @@ pub fn Change.subject(self) -> Charge {
   (outlooks.first() else panic("a pair has at least one charge")).charge
 }
 
-// A mark is kept under this, so it's dropped if an edit to the bills changes the amount.
-pub fn Change.id(self) -> Text { "{@pair.key}|{@at_issue()}" }
-
-// The amount that its card is about. A fee that's on both bills adds nothing to the difference.
-pub fn Change.at_issue(self) -> Cents {
-  if @event == :repeated_fee { billed(@pair.after) } else { @amount() }
-}
-
-// What questioning a rise, a lost discount or a fee asks the carrier to give back. That isn't its
-// part of the difference, which also has last month's partial months and fees.
-pub fn Change.asked_back(self) -> Cents? {
-  charged = billed(@pair.after)
-  match @event {
-    :repriced if @lasting() > 0 => charged - rate(@pair.before)
-    :stopped if @subject().kind == :discount => charged - rate(@pair.before)
-    :one_time | :unclear if charged >= 0 => charged
-    :repeated_fee => charged
-    else => none
-  }
+// A mark is kept under this, so it's dropped if an edit to the bills changes the amount. A fee
+// that's on both bills adds nothing to the difference, so it goes by its own.
+pub fn Change.id(self) -> Text {
+  "{@pair.key}|{if @event == :repeated_fee { billed(@pair.after) } else { @amount() }}"
 }
 
 pub fn rate(outlooks: [Outlook]) -> Cents { outlooks.sum(outlook => outlook.rate) }

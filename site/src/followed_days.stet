@@ -3,7 +3,6 @@
 import ./bill { Charge }
 import ./days { Day, Span }
 import ./double_billing { Overlap, is_plan_charge }
-import ./money { Cents }
 
 pub data Followed { overlap: Overlap, is_owed: Bool }
 
@@ -120,27 +119,4 @@ fn add_day(edit found: List<Stretch>, phone: Str, day: Day, status: Status) {
   } else {
     found.push(Stretch { overlap: Overlap { phone, days: Span { first: day, last: day } }, status })
   }
-}
-
-// What's owed for these days, apart from anything that a follow-up has claimed.
-pub fn Stretch.at_stake(self, charges: [Charge], history: History) -> Cents {
-  claim if @status == :unasked { result == @overlap.overcharge(charges) }
-  claim if @status == :settled { result == 0 }
-
-  match @status {
-    :unasked => @overlap.overcharge(charges)
-    :billed_again => min(@overlap.overcharge(charges), added_by(history.since, @overlap, charges))
-    :settled => 0
-  }
-}
-
-// How much the newer charges add to an overlap, before any credits.
-fn added_by(newer: [Charge], overlap: Overlap, charges: [Charge]) -> Cents {
-  all = overlap.evidence(charges).filter(is_plan_charge)
-  var older = copy all
-  for charge in newer {
-    if older.find(charge) is some(at) { _ = older.remove(at) }
-  }
-
-  max(0, overlap.overcharge(all) - overlap.overcharge(older))
 }

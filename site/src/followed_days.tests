@@ -1,5 +1,6 @@
 import ./double_billing { overlaps }
 import ./helpers { charge, on, span }
+import ./stakes { at_stake_for_days }
 
 // Both plans cost $1.00 a day or more, and are billed together from Oct 11 to Oct 30.
 fn last_month() -> List<Charge> {
@@ -15,8 +16,9 @@ fn follow(first: Int, last: Int, is_owed: Bool = true, phone: Str = "1") -> Foll
 
 fn listed(followed: [Followed], since: [Charge] = []) -> List<Text> {
   (charges, history) = (last_month() + since, History { followed, since })
-  stretches(overlaps(charges), history)
-    .map(it => "{it.overlap.days.text()} {it.status.name} {it.at_stake(charges, history)}")
+  stretches(overlaps(charges), history).map(
+    it => "{it.overlap.days.text()} {it.status.name} {at_stake_for_days(it, charges, history)}"
+  )
 }
 
 test "only the days that no follow-up asks for get an item" {

@@ -1,11 +1,11 @@
 // Explains the way from this bill to the next one, and looks a little further.
 import ./bill { Bill, Charge }
-import ./changes { Change }
 import ./comparison { Comparison }
 import ./days { Day, date_of, month_names, months_after }
 import ./forecast { Outlook, likely_total, outlooks }
 import ./marks { Mark, Marks }
 import ./money { Cents }
+import ./stakes { at_stake_each_month }
 
 pub table Reason | title: Str {
   one_time       | "One-time items drop off"
@@ -54,12 +54,7 @@ pub fn expected_charges(bill: Bill) -> List<Outlook> {
 // What the next bill would be if each questioned rise in a monthly price were put back.
 pub fn total_if_put_back(comparison: Comparison, marks: Marks) -> Cents {
   questioned = comparison.changes.filter(change => marks.get(change.id()) == Mark.questionable)
-  likely_total(comparison.later) - questioned.sum(rise_next_month)
-}
-
-pub fn rise_next_month(change: Change) -> Cents {
-  is_ending = change.now().any(outlook => outlook.fate == :last_time)
-  if is_ending { 0 } else { max(0, change.lasting()) }
+  likely_total(comparison.later) - questioned.sum(at_stake_each_month)
 }
 
 // A payment or a discount that's on the next bill, and has an end in sight.

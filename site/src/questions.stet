@@ -9,9 +9,11 @@ import ./follow_ups { Standing, still_owed }
 import ./followed_days { History, Stretch, is_listed, stretches }
 import ./marks { Mark, Marks, remainder_id, remainder_title }
 import ./money { Cents, dollars }
-import ./next_bill { rise_next_month }
-import ./pairing { net }
 import ./people { People }
+import ./stakes {
+  asks_for_its_due, at_stake_each_month, at_stake_for_change, at_stake_for_days,
+  at_stake_for_remainder,
+}
 import ./story { phone_of, tell }
 import ./summary { gaps }
 
@@ -92,7 +94,7 @@ spec fn asks_about(
 ) -> Bool {
   match concern {
     :billed_twice(stretch) => asks_for_days(question, stretch.overlap)
-      and question.amount == stretch.at_stake(comparison.charges(), history)
+      and question.amount == at_stake_for_days(stretch, comparison.charges(), history)
     :change(change) => asks_about_change(question, change, people)
       and asks_for_its_due(question.amount, change, comparison)
     :remainder => not question.is_billed_twice() and question.amount == max(0, comparison.remainder)
@@ -114,25 +116,6 @@ spec fn asks_about_change(question: Question, change: Change, people: People) ->
     and question.words == tell(change, people).question
 }
 
-// A rise or a lost discount asks for what this bill charges beyond a month at the old price, and a
-// fee for this month's amount. Neither depends on what last month's lines came to. Anything else
-// asks for no more than it added.
-spec fn asks_for_its_due(amount: Int, change: Change, comparison: Comparison) -> Bool {
-  this_months = change.pair.after.sum(it => it.charge.amount)
-  old_price = change.pair.before.sum(it => it.rate)
-  is_rise = (change.event == :repriced and change.pair.after.sum(it => it.rate) > old_price)
-    or (change.event == :stopped and change.subject().kind == :discount)
-  is_fee =
-    change.event == :repeated_fee or (change.event is :one_time | :unclear and this_months >= 0)
-  if not is_rise and not is_fee { return 0 <= amount <= max(0, net(change.pair)) }
-
-  // Only a plan's doubled days, which have an item of their own, can make it less.
-  due = max(0, if is_rise { this_months - old_price } else { this_months })
-  has_doubled_days = change.subject().kind == :plan
-    and overlaps(comparison.charges()).any(it => it.phone == phone_of(change))
-  if has_doubled_days { 0 <= amount <= due } else { amount == due }
-}
-
 fn about_days(
   stretch: Stretch,
   comparison: Comparison,
@@ -140,10 +123,10 @@ fn about_days(
   history: History,
 ) -> Question {
   claim asks_for_days(result, stretch.overlap)
-  claim result.amount == stretch.at_stake(comparison.charges(), history)
+  claim result.amount == at_stake_for_days(stretch, comparison.charges(), history)
 
   (overlap, charges) = (stretch.overlap, comparison.charges())
-  amount = stretch.at_stake(charges, history)
+  amount = at_stake_for_days(stretch, charges, history)
   request = match stretch.status {
     :unasked => "Please credit those days. That comes to about"
     :billed_again =>
@@ -182,37 +165,9 @@ fn about_change(change: Change, comparison: Comparison, people: People) -> Quest
     title: story.title,
     phone: people.name_and_number(phone_of(change)),
     words: story.question,
-    amount: max(
-      0,
-      (change.asked_back() else change.amount()) - already_asked_for(change, comparison),
-    ),
-    monthly: rise_next_month(change),
+    amount: at_stake_for_change(change, comparison),
+    monthly: at_stake_each_month(change),
   }
-}
-
-// The part of a change that another item asks for.
-fn already_asked_for(change: Change, comparison: Comparison) -> Cents {
-  claim result >= 0
-
-  is_asked_back = change.asked_back() is not none
-  if not is_asked_back and is_charged_again(change, comparison) { return max(0, change.amount()) }
-  if change.subject().kind != :plan { return 0 }
-
-  // Days that were billed twice have a question of their own. A rise includes only this bill's.
-  charges = comparison.charges()
-  overlaps(charges).filter(it => it.phone == phone_of(change)).sum(overlap => {
-    last_months = if is_asked_back { overlap.overcharge(comparison.earlier.charges) } else { 0 }
-    max(0, overlap.overcharge(charges) - last_months)
-  })
-}
-
-// If a fee was refunded last month and is charged again, the fee's own item asks for it back.
-fn is_charged_again(refund: Change, comparison: Comparison) -> Bool {
-  if refund.event is not :one_time | :unclear | :one_time_gone { return false }
-
-  was = refund.subject()
-  fees = comparison.changes.filter(it => it.event == :repeated_fee).map(it => it.subject())
-  fees.any(fee => fee.phone == was.phone and fee.name == was.name)
 }
 
 fn about_remainder(comparison: Comparison, people: People) -> Question {
@@ -221,7 +176,7 @@ fn about_remainder(comparison: Comparison, people: People) -> Question {
     title: remainder_title,
     phone: people.name(whole_account),
     words: "{gaps(comparison)} What makes up the difference?",
-    amount: max(0, comparison.remainder),
+    amount: at_stake_for_remainder(comparison),
   }
 }
 
@@ -266,14 +221,6 @@ pub fn about_follow_up(standing: Standing) -> Question {
     words: "Following up on our {follow_up.source}: {follow_up.words}\n"
       + "{promise}{credited}Please credit the {dollars(standing.owed)} that's still owed.",
     amount: standing.owed,
-  }
-}
-
-pub fn stakes(amount: Cents, monthly: Cents) -> Text {
-  if monthly == 0 {
-    dollars(amount)
-  } else {
-    "{dollars(amount)} now, then {dollars(monthly)} a month"
   }
 }
 

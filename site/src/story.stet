@@ -277,7 +277,7 @@ fn one_time_gone(change: Change, place: Str) -> Story {
 
 fn repeated_fee(change: Change, place: Str) -> Story {
   name = short_label(change.subject())
-  what = "one-time charge of {unsigned(change.at_issue())}"
+  what = "one-time charge of {unsigned(billed(change.pair.after))}"
   Story {
     title: "{name} is on both bills",
     explanation: "This {what} was on last month's bill too, so it adds nothing to the difference. "

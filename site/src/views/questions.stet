@@ -8,7 +8,8 @@ import ../follow_ups { Standing }
 import ../marks { marked }
 import ../message { as_message }
 import ../money { dollars }
-import ../questions { Question, about_follow_up, stakes }
+import ../questions { Question, about_follow_up }
+import ../stakes { stake_text }
 import ../work
 import ./account { Account }
 import ./promised { PromisedField }
@@ -40,7 +41,7 @@ pub view QuestionsScreen(comparison: Comparison?, on.review) {
       } else {
         <h1>"{@all.size.with_noun("thing", "things")} to raise with the carrier"</h1>
         <p class="at-stake">
-          "At stake: {stakes(@all.sum(it => it.amount), @all.sum(it => it.monthly))}."
+          "At stake: {stake_text(@all.sum(it => it.amount), @all.sum(it => it.monthly))}."
         </p>
       }
     </hgroup>
@@ -87,7 +88,7 @@ view QuestionItem(question: Question) {
     <div class="heading">
       <h2>{question.title}</h2>
       if question.amount > 0 or question.monthly > 0 {
-        <b class="stakes rise">{stakes(question.amount, question.monthly)}</b>
+        <b class="stakes rise">{stake_text(question.amount, question.monthly)}</b>
       }
     </div>
     <p class="muted">
