@@ -1,7 +1,7 @@
 // Decides whether a plan's credits add up to enough, and which charge each one is for.
 import ./bill { Charge }
 import ./days { Day }
-import ./money { Cents, share }
+import ./money { Cents, prorate }
 
 // Carriers prorate by slightly different calendars, so credits may fall this short and still match.
 const least_tenths_credited = 9
@@ -64,7 +64,7 @@ pub proof fn pieces_add_up(whole: Charge, first: Charge, second: Charge, plan: C
   }
 
   if whole.days is some(given) and plan.days is some(paid) {
-    shares_add_up(
+    quotients_add_up(
       -first.amount,
       -second.amount,
       paid.last - paid.first + 1,
@@ -73,7 +73,7 @@ pub proof fn pieces_add_up(whole: Charge, first: Charge, second: Charge, plan: C
   }
 }
 
-proof fn shares_add_up(a: Int, b: Int, paid: Int, given: Int) {
+proof fn quotients_add_up(a: Int, b: Int, paid: Int, given: Int) {
   require a > 0 and b > 0 and paid > 0 and given > 0
 
   spec apart = a * paid * parts_in_a_cent / given + b * paid * parts_in_a_cent / given
@@ -85,14 +85,14 @@ proof fn shares_add_up(a: Int, b: Int, paid: Int, given: Int) {
   }
 }
 
-// There are too many ways to share out dozens of credits, so the search stops after about this many
+// There are too many ways to allot dozens of credits, so the search stops after about this many
 // looks at a charge. It has tried the likeliest way by then.
 const most_looks = 10_000
 
 // Where one plan has several of the open charges, this proposes the one that each of the day's
 // credits is for. It cancels as many as it can, and then the dearest. All are positions among the
 // charges.
-pub fn share_out(charges: [Charge], open: [Int], day: Day) -> Map<Int, Int> {
+pub fn allot_credits(charges: [Charge], open: [Int], day: Day) -> Map<Int, Int> {
   var proposed = Map<Int, Int>()
   if open.size < 2 { return proposed }
 
@@ -121,10 +121,10 @@ fn rank(charge: Charge) -> (Cents, Int, Cents) {
   (-yearly_price(charge).abs(), charge.days?.first else 0, charge.amount)
 }
 
-fn yearly_price(charge: Charge) -> Cents { share(charge.amount, 365, days_in(charge)) }
+fn yearly_price(charge: Charge) -> Cents { prorate(charge.amount, 365, days_in(charge)) }
 
 fn days_in(charge: Charge) -> Int {
-  (charge.days else panic("only what covers a day is shared out")).length()
+  (charge.days else panic("only what covers a day is allotted")).length()
 }
 
 // Gives each credit in turn to a charge that still lacks something, and then goes back to try the

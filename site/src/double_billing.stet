@@ -1,16 +1,16 @@
 // Finds the days on which a phone paid for two plans. It takes the charges of both bills together,
 // since a plan is often billed in advance on one bill and credited on the next.
 import ./bill { Charge }
-import ./credits { is_plan_credit, is_same_plan, least_worth, share_out, worth }
+import ./credits { is_plan_credit, is_same_plan, least_worth, allot_credits, worth }
 import ./days { Day, Span }
-import ./money { Cents, share }
+import ./money { Cents, prorate }
 
 pub data Overlap { phone: Text, days: Span }
 
 pub fn is_plan_charge(charge: Charge) -> Bool { charge.kind == :plan and charge.amount > 0 }
 
 // The positions of the charges that bill a phone for a plan on a day, and weren't credited for it.
-fn standing(charges: [Charge], phone: Str, day: Day) -> List<Int> {
+fn uncredited_plans(charges: [Charge], phone: Str, day: Day) -> List<Int> {
   claim every at in result {
     0 <= at < charges.size and bills_a_plan(charges[at], phone, day)
   }
@@ -30,8 +30,8 @@ fn standing(charges: [Charge], phone: Str, day: Day) -> List<Int> {
   }
 
   open = plans_billed(charges, phone, day)
-  shares = shares_among(charges, open, day)
-  open.filter(at => shares.sum(it => it.worth_to(at)) < least_worth(charges[at]))
+  allotments = allotments_among(charges, open, day)
+  open.filter(at => allotments.sum(it => it.worth_to(at)) < least_worth(charges[at]))
 }
 
 fn plans_billed(charges: [Charge], phone: Str, day: Day) -> List<Int> {
@@ -52,16 +52,18 @@ fn plans_billed(charges: [Charge], phone: Str, day: Day) -> List<Int> {
 }
 
 // The positions of a credit and of the charge that it counts toward on some day.
-data Share { credit: Int, plan: Int, worth: i128 }
+data Allotment { credit: Int, plan: Int, worth: i128 }
 
-fn Share.worth_to(self, plan: Int) -> i128 {
+fn Allotment.worth_to(self, plan: Int) -> i128 {
   if @plan == plan { @worth } else { 0 }
 }
 
-spec fn given_to(plan: Int, shares: [Share]) -> Int { shares.sum(it => it.worth_to(plan)) }
+spec fn given_to(plan: Int, allotments: [Allotment]) -> Int {
+  allotments.sum(it => it.worth_to(plan))
+}
 
 // Each credit for the day counts toward one of its plan's open charges, if there are any.
-fn shares_among(charges: [Charge], open: [Int], day: Day) -> List<Share> {
+fn allotments_among(charges: [Charge], open: [Int], day: Day) -> List<Allotment> {
   proved require every at in open { 0 <= at < charges.size }
 
   // No credit counts toward two charges.
@@ -74,25 +76,25 @@ fn shares_among(charges: [Charge], open: [Int], day: Day) -> List<Share> {
     is_copied(charges, open, at) or given_to(at, result) == credited(charges[at], charges, day)
   }
 
-  proposed = share_out(charges, open, day)
-  var shares = List<Share>()
+  proposed = allot_credits(charges, open, day)
+  var allotments = List<Allotment>()
   for at, credit in charges {
     invariant every it in open {
-      given_to(it, shares) <= credited(charges[it], charges[..at], day)
+      given_to(it, allotments) <= credited(charges[it], charges[..at], day)
     }
 
     invariant every it in open {
       is_copied(charges, open, it)
-        or given_to(it, shares) == credited(charges[it], charges[..at], day)
+        or given_to(it, allotments) == credited(charges[it], charges[..at], day)
     }
 
     if not is_plan_credit(credit) or not credit.covers(day) { continue }
     copies = open.filter(it => is_same_plan(charges[it], credit))
     plan = copies.first_where(it => proposed.get(at) == it) else copies.first() else continue
-    shares.push(Share { credit: at, plan, worth: worth(credit, charges[plan]) })
+    allotments.push(Allotment { credit: at, plan, worth: worth(credit, charges[plan]) })
   }
 
-  shares
+  allotments
 }
 
 spec fn is_copied(charges: [Charge], open: [Int], at: Int) -> Bool {
@@ -121,7 +123,7 @@ spec fn has_a_copy(charges: [Charge], at: Int, day: Day) -> Bool {
 }
 
 fn is_doubled(charges: [Charge], phone: Str, day: Day) -> Bool {
-  standing(charges, phone, day).size > 1
+  uncredited_plans(charges, phone, day).size > 1
 }
 
 // Lists each unbroken run of days that a phone was billed for twice.
@@ -189,7 +191,7 @@ pub proof fn credited_days_are_cleared(charges: [Charge], was: Int, now: Int, da
 
   claim not lists(overlaps(charges), phone, day)
 
-  prove every at in standing(charges, phone, day) { at == now }
+  prove every at in uncredited_plans(charges, phone, day) { at == now }
 }
 
 // A credit that matches by itself is enough, whatever others there are.
@@ -210,7 +212,8 @@ spec fn lists(found: [Overlap], phone: Str, day: Day) -> Bool {
 
 // If a plan billed the day, working it out didn't panic. A proof knows nothing of a call that does.
 spec fn is_checked(charges: [Charge], phone: Str, day: Day) -> Bool {
-  not charges.any(it => bills_a_plan(it, phone, day)) or standing(charges, phone, day) returns _
+  not charges.any(it => bills_a_plan(it, phone, day))
+    or uncredited_plans(charges, phone, day) returns _
 }
 
 spec fn bills_a_plan(charge: Charge, phone: Str, day: Day) -> Bool {
@@ -282,15 +285,15 @@ pub fn Overlap.evidence(self, charges: [Charge]) -> List<Charge> {
   )
 }
 
-// Estimates what the carrier owes: the older plans' share of those days, less any credits that were
-// too small to match.
+// Estimates what the carrier owes: the older plans' price for those days, less any credits that
+// were too small to match.
 pub fn Overlap.overcharge(self, charges: [Charge]) -> Cents {
   plans = @evidence(charges)
   counts = days_at_issue(plans, self)
   var owed = 0
   for index, charge in plans {
     billed = charge.days else continue
-    owed += share(charge.amount, counts[index], billed.length())
+    owed += prorate(charge.amount, counts[index], billed.length())
   }
 
   max(0, owed)
@@ -307,18 +310,19 @@ pub fn Overlap.has_short_credit(self, charges: [Charge]) -> Bool {
 
 fn days_in(charge: Charge, span: Span) -> Int { charge.days?.shared_with(span)?.length() else 0 }
 
-// Counts, for each charge, the days on which it stands beside a plan that the family would keep
-// instead. That's the one that began last. For a credit, it counts the days on which it fell short.
+// Counts, for each charge, the days on which it's uncredited beside a plan that the family would
+// keep instead. That's the one that began last. For a credit, it counts the days on which it fell
+// short.
 fn days_at_issue(plans: [Charge], overlap: Overlap) -> List<Int> {
   var counts = List.filled(plans.size, 0)
   for day in overlap.days.first..=overlap.days.last {
-    billed = standing(plans, overlap.phone, day)
+    billed = uncredited_plans(plans, overlap.phone, day)
     kept = billed.max_by(at => (plans[at].days?.first else 0, plans[at].amount, at))
     for at in billed {
       if kept != at { counts[at] += 1 }
     }
 
-    for it in shares_among(plans, plans_billed(plans, overlap.phone, day), day) {
+    for it in allotments_among(plans, plans_billed(plans, overlap.phone, day), day) {
       if billed.has(it.plan) { counts[it.credit] += 1 }
     }
   }

@@ -158,7 +158,7 @@ fn most_canceled(prices: [Int], credits: [Int]) -> Int {
     else 0
 }
 
-test "copies of a plan are cleared just when their credits can be shared out, each to one" (
+test "copies of a plan are cleared just when their credits can be allotted, each to one" (
   first: Tenths,
   second: Tenths,
   third: Tenths?,

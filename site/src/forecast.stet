@@ -1,7 +1,7 @@
 // Works out what becomes of each charge next month, and so what the next bill should be.
 import ./bill { Bill, Charge, filter_skips_fees, without_fees }
 import ./days { Span }
-import ./money { Amount, Cents, share }
+import ./money { Amount, Cents, prorate }
 
 // A charge for more days than this is a payment in advance, and isn't due again next month.
 const longest_monthly_span = 62
@@ -193,7 +193,7 @@ fn is_for_odd_days(charge: Charge) -> Bool {
 
 fn rate_of(charge: Charge, month: Span) -> Cents {
   if charge.days is some(span) and is_for_odd_days(charge) {
-    return share(charge.amount, month.length(), span.length())
+    return prorate(charge.amount, month.length(), span.length())
   }
 
   charge.amount
@@ -239,7 +239,7 @@ fn misfit(reversal: Charge, charge: Charge) -> (Cents, Cents) {
   (some(given_back), some(paid_for)) =
     (reversal.days, charge.days) else return (whole_gap, whole_gap)
   (
-    (reversal.amount + share(charge.amount, given_back.length(), paid_for.length())).abs(),
+    (reversal.amount + prorate(charge.amount, given_back.length(), paid_for.length())).abs(),
     whole_gap,
   )
 }

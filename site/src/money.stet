@@ -23,7 +23,7 @@ pub fn more_or_less(amount: Cents) -> Text {
 }
 
 // Works out part / whole of an amount, to the nearest cent. A credit rounds as its charge does.
-pub fn share(amount: Cents, part: Int, whole: Int) -> Cents {
+pub fn prorate(amount: Cents, part: Int, whole: Int) -> Cents {
   require part >= 0 and whole > 0
   claim (result * whole - amount * part).abs() * 2 <= whole
 
@@ -33,4 +33,4 @@ pub fn share(amount: Cents, part: Int, whole: Int) -> Cents {
 
 expect dollars(123_456) == "$1,234.56" and dollars(-5) == "−$0.05"
 expect signed(700) == "+$7.00" and signed(-700) == "−$7.00" and signed(0) == "$0.00"
-expect share(7000, 16, 31) == 3613 and share(-7000, 16, 31) == -3613
+expect prorate(7000, 16, 31) == 3613 and prorate(-7000, 16, 31) == -3613

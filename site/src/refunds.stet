@@ -3,7 +3,7 @@ import ./bill { Charge }
 import ./credits { is_plan_credit }
 import ./double_billing { Overlap }
 import ./forecast { Outlook, outlooks }
-import ./money { Cents, share }
+import ./money { Cents, prorate }
 import ./reading/both { ReadBill }
 import ./reading/wording
 
@@ -21,7 +21,7 @@ pub fn Refund.is_for_a_plans_days(self) -> Bool {
 fn Refund.part_for(self, doubled: Overlap?) -> Cents {
   (some(overlap), some(days)) = (doubled, @charge.days) else return 0
   if not @is_for_a_plans_days() or @charge.phone != overlap.phone { return 0 }
-  share(@amount(), days.shared_with(overlap.days)?.length() else 0, days.length())
+  prorate(@amount(), days.shared_with(overlap.days)?.length() else 0, days.length())
 }
 
 pub fn refunds_on(read: ReadBill) -> List<Refund> {
@@ -129,7 +129,7 @@ pub spec fn is_allowed(
 
   refund = refunds[payment.refund]
   if refund.charge.kind == :plan and refund.charge.days is not none {
-    return is_its_share_at_most(payment.amount, refund.charge, debts[payment.debt].doubled)
+    return is_its_part_at_most(payment.amount, refund.charge, debts[payment.debt].doubled)
   }
 
   presses.any(
@@ -138,7 +138,7 @@ pub spec fn is_allowed(
 }
 
 // It may be rounded up by half a cent.
-spec fn is_its_share_at_most(amount: Int, credit: Charge, doubled: Overlap?) -> Bool {
+spec fn is_its_part_at_most(amount: Int, credit: Charge, doubled: Overlap?) -> Bool {
   (some(overlap), some(days)) = (doubled, credit.days) else return false
   shared = min(days.last, overlap.days.last) - max(days.first, overlap.days.first) + 1
   length = days.last - days.first + 1

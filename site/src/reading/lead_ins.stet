@@ -2,7 +2,7 @@
 // too. That looks just like a second copy of it, so it takes the other bill to tell them apart.
 import ../aliases { Identity, identity_of }
 import ../bill { Charge, map_keeps_fees, monthly_kinds, without_fees }
-import ../money { share }
+import ../money { prorate }
 
 // A bill's monthly charges, by what they're for.
 type Lines = Map<Identity, List<Charge>>
@@ -56,7 +56,7 @@ fn is_part_of(charge: Charge, whole: Charge) -> Bool {
   charge.amount != whole.amount
     and [29, 30, 31].any(
       length => span.length() < length
-        and share(whole.amount, span.length(), length) == charge.amount
+        and prorate(whole.amount, span.length(), length) == charge.amount
     )
 }
 

@@ -3,7 +3,7 @@
 import ../bill { Charge, Kind }
 import ../credits { is_plan_credit }
 import ../days { Day, Span, date_of, month_ending, month_starting }
-import ../money { share }
+import ../money { prorate }
 import ./items { Item }
 import ./sheet { Sheet }
 
@@ -111,12 +111,13 @@ fn was_given_up(whole: Charge, piece: Charge, bill: Clues) -> Bool {
   (some(period), some(days)) = (bill.period, piece.days) else return false
   if not period.contains(days) { return false }
 
-  piece_gap = (share(piece.amount, period.length(), days.length()) - whole.amount).abs()
+  piece_gap = (prorate(piece.amount, period.length(), days.length()) - whole.amount).abs()
   bill.charges.any(
     credit => is_plan_credit(credit)
       and (credit.phone, credit.name) == (whole.phone, whole.name)
       and credit.days is some(span)
-      and (share(-credit.amount, period.length(), span.length()) - whole.amount).abs() <= piece_gap
+      and (prorate(-credit.amount, period.length(), span.length()) - whole.amount).abs()
+        <= piece_gap
   )
 }
 
