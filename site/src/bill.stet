@@ -21,7 +21,8 @@ pub data Installment { number: Int, out_of: Int } where 1 <= number <= out_of
 pub const whole_account = ""
 
 pub data Charge {
-  // The phone's ten digits, or `whole_account`.
+  // A number such as "(555) 010-4417", with an x for any digit that's blanked out. Where the bill
+  // gives none, it's a title such as "Line 2", a person's name, or `whole_account`.
   phone: Text,
   // The phone that it's under, if its own number is no one's, such as a callee's or a loan's.
   paid_by: Text? = none,

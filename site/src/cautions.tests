@@ -125,19 +125,19 @@ test "once its plans are named, a change is billed twice just if it wasn't credi
   expect warnings(reading) == [] and found == if is_credited { [] } else { [rest] }
 }
 
-type Gap = Int where -3 <= it <= 3
+type Unitemized = Int where -3 <= it <= 3
 
 test "there's a warning just when this month has a total that its charges don't match" (
-  earlier_gap: Gap?,
-  later_gap: Gap?,
+  earlier_extra: Unitemized?,
+  later_extra: Unitemized?,
 ) {
-  bills = [earlier_gap, later_gap].map(gap => {
-    total = if gap is some(cents) { "Total due {unsigned(4500 + cents)}" } else { "" }
+  bills = [earlier_extra, later_extra].map(extra => {
+    total = if extra is some(cents) { "Total due {unsigned(4500 + cents)}" } else { "" }
     "{dana}\nUnlimited $45\n{total}"
   })
 
   found = warnings(read(bills[0], bills[1]))
-  if later_gap is some(cents) and cents != 0 {
+  if later_extra is some(cents) and cents != 0 {
     expect found.size == 1
       and found[0].contains("$45.00")
       and found[0].contains(unsigned(4500 + cents))

@@ -1,7 +1,7 @@
 // Finds the days on which a phone paid for two plans. It takes the charges of both bills together,
 // since a plan is often billed in advance on one bill and credited on the next.
 import ./bill { Charge }
-import ./credits { is_plan_credit, is_same_plan, least_worth, allot_credits, worth }
+import ./credits { allot_credits, is_plan_credit, is_same_plan, least_worth, worth }
 import ./days { Day, Span }
 import ./money { Cents, prorate }
 

@@ -75,7 +75,8 @@ pub fn Standing.carried_on(self) -> FollowUp {
   FollowUp { ..@follow_up, doubled, paid: @paid, paid_for_days: @paid_for_days, given_up: @let_go }
 }
 
-pub type Accounts {
+// Where all the follow-ups stand, and what this month's credits paid toward them.
+pub type Settlement {
   pub readonly standings: List<Standing>,
   pub readonly refunds: List<Refund>,
   pub readonly payments: List<Payment>,
@@ -97,7 +98,7 @@ pub fn settle(
   refunds: [Refund],
   presses: [Press],
   last_bill: Bill,
-) -> Accounts {
+) -> Settlement {
   claim result.standings.size == follow_ups.size and result.refunds == refunds
   claim every at in 0..follow_ups.size { result.standings[at].follow_up == follow_ups[at] }
   claim every payment in result.payments {
@@ -117,7 +118,7 @@ pub fn settle(
       paid_to(at, for_days),
     ),
   )
-  Accounts { standings, refunds, payments }
+  Settlement { standings, refunds, payments }
 }
 
 fn debts_of(follow_ups: [FollowUp], last_bill: Bill) -> List<Debt> {
@@ -146,7 +147,7 @@ fn standing_of(
 // What's left of a refund that the family may put toward any follow-up that's owed.
 pub data Offer { refund: Refund, left: Cents }
 
-pub fn Accounts.offers(self) -> List<Offer> {
+pub fn Settlement.offers(self) -> List<Offer> {
   all = List.filled_by(@refunds.size, at => Offer {
     refund: @refunds[at],
     left: @refunds[at].amount() - paid_from(at, @payments),
@@ -156,7 +157,7 @@ pub fn Accounts.offers(self) -> List<Offer> {
 }
 
 // The presses to save once a refund is pressed for a follow-up. It takes up to what's owed.
-pub fn Accounts.with_press(self, place: Int, key: Str) -> List<Press> {
+pub fn Settlement.with_press(self, place: Int, key: Str) -> List<Press> {
   var presses = @presses()
   (some(standing), some(offer)) =
     (@standings.get(place), @offers().first_where(it => it.refund.key == key)) else return presses
@@ -170,13 +171,13 @@ pub fn Accounts.with_press(self, place: Int, key: Str) -> List<Press> {
   presses
 }
 
-pub fn Accounts.without_press(self, place: Int, key: Str) -> List<Press> {
+pub fn Settlement.without_press(self, place: Int, key: Str) -> List<Press> {
   @presses().filter(it => it.debt != place or it.refund != key)
 }
 
 // These have just what each press pays now, so one that has lapsed can't come back over a newer
 // one.
-fn Accounts.presses(self) -> List<Press> {
+fn Settlement.presses(self) -> List<Press> {
   @payments
     .filter(it => not @refunds[it.refund].is_for_a_plans_days())
     .map(it => Press { debt: it.debt, refund: @refunds[it.refund].key, amount: it.amount })

@@ -22,23 +22,23 @@ fn december() -> Bill {
   Bill { charges: [], total: 0, month: span(on(12, 1), on(12, 31)) }
 }
 
-fn settled(follow_ups: [FollowUp], credits: [Charge], presses: [Press] = []) -> Accounts {
+fn settled(follow_ups: [FollowUp], credits: [Charge], presses: [Press] = []) -> Settlement {
   settle(follow_ups, credits.map(it => Refund { key: it.name, charge: it }), presses, december())
 }
 
-fn Accounts.after(self, presses: [Press]) -> Accounts {
+fn Settlement.after(self, presses: [Press]) -> Settlement {
   settle(@standings.map(it => it.follow_up), @refunds, presses, december())
 }
 
-fn Accounts.pressed(self, place: Int, key: Str = "courtesy") -> Accounts {
+fn Settlement.pressed(self, place: Int, key: Str = "courtesy") -> Settlement {
   @after(@with_press(place, key))
 }
 
 fn courtesy(amount: Cents) -> Charge { charge(:one_time, "courtesy", -amount) }
 
 // What each has been paid, has let go and is still owed.
-fn figures(accounts: Accounts) -> List<(Cents, Cents, Cents)> {
-  accounts.standings.map(it => (it.paid, it.let_go, it.owed))
+fn figures(settlement: Settlement) -> List<(Cents, Cents, Cents)> {
+  settlement.standings.map(it => (it.paid, it.let_go, it.owed))
 }
 
 test "a plan's credit pays in proportion to the days that it shares" {

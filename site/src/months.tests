@@ -2,7 +2,7 @@
 import ./comparison { compare }
 import ./days { Span, day_and_year_text, month_starting, months_after }
 import ./double_billing { overlaps }
-import ./follow_ups { Accounts, FollowUp, days_followed, settle }
+import ./follow_ups { FollowUp, Settlement, days_followed, settle }
 import ./followed_days { History }
 import ./helpers { on }
 import ./money { Cents, dollars }
@@ -64,15 +64,15 @@ fn text_of(months: [Month], bill: Int) -> Text {
 
 fn take_step(
   step: Step,
-  accounts: Accounts,
+  settlement: Settlement,
   edit carried: List<FollowUp>,
   edit presses: List<Press>,
 ) {
-  key = accounts.refunds.last()?.key else ""
+  key = settlement.refunds.last()?.key else ""
   match step {
-    :pay(place) => presses = accounts.with_press(place, key)
-    :take_back(place) => presses = accounts.without_press(place, key)
-    :let_go(place) => if accounts.standings.get(place) is some(it) {
+    :pay(place) => presses = settlement.with_press(place, key)
+    :take_back(place) => presses = settlement.without_press(place, key)
+    :let_go(place) => if settlement.standings.get(place) is some(it) {
       carried[place].given_up = it.let_go + it.owed
     }
   }

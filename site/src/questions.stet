@@ -15,7 +15,7 @@ import ./stakes {
   at_stake_for_remainder,
 }
 import ./story { phone_of, tell }
-import ./summary { gaps }
+import ./summary { explain_remainder }
 
 pub type Concern = billed_twice(Stretch) | change(Change) | remainder
 
@@ -175,7 +175,7 @@ fn about_remainder(comparison: Comparison, people: People) -> Question {
     id: remainder_id(comparison),
     title: remainder_title,
     phone: people.name(whole_account),
-    words: "{gaps(comparison)} What makes up the difference?",
+    words: "{explain_remainder(comparison)} What makes up the difference?",
     amount: at_stake_for_remainder(comparison),
   }
 }

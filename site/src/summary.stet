@@ -37,13 +37,16 @@ pub fn explanation(comparison: Comparison) -> Text {
 }
 
 // Says how each bill's total differs from the sum of its lines.
-pub fn gaps(comparison: Comparison) -> Text {
-  sentences = [gap_in("Last month's", comparison.earlier), gap_in("This month's", comparison.later)]
+pub fn explain_remainder(comparison: Comparison) -> Text {
+  sentences = [
+    unitemized_on("Last month's", comparison.earlier),
+    unitemized_on("This month's", comparison.later),
+  ]
   sentences.filter_map(sentence => sentence).join(" ")
 }
 
-fn gap_in(which: Str, bill: Bill) -> Text? {
-  gap = bill.unitemized()
-  if gap == 0 { return none }
-  "{which} total is {more_or_less(gap)} than its lines add up to."
+fn unitemized_on(which: Str, bill: Bill) -> Text? {
+  unitemized = bill.unitemized()
+  if unitemized == 0 { return none }
+  "{which} total is {more_or_less(unitemized)} than its lines add up to."
 }

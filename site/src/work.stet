@@ -99,9 +99,9 @@ live refunds = if @carried.is_empty() or @is_pasted_twice {
   refunds_on(@reading.later).filter(it => is_new(it.charge, @this_month, @past_lines))
 }
 
-pub live accounts = settle(@carried, @refunds, @presses, @reading.earlier.bill)
-pub live offers = @accounts.offers()
-pub live follow_ups = @accounts.standings
+pub live settlement = settle(@carried, @refunds, @presses, @reading.earlier.bill)
+pub live offers = @settlement.offers()
+pub live follow_ups = @settlement.standings
 
 live history = History {
   followed: days_followed(@follow_ups),
@@ -190,11 +190,11 @@ pub fn set_promise(id: Str, promise: Promise?) {
 }
 
 pub fn pay_with(refund: Refund, standing: Standing) {
-  set_presses(@accounts.with_press(standing.place, refund.key))
+  set_presses(@settlement.with_press(standing.place, refund.key))
 }
 
 pub fn stop_paying_with(refund: Refund, standing: Standing) {
-  set_presses(@accounts.without_press(standing.place, refund.key))
+  set_presses(@settlement.without_press(standing.place, refund.key))
 }
 
 fn set_presses(chosen: [Press]) { @saved.change(work => work.presses = chosen) }

@@ -2,10 +2,10 @@
 import ../bill { Bill, Charge, sum_of, without_fees }
 import ../days { Day, Span }
 import ../forecast { forecast_ignores_fees, likely_total }
-import ./gaps { days_ignore_fees, fill_in_days, name_credits, names_ignore_fees }
 import ./items { Item }
 import ./lead_ins { earlier_with_lead_ins, later_with_lead_ins, lead_ins_ignore_fees }
 import ./months { clues_in, days_billed, find_months, is_a_clue }
+import ./omissions { days_ignore_fees, fill_in_days, name_credits, names_ignore_fees }
 import ./sheet { Sheet }
 import ./sides { Both }
 import ./tally { charged }

@@ -2,10 +2,10 @@
 // seem to be among the one-time charges. Last month's bill shows that it isn't.
 import ../bill { Charge, whole_account }
 import ../days { date_of }
-import ./gaps { fill_in_days }
 import ./items { Item }
 import ./lead_ins { is_whole_month }
 import ./months { Months }
+import ./omissions { fill_in_days }
 import ./tally { tally }
 import ./wording
 

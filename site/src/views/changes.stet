@@ -8,7 +8,7 @@ import ../forecast { Outlook, likely_total }
 import ../marks { Mark, marked, parts_of, remainder_id, remainder_title }
 import ../money { Cents, dollars, signed }
 import ../story { phone_of, tell }
-import ../summary { explanation, gaps, headline }
+import ../summary { explain_remainder, explanation, headline }
 import ../work
 import ./plan_days { OverlapAlert, Timeline }
 import ./surprises { AgainstForecast }
@@ -139,7 +139,7 @@ view RemainderCard(comparison: Comparison) {
     is_worth_asking={comparison.remainder > 0}
   >
     <p>
-      "{gaps(comparison)} A line may be missing from what you pasted, or may have been "
+      "{explain_remainder(comparison)} A line may be missing from what you pasted, or may have been "
       "misread. You can check that under Bills."
     </p>
   </Card>

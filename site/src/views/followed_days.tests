@@ -1,8 +1,8 @@
 // Doubled days that are followed up while last month's bill still shows them.
 import test_tabs { BrowserTab, css, wait }
 import ./visits {
-  accounts, explain, explain_danas, february, january, message, move_on, open_screen, paste_next,
-  plus, press, uncredited,
+  explain, explain_danas, february, january, message, move_on, open_screen, paste_next, plus, press,
+  standings, uncredited,
 }
 
 with test_tabs
@@ -62,7 +62,7 @@ test "days that go on being doubled are added to those that are followed" {
 
   move_on(tab)
   paste_next(tab, "{february}\n{plus}")
-  expect accounts(tab) == ["$27.58 $0.00 $0.00 $27.58", "$45.00 $0.00 $0.00 $45.00"]
+  expect standings(tab) == ["$27.58 $0.00 $0.00 $27.58", "$45.00 $0.00 $0.00 $45.00"]
   expect tab.texts(css("h1, .at-stake"))
     == ["2 things to raise with the carrier", "At stake: $72.58."]
 }
@@ -99,13 +99,14 @@ test "an old bill that's pasted again or swapped back neither pays nor bills a s
   unchanged: List<Text> = ["$27.58 $15.00 $0.00 $12.58"]
   for text in [credited, "Page 1\n{credited}", december] {
     paste_next(tab, text)
-    expect accounts(tab) == unchanged and tab.count(css(".offer")) == 0
+    expect standings(tab) == unchanged and tab.count(css(".offer")) == 0
   }
 
   tab.click("What changed")
   tab.click("Swap them")
   tab.click("See what to raise")
-  expect accounts(tab) == unchanged and tab.texts(css(".at-stake, .offer")) == ["At stake: $12.58."]
+  expect standings(tab) == unchanged
+    and tab.texts(css(".at-stake, .offer")) == ["At stake: $12.58."]
 
   tab.click("Bills")
   tab.type("Last month's bill", november)

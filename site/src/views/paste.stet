@@ -137,7 +137,7 @@ view BillPane(side: Side) {
 view Tally(read_bill: ReadBill) {
   bill = read_bill.bill
   found = "Found {bill.charges.size.with_noun("charge", "charges")}"
-  gap = bill.unitemized()
+  unitemized = bill.unitemized()
 
   if bill.charges.is_empty() {
     <p class="tally warning">
@@ -145,14 +145,14 @@ view Tally(read_bill: ReadBill) {
     </p>
   } else if not read_bill.has_total {
     <p class="tally">"{found} and no total, so their sum of {dollars(bill.total)} is used."</p>
-  } else if gap == 0 {
+  } else if unitemized == 0 {
     <p class="tally success">
       <Icon name={icons.check}/>"{found}, matching the total of {dollars(bill.total)}."
     </p>
   } else {
     <p class="tally warning">
       "{found} for {dollars(sum_of(bill.charges))}. The total of {dollars(bill.total)} is "
-      "{more_or_less(gap)}."
+      "{more_or_less(unitemized)}."
     </p>
   }
 }

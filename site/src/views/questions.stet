@@ -11,8 +11,8 @@ import ../money { dollars }
 import ../questions { Question, about_follow_up }
 import ../stakes { stake_text }
 import ../work
-import ./account { Account }
 import ./promised { PromisedField }
+import ./standing { FollowUpStanding }
 
 action copy_message(message: Text) {
   skip if running
@@ -119,7 +119,7 @@ view FollowUpItem(standing: Standing) {
       {if standing.owed > 0 { about_follow_up(standing).words } else { follow_up.words }}
     </blockquote>
     <Note id={standing.id()} subject={subject}/>
-    <Account standing={standing} subject={subject}/>
+    <FollowUpStanding standing={standing} subject={subject}/>
   </li>
 }
 

@@ -1,7 +1,7 @@
 // Work that uses every part of what's saved, and the text that an earlier page saved for it.
 import test_tabs { BrowserTab, css, open_blank_tab }
 import ./visits {
-  accounts, explain_danas, january, message, move_on, open_screen, paste_next, press, set_kind,
+  explain_danas, january, message, move_on, open_screen, paste_next, press, set_kind, standings,
 }
 
 with test_tabs
@@ -29,7 +29,7 @@ fn expect_its_answers(tab: BrowserTab) {
   open_screen(tab, "What changed")
   expect tab.texts(css(".overlap, .likely dd")) == ["$78.78"]
   open_screen(tab, "To raise")
-  expect accounts(tab) == ["$30.00 $10.00 $0.00 $20.00"]
+  expect standings(tab) == ["$30.00 $10.00 $0.00 $20.00"]
   expect tab.texts(css(".at-stake, li h2")) == ["At stake: $32.00.", "Activation fee", "Roaming"]
   expect message(tab).contains("Please credit the $20.00 that's still owed.\nNote: Second call\n")
 }

@@ -1,7 +1,7 @@
 // What To raise says is at stake, and what's claimed once the next bill comes.
 import test_tabs { css }
 import ./visits {
-  accounts, cards, explain_danas, january, message, move_on, open_screen, paste_next,
+  cards, explain_danas, january, message, move_on, open_screen, paste_next, standings,
 }
 
 with test_tabs
@@ -20,7 +20,7 @@ test "the carrier is asked for the rise and for this month's fee, while the card
 
   move_on(tab)
   paste_next(tab, "{january}\nUnlimited Start $55.00")
-  expect accounts(tab) == ["$10.00 $0.00 $0.00 $10.00", "$30.00 $0.00 $0.00 $30.00"]
+  expect standings(tab) == ["$10.00 $0.00 $0.00 $10.00", "$30.00 $0.00 $0.00 $30.00"]
   expect message(tab).contains("Please credit the $10.00 that's still owed.")
 }
 

@@ -73,8 +73,8 @@ pub fn message(tab: BrowserTab) -> Text {
 }
 
 // For each follow-up, what was claimed, paid and let go, and what's still owed.
-pub fn accounts(tab: BrowserTab) -> List<Text> {
-  tab.texts(css(".account dd")).chunks(4).map(figures => figures.join(" "))
+pub fn standings(tab: BrowserTab) -> List<Text> {
+  tab.texts(css(".standing dd")).chunks(4).map(figures => figures.join(" "))
 }
 
 // Presses a button of the follow-up at a place, counting from 1.

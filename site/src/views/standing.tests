@@ -1,7 +1,7 @@
 import test_tabs { BrowserTab, css, open_tab }
 import ./visits {
-  accounts, explain_danas, february, january, message, move_on, open_screen, paste_next, plus,
-  press, set_kind, uncredited,
+  explain_danas, february, january, message, move_on, open_screen, paste_next, plus, press,
+  set_kind, standings, uncredited,
 }
 
 with test_tabs
@@ -22,8 +22,8 @@ test "a follow-up that's let go stays in sight, but isn't copied, downloaded or 
   tab = follow_the_days_and_a_fee()
   open_screen(tab, "To raise")
   press(tab, "Let it go")
-  expect accounts(tab) == ["$27.00 $0.00 $27.00 $0.00", "$20.00 $0.00 $0.00 $20.00"]
-  expect tab.is_focused(css(".settled .account"))
+  expect standings(tab) == ["$27.00 $0.00 $27.00 $0.00", "$20.00 $0.00 $0.00 $20.00"]
+  expect tab.is_focused(css(".settled .standing"))
   expect tab.texts(css(".count, .at-stake")) == ["1", "At stake: $20.00."]
   tab.click("Download")
   expect tab.downloads().map(file => file.text()) == [message(tab)]
@@ -33,7 +33,7 @@ test "a follow-up that's let go stays in sight, but isn't copied, downloaded or 
 
   tab.set_printing(false)
   press(tab, "Take it back")
-  expect accounts(tab) == ["$27.00 $0.00 $0.00 $27.00", "$20.00 $0.00 $0.00 $20.00"]
+  expect standings(tab) == ["$27.00 $0.00 $0.00 $27.00", "$20.00 $0.00 $0.00 $20.00"]
   expect message(tab).contains("Nov 20")
 }
 
@@ -70,25 +70,25 @@ test "a plan's dated credit pays for its days without a press" {
   move_on(tab)
   credited = "{january}\n{plus}\nUnlimited Start Nov 20 - Dec 7"
   paste_next(tab, "{credited} -$27.00")
-  expect accounts(tab) == ["$27.00 $27.00 $0.00 $0.00"]
+  expect standings(tab) == ["$27.00 $27.00 $0.00 $0.00"]
   expect tab.texts(css("h1, .way")) == [
     "Nothing to raise yet.",
     "A credit for Unlimited Start paid $27.00. Dana, Nov 20 – Dec 7, −$27.00",
   ]
 
   paste_next(tab, "{credited} -$26.13")
-  expect accounts(tab) == ["$27.00 $26.13 $0.87 $0.00"] and tab.count(css(".account button")) == 0
+  expect standings(tab) == ["$27.00 $26.13 $0.87 $0.00"] and tab.count(css(".standing button")) == 0
 
   paste_next(tab, "{credited} -$10.00")
-  expect accounts(tab) == ["$27.00 $10.00 $0.00 $17.00"]
+  expect standings(tab) == ["$27.00 $10.00 $0.00 $17.00"]
   expect message(tab).contains("So far, $10.00 has been credited. Please credit the $17.00 that's")
 
   paste_next(
     tab,
     "{january}\n{plus}\nUnlimited Plus Jan 20 - Feb 7 -$39.84\nUnlimited Start Jan 20 - Feb 7 $27.58",
   )
-  expect accounts(tab) == ["$27.00 $0.00 $0.00 $27.00"]
-  expect tab.texts(css(".account button")) == ["Let it go"]
+  expect standings(tab) == ["$27.00 $0.00 $0.00 $27.00"]
+  expect tab.texts(css(".standing button")) == ["Let it go"]
 }
 
 test "a plan's dated credit pays for a rise only once it's set to One-time, and pressed" {
@@ -97,12 +97,12 @@ test "a plan's dated credit pays for a rise only once it's set to One-time, and 
   tab.click("Questionable: Unlimited Start costs more, Dana")
   move_on(tab)
   paste_next(tab, "{january}\nUnlimited Start $45.00\nUnlimited Start Dec 8 - Jan 7 -$4.00")
-  expect accounts(tab) == ["$4.00 $0.00 $0.00 $4.00"] and tab.count(css(".offer")) == 0
+  expect standings(tab) == ["$4.00 $0.00 $0.00 $4.00"] and tab.count(css(".offer")) == 0
 
   set_kind(tab, "Unlimited Start, Dana · Dec 8 – Jan 7", :one_time)
   open_screen(tab, "To raise")
   press(tab, "This pays it")
-  expect accounts(tab) == ["$4.00 $4.00 $0.00 $0.00"] and tab.texts(css(".badge")) == ["Settled"]
+  expect standings(tab) == ["$4.00 $4.00 $0.00 $0.00"] and tab.texts(css(".badge")) == ["Settled"]
   open_screen(tab, "Next bill")
   expect tab.texts(css("h1")) == ["The next bill should be about $45.00."]
 }
@@ -127,11 +127,11 @@ test "a courtesy credit is shared out by pressing, and is owed again once it's d
   expect_a_forecast_of_sixty(tab)
 
   press(tab, "This pays it", place: 2)
-  expect accounts(tab) == ["$27.00 $0.00 $0.00 $27.00", "$20.00 $20.00 $0.00 $0.00"]
+  expect standings(tab) == ["$27.00 $0.00 $0.00 $27.00", "$20.00 $20.00 $0.00 $0.00"]
   press(tab, "This pays it")
   tab.reload()
   expect_a_forecast_of_sixty(tab)
-  expect accounts(tab) == ["$27.00 $10.00 $0.00 $17.00", "$20.00 $20.00 $0.00 $0.00"]
+  expect standings(tab) == ["$27.00 $10.00 $0.00 $17.00", "$20.00 $20.00 $0.00 $0.00"]
   expect message(tab).contains("credit the $17.00") and not message(tab).contains("Activation")
 
   paste_next(tab, discounted)
@@ -164,15 +164,16 @@ test "moving on makes what's paid final, and the next bill's credit is a new one
   for place in [2, 1] { press(tab, "This pays it", place: place) }
   move_on(tab)
   paste_next(tab, "{february}\n{plus}\n{courtesy}")
-  expect accounts(tab) == ["$27.00 $10.00 $0.00 $17.00"]
+  expect standings(tab) == ["$27.00 $10.00 $0.00 $17.00"]
   press(tab, "This pays it")
-  expect accounts(tab) == ["$27.00 $27.00 $0.00 $0.00"]
+  expect standings(tab) == ["$27.00 $27.00 $0.00 $0.00"]
 
   press(tab, "Take it back")
   press(tab, "Let it go")
-  expect accounts(tab) == ["$27.00 $10.00 $17.00 $0.00"] and not tab.is_visible("Copy as a message")
+  expect standings(tab) == ["$27.00 $10.00 $17.00 $0.00"]
+    and not tab.is_visible("Copy as a message")
   press(tab, "Take it back")
-  expect accounts(tab) == ["$27.00 $10.00 $0.00 $17.00"] and tab.is_visible("Copy as a message")
+  expect standings(tab) == ["$27.00 $10.00 $0.00 $17.00"] and tab.is_visible("Copy as a message")
 }
 
 test "two people in two tabs can't spend one credit twice" {
@@ -184,7 +185,7 @@ test "two people in two tabs can't spend one credit twice" {
   press(first, "This pays it")
   press(second, "This pays it", place: 2)
   for tab in [first, second] {
-    expect accounts(tab) == ["$27.00 $27.00 $0.00 $0.00", "$20.00 $3.00 $0.00 $17.00"]
+    expect standings(tab) == ["$27.00 $27.00 $0.00 $0.00", "$20.00 $3.00 $0.00 $17.00"]
   }
 }
 

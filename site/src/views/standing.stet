@@ -4,8 +4,8 @@ import ../money { dollars }
 import ../refunds { Payment, Refund }
 import ../work
 
-pub view Account(standing: Standing, subject: Str) {
-  <div id="account-{standing.place}" class="account" tabindex="-1">
+pub view FollowUpStanding(standing: Standing, subject: Str) {
+  <div id="standing-{standing.place}" class="standing" tabindex="-1">
     <dl>
       <div><dt>"Claimed"</dt><dd>{dollars(standing.follow_up.claimed)}</dd></div>
       <div><dt>"Paid"</dt><dd class.fall={standing.paid > 0}>{dollars(standing.paid)}</dd></div>
@@ -17,7 +17,7 @@ pub view Account(standing: Standing, subject: Str) {
     if standing.follow_up.paid > 0 {
       <p class="way">"Earlier bills paid {dollars(standing.follow_up.paid)}."</p>
     }
-    for payment in work.accounts.payments.filter(it => it.debt == standing.place)
+    for payment in work.settlement.payments.filter(it => it.debt == standing.place)
         key payment.refund {
       <Paid payment={payment} standing={standing} subject={subject}/>
     }
@@ -27,7 +27,7 @@ pub view Account(standing: Standing, subject: Str) {
 }
 
 // The button that was pressed goes away, so the focus stays with its follow-up.
-fn keep_focus(standing: Standing) { Window.focus("account-{standing.place}") }
+fn keep_focus(standing: Standing) { Window.focus("standing-{standing.place}") }
 
 fn describe(refund: Refund) -> Text {
   charge = refund.charge
@@ -36,7 +36,7 @@ fn describe(refund: Refund) -> Text {
 }
 
 view Paid(payment: Payment, standing: Standing, subject: Str) {
-  refund = work.accounts.refunds.get(payment.refund) else return
+  refund = work.settlement.refunds.get(payment.refund) else return
   label = refund.charge.label
   name = if refund.is_for_a_plans_days() { "A credit for {label}" } else { label }
 

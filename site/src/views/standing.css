@@ -1,5 +1,5 @@
-.account { max-width: 46rem; margin-top: 0.4rem; }
-.account:focus { outline: 0; }
+.standing { max-width: 46rem; margin-top: 0.4rem; }
+.standing:focus { outline: 0; }
 
 dl {
   display: grid;
