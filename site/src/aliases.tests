@@ -1,5 +1,5 @@
 import ./bill { Installment }
-import ./helpers { charge }
+import ./test_helpers/charges { charge }
 
 fn matched(earlier: [Charge], later: [Charge]) -> List<Text> {
   find_aliases(earlier, later).map((now, was) => "{was.phone} {was.name} > {now.phone} {now.name}")

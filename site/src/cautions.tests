@@ -1,7 +1,7 @@
 import ./comparison { compare }
 import ./double_billing { overlaps }
-import ./helpers { on, span }
 import ./reading/both { Line, Pasted, Reading, read_bills }
+import ./test_helpers/charges { on, span }
 
 fn read(earlier: Str, later: Str) -> Reading {
   read_bills(

@@ -1,6 +1,6 @@
 import ./bill { sum_of }
 import ./days { Span }
-import ./helpers { charge, on, span }
+import ./test_helpers/charges { charge, on, span }
 
 fn february() -> Span { span(on(2, 8), on(3, 7)) }
 

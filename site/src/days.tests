@@ -1,4 +1,4 @@
-import ./helpers { on, span }
+import ./test_helpers/charges { on, span }
 
 test "a span counts both of its ends" {
   expect span(on(2, 20), on(3, 7)).length() == 16

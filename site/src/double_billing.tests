@@ -1,5 +1,5 @@
 import random
-import ./helpers { charge, on, span }
+import ./test_helpers/charges { charge, on, span }
 
 // The old plan costs $2.50 a day, and the change comes with 16 of its 28 days left.
 fn old_plan() -> Charge { charge(:plan, "start", 7000, span(on(2, 8), on(3, 7))) }

@@ -1,6 +1,6 @@
 import ./bill { Charge }
 import ./days { Span }
-import ./helpers { charge, on, span }
+import ./test_helpers/charges { charge, on, span }
 
 fn fee(claimed: Cents) -> FollowUp {
   FollowUp { title: "", phone: "", words: "", source: "", claimed }

@@ -1,6 +1,6 @@
 import ./double_billing { overlaps }
-import ./helpers { charge, on, span }
 import ./stakes { at_stake_for_days }
+import ./test_helpers/charges { charge, on, span }
 
 // Both plans cost $1.00 a day or more, and are billed together from Oct 11 to Oct 30.
 fn last_month() -> List<Charge> {

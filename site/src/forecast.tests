@@ -1,6 +1,6 @@
 import random
 import ./bill { Installment, sum_of }
-import ./helpers { charge, on, span }
+import ./test_helpers/charges { charge, on, span }
 
 // The month has 31 days.
 fn march() -> Span { span(on(3, 8), on(4, 7)) }

@@ -1,4 +1,4 @@
-import ./reading/danas { read_danas, start }
+import ./test_helpers/readings { read_danas, start }
 
 // The amounts of the credits that the family could press.
 fn offered(lines: Str, earlier: Str = start) -> List<Cents> {

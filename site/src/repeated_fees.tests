@@ -1,11 +1,11 @@
 import ./bill { Bill, Charge, Kind, sum_of }
 import ./comparison { compare }
 import ./forecast { likely_total }
-import ./helpers { charge, on, span }
 import ./marks { Mark, parts_of }
 import ./people { People }
 import ./questions { Question, questions }
-import ./reading/danas { read_danas, start }
+import ./test_helpers/charges { charge, on, span }
+import ./test_helpers/readings { read_danas, start }
 
 fn raised(earlier: Bill, later: Bill) -> List<Question> {
   comparison = compare(earlier, later)

@@ -1,4 +1,4 @@
-import ./helpers { charge }
+import ./test_helpers/charges { charge }
 
 fn billed(phone: Str, amount: Int) -> Charge { charge(:add_on, "cloud", amount, phone: phone) }
 

@@ -5,7 +5,7 @@ import ./money { dollars, signed }
 import ./moving_on { next_follow_ups }
 import ./people { People }
 import ./questions { Question, questions }
-import ./reading/danas { read_danas, start }
+import ./test_helpers/readings { read_danas, start }
 
 fn question_everything(earlier: Str, later: Str) -> (Comparison, List<Question>) {
   reading = read_danas(later, earlier: earlier)

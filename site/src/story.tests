@@ -1,6 +1,6 @@
 import ./comparison { compare }
-import ./helpers { on }
 import ./reading/both { Pasted, read_bills }
+import ./test_helpers/charges { on }
 
 // The story of the largest rise between two bills for Ana's phone.
 fn story(earlier: Str, later: Str) -> Story {

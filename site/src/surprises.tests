@@ -1,5 +1,5 @@
 import ./money { signed }
-import ./reading/danas { read_danas, start }
+import ./test_helpers/readings { read_danas, start }
 
 fn gap_after(earlier: Str, later: Str) -> Gap {
   reading = read_danas(later, earlier: earlier)

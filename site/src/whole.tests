@@ -2,7 +2,6 @@
 import ./cautions { cautions }
 import ./comparison { compare }
 import ./forecast { likely_total }
-import ./helpers { on }
 import ./ledger { entries_of }
 import ./marks { Mark, parts_of }
 import ./money { dollars }
@@ -11,6 +10,7 @@ import ./people { People }
 import ./questions { questions }
 import ./reading/both { Pasted, Reading, read_bills }
 import ./summary { explanation }
+import ./test_helpers/charges { on }
 import ./waterfall { scale_for, steps_by_person, steps_of }
 
 table Label       | text: Str {

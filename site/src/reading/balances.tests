@@ -1,8 +1,8 @@
 import ../cautions { cautions }
 import ../comparison { compare }
 import ../people { People }
+import ../test_helpers/readings { december, events, forecast, november, read_texts, start }
 import ./both { Reading }
-import ./danas { december, events, forecast, november, read_texts, start }
 
 // Each bill begins with a summary of the account.
 fn with_summaries(earlier: Str, later: Str, total: Str) -> Reading {

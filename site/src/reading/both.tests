@@ -1,6 +1,6 @@
 import ../double_billing { overlaps }
 import ../forecast { likely_total }
-import ../helpers { on, span }
+import ../test_helpers/charges { on, span }
 
 fn read(earlier: Str, later: Str) -> Reading {
   read_bills(Pasted { text: earlier }, Pasted { text: later }, on(5, 1))

@@ -1,6 +1,6 @@
 import ../days { date_of, day_text }
-import ../helpers { on }
-import ./danas { doubled, events, forecast, read_danas, read_texts, start }
+import ../test_helpers/charges { on }
+import ../test_helpers/readings { doubled, events, forecast, read_danas, read_texts, start }
 import ./rows { read_rows }
 
 test "a fee or a payment that's dated 12/18 isn't the 12th of 18" {

@@ -4,9 +4,9 @@ import ../comparison { Comparison, compare }
 import ../days { Day, Span, date_of, month_starting }
 import ../double_billing { overlaps }
 import ../forecast { likely_total }
-import ../helpers { on, span }
+import ../test_helpers/carriers { Carrier, part, written }
+import ../test_helpers/charges { on, span }
 import ./both { Pasted, read_bills }
-import ./carriers { Carrier, part, written }
 
 fn Carrier.bill(self, number: Int, lines: Str) -> Text {
   "{@heading(number)}\nDana 555-010-4417\n{lines}"

@@ -2,10 +2,10 @@
 import ../bill { Charge, Kind }
 import ../cautions { cautions }
 import ../comparison { compare }
-import ../helpers { on }
 import ../people { People }
+import ../test_helpers/charges { on }
+import ../test_helpers/readings { forecast, read_danas, start }
 import ./both { Pasted, read_bills }
-import ./danas { forecast, read_danas, start }
 
 test "a discount's dash is a minus, and a plan's isn't" {
   lines = "Unlimited Start - $45.00\nLoyalty promo - $5.00\nTotal due $40.00"

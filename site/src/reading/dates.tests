@@ -1,4 +1,4 @@
-import ../helpers { on, span }
+import ../test_helpers/charges { on, span }
 
 fn day(text: Str) -> Day? { (try read_date(text)).0.day_near(on(3, 1)) }
 

@@ -1,4 +1,4 @@
-import ./danas { events, forecast, read_danas, start }
+import ../test_helpers/readings { events, forecast, read_danas, start }
 
 test "a plan that's paid through the month's last day goes on" {
   reading =

@@ -1,5 +1,5 @@
 import random
-import ./danas { events, forecast, read_danas, start }
+import ../test_helpers/readings { events, forecast, read_danas, start }
 
 const monthly = "Monthly charges\n{start}"
 

@@ -1,8 +1,8 @@
 // Some bills write 11/20/26 as 11-20-26, which looks a little like a phone's number or a span.
 import ../days { date_of }
 import ../double_billing { overlaps }
-import ../helpers { on }
-import ./danas { forecast, read_danas }
+import ../test_helpers/charges { on }
+import ../test_helpers/readings { forecast, read_danas }
 import ./rows { Row, read_rows }
 
 test "the days that are disputed are the ones that the hyphenated dates give" {

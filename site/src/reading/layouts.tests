@@ -2,7 +2,7 @@
 import ../comparison { compare }
 import ../double_billing { overlaps }
 import ../forecast { likely_total }
-import ../helpers { on }
+import ../test_helpers/charges { on }
 import ./both { Pasted, read_bills }
 
 // Each change with its phone, and then the figures that sum the comparison up.

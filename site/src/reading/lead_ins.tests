@@ -1,6 +1,6 @@
 import ../comparison { compare }
 import ../forecast { likely_total }
-import ../helpers { on }
+import ../test_helpers/charges { on }
 import ./both { Pasted, Reading, read_bills }
 
 fn read(earlier: Str, later: Str) -> Reading {

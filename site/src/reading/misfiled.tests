@@ -1,9 +1,11 @@
 // A monthly line may come after the one-time charges, with no heading of its own.
 import random
-import ../helpers { on }
 import ../money { dollars }
+import ../test_helpers/charges { on }
+import ../test_helpers/readings {
+  december, doubled, events, forecast, november, read_danas, read_texts, start,
+}
 import ./both { Pasted, read_bills }
-import ./danas { december, doubled, events, forecast, november, read_danas, read_texts, start }
 
 const fee = "One-time charges\nUpgrade fee $35.00"
 

@@ -1,7 +1,7 @@
 import ../bill { Kind }
 import ../forecast { likely_total }
-import ../helpers { on }
 import ../money { dollars }
+import ../test_helpers/charges { on }
 import ./both { Pasted, Reading, read_bills }
 
 fn pasted(period: Str, lines: Str) -> Pasted {

@@ -1,8 +1,8 @@
 // Puts a line that isn't a plan beside a real plan change, and has the family say so.
 import ../double_billing { overlaps }
 import ../forecast { likely_total }
-import ../helpers { on }
 import ../money { dollars }
+import ../test_helpers/charges { on }
 import ./both { Pasted, Reading, read_bills }
 import ./items { plan_key }
 

@@ -2,8 +2,10 @@ import ../cautions { cautions }
 import ../comparison { compare }
 import ../people { People }
 import ../shares { has_several_phones, shares_of }
+import ../test_helpers/readings {
+  december, doubled, november, read_danas, read_texts, start, upgrade,
+}
 import ./both { Reading }
-import ./danas { december, doubled, november, read_danas, read_texts, start, upgrade }
 
 fn warnings(reading: Reading) -> List<Text> {
   cautions(compare(reading.earlier.bill, reading.later.bill), People {}, reading)

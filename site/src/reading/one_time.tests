@@ -2,8 +2,8 @@
 import ../bill { Kind }
 import ../double_billing { overlaps }
 import ../forecast { likely_total }
-import ../helpers { on }
 import ../money { dollars }
+import ../test_helpers/charges { on }
 import ./both { Pasted, read_bills }
 
 fn danas(lines: Str) -> Pasted { Pasted { text: "Dana 555-010-4417\n{lines}" } }

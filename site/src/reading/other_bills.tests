@@ -1,9 +1,9 @@
 // A bill may give the dates of the one before it, or of the one after.
 import ../days { Span, month_starting, months_after }
-import ../helpers { on }
+import ../test_helpers/carriers { written }
+import ../test_helpers/charges { on }
+import ../test_helpers/readings { december, doubled, forecast, november, read_texts, start }
 import ./both { Reading }
-import ./carriers { written }
-import ./danas { december, doubled, forecast, november, read_texts, start }
 
 const dana = "Dana 555-010-4417\n{start}"
 const new_plan = "Unlimited Plus Dec 20 - Jan 7 $39.84"

@@ -1,8 +1,8 @@
 // A bill may say which of the family holds the account, beside that person's name.
 import ../people { People }
 import ../shares { shares_of }
+import ../test_helpers/readings { december, doubled, forecast, november, read_texts, start }
 import ./both { Reading }
-import ./danas { december, doubled, forecast, november, read_texts, start }
 
 // Each person's name, how much more they pay, and what they pay this month.
 fn parts(reading: Reading) -> List<Text> {

@@ -1,8 +1,10 @@
 // A PDF's text brings its page numbers with it, and "1 of 2" looks like a count of payments.
 import ../bill { Kind }
-import ../helpers { on }
+import ../test_helpers/charges { on }
+import ../test_helpers/readings {
+  december, doubled, events, forecast, november, read_danas, read_texts, start,
+}
 import ./both { Pasted, Reading, read_bills }
-import ./danas { december, doubled, events, forecast, november, read_danas, read_texts, start }
 
 const new_plan = "Unlimited Plus Dec 20 - Jan 7 $39.84"
 

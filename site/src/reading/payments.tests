@@ -1,9 +1,9 @@
 // The payment of an earlier bill, however it's worded.
 import ../bill { Kind }
-import ../helpers { on }
 import ../money { dollars }
+import ../test_helpers/charges { on }
+import ../test_helpers/readings { december, events, forecast, november, read_texts, start }
 import ./both { Pasted, Reading, read_bills }
-import ./danas { december, events, forecast, november, read_texts, start }
 
 // Both bills begin with the same summary, and then Dana's plan rises by $4.00.
 fn after_summary(summary: Str, unpaid: Int = 0) -> Reading {

@@ -1,7 +1,9 @@
 import random
-import ../helpers { on, span }
-import ./carriers { part }
-import ./danas { december, doubled, events, forecast, november, read_danas, read_texts, start }
+import ../test_helpers/carriers { part }
+import ../test_helpers/charges { on, span }
+import ../test_helpers/readings {
+  december, doubled, events, forecast, november, read_danas, read_texts, start,
+}
 
 test "a credit for a plan's old price doesn't end it at its new one" {
   lines = ["Unlimited $31", "Unlimited Dec 20 - Jan 7 -$19", "Unlimited Dec 20 - Jan 7 $38"]

@@ -1,4 +1,4 @@
-import ../helpers { on, span }
+import ../test_helpers/charges { on, span }
 import ./calendar { calendars_of }
 import ./outline { outline }
 import ./period { dating_rows }

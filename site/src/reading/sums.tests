@@ -1,8 +1,8 @@
 // Prints a family's bill with its sums in each of the places that they may be, and reads it back.
 import ../bill { Bill, Kind }
 import ../forecast { likely_total }
-import ../helpers { on }
 import ../money { dollars }
+import ../test_helpers/charges { on }
 import ./both { Pasted, read_bills }
 
 // Last month's bill is the same, so that any sum that's counted is forecast too.

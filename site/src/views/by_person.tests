@@ -1,6 +1,6 @@
 // The chart's "By person" switch.
 import test_tabs { BrowserTab, css, open_tab }
-import ./visits {
+import ../test_helpers/visits {
   explain_dated, message, move_on, open_example, open_screen, paste_next, second_example,
 }
 

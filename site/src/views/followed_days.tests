@@ -1,6 +1,6 @@
 // Doubled days that are followed up while last month's bill still shows them.
 import test_tabs { BrowserTab, css, wait }
-import ./visits {
+import ../test_helpers/visits {
   explain, explain_danas, february, january, message, move_on, open_screen, paste_next, plus, press,
   standings, uncredited,
 }

@@ -1,5 +1,5 @@
 import test_tabs { css }
-import ./visits { explain, open_example }
+import ../test_helpers/visits { explain, open_example }
 
 with test_tabs
 

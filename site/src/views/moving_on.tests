@@ -1,6 +1,6 @@
 // Adding the next bill, and the follow-ups that it leaves.
 import test_tabs { BrowserTab, css, open_blank_tab }
-import ./visits {
+import ../test_helpers/visits {
   explain_danas, january, message, move_on, open_example, open_screen, paste_next, plus, uncredited,
 }
 

@@ -1,5 +1,5 @@
 import test_tabs { BrowserTab, css }
-import ./visits { explain, explain_danas, open_example, second_example }
+import ../test_helpers/visits { explain, explain_danas, open_example, second_example }
 
 with test_tabs
 

@@ -1,7 +1,7 @@
 // Lines that have a plan's words, and that the family says aren't plans.
 import test_tabs { BrowserTab, css }
 import ../reading/sides { Side }
-import ./visits { explain_danas }
+import ../test_helpers/visits { explain_danas }
 
 with test_tabs
 

@@ -1,6 +1,8 @@
 // Bills that come with more than their charges, as they do when a whole PDF's text is pasted.
 import test_tabs { BrowserTab, css }
-import ./visits { cards, explain, explain_danas, explain_dated, open_screen, set_kind }
+import ../test_helpers/visits {
+  cards, explain, explain_danas, explain_dated, open_screen, set_kind,
+}
 
 with test_tabs
 

@@ -1,6 +1,6 @@
 // What's on the paper when the list for the carrier is printed.
 import test_tabs { css }
-import ./visits { explain_danas, open_example }
+import ../test_helpers/visits { explain_danas, open_example }
 
 with test_tabs
 

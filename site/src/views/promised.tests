@@ -1,5 +1,5 @@
 import test_tabs { BrowserTab, css }
-import ./visits { explain_danas }
+import ../test_helpers/visits { explain_danas }
 
 with test_tabs
 

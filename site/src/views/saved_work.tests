@@ -1,6 +1,6 @@
 // Work that uses every part of what's saved, and the text that an earlier page saved for it.
 import test_tabs { BrowserTab, css, open_blank_tab }
-import ./visits {
+import ../test_helpers/visits {
   explain_danas, january, message, move_on, open_screen, paste_next, press, set_kind, standings,
 }
 

@@ -1,6 +1,6 @@
 // What To raise says is at stake, and what's claimed once the next bill comes.
 import test_tabs { css }
-import ./visits {
+import ../test_helpers/visits {
   cards, explain_danas, january, message, move_on, open_screen, paste_next, standings,
 }
 

@@ -1,5 +1,5 @@
 import test_tabs { BrowserTab, css, open_tab }
-import ./visits {
+import ../test_helpers/visits {
   explain_danas, february, january, message, move_on, open_screen, paste_next, plus, press,
   set_kind, standings, uncredited,
 }

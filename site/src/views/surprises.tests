@@ -1,5 +1,5 @@
 import test_tabs { BrowserTab, css }
-import ./visits { explain_danas, january, move_on, plus, uncredited }
+import ../test_helpers/visits { explain_danas, january, move_on, plus, uncredited }
 
 with test_tabs
 

@@ -1,6 +1,6 @@
 // Bills that repeat their own sums, and bills whose charges don't match their totals.
 import test_tabs { BrowserTab, css, open_tab }
-import ./visits { explain_dated, open_example, second_example }
+import ../test_helpers/visits { explain_dated, open_example, second_example }
 
 with test_tabs
 

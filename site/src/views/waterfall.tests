@@ -1,5 +1,5 @@
 import test_tabs { css }
-import ./visits { explain }
+import ../test_helpers/visits { explain }
 
 with test_tabs
 

@@ -4,14 +4,14 @@ import ./days { Span, day_and_year_text, month_starting, months_after }
 import ./double_billing { overlaps }
 import ./follow_ups { FollowUp, Settlement, days_followed, settle }
 import ./followed_days { History }
-import ./helpers { on }
 import ./money { Cents, dollars }
 import ./moving_on { next_follow_ups }
 import ./people { People }
 import ./questions { questions, whole_list }
-import ./reading/danas { read_texts }
 import ./refunds { Press, refunds_on }
 import ./surprises { Forecast, forecast_from, gap_between }
+import ./test_helpers/charges { on }
+import ./test_helpers/readings { read_texts }
 
 type DaysIn = Int where 0 <= it <= 27
 type Courtesy = Int where 0 <= it <= 4000

@@ -2,8 +2,8 @@
 import ../comparison { compare }
 import ../double_billing { overlaps }
 import ../forecast { likely_total }
-import ../helpers { on }
-import ./both { Pasted, Reading, read_bills }
+import ../reading/both { Pasted, Reading, read_bills }
+import ./charges { on }
 
 pub const november = "Billing period Nov 8 - Dec 7, 2026"
 pub const december = "Billing period Dec 8, 2026 - Jan 7, 2027"

@@ -3,9 +3,9 @@
 import random
 import ../changes { Event }
 import ../days { Span, day_and_year_text }
-import ../helpers { span }
 import ../money { dollars }
 import ./carriers { Carrier, written }
+import ./charges { span }
 
 // Something changes this many days after a cycle's first.
 pub type Delay = Int where 1 <= it <= 27

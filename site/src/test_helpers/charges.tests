@@ -1,5 +1,6 @@
-import ./bill { Charge, Kind }
-import ./days { Day, Span }
+// Days and charges, for the tests that build a bill without reading any text.
+import ../bill { Charge, Kind }
+import ../days { Day, Span }
 
 // A day of 2026.
 pub fn on(month: Int, day: Int) -> Day { days.day_of(2026, month, day) else panic("no such date") }

@@ -3,18 +3,18 @@ import ./cautions { cautions }
 import ./comparison { compare }
 import ./double_billing { overlaps }
 import ./forecast { likely_total }
-import ./helpers { on }
 import ./message { as_message }
 import ./money { dollars }
 import ./people { People }
 import ./questions { questions }
 import ./reading/both { Pasted, read_bills }
-import ./reading/carriers { Carrier }
-import ./reading/families {
-  AddOnStory, DeviceStory, DiscountStory, Family, FeeStory, Phone, PlanStory, Sums,
-}
 import ./shares { shares_of }
 import ./story { phone_of }
+import ./test_helpers/carriers { Carrier }
+import ./test_helpers/charges { on }
+import ./test_helpers/families {
+  AddOnStory, DeviceStory, DiscountStory, Family, FeeStory, Phone, PlanStory, Sums,
+}
 
 fn check_against_its_answers(family: Family) {
   (earlier, later) = (family.printed(is_later: false), family.printed(is_later: true))

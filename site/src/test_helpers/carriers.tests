@@ -1,7 +1,7 @@
 // The ways that a made-up carrier may date its bills, for the tests that print them.
 import ../days { Span, date_of, day_and_year_text, months_after }
-import ../helpers { on, span }
 import ../money { dollars }
+import ./charges { on, span }
 
 // A carrier bills a month in advance or afterward. It may head a bill with the month that has gone.
 pub table Style      | is_in_advance: Bool | has_period: Bool {
