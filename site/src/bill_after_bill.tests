@@ -11,6 +11,7 @@ import ./questions { questions, whole_list }
 import ./refunds { Press, refunds_on }
 import ./surprises { Forecast, forecast_from, gap_between }
 import ./test_helpers/charges { on }
+import ./test_helpers/lines { dana }
 import ./test_helpers/readings { read_texts }
 
 type DaysIn = Int where 0 <= it <= 27
@@ -56,7 +57,7 @@ fn line(label: Str, days: Span, a_day: Cents) -> Text {
 fn text_of(months: [Month], bill: Int) -> Text {
   period = span_of(bill)
   var text = "Billing period {day_and_year_text(period.first)} - {day_and_year_text(period.last)}\n"
-  text.add("Dana 555-010-4417\n{line("Unlimited Start", period, 100)}")
+  text.add("{dana}\n{line("Unlimited Start", period, 100)}")
   for days in doubled_on(months, bill) { text.add(line("Unlimited Plus", days, 200)) }
   if credited_on(months, bill) is some(days) { text.add(line("Unlimited Start", days, -50)) }
   text + "Courtesy credit {dollars(-(months.get(bill)?.courtesy else 0))}"

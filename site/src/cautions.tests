@@ -2,6 +2,7 @@ import ./comparison { compare }
 import ./double_billing { overlaps }
 import ./reading/both { Line, Pasted, Reading, read_bills }
 import ./test_helpers/charges { on, span }
+import ./test_helpers/lines { dana }
 
 fn read(earlier: Str, later: Str) -> Reading {
   read_bills(
@@ -39,11 +40,7 @@ test "whatever its plans are called, an uncredited change is found or else warne
   has_dates: Bool,
 ) {
   set_time_limit(120s)
-  (heading, place) = if has_number {
-    ("Dana 555-010-4417\n", "Dana's phone")
-  } else {
-    ("", "the account")
-  }
+  (heading, place) = if has_number { ("{dana}\n", "Dana's phone") } else { ("", "the account") }
 
   rest = span(on(3, 8) + days_in, on(4, 7))
   reading = read(
@@ -61,7 +58,6 @@ fn missing(earlier: Str, later: Str) -> List<Text> {
     .map(it => it.trim_prefix("No plan was found for ").cut_text("'s bill").0)
 }
 
-const dana = "Dana 555-010-4417"
 const leo = "Leo 555-010-2222"
 const partial = "Cloud Apr 20 - May 7 $3"
 
@@ -156,7 +152,7 @@ type Length = Int where 1 <= it <= 27
 type Place = with_the_plan | among_fees | on_another_phone
 
 test "an add-on's partial month is warned of just if it costs a plan's price on a plan's days" (
-  start: DaysIn,
+  offset: DaysIn,
   length: Length,
   margin: Margin,
   is_last_months: Bool,
@@ -165,7 +161,7 @@ test "an add-on's partial month is warned of just if it costs a plan's price on 
   set_time_limit(120s)
 
   // The only plan is last month's, from Mar 8 to Apr 7.
-  days = span(on(3, 20) + start, on(3, 20) + start + length - 1)
+  days = span(on(3, 20) + offset, on(3, 20) + offset + length - 1)
   cents = 2500 * length / 30 + margin
   heading = match place {
     :with_the_plan => ""

@@ -1,4 +1,5 @@
-import ./test_helpers/readings { read_danas, start }
+import ./test_helpers/lines { start }
+import ./test_helpers/readings { read_danas }
 
 // The amounts of the credits that the family could press.
 fn offered(lines: Str, earlier: Str = start) -> List<Cents> {

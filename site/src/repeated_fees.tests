@@ -5,7 +5,8 @@ import ./marks { Mark, parts_of }
 import ./people { People }
 import ./questions { Question, questions }
 import ./test_helpers/charges { charge, on, span }
-import ./test_helpers/readings { read_danas, start }
+import ./test_helpers/lines { start }
+import ./test_helpers/readings { read_danas }
 
 fn raised(earlier: Bill, later: Bill) -> List<Question> {
   comparison = compare(earlier, later)

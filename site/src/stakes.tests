@@ -5,7 +5,8 @@ import ./money { dollars, signed }
 import ./moving_on { next_follow_ups }
 import ./people { People }
 import ./questions { Question, questions }
-import ./test_helpers/readings { read_danas, start }
+import ./test_helpers/lines { plus, start }
+import ./test_helpers/readings { read_danas }
 
 fn question_everything(earlier: Str, later: Str) -> (Comparison, List<Question>) {
   reading = read_danas(later, earlier: earlier)
@@ -28,8 +29,7 @@ test "a price rise is claimed from the old price, whatever partial months came b
     == (["+$40.00"], ["$10.00"])
 
   upgrade = "Unlimited Start Oct 20 - Nov 7 -$27.58\nUnlimited Plus Oct 20 - Nov 7 $39.84"
-  expect claims("{upgrade}\nUnlimited Plus $65.00", "Unlimited Plus $69.00")
-    == (["−$8.26"], ["$4.00"])
+  expect claims("{upgrade}\n{plus}", "Unlimited Plus $69.00") == (["−$8.26"], ["$4.00"])
 }
 
 test "so is a lost discount" {
@@ -134,7 +134,7 @@ test "whatever last month's fees and refunds were, each of this month's fees is 
 
 test "other items keep their amounts" {
   joined = "Unlimited Start Nov 28 - Dec 7 $15.00"
-  expect claims(joined, "Unlimited Plus $65.00").1 == ["$50.00"]
+  expect claims(joined, plus).1 == ["$50.00"]
   expect claims(joined, start).1 == ["$30.00"]
   expect fee_claims("Courtesy credit -$20.00", "Courtesy credit -$5.00").1 == ["$15.00"]
   expect fee_claims("Courtesy credit -$20.00", "").1 == ["$20.00"]

@@ -1,5 +1,6 @@
 import ./money { signed }
-import ./test_helpers/readings { read_danas, start }
+import ./test_helpers/lines { start }
+import ./test_helpers/readings { read_danas }
 
 fn gap_after(earlier: Str, later: Str) -> Gap {
   reading = read_danas(later, earlier: earlier)

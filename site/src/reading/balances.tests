@@ -1,14 +1,15 @@
 import ../cautions { cautions }
 import ../comparison { compare }
 import ../people { People }
-import ../test_helpers/readings { december, events, forecast, november, read_texts, start }
+import ../test_helpers/lines { dana, december, november, start }
+import ../test_helpers/readings { events, forecast, read_texts }
 import ./both { Reading }
 
 // Each bill begins with a summary of the account.
 fn with_summaries(earlier: Str, later: Str, total: Str) -> Reading {
   read_texts(
-    "{earlier}\n{november}\nDana 555-010-4417\n{start}\nTotal due $45.00",
-    "{later}\n{december}\nDana 555-010-4417\n{start}\nTotal due {total}",
+    "{earlier}\n{november}\n{dana}\n{start}\nTotal due $45.00",
+    "{later}\n{december}\n{dana}\n{start}\nTotal due {total}",
   )
 }
 
@@ -29,7 +30,7 @@ test "the amount that was financed or saved isn't the amount that's due" {
 }
 
 test "last month's total is a balance, which its payment settles" {
-  usual = "Dana 555-010-4417\n{start}"
+  usual = "{dana}\n{start}"
   earlier = "{november}\n{usual}\nTotal $45.00"
   for owed in ["Previous amount due", "Previous total", "Last month's total"] {
     paid = read_texts(

@@ -1,6 +1,7 @@
 import ../days { date_of, day_text }
 import ../test_helpers/charges { on }
-import ../test_helpers/readings { doubled, events, forecast, read_danas, read_texts, start }
+import ../test_helpers/lines { plus, start }
+import ../test_helpers/readings { doubled, events, forecast, read_danas, read_texts }
 import ./rows { read_rows }
 
 test "a fee or a payment that's dated 12/18 isn't the 12th of 18" {
@@ -19,7 +20,7 @@ test "nor is a plan's partial month a device payment" {
     ("Unlimited Plus prorated from 11/24 $30.33", "Nov 24 – Dec 7"),
     ("Unlimited Plus Nov 20 - Dec 7 (18 of 30 days) $39.00", "Nov 20 – Dec 7"),
   ] {
-    expect doubled(read_danas("{partial}\nUnlimited Plus $65.00")) == [days]
+    expect doubled(read_danas("{partial}\n{plus}")) == [days]
   }
 }
 

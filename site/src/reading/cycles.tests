@@ -6,11 +6,10 @@ import ../double_billing { overlaps }
 import ../forecast { likely_total }
 import ../test_helpers/carriers { Carrier, part, written }
 import ../test_helpers/charges { on, span }
+import ../test_helpers/lines { dana }
 import ./both { Pasted, read_bills }
 
-fn Carrier.bill(self, number: Int, lines: Str) -> Text {
-  "{@heading(number)}\nDana 555-010-4417\n{lines}"
-}
+fn Carrier.bill(self, number: Int, lines: Str) -> Text { "{@heading(number)}\n{dana}\n{lines}" }
 
 fn compared(earlier: Str, later: Str) -> Comparison {
   reading = read_bills(Pasted { text: earlier }, Pasted { text: later }, on(12, 1))

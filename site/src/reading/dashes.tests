@@ -4,7 +4,8 @@ import ../cautions { cautions }
 import ../comparison { compare }
 import ../people { People }
 import ../test_helpers/charges { on }
-import ../test_helpers/readings { forecast, read_danas, start }
+import ../test_helpers/lines { start }
+import ../test_helpers/readings { forecast, read_danas }
 import ./both { Pasted, read_bills }
 
 test "a discount's dash is a minus, and a plan's isn't" {

@@ -1,4 +1,5 @@
-import ../test_helpers/readings { events, forecast, read_danas, start }
+import ../test_helpers/lines { start }
+import ../test_helpers/readings { events, forecast, read_danas }
 
 test "a plan that's paid through the month's last day goes on" {
   reading =

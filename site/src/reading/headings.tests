@@ -1,5 +1,6 @@
 import random
-import ../test_helpers/readings { events, forecast, read_danas, start }
+import ../test_helpers/lines { start }
+import ../test_helpers/readings { events, forecast, read_danas }
 
 const monthly = "Monthly charges\n{start}"
 

@@ -1,10 +1,11 @@
 import ../comparison { compare }
 import ../forecast { likely_total }
 import ../test_helpers/charges { on }
+import ../test_helpers/lines { dana }
 import ./both { Pasted, Reading, read_bills }
 
 fn read(earlier: Str, later: Str) -> Reading {
-  phone = "Dana 555-010-4417\nUnlimited Start $45"
+  phone = "{dana}\nUnlimited Start $45"
   read_bills(
     Pasted { text: "Period Feb 8 - Mar 7, 2026\n{phone}\n{earlier}" },
     Pasted { text: "Period Mar 8 - Apr 7, 2026\n{phone}\n{later}" },

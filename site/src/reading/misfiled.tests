@@ -2,9 +2,8 @@
 import random
 import ../money { dollars }
 import ../test_helpers/charges { on }
-import ../test_helpers/readings {
-  december, doubled, events, forecast, november, read_danas, read_texts, start,
-}
+import ../test_helpers/lines { dana, december, november, start }
+import ../test_helpers/readings { doubled, events, forecast, read_danas, read_texts }
 import ./both { Pasted, read_bills }
 
 const fee = "One-time charges\nUpgrade fee $35.00"
@@ -117,13 +116,13 @@ test "a line may name its own month, but may not repeat a count or be an adjustm
 }
 
 test "the account's line is monthly too, even under a phone's fees, unless it's billed there again" {
-  (cloud, dana) = ("Cloud storage $6", "Dana 555-010-4417\n{start}")
+  (cloud, danas) = ("Cloud storage $6", "{dana}\n{start}")
   for later in [
-    "{fee}\n{cloud}\n{dana}",
-    "{dana}\n{fee}\n{cloud}",
-    "{cloud}\n{dana}\n{fee}\n{cloud}",
+    "{fee}\n{cloud}\n{danas}",
+    "{danas}\n{fee}\n{cloud}",
+    "{cloud}\n{danas}\n{fee}\n{cloud}",
   ] {
-    expect forecast(read_texts("{november}\n{cloud}\n{dana}", "{december}\n{later}")) == 5100
+    expect forecast(read_texts("{november}\n{cloud}\n{danas}", "{december}\n{later}")) == 5100
   }
 }
 

@@ -1,6 +1,7 @@
 import ../test_helpers/carriers { written }
 import ../test_helpers/charges { on, span }
-import ../test_helpers/readings { doubled, events, forecast, read_danas, upgrade }
+import ../test_helpers/lines { upgrade }
+import ../test_helpers/readings { doubled, events, forecast, read_danas }
 
 test "a credit is for its plan, though it counts its days or says more" {
   for credit in ["Unlimited Start (18 days)", "Unlimited Start, unused portion"] {

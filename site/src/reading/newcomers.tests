@@ -2,10 +2,11 @@ import ../bill { Kind }
 import ../forecast { likely_total }
 import ../money { dollars }
 import ../test_helpers/charges { on }
+import ../test_helpers/lines { dana }
 import ./both { Pasted, Reading, read_bills }
 
 fn pasted(period: Str, lines: Str) -> Pasted {
-  Pasted { text: "Period {period}, 2026\nDana 555-010-4417\nUnlimited Start $45\n{lines}" }
+  Pasted { text: "Period {period}, 2026\n{dana}\nUnlimited Start $45\n{lines}" }
 }
 
 fn read(earlier: Str, later: Str) -> Reading {
@@ -44,7 +45,7 @@ test "whatever their words, new lines with no sign of repeating are left for the
 ) {
   set_time_limit(120s)
   lines = added.map(extra => {
-    phone = if extra.is_on_another_phone { "Leo 555-010-2222" } else { "Dana 555-010-4417" }
+    phone = if extra.is_on_another_phone { "Leo 555-010-2222" } else { dana }
     "{phone}\n{extra.label()} {dollars(extra.amount())}"
   })
 

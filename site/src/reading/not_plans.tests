@@ -36,15 +36,15 @@ table Credit | text: Str {
 type Price = Int where 1 <= it <= 9000
 data Extra { dates: Dates, heading: Heading, price: Price, is_on_last_bill: Bool }
 
-const dana = "(555) 010-4417"
+const danas_number = "(555) 010-4417"
 
 fn read(label: Str, extra: Extra, credit: Credit, said: [Text], sams: Str = "") -> Reading {
   line = "{extra.heading.text}\n{label} {dollars(extra.price)}"
-  earlier = "Period Mar 8 - Apr 7, 2026\nDana {dana}\nUnlimited Start $45\n"
+  earlier = "Period Mar 8 - Apr 7, 2026\nDana {danas_number}\nUnlimited Start $45\n"
     + if extra.is_on_last_bill { "{line} {extra.dates.earlier}" } else { "" }
-  later = "Period Apr 8 - May 7, 2026\nDana {dana}\nUnlimited Plus Mar 20 - Apr 7 $39.84\n"
+  later = "Period Apr 8 - May 7, 2026\nDana {danas_number}\nUnlimited Plus Mar 20 - Apr 7 $39.84\n"
     + "Unlimited Plus Apr 8 - May 7 $65\n{credit.text}\n{line} {extra.dates.later}\n{sams}"
-  not_plans = Set.of(said.map(it => plan_key(dana, it)))
+  not_plans = Set.of(said.map(it => plan_key(danas_number, it)))
   read_bills(Pasted { text: earlier }, Pasted { text: later }, on(5, 1), not_plans: not_plans)
 }
 
@@ -60,7 +60,7 @@ test "once a line is said not to be a plan, just the days that two real plans bi
 ) {
   set_time_limit(120s)
   expect doubled(read(impostor.text, extra, credit, [impostor.text]))
-    == if credit == :missing { ["{dana} Mar 20 – Apr 7"] } else { [] }
+    == if credit == :missing { ["{danas_number} Mar 20 – Apr 7"] } else { [] }
 }
 
 test "a line that isn't a plan is forecast as an unfamiliar one would be" (
@@ -89,10 +89,10 @@ test "what's said of one phone's line doesn't hide another phone's days" (
 test "a name takes in its partial months and credits, but not a plan that only shares its words" {
   for label in ["iPhone payment plan", "Plan rate adjustment"] {
     for same in [label.upper_ascii(), "{label} (partial month)", "{label} credit"] {
-      expect plan_key(dana, same) == plan_key(dana, label)
+      expect plan_key(danas_number, same) == plan_key(danas_number, label)
     }
   }
 
   labels = ["Plan", "Plan change charge", "Credit for unused days", "Flex", "Flex adjustment"]
-  expect Set.of(labels.map(label => plan_key(dana, label))).size == labels.size
+  expect Set.of(labels.map(label => plan_key(danas_number, label))).size == labels.size
 }

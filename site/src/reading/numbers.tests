@@ -2,9 +2,8 @@ import ../cautions { cautions }
 import ../comparison { compare }
 import ../people { People }
 import ../shares { has_several_phones, shares_of }
-import ../test_helpers/readings {
-  december, doubled, november, read_danas, read_texts, start, upgrade,
-}
+import ../test_helpers/lines { dana, december, november, start, upgrade }
+import ../test_helpers/readings { doubled, read_danas, read_texts }
 import ./both { Reading }
 
 fn warnings(reading: Reading) -> List<Text> {
@@ -25,16 +24,16 @@ test "a plan change isn't passed over in silence because its phone is written di
   for later in [
     "Dana xxx-xxx-4417\n{upgrade}",
     upgrade,
-    "Dana 555-010-4417\nUnlimited Plus $65\nAccount charges\nUnlimited Plus Nov 20 - Dec 7 $39",
+    "{dana}\nUnlimited Plus $65\nAccount charges\nUnlimited Plus Nov 20 - Dec 7 $39",
   ] {
-    reading = read_texts("{november}\nDana 555-010-4417\n{start}", "{december}\n{later}")
+    reading = read_texts("{november}\n{dana}\n{start}", "{december}\n{later}")
     expect warnings(reading).size == 1
   }
 }
 
 table Title | text: Str {
   nothing   | ""
-  number    | "Dana 555-010-4417"
+  number    | dana
   masked    | "Dana ***-***-4417"
   numbered  | "Line 1"
   owned     | "Dana's phone"
@@ -90,9 +89,10 @@ test "a callee's or a loan's number is no person, and takes no share of the acco
     "Roaming 555-222-3333 $20.00",
     "Device payment 1 of 36, agreement 1234567890 $20.00",
   )
-  (dana, leo) = ("Dana 555-010-4417\n{start}", "Leo 555-010-2222\n{start}")
-  later = "{december}\nFamily plan $90\n{dana}\n{line}\nState tax $1\n{leo}\n{line}\nTotal due $221"
-  expect payers(read_texts("{november}\n{dana}\n{leo}", later)) == ["4417 11100", "2222 11000"]
+  (danas, leos) = ("{dana}\n{start}", "Leo 555-010-2222\n{start}")
+  later =
+    "{december}\nFamily plan $90\n{danas}\n{line}\nState tax $1\n{leos}\n{line}\nTotal due $221"
+  expect payers(read_texts("{november}\n{danas}\n{leos}", later)) == ["4417 11100", "2222 11000"]
 
   alone = read_danas("{start}\n{line}")
   expect not has_several_phones(alone.earlier.bill.charges + alone.later.bill.charges)

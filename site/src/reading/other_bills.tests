@@ -2,11 +2,11 @@
 import ../days { Span, month_starting, months_after }
 import ../test_helpers/carriers { written }
 import ../test_helpers/charges { on }
-import ../test_helpers/readings { december, doubled, forecast, november, read_texts, start }
+import ../test_helpers/lines { dana, december, new_plan, november, start }
+import ../test_helpers/readings { doubled, forecast, read_texts }
 import ./both { Reading }
 
-const dana = "Dana 555-010-4417\n{start}"
-const new_plan = "Unlimited Plus Dec 20 - Jan 7 $39.84"
+const danas_plan = "{dana}\n{start}"
 
 fn months(reading: Reading) -> List<Text> {
   [reading.earlier.bill.month.text(), reading.later.bill.month.text()]
@@ -25,15 +25,17 @@ test "another bill's dates above the billing period don't hide doubled days" {
   )
   expect_the_change(
     read_texts(
-      "{words} {on_novembers}\n{november}\n{dana}\nTotal due $45.00",
-      "{words} {on_decembers}\n{december}\n{dana}\n{new_plan}\nTotal due $84.84",
+      "{words} {on_novembers}\n{november}\n{danas_plan}\nTotal due $45.00",
+      "{words} {on_decembers}\n{december}\n{danas_plan}\n{new_plan}\nTotal due $84.84",
     )
   )
 }
 
 test "nor do they make any up" {
-  reading =
-    read_texts("{november}\n{dana}", "Previous bill Nov 8 - Dec 7, 2026\n{december}\n{dana}")
+  reading = read_texts(
+    "{november}\n{danas_plan}",
+    "Previous bill Nov 8 - Dec 7, 2026\n{december}\n{danas_plan}",
+  )
   expect doubled(reading) == []
 }
 
@@ -73,7 +75,7 @@ data Aside { which: Which, form: Form, place: Place, has_shared_ends: Bool }
 // The bill whose month begins so many months after Nov 8.
 fn printed(number: Int, heading: Heading, aside: Aside?, charges: Str) -> Text {
   own = month_starting(months_after(on(11, 8), number))
-  var lines: List<Text> = [heading.text.replace("DATES", written(own)), dana, charges]
+  var lines: List<Text> = [heading.text.replace("DATES", written(own)), danas_plan, charges]
   if aside is some(it) {
     other = month_starting(months_after(own.first, it.which.months_on))
     days = Span { ..other, last: other.last + if it.has_shared_ends { 1 } else { 0 } }
@@ -102,13 +104,13 @@ test "such dates don't set the month from a line with an amount either" {
     each("Last billing period Nov 8 - Dec 7, 2026 $45", "Next bill Jan 8 - Feb 7, 2027 $65"),
     each(december, ""),
   )
-  reading = read_texts("{november}\n{dana}", "{line}\n{heading}\n{dana}\n{new_plan}")
+  reading = read_texts("{november}\n{danas_plan}", "{line}\n{heading}\n{danas_plan}\n{new_plan}")
   expect months(reading) == ["Nov 8 – Dec 7", "Dec 8 – Jan 7"]
   expect doubled(reading) == ["Dec 20 – Jan 7"]
 }
 
 test "a plan's charge for some of the last bill's days keeps those days" {
   late = "Unlimited Plus (previous billing period) Nov 20 - Dec 7 $39\nUnlimited Plus $65"
-  reading = read_texts("{november}\n{dana}", "Dana 555-010-4417\n{late}\n{december}")
+  reading = read_texts("{november}\n{danas_plan}", "{dana}\n{late}\n{december}")
   expect doubled(reading) == ["Nov 20 – Dec 7"] and forecast(reading) == 6500
 }

@@ -1,7 +1,8 @@
 // A bill may say which of the family holds the account, beside that person's name.
 import ../people { People }
 import ../shares { shares_of }
-import ../test_helpers/readings { december, doubled, forecast, november, read_texts, start }
+import ../test_helpers/lines { december, november, start }
+import ../test_helpers/readings { doubled, forecast, read_texts }
 import ./both { Reading }
 
 // Each person's name, how much more they pay, and what they pay this month.

@@ -1,12 +1,9 @@
 // A PDF's text brings its page numbers with it, and "1 of 2" looks like a count of payments.
 import ../bill { Kind }
 import ../test_helpers/charges { on }
-import ../test_helpers/readings {
-  december, doubled, events, forecast, november, read_danas, read_texts, start,
-}
+import ../test_helpers/lines { dana, december, new_plan, november, start }
+import ../test_helpers/readings { doubled, events, forecast, read_danas, read_texts }
 import ./both { Pasted, Reading, read_bills }
-
-const new_plan = "Unlimited Plus Dec 20 - Jan 7 $39.84"
 
 test "a page number below a new plan doesn't hide its doubled days" {
   reading = read_danas("{start}\n{new_plan}\n1 of 2\nTotal due $84.84")
@@ -110,7 +107,7 @@ test "below a payment, a discount or an unfamiliar line, a count means what it w
   )
 
   // With the plan on the account, a phone's costliest unfamiliar line could be taken for its own.
-  above = "Family plan $90\nDana 555-010-4417\n{line}"
+  above = "Family plan $90\n{dana}\n{line}"
   [below, beside] = ["\n", " "].map(gap => {
     read_texts("{november}\n{above}{gap}23 of 24", "{december}\n{above}{gap}24 of 24")
   }) else panic("two layouts were read")

@@ -2,12 +2,13 @@
 import ../bill { Kind }
 import ../money { dollars }
 import ../test_helpers/charges { on }
-import ../test_helpers/readings { december, events, forecast, november, read_texts, start }
+import ../test_helpers/lines { dana, december, november, start }
+import ../test_helpers/readings { events, forecast, read_texts }
 import ./both { Pasted, Reading, read_bills }
 
 // Both bills begin with the same summary, and then Dana's plan rises by $4.00.
 fn after_summary(summary: Str, unpaid: Int = 0) -> Reading {
-  (dana, discount) = ("Dana 555-010-4417", "AutoPay discount -$5.00")
+  discount = "AutoPay discount -$5.00"
   read_texts(
     "{november}\n{summary}\n{dana}\n{start}\n{discount}\nTotal due ${40 + unpaid}",
     "{december}\n{summary}\n{dana}\nUnlimited Start $49.00\n{discount}\nTotal due ${44 + unpaid}",
@@ -87,7 +88,7 @@ test "however a balance was paid, only what's unpaid is charged, and only the pl
   set_time_limit(120s)
   [earlier, later] = [(november, 11, 45), (december, 12, 49)].map(((period, month, price)) => {
     // Just "AutoPay" is a discount too, once the balance has had its payment.
-    (above, phone) = (summary.printed(month), "Dana 555-010-4417\nUnlimited Start ${price}")
+    (above, phone) = (summary.printed(month), "{dana}\nUnlimited Start ${price}")
     lines = if is_below_the_phone {
       "{phone}\n{above}\nAutoPay -$5"
     } else {

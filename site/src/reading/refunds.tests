@@ -1,9 +1,8 @@
 import random
 import ../test_helpers/carriers { part }
 import ../test_helpers/charges { on, span }
-import ../test_helpers/readings {
-  december, doubled, events, forecast, november, read_danas, read_texts, start,
-}
+import ../test_helpers/lines { december, november, start }
+import ../test_helpers/readings { doubled, events, forecast, read_danas, read_texts }
 
 test "a credit for a plan's old price doesn't end it at its new one" {
   lines = ["Unlimited $31", "Unlimited Dec 20 - Jan 7 -$19", "Unlimited Dec 20 - Jan 7 $38"]

@@ -3,6 +3,7 @@ import ../bill { Bill, Kind }
 import ../forecast { likely_total }
 import ../money { dollars }
 import ../test_helpers/charges { on }
+import ../test_helpers/lines { dana }
 import ./both { Pasted, read_bills }
 
 // Last month's bill is the same, so that any sum that's counted is forecast too.
@@ -106,8 +107,8 @@ test "a charge and a credit that cancel out aren't taken for a first page's summ
   expect read("Unlimited $45\nTaxes $5\nDiscounts -$5\nTotal due $45").charges.size == 3
 }
 
-const dana = "Dana 555-010-4417\nUnlimited Start $45\nMobile Protect $17"
-const sam = "Sam 555-010-1111\nUnlimited Plus $65\nState tax $3"
+const danas_lines = "{dana}\nUnlimited Start $45\nMobile Protect $17"
+const sams_lines = "Sam 555-010-1111\nUnlimited Plus $65\nState tax $3"
 
 // The labels of the lines that aren't charges, apart from the total.
 fn left_out(text: Str, corrections: List<(Text, Kind)> = []) -> List<Text> {
@@ -125,27 +126,30 @@ fn left_out(text: Str, corrections: List<(Text, Kind)> = []) -> List<Text> {
 }
 
 test "a line stays unless it's unfamiliar, it repeats a sum and the rest then match the total" {
-  expect left_out("Zing $62\n{dana}\n{sam}\nTotal due $130") == ["Zing"]
-  expect left_out("Cloud $62\n{dana}\n{sam}\nTotal due $130") == []
-  expect left_out("Zing $61\n{dana}\n{sam}\nTotal due $130") == []
-  expect left_out("Zing $62\n{dana}\n{sam}\nTotal due $130.01") == []
-  expect left_out("Zing $62\n{dana}\n{sam}") == []
+  expect left_out("Zing $62\n{danas_lines}\n{sams_lines}\nTotal due $130") == ["Zing"]
+  expect left_out("Cloud $62\n{danas_lines}\n{sams_lines}\nTotal due $130") == []
+  expect left_out("Zing $61\n{danas_lines}\n{sams_lines}\nTotal due $130") == []
+  expect left_out("Zing $62\n{danas_lines}\n{sams_lines}\nTotal due $130.01") == []
+  expect left_out("Zing $62\n{danas_lines}\n{sams_lines}") == []
 }
 
 test "a charge that equals a sum is kept when the real sums go" {
-  expect left_out("Zing $62\nDana $62\nSam $68\n{dana}\n{sam}\nTotal due $192") == ["Dana", "Sam"]
-  expect left_out("Zing $62\nOther half $68\n{dana}\n{sam}\nTotal due $192") == ["Other half"]
+  expect left_out("Zing $62\nDana $62\nSam $68\n{danas_lines}\n{sams_lines}\nTotal due $192")
+    == ["Dana", "Sam"]
+  expect left_out("Zing $62\nOther half $68\n{danas_lines}\n{sams_lines}\nTotal due $192")
+    == ["Other half"]
 }
 
 test "a sum may be given twice, be nothing, or leave out an unpaid balance" {
-  expect left_out("{dana}\n{sam}\nSam $68\nDana $62\nSam $68\nTotal due $130").size == 3
-  expect left_out("Dana $62\nLeo $0\n{dana}\nLeo 555-010-2222\nUnlimited $0\nTotal due $62")
+  expect left_out("{danas_lines}\n{sams_lines}\nSam $68\nDana $62\nSam $68\nTotal due $130").size
+    == 3
+  expect left_out("Dana $62\nLeo $0\n{danas_lines}\nLeo 555-010-2222\nUnlimited $0\nTotal due $62")
     == ["Dana", "Leo"]
-  expect left_out("Past due $30\nWireless $62\n{dana}\nTotal due $92") == ["Wireless"]
+  expect left_out("Past due $30\nWireless $62\n{danas_lines}\nTotal due $92") == ["Wireless"]
 }
 
 test "the sums are found though a charge has passed for a heading" {
-  phones = "Dana 555-010-4417\nUnlimited $50\nTaxes $3\nSam 555-010-1111\nCloud $3\nUnlimited $45"
+  phones = "{dana}\nUnlimited $50\nTaxes $3\nSam 555-010-1111\nCloud $3\nUnlimited $45"
   expect left_out("Dana $53\nSam $48\n{phones}\nTotal due $101") == ["Dana", "Sam"]
 }
 
@@ -155,24 +159,25 @@ test "two phones' equal totals aren't taken for the bill's" {
 }
 
 test "whether the charges match is judged with the family's corrections" {
-  text = "Zing $62\nRewards $62\n{dana}\n{sam}\nTotal due $192"
+  text = "Zing $62\nRewards $62\n{danas_lines}\n{sams_lines}\nTotal due $192"
   for label in ["Zing", "Rewards"] {
     expect left_out(text, corrections: [(label, Kind.not_a_charge)]) == [label]
   }
 
-  junk = "Rewards $9\nDana $62\n{dana}\nTotal due $62"
+  junk = "Rewards $9\nDana $62\n{danas_lines}\nTotal due $62"
   expect left_out(junk) == []
   expect left_out(junk, corrections: [("Rewards", Kind.not_a_charge)]) == ["Rewards", "Dana"]
 }
 
 test "last month's sum doesn't make this month's a monthly charge" {
-  (earlier, later) = ("Dana $62\n{dana}\nTotal due $62", "Dana $62\n{dana}\nTotal due $70")
+  (earlier, later) =
+    ("Dana $62\n{danas_lines}\nTotal due $62", "Dana $62\n{danas_lines}\nTotal due $70")
   reading = read_bills(Pasted { text: earlier }, Pasted { text: later }, on(5, 1))
   expect likely_total(reading.later.bill) == 6200
 }
 
 test "a named sum doesn't stand in for a phone that's missing from the text" {
-  expect left_out("Dana $62\nSam $68\n{dana}\n{sam}\nTotal due $192") == []
+  expect left_out("Dana $62\nSam $68\n{danas_lines}\n{sams_lines}\nTotal due $192") == []
 }
 
 test "equal charges on one phone don't hide the sums below them" {
@@ -190,7 +195,7 @@ test "a plan that equals one phone's sum isn't taken from all the phones that ha
 }
 
 test "a correction that spoils the match doesn't turn the sums back into charges" {
-  text = "Dana $62\nSam $68\n{dana}\n{sam}\nTotal due $130"
+  text = "Dana $62\nSam $68\n{danas_lines}\n{sams_lines}\nTotal due $130"
   expect left_out(text, corrections: [("State tax", Kind.not_a_charge)])
     == ["Dana", "Sam", "State tax"]
 }

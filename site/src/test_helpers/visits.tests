@@ -1,6 +1,7 @@
 // Ways for a page test to get to an explanation.
 import test_tabs { BrowserTab, css, open_tab }
 import ../bill { Kind }
+import ./lines { dana, december, november, start }
 
 pub fn open_example(title: Str = "Two upgrades, one missing credit") -> BrowserTab {
   tab = open_tab("/")
@@ -20,15 +21,12 @@ pub fn explain(earlier: Str, later: Str) -> BrowserTab {
 
 // Two bills for the months that begin on Nov 8 and Dec 8.
 pub fn explain_dated(earlier: Str, later: Str) -> BrowserTab {
-  explain(
-    "Billing period Nov 8 - Dec 7, 2026\n{earlier}",
-    "Billing period Dec 8, 2026 - Jan 7, 2027\n{later}",
-  )
+  explain("{november}\n{earlier}", "{december}\n{later}")
 }
 
 // The same, with only Dana's phone.
-pub fn explain_danas(later: Str, earlier: Str = "Unlimited Start $45.00") -> BrowserTab {
-  explain_dated("Dana 555-010-4417\n{earlier}", "Dana 555-010-4417\n{later}")
+pub fn explain_danas(later: Str, earlier: Str = start) -> BrowserTab {
+  explain_dated("{dana}\n{earlier}", "{dana}\n{later}")
 }
 
 pub fn open_screen(tab: BrowserTab, title: Str) { tab.click(css("[role=tab]", showing: title)) }
@@ -52,13 +50,6 @@ pub fn move_on(tab: BrowserTab) {
   tab.click("Bills")
   tab.click("Add the next bill")
 }
-
-pub const january = "Billing period Jan 8 - Feb 7, 2027\nDana 555-010-4417"
-pub const february = "Billing period Feb 8 - Mar 7, 2027\nDana 555-010-4417"
-pub const plus = "Unlimited Plus $65.00"
-
-// December's lines for a change of plan on Nov 20, which leave $27.00 owed for 18 days.
-pub const uncredited = "Unlimited Plus Nov 20 - Dec 7 $39.00\nUnlimited Plus Dec 8 - Jan 7 $65.00"
 
 // Pastes this month's bill, and opens To raise.
 pub fn paste_next(tab: BrowserTab, text: Str) {

@@ -1,5 +1,6 @@
 // The chart's "By person" switch.
 import test_tabs { BrowserTab, css, open_tab }
+import ../test_helpers/lines { dana, december, january, november, start }
 import ../test_helpers/visits {
   explain_dated, message, move_on, open_example, open_screen, paste_next, second_example,
 }
@@ -7,11 +8,9 @@ import ../test_helpers/visits {
 with test_tabs
 
 const account = "Account charges"
-const dana = "Dana 555-010-4417"
 const marcus = "Marcus 555-010-8230"
 const zoe = "Zoe 555-010-6652"
 const access = "Line access $20.00"
-const start = "Unlimited Start $45.00"
 const two_lines = "{account}\nFamily plan $120.00\n{dana}\n{access}\n{marcus}\n{access}"
 
 fn by_person(earlier: Str, later: Str) -> BrowserTab {
@@ -135,8 +134,7 @@ test "with one phone there's no switch, and the usual chart shows" {
   tab = open_example()
   tab.click("By person")
   tab.click("Bills")
-  tab.type("Last month's bill", "Billing period Nov 8 - Dec 7, 2026\n{dana}\n{start}")
-  december = "Billing period Dec 8, 2026 - Jan 7, 2027"
+  tab.type("Last month's bill", "{november}\n{dana}\n{start}")
   tab.type("This month's bill", "{december}\n{dana}\nUnlimited Start $49.00")
   tab.click("What changed")
   expect not tab.is_visible("By person") and bars(tab) == []
@@ -187,7 +185,7 @@ test "the switch changes no follow-up, and outlasts a move" {
   set_time_limit(120s)
   tab = open_example()
   move_on(tab)
-  paste_next(tab, "Billing period Jan 8 - Feb 7, 2027\n{dana}\n{start}\n{zoe}\n{start}")
+  paste_next(tab, "{january}\n{dana}\n{start}\n{zoe}\n{start}")
   expect tab.count(css(".follow-up")) == 1
   tab.click("What changed")
   others = all_but_the_chart(tab)

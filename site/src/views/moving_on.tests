@@ -1,7 +1,8 @@
 // Adding the next bill, and the follow-ups that it leaves.
 import test_tabs { BrowserTab, css, open_blank_tab }
+import ../test_helpers/lines { dana, dated_upgrade, january, plus, start }
 import ../test_helpers/visits {
-  explain_danas, january, message, move_on, open_example, open_screen, paste_next, plus, uncredited,
+  explain_danas, message, move_on, open_example, open_screen, paste_next,
 }
 
 with test_tabs
@@ -9,7 +10,7 @@ with test_tabs
 const days_note = "Note: 18 days billed under two plans on Dana's phone, Dana, (555) 010-4417"
 
 fn note_the_doubled_days() -> BrowserTab {
-  tab = explain_danas(uncredited)
+  tab = explain_danas(dated_upgrade)
   tab.click("See what to raise")
   tab.type(days_note, "Ref 4471")
   tab
@@ -19,9 +20,9 @@ test "moving on makes this month's bill last month's, and Undo brings everything
   set_time_limit(120s)
   tab = note_the_doubled_days()
   tab.click("Bills")
-  (november, december) = (tab.value("Last month's bill"), tab.value("This month's bill"))
+  (novembers, decembers) = (tab.value("Last month's bill"), tab.value("This month's bill"))
   move_on(tab)
-  expect tab.value("Last month's bill") == december and tab.value("This month's bill") == ""
+  expect tab.value("Last month's bill") == decembers and tab.value("This month's bill") == ""
   expect tab.is_focused("This month's bill") and not tab.is_visible("Add the next bill")
   open_screen(tab, "To raise")
   expect tab.texts(css("h1, .at-stake, .follow-up .stakes"))
@@ -31,14 +32,14 @@ test "moving on makes this month's bill last month's, and Undo brings everything
   tab.click("Undo")
   expect tab.count(css(".follow-up")) == 0 and tab.value(days_note) == "Ref 4471"
   tab.click("Bills")
-  expect tab.value("Last month's bill") == november and tab.value("This month's bill") == december
+  expect tab.value("Last month's bill") == novembers and tab.value("This month's bill") == decembers
 }
 
 test "the message names the bill that a follow-up is from, with its phone and its note" {
   set_time_limit(120s)
   tab = note_the_doubled_days()
   move_on(tab)
-  paste_next(tab, "{january}\n{plus}")
+  paste_next(tab, "{january}\n{dana}\n{plus}")
   expected = """
     Our bill is $65.00, and the one before it was $104.00. We have 1 question.
 
@@ -74,7 +75,7 @@ test "a follow-up claims its promise, or else what was at stake without any mont
 
 test "the next bill's fee doesn't arrive with this one's mark, note or promise" {
   set_time_limit(120s)
-  both = "Unlimited Start $45.00\nLate fee $7.00"
+  both = "{start}\nLate fee $7.00"
   (card, item) =
     ("Late fee is on both bills, Dana", "Late fee is on both bills, Dana, (555) 010-4417")
   tab = explain_danas(both, earlier: both)
@@ -83,7 +84,7 @@ test "the next bill's fee doesn't arrive with this one's mark, note or promise" 
   tab.type("Note: {item}", "Paid on time")
   tab.type("Promised: {item}", "5")
   move_on(tab)
-  paste_next(tab, "{january}\n{both}")
+  paste_next(tab, "{january}\n{dana}\n{both}")
   expect tab.texts(css(".stakes")) == ["$5.00"]
   tab.click("What changed")
   tab.click("Questionable: {card}")
@@ -94,10 +95,10 @@ test "the next bill's fee doesn't arrive with this one's mark, note or promise" 
 
 test "a line that isn't a plan stays so once its bill is last month's" {
   set_time_limit(120s)
-  tab = explain_danas("Unlimited Start $45.00\nUnlimited Cruise Dec 20 - Jan 7 $39.84")
+  tab = explain_danas("{start}\nUnlimited Cruise Dec 20 - Jan 7 $39.84")
   tab.click("Not a plan: Unlimited Cruise, Dana")
   move_on(tab)
-  paste_next(tab, "{january}\nUnlimited Start $45.00")
+  paste_next(tab, "{january}\n{dana}\n{start}")
   expect tab.texts(css("h1")) == ["Nothing to raise yet."]
 }
 

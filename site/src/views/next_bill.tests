@@ -1,4 +1,5 @@
 import test_tabs { BrowserTab, css }
+import ../test_helpers/lines { start }
 import ../test_helpers/visits { explain, explain_danas, open_example, second_example }
 
 with test_tabs
@@ -75,8 +76,7 @@ test "putting back a rise saves nothing next month if the charge is ending anywa
 
 test "an early plan change that's billed afterward leaves the new plan alone, as an estimate" {
   tab = explain_danas(
-    "Unlimited Start $45.00\nUnlimited Start Dec 10 - Jan 7 -$42.10\n"
-      + "Unlimited Plus Dec 10 - Jan 7 $60.81"
+    "{start}\nUnlimited Start Dec 10 - Jan 7 -$42.10\n" + "Unlimited Plus Dec 10 - Jan 7 $60.81"
   )
   expect tab.count(css(".overlap")) == 0
   tab.click("Next bill")
@@ -86,8 +86,7 @@ test "an early plan change that's billed afterward leaves the new plan alone, as
 
 test "a claim, a buyout and an adjustment aren't taken for monthly charges" {
   tab = explain_danas(
-    "Unlimited Start $45.00\nInsurance claim $99.00\nDevice payment buyout $400.00\n"
-      + "Promo adjustment -$30.00"
+    "{start}\nInsurance claim $99.00\nDevice payment buyout $400.00\n" + "Promo adjustment -$30.00"
   )
   expect tab.texts(css("h1, .explanation"))
     == ["This bill is $469.00 higher.", "One-time items and partial months added $469.00."]
@@ -97,9 +96,7 @@ test "a claim, a buyout and an adjustment aren't taken for monthly charges" {
 }
 
 test "a new add-on is forecast if it's dated for a month, or once it's counted as monthly" {
-  tab = explain_danas(
-    "Unlimited Start $45.00\nMobile Protect Dec 8 - Jan 7 $17.00\nCloud storage $6.00"
-  )
+  tab = explain_danas("{start}\nMobile Protect Dec 8 - Jan 7 $17.00\nCloud storage $6.00")
   tab.click("Next bill")
   expect tab.texts(css("h1")) == ["The next bill should be about $62.00."]
   tab.click("Count it as monthly: Cloud storage, Dana")
@@ -108,9 +105,9 @@ test "a new add-on is forecast if it's dated for a month, or once it's counted a
 
 test "of the credits that catch up on one bill, only the highest goes on" {
   tab = explain_danas(
-    "Unlimited Start $45.00\nPixel 9 payment 3 of 24 $30.00\n"
+    "{start}\nPixel 9 payment 3 of 24 $30.00\n"
       + [1, 2, 3].map(number => "Trade-in credit {number} of 24 -$20.00").join("\n"),
-    earlier: "Unlimited Start $45.00\nPixel 9 payment 2 of 24 $30.00",
+    earlier: "{start}\nPixel 9 payment 2 of 24 $30.00",
   )
   expect tab.texts(css("h1, .explanation, .change .words > p")) == [
     "This bill is $60.00 lower.",
@@ -132,8 +129,7 @@ test "of the credits that catch up on one bill, only the highest goes on" {
   ]
 }
 
-const first_protected =
-  "Unlimited Start $45.00\nMobile Protect Dec 20 - Jan 7 $10.42\nMobile Protect $17.00"
+const first_protected = "{start}\nMobile Protect Dec 20 - Jan 7 $10.42\nMobile Protect $17.00"
 
 test "a new add-on's partial month and whole month are one monthly charge" {
   tab = explain_danas(first_protected)
@@ -148,8 +144,8 @@ test "a new add-on's partial month and whole month are one monthly charge" {
 
 test "a month later, that add-on doesn't seem to cost less" {
   tab = explain_danas(
-    "Unlimited Start $45.00\nMobile Protect $17.00",
-    earlier: "Unlimited Start $45.00\nMobile Protect Nov 20 - Dec 7 $10.20\nMobile Protect $17.00",
+    "{start}\nMobile Protect $17.00",
+    earlier: "{start}\nMobile Protect Nov 20 - Dec 7 $10.20\nMobile Protect $17.00",
   )
   expect tab.texts(css(".explanation")) == ["One-time items and partial months took off $10.20."]
 }
@@ -158,7 +154,7 @@ test "a plan that follows the one-time charges goes on, unless the family says o
   set_time_limit(120s)
   tab = explain_danas(
     "One-time charges\nUpgrade fee $35.00\nUnlimited Start Dec 8 - Jan 7 $45.00\nTaxes and fees $4.00",
-    earlier: "Unlimited Start $45.00\nTaxes and fees $4.00",
+    earlier: "{start}\nTaxes and fees $4.00",
   )
   expect tab.texts(css("h1, .likely dd, .change h3"))
     == ["This bill is $35.00 higher.", "$49.00", "Upgrade fee"]

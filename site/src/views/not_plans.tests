@@ -1,6 +1,7 @@
 // Lines that have a plan's words, and that the family says aren't plans.
 import test_tabs { BrowserTab, css }
 import ../reading/sides { Side }
+import ../test_helpers/lines { start }
 import ../test_helpers/visits { explain_danas }
 
 with test_tabs
@@ -11,7 +12,7 @@ fn findings(tab: BrowserTab) -> List<Text> {
   tab.texts(css(".overlap h2, .owed")) + tab.texts(css(".likely dd"))
 }
 
-const with_payments = "Unlimited Start $45.00\niPhone 16 payment plan $27.78"
+const with_payments = "{start}\niPhone 16 payment plan $27.78"
 
 const all_doubled: List<Text> = [
   "61 days billed under two plans on Dana's phone",
@@ -79,7 +80,7 @@ test "a fee that isn't a plan leaves the forecast, and the days that were billed
 
 test "the button also overrules a line that was corrected to Plan, which can be set so again" {
   set_time_limit(120s)
-  tab = explain_danas("Unlimited Start $45.00\nZing $9.00")
+  tab = explain_danas("{start}\nZing $9.00")
   for _ in 0..2 {
     tab.click("Bills")
     tab.click("Check how this month's bill was read")

@@ -1,14 +1,11 @@
 // Bills that come with more than their charges, as they do when a whole PDF's text is pasted.
 import test_tabs { BrowserTab, css }
+import ../test_helpers/lines { dana, december, new_plan, november, start }
 import ../test_helpers/visits {
   cards, explain, explain_danas, explain_dated, open_screen, set_kind,
 }
 
 with test_tabs
-
-const dana = "Dana 555-010-4417"
-const start = "Unlimited Start $45.00"
-const new_plan = "Unlimited Plus Dec 20 - Jan 7 $39.84"
 
 test "last month's payment isn't taken off the next bill" {
   set_time_limit(120s)
@@ -42,9 +39,8 @@ test "nor do the previous bill's dates" {
   set_time_limit(120s)
   expect_the_change(
     explain(
-      "Previous bill Oct 8 - Nov 7, 2026\nBilling period Nov 8 - Dec 7, 2026\n{dana}\n{start}",
-      "Previous bill Nov 8 - Dec 7, 2026\nBilling period Dec 8, 2026 - Jan 7, 2027\n"
-        + "{dana}\n{start}\n{new_plan}",
+      "Previous bill Oct 8 - Nov 7, 2026\n{november}\n{dana}\n{start}",
+      "Previous bill Nov 8 - Dec 7, 2026\n{december}\n" + "{dana}\n{start}\n{new_plan}",
     )
   )
 }

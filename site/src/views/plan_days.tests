@@ -1,4 +1,5 @@
 import test_tabs { BrowserTab, css }
+import ../test_helpers/lines { plus }
 import ../test_helpers/visits { explain, explain_danas, open_example, second_example }
 
 with test_tabs
@@ -98,7 +99,7 @@ test "a plan that began halfway through the month fills half of its lane" {
   expect tab.attribute(css(".timeline .billed"), "style") == "left: 50%; width: 50%;"
 }
 
-const early_change = "Unlimited Plus Nov 9 - Dec 7 $62.83\nUnlimited Plus $65.00"
+const early_change = "Unlimited Plus Nov 9 - Dec 7 $62.83\n{plus}"
 
 test "a plan change on the cycle's second day is one change, with no day billed twice" {
   tab = explain_danas("Unlimited Start Nov 9 - Dec 7 -$43.50\n{early_change}")

@@ -1,4 +1,5 @@
 import test_tabs { BrowserTab, css }
+import ../test_helpers/lines { start }
 import ../test_helpers/visits { explain_danas }
 
 with test_tabs
@@ -7,7 +8,7 @@ const field = "Promised: Activation fee, Dana, (555) 010-4417"
 const refusal = "Enter an amount above $0.00, or leave it empty."
 
 fn raise_a_fee() -> BrowserTab {
-  tab = explain_danas("Unlimited Start $45.00\nActivation fee $35.00")
+  tab = explain_danas("{start}\nActivation fee $35.00")
   tab.click("Questionable: Activation fee, Dana")
   tab.click("See what to raise")
   tab

@@ -1,4 +1,5 @@
 import test_tabs { BrowserTab, css, open_tab }
+import ../test_helpers/lines { start }
 import ../test_helpers/visits { explain, explain_danas, open_example, second_example }
 
 with test_tabs
@@ -58,7 +59,7 @@ test "the remainder can be questioned too" {
 
 test "a fee that's on both bills has a card, and can be raised" {
   set_time_limit(120s)
-  both = "Unlimited Start $45.00\nActivation fee $35.00"
+  both = "{start}\nActivation fee $35.00"
   tab = explain_danas(both, earlier: both)
   expect tab.texts(css("h1, .likely dd, .change h3, .change .amount"))
     == ["Both bills come to the same amount.", "$45.00", "Activation fee is on both bills", "$0.00"]
@@ -172,7 +173,7 @@ test "the warning that no plan was found isn't in the message for the carrier" {
   expect tab.copied() == expected
 }
 
-const second_plan = "Unlimited Start $45.00\nPremium + Netflix Dec 20 - Jan 7 $39.84"
+const second_plan = "{start}\nPremium + Netflix Dec 20 - Jan 7 $39.84"
 
 test "a second plan that's taken for an add-on is warned of until it's set to Plan" {
   set_time_limit(120s)
@@ -214,7 +215,7 @@ test "the warning of a second plan isn't copied, downloaded or printed" {
 }
 
 test "an ordinary add-on's partial month brings no warning" {
-  tab = explain_danas("Unlimited Start $45.00\nMobile Protect Dec 20 - Jan 7 $10.42")
+  tab = explain_danas("{start}\nMobile Protect Dec 20 - Jan 7 $10.42")
   expect tab.count(css(".caution")) == 0
 }
 

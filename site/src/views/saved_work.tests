@@ -1,13 +1,14 @@
 // Work that uses every part of what's saved, and the text that an earlier page saved for it.
 import test_tabs { BrowserTab, css, open_blank_tab }
+import ../test_helpers/lines { dana, january, start }
 import ../test_helpers/visits {
-  explain_danas, january, message, move_on, open_screen, paste_next, press, set_kind, standings,
+  explain_danas, message, move_on, open_screen, paste_next, press, set_kind, standings,
 }
 
 with test_tabs
 
 fn do_the_work() -> BrowserTab {
-  usual = "Unlimited Start $45.00\niPhone 16 payment plan $27.78"
+  usual = "{start}\niPhone 16 payment plan $27.78"
   tab = explain_danas("{usual}\nActivation fee $35.00")
   tab.click("Not a plan: iPhone 16 payment plan, Dana")
   tab.click("Questionable: Activation fee, Dana")
@@ -16,7 +17,7 @@ fn do_the_work() -> BrowserTab {
   tab.type("Promised: Activation fee, Dana, (555) 010-4417", "30.00")
 
   move_on(tab)
-  paste_next(tab, "{january}\n{usual}\nZing $6.00\nRoaming $12.00\nCourtesy credit -$10.00")
+  paste_next(tab, "{january}\n{dana}\n{usual}\nZing $6.00\nRoaming $12.00\nCourtesy credit -$10.00")
   set_kind(tab, "Zing, Dana", :add_on)
   open_screen(tab, "What changed")
   tab.click("Questionable: Roaming, Dana")

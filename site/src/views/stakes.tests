@@ -1,7 +1,8 @@
 // What To raise says is at stake, and what's claimed once the next bill comes.
 import test_tabs { css }
+import ../test_helpers/lines { dana, january, plus, start }
 import ../test_helpers/visits {
-  cards, explain_danas, january, message, move_on, open_screen, paste_next, standings,
+  cards, explain_danas, message, move_on, open_screen, paste_next, standings,
 }
 
 with test_tabs
@@ -19,14 +20,14 @@ test "the carrier is asked for the rise and for this month's fee, while the card
   expect tab.texts(css(".stakes")) == ["$10.00 now, then $10.00 a month", "$30.00"]
 
   move_on(tab)
-  paste_next(tab, "{january}\nUnlimited Start $55.00")
+  paste_next(tab, "{january}\n{dana}\nUnlimited Start $55.00")
   expect standings(tab) == ["$10.00 $0.00 $0.00 $10.00", "$30.00 $0.00 $0.00 $30.00"]
   expect message(tab).contains("Please credit the $10.00 that's still owed.")
 }
 
 test "a second plan's item leaves out its doubled days, which have their own" {
   set_time_limit(120s)
-  tab = explain_danas("Unlimited Start $45.00\nUnlimited Plus $65.00")
+  tab = explain_danas("{start}\n{plus}")
   expect cards(tab) == ["Dana: A second plan was added +$65.00"]
   tab.click("Questionable: A second plan was added, Dana")
   open_screen(tab, "To raise")
@@ -43,7 +44,7 @@ test "of changes that cancel out, only the one that costs more is at stake" {
   tab = explain_danas(
     "Unlimited Start $40.00\nCloud storage Plus $6.00\nLoyalty discount -$10.00\n"
       + "Mobile Protect $10.00/mo",
-    earlier: "Unlimited Start $45.00\nCloud storage $6.00\nLoyalty discount -$5.00",
+    earlier: "{start}\nCloud storage $6.00\nLoyalty discount -$5.00",
   )
   expect tab.texts(css(".explanation, .likely dd")) == ["The changes cancel out.", "$46.00"]
   expect cards(tab) == [

@@ -1,14 +1,14 @@
 import test_tabs { BrowserTab, css, open_tab }
+import ../test_helpers/lines { dana, dated_upgrade, february, january, plus, start }
 import ../test_helpers/visits {
-  explain_danas, february, january, message, move_on, open_screen, paste_next, plus, press,
-  set_kind, standings, uncredited,
+  explain_danas, message, move_on, open_screen, paste_next, press, set_kind, standings,
 }
 
 with test_tabs
 
 // Leaves $27.00 owed for the doubled days, and then $20.00 for a fee.
 fn follow_the_days_and_a_fee() -> BrowserTab {
-  tab = explain_danas("{uncredited}\nActivation fee $35.00")
+  tab = explain_danas("{dated_upgrade}\nActivation fee $35.00")
   tab.click("Questionable: Activation fee, Dana")
   tab.click("See what to raise")
   tab.type("Promised: Activation fee, Dana, (555) 010-4417", "20")
@@ -40,7 +40,7 @@ test "a follow-up that's let go stays in sight, but isn't copied, downloaded or 
 test "the next move drops what's settled, and carries the rest on with its note" {
   set_time_limit(120s)
   tab = follow_the_days_and_a_fee()
-  paste_next(tab, "{january}\n{plus}")
+  paste_next(tab, "{january}\n{dana}\n{plus}")
   press(tab, "Let it go")
   move_on(tab)
   open_screen(tab, "To raise")
@@ -52,7 +52,7 @@ test "the next move drops what's settled, and carries the rest on with its note"
 test "Next bill gives what's still owed, apart from its forecast" {
   set_time_limit(120s)
   tab = follow_the_days_and_a_fee()
-  paste_next(tab, "{january}\n{plus}")
+  paste_next(tab, "{january}\n{dana}\n{plus}")
   tab.click("Next bill")
   expect tab.texts(css("h1, .still-owed .entry > :last-child"))
     == ["The next bill should be about $65.00.", "$27.00", "$20.00", "$47.00"]
@@ -66,9 +66,9 @@ test "Next bill gives what's still owed, apart from its forecast" {
 
 test "a plan's dated credit pays for its days without a press" {
   set_time_limit(120s)
-  tab = explain_danas(uncredited)
+  tab = explain_danas(dated_upgrade)
   move_on(tab)
-  credited = "{january}\n{plus}\nUnlimited Start Nov 20 - Dec 7"
+  credited = "{january}\n{dana}\n{plus}\nUnlimited Start Nov 20 - Dec 7"
   paste_next(tab, "{credited} -$27.00")
   expect standings(tab) == ["$27.00 $27.00 $0.00 $0.00"]
   expect tab.texts(css("h1, .way")) == [
@@ -85,7 +85,7 @@ test "a plan's dated credit pays for its days without a press" {
 
   paste_next(
     tab,
-    "{january}\n{plus}\nUnlimited Plus Jan 20 - Feb 7 -$39.84\nUnlimited Start Jan 20 - Feb 7 $27.58",
+    "{january}\n{dana}\n{plus}\nUnlimited Plus Jan 20 - Feb 7 -$39.84\nUnlimited Start Jan 20 - Feb 7 $27.58",
   )
   expect standings(tab) == ["$27.00 $0.00 $0.00 $27.00"]
   expect tab.texts(css(".standing button")) == ["Let it go"]
@@ -96,7 +96,7 @@ test "a plan's dated credit pays for a rise only once it's set to One-time, and 
   tab = explain_danas("Unlimited Start $49.00")
   tab.click("Questionable: Unlimited Start costs more, Dana")
   move_on(tab)
-  paste_next(tab, "{january}\nUnlimited Start $45.00\nUnlimited Start Dec 8 - Jan 7 -$4.00")
+  paste_next(tab, "{january}\n{dana}\n{start}\nUnlimited Start Dec 8 - Jan 7 -$4.00")
   expect standings(tab) == ["$4.00 $0.00 $0.00 $4.00"] and tab.count(css(".offer")) == 0
 
   set_kind(tab, "Unlimited Start, Dana · Dec 8 – Jan 7", :one_time)
@@ -109,7 +109,7 @@ test "a plan's dated credit pays for a rise only once it's set to One-time, and 
 
 const courtesy = "Courtesy credit -$30.00"
 
-const discounted = "Previous balance $139.00\nPayment received -$139.00\n{january}\n{plus}\nLoyalty discount, monthly -$5.00"
+const discounted = "Previous balance $139.00\nPayment received -$139.00\n{january}\n{dana}\n{plus}\nLoyalty discount, monthly -$5.00"
 
 fn expect_a_forecast_of_sixty(tab: BrowserTab) {
   tab.click("Next bill")
@@ -163,7 +163,7 @@ test "moving on makes what's paid final, and the next bill's credit is a new one
   paste_next(tab, "{discounted}\n{courtesy}")
   for place in [2, 1] { press(tab, "This pays it", place: place) }
   move_on(tab)
-  paste_next(tab, "{february}\n{plus}\n{courtesy}")
+  paste_next(tab, "{february}\n{dana}\n{plus}\n{courtesy}")
   expect standings(tab) == ["$27.00 $10.00 $0.00 $17.00"]
   press(tab, "This pays it")
   expect standings(tab) == ["$27.00 $27.00 $0.00 $0.00"]
@@ -206,7 +206,7 @@ test "follow-ups, their credits and the gap from the forecast fit a phone" {
 test "a long list of credits begins with ten, and the rest are a press away" {
   set_time_limit(120s)
   tab = follow_the_days_and_a_fee()
-  paste_next(tab, "{january}\n{plus}\n{"Courtesy credit -$1.00\n".repeat(11)}")
+  paste_next(tab, "{january}\n{dana}\n{plus}\n{"Courtesy credit -$1.00\n".repeat(11)}")
   expect tab.count(css(".offer")) == 20
   press(tab, "Show all 11 credits")
   expect tab.count(css(".offer")) == 21

@@ -1,18 +1,19 @@
 import test_tabs { BrowserTab, css }
-import ../test_helpers/visits { explain_danas, january, move_on, plus, uncredited }
+import ../test_helpers/lines { dana, dated_upgrade, january, plus, start }
+import ../test_helpers/visits { explain_danas, move_on }
 
 with test_tabs
 
 fn gap_for(tab: BrowserTab, lines: Str) -> List<Text> {
   tab.click("Bills")
-  tab.type("This month's bill", "{january}\n{lines}")
+  tab.type("This month's bill", "{january}\n{dana}\n{lines}")
   tab.click("What changed")
   tab.texts(css(".gap h2, .gap li > *"))
 }
 
 test "after a move, What changed says how far the bill is from its forecast" {
   set_time_limit(120s)
-  tab = explain_danas(uncredited)
+  tab = explain_danas(dated_upgrade)
   expect tab.count(css(".gap")) == 0
   move_on(tab)
   expect gap_for(tab, plus) == ["This bill is just as forecast, at $65.00."]
@@ -26,7 +27,7 @@ test "after a move, What changed says how far the bill is from its forecast" {
 
 test "the gap's parts add up to it, and it goes if last month's text is changed" {
   set_time_limit(120s)
-  both = "Unlimited Start $45.00\nMobile Protect $17.00"
+  both = "{start}\nMobile Protect $17.00"
   tab = explain_danas(both, earlier: both)
   move_on(tab)
   expect gap_for(tab, "Unlimited Start $49.00\nLate fee $7.00\nTotal $58.50") == [
@@ -66,9 +67,9 @@ test "a correction goes with its bill, and a mark doesn't" {
 
 test "the forecast is the one that was shown, though its bill is now read differently" {
   set_time_limit(120s)
-  tab = explain_danas("Unlimited Start $45.00\nMobile Protect $17.00")
+  tab = explain_danas("{start}\nMobile Protect $17.00")
   expect tab.texts(css(".likely dd")) == ["$45.00"]
   move_on(tab)
-  expect gap_for(tab, "Unlimited Start $45.00\nMobile Protect $17.00")[0]
+  expect gap_for(tab, "{start}\nMobile Protect $17.00")[0]
     == "This bill is $17.00 above the forecast of $45.00."
 }

@@ -1,11 +1,12 @@
 // Bills that repeat their own sums, and bills whose charges don't match their totals.
 import test_tabs { BrowserTab, css, open_tab }
+import ../test_helpers/lines { dana, plus, start }
 import ../test_helpers/visits { explain_dated, open_example, second_example }
 
 with test_tabs
 
-const danas = "Unlimited Start $45.00\nMobile Protect $17.00"
-const sams = "Unlimited Plus $65.00\nState tax $3.00"
+const danas = "{start}\nMobile Protect $17.00"
+const sams = "{plus}\nState tax $3.00"
 
 fn details(extra: Str = "") -> Text {
   "Dana Reyes 555-010-4417\n{danas}\n{extra}\nSam Reyes 555-010-1111\n{sams}"
@@ -102,7 +103,7 @@ fn mismatch(charges: Str, total: Str) -> Text {
 
 test "both screens warn that the forecast may be off, until the charges match the total" {
   set_time_limit(120s)
-  bill = "Dana 555-010-4417\n{danas}\nTotal due $82.00"
+  bill = "{dana}\n{danas}\nTotal due $82.00"
   tab = explain_dated(bill, bill)
   expect_on_both_screens(tab, [mismatch("$62.00", "$82.00")])
   expect tab.texts(css("h1")) == ["The next bill should be about $62.00."]
