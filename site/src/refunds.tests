@@ -2,8 +2,8 @@ import ./test_helpers/lines { start }
 import ./test_helpers/readings { read_danas }
 
 // The amounts of the credits that the family could press.
-fn offered(lines: Str, earlier: Str = start) -> List<Cents> {
-  refunds = refunds_on(read_danas("{start}\n{lines}", earlier: earlier).later)
+fn offered(earlier: Str, lines: Str) -> List<Cents> {
+  refunds = refunds_on(read_danas(earlier, "{start}\n{lines}").later)
   refunds.filter(it => not it.is_for_a_plans_days()).map(it => it.amount())
 }
 
@@ -20,7 +20,7 @@ test "any credit that comes once is offered, on any phone" {
     "Account charges\nCourtesy credit -$5",
     "Trade-in credit, 15 of 36 -$5\nTrade-in credit, 16 of 36 -$5",
   ] {
-    expect (line, offered(line)) == (line, [500])
+    expect (line, offered(start, line)) == (line, [500])
   }
 }
 
@@ -34,10 +34,10 @@ test "a payment, a balance, a monthly discount and a plan's dated credit aren't"
     "Welcome promo, 12 of 12 -$5",
     "Unlimited Start Nov 20 - Dec 7 -$5",
   ] {
-    expect (line, offered(line)) == (line, [])
+    expect (line, offered(start, line)) == (line, [])
   }
 
-  expect offered("AutoPay discount -$5", earlier: "{start}\nAutoPay discount -$5") == []
+  expect offered("{start}\nAutoPay discount -$5", "AutoPay discount -$5") == []
 }
 
 test "each copy of a credit has its own key, which changes with its line" {
@@ -45,17 +45,16 @@ test "each copy of a credit has its own key, which changes with its line" {
     "Courtesy credit -$5", "Courtesy credit -$5", "Courtesy credit -$6", "Goodwill credit -$5",
     "Courtesy credit Dec 8 - Dec 9 -$5", "Zoe 555-010-6652\nCourtesy credit -$5",
   ]
-  expect Set.of(refunds_on(read_danas(lines.join("\n")).later).map(it => it.key)).size == 6
+  expect Set.of(refunds_on(read_danas(start, lines.join("\n")).later).map(it => it.key)).size == 6
 }
 
 test "a plan's refund for a past month is its dated credit, even if last month's bill had one too" {
   earlier = "{start}\nUnlimited Start Oct 8 - Nov 7 -$15.50"
-  refunds =
-    refunds_on(read_danas("{start}\nUnlimited Start Nov 8 - Dec 7 -$15.50", earlier: earlier).later)
+  refunds = refunds_on(read_danas(earlier, "{start}\nUnlimited Start Nov 8 - Dec 7 -$15.50").later)
   expect refunds.map(it => (it.is_for_a_plans_days(), it.amount())) == [(true, 1550)]
 
   // With no dates, or a discount's words, it does come every month.
   for line in ["Unlimited Start -$5", "Loyalty discount Nov 8 - Dec 7 -$5"] {
-    expect refunds_on(read_danas("{start}\n{line}", earlier: "{start}\n{line}").later) == []
+    expect refunds_on(read_danas("{start}\n{line}", "{start}\n{line}").later) == []
   }
 }

@@ -60,21 +60,21 @@ test "each fee that was charged again can be raised for this month's amount, and
     == after.sum(it => if it.sort == :add_on { max(0, it.dollars) * 100 } else { 0 })
 }
 
-fn stakes_of(later: Str, earlier: Str) -> List<Text> {
-  reading = read_danas("{start}\n{later}", earlier: "{start}\n{earlier}")
+fn stakes_of(earlier: Str, later: Str) -> List<Text> {
+  reading = read_danas("{start}\n{earlier}", "{start}\n{later}")
   raised(reading.earlier.bill, reading.later.bill).map(it => "{it.title} {it.amount}")
 }
 
 test "it needn't be called one-time in the same way on each bill" {
   (repair, trip) = ("Screen repair $99", "One-time charges\nInternational plan")
-  expect stakes_of("One-time charges\n{repair}", repair) == ["Screen repair is on both bills 9900"]
-  expect stakes_of("{trip} Dec 12 - Dec 15 $40", "{trip} Nov 12 - Nov 15 $40")
+  expect stakes_of(repair, "One-time charges\n{repair}") == ["Screen repair is on both bills 9900"]
+  expect stakes_of("{trip} Nov 12 - Nov 15 $40", "{trip} Dec 12 - Dec 15 $40")
     == ["International plan is on both bills 4000"]
 }
 
 test "a further copy has a card of its own, so no dollar is asked for twice" {
   fee = "Activation fee $35\n"
-  expect stakes_of(fee.repeat(2), fee)
+  expect stakes_of(fee, fee.repeat(2))
     == ["Activation fee 3500", "Activation fee is on both bills 3500"]
 }
 
@@ -90,7 +90,7 @@ test "a balance, a payment or a credit that's on both bills has no card" {
 
 test "a mark doesn't outlast a change to the amount at stake" {
   ids = ["Late fee $7", "Late fee $8", "Late fee $7\nLate fee $7"].map(fees => {
-    reading = read_danas(fees, earlier: fees)
+    reading = read_danas(fees, fees)
     raised(reading.earlier.bill, reading.later.bill).map(it => it.id)
   })
 

@@ -9,7 +9,7 @@ import ./test_helpers/lines { plus, start }
 import ./test_helpers/readings { read_danas }
 
 fn question_everything(earlier: Str, later: Str) -> (Comparison, List<Question>) {
-  reading = read_danas(later, earlier: earlier)
+  reading = read_danas(earlier, later)
   comparison = compare(reading.earlier.bill, reading.later.bill)
   marks = Map.of(parts_of(comparison), part => (part.id, Mark.questionable))
   (comparison, questions(comparison, marks, People {}))

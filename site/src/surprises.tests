@@ -3,11 +3,11 @@ import ./test_helpers/lines { start }
 import ./test_helpers/readings { read_danas }
 
 fn gap_after(earlier: Str, later: Str) -> Gap {
-  reading = read_danas(later, earlier: earlier)
+  reading = read_danas(earlier, later)
   gap_between(forecast_from(reading.earlier.bill, ""), reading.later.bill)
 }
 
-fn listed(later: Str, earlier: Str = start) -> List<Text> {
+fn listed(earlier: Str, later: Str) -> List<Text> {
   gap_after(earlier, later).surprises.map(it => "{it.label}, {it.remark()}: {signed(it.amount())}")
 }
 
@@ -19,26 +19,25 @@ test "a bill that's as forecast has no surprises, though a payment ended and a f
 
 test "surprises that cancel out are still listed" {
   (earlier, later) = ("{start}\nCloud storage $5", "{start}\nLate fee $5")
-  expect listed(later, earlier: earlier)
-    == ["Cloud storage, missing: −$5.00", "Late fee, new: +$5.00"]
+  expect listed(earlier, later) == ["Cloud storage, missing: −$5.00", "Late fee, new: +$5.00"]
   expect gap_after(earlier, later).headline()
     == "This bill comes to the forecast of $50.00, but with other charges."
 }
 
 test "a partial month, a credit or a second copy doesn't take a whole month's place" {
   expect listed(
-    "Unlimited Start Nov 20 - Dec 7 $9\nUnlimited Start Dec 1 - Dec 7 -$2\nUnlimited Start $49"
+    start,
+    "Unlimited Start Nov 20 - Dec 7 $9\nUnlimited Start Dec 1 - Dec 7 -$2\nUnlimited Start $49",
   )
     == [
       "Unlimited Start, $49.00 instead of $45.00: +$4.00",
       "Unlimited Start, new for Nov 20 – Dec 7: +$9.00",
       "Unlimited Start, new for Dec 1 – Dec 7: −$2.00",
     ]
-  expect listed("{start}\nCloud $9\nCloud $5", earlier: "{start}\nCloud $5")
-    == ["Cloud, new: +$9.00"]
+  expect listed("{start}\nCloud $5", "{start}\nCloud $9\nCloud $5") == ["Cloud, new: +$9.00"]
 }
 
 test "a charge on another phone is missing from one and new on the other" {
-  expect listed("{start}\nZoe 555-010-6652\nCloud $5", earlier: "{start}\nCloud $5")
+  expect listed("{start}\nCloud $5", "{start}\nZoe 555-010-6652\nCloud $5")
     == ["Cloud, missing: −$5.00", "Cloud, new: +$5.00"]
 }

@@ -11,7 +11,7 @@ test "a fee or a payment that's dated 12/18 isn't the 12th of 18" {
     "Previous balance $45.00\nPayment received 12/18 -$45.00",
     "TravelPass, 3 of 5 days $36.00",
   ] {
-    expect forecast(read_danas("{start}\n{lines}")) == 4500
+    expect forecast(read_danas(start, "{start}\n{lines}")) == 4500
   }
 }
 
@@ -20,7 +20,7 @@ test "nor is a plan's partial month a device payment" {
     ("Unlimited Plus prorated from 11/24 $30.33", "Nov 24 – Dec 7"),
     ("Unlimited Plus Nov 20 - Dec 7 (18 of 30 days) $39.00", "Nov 20 – Dec 7"),
   ] {
-    expect doubled(read_danas("{partial}\n{plus}")) == [days]
+    expect doubled(read_danas(start, "{partial}\n{plus}")) == [days]
   }
 }
 
@@ -37,7 +37,7 @@ test "on any day of the two bills, a date means the same in figures as in words"
     ] {
       [in_words, in_figures] = [day_text(day), "{date_of(day).month}/{date_of(day).day}"].map(
         date => {
-          reading = read_danas("{start}\n{lines.replace("DATE", date)}")
+          reading = read_danas(start, "{start}\n{lines.replace("DATE", date)}")
           (forecast(reading), doubled(reading), events(reading))
         }
       ) else panic("two dates were given")
@@ -50,7 +50,7 @@ test "a series' count means the same with a slash as with words" {
   for number in 1..24 {
     for line in ["Pixel 9 COUNT $30.00", "Trade-in credit COUNT -$20.00"] {
       (was, now) = (line.replace("COUNT", "{number}/24"), line.replace("COUNT", "{number + 1}/24"))
-      reading = read_danas(now, earlier: was)
+      reading = read_danas(was, now)
       expect reading.earlier.bill.charges[0].installment?.number == number
       expect reading.later.bill.charges[0].installment?.number == number + 1
     }
@@ -63,14 +63,13 @@ test "a count on just one bill stays a count if it's a payment's, or is no date 
     "Pixel 9 $30.00\nPayment 1/24",
     "Pixel 9 3/24 $30.00",
   ] {
-    expect forecast(read_danas("{start}\n{line}")) == 7500
+    expect forecast(read_danas(start, "{start}\n{line}")) == 7500
   }
 }
 
 test "a fee or a payment on the same day of each month is no series" {
   lines = "{start}\nPrevious balance $45.00\nPayment MONTH/18 -$45.00\nLate fee MONTH/24 $7.00"
-  expect forecast(read_danas(lines.replace("MONTH", "12"), earlier: lines.replace("MONTH", "11")))
-    == 4500
+  expect forecast(read_danas(lines.replace("MONTH", "11"), lines.replace("MONTH", "12"))) == 4500
 }
 
 table Piece  | text: Str {

@@ -10,7 +10,7 @@ import ./both { Pasted, read_bills }
 
 test "a discount's dash is a minus, and a plan's isn't" {
   lines = "Unlimited Start - $45.00\nLoyalty promo - $5.00\nTotal due $40.00"
-  reading = read_danas(lines, earlier: lines)
+  reading = read_danas(lines, lines)
   for bill in [reading.earlier.bill, reading.later.bill] {
     expect bill.charges.map(it => (it.kind, Int(it.amount)))
       == [(Kind.plan, 4500), (Kind.discount, -500)]
@@ -22,7 +22,7 @@ test "a discount's dash is a minus, and a plan's isn't" {
 }
 
 fn on_both_bills(line: Str) -> List<Charge> {
-  read_danas("{start}\n{line}", earlier: "{start}\n{line}").later.bill.charges
+  read_danas("{start}\n{line}", "{start}\n{line}").later.bill.charges
 }
 
 const dashes: List<Text> = [" - ", " – ", " − ", "- ", " -\t", " Dec 8 - Jan 7 - ", "\n- "]

@@ -2,8 +2,7 @@ import ../test_helpers/lines { start }
 import ../test_helpers/readings { events, forecast, read_danas }
 
 test "a plan that's paid through the month's last day goes on" {
-  reading =
-    read_danas("Unlimited Start through Jan 7 $45", earlier: "Unlimited Start through Dec 7 $45")
+  reading = read_danas("Unlimited Start through Dec 7 $45", "Unlimited Start through Jan 7 $45")
   expect forecast(reading) == 4500
 }
 
@@ -20,8 +19,8 @@ test "however a bill dates its monthly lines, they go on, and only what's ending
     + "Welcome promo ends Jan 7 -$10\nLoyalty discount through Mar 7 -$2"
   for dating in Dating.all {
     reading = read_danas(
+      lines.replace("DATES", dating.last_month),
       lines.replace("DATES", dating.this_month),
-      earlier: lines.replace("DATES", dating.last_month),
     )
     expect forecast(reading) == 4400 and events(reading) == []
   }
@@ -29,5 +28,5 @@ test "however a bill dates its monthly lines, they go on, and only what's ending
 
 test "a discount that runs through the month's last day ends, if the plans aren't dated that way" {
   lines = "{start}\nWelcome promo through Jan 7 -$10"
-  expect forecast(read_danas(lines, earlier: lines)) == 4500
+  expect forecast(read_danas(lines, lines)) == 4500
 }

@@ -6,18 +6,18 @@ const monthly = "Monthly charges\n{start}"
 
 test "a fee isn't monthly for being under a heading that's worded differently" {
   for heading in ["One-time charges and adjustments", "Additional charges"] {
-    expect forecast(read_danas("{monthly}\n{heading}\nScreen repair $99", earlier: monthly)) == 4500
+    expect forecast(read_danas(monthly, "{monthly}\n{heading}\nScreen repair $99")) == 4500
   }
 }
 
 test "nor is a plan one-time for that" {
-  reading = read_danas("One-time charges\nScreen repair $99\nMonthly service\n{start}")
+  reading = read_danas(start, "One-time charges\nScreen repair $99\nMonthly service\n{start}")
   expect forecast(reading) == 4500 and events(reading) == ["one_time 9900"]
 }
 
 test "something new and unfamiliar isn't a monthly tax for coming after the taxes" {
   usual = "{start}\nTaxes and fees\nState tax $4\nMCTD $1"
-  reading = read_danas("{usual}\nReturned check fee $30", earlier: usual)
+  reading = read_danas(usual, "{usual}\nReturned check fee $30")
   expect forecast(reading) == 5000 and events(reading) == ["unclear 3000"]
 }
 
@@ -56,11 +56,11 @@ test "however its sections are headed and ordered, a bill's fees stay out and th
   ]
   var order = random.new(seed)
   order.shuffle(edit sections)
-  expect forecast(read_danas(sections.join("\n"), earlier: "{usual}\n{taxes}")) == 5600
+  expect forecast(read_danas("{usual}\n{taxes}", sections.join("\n"))) == 5600
 }
 
 test "a heading for fees may give their sum, but a plan isn't a heading for having its words" {
   fees = "One-time charges and adjustments $99\nScreen repair $99"
-  expect events(read_danas("{monthly}\n{fees}", earlier: monthly)) == ["one_time 9900"]
-  expect forecast(read_danas("Monthly plan $45\nPixel 3 of 24 $45")) == 9000
+  expect events(read_danas(monthly, "{monthly}\n{fees}")) == ["one_time 9900"]
+  expect forecast(read_danas(start, "Monthly plan $45\nPixel 3 of 24 $45")) == 9000
 }

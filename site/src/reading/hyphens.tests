@@ -2,12 +2,14 @@
 import ../days { date_of }
 import ../double_billing { overlaps }
 import ../test_helpers/charges { on }
+import ../test_helpers/lines { start }
 import ../test_helpers/readings { forecast, read_danas }
 import ./rows { Row, read_rows }
 
 test "the days that are disputed are the ones that the hyphenated dates give" {
   reading = read_danas(
-    "Unlimited Plus 11-20-26 - 12-07-26 $39.00\nUnlimited Plus 12-08-2026 to 01-07-2027 $65.00"
+    start,
+    "Unlimited Plus 11-20-26 - 12-07-26 $39.00\nUnlimited Plus 12-08-2026 to 01-07-2027 $65.00",
   )
   charges = reading.earlier.bill.charges + reading.later.bill.charges
   expect overlaps(charges).map(it => "{it.days.text()} {it.overcharge(charges)}")

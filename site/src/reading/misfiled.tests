@@ -11,8 +11,8 @@ const fee = "One-time charges\nUpgrade fee $35.00"
 test "a plan that's still billed goes on, though it comes after the one-time charges" {
   for dates in ["Dec 8 - Jan 7", ""] {
     reading = read_danas(
+      "{start}\nTaxes and fees $4.00",
       "{fee}\nUnlimited Start {dates} $45.00\nTaxes and fees $4.00",
-      earlier: "{start}\nTaxes and fees $4.00",
     )
     expect forecast(reading) == 4900
     expect events(reading) == ["one_time 3500"] and doubled(reading) == []
@@ -21,7 +21,7 @@ test "a plan that's still billed goes on, though it comes after the one-time cha
 
 test "a second copy among the one-time charges is one-time" {
   usual = "{start}\nMobile Protect $17.00"
-  reading = read_danas("{usual}\nOne-time charges\nMobile Protect $17.00", earlier: usual)
+  reading = read_danas(usual, "{usual}\nOne-time charges\nMobile Protect $17.00")
   expect forecast(reading) == 6200 and events(reading) == ["one_time 1700"]
 }
 
@@ -51,7 +51,7 @@ test "wherever a fee and its heading come among the usual lines, the fee is the 
   var order = random.new(seed)
   order.shuffle(edit lines)
   lines.insert(Int(below) % (lines.size + 1), fee)
-  reading = read_danas(lines.join("\n"), earlier: last_months(Usual.all))
+  reading = read_danas(last_months(Usual.all), lines.join("\n"))
   expect forecast(reading) == Usual.all.sum(it => it.cents)
   expect events(reading) == ["one_time 3500"] and doubled(reading) == []
 }
@@ -89,29 +89,29 @@ test "whatever its kind, a line stays one-time if anything but its heading says 
     else => ""
   })
 
-  expect forecast(read_danas("{fee}\n{later}", earlier: earlier)) == 0
+  expect forecast(read_danas(earlier, "{fee}\n{later}")) == 0
 }
 
 test "however many copies of a line there are, and wherever they are, one is forecast" {
   (line, above, below) = (each(Usual.all), each(0..2), each(1..4))
   copy_of_it = "{line.billed()}\n"
   later = "{copy_of_it.repeat(above)}{fee}\n{copy_of_it.repeat(below)}"
-  expect forecast(read_danas(later, earlier: last_months([line]))) == line.cents
+  expect forecast(read_danas(last_months([line]), later)) == line.cents
 }
 
 test "an unfamiliar line needs a sign that it's monthly, since a fee may be on both bills" {
-  expect forecast(read_danas("{fee}\nScreen repair $99", earlier: "Screen repair $99")) == 0
+  expect forecast(read_danas("Screen repair $99", "{fee}\nScreen repair $99")) == 0
   for line in ["Experience More Dec 8 - Jan 7 $45", "Experience More $45/mo"] {
-    reading = read_danas("{fee}\n{line}", earlier: "Experience More $45")
+    reading = read_danas("Experience More $45", "{fee}\n{line}")
     expect forecast(reading) == 4500 and events(reading) == ["one_time 3500"]
   }
 }
 
 test "a line may name its own month, but may not repeat a count or be an adjustment" {
-  expect forecast(read_danas("{fee}\nUnlimited Start (December) $45")) == 4500
-  expect forecast(read_danas("{fee}\nUnlimited Start adjustment $45")) == 0
+  expect forecast(read_danas(start, "{fee}\nUnlimited Start (December) $45")) == 4500
+  expect forecast(read_danas(start, "{fee}\nUnlimited Start adjustment $45")) == 0
   for later in ["Pixel 22 of 24 $30", "Pixel 23 of 24 $30\nPixel 24 of 24 $30"] {
-    expect forecast(read_danas("{fee}\n{later}", earlier: "Pixel 22 of 24 $30")) == 0
+    expect forecast(read_danas("Pixel 22 of 24 $30", "{fee}\n{later}")) == 0
   }
 }
 

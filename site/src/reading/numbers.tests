@@ -16,7 +16,7 @@ test "a number on some other line doesn't take a phone's plan away from it" {
     "Device payment 1 of 36, agreement 1234567890 $20.00",
     "Pixel 1 of 36 $20.00\nLoan 1234567890",
   ] {
-    expect doubled(read_danas("{line}\n{upgrade}")) == ["Nov 20 – Dec 7"]
+    expect doubled(read_danas(start, "{line}\n{upgrade}")) == ["Nov 20 – Dec 7"]
   }
 }
 
@@ -66,13 +66,13 @@ test "wherever a plan's lines seem to be, its doubled days are found or else war
 
 test "a phone that's added beside the others, or beside the account's plan, brings no warning" {
   leo = "Leo 555-010-2222\n{upgrade}"
-  expect warnings(read_danas("{start}\n{leo}")) == []
+  expect warnings(read_danas(start, "{start}\n{leo}")) == []
   expect warnings(read_texts("{november}\nFamily plan $90", "{december}\nFamily plan $90\n{leo}"))
     == []
 }
 
 test "a plan that's on a line with its phone's number still takes the lines below it" {
-  reading = read_danas("{start}\nLeo 555-010-2222 Unlimited Plus $65\nState tax $4")
+  reading = read_danas(start, "{start}\nLeo 555-010-2222 Unlimited Plus $65\nState tax $4")
   expect reading.later.bill.charges.last()?.phone == "(555) 010-2222"
 }
 
@@ -94,13 +94,13 @@ test "a callee's or a loan's number is no person, and takes no share of the acco
     "{december}\nFamily plan $90\n{danas}\n{line}\nState tax $1\n{leos}\n{line}\nTotal due $221"
   expect payers(read_texts("{november}\n{danas}\n{leos}", later)) == ["4417 11100", "2222 11000"]
 
-  alone = read_danas("{start}\n{line}")
+  alone = read_danas(start, "{start}\n{line}")
   expect not has_several_phones(alone.earlier.bill.charges + alone.later.bill.charges)
 }
 
 test "a line with the number of one of the family's phones is that phone's, wherever it's listed" {
   (cloud, leo) = ("Cloud storage 555-010-2222 $3", "Leo 555-010-2222")
-  expect payers(read_danas("{start}\n{cloud}\n{leo}")) == ["2222 300", "4417 4500"]
-  expect payers(read_danas("{start}\n{cloud}", earlier: "{start}\n{leo}\n{start}"))
+  expect payers(read_danas(start, "{start}\n{cloud}\n{leo}")) == ["2222 300", "4417 4500"]
+  expect payers(read_danas("{start}\n{leo}\n{start}", "{start}\n{cloud}"))
     == ["4417 4500", "2222 300"]
 }

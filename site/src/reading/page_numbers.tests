@@ -6,22 +6,22 @@ import ../test_helpers/readings { doubled, events, forecast, read_danas, read_te
 import ./both { Pasted, Reading, read_bills }
 
 test "a page number below a new plan doesn't hide its doubled days" {
-  reading = read_danas("{start}\n{new_plan}\n1 of 2\nTotal due $84.84")
+  reading = read_danas(start, "{start}\n{new_plan}\n1 of 2\nTotal due $84.84")
   expect doubled(reading) == ["Dec 20 – Jan 7"] and forecast(reading) == 6500
 }
 
 test "it doesn't make a fee monthly, or end a plan or an add-on" {
-  expect forecast(read_danas("{start}\nActivation fee $35.00\n1 of 2")) == 4500
+  expect forecast(read_danas(start, "{start}\nActivation fee $35.00\n1 of 2")) == 4500
 
   protect = "Mobile Protect $17.00"
   for later in ["{start}\n2 of 2\n{protect}", "{start}\n{protect}\n2 of 2"] {
-    expect forecast(read_danas(later, earlier: "{start}\n{protect}")) == 6200
+    expect forecast(read_danas("{start}\n{protect}", later)) == 6200
   }
 }
 
 test "a count below a device's payment still counts it" {
   lines = "{start}\nPixel 9 payment $30.00"
-  expect forecast(read_danas("{lines}\n24 of 24", earlier: "{lines}\n23 of 24")) == 4500
+  expect forecast(read_danas("{lines}\n23 of 24", "{lines}\n24 of 24")) == 4500
 }
 
 // What Dana's bills say, with a bar between the cells of a line, and what they should come to.
@@ -92,7 +92,7 @@ test "nor does any count that's alone on its line change a line that's known by 
     each(start, "Mobile Protect $17", "State tax $4", "Late payment fee $7"),
     each("3 of 24", "24 of 24", "3/24"),
   )
-  (plain, counted) = (read_danas(line, earlier: line), read_danas("{line}\n{count}", earlier: line))
+  (plain, counted) = (read_danas(line, line), read_danas(line, "{line}\n{count}"))
   expect counted.later.bill == plain.later.bill
 }
 
@@ -113,7 +113,7 @@ test "below a payment, a discount or an unfamiliar line, a count means what it w
   }) else panic("two layouts were read")
 
   expect below.later.bill == beside.later.bill and forecast(below) == 9000
-  expect forecast(read_danas("{start}\nZing $30\n1 of 3")) == 7500
+  expect forecast(read_danas(start, "{start}\nZing $30\n1 of 3")) == 7500
 }
 
 test "a page number doesn't end an unfamiliar line that the family has called an add-on" {
@@ -128,11 +128,11 @@ test "a page number doesn't end an unfamiliar line that the family has called an
 test "a page number below a phone's heading doesn't give its plan to the phone above" {
   heading = each("Marcus 555-010-8230", "Marcus - iPhone 15 555-010-8230", "Line 2")
   (above, below) = ("{start}\n{heading} $45", "{start}\nTotal due $90")
-  reading = read_danas("{above}\n1 of 2\n{below}", earlier: "{above}\n{below}")
+  reading = read_danas("{above}\n{below}", "{above}\n1 of 2\n{below}")
   expect doubled(reading) == [] and events(reading) == [] and forecast(reading) == 9000
 }
 
 test "nor does it make a payment a discount" {
   paid = "Previous balance $45\nPayment received -$20\nPayment received -$25\n1 of 2"
-  expect forecast(read_danas("{start}\n{paid}")) == 4500
+  expect forecast(read_danas(start, "{start}\n{paid}")) == 4500
 }

@@ -7,7 +7,7 @@ import ../test_helpers/readings { doubled, events, forecast, read_danas, read_te
 test "a credit for a plan's old price doesn't end it at its new one" {
   lines = ["Unlimited $31", "Unlimited Dec 20 - Jan 7 -$19", "Unlimited Dec 20 - Jan 7 $38"]
   for in_order in [lines.join("\n"), lines.reversed().join("\n")] {
-    reading = read_danas(in_order, earlier: "Unlimited $31")
+    reading = read_danas("Unlimited $31", in_order)
     expect forecast(reading) == 6200 and doubled(reading) == []
   }
 }
@@ -15,13 +15,15 @@ test "a credit for a plan's old price doesn't end it at its new one" {
 test "a plan or an add-on goes on once a second copy of it is refunded" {
   usual = "{start}\nMobile Protect $17"
   refunds = "Unlimited Start refund -$45\nMobile Protect Dec 8 - Jan 7 -$17"
-  reading = read_danas("{usual}\n{usual}\n{refunds}", earlier: usual)
+  reading = read_danas(usual, "{usual}\n{usual}\n{refunds}")
   expect forecast(reading) == 6200 and events(reading) == [] and doubled(reading) == []
 }
 
 test "a plan goes on once a change that was made by mistake is refunded" {
-  reading =
-    read_danas("{start}\nUnlimited Plus Dec 20 - Jan 7 $38\nUnlimited Plus Dec 20 - Jan 7 -$38")
+  reading = read_danas(
+    start,
+    "{start}\nUnlimited Plus Dec 20 - Jan 7 $38\nUnlimited Plus Dec 20 - Jan 7 -$38",
+  )
   expect forecast(reading) == 4500 and events(reading) == []
 }
 
@@ -30,13 +32,13 @@ test "a plan's charge that's refunded in two halves isn't forecast" {
     (start, "Unlimited Start Dec 8 - Jan 7 -$22.50"),
     ("Unlimited Plus Dec 20 - Jan 7 $38", "Unlimited Plus Dec 20 - Jan 7 -$19"),
   ] {
-    reading = read_danas("{start}\n{mistake}\n{half}\n{half}")
+    reading = read_danas(start, "{start}\n{mistake}\n{half}\n{half}")
     expect forecast(reading) == 4500 and events(reading) == [] and doubled(reading) == []
   }
 }
 
 test "a phone's only plan goes on after a month's refund that has no dates" {
-  expect forecast(read_danas("{start}\nUnlimited Start refund -$45")) == 4500
+  expect forecast(read_danas(start, "{start}\nUnlimited Start refund -$45")) == 4500
 }
 
 // Two of these have one name, so that a change may be to just the price.
@@ -83,7 +85,7 @@ test "whatever is changed and given back in a month, the plan that's left is for
 
   var order = random.new(seed)
   order.shuffle(edit lines)
-  reading = read_danas(lines.join(""))
+  reading = read_danas(start, lines.join(""))
   expect forecast(reading) == current.daily * 31 and doubled(reading) == []
 }
 
@@ -113,6 +115,6 @@ test "however its refund is cut up, a second copy or a mistaken change isn't for
 
   var order = random.new(seed)
   order.shuffle(edit lines)
-  reading = read_danas(lines.join(""))
+  reading = read_danas(start, lines.join(""))
   expect forecast(reading) == 3100 and doubled(reading) == []
 }

@@ -4,13 +4,13 @@ import ../double_billing { overlaps }
 import ../forecast { likely_total }
 import ../reading/both { Pasted, Reading, read_bills }
 import ./charges { on }
-import ./lines { dana, december, november, start }
+import ./lines { dana, december, november }
 
 pub fn read_texts(earlier: Str, later: Str) -> Reading {
   read_bills(Pasted { text: earlier }, Pasted { text: later }, on(12, 31))
 }
 
-pub fn read_danas(later: Str, earlier: Str = start) -> Reading {
+pub fn read_danas(earlier: Str, later: Str) -> Reading {
   read_texts("{november}\n{dana}\n{earlier}", "{december}\n{dana}\n{later}")
 }
 

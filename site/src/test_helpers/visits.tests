@@ -1,7 +1,7 @@
 // Ways for a page test to get to an explanation.
 import test_tabs { BrowserTab, css, open_tab }
 import ../bill { Kind }
-import ./lines { dana, december, november, start }
+import ./lines { dana, december, november }
 
 pub fn open_example(title: Str = "Two upgrades, one missing credit") -> BrowserTab {
   tab = open_tab("/")
@@ -25,7 +25,7 @@ pub fn explain_dated(earlier: Str, later: Str) -> BrowserTab {
 }
 
 // The same, with only Dana's phone.
-pub fn explain_danas(later: Str, earlier: Str = start) -> BrowserTab {
+pub fn explain_danas(earlier: Str, later: Str) -> BrowserTab {
   explain_dated("{dana}\n{earlier}", "{dana}\n{later}")
 }
 

@@ -10,7 +10,7 @@ with test_tabs
 const nineteen_days = "Unlimited Start Dec 8 - Jan 7 $45.00\n{new_plan}"
 
 fn follow_nineteen_days() -> BrowserTab {
-  tab = explain_danas(nineteen_days)
+  tab = explain_danas(start, nineteen_days)
   move_on(tab)
   tab
 }
@@ -68,7 +68,7 @@ test "days that go on being doubled are added to those that are followed" {
 
 test "a promise stands for the days that it was made for" {
   set_time_limit(120s)
-  tab = explain_danas(nineteen_days)
+  tab = explain_danas(start, nineteen_days)
   tab.click("See what to raise")
   tab.type(css(".promised input"), "20")
   move_on(tab)
@@ -78,7 +78,7 @@ test "a promise stands for the days that it was made for" {
 
 test "a new charge for days that are followed isn't hidden by their follow-up" {
   set_time_limit(120s)
-  tab = explain_danas(dated_upgrade)
+  tab = explain_danas(start, dated_upgrade)
   move_on(tab)
   paste_next(tab, "{january}\n{dana}\n{plus}\nUnlimited Plus Nov 20 - Dec 7 $39.00")
   expect tab.texts(css(".at-stake, .stakes")) == ["At stake: $66.00.", "$27.00", "$39.00"]
@@ -87,7 +87,7 @@ test "a new charge for days that are followed isn't hidden by their follow-up" {
 
 test "an old bill that's pasted again or swapped back neither pays nor bills a second time" {
   set_time_limit(120s)
-  tab = explain_danas(nineteen_days)
+  tab = explain_danas(start, nineteen_days)
   tab.click("Bills")
   (novembers, decembers) = (tab.value("Last month's bill"), tab.value("This month's bill"))
   move_on(tab)

@@ -10,7 +10,7 @@ with test_tabs
 const days_note = "Note: 18 days billed under two plans on Dana's phone, Dana, (555) 010-4417"
 
 fn note_the_doubled_days() -> BrowserTab {
-  tab = explain_danas(dated_upgrade)
+  tab = explain_danas(start, dated_upgrade)
   tab.click("See what to raise")
   tab.type(days_note, "Ref 4471")
   tab
@@ -78,7 +78,7 @@ test "the next bill's fee doesn't arrive with this one's mark, note or promise" 
   both = "{start}\nLate fee $7.00"
   (card, item) =
     ("Late fee is on both bills, Dana", "Late fee is on both bills, Dana, (555) 010-4417")
-  tab = explain_danas(both, earlier: both)
+  tab = explain_danas(both, both)
   tab.click("Questionable: {card}")
   tab.click("See what to raise")
   tab.type("Note: {item}", "Paid on time")
@@ -95,7 +95,7 @@ test "the next bill's fee doesn't arrive with this one's mark, note or promise" 
 
 test "a line that isn't a plan stays so once its bill is last month's" {
   set_time_limit(120s)
-  tab = explain_danas("{start}\nUnlimited Cruise Dec 20 - Jan 7 $39.84")
+  tab = explain_danas(start, "{start}\nUnlimited Cruise Dec 20 - Jan 7 $39.84")
   tab.click("Not a plan: Unlimited Cruise, Dana")
   move_on(tab)
   paste_next(tab, "{january}\n{dana}\n{start}")

@@ -76,7 +76,8 @@ test "putting back a rise saves nothing next month if the charge is ending anywa
 
 test "an early plan change that's billed afterward leaves the new plan alone, as an estimate" {
   tab = explain_danas(
-    "{start}\nUnlimited Start Dec 10 - Jan 7 -$42.10\n" + "Unlimited Plus Dec 10 - Jan 7 $60.81"
+    start,
+    "{start}\nUnlimited Start Dec 10 - Jan 7 -$42.10\nUnlimited Plus Dec 10 - Jan 7 $60.81",
   )
   expect tab.count(css(".overlap")) == 0
   tab.click("Next bill")
@@ -86,7 +87,8 @@ test "an early plan change that's billed afterward leaves the new plan alone, as
 
 test "a claim, a buyout and an adjustment aren't taken for monthly charges" {
   tab = explain_danas(
-    "{start}\nInsurance claim $99.00\nDevice payment buyout $400.00\n" + "Promo adjustment -$30.00"
+    start,
+    "{start}\nInsurance claim $99.00\nDevice payment buyout $400.00\nPromo adjustment -$30.00",
   )
   expect tab.texts(css("h1, .explanation"))
     == ["This bill is $469.00 higher.", "One-time items and partial months added $469.00."]
@@ -96,7 +98,7 @@ test "a claim, a buyout and an adjustment aren't taken for monthly charges" {
 }
 
 test "a new add-on is forecast if it's dated for a month, or once it's counted as monthly" {
-  tab = explain_danas("{start}\nMobile Protect Dec 8 - Jan 7 $17.00\nCloud storage $6.00")
+  tab = explain_danas(start, "{start}\nMobile Protect Dec 8 - Jan 7 $17.00\nCloud storage $6.00")
   tab.click("Next bill")
   expect tab.texts(css("h1")) == ["The next bill should be about $62.00."]
   tab.click("Count it as monthly: Cloud storage, Dana")
@@ -105,9 +107,9 @@ test "a new add-on is forecast if it's dated for a month, or once it's counted a
 
 test "of the credits that catch up on one bill, only the highest goes on" {
   tab = explain_danas(
+    "{start}\nPixel 9 payment 2 of 24 $30.00",
     "{start}\nPixel 9 payment 3 of 24 $30.00\n"
       + [1, 2, 3].map(number => "Trade-in credit {number} of 24 -$20.00").join("\n"),
-    earlier: "{start}\nPixel 9 payment 2 of 24 $30.00",
   )
   expect tab.texts(css("h1, .explanation, .change .words > p")) == [
     "This bill is $60.00 lower.",
@@ -132,7 +134,7 @@ test "of the credits that catch up on one bill, only the highest goes on" {
 const first_protected = "{start}\nMobile Protect Dec 20 - Jan 7 $10.42\nMobile Protect $17.00"
 
 test "a new add-on's partial month and whole month are one monthly charge" {
-  tab = explain_danas(first_protected)
+  tab = explain_danas(start, first_protected)
   expect tab.texts(css("h1, .change .words > p")) == [
     "This bill is $27.42 higher.",
     "It costs $17.00 a month. Just this once, partial months add $10.42 to the difference.",
@@ -144,8 +146,8 @@ test "a new add-on's partial month and whole month are one monthly charge" {
 
 test "a month later, that add-on doesn't seem to cost less" {
   tab = explain_danas(
+    "{start}\nMobile Protect Nov 20 - Dec 7 $10.20\nMobile Protect $17.00",
     "{start}\nMobile Protect $17.00",
-    earlier: "{start}\nMobile Protect Nov 20 - Dec 7 $10.20\nMobile Protect $17.00",
   )
   expect tab.texts(css(".explanation")) == ["One-time items and partial months took off $10.20."]
 }
@@ -153,8 +155,8 @@ test "a month later, that add-on doesn't seem to cost less" {
 test "a plan that follows the one-time charges goes on, unless the family says otherwise" {
   set_time_limit(120s)
   tab = explain_danas(
+    "{start}\nTaxes and fees $4.00",
     "One-time charges\nUpgrade fee $35.00\nUnlimited Start Dec 8 - Jan 7 $45.00\nTaxes and fees $4.00",
-    earlier: "{start}\nTaxes and fees $4.00",
   )
   expect tab.texts(css("h1, .likely dd, .change h3"))
     == ["This bill is $35.00 higher.", "$49.00", "Upgrade fee"]
@@ -168,7 +170,7 @@ test "a plan that follows the one-time charges goes on, unless the family says o
 test "a plan that's under a heading for fees can be counted as monthly, on either bill" {
   set_time_limit(120s)
   misfiled = "One-time charges\nLate fee $7.00\nUnlimited Start"
-  tab = explain_danas("{misfiled} Dec 8 - Jan 7 $45.00", earlier: "{misfiled} Nov 8 - Dec 7 $45.00")
+  tab = explain_danas("{misfiled} Nov 8 - Dec 7 $45.00", "{misfiled} Dec 8 - Jan 7 $45.00")
   expect tab.texts(css(".likely dd")) == ["$0.00"]
   tab.click("Bills")
   tab.click("Check how last month's bill was read")
@@ -183,9 +185,9 @@ test "a plan that's under a heading for fees can be counted as monthly, on eithe
 test "so can the pieces of a plan change that's billed afterward" {
   set_time_limit(120s)
   tab = explain_danas(
+    "Unlimited Start $31",
     "Unlimited Start $31\nOne-time charges\nUnlimited Start Dec 20 - Jan 7 -$19\n"
       + "Unlimited Plus Dec 20 - Jan 7 $38",
-    earlier: "Unlimited Start $31",
   )
   tab.click("Bills")
   tab.click("Check how this month's bill was read")

@@ -22,7 +22,7 @@ const all_doubled: List<Text> = [
 
 test "one press takes a payment plan out of the days billed twice, even after a reload" {
   set_time_limit(120s)
-  tab = explain_danas(with_payments, earlier: with_payments)
+  tab = explain_danas(with_payments, with_payments)
   expect findings(tab) == all_doubled
   expect tab.texts(css(".overlap button")) == ["Not a plan", "Not a plan"]
   tab.click("Not a plan: iPhone 16 payment plan, Dana")
@@ -36,7 +36,7 @@ test "one press takes a payment plan out of the days billed twice, even after a 
 
 test "To raise says where the button is, but not to the carrier" {
   set_time_limit(120s)
-  tab = explain_danas(with_payments, earlier: with_payments)
+  tab = explain_danas(with_payments, with_payments)
   tab.click("See what to raise")
   expect tab.has_text(css(".hint"), "press “Not a plan” beside it under What changed")
   tab.click("Copy as a message")
@@ -53,7 +53,7 @@ test "To raise says where the button is, but not to the carrier" {
 test "setting either bill's line to Plan takes the choice back" {
   set_time_limit(120s)
   side = each(Side.earlier, Side.later)
-  tab = explain_danas(with_payments, earlier: with_payments)
+  tab = explain_danas(with_payments, with_payments)
   tab.click("Not a plan: iPhone 16 payment plan, Dana")
   tab.click("Bills")
   tab.click("Check how {side.title.lower_ascii()} was read")
@@ -66,8 +66,9 @@ test "setting either bill's line to Plan takes the choice back" {
 test "a fee that isn't a plan leaves the forecast, and the days that were billed twice stay" {
   set_time_limit(120s)
   tab = explain_danas(
+    start,
     "Plan change charge $15.00\nUnlimited Plus Nov 20 - Dec 7 $39.00\n"
-      + "Unlimited Plus Dec 8 - Jan 7 $65.00"
+      + "Unlimited Plus Dec 8 - Jan 7 $65.00",
   )
   tab.click("Not a plan: Plan change charge, Dana")
   expect findings(tab)
@@ -80,7 +81,7 @@ test "a fee that isn't a plan leaves the forecast, and the days that were billed
 
 test "the button also overrules a line that was corrected to Plan, which can be set so again" {
   set_time_limit(120s)
-  tab = explain_danas("{start}\nZing $9.00")
+  tab = explain_danas(start, "{start}\nZing $9.00")
   for _ in 0..2 {
     tab.click("Bills")
     tab.click("Check how this month's bill was read")

@@ -28,10 +28,7 @@ fn expect_the_change(tab: BrowserTab) {
 test "a page number doesn't keep doubled days off the list" {
   set_time_limit(120s)
   expect_the_change(
-    explain_danas(
-      "{start}\n{new_plan}\n1 of 2\nTotal due $84.84",
-      earlier: "{start}\nTotal due $45.00",
-    )
+    explain_danas("{start}\nTotal due $45.00", "{start}\n{new_plan}\n1 of 2\nTotal due $84.84")
   )
 }
 
@@ -40,7 +37,7 @@ test "nor do the previous bill's dates" {
   expect_the_change(
     explain(
       "Previous bill Oct 8 - Nov 7, 2026\n{november}\n{dana}\n{start}",
-      "Previous bill Nov 8 - Dec 7, 2026\n{december}\n" + "{dana}\n{start}\n{new_plan}",
+      "Previous bill Nov 8 - Dec 7, 2026\n{december}\n{dana}\n{start}\n{new_plan}",
     )
   )
 }
@@ -64,8 +61,9 @@ test "a date, a page number and a payment's number are told apart on one bill" {
 test "a plan and a fee that were read as taxes can be corrected, with a page number between them" {
   set_time_limit(120s)
   tab = explain_danas(
+    start,
     "{start}\nUnlimited Plus (tax inclusive) Dec 20 - Jan 7 $39.84\n1 of 2\n"
-      + "Device recovery fee $650.00"
+      + "Device recovery fee $650.00",
   )
   set_kind(tab, "Unlimited Plus (tax inclusive), Dana · Dec 20 – Jan 7", :plan)
   set_kind(tab, "Device recovery fee, Dana", :one_time)

@@ -1,5 +1,5 @@
 import test_tabs { BrowserTab, css }
-import ../test_helpers/lines { plus }
+import ../test_helpers/lines { plus, start }
 import ../test_helpers/visits { explain, explain_danas, open_example, second_example }
 
 with test_tabs
@@ -44,8 +44,9 @@ test "a credit that's too small is called that, and is taken off what's owed" {
 
 fn with_two_credits(second: Str) -> BrowserTab {
   explain_danas(
+    start,
     "Unlimited Start Nov 20 - Dec 7 -$13.50\nUnlimited Start Nov 20 - Dec 7 {second}\n"
-      + "Unlimited Plus Nov 20 - Dec 7 $39.00\nUnlimited Plus Dec 8 - Jan 7 $65.00"
+      + "Unlimited Plus Nov 20 - Dec 7 $39.00\nUnlimited Plus Dec 8 - Jan 7 $65.00",
   )
 }
 
@@ -102,7 +103,7 @@ test "a plan that began halfway through the month fills half of its lane" {
 const early_change = "Unlimited Plus Nov 9 - Dec 7 $62.83\n{plus}"
 
 test "a plan change on the cycle's second day is one change, with no day billed twice" {
-  tab = explain_danas("Unlimited Start Nov 9 - Dec 7 -$43.50\n{early_change}")
+  tab = explain_danas(start, "Unlimited Start Nov 9 - Dec 7 -$43.50\n{early_change}")
   expect tab.texts(css("h1, .change .words > p")) == [
     "This bill is $39.33 higher.",
     "It went from Unlimited Start at $45.00 a month to Unlimited Plus at $65.00 a month on Nov 9, "
@@ -114,7 +115,7 @@ test "a plan change on the cycle's second day is one change, with no day billed 
 }
 
 test "without its credit, a change on the second day is owed only the old plan's days" {
-  tab = explain_danas(early_change)
+  tab = explain_danas(start, early_change)
   expect tab.texts(css(".overlap h2, .owed, .facts")) == [
     "29 days billed under two plans on Dana's phone",
     "About $43.50 too much",

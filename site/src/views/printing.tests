@@ -1,5 +1,6 @@
 // What's on the paper when the list for the carrier is printed.
 import test_tabs { css }
+import ../test_helpers/lines { start }
 import ../test_helpers/visits { explain_danas, open_example }
 
 with test_tabs
@@ -50,7 +51,8 @@ test "a long note isn't cut off on paper" {
 test "the warnings that no plan was found and that an add-on may be one aren't printed" {
   set_time_limit(120s)
   tab = explain_danas(
-    "Unlimited Plus + Netflix Nov 20 - Dec 7 $39.00\nUnlimited Plus + Netflix $65.00"
+    start,
+    "Unlimited Plus + Netflix Nov 20 - Dec 7 $39.00\nUnlimited Plus + Netflix $65.00",
   )
   tab.click("Questionable: Unlimited Start is no longer billed, Dana")
   tab.click("See what to raise")

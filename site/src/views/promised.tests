@@ -8,7 +8,7 @@ const field = "Promised: Activation fee, Dana, (555) 010-4417"
 const refusal = "Enter an amount above $0.00, or leave it empty."
 
 fn raise_a_fee() -> BrowserTab {
-  tab = explain_danas("{start}\nActivation fee $35.00")
+  tab = explain_danas(start, "{start}\nActivation fee $35.00")
   tab.click("Questionable: Activation fee, Dana")
   tab.click("See what to raise")
   tab

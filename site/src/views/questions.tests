@@ -60,7 +60,7 @@ test "the remainder can be questioned too" {
 test "a fee that's on both bills has a card, and can be raised" {
   set_time_limit(120s)
   both = "{start}\nActivation fee $35.00"
-  tab = explain_danas(both, earlier: both)
+  tab = explain_danas(both, both)
   expect tab.texts(css("h1, .likely dd, .change h3, .change .amount"))
     == ["Both bills come to the same amount.", "$45.00", "Activation fee is on both bills", "$0.00"]
   tab.click("Questionable: Activation fee is on both bills, Dana")
@@ -123,8 +123,8 @@ fn expect_eighteen_days_and_no_warning(tab: BrowserTab) {
 test "an unfamiliar plan on last month's bill is warned of until it's corrected" {
   set_time_limit(120s)
   tab = explain_danas(
+    "Experience More $45.00",
     "Experience Beyond Nov 20 - Dec 7 $39.00\nExperience Beyond Dec 8 - Jan 7 $65.00",
-    earlier: "Experience More $45.00",
   )
   expect_warning_on_both_screens(tab, "last month's bill")
   tab.click("Bills")
@@ -143,7 +143,7 @@ const plan_with_netflix =
 
 test "a plan that's taken for an add-on on this month's bill is warned of until it's corrected" {
   set_time_limit(120s)
-  tab = explain_danas(plan_with_netflix)
+  tab = explain_danas(start, plan_with_netflix)
   expect_warning_on_both_screens(tab, "this month's bill", others: [
     may_be_a_second_plan("Unlimited Plus + Netflix ($39.00 for Nov 20 – Dec 7)"),
   ])
@@ -158,7 +158,7 @@ test "a plan that's taken for an add-on on this month's bill is warned of until 
 
 test "the warning that no plan was found isn't in the message for the carrier" {
   set_time_limit(120s)
-  tab = explain_danas(plan_with_netflix)
+  tab = explain_danas(start, plan_with_netflix)
   tab.click("Questionable: Unlimited Start is no longer billed, Dana")
   tab.click("See what to raise")
   expect tab.count(css(".caution")) == 2
@@ -177,7 +177,7 @@ const second_plan = "{start}\nPremium + Netflix Dec 20 - Jan 7 $39.84"
 
 test "a second plan that's taken for an add-on is warned of until it's set to Plan" {
   set_time_limit(120s)
-  tab = explain_danas(second_plan)
+  tab = explain_danas(start, second_plan)
   warning = may_be_a_second_plan("Premium + Netflix ($39.84 for Dec 20 – Jan 7)")
   for screen in ["What changed", "To raise"] {
     tab.click(css("[role=tab]", showing: screen))
@@ -196,7 +196,7 @@ test "a second plan that's taken for an add-on is warned of until it's set to Pl
 
 test "the warning of a second plan isn't copied, downloaded or printed" {
   set_time_limit(120s)
-  tab = explain_danas("{second_plan}\nLate fee $7.00")
+  tab = explain_danas(start, "{second_plan}\nLate fee $7.00")
   tab.click("Questionable: Late fee, Dana")
   tab.click("See what to raise")
   expect tab.count(css(".caution")) == 1
@@ -215,16 +215,16 @@ test "the warning of a second plan isn't copied, downloaded or printed" {
 }
 
 test "an ordinary add-on's partial month brings no warning" {
-  tab = explain_danas("{start}\nMobile Protect Dec 20 - Jan 7 $10.42")
+  tab = explain_danas(start, "{start}\nMobile Protect Dec 20 - Jan 7 $10.42")
   expect tab.count(css(".caution")) == 0
 }
 
 test "correcting an unfamiliar plan doesn't make its credited days billed twice" {
   set_time_limit(120s)
   tab = explain_danas(
+    "Experience More $45.00",
     "Experience More Nov 20 - Dec 7 -$27.00\nExperience Beyond Nov 20 - Dec 7 $39.00\n"
       + "Experience Beyond Dec 8 - Jan 7 $65.00",
-    earlier: "Experience More $45.00",
   )
   tab.click("Bills")
   tab.click("Check how last month's bill was read")

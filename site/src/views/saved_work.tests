@@ -9,7 +9,7 @@ with test_tabs
 
 fn do_the_work() -> BrowserTab {
   usual = "{start}\niPhone 16 payment plan $27.78"
-  tab = explain_danas("{usual}\nActivation fee $35.00")
+  tab = explain_danas(start, "{usual}\nActivation fee $35.00")
   tab.click("Not a plan: iPhone 16 payment plan, Dana")
   tab.click("Questionable: Activation fee, Dana")
   open_screen(tab, "To raise")

@@ -10,8 +10,8 @@ with test_tabs
 test "the carrier is asked for the rise and for this month's fee, while the cards show the difference" {
   set_time_limit(120s)
   tab = explain_danas(
+    "Unlimited Start Nov 28 - Dec 7 $15.00\nRoaming $50.00",
     "Unlimited Start $55.00\nRoaming $30.00",
-    earlier: "Unlimited Start Nov 28 - Dec 7 $15.00\nRoaming $50.00",
   )
   expect tab.texts(css(".change .amount")) == ["+$40.00", "−$20.00"]
   tab.click("Questionable: Unlimited Start costs more, Dana")
@@ -27,7 +27,7 @@ test "the carrier is asked for the rise and for this month's fee, while the card
 
 test "a second plan's item leaves out its doubled days, which have their own" {
   set_time_limit(120s)
-  tab = explain_danas("{start}\n{plus}")
+  tab = explain_danas(start, "{start}\n{plus}")
   expect cards(tab) == ["Dana: A second plan was added +$65.00"]
   tab.click("Questionable: A second plan was added, Dana")
   open_screen(tab, "To raise")
@@ -42,9 +42,9 @@ test "a second plan's item leaves out its doubled days, which have their own" {
 test "of changes that cancel out, only the one that costs more is at stake" {
   set_time_limit(120s)
   tab = explain_danas(
+    "{start}\nCloud storage $6.00\nLoyalty discount -$5.00",
     "Unlimited Start $40.00\nCloud storage Plus $6.00\nLoyalty discount -$10.00\n"
       + "Mobile Protect $10.00/mo",
-    earlier: "{start}\nCloud storage $6.00\nLoyalty discount -$5.00",
   )
   expect tab.texts(css(".explanation, .likely dd")) == ["The changes cancel out.", "$46.00"]
   expect cards(tab) == [
@@ -65,7 +65,7 @@ test "after a partial month, a price has risen only if it's over a ninth above t
     ("$50.00", "Unlimited Start was billed for different days", "$35.00"),
     ("$50.01", "Unlimited Start costs more", "$5.01 now, then $5.01 a month"),
   )
-  tab = explain_danas("Unlimited Start {price}", earlier: "Unlimited Start Nov 28 - Dec 7 $15.00")
+  tab = explain_danas("Unlimited Start Nov 28 - Dec 7 $15.00", "Unlimited Start {price}")
   expect tab.texts(css(".change h3")) == [title]
   tab.click("Questionable: {title}, Dana")
   open_screen(tab, "To raise")

@@ -8,7 +8,7 @@ with test_tabs
 
 // Leaves $27.00 owed for the doubled days, and then $20.00 for a fee.
 fn follow_the_days_and_a_fee() -> BrowserTab {
-  tab = explain_danas("{dated_upgrade}\nActivation fee $35.00")
+  tab = explain_danas(start, "{dated_upgrade}\nActivation fee $35.00")
   tab.click("Questionable: Activation fee, Dana")
   tab.click("See what to raise")
   tab.type("Promised: Activation fee, Dana, (555) 010-4417", "20")
@@ -66,7 +66,7 @@ test "Next bill gives what's still owed, apart from its forecast" {
 
 test "a plan's dated credit pays for its days without a press" {
   set_time_limit(120s)
-  tab = explain_danas(dated_upgrade)
+  tab = explain_danas(start, dated_upgrade)
   move_on(tab)
   credited = "{january}\n{dana}\n{plus}\nUnlimited Start Nov 20 - Dec 7"
   paste_next(tab, "{credited} -$27.00")
@@ -93,7 +93,7 @@ test "a plan's dated credit pays for its days without a press" {
 
 test "a plan's dated credit pays for a rise only once it's set to One-time, and pressed" {
   set_time_limit(120s)
-  tab = explain_danas("Unlimited Start $49.00")
+  tab = explain_danas(start, "Unlimited Start $49.00")
   tab.click("Questionable: Unlimited Start costs more, Dana")
   move_on(tab)
   paste_next(tab, "{january}\n{dana}\n{start}\nUnlimited Start Dec 8 - Jan 7 -$4.00")

@@ -13,7 +13,7 @@ fn gap_for(tab: BrowserTab, lines: Str) -> List<Text> {
 
 test "after a move, What changed says how far the bill is from its forecast" {
   set_time_limit(120s)
-  tab = explain_danas(dated_upgrade)
+  tab = explain_danas(start, dated_upgrade)
   expect tab.count(css(".gap")) == 0
   move_on(tab)
   expect gap_for(tab, plus) == ["This bill is just as forecast, at $65.00."]
@@ -28,7 +28,7 @@ test "after a move, What changed says how far the bill is from its forecast" {
 test "the gap's parts add up to it, and it goes if last month's text is changed" {
   set_time_limit(120s)
   both = "{start}\nMobile Protect $17.00"
-  tab = explain_danas(both, earlier: both)
+  tab = explain_danas(both, both)
   move_on(tab)
   expect gap_for(tab, "Unlimited Start $49.00\nLate fee $7.00\nTotal $58.50") == [
     "This bill is $3.50 below the forecast of $62.00.",
@@ -54,7 +54,7 @@ test "the gap's parts add up to it, and it goes if last month's text is changed"
 
 test "a correction goes with its bill, and a mark doesn't" {
   set_time_limit(120s)
-  tab = explain_danas("Unlimited Start $49.00\nPRM SVC 8841 $9.99")
+  tab = explain_danas(start, "Unlimited Start $49.00\nPRM SVC 8841 $9.99")
   tab.click("Expected: Unlimited Start costs more, Dana")
   tab.click("Next bill")
   tab.click("Count it as monthly: PRM SVC 8841, Dana")
@@ -67,7 +67,7 @@ test "a correction goes with its bill, and a mark doesn't" {
 
 test "the forecast is the one that was shown, though its bill is now read differently" {
   set_time_limit(120s)
-  tab = explain_danas("{start}\nMobile Protect $17.00")
+  tab = explain_danas(start, "{start}\nMobile Protect $17.00")
   expect tab.texts(css(".likely dd")) == ["$45.00"]
   move_on(tab)
   expect gap_for(tab, "{start}\nMobile Protect $17.00")[0]
