@@ -1,21 +1,7 @@
-import ./comparison { compare }
-import ./double_billing { overlaps }
 import ./reading/both { Line, Pasted, Reading, read_bills }
 import ./test_helpers/charges { on, span }
 import ./test_helpers/lines { dana }
-
-fn read(earlier: Str, later: Str) -> Reading {
-  read_bills(
-    Pasted { text: "Period Mar 8 - Apr 7, 2026\n{earlier}" },
-    Pasted { text: "Period Apr 8 - May 7, 2026\n{later}" },
-    on(5, 1),
-  )
-}
-
-fn warnings(reading: Reading) -> List<Text> {
-  comparison = compare(reading.earlier.bill, reading.later.bill)
-  cautions(comparison, People { owners: reading.owners }, reading)
-}
+import ./test_helpers/readings { Periods, overlaps_in, read_dated, warnings }
 
 // A plan's name may look like any kind of line.
 table PlanName | text: Str {
@@ -43,18 +29,19 @@ test "whatever its plans are called, an uncredited change is found or else warne
   (heading, place) = if has_number { ("{dana}\n", "Dana's phone") } else { ("", "the account") }
 
   rest = span(on(3, 8) + days_in, on(4, 7))
-  reading = read(
+  reading = read_dated(
     "{heading}{was.text} One {if has_dates { "Mar 8 - Apr 7" } else { "" }} $45",
     "{heading}{now.text} Two {day_text(rest.first)} - Apr 7 {unsigned(daily * rest.length())}\n"
       + "{now.text} Two {if has_dates { "Apr 8 - May 7" } else { "" }} {unsigned(daily * 31)}",
+    :to_april,
   )
-  found = overlaps(reading.earlier.bill.charges + reading.later.bill.charges)
+  found = overlaps_in(reading)
   expect found.map(it => it.days) == [rest] or warnings(reading).any(it => it.contains(place))
 }
 
 // Each warning as far as the bill that it names.
 fn missing(earlier: Str, later: Str) -> List<Text> {
-  warnings(read(earlier, later))
+  warnings(read_dated(earlier, later, :to_april))
     .map(it => it.trim_prefix("No plan was found for ").cut_text("'s bill").0)
 }
 
@@ -104,9 +91,9 @@ test "once its plans are named, a change is billed twice just if it wasn't credi
   set_time_limit(120s)
   rest = span(on(3, 8) + days_in, on(4, 7))
   days = "{day_text(rest.first)} - Apr 7"
-  earlier = Pasted { text: "Period Mar 8 - Apr 7, 2026\n{dana}\n{was.text} One $31" }
+  earlier = Pasted { text: "{Periods.to_april.earlier}\n{dana}\n{was.text} One $31" }
   later = Pasted {
-    text: "Period Apr 8 - May 7, 2026\n{dana}\n{now.text} Two $62\n"
+    text: "{Periods.to_april.later}\n{dana}\n{now.text} Two $62\n"
       + "{now.text} Two {days} ${2 * rest.length()}\n"
       + if is_credited { "{was.text} One {days} -${rest.length()}" } else { "" },
   }
@@ -117,7 +104,7 @@ test "once its plans are named, a change is billed twice just if it wasn't credi
     with_plans_named(later, guessed.later.lines),
     on(5, 1),
   )
-  found = overlaps(reading.earlier.bill.charges + reading.later.bill.charges).map(it => it.days)
+  found = overlaps_in(reading).map(it => it.days)
   expect warnings(reading) == [] and found == if is_credited { [] } else { [rest] }
 }
 
@@ -132,7 +119,7 @@ test "there's a warning just when this month has a total that its charges don't 
     "{dana}\nUnlimited $45\n{total}"
   })
 
-  found = warnings(read(bills[0], bills[1]))
+  found = warnings(read_dated(bills[0], bills[1], :to_april))
   if later_extra is some(cents) and cents != 0 {
     expect found.size == 1
       and found[0].contains("$45.00")
@@ -172,8 +159,9 @@ test "an add-on's partial month is warned of just if it costs a plan's price on 
   line =
     "{heading}\nPremium + Netflix {day_text(days.first)} - {day_text(days.last)} {unsigned(cents)}"
   (before, after) = if is_last_months { (line, "") } else { ("", line) }
-  found =
-    about_second_plans(read("{dana}\nUnlimited $45\n{before}", "{dana}\nState tax $4\n{after}"))
+  found = about_second_plans(
+    read_dated("{dana}\nUnlimited $45\n{before}", "{dana}\nState tax $4\n{after}", :to_april)
+  )
   if cents * 30 >= 2500 * length and days.first <= on(4, 7) and place != :on_another_phone {
     expect found.size == 1 and found[0].starts_with("Premium + Netflix")
     expect found[0].contains("Dana's phone")
@@ -191,13 +179,13 @@ test "a whole month, a credit, a fee or what isn't a plan is no second plan" {
     "TravelPass Apr 20 - Apr 22 $36",
     "Cruise Apr 20 - Apr 22 $36",
   ] {
-    expect warnings(read(usual, "{usual}\n{line}")) == []
+    expect warnings(read_dated(usual, "{usual}\n{line}", :to_april)) == []
   }
 
   ruled_out = read_bills(
-    Pasted { text: "Period Mar 8 - Apr 7, 2026\n{usual}" },
+    Pasted { text: "{Periods.to_april.earlier}\n{usual}" },
     Pasted {
-      text: "Period Apr 8 - May 7, 2026\n{usual}\nPlus Apr 20 - May 7 $39\nPlus Apr 8 - May 7 $65",
+      text: "{Periods.to_april.later}\n{usual}\nPlus Apr 20 - May 7 $39\nPlus Apr 8 - May 7 $65",
     },
     on(5, 1),
     not_plans: Set.of([plan_key("(555) 010-4417", "Plus")]),

@@ -1,25 +1,23 @@
 // Takes a whole family, with different changes on each phone, from its bills' text to the answers.
 import ./cautions { cautions }
-import ./comparison { compare }
 import ./double_billing { overlaps }
 import ./forecast { likely_total }
 import ./message { as_message }
 import ./money { dollars }
 import ./people { People }
 import ./questions { questions }
-import ./reading/both { Pasted, read_bills }
 import ./shares { shares_of }
 import ./story { phone_of }
 import ./test_helpers/carriers { Carrier }
-import ./test_helpers/charges { on }
 import ./test_helpers/families {
   AddOnStory, DeviceStory, DiscountStory, Family, FeeStory, Phone, PlanStory, Sums,
 }
+import ./test_helpers/readings { compared, read_texts }
 
 fn check_against_its_answers(family: Family) {
   (earlier, later) = (family.printed(is_later: false), family.printed(is_later: true))
-  reading = read_bills(Pasted { text: earlier }, Pasted { text: later }, on(12, 1))
-  (found, answers) = (compare(reading.earlier.bill, reading.later.bill), family.answers())
+  reading = read_texts(earlier, later)
+  (found, answers) = (compared(reading), family.answers())
   (charges, people) = (found.charges(), People { owners: reading.owners })
 
   expect found.earlier.unitemized() == 0 and found.later.unitemized() == 0

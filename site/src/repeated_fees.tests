@@ -1,4 +1,4 @@
-import ./bill { Bill, Charge, Kind, sum_of }
+import ./bill { Bill, Kind, sum_of }
 import ./comparison { compare }
 import ./forecast { likely_total }
 import ./marks { Mark, parts_of }

@@ -1,16 +1,16 @@
 // What's at stake for a change that the family questions, and so what its follow-up claims.
-import ./comparison { Comparison, compare }
+import ./comparison { Comparison }
 import ./marks { Mark, parts_of }
 import ./money { dollars, signed }
 import ./moving_on { next_follow_ups }
 import ./people { People }
 import ./questions { Question, questions }
 import ./test_helpers/lines { plus, start }
-import ./test_helpers/readings { read_danas }
+import ./test_helpers/readings { compared, read_danas }
 
 fn question_everything(earlier: Str, later: Str) -> (Comparison, List<Question>) {
   reading = read_danas(earlier, later)
-  comparison = compare(reading.earlier.bill, reading.later.bill)
+  comparison = compared(reading)
   marks = Map.of(parts_of(comparison), part => (part.id, Mark.questionable))
   (comparison, questions(comparison, marks, People {}))
 }

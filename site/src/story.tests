@@ -1,17 +1,9 @@
-import ./comparison { compare }
-import ./reading/both { Pasted, read_bills }
-import ./test_helpers/charges { on }
+import ./test_helpers/readings { compared, read_dated }
 
 // The story of the largest rise between two bills for Ana's phone.
 fn story(earlier: Str, later: Str) -> Story {
-  reading = read_bills(
-    Pasted { text: "Period Feb 8 - Mar 7, 2026\nAna 555-010-1111\n{earlier}" },
-    Pasted { text: "Period Mar 8 - Apr 7, 2026\nAna 555-010-1111\n{later}" },
-    on(5, 1),
-  )
-  tell(compare(reading.earlier.bill, reading.later.bill).changes[0], People {
-    owners: reading.owners,
-  })
+  reading = read_dated("Ana 555-010-1111\n{earlier}", "Ana 555-010-1111\n{later}", :to_march)
+  tell(compared(reading).changes[0], People { owners: reading.owners })
 }
 
 test "a plan change gives both prices, its day, and the part that won't repeat" {

@@ -1,16 +1,16 @@
 // Takes generated bills from their text to everything that the page shows.
 import ./cautions { cautions }
 import ./comparison { compare }
-import ./forecast { likely_total }
 import ./ledger { entries_of }
 import ./marks { Mark, parts_of }
 import ./money { dollars }
 import ./next_bill { adjustments, expected_charges, milestones }
 import ./people { People }
 import ./questions { questions }
-import ./reading/both { Pasted, Reading, read_bills }
+import ./reading/both { Reading }
 import ./summary { explanation }
 import ./test_helpers/charges { on }
+import ./test_helpers/readings { forecast, read_texts }
 import ./waterfall { scale_for, steps_by_person, steps_of }
 
 table Label       | text: Str {
@@ -53,9 +53,8 @@ fn text_of(lines: [Written], total: Price?) -> Text {
   text
 }
 
-fn read(earlier: Str, later: Str) -> Reading {
-  read_bills(Pasted { text: earlier }, Pasted { text: later }, on(5, 1))
-}
+// This is after most of the drawn dates, so a discount that ends on Apr 7 has just ended.
+const today = on(5, 1)
 
 fn check_every_screen(reading: Reading) {
   (earlier, later, people) = (reading.earlier.bill, reading.later.bill, People {})
@@ -75,7 +74,7 @@ fn check_every_screen(reading: Reading) {
   expect entries.sum(it => it.after else 0) == later.total
   expect Set.of(entries.map(it => it.id)).size == entries.size
 
-  likely = likely_total(later)
+  likely = forecast(reading)
   expect later.total - later.unitemized() + adjustments(later).sum(it => it.amount) == likely
   expect expected_charges(later).sum(it => it.next()) == likely
 
@@ -99,12 +98,12 @@ test "every screen adds up, whatever the bills hold" (
   total: Price?,
 ) {
   set_time_limit(120s)
-  check_every_screen(read(text_of(before, none), text_of(after, total)))
+  check_every_screen(read_texts(text_of(before, none), text_of(after, total), today: today))
 }
 
 test "every screen adds up, whatever is pasted" (earlier: Text, later: Text) {
   set_time_limit(120s)
-  check_every_screen(read("{earlier} $5", "Unlimited {later} $7"))
+  check_every_screen(read_texts("{earlier} $5", "Unlimited {later} $7", today: today))
 }
 
 test "a fee that's added to a pasted bill leaves its forecast alone" (
@@ -117,6 +116,6 @@ test "a fee that's added to a pasted bill leaves its forecast alone" (
 
   // The fee is too large to complete a subtotal, which would change how that is read.
   with_fee = "{later}Unlimited Plus one-time fee {dollars(fee + 10_000_000)}"
-  expect likely_total(read(earlier, with_fee).later.bill)
-    == likely_total(read(earlier, later).later.bill)
+  expect forecast(read_texts(earlier, with_fee, today: today))
+    == forecast(read_texts(earlier, later, today: today))
 }

@@ -1,8 +1,5 @@
-import ../cautions { cautions }
-import ../comparison { compare }
-import ../people { People }
 import ../test_helpers/lines { dana, december, november, start }
-import ../test_helpers/readings { events, forecast, read_texts }
+import ../test_helpers/readings { compared, events, forecast, read_texts, warnings }
 import ./both { Reading }
 
 // Each bill begins with a summary of the account.
@@ -41,8 +38,8 @@ test "last month's total is a balance, which its payment settles" {
     unpaid = read_texts(earlier, "{owed} $45.00\n{december}\n{usual}\nTotal due $90.00")
     expect unpaid.later.bill.total == 9000 and events(unpaid) == ["balance 4500"]
     for reading in [paid, unpaid] {
-      comparison = compare(reading.earlier.bill, reading.later.bill)
-      expect cautions(comparison, People {}, reading) == [] and comparison.remainder == 0
+      comparison = compared(reading)
+      expect warnings(reading) == [] and comparison.remainder == 0
       expect forecast(reading) == 4500
     }
   }

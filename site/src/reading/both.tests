@@ -1,18 +1,8 @@
-import ../double_billing { overlaps }
-import ../forecast { likely_total }
 import ../test_helpers/charges { on, span }
-
-fn read(earlier: Str, later: Str) -> Reading {
-  read_bills(Pasted { text: earlier }, Pasted { text: later }, on(5, 1))
-}
-
-fn doubled(earlier: Str, later: Str) -> List<Text> {
-  reading = read(earlier, later)
-  overlaps(reading.earlier.bill.charges + reading.later.bill.charges).map(it => it.days.text())
-}
+import ../test_helpers/readings { doubled, forecast, read_texts }
 
 fn later_kinds(earlier: Str, later: Str) -> List<Text> {
-  read(earlier, later).later.bill.charges.map(charge => charge.kind.name)
+  read_texts(earlier, later).later.bill.charges.map(charge => charge.kind.name)
 }
 
 // One plan change, as different carriers would print it. Each has the earlier bill, the later one
@@ -47,32 +37,36 @@ const plan_changes: List<(Text, Text, Text)> = [
 
 test "however a plan change is printed, a missing credit is found and a given one is accepted" {
   for (earlier, later, credit) in plan_changes {
-    expect doubled(earlier, later) == ["Feb 20 – Mar 7"]
-    expect doubled(earlier, "{later}\n{credit}") == []
-    expect likely_total(read(earlier, "{later}\n{credit}").later.bill) == 9000
+    expect doubled(read_texts(earlier, later)) == ["Feb 20 – Mar 7"]
+    expect doubled(read_texts(earlier, "{later}\n{credit}")) == []
+    expect forecast(read_texts(earlier, "{later}\n{credit}")) == 9000
   }
 }
 
 test "a plan change that's billed afterward needs no credit" {
   later = "Unlimited Start Mar 8 - Mar 19 $27.10\nUnlimited Plus Mar 20 - Apr 7 $57.00"
-  expect doubled("Unlimited Start $70", later) == []
-  expect likely_total(read("Unlimited Start $70", later).later.bill) == 9300
+  expect doubled(read_texts("Unlimited Start $70", later)) == []
+  expect forecast(read_texts("Unlimited Start $70", later)) == 9300
 }
 
 test "two undated plans on one phone overlap for the whole month" {
   later = "Period Mar 8 - Apr 7\nUnlimited Start $70\nUnlimited Plus $90"
-  expect doubled("Unlimited Start $70", later) == ["Mar 8 – Apr 7"]
-  expect doubled("Unlimited Start $70", "{later}\nUnlimited Start refund -$70") == []
+  expect doubled(read_texts("Unlimited Start $70", later)) == ["Mar 8 – Apr 7"]
+  expect doubled(read_texts("Unlimited Start $70", "{later}\nUnlimited Start refund -$70")) == []
 }
 
 test "bills with no dates are taken for consecutive months" {
-  reading = read("Unlimited $70", "Unlimited $70")
+  reading = read_texts("Unlimited $70", "Unlimited $70")
   expect reading.later.bill.is_month_assumed
     and reading.earlier.bill.month.last + 1 == reading.later.bill.month.first
 }
 
 test "bills with no year stay in order over New Year" {
-  reading = read("Period Dec 8 - Jan 7\nUnlimited $70", "Period Jan 8 - Feb 7\nUnlimited $70")
+  reading = read_texts(
+    "Period Dec 8 - Jan 7\nUnlimited $70",
+    "Period Jan 8 - Feb 7\nUnlimited $70",
+    today: on(5, 1),
+  )
   expect reading.earlier.bill.month == span(on(1, 7) - 30, on(1, 7))
   expect reading.later.bill.month == span(on(1, 8), on(2, 7))
 }
@@ -86,15 +80,15 @@ test "an unknown charge is monthly only if something says so" {
 }
 
 test "a correction follows its line, and leaves an identical one alone" {
-  key = read("", "Zing $4\nZing $4").later.lines[1].key
+  key = read_texts("", "Zing $4\nZing $4").later.lines[1].key
   later = Pasted {
     text: "Unlimited $70\nZing $4\nZing $4",
     corrections: Map.of([key], it => (it, Kind.add_on)),
   }
 
-  bill = read_bills(Pasted {}, later, on(5, 1)).later.bill
-  expect bill.charges.map(charge => charge.kind) == [:plan, :unclear, :add_on]
-  expect likely_total(bill) == 7400
+  reading = read_bills(Pasted {}, later, on(5, 1))
+  expect reading.later.bill.charges.map(charge => charge.kind) == [:plan, :unclear, :add_on]
+  expect forecast(reading) == 7400
 }
 
 test "a credit that's named for a charge is a discount if it comes every month" {
@@ -111,7 +105,8 @@ test "a one-time fee with a plan's name doesn't hide the phone's real plan" {
 test "days are still checked when all of a phone's plans fall under a one-time heading" {
   later = "Period Feb 8 - Mar 7\nOne-time charges\nUnlimited Plus Feb 20 - Mar 7 $51.43\n"
     + "Unlimited Plus Mar 8 - Apr 7 $90"
-  expect doubled("Period Jan 8 - Feb 7\nUnlimited Start $70", later) == ["Feb 20 – Mar 7"]
+  expect doubled(read_texts("Period Jan 8 - Feb 7\nUnlimited Start $70", later))
+    == ["Feb 20 – Mar 7"]
 }
 
 test "a few days of something unfamiliar are one-time if the bill says so" {

@@ -1,22 +1,17 @@
 // Prints a family's bills around a change on each day of a billing cycle, and reads them back.
 import ../changes { Event }
-import ../comparison { Comparison, compare }
+import ../comparison { Comparison }
 import ../days { Day, Span, date_of, month_starting }
 import ../double_billing { overlaps }
 import ../forecast { likely_total }
 import ../test_helpers/carriers { Carrier, part, written }
-import ../test_helpers/charges { on, span }
+import ../test_helpers/charges { span }
 import ../test_helpers/lines { dana }
-import ./both { Pasted, read_bills }
+import ../test_helpers/readings { compared, read_texts }
 
 fn Carrier.bill(self, number: Int, lines: Str) -> Text { "{@heading(number)}\n{dana}\n{lines}" }
 
-fn compared(earlier: Str, later: Str) -> Comparison {
-  reading = read_bills(Pasted { text: earlier }, Pasted { text: later }, on(12, 1))
-  compare(reading.earlier.bill, reading.later.bill)
-}
-
-fn events(comparison: Comparison) -> List<(Event, Int)> {
+fn lasting_events(comparison: Comparison) -> List<(Event, Int)> {
   comparison.changes.map(change => (change.event, change.lasting()))
 }
 
@@ -46,9 +41,9 @@ test "whichever day a plan changes on, it's one change and the next bill has the
   for day in carrier.cycle(0).first..=carrier.cycle(0).last {
     (changed, number) = carrier.changed_bill(day, is_credited: true)
     before = carrier.bill(number - 1, carrier.whole(old_plan, 150, number - 1))
-    found = compared(before, changed)
+    found = compared(read_texts(before, changed))
     expect likely_total(found.later) == carrier.price(200) and billed_twice(found) == []
-    expect events(found) == [(Event.plan_changed, carrier.price(50))]
+    expect lasting_events(found) == [(Event.plan_changed, carrier.price(50))]
 
     // A line with no dates doesn't show that a short month has moved its cycle.
     month = carrier.cycle(number)
@@ -56,7 +51,9 @@ test "whichever day a plan changes on, it's one change and the next bill has the
       or (not carrier.dates_every_line and found.later.month == month_starting(month.first))
 
     // A month later, the change is on last month's bill.
-    next = compared(changed, carrier.bill(number + 1, carrier.whole(new_plan, 200, number + 1)))
+    next = compared(
+      read_texts(changed, carrier.bill(number + 1, carrier.whole(new_plan, 200, number + 1)))
+    )
     expect likely_total(next.later) == carrier.price(200) and billed_twice(next) == []
     expect next.changes.sum(change => change.lasting()) == 0
   }
@@ -69,7 +66,9 @@ test "whichever later day a plan changes on with no credit, just the old plan's 
   set_time_limit(120s)
   for day in carrier.cycle(0).first + 1..=carrier.cycle(0).last {
     (changed, number) = carrier.changed_bill(day, is_credited: false)
-    found = compared(carrier.bill(number - 1, carrier.whole(old_plan, 150, number - 1)), changed)
+    found = compared(
+      read_texts(carrier.bill(number - 1, carrier.whole(old_plan, 150, number - 1)), changed)
+    )
     rest = span(day, carrier.cycle(0).last)
     expect billed_twice(found) == [(rest, 150 * rest.length())]
     expect likely_total(found.later) == carrier.price(200)
@@ -92,11 +91,13 @@ test "whichever day a phone or an add-on begins on, the next bill has one month 
       + part(name, 200, span(day, dated.cycle(0).last))
       + if dated.style.is_in_advance { dated.whole(name, 200, 1) } else { "" }
     found = compared(
-      dated.bill(number - 1, dated.whole(old_plan, 150, number - 1)),
-      dated.bill(number, dated.whole(old_plan, 150, number) + added),
+      read_texts(
+        dated.bill(number - 1, dated.whole(old_plan, 150, number - 1)),
+        dated.bill(number, dated.whole(old_plan, 150, number) + added),
+      )
     )
     expect likely_total(found.later) == dated.price(350) and billed_twice(found) == []
-    expect events(found) == [(Event.started, dated.price(200))]
+    expect lasting_events(found) == [(Event.started, dated.price(200))]
   }
 }
 
@@ -107,8 +108,10 @@ test "a whole month is never taken for part of one, even in February" (drawn: Ca
   for start in [drawn.start, 62, 434] {
     carrier = Carrier { ..drawn, start }
     found = compared(
-      carrier.bill(-1, carrier.whole(old_plan, 150, -1)),
-      carrier.bill(0, carrier.whole(old_plan, 160, 0) + part("Cloud", 20, carrier.cycle(0))),
+      read_texts(
+        carrier.bill(-1, carrier.whole(old_plan, 150, -1)),
+        carrier.bill(0, carrier.whole(old_plan, 160, 0) + part("Cloud", 20, carrier.cycle(0))),
+      )
     )
     expect not found.charges().any(charge => charge.is_partial)
   }
@@ -130,24 +133,29 @@ test "a cycle of four weeks or 30 days is a whole month too" (carrier: Carrier) 
         + part(old_plan, 150 + number, paid_for)
     })
 
-    found = compared(bills[0], bills[1])
-    expect events(found) == [(Event.repriced, length)] and likely_total(found.later) == 151 * length
+    found = compared(read_texts(bills[0], bills[1]))
+    expect lasting_events(found) == [(Event.repriced, length)]
+      and likely_total(found.later) == 151 * length
   }
 }
 
 test "an early change is gathered among the one-time charges too, and under unfamiliar names" {
   found = compared(
-    "Period Nov 8 - Dec 7\nFlex Basic Nov 8 - Dec 7 $45",
-    "Period Dec 8 - Jan 7\nFlex Max Dec 8 - Jan 7 $65\nOne-time charges\n"
-      + "Flex Basic Nov 9 - Dec 7 -$43.50\nFlex Max Nov 9 - Dec 7 $62.83",
+    read_texts(
+      "Period Nov 8 - Dec 7\nFlex Basic Nov 8 - Dec 7 $45",
+      "Period Dec 8 - Jan 7\nFlex Max Dec 8 - Jan 7 $65\nOne-time charges\n"
+        + "Flex Basic Nov 9 - Dec 7 -$43.50\nFlex Max Nov 9 - Dec 7 $62.83",
+    )
   )
-  expect events(found) == [(Event.plan_changed, 2000)] and billed_twice(found) == []
+  expect lasting_events(found) == [(Event.plan_changed, 2000)] and billed_twice(found) == []
 }
 
 test "28 days that end with February may be only part of a cycle" {
   found = compared(
-    "Period Jan 29 - Feb 28\nUnlimited Start $46.50",
-    "Period Mar 1 - Mar 28\nUnlimited Plus Feb 1 - Feb 28 $56\nUnlimited Plus $62",
+    read_texts(
+      "Period Jan 29 - Feb 28\nUnlimited Start $46.50",
+      "Period Mar 1 - Mar 28\nUnlimited Plus Feb 1 - Feb 28 $56\nUnlimited Plus $62",
+    )
   )
   expect found.later.charges[0].is_partial and likely_total(found.later) == 6200
 }
@@ -155,15 +163,17 @@ test "28 days that end with February may be only part of a cycle" {
 test "a 30-day plan or add-on is whole, though the bill's period is a calendar month" {
   period = "Period Dec 8 - Jan 7"
   for lines in ["Unlimited Dec 8 - Jan 6 $45", "Unlimited $30\nNetflix Dec 15 - Jan 13 $15"] {
-    expect likely_total(compared("Unlimited $45", "{period}\n{lines}").later) == 4500
+    expect likely_total(compared(read_texts("Unlimited $45", "{period}\n{lines}")).later) == 4500
   }
 }
 
 test "a month that begins on April's last day may end on May 30, unless the bills share their ends" {
   for (earlier_end, later_end) in [(29, 30), (30, 29)] {
     found = compared(
-      "Period Mar 31 - Apr {earlier_end}\nUnlimited Start $45",
-      "Period Apr 30 - May 30\nUnlimited Start $45",
+      read_texts(
+        "Period Mar 31 - Apr {earlier_end}\nUnlimited Start $45",
+        "Period Apr 30 - May 30\nUnlimited Start $45",
+      )
     )
     expect date_of(found.later.month.last).day == later_end
   }
@@ -171,8 +181,10 @@ test "a month that begins on April's last day may end on May 30, unless the bill
 
 test "Jan 29 to Feb 27 is part of a cycle that begins on the 28th, though no period says so" {
   found = compared(
-    "Unlimited Start $46.50",
-    "Unlimited Plus Jan 29 - Feb 27, 2027 $60\nUnlimited Plus $62",
+    read_texts(
+      "Unlimited Start $46.50",
+      "Unlimited Plus Jan 29 - Feb 27, 2027 $60\nUnlimited Plus $62",
+    )
   )
   expect billed_twice(found).map(it => it.1) == [4500] and likely_total(found.later) == 6200
 }
@@ -194,17 +206,19 @@ test "however a bill is dated, something new with a partial and a whole month is
   for day in carrier.cycle(0).first + 1..=carrier.cycle(0).last {
     added = part(name, daily, span(day, carrier.cycle(0).last)) + extra.whole(name, daily, number)
     first = carrier.bill(number, carrier.whole(old_plan, 150, number) + added)
-    found = compared(before, first)
+    found = compared(read_texts(before, first))
     expect likely_total(found.later) == carrier.price(150 + daily)
-    expect events(found) == [(Event.started, carrier.price(daily))]
-    expect compared(first, after).changes.sum(change => change.lasting()) == 0
+    expect lasting_events(found) == [(Event.started, carrier.price(daily))]
+    expect compared(read_texts(first, after)).changes.sum(change => change.lasting()) == 0
   }
 }
 
 test "a discount that ends with a cycle that February has moved drops out" {
   found = compared(
-    "Period Jan 29 - Feb 27, 2027\nUnlimited Start $45\nPromo, ends Mar 28 -$10",
-    "Period Feb 28 - Mar 28, 2027\nUnlimited Plus Feb 18 - Feb 27 $20\nUnlimited Plus $60\nPromo, ends Mar 28 -$10",
+    read_texts(
+      "Period Jan 29 - Feb 27, 2027\nUnlimited Start $45\nPromo, ends Mar 28 -$10",
+      "Period Feb 28 - Mar 28, 2027\nUnlimited Plus Feb 18 - Feb 27 $20\nUnlimited Plus $60\nPromo, ends Mar 28 -$10",
+    )
   )
   expect likely_total(found.later) == 6000
 }

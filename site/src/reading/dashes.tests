@@ -1,11 +1,8 @@
 // A dash that's set apart from its amount may be a minus, or only a dash.
 import ../bill { Charge, Kind }
-import ../cautions { cautions }
-import ../comparison { compare }
-import ../people { People }
 import ../test_helpers/charges { on }
 import ../test_helpers/lines { start }
-import ../test_helpers/readings { forecast, read_danas }
+import ../test_helpers/readings { forecast, read_danas, warnings }
 import ./both { Pasted, read_bills }
 
 test "a discount's dash is a minus, and a plan's isn't" {
@@ -18,7 +15,7 @@ test "a discount's dash is a minus, and a plan's isn't" {
   }
 
   expect forecast(reading) == 4000
-  expect cautions(compare(reading.earlier.bill, reading.later.bill), People {}, reading) == []
+  expect warnings(reading) == []
 }
 
 fn on_both_bills(line: Str) -> List<Charge> {

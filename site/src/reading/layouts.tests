@@ -1,14 +1,12 @@
 // Whole bills, made up in the manner of large carriers and of people who type their own.
-import ../comparison { compare }
 import ../double_billing { overlaps }
 import ../forecast { likely_total }
-import ../test_helpers/charges { on }
-import ./both { Pasted, read_bills }
+import ../test_helpers/readings { compared, read_texts }
 
 // Each change with its phone, and then the figures that sum the comparison up.
 fn findings(earlier: Str, later: Str) -> List<Text> {
-  reading = read_bills(Pasted { text: earlier }, Pasted { text: later }, on(12, 1))
-  found = compare(reading.earlier.bill, reading.later.bill)
+  reading = read_texts(earlier, later)
+  found = compared(reading)
   var lines = found.changes.map(it => "{it.subject().phone} {it.event.name} {it.amount()}")
   lines.append(overlaps(found.charges()).map(it => "twice {it.days.text()}"))
   lines.push(

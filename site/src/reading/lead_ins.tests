@@ -1,20 +1,4 @@
-import ../comparison { compare }
-import ../forecast { likely_total }
-import ../test_helpers/charges { on }
-import ../test_helpers/lines { dana }
-import ./both { Pasted, Reading, read_bills }
-
-fn read(earlier: Str, later: Str) -> Reading {
-  phone = "{dana}\nUnlimited Start $45"
-  read_bills(
-    Pasted { text: "Period Feb 8 - Mar 7, 2026\n{phone}\n{earlier}" },
-    Pasted { text: "Period Mar 8 - Apr 7, 2026\n{phone}\n{later}" },
-    on(5, 1),
-  )
-}
-
-// What the next bill has besides the plan.
-fn extras(earlier: Str, later: Str) -> Int { likely_total(read(earlier, later).later.bill) - 4500 }
+import ../test_helpers/readings { compared, extras, forecast, read_extras, read_texts }
 
 // The partial month alone would be scaled up to $6.20.
 const partial = "Cloud Mar 20 - Apr 7 $3.80"
@@ -36,8 +20,8 @@ test "it's new on this phone, whatever another phone has" {
 test "a partial month of something that the phone already had is a second copy" {
   expect extras("Cloud $6", "Cloud $6\n{partial}") == 1220
 
-  both = read("Cloud $6.20\nCloud Feb 22 - Mar 7 $3.10", "Cloud $6.20\nCloud $6.20")
-  expect compare(both.earlier.bill, both.later.bill).changes.sum(it => it.lasting()) == 0
+  both = read_extras("Cloud $6.20\nCloud Feb 22 - Mar 7 $3.10", "Cloud $6.20\nCloud $6.20")
+  expect compared(both).changes.sum(it => it.lasting()) == 0
 }
 
 test "a discount with an add-on's name isn't its whole month" {
@@ -51,7 +35,7 @@ test "a credit may waive the partial month, or show that the price changed" {
 
 test "30 days are part of a month if their price says so, though nothing gives the cycle" {
   for (price, likely) in [("$18.00", 1860), ("$18.60", 3720), ("$9.00", 2760)] {
-    later = Pasted { text: "Cloud Dec 2 - Dec 31, 2026 {price}\nCloud $18.60" }
-    expect likely_total(read_bills(Pasted {}, later, on(12, 1)).later.bill) == likely
+    later = "Cloud Dec 2 - Dec 31, 2026 {price}\nCloud $18.60"
+    expect forecast(read_texts("", later)) == likely
   }
 }

@@ -1,20 +1,8 @@
-import ../bill { Kind }
-import ../forecast { likely_total }
 import ../money { dollars }
 import ../test_helpers/charges { on }
-import ../test_helpers/lines { dana }
-import ./both { Pasted, Reading, read_bills }
-
-fn pasted(period: Str, lines: Str) -> Pasted {
-  Pasted { text: "Period {period}, 2026\n{dana}\nUnlimited Start $45\n{lines}" }
-}
-
-fn read(earlier: Str, later: Str) -> Reading {
-  read_bills(pasted("Feb 8 - Mar 7", earlier), pasted("Mar 8 - Apr 7", later), on(5, 1))
-}
-
-// What the next bill has besides the plan.
-fn extras(earlier: Str, later: Str) -> Int { likely_total(read(earlier, later).later.bill) - 4500 }
+import ../test_helpers/lines { dana, start }
+import ../test_helpers/readings { Periods, extras, forecast, read_extras }
+import ./both { Pasted, read_bills }
 
 table Look  | text: Str        | sign: Int {
   insurance | "Insurance"      | 1
@@ -49,8 +37,9 @@ test "whatever their words, new lines with no sign of repeating are left for the
     "{phone}\n{extra.label()} {dollars(extra.amount())}"
   })
 
-  bill = read("", lines.join("\n")).later.bill
-  expect likely_total(bill) == 4500 and bill.charges.count(it => it.kind == :unclear) == added.size
+  reading = read_extras("", lines.join("\n"))
+  expect forecast(reading) == 4500
+  expect reading.later.bill.charges.count(it => it.kind == :unclear) == added.size
 }
 
 test "any one sign that a new line repeats puts it in the forecast" (extra: Extra) {
@@ -78,7 +67,7 @@ test "a partial month counts only if it goes on" {
   expect extras("", "Cloud Mar 20 - Apr 7 $3.80") == 620
   expect extras("", "Cloud, prorated from Mar 20 $3.80") == 620
   for over in ["Cloud Mar 12 - Mar 15 $4", "Cloud Mar 8 - Apr 5 $4", "Cloud (prorated) $4"] {
-    expect read("", over).later.bill.charges[1].kind == :unclear
+    expect read_extras("", over).later.bill.charges[1].kind == :unclear
   }
 }
 
@@ -94,18 +83,16 @@ test "a buyout isn't last month's payment under a new name" {
 
 test "taxes and last month's lines are read by their words" {
   expect extras("", "City tax $2") == 200
-  expect read("Insurance claim $99", "").earlier.bill.charges[1].kind == :add_on
+  expect read_extras("Insurance claim $99", "").earlier.bill.charges[1].kind == :add_on
 }
 
 test "a line that the family called one-time last month doesn't vouch for this month's" {
   claim_line = "Insurance claim $99"
-  key = read(claim_line, "").earlier.lines[1].key
-  earlier = Pasted {
-    ..pasted("Feb 8 - Mar 7", claim_line),
-    corrections: Map.of([key], it => (it, Kind.one_time)),
-  }
+  (lines, periods) = ("{dana}\n{start}\n{claim_line}", Periods.to_march)
+  var earlier = Pasted { text: "{periods.earlier}\n{lines}" }
+  earlier.corrections[read_extras(claim_line, "").earlier.lines[1].key] = :one_time
 
   expect extras(claim_line, claim_line) == 9900
-  expect likely_total(read_bills(earlier, pasted("Mar 8 - Apr 7", claim_line), on(5, 1)).later.bill)
+  expect forecast(read_bills(earlier, Pasted { text: "{periods.later}\n{lines}" }, on(5, 1)))
     == 4500
 }

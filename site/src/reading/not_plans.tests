@@ -1,8 +1,7 @@
 // Puts a line that isn't a plan beside a real plan change, and has the family say so.
-import ../double_billing { overlaps }
-import ../forecast { likely_total }
 import ../money { dollars }
 import ../test_helpers/charges { on }
+import ../test_helpers/readings { Periods, forecast, overlaps_in }
 import ./both { Pasted, Reading, read_bills }
 import ./items { plan_key }
 
@@ -40,17 +39,16 @@ const danas_number = "(555) 010-4417"
 
 fn read(label: Str, extra: Extra, credit: Credit, said: [Text], sams: Str = "") -> Reading {
   line = "{extra.heading.text}\n{label} {dollars(extra.price)}"
-  earlier = "Period Mar 8 - Apr 7, 2026\nDana {danas_number}\nUnlimited Start $45\n"
+  earlier = "{Periods.to_april.earlier}\nDana {danas_number}\nUnlimited Start $45\n"
     + if extra.is_on_last_bill { "{line} {extra.dates.earlier}" } else { "" }
-  later = "Period Apr 8 - May 7, 2026\nDana {danas_number}\nUnlimited Plus Mar 20 - Apr 7 $39.84\n"
+  later = "{Periods.to_april.later}\nDana {danas_number}\nUnlimited Plus Mar 20 - Apr 7 $39.84\n"
     + "Unlimited Plus Apr 8 - May 7 $65\n{credit.text}\n{line} {extra.dates.later}\n{sams}"
   not_plans = Set.of(said.map(it => plan_key(danas_number, it)))
   read_bills(Pasted { text: earlier }, Pasted { text: later }, on(5, 1), not_plans: not_plans)
 }
 
-fn doubled(reading: Reading) -> List<Text> {
-  overlaps(reading.earlier.bill.charges + reading.later.bill.charges)
-    .map(it => "{it.phone} {it.days.text()}")
+fn doubled_by_phone(reading: Reading) -> List<Text> {
+  overlaps_in(reading).map(it => "{it.phone} {it.days.text()}")
 }
 
 test "once a line is said not to be a plan, just the days that two real plans billed are listed" (
@@ -59,7 +57,7 @@ test "once a line is said not to be a plan, just the days that two real plans bi
   credit: Credit,
 ) {
   set_time_limit(120s)
-  expect doubled(read(impostor.text, extra, credit, [impostor.text]))
+  expect doubled_by_phone(read(impostor.text, extra, credit, [impostor.text]))
     == if credit == :missing { ["{danas_number} Mar 20 – Apr 7"] } else { [] }
 }
 
@@ -72,8 +70,8 @@ test "a line that isn't a plan is forecast as an unfamiliar one would be" (
 
   // This is too little for an unfamiliar line to be taken for a plan.
   extra = Extra { ..drawn, price: 1 + drawn.price % 1000 }
-  expect likely_total(read(impostor.text, extra, credit, [impostor.text]).later.bill)
-    == likely_total(read("Zing", extra, credit, []).later.bill)
+  expect forecast(read(impostor.text, extra, credit, [impostor.text]))
+    == forecast(read("Zing", extra, credit, []))
 }
 
 test "what's said of one phone's line doesn't hide another phone's days" (
@@ -82,7 +80,7 @@ test "what's said of one phone's line doesn't hide another phone's days" (
 ) {
   set_time_limit(120s)
   sams = "Sam 555-010-1111\nMonthly charges\n{impostor.text} Apr 20 - May 7 $39\nEssentials $45"
-  expect doubled(read(impostor.text, extra, :named, [impostor.text], sams: sams))
+  expect doubled_by_phone(read(impostor.text, extra, :named, [impostor.text], sams: sams))
     == ["(555) 010-1111 Apr 20 – May 7"]
 }
 

@@ -1,14 +1,7 @@
-import ../cautions { cautions }
-import ../comparison { compare }
-import ../people { People }
 import ../shares { has_several_phones, shares_of }
 import ../test_helpers/lines { dana, december, november, start, upgrade }
-import ../test_helpers/readings { doubled, read_danas, read_texts }
+import ../test_helpers/readings { doubled, read_danas, read_texts, warnings }
 import ./both { Reading }
-
-fn warnings(reading: Reading) -> List<Text> {
-  cautions(compare(reading.earlier.bill, reading.later.bill), People {}, reading)
-}
 
 test "a number on some other line doesn't take a phone's plan away from it" {
   for line in [

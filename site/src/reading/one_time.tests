@@ -1,20 +1,17 @@
 // Adds one-time lines to the text of two bills, and expects the forecast to stay as it was.
 import ../bill { Kind }
-import ../double_billing { overlaps }
-import ../forecast { likely_total }
 import ../money { dollars }
 import ../test_helpers/charges { on }
 import ../test_helpers/lines { dana, new_plan, start }
+import ../test_helpers/readings { forecast, overlaps_in, read_texts }
 import ./both { Pasted, read_bills }
 
-fn danas(lines: Str) -> Pasted { Pasted { text: "{dana}\n{lines}" } }
-
-fn forecast(earlier: Pasted, later: Pasted) -> Int {
-  likely_total(read_bills(earlier, later, on(12, 31)).later.bill)
-}
+fn danas(lines: Str) -> Text { "{dana}\n{lines}" }
 
 // With no billing period, only the new plan's 19 days say which month this bill is for.
-fn forecast_with(lines: Str) -> Int { forecast(danas(start), danas("{new_plan}\n{lines}")) }
+fn forecast_with(lines: Str) -> Int {
+  forecast(read_texts(danas(start), danas("{new_plan}\n{lines}")))
+}
 
 test "a one-time line's dates don't set the bill's month" {
   expect forecast_with("") == 6500
@@ -25,7 +22,7 @@ test "a one-time line's dates don't set the bill's month" {
     "One-time charges\nUnlimited Plus Jan 10 - Jan 15 $5.00",
   ] {
     expect forecast_with(lines) == 6500
-    expect forecast(danas("{start}\n{lines}"), danas(new_plan)) == 6500
+    expect forecast(read_texts(danas("{start}\n{lines}"), danas(new_plan))) == 6500
   }
 }
 
@@ -36,8 +33,8 @@ test "nor does an unfamiliar line for a month that was over before the plan's da
 test "nor does a plan's month that's billed long afterward" {
   later = "Period Dec 8 - Jan 7\n{start}\nCloud Dec 20 - Jan 7 $3.80"
   late = "One-time charges\nUnlimited Start Sep 8 - Oct 7 $45.00"
-  expect forecast(danas(start), danas(later)) == 5120
-  expect forecast(danas(start), danas("{later}\n{late}")) == 5120
+  expect forecast(read_texts(danas(start), danas(later))) == 5120
+  expect forecast(read_texts(danas(start), danas("{later}\n{late}"))) == 5120
 }
 
 test "nor do they pass for its period, or change how its other dates are read" {
@@ -54,10 +51,9 @@ test "nor do they pass for its period, or change how its other dates are read" {
 
 test "a fee from half a year ago doesn't put the bills in different years" {
   later = "Period Dec 8 - Jan 7\nUnlimited Plus Nov 20 - Dec 7 $39\nUnlimited Plus $65"
-  reading = read_bills(
+  reading = read_texts(
     danas("Unlimited Start Nov 8 - Dec 7 $45"),
     danas("{later}\nRoaming Jun 18 - Jun 22, 2026 $50"),
-    on(12, 31),
   )
   expect reading.earlier.bill.month.last + 1 == reading.later.bill.month.first
 }
@@ -65,8 +61,8 @@ test "a fee from half a year ago doesn't put the bills in different years" {
 test "days are still checked when only a plan change's pieces have a year" {
   for plan in ["Unlimited Plus", "Flex Max"] {
     later = "Period Dec 8 - Jan 7\n{plan} $65\nOne-time charges\n{plan} Nov 20 - Dec 7, 2022 $39"
-    reading = read_bills(danas("Period Nov 8 - Dec 7\n{start}"), danas(later), on(12, 31))
-    found = overlaps(reading.earlier.bill.charges + reading.later.bill.charges)
+    reading = read_texts(danas("Period Nov 8 - Dec 7\n{start}"), danas(later))
+    found = overlaps_in(reading)
     expect found.map(it => it.days.text()) == ["Nov 20 – Dec 7"]
   }
 }
@@ -75,15 +71,15 @@ test "a period or a year at the foot of a bill counts, though the last heading i
   fees = "{start}\nOne-time charges\nSetup $5.00"
   for foot in ["Billing period Mar 8 - Apr 7, 2024", "Total due Apr 28, 2024 $55"] {
     text = "Cloud Mar 8 - Apr 7 $5\n{fees}\n{foot}"
-    expect read_bills(Pasted {}, danas(text), on(12, 31)).later.bill.month.last == on(4, 7) - 730
+    expect read_texts("", danas(text)).later.bill.month.last == on(4, 7) - 730
   }
 }
 
 test "a line stops dating its bill once the family has called it one-time" {
   for line in ["Cruise Nov 1 - Nov 30 $5.00", "Cruise Nov 1 - Dec 1 $5.00"] {
-    var later = danas("{line}\n{new_plan}\nCloud Dec 20 - Jan 7 $3.80")
-    later.corrections[read_bills(Pasted {}, later, on(12, 31)).later.lines[0].key] = Kind.one_time
-    expect forecast(danas(start), later) == 7120
+    var later = Pasted { text: danas("{line}\n{new_plan}\nCloud Dec 20 - Jan 7 $3.80") }
+    later.corrections[read_texts("", later.text).later.lines[0].key] = Kind.one_time
+    expect forecast(read_bills(Pasted { text: danas(start) }, later, on(12, 31))) == 7120
   }
 }
 
@@ -94,13 +90,14 @@ test "a line isn't monthly for being like one of last month's fees" {
     ("Cloud -$4", "Cloud -$4"),
   ] {
     earlier = danas("{start}\nOne-time charges\n{before}")
-    expect forecast(earlier, danas("{start}\n{line}")) == 4500
+    expect forecast(read_texts(earlier, danas("{start}\n{line}"))) == 4500
   }
 }
 
 test "the tax on a purchase stays out, though last month's bill had one too" {
   earlier = danas("{start}\nOne-time charges\nCase $20\nSales tax $2")
-  expect forecast(earlier, danas("{start}\nAccessory purchase $300\nSales tax $27")) == 4500
+  expect forecast(read_texts(earlier, danas("{start}\nAccessory purchase $300\nSales tax $27")))
+    == 4500
 }
 
 // Whether these are forecast, and for how much, depends on the bill's month and on the other bill.
@@ -170,7 +167,7 @@ fn FeeLine.text(self) -> Text {
 }
 
 // Each line has its phone's number above it, which ends any heading for fees.
-fn Drawn.pasted(self, period: Dates, has_fees: Bool = false) -> Pasted {
+fn Drawn.printed(self, period: Dates, has_fees: Bool = false) -> Text {
   var lines = @lines.map(((is_leos, line)) => {
     phone = if is_leos { "Leo 555-010-2222" } else { dana }
     "{phone}\n{line.label.text} {line.dates.text} {dollars(line.price.cents)}"
@@ -189,7 +186,7 @@ test "whatever else is billed for an earlier month, a plan's latest days are in 
       later = danas("{new_plan}\n{label.text} {dates.text} $6.00")
 
       // A bill that writes a month with a shared end has all its spans end a day early.
-      expect read_bills(danas(start), later, on(12, 31)).later.bill.month.text()
+      expect read_texts(danas(start), later).later.bill.month.text()
         == if dates == :shared_end { "Dec 7 – Jan 6" } else { "Dec 8 – Jan 7" }
     }
   }
@@ -209,10 +206,9 @@ test "whatever their dates, and wherever they are on either bill, fees leave the
     }
   }
 
-  padded = read_bills(
-    earlier.pasted(:last_month, has_fees: true),
-    later.pasted(:this_month, has_fees: true),
-    on(12, 31),
+  padded = read_texts(
+    earlier.printed(:last_month, has_fees: true),
+    later.printed(:this_month, has_fees: true),
   )
 
   // An unfamiliar line at a plan's price that ends with the cycle is read as a piece of a plan
@@ -220,6 +216,6 @@ test "whatever their dates, and wherever they are on either bill, fees leave the
   charges = padded.earlier.bill.charges + padded.later.bill.charges
   if charges.any(it => it.name == "screen swap" and it.kind == :plan and it.is_partial) { return }
 
-  expect likely_total(padded.later.bill)
-    == forecast(earlier.pasted(:last_month), later.pasted(:this_month))
+  expect forecast(padded)
+    == forecast(read_texts(earlier.printed(:last_month), later.printed(:this_month)))
 }

@@ -4,12 +4,11 @@ import ../forecast { likely_total }
 import ../money { dollars }
 import ../test_helpers/charges { on }
 import ../test_helpers/lines { dana }
+import ../test_helpers/readings { read_texts }
 import ./both { Pasted, read_bills }
 
 // Last month's bill is the same, so that any sum that's counted is forecast too.
-fn read(text: Str) -> Bill {
-  read_bills(Pasted { text }, Pasted { text }, on(5, 1)).later.bill
-}
+fn read(text: Str) -> Bill { read_texts(text, text).later.bill }
 
 table Product | text: Str         | price: Int {
   plan        | "Unlimited Start" | 4500
@@ -112,7 +111,7 @@ const sams_lines = "Sam 555-010-1111\nUnlimited Plus $65\nState tax $3"
 
 // The labels of the lines that aren't charges, apart from the total.
 fn left_out(text: Str, corrections: List<(Text, Kind)> = []) -> List<Text> {
-  guessed = read_bills(Pasted {}, Pasted { text }, on(5, 1)).later.lines
+  guessed = read_texts("", text).later.lines
   var pasted = Pasted { text }
   for (label, kind) in corrections {
     for line in guessed.filter(it => it.charge.label == label) {
@@ -172,7 +171,7 @@ test "whether the charges match is judged with the family's corrections" {
 test "last month's sum doesn't make this month's a monthly charge" {
   (earlier, later) =
     ("Dana $62\n{danas_lines}\nTotal due $62", "Dana $62\n{danas_lines}\nTotal due $70")
-  reading = read_bills(Pasted { text: earlier }, Pasted { text: later }, on(5, 1))
+  reading = read_texts(earlier, later)
   expect likely_total(reading.later.bill) == 6200
 }
 

@@ -1,4 +1,4 @@
-import test_tabs { BrowserTab, css, open_tab }
+import test_tabs { css, open_tab }
 import ../test_helpers/visits { cards, explain, open_example, second_example }
 
 with test_tabs
