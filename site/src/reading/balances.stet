@@ -5,6 +5,7 @@ import ./items { Item, counted }
 import ./outline { Placed }
 import ./wording
 
+// Marks each earlier balance that has its payment just below it, and that payment.
 pub fn mark_payments(edit rows: List<Placed>) {
   for at in 1..rows.size {
     (above, row) = (rows[at - 1], rows[at].row)
